@@ -1,0 +1,25 @@
+import time
+import ./rules/clock { minute }
+import ./rules/meter { Meter, Reading }
+
+// Reads a time such as "06-01 05:30", in 2026. The first of June was a Monday.
+pub fn at(text: Str) -> Int {
+  (time.parse("2026-{text.replace(" ", "T")}:00Z") else panic("that isn't a time")).ms() / 1000
+}
+
+// A meter that's read at these minutes after the start of June, with these totals in milliliters.
+pub fn meter_with(readings: [(Int, Int)]) -> Meter {
+  start = at("06-01 00:00")
+  Meter.of(readings.map(((minutes, total)) => Reading { at: start + minutes * minute, total }))
+    else panic("those readings are out of order")
+}
+
+// A meter that's read evenly from the start of June, and moves by these milliliters.
+pub fn meter_moving(volumes: [Int], minutes_apart: Int = 1) -> Meter {
+  var readings: List<(Int, Int)> = [(0, 500_000)]
+  for i, volume in volumes {
+    readings.push(((i + 1) * minutes_apart, readings[i].1 + volume))
+  }
+
+  meter_with(readings)
+}

@@ -1,0 +1,90 @@
+// The meter's readings. Water is counted in whole milliliters, so that sums are exact.
+// A "step" is the time between one reading and the next, and has the number of the earlier one.
+import ./clock { Span, minute }
+
+// `total` is the running total on the meter's dial.
+pub data Reading { at: Int, total: Int }
+
+// The steps from reading `from` up to reading `to`.
+pub data Steps { from: Int, to: Int }
+
+pub fn Steps.count(self) -> Int { @to - @from }
+
+pub type Meter {
+  pub readonly readings: List<Reading>,
+  // The usual number of seconds between two readings.
+  pub readonly spacing: Int,
+  // The least that the dial is ever seen to move.
+  pub readonly tick: Int,
+}
+  claim @readings.size >= 2
+  claim every i in 1..@readings.size { follows(@readings[i - 1], @readings[i]) }
+
+// Time goes forward, and a meter never runs backward.
+pub fn follows(earlier: Reading, later: Reading) -> Bool {
+  earlier.at < later.at and earlier.total <= later.total
+}
+
+pub fn Meter.of(take readings: List<Reading>) -> Meter? {
+  claim (result is not none)
+    == (readings.size >= 2
+      and every i in 1..readings.size { follows(readings[i - 1], readings[i]) })
+  claim if result is some(meter) { meter.readings == readings }
+
+  if readings.size < 2 { return none }
+  for i in 1..readings.size {
+    if not follows(readings[i - 1], readings[i]) { return none }
+  }
+
+  (spacing, tick) = (median_spacing(readings), least_movement(readings))
+  Meter { readings, spacing, tick }
+}
+
+fn median_spacing(readings: [Reading]) -> Int {
+  var spacings = List.filled_by(readings.size - 1, i => readings[i + 1].at - readings[i].at)
+  spacings.sort()
+  spacings[(spacings.size - 1) / 2]
+}
+
+fn least_movement(readings: [Reading]) -> Int {
+  var least = 0
+  for i in 1..readings.size {
+    moved = readings[i].total - readings[i - 1].total
+    if moved > 0 and (least == 0 or moved < least) { least = moved }
+  }
+
+  least
+}
+
+pub fn Meter.step_count(self) -> Int { @readings.size - 1 }
+
+pub fn Meter.all_steps(self) -> Steps { Steps { from: 0, to: @step_count() } }
+
+pub fn Meter.has(self, steps: Steps) -> Bool { 0 <= steps.from <= steps.to <= @step_count() }
+
+pub fn Meter.volume(self, step: Int) -> Int { @readings[step + 1].total - @readings[step].total }
+
+pub fn Meter.seconds(self, step: Int) -> Int { @readings[step + 1].at - @readings[step].at }
+
+pub fn Meter.span(self, step: Int) -> Span {
+  Span { start: @readings[step].at, end: @readings[step + 1].at }
+}
+
+pub fn Meter.span_of(self, steps: Steps) -> Span {
+  Span { start: @readings[steps.from].at, end: @readings[steps.to].at }
+}
+
+// A step is a gap if a reading is missing from it. A fast logger may stutter for 90 seconds, and
+// over 90 minutes is a gap however rarely the meter is read.
+pub fn Meter.is_gap(self, step: Int) -> Bool {
+  @seconds(step) > (@spacing + @spacing / 2).clamp(90, 90 * minute)
+}
+
+// The steps that overlap a span, which may be none.
+pub fn Meter.steps_in(self, span: Span) -> Steps {
+  claim @has(result)
+
+  from = (@readings.partition_point(it => it.at <= span.start) - 1).clamp(0, @step_count())
+  to = @readings.partition_point(it => it.at < span.end).clamp(from, @step_count())
+  Steps { from, to }
+}

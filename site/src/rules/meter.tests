@@ -1,0 +1,31 @@
+import ../helpers { at, meter_moving, meter_with }
+
+fn gaps(meter: Meter) -> List<Bool> { List.filled_by(meter.step_count(), i => meter.is_gap(i)) }
+
+test "a meter needs two readings that go forward" {
+  first = Reading { at: 0, total: 5 }
+  expect Meter.of([first]) is none
+  expect Meter.of([first, Reading { at: 0, total: 6 }]) is none
+  expect Meter.of([first, Reading { at: 60, total: 4 }]) is none
+  expect Meter.of([first, Reading { at: 60, total: 5 }]) is not none
+}
+
+test "one missing reading makes a gap" {
+  meter = meter_with([(0, 0), (1, 300), (3, 900), (4, 900), (5, 1000)])
+  expect (meter.spacing, meter.tick) == (60, 100)
+  expect gaps(meter) == [false, true, false, false]
+}
+
+test "hourly readings have no gaps, and daily ones are all gaps" {
+  expect gaps(meter_moving([1, 2], minutes_apart: 60)) == [false, false]
+  expect gaps(meter_moving([1, 2], minutes_apart: 1440)) == [true, true]
+}
+
+test "a span takes in every step that it overlaps" {
+  meter = meter_moving([1, 2, 3, 4])
+  start = at("06-01 00:00")
+  expect meter.steps_in(Span { start: start + 60, end: start + 180 }) == Steps { from: 1, to: 3 }
+  expect meter.steps_in(Span { start: start + 59, end: start + 181 }) == Steps { from: 0, to: 4 }
+  expect meter.steps_in(Span { start: start - 99, end: start }).count() == 0
+  expect meter.steps_in(Span { start: start + 240, end: start + 999 }).count() == 0
+}
