@@ -1,5 +1,6 @@
 import time
 import ./rules/clock { minute }
+import ./rules/house { MinuteOfDay, RunMinutes, Vacancy, Watering }
 import ./rules/meter { Meter, Reading }
 
 // Reads a time such as "06-01 05:30", in 2026. The first of June was a Monday.
@@ -22,4 +23,20 @@ pub fn meter_moving(volumes: [Int], minutes_apart: Int = 1) -> Meter {
   }
 
   meter_with(readings)
+}
+
+// Takes dates such as "06-01".
+pub fn vacancy(first: Str, last: Str) -> Vacancy {
+  Vacancy { first: date(first), last: date(last) }
+}
+
+fn date(text: Str) -> time.Date {
+  time.Date.parse("2026-{text}") else panic("that isn't a date")
+}
+
+// Takes weekdays such as "M-W-F--".
+pub fn watering(days: Str, start: MinuteOfDay, minutes: RunMinutes) -> Watering {
+  var weekdays = [false; 7]
+  for i in 0..7 { weekdays[i] = days[i] != '-' }
+  Watering { weekdays, start, minutes }
 }
