@@ -1,0 +1,118 @@
+// The ledger says where each step's water went, and keeps the page's three rules. The code that
+// looks for fixtures and leaks can only ask it to `assign` water, so no guess can break them.
+import ./accounts { Account, Shares }
+import ./house { House }
+import ./meter { Meter, Steps }
+
+// One step's water.
+pub type Entry {
+  pub readonly volume: Int,
+  pub readonly is_gap: Bool,
+  pub readonly is_watering: Bool,
+  pub readonly is_vacant: Bool,
+  pub readonly shares: Shares,
+}
+  claim @shares.sum() == @volume
+  claim every share in @shares { share >= 0 }
+  claim @shares[Int(Account.gap)] == if @is_gap { @volume } else { 0 }
+  claim if @is_watering { @shares[Int(Account.trickle)] == 0 }
+  claim if @is_watering or not @is_vacant { @shares[Int(Account.refill)] == 0 }
+
+fn Entry.new(volume: Int, is_gap: Bool, is_watering: Bool, is_vacant: Bool) -> Entry {
+  require volume >= 0
+
+  var shares: Shares = [0; 10]
+  shares[Int(if is_gap { Account.gap } else { Account.unexplained })] = volume
+  Entry { volume, is_gap, is_watering, is_vacant, shares }
+}
+
+pub fn Entry.share(self, account: Account) -> Int { @shares[Int(account)] }
+
+pub fn Entry.permits(self, account: Account) -> Bool {
+  match account {
+    :unexplained | :gap => false
+    :trickle => not @is_gap and not @is_watering
+    :refill => not @is_gap and not @is_watering and @is_vacant
+    else => not @is_gap
+  }
+}
+
+fn Entry.assign(edit self, account: Account, wanted: Int) -> Int {
+  if not @permits(account) { return 0 }
+  granted = wanted.clamp(0, @share(:unexplained))
+  @shares[Int(Account.unexplained)] -= granted
+  @shares[Int(account)] += granted
+  granted
+}
+
+pub type Ledger {
+  pub readonly meter: Meter,
+  pub readonly house: House,
+  pub readonly entries: List<Entry>,
+}
+  claim @entries.size == @meter.step_count()
+  claim every step, entry in @entries { describes(entry, step, @meter, @house) }
+
+spec fn describes(entry: Entry, step: Int, meter: Meter, house: House) -> Bool {
+  entry.volume == meter.readings[step + 1].total - meter.readings[step].total
+    and entry.is_gap == meter.is_gap(step)
+    and entry.is_watering == any watering in house.waterings { watering.is_due(meter.span(step)) }
+}
+
+// A ledger in which nothing has been explained yet.
+pub fn Ledger.new(meter: Meter, house: House) -> Ledger {
+  claim result.meter == meter and result.house == house
+
+  vacant_spans = house.vacant_spans()
+  var entries = List<Entry>()
+  for step in 0..meter.step_count() {
+    span = meter.span(step)
+    is_vacant = vacant_spans.any(it => it.start <= span.start and span.end <= it.end)
+    entries.push(Entry(meter.volume(step), meter.is_gap(step), house.is_watering(span), is_vacant))
+  }
+
+  Ledger { meter, house, entries }
+}
+
+pub fn Ledger.unexplained(self, step: Int) -> Int { @entries[step].share(:unexplained) }
+
+// Moves up to `wanted` of a step's unexplained water to an account, and returns how much moved.
+pub fn Ledger.assign(edit self, step: Int, account: Account, wanted: Int) -> ignorable Int {
+  spec before = old @entries[step]
+  claim result
+    == if before.permits(account) { wanted.clamp(0, before.share(:unexplained)) } else { 0 }
+  claim @entries[step].share(account) == before.share(account) + result
+  claim @meter == old @meter and @house == old @house
+
+  @entries[step].assign(account, wanted)
+}
+
+// Where the water between two readings went.
+pub fn Ledger.totals(self, steps: Steps) -> Shares {
+  require @meter.has(steps)
+  spec entries = @entries[steps.from..steps.to]
+  claim every i in 0..10 {
+    result[i] == entries.sum(it => it.shares[i]) and result[i] >= 0
+  }
+
+  claim result.sum() == @meter.readings[steps.to].total - @meter.readings[steps.from].total
+
+  var totals: Shares = [0; 10]
+  for step in steps.from..steps.to {
+    for i in 0..10 { totals[i] += @entries[step].shares[i] }
+  }
+
+  totals
+}
+
+pub proof fn watering_is_never_a_leak(ledger: Ledger, step: Int, account: Account) {
+  require 0 <= step < ledger.entries.size and account.group == :leak
+  require any watering in ledger.house.waterings { watering.is_due(ledger.meter.span(step)) }
+  claim ledger.entries[step].share(account) == 0
+}
+
+pub proof fn a_gap_keeps_all_its_water(ledger: Ledger, step: Int, account: Account) {
+  require 0 <= step < ledger.entries.size and ledger.meter.is_gap(step)
+  claim ledger.entries[step].share(account)
+    == if account == :gap { ledger.meter.volume(step) } else { 0 }
+}

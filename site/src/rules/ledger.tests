@@ -1,0 +1,30 @@
+import ../helpers { meter_moving, meter_with, vacancy, watering }
+
+test "no more water is assigned than the meter measured" {
+  var ledger = Ledger(meter_moving([9000, 500]), House {})
+  expect ledger.assign(0, :shower, 8000) == 8000
+  expect ledger.assign(0, :toilet, 6000) == 1000
+  expect ledger.assign(1, :tap, -5) == 0
+  expect ledger.totals(Steps { from: 0, to: 2 }) == [0, 0, 0, 8000, 0, 0, 1000, 0, 500, 0]
+}
+
+test "a gap's water stays in the total, and no account can take it" {
+  var ledger = Ledger(meter_with([(0, 0), (1, 100), (2, 200), (60, 7200)]), House {})
+  for account in Account.all { expect ledger.assign(2, account, 7000) == 0 }
+  expect ledger.totals(Steps { from: 0, to: 3 }) == [0, 0, 0, 0, 0, 0, 0, 0, 200, 7000]
+}
+
+test "a shower may overlap the watering, but a leak may not" {
+  house = House { vacancies: [vacancy("06-01", "06-01")], waterings: [watering("M------", 0, 5)] }
+  var ledger = Ledger(meter_moving([20_000]), house)
+  expect ledger.assign(0, :trickle, 100) == 0 and ledger.assign(0, :refill, 6000) == 0
+  expect ledger.assign(0, :shower, 8000) == 8000
+}
+
+test "a refill counts only from the first vacant midnight to the last" {
+  house = House { vacancies: [vacancy("06-02", "06-02")] }
+  var ledger = Ledger(meter_moving(List.filled(72, 10), minutes_apart: 60), house)
+  for step in 0..72 {
+    expect (ledger.assign(step, :refill, 10) == 10) == (24 <= step < 48)
+  }
+}
