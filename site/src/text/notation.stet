@@ -1,0 +1,86 @@
+// Reads dates, times and amounts as meters and spreadsheets write them.
+import time { Date, TimeOfDay }
+import ../rules/clock { day }
+
+// Gallons and cubic feet are rounded to 10 milliliters, so that liters need only two decimals.
+pub table Unit | label: Str     | nanoliters: Int   | rounded_to: Int {
+  liters       | "Liters"       | 1_000_000_000     | 1
+  cubic_meters | "Cubic meters" | 1_000_000_000_000 | 1
+  gallons      | "US gallons"   | 3_785_411_784     | 10
+  cubic_feet   | "Cubic feet"   | 28_316_846_592    | 10
+}
+
+pub table DateOrder | label: Str {
+  month_first       | "March 4"
+  day_first         | "3 April"
+}
+
+pub table DecimalMark | label: Str | mark: u8 | grouping: u8 {
+  point               | "1,234.5"  | '.'      | ','
+  comma               | "1.234,5"  | ','      | '.'
+}
+
+pub data Notation {
+  unit: Unit = :liters,
+  date_order: DateOrder = :month_first,
+  decimal_mark: DecimalMark = :point,
+}
+
+// No meter's dial holds a million cubic meters.
+const most_milliliters = 1_000_000_000_000
+const zone_marks = ascii_set("z+-")
+
+pub fn read_date(text: Str, order: DateOrder) -> Date? {
+  dashed = text.replace("/", "-").replace(".", "-")
+  [first, second, third] = dashed.split('-').list() else return none
+  (a, b, c) = (try first.parse_digits(10), try second.parse_digits(10), try third.parse_digits(10))
+  if first.size == 4 { return Date.of(a, b, c) }
+  year = try match third.size {
+    2 => some(2000 + c)
+    4 => some(c)
+    else => none
+  }
+
+  if order == :month_first { Date.of(year, a, b) } else { Date.of(year, b, a) }
+}
+
+// Reads a time in lower case, such as "5:30pm" or "17:30:00.000+02:00", as seconds since midnight.
+fn read_time(text: Str) -> Int? {
+  (is_am, is_pm) = (text.ends_with("am"), text.ends_with("pm"))
+  end = if is_am or is_pm { text.size - 2 } else { text.bytes.find_in(zone_marks) else text.size }
+  parts = text.first_bytes(end).cut('.').0.split(':').list()
+  if parts.size is not 2..=3 { return none }
+
+  var hours = try parts[0].parse_digits(10)
+  if is_am or is_pm {
+    if hours is not 1..=12 { return none }
+    hours = hours % 12 + (if is_pm { 12 } else { 0 })
+  }
+
+  seconds = if parts.size == 3 { try parts[2].parse_digits(10) } else { 0 }
+  (try TimeOfDay.of(hours, try parts[1].parse_digits(10), seconds)).ms_since_midnight() / 1000
+}
+
+// The time is taken as it's written, whatever zone it names.
+pub fn Notation.read_moment(self, text: Str) -> Int? {
+  spaced = text.lower_ascii().replace("t", " ")
+  (date_text, some(time_text)) = spaced.trim().cut(' ') else return none
+  date = try read_date(date_text, @date_order)
+  Int(date.day_number()) * day + try read_time(time_text.replace(" ", ""))
+}
+
+pub fn Notation.read_milliliters(self, text: Str) -> Int? {
+  (whole_text, fraction_text) = text.trim().cut(@decimal_mark.mark)
+  groups = whole_text.split(@decimal_mark.grouping).list()
+  if groups[1..].any(group => group.size != 3) { return none }
+  whole = try groups.join("").parse_digits(10)
+  fraction = fraction_text else ""
+  if whole > most_milliliters or not fraction.bytes.all(it => it.is_digit()) { return none }
+
+  billionths = i128(whole) * 1_000_000_000
+    + i128(try fraction.first_bytes(9).pad_end(9, fill: '0').parse_digits(10))
+  divisor = i128(@unit.rounded_to) * 1_000_000_000_000_000
+  milliliters =
+    (billionths * i128(@unit.nanoliters) + divisor / 2) / divisor * i128(@unit.rounded_to)
+  if milliliters > most_milliliters { none } else { Int(milliliters) }
+}
