@@ -1,0 +1,137 @@
+// Reads the readings and the vacant dates that a host pastes.
+import csv
+import time { Date }
+import ../rules/clock { day_of, hour, since_midnight }
+import ../rules/house { Vacancy, weekday_of }
+import ../rules/meter { Meter, Reading, follows }
+import ./notation { DateOrder, Notation, read_date }
+
+pub type Problem =
+  | too_few
+  | bad_time(line: Int)
+  | bad_amount(line: Int)
+  | extra_column(line: Int)
+  | same_time(line: Int)
+  | runs_backward(line: Int)
+  | bad_dates(line: Int)
+  | dates_reversed(line: Int)
+
+pub fn Problem.message(self) -> Text {
+  match self {
+    :too_few => "It takes at least two readings, each on its own line."
+    :bad_time(line) => "Line {line} should begin with a date and a time, such as 2026-06-01 07:30."
+    :bad_amount(line) => "Line {line} should end with the meter's total. Is the number style right?"
+    :extra_column(line) => "Line {line} has too many columns. Keep just the time and the total."
+    :same_time(line) => "Line {line} gives a second, different total for the same time."
+    :runs_backward(line) =>
+      "The meter runs backward at line {line}. Each line needs its running total."
+    :bad_dates(line) => "Line {line} should be a date or two, such as 2026-06-08 to 2026-06-12."
+    :dates_reversed(line) => "Line {line} ends before it begins."
+  }
+}
+
+data Row { line: Int, reading: Reading }
+
+pub fn read_meter(text: Str, notation: Notation) -> Meter fails Problem {
+  var rows = read_rows(text, notation)
+  rows.sort_by(row => row.reading.at)
+  drop_repeated_hours(edit rows)
+
+  var readings = List<Reading>()
+  for row in rows {
+    if readings.last() is some(last) {
+      if last == row.reading { continue }
+      if last.at == row.reading.at { fail Problem.same_time(row.line) }
+      if last.total > row.reading.total { fail Problem.runs_backward(row.line) }
+    }
+
+    readings.push(row.reading)
+  }
+
+  Meter.of(readings) else fail Problem.too_few
+}
+
+fn read_rows(text: Str, notation: Notation) -> List<Row> fails Problem {
+  var rows = List<Row>()
+  for index, line in text.lines() {
+    cells = cells_of(line)
+    first = cells.first() else continue
+    is_heading = rows.is_empty() and not first[0].is_digit()
+    if not is_heading { rows.push(read_row(cells, index + 1, notation)) }
+  }
+
+  rows
+}
+
+// The cells of a line that aren't blank.
+fn cells_of(line: Str) -> List<Text> {
+  separator: csv.Separator = if line.has('\t') { '\t' } else if line.has(';') { ';' } else { ',' }
+  if not line.has(separator) {
+    (moment, total) = line.trim().cut_last(' ')
+    return trimmed([moment, total else ""])
+  }
+
+  rows = csv.rows(line, separator) catch _ { return trimmed([line]) }
+  trimmed(rows.first() else return [])
+}
+
+fn trimmed(cells: [Text]) -> List<Text> {
+  cells.map(cell => Text(cell.trim())).filter(cell => not cell.is_empty())
+}
+
+// The date and the time may share a cell, or have one each.
+fn read_row(cells: [Text], line: Int, notation: Notation) -> Row fails Problem {
+  time_cells = if cells[0].has(':') { 1 } else { min(2, cells.size) }
+  at = notation.read_moment(cells[..time_cells].join(" ")) else fail Problem.bad_time(line)
+  if cells.size > time_cells + 1 { fail Problem.extra_column(line) }
+  amount = cells.get(time_cells) else fail Problem.bad_amount(line)
+  total = notation.read_milliliters(amount) else fail Problem.bad_amount(line)
+  Row { line, reading: Reading { at, total } }
+}
+
+// When the clocks go back, an hour early on a Sunday is logged twice. That hour becomes a gap.
+fn drop_repeated_hours(edit rows: List<Row>) {
+  var repeated = Set<Int>()
+  for i in 1..rows.size {
+    at = rows[i].reading.at
+    if not follows(rows[i - 1].reading, rows[i].reading)
+        and rows[i - 1].reading != rows[i].reading
+        and may_repeat(at) {
+      repeated.add(at.floor_div(hour))
+    }
+  }
+
+  rows.retain(row => not repeated.has(row.reading.at.floor_div(hour)))
+}
+
+fn may_repeat(at: Int) -> Bool {
+  month = Date.from_day_number(day_of(at)).month
+  weekday_of(day_of(at)) == 6 and since_midnight(at) < 4 * hour and month is 3 | 4 | 10 | 11
+}
+
+pub fn read_vacancies(text: Str, order: DateOrder) -> List<Vacancy> fails Problem {
+  var vacancies = List<Vacancy>()
+  for index, line in text.lines() {
+    if line.is_blank() { continue }
+    vacancy = read_vacancy(line, order) else fail Problem.bad_dates(index + 1)
+    if vacancy.last < vacancy.first { fail Problem.dates_reversed(index + 1) }
+    vacancies.push(vacancy)
+  }
+
+  vacancies
+}
+
+fn read_vacancy(line: Str, order: DateOrder) -> Vacancy? {
+  var spaced = line.lower_ascii()
+  for joiner in ["to", " - ", "–", ",", ";"] { spaced = spaced.replace(joiner, " ") }
+  words = spaced.words().list()
+  if words.size is not 1..=2 { return none }
+  Vacancy {
+    first: try read_date(words[0], order),
+    last: try read_date(words[words.size - 1], order),
+  }
+}
+
+pub fn write_vacancies(vacancies: [Vacancy]) -> Text {
+  vacancies.map(it => "{it.first} to {it.last}").join("\n")
+}

@@ -1,0 +1,51 @@
+import ../helpers { at, vacancy }
+
+fn read(text: Str) -> List<Reading> { read_meter(text, Notation {}).readings }
+
+test "readings may have a heading, any separator, repeats and any order" {
+  text = each(
+    "time,total\n2026-06-01 00:00,1000\n\n2026-06-01 00:01,1002.5\n",
+    "2026-06-01 00:01  1002.5\r\n2026-06-01 00:00 1000",
+    "6/1/2026\t12:00 AM\t1,000\n6/1/2026\t12:01 AM\t1,002.5",
+    "\u{feff}2026-06-01T00:00Z;1000;\n2026-06-01T00:00Z;1000;\n2026-06-01T00:01Z;1002.5;",
+    "\"2026-06-01 00:00\",\"1,000\"\n\"2026-06-01 00:01\",\"1,002.5\"",
+  )
+  expect read(text) == [
+    Reading { at: at("06-01 00:00"), total: 1_000_000 },
+    Reading { at: at("06-01 00:01"), total: 1_002_500 },
+  ]
+}
+
+test "a mistake is reported with its line" {
+  start = "time,total\n2026-06-01 00:00,10\n"
+  expect read(start) fails Problem.too_few
+  expect read("{start}noon,11") fails Problem.bad_time(3)
+  expect read("{start}2026-06-01 00:01,lots") fails Problem.bad_amount(3)
+  expect read("{start}2026-06-01 00:01,") fails Problem.bad_amount(3)
+  expect read("{start}2026-06-01 00:01,11,5") fails Problem.extra_column(3)
+  expect read("{start}2026-06-01 00:00,11") fails Problem.same_time(3)
+  expect read("{start}2026-06-01 00:01,9") fails Problem.runs_backward(3)
+}
+
+test "the hour that repeats when the clocks go back is left out, and its water kept" {
+  times = ["00:30", "01:00", "01:30", "01:00", "01:30", "02:00"]
+  text = List.filled_by(6, i => "2026-11-01 {times[i]},{i}").join("\n")
+  expect read(text)
+    == [Reading { at: at("11-01 00:30"), total: 0 }, Reading { at: at("11-01 02:00"), total: 5000 }]
+}
+
+test "vacant dates come one or two to a line" {
+  text = "2026-06-08 to 2026-06-12\n\n20/6/2026\n1/7/26 - 3/7/26\n2026-08-01,2026-08-02"
+  vacancies = read_vacancies(text, :day_first)
+  expect vacancies == [
+    vacancy("06-08", "06-12"), vacancy("06-20", "06-20"), vacancy("07-01", "07-03"),
+    vacancy("08-01", "08-02"),
+  ]
+  expect read_vacancies(write_vacancies(vacancies), :month_first) == vacancies
+  expect read_vacancies("2026-06-08\nsoon", :day_first) fails Problem.bad_dates(2)
+  expect read_vacancies("2026-06-08 to 2026-06-07", :day_first) fails Problem.dates_reversed(1)
+}
+
+test "no text makes it panic" (text: Text) {
+  _ = read("2026-06-01 00:00,10\n{text}") catch _ { return }
+}
