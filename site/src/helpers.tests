@@ -1,4 +1,6 @@
 import time
+import ./rules/accounts { Account }
+import ./rules/ledger { Ledger }
 import ./rules/clock { minute }
 import ./rules/house { MinuteOfDay, RunMinutes, Vacancy, Watering }
 import ./rules/meter { Meter, Reading }
@@ -39,4 +41,9 @@ pub fn watering(days: Str, start: MinuteOfDay, minutes: RunMinutes) -> Watering 
   var weekdays = [false; 7]
   for i in 0..7 { weekdays[i] = days[i] != '-' }
   Watering { weekdays, start, minutes }
+}
+
+// What an account was given in each step.
+pub fn shares_of(ledger: Ledger, account: Account) -> List<Int> {
+  ledger.entries.map(it => it.share(account))
 }

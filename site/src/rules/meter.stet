@@ -16,6 +16,8 @@ pub type Meter {
   pub readonly spacing: Int,
   // The least that the dial is ever seen to move.
   pub readonly tick: Int,
+  // The last decimal place that the totals need, as liters: 100, 10 or 1 milliliters.
+  grain: Int,
 }
   claim @readings.size >= 2
   claim every i in 1..@readings.size { follows(@readings[i - 1], @readings[i]) }
@@ -37,7 +39,8 @@ pub fn Meter.of(take readings: List<Reading>) -> Meter? {
   }
 
   (spacing, tick) = (median_spacing(readings), least_movement(readings))
-  Meter { readings, spacing, tick }
+  grain = [100, 10].first_where(size => readings.all(it => it.total % size == 0)) else 1
+  Meter { readings, spacing, tick, grain }
 }
 
 fn median_spacing(readings: [Reading]) -> Int {
@@ -88,3 +91,6 @@ pub fn Meter.steps_in(self, span: Span) -> Steps {
   to = @readings.partition_point(it => it.at < span.end).clamp(from, @step_count())
   Steps { from, to }
 }
+
+// Rounds an estimate, so that it has no more decimals than the readings have.
+pub fn Meter.rounded(self, volume: Int) -> Int { (volume + @grain / 2) / @grain * @grain }
