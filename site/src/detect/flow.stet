@@ -1,5 +1,7 @@
 // Ways to look at the water that the ledger has yet to explain. A rate is in liters a minute.
+import ../rules/accounts { Account }
 import ../rules/ledger { Ledger }
+import ../rules/meter { Steps }
 
 pub fn rate_of(volume: Int, seconds: Int) -> F64 { F64(volume) * 0.06 / F64(seconds) }
 
@@ -10,4 +12,78 @@ pub fn volume_at(rate: F64, seconds: Int) -> Int {
 
 pub fn rate_left(ledger: Ledger, step: Int) -> F64 {
   rate_of(ledger.unexplained(step), ledger.meter.seconds(step))
+}
+
+pub fn rates_left(ledger: Ledger, steps: Steps) -> List<F64> {
+  List.filled_by(steps.count(), i => rate_left(ledger, steps.from + i))
+}
+
+pub fn volumes_left(ledger: Ledger, steps: Steps) -> List<Int> {
+  List.filled_by(steps.count(), i => ledger.unexplained(steps.from + i))
+}
+
+pub fn median(take rates: List<F64>) -> F64 {
+  require not rates.is_empty()
+
+  rates.sort_with((a, b) => a < b)
+  rates[rates.size / 2]
+}
+
+// The unbroken runs of steps that pass a test.
+pub fn runs_where(steps: Steps, passes: fn(Int) -> Bool) -> List<Steps> {
+  var runs = List<Steps>(), from = steps.from
+  for step in steps.from..=steps.to {
+    if step < steps.to and passes(step) { continue }
+    if from < step { runs.push(Steps { from, to: step }) }
+    from = step + 1
+  }
+
+  runs
+}
+
+// Water that flows without a pause. It may be one use, or several that overlap.
+pub data Burst { steps: Steps, start: Int, seconds: Int, volume: Int }
+
+pub fn Burst.new(ledger: Ledger, steps: Steps) -> Burst {
+  span = ledger.meter.span_of(steps)
+  Burst {
+    steps,
+    start: span.start,
+    seconds: span.seconds(),
+    volume: volumes_left(ledger, steps).sum(),
+  }
+}
+
+pub fn bursts_in(ledger: Ledger, steps: Steps) -> List<Burst> {
+  runs_where(steps, step => ledger.unexplained(step) > 0).map(run => Burst(ledger, run))
+}
+
+pub fn all_bursts(ledger: Ledger) -> List<Burst> { bursts_in(ledger, ledger.meter.all_steps()) }
+
+// Peels a level use from underneath whatever overlaps it. The steps on either side are where it
+// was turned on and off.
+pub fn peel_bottom(edit ledger: Ledger, steps: Steps, account: Account, rate: F64) {
+  for step in max(0, steps.from - 1)..min(steps.to + 1, ledger.entries.size) {
+    level = ledger.meter.rounded(volume_at(rate, ledger.meter.seconds(step)))
+    left = ledger.unexplained(step)
+    is_alone = left <= level + level / 25 + ledger.meter.tick
+    ledger.assign(step, account, if is_alone { left } else { level })
+  }
+}
+
+// Peels a short use of known volume off the top of whatever it overlaps, highest water first.
+pub fn peel_top(edit ledger: Ledger, steps: Steps, account: Account, volume: Int) {
+  volumes = volumes_left(ledger, steps)
+  var level = 0, highest = 0
+  for i, next in volumes.sorted().reversed() {
+    highest += next
+    level = max(level, (highest - volume) / (i + 1))
+  }
+
+  level = ledger.meter.rounded(level)
+  for i, left in volumes { ledger.assign(steps.from + i, account, left - level) }
+}
+
+pub fn assign_all(edit ledger: Ledger, steps: Steps, account: Account) {
+  for step in steps.from..steps.to { ledger.assign(step, account, ledger.unexplained(step)) }
 }

@@ -2,6 +2,9 @@
 // A "step" is the time between one reading and the next, and has the number of the earlier one.
 import ./clock { Span, minute }
 
+// Two steps of one gallon can differ by this much, once they're in milliliters.
+const rounding_error = 10
+
 // `total` is the running total on the meter's dial.
 pub data Reading { at: Int, total: Int }
 
@@ -14,7 +17,7 @@ pub type Meter {
   pub readonly readings: List<Reading>,
   // The usual number of seconds between two readings.
   pub readonly spacing: Int,
-  // The least that the dial is ever seen to move.
+  // The smallest amount that the dial is seen to count.
   pub readonly tick: Int,
   // The last decimal place that the totals need, as liters: 100, 10 or 1 milliliters.
   grain: Int,
@@ -38,7 +41,7 @@ pub fn Meter.of(take readings: List<Reading>) -> Meter? {
     if not follows(readings[i - 1], readings[i]) { return none }
   }
 
-  (spacing, tick) = (median_spacing(readings), least_movement(readings))
+  (spacing, tick) = (median_spacing(readings), least_change(readings))
   grain = [100, 10].first_where(size => readings.all(it => it.total % size == 0)) else 1
   Meter { readings, spacing, tick, grain }
 }
@@ -49,11 +52,14 @@ fn median_spacing(readings: [Reading]) -> Int {
   spacings[(spacings.size - 1) / 2]
 }
 
-fn least_movement(readings: [Reading]) -> Int {
-  var least = 0
+// A leaking house's dial never stands still, so this goes by how little its movement ever changes.
+fn least_change(readings: [Reading]) -> Int {
+  var least = 0, previous = 0
   for i in 1..readings.size {
     moved = readings[i].total - readings[i - 1].total
-    if moved > 0 and (least == 0 or moved < least) { least = moved }
+    change = (moved - previous).abs()
+    if change > rounding_error and (least == 0 or change < least) { least = change }
+    previous = moved
   }
 
   least

@@ -29,3 +29,8 @@ test "a span takes in every step that it overlaps" {
   expect meter.steps_in(Span { start: start - 99, end: start }).count() == 0
   expect meter.steps_in(Span { start: start + 240, end: start + 999 }).count() == 0
 }
+
+test "the tick is found even if the water never stops" {
+  expect meter_moving([900, 1000, 900]).tick == 100
+  expect meter_moving([3780, 3790, 0]).tick == 3780
+}
