@@ -47,3 +47,18 @@ pub fn watering(days: Str, start: MinuteOfDay, minutes: RunMinutes) -> Watering 
 pub fn shares_of(ledger: Ledger, account: Account) -> List<Int> {
   ledger.entries.map(it => it.share(account))
 }
+
+// Minute-by-minute volumes, in which each use is added from its own first minute on.
+pub fn minutes_with(size: Size, uses: [(Int, List<Int>)]) -> List<Int> {
+  var volumes = List.filled(size, 0)
+  for (start, use) in uses {
+    for i, volume in use { volumes[start + i] += volume }
+  }
+
+  volumes
+}
+
+pub const flush: List<Int> = [4000, 2000]
+pub const rinse: List<Int> = [700, 600]
+pub const shower: List<Int> = [3000, 8000, 8000, 8000, 8000, 8000, 8000, 5000]
+pub const dishes = minutes_with(52, [(0, [2500, 1500]), (20, [2500, 500]), (50, [2500, 1500])])

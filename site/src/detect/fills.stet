@@ -1,0 +1,67 @@
+// Compares bursts with one another, to find the fills that make up an appliance's cycle.
+import json { Json }
+import ../rules/meter { Meter }
+import ./flow { Burst }
+
+// One opening of a valve, `offset` seconds after its use began.
+pub data Fill { offset: Int, seconds: Int, volume: Int }
+pub Fill is Json
+
+pub fn Fill.new(burst: Burst, use_start: Int) -> Fill {
+  Fill { offset: burst.start - use_start, seconds: burst.seconds, volume: burst.volume }
+}
+
+// How far a burst's volume may be from this fill's. A coarse meter's tick widens that, up to a
+// point.
+pub fn Fill.slack(self, meter: Meter) -> Int { max(@volume / 10, min(meter.tick, @volume / 2)) }
+
+pub fn Fill.is_like(self, burst: Burst, meter: Meter) -> Bool {
+  (burst.volume - @volume).abs() <= @slack(meter)
+    and (burst.seconds - @seconds).abs() <= @seconds / 4 + meter.spacing
+}
+
+// How early or late a fill may come. A cycle drifts as it heats its water.
+pub fn Fill.leeway(self, meter: Meter) -> Int { 90 + meter.spacing + @offset / 30 }
+
+// The position of the burst that is this fill, for a use that began at `use_start`.
+pub fn Fill.find_in(self, bursts: [Burst], use_start: Int, meter: Meter) -> Int? {
+  due = use_start + @offset
+  leeway = @leeway(meter)
+  for i in bursts.partition_point(it => it.start < due - leeway)..bursts.size {
+    if bursts[i].start > due + leeway { break }
+    if @is_like(bursts[i], meter) { return i }
+  }
+
+  none
+}
+
+// Bursts that come together again and again. The more there are, and the more reliably the rest
+// follow the first, the higher the score.
+pub data Rhythm { bursts: List<Burst>, score: F64 }
+
+// Finds which of the `candidates` keep the first one company elsewhere in the season.
+pub fn rhythm_from(candidates: [Burst], season: [Burst], meter: Meter) -> Rhythm? {
+  first = try candidates.first()
+  fills = candidates.map(burst => Fill(burst, first.start))
+  openings = season.filter(burst => burst != first and fills[0].is_like(burst, meter))
+
+  var sightings = Map<List<Int>, Int>()
+  for opening in openings {
+    var present: List<Int> = [0]
+    for i in 1..fills.size {
+      if fills[i].find_in(season, opening.start, meter) is some(at) and season[at] != opening {
+        present.push(i)
+      }
+    }
+
+    if present.size > 1 { sightings.get_or_insert(present, 0) += 1 }
+  }
+
+  sightings.retain((_, count) => count >= 2)
+  strongest(sightings.map((present, count) => Rhythm {
+    bursts: present.map(i => candidates[i]),
+    score: F64(count * Int(present.size).pow(4)) / F64(openings.size),
+  }))
+}
+
+pub fn strongest(rhythms: [Rhythm]) -> Rhythm? { rhythms.max_by(it => it.score) }
