@@ -80,8 +80,12 @@ pub fn peel_top(edit ledger: Ledger, steps: Steps, account: Account, volume: Int
     level = max(level, (highest - volume) / (i + 1))
   }
 
-  level = ledger.meter.rounded(level)
-  for i, left in volumes { ledger.assign(steps.from + i, account, left - level) }
+  // The running total is rounded, so that the steps' errors don't add up.
+  var due = 0, taken = 0
+  for i, left in volumes {
+    due += max(0, left - level)
+    taken += ledger.assign(steps.from + i, account, ledger.meter.rounded(due) - taken)
+  }
 }
 
 pub fn assign_all(edit ledger: Ledger, steps: Steps, account: Account) {

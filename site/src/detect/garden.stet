@@ -12,9 +12,14 @@ fn watering_times(ledger: Ledger) -> List<Steps> {
   )
 }
 
-// Takes the sprinklers' level flow, and leaves what's on top of it for the fixtures.
+// Takes the sprinklers' level flow. If anyone is home, what's on top is left for the fixtures.
 pub fn assign_sprinklers(edit ledger: Ledger) {
   for steps in watering_times(ledger) {
+    if ledger.entries[steps.from].is_vacant {
+      flow.assign_all(edit ledger, steps, :garden)
+      continue
+    }
+
     Span { start, end } = ledger.meter.span_of(steps)
     inner = ledger.meter.steps_in(Span { start: start + watering_grace, end: end - watering_grace })
     if inner.count() == 0 { continue }

@@ -1,0 +1,58 @@
+// Takes a season's water apart, a layer at a time. The surest matches go first, and each layer
+// that's peeled away uncovers what overlapped it.
+import ../rules/house { House }
+import ../rules/ledger { Ledger }
+import ../rules/meter { Meter }
+import ./cycles
+import ./examples { Example }
+import ./fills { Fill }
+import ./flow
+import ./garden
+import ./showers
+import ./toilets
+import ./trickle
+
+// What can be told with no examples at all.
+pub fn baseline(meter: Meter, house: House) -> Ledger {
+  claim result.meter == meter and result.house == house
+
+  var ledger = Ledger(meter, house)
+  trickle.assign_trickles(edit ledger)
+  garden.assign_sprinklers(edit ledger)
+  ledger
+}
+
+pub fn explain(take ledger: Ledger, examples: [Example]) -> Ledger {
+  claim result.meter == old ledger.meter and result.house == old ledger.house
+
+  machines = examples.filter(it => it.fixture.has_cycle)
+  shower_heads = examples.filter(it => it.fixture == :shower)
+  tanks = examples.filter(it => it.fixture == :toilet).map(it => it.fills[0])
+  taps = examples.filter(it => it.fixture == :tap).map(it => it.fills[0])
+
+  for may_overlap in [false, true] {
+    for machine in machines { cycles.assign_cycles(edit ledger, machine, may_overlap) }
+    for shower in shower_heads { showers.assign_showers(edit ledger, shower) }
+    for tank in tanks { toilets.assign_flushes(edit ledger, tank) }
+  }
+
+  for tank in tanks {
+    toilets.assign_hidden_flushes(edit ledger, tank)
+    toilets.assign_flushes(edit ledger, tank)
+    toilets.assign_top_ups(edit ledger, tank)
+  }
+
+  garden.assign_rest(edit ledger)
+  for tap in taps { assign_taps(edit ledger, tap) }
+  ledger
+}
+
+// A tap has no shape of its own, so it takes the small uses that are left while someone is home.
+fn assign_taps(edit ledger: Ledger, example: Fill) {
+  for burst in flow.all_bursts(ledger) {
+    is_small = burst.volume <= 3 * example.volume and burst.seconds <= 4 * example.seconds
+    if is_small and not ledger.entries[burst.steps.from].is_vacant {
+      flow.assign_all(edit ledger, burst.steps, :tap)
+    }
+  }
+}

@@ -1,0 +1,58 @@
+import ../helpers { dishes, flush, meter_moving, minutes_with, rinse, shower, vacancy, watering }
+import ../rules/accounts { Account }
+import ../rules/meter { Steps }
+import ./examples { learn }
+
+const second_day = 1440
+const empty_house = House { vacancies: [vacancy("06-02", "06-02")] }
+
+// Labels one of each fixture on the first day, and returns what's made of the second day's uses.
+fn explained(uses: [(Int, List<Int>)], house: House = House {}) -> List<(Account, Int)> {
+  labeled: List<(Int, List<Int>)> = [(0, flush), (10, shower), (30, rinse), (100, dishes)]
+  later = uses.map(((start, use)) => (second_day + start, use))
+  base = baseline(meter_moving(minutes_with(2 * second_day, labeled + later)), house)
+  examples = [
+    learn(base, :toilet, Steps { from: 0, to: 5 }),
+    learn(base, :shower, Steps { from: 5, to: 25 }),
+    learn(base, :tap, Steps { from: 25, to: 35 }),
+    learn(base, :dishwasher, Steps { from: 90, to: 160 }),
+  ]
+  totals = explain(base, examples).totals(Steps { from: second_day, to: 2 * second_day })
+  Account.all.map(it => (it, totals[Int(it)])).filter(it => it.1 > 0)
+}
+
+test "a flush is peeled off a shower" {
+  expect explained([(10, shower), (13, flush)]) == [(:shower, 56_000), (:toilet, 6000)]
+}
+
+test "a cycle is found even if its first fill is under a shower" {
+  expect explained([(10, shower), (12, dishes)]) == [(:shower, 56_000), (:dishwasher, 11_000)]
+}
+
+test "a fill and a flush that come together are told apart" {
+  expect explained([(10, dishes), (31, flush)]) == [(:dishwasher, 11_000), (:toilet, 6000)]
+}
+
+test "a flush is told from the hand wash after it" {
+  expect explained([(10, flush), (12, rinse)]) == [(:toilet, 6000), (:tap, 1300)]
+}
+
+test "a hose stays unexplained, apart from the flush on top" {
+  expect explained([(10, List.filled(12, 15_000)), (14, flush)])
+    == [(:toilet, 6000), (:unexplained, 180_000)]
+}
+
+test "a flush in an empty house is a refill" {
+  expect explained([(10, flush)], house: empty_house) == [(:refill, 6000)]
+}
+
+test "small top-ups in an empty house count once there are three" {
+  expect explained([(10, [2000]), (90, [2000])], house: empty_house) == [(:unexplained, 4000)]
+  expect explained([(10, [2000]), (90, [2000]), (170, [2100])], house: empty_house)
+    == [(:refill, 6100)]
+}
+
+test "a timer that waters the pots with one tankful isn't a toilet refilling" {
+  house = House { ..empty_house, waterings: [watering("-T-----", 300, 2)] }
+  expect explained([(each(293, 300, 308), flush)], house: house) == [(:garden, 6000)]
+}

@@ -1,0 +1,54 @@
+// Finds an appliance's cycles: the example's fills, at the example's distances.
+import ../rules/accounts { Account }
+import ../rules/clock { Span }
+import ../rules/ledger { Ledger }
+import ../rules/meter { Steps }
+import ./examples { Example }
+import ./fills { Fill }
+import ./flow { Burst }
+
+// A fill either shows as a burst of its own, or is hidden in other water.
+type Sighting = alone(Steps) | hidden(steps: Steps, volume: Int)
+
+// `may_overlap` also takes a cycle that has up to two fifths of its fills hidden.
+pub fn assign_cycles(edit ledger: Ledger, example: Example, may_overlap: Bool) {
+  bursts = flow.all_bursts(ledger)
+  most_hidden = if may_overlap { example.fills.size * 2 / 5 } else { 0 }
+  for burst in bursts {
+    for fill in example.fills[..most_hidden + 1] {
+      if not fill.is_like(burst, ledger.meter) { continue }
+      cycle = find_cycle(ledger, bursts, example, burst.start - fill.offset) else continue
+      if cycle.count(it => it is :hidden(_, _)) <= most_hidden {
+        assign_cycle(edit ledger, cycle, example.fixture.account)
+      }
+    }
+  }
+}
+
+fn find_cycle(ledger: Ledger, bursts: [Burst], example: Example, start: Int) -> List<Sighting>? {
+  var cycle = List<Sighting>()
+  for fill in example.fills { cycle.push(try find_fill(ledger, bursts, fill, start)) }
+  cycle
+}
+
+fn find_fill(ledger: Ledger, bursts: [Burst], fill: Fill, start: Int) -> Sighting? {
+  meter = ledger.meter
+  if fill.find_in(bursts, start, meter) is some(i) {
+    is_taken = ledger.unexplained(bursts[i].steps.from) == 0
+    return if is_taken { none } else { :alone(bursts[i].steps) }
+  }
+
+  (due, leeway) = (start + fill.offset, fill.leeway(meter))
+  steps = meter.steps_in(Span { start: due - leeway, end: due + fill.seconds + leeway })
+  if flow.volumes_left(ledger, steps).sum() < fill.volume { return none }
+  :hidden(steps, fill.volume)
+}
+
+fn assign_cycle(edit ledger: Ledger, cycle: [Sighting], account: Account) {
+  for sighting in cycle {
+    match sighting {
+      :alone(steps) => flow.assign_all(edit ledger, steps, account)
+      :hidden(steps, volume) => flow.peel_top(edit ledger, steps, account, volume)
+    }
+  }
+}
