@@ -54,7 +54,7 @@ fn midnight(month: Int, day_of_month: Int) -> Int {
 // `flow` has the milliliters that passed in each minute of the season.
 type Simulation { rng: Rng, flow: List<Int>, truth: Shares = [0; 10] }
 
-pub fn simulate_season(seed: Int = 7) -> Season {
+pub fn simulate_season(seed: Int = 1) -> Season {
   var simulation = Simulation {
     rng: random.new(seed),
     flow: List.filled(season.seconds() / minute, 0),

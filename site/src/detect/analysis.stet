@@ -33,9 +33,9 @@ pub fn explain(take ledger: Ledger, examples: [Example]) -> Ledger {
   for may_overlap in [false, true] {
     for machine in machines { cycles.assign_cycles(edit ledger, machine, may_overlap) }
     for shower in shower_heads { showers.assign_showers(edit ledger, shower) }
-    for tank in tanks { toilets.assign_flushes(edit ledger, tank) }
   }
 
+  for tank in tanks { toilets.assign_flushes(edit ledger, tank) }
   for tank in tanks {
     toilets.assign_hidden_flushes(edit ledger, tank)
     toilets.assign_flushes(edit ledger, tank)
@@ -50,7 +50,7 @@ pub fn explain(take ledger: Ledger, examples: [Example]) -> Ledger {
 // A tap has no shape of its own, so it takes the small uses that are left while someone is home.
 fn assign_taps(edit ledger: Ledger, example: Fill) {
   for burst in flow.all_bursts(ledger) {
-    is_small = burst.volume <= 3 * example.volume and burst.seconds <= 4 * example.seconds
+    is_small = burst.volume <= 5 * example.volume and burst.seconds <= 4 * example.seconds
     if is_small and not ledger.entries[burst.steps.from].is_vacant {
       flow.assign_all(edit ledger, burst.steps, :tap)
     }

@@ -60,7 +60,8 @@ pub fn learn(baseline: Ledger, fixture: Fixture, steps: Steps) -> Example fails 
 fn without_strays(selected: [Burst], baseline: Ledger) -> List<Burst> {
   if selected.size == 1 { return selected }
   season = flow.all_bursts(baseline)
-  rhythms = List.filled_by(selected.size, i => rhythm_from(selected[i..], season, baseline.meter))
+  likely = fills.without_unattended(selected, baseline)
+  rhythms = List.filled_by(likely.size, i => rhythm_from(likely[i..], season, baseline.meter))
   rhythm = strongest(rhythms.filter_map(it => it)) else return selected
   rhythm.bursts
 }

@@ -1,5 +1,7 @@
 // Compares bursts with one another, to find the fills that make up an appliance's cycle.
 import json { Json }
+import ../rules/clock { day }
+import ../rules/ledger { Ledger }
 import ../rules/meter { Meter }
 import ./flow { Burst }
 
@@ -21,7 +23,7 @@ pub fn Fill.is_like(self, burst: Burst, meter: Meter) -> Bool {
 }
 
 // How early or late a fill may come. A cycle drifts as it heats its water.
-pub fn Fill.leeway(self, meter: Meter) -> Int { 90 + meter.spacing + @offset / 30 }
+pub fn Fill.leeway(self, meter: Meter) -> Int { 150 + meter.spacing + @offset / 30 }
 
 // The position of the burst that is this fill, for a use that began at `use_start`.
 pub fn Fill.find_in(self, bursts: [Burst], use_start: Int, meter: Meter) -> Int? {
@@ -39,13 +41,16 @@ pub fn Fill.find_in(self, bursts: [Burst], use_start: Int, meter: Meter) -> Int?
 // follow the first, the higher the score.
 pub data Rhythm { bursts: List<Burst>, score: F64 }
 
+// How often each group of candidates, by their positions, was seen with none of the others.
+type Sightings = Map<List<Int>, Int>
+
 // Finds which of the `candidates` keep the first one company elsewhere in the season.
 pub fn rhythm_from(candidates: [Burst], season: [Burst], meter: Meter) -> Rhythm? {
   first = try candidates.first()
   fills = candidates.map(burst => Fill(burst, first.start))
   openings = season.filter(burst => burst != first and fills[0].is_like(burst, meter))
 
-  var sightings = Map<List<Int>, Int>()
+  var sightings: Sightings = Map()
   for opening in openings {
     var present: List<Int> = [0]
     for i in 1..fills.size {
@@ -57,11 +62,43 @@ pub fn rhythm_from(candidates: [Burst], season: [Burst], meter: Meter) -> Rhythm
     if present.size > 1 { sightings.get_or_insert(present, 0) += 1 }
   }
 
-  sightings.retain((_, count) => count >= 2)
-  strongest(sightings.map((present, count) => Rhythm {
-    bursts: present.map(i => candidates[i]),
-    score: F64(count * Int(present.size).pow(4)) / F64(openings.size),
+  strongest(sightings.keys().filter(group => holds_together(group, sightings)).map(group => Rhythm {
+    bursts: group.map(i => candidates[i]),
+    score: F64(times_seen(group, sightings) - 1) * weight(group) / F64(openings.size),
   }))
 }
 
+// Two bursts often come together by chance, so a pair weighs little.
+fn weight(group: [Int]) -> F64 { F64(group.size) - 1.8 }
+
+fn times_seen(group: [Int], sightings: Sightings) -> Int {
+  var times = 0
+  for present, count in sightings {
+    if group.all(i => present.has(i)) { times += count }
+  }
+
+  times
+}
+
+// A burst that only joins the others now and then is there by chance.
+fn holds_together(group: [Int], sightings: Sightings) -> Bool {
+  times = times_seen(group, sightings)
+  if times < 2 { return false }
+  group.size == 2
+    or group[1..].all(i => 3 * times >= 2 * times_seen(group.filter(it => it != i), sightings))
+}
+
 pub fn strongest(rhythms: [Rhythm]) -> Rhythm? { rhythms.max_by(it => it.score) }
+
+// Leaves out the bursts of a size that keeps coming while the house is empty. A leaking toilet has
+// a rhythm too, and learning that as a machine's would hide the leak.
+pub fn without_unattended(bursts: [Burst], ledger: Ledger) -> List<Burst> {
+  vacant_days = ledger.entries.count(it => it.is_vacant) * ledger.meter.spacing / day
+  unattended = flow.all_bursts(ledger).filter(it => ledger.entries[it.steps.from].is_vacant)
+  volumes = unattended.map(it => it.volume).sorted()
+  bursts.filter(burst => {
+    from = volumes.partition_point(it => it < burst.volume - burst.volume / 10)
+    to = volumes.partition_point(it => it <= burst.volume + burst.volume / 10)
+    to - from <= 4 * (vacant_days + 1)
+  })
+}

@@ -1,0 +1,67 @@
+// Points out uses that look like a typical fixture. Nothing is labeled until the host agrees.
+import ../rules/clock { hour, minute }
+import ../rules/ledger { Ledger }
+import ../rules/meter { Meter, Steps }
+import ./examples { Fixture }
+import ./fills { Rhythm, rhythm_from, without_unattended }
+import ./flow { Burst }
+
+const most_offered = 8
+const most_cycles_tried = 150
+
+// For a machine, this describes its first fill.
+table is_typical(fixture: Fixture, liters: Int, minutes: Int) -> Bool {
+  :toilet     | 5..=13   | 0..=4  => true
+  :shower     | 30..=130 | 5..=20 => true
+  :washer     | 10..=45  | 0..=5  => true
+  :dishwasher | 3..=4    | 0..=4  => true
+  :tap        | 1        | 0..=2  => true
+  _           | _        | _      => false
+}
+
+// The best come first.
+pub fn suggest(baseline: Ledger, fixture: Fixture) -> List<Steps> {
+  season = flow.all_bursts(baseline)
+  typical = season.filter(
+    it => is_typical(fixture, it.volume / 1000, (it.seconds - baseline.meter.spacing) / minute)
+  )
+  var found = if fixture.has_cycle {
+    cycles_from(
+      without_unattended(typical, baseline),
+      without_unattended(season, baseline),
+      baseline.meter,
+    )
+  } else {
+    most_ordinary(typical)
+  }
+
+  found.truncate(most_offered)
+  found
+}
+
+fn most_ordinary(bursts: [Burst]) -> List<Steps> {
+  if bursts.is_empty() { return [] }
+  volume = flow.median(bursts.map(it => F64(it.volume)))
+  rate = flow.median(bursts.map(it => flow.rate_of(it.volume, it.seconds)))
+  ranked = bursts.sorted_by(
+    it => (F64(it.volume) / volume - 1.0).abs()
+      + (flow.rate_of(it.volume, it.seconds) / rate - 1.0).abs()
+  )
+  ranked.map(it => it.steps)
+}
+
+fn cycles_from(openings: [Burst], season: [Burst], meter: Meter) -> List<Steps> {
+  var rhythms = List<Rhythm>()
+  for opening in openings[..min(openings.size, most_cycles_tried)] {
+    from = season.partition_point(it => it.start < opening.start)
+    to = season.partition_point(it => it.start < opening.start + 2 * hour)
+    sizable = season[from..to].filter(it => 4 * it.volume >= opening.volume)
+    if rhythm_from(sizable, season, meter) is some(rhythm) { rhythms.push(rhythm) }
+  }
+
+  rhythms.sort_by(it => -it.score)
+  rhythms.map(it => Steps {
+    from: it.bursts[0].steps.from,
+    to: it.bursts[it.bursts.size - 1].steps.to,
+  })
+}
