@@ -1,0 +1,127 @@
+// Gathers the water that the ledger has put down to leaks into the leaks that the page reports.
+import ./accounts { Account }
+import ./clock { Span, day, hour, minute }
+import ./ledger { Ledger }
+import ./meter { Steps }
+
+// A leak has stopped once it's been watched for and not seen for `silence`. Its start is known if
+// it was watched for throughout the `lead` before it.
+pub table Kind | account: Account | silence: Int | lead: Int {
+  trickle      | :trickle         | 6 * hour     | 30 * minute
+  refill       | :refill          | 2 * day      | 6 * hour
+}
+
+// `watched` counts the seconds of its span in which it could have been seen.
+pub data Leak {
+  kind: Kind,
+  steps: Steps,
+  span: Span,
+  volume: Int,
+  bursts: Int,
+  watched: Int,
+  is_start_known: Bool,
+  has_stopped: Bool,
+}
+
+// The leaks, in the order that they began.
+pub fn find_leaks(ledger: Ledger) -> List<Leak> {
+  claim every leak in result {
+    begins_with_leak(ledger, leak.kind, leak.steps)
+      and leak.span.start == ledger.meter.readings[leak.steps.from].at
+  }
+
+  var leaks = List<Leak>()
+  for kind in Kind.all {
+    for steps in stretches_of(ledger, kind) { leaks.push(describe(ledger, kind, steps)) }
+  }
+
+  leaks.sorted_by(it => it.span.start)
+}
+
+spec fn begins_with_leak(ledger: Ledger, kind: Kind, steps: Steps) -> Bool {
+  0 <= steps.from < steps.to <= ledger.entries.size
+    and ledger.entries[steps.from].share(kind.account) > 0
+}
+
+fn stretches_of(ledger: Ledger, kind: Kind) -> List<Steps> {
+  claim every steps in result { begins_with_leak(ledger, kind, steps) }
+
+  var stretches = List<Steps>(), silence = 0
+  for step, entry in ledger.entries {
+    if entry.share(kind.account) == 0 {
+      if entry.permits(kind.account) { silence += ledger.meter.seconds(step) }
+      continue
+    }
+
+    if stretches.is_empty() or silence >= kind.silence {
+      stretches.push(Steps { from: step, to: step + 1 })
+    } else {
+      stretches[stretches.size - 1].to = step + 1
+    }
+
+    silence = 0
+  }
+
+  stretches
+}
+
+fn describe(ledger: Ledger, kind: Kind, steps: Steps) -> Leak {
+  meter = ledger.meter
+  span = meter.span_of(steps)
+  before = meter.steps_in(Span { start: span.start - kind.lead, end: span.start })
+  after = Steps { from: steps.to, to: meter.step_count() }
+  Leak {
+    kind,
+    steps,
+    span,
+    volume: ledger.totals(steps)[Int(kind.account)],
+    bursts: count_bursts(ledger, kind.account, steps),
+    watched: watched_seconds(ledger, kind, steps),
+    is_start_known: watched_seconds(ledger, kind, before) >= kind.lead,
+    has_stopped: watched_seconds(ledger, kind, after) >= kind.silence,
+  }
+}
+
+fn watched_seconds(ledger: Ledger, kind: Kind, steps: Steps) -> Int {
+  var seconds = 0
+  for step in steps.from..steps.to {
+    if ledger.entries[step].permits(kind.account) { seconds += ledger.meter.seconds(step) }
+  }
+
+  seconds
+}
+
+fn count_bursts(ledger: Ledger, account: Account, steps: Steps) -> Int {
+  var count = 0, was_flowing = false
+  for step in steps.from..steps.to {
+    is_flowing = ledger.entries[step].share(account) > 0
+    if is_flowing and not was_flowing { count += 1 }
+    was_flowing = is_flowing
+  }
+
+  count
+}
+
+// The average loss in a day. It's none if the leak was too brief to tell.
+pub fn Leak.daily_volume(self) -> Int? {
+  if @watched < 6 * hour { return none }
+
+  // The time from the first refill to the last is the time that it took to lose all but one.
+  volume = if @kind == :refill { @volume - @volume / @bursts } else { @volume }
+  volume * day / @watched
+}
+
+// The water in an empty house that's neither the garden's, nor a leak's, nor in a gap.
+pub data Stray { volume: Int, first: Span }
+
+pub fn find_stray(ledger: Ledger) -> Stray? {
+  var volume = 0, first: Span? = none
+  for step, entry in ledger.entries {
+    if not entry.is_vacant or entry.is_gap { continue }
+    stray = entry.volume - entry.share(:garden) - entry.share(:trickle) - entry.share(:refill)
+    if stray > 0 and first is none { first = ledger.meter.span(step) }
+    volume += stray
+  }
+
+  Stray { volume, first: try first }
+}

@@ -1,0 +1,35 @@
+import ../helpers { at, meter_moving, vacancy }
+import ./house { House }
+
+// Ten days of hourly readings, with guests from the third to the sixth.
+fn leaking(account: Account, hours: [Int]) -> Ledger {
+  house = House { vacancies: [vacancy("06-01", "06-02"), vacancy("06-07", "06-10")] }
+  volumes = List.filled_by(240, i => if hours.has(i) { 6000 } else { 0 })
+  var ledger = Ledger(meter_moving(volumes, minutes_apart: 60), house)
+  for step in hours { ledger.assign(step, account, 6000) }
+  ledger
+}
+
+test "refills on both sides of a stay are one leak" {
+  [leak] = find_leaks(leaking(:refill, [24, 36, 144, 155])) else panic("there should be one")
+  expect leak.span == Span { start: at("06-02 00:00"), end: at("06-07 12:00") }
+  expect (leak.volume, leak.bursts, leak.watched) == (24_000, 4, 36 * hour)
+  expect leak.daily_volume() == 12_000 and leak.is_start_known and leak.has_stopped
+}
+
+test "a leak that's there as the guests leave may have begun earlier" {
+  expect find_leaks(leaking(:refill, [146, 190, 230]))
+      .map(it => (it.is_start_known, it.has_stopped))
+    == [(false, false)]
+}
+
+test "a trickle that stops for six hours is two leaks" {
+  expect find_leaks(leaking(:trickle, [1, 2, 8, 9])).size == 1
+  expect find_leaks(leaking(:trickle, [1, 2, 9, 10])).map(it => it.steps.from) == [1, 9]
+}
+
+test "other water is stray only while the house is empty" {
+  stray = find_stray(leaking(:shower, [30, 60, 200])) else panic("there should be some")
+  expect (stray.volume, stray.first.start) == (12_000, at("06-02 06:00"))
+  expect find_stray(leaking(:trickle, [30, 60])) is none
+}
