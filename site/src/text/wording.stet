@@ -1,0 +1,91 @@
+// How amounts and times are written on the page.
+import json { Json }
+import time { Date }
+import ../rules/clock { Span, day, day_of, hour, minute, since_midnight }
+import ../rules/house { Watering, weekday_of }
+
+pub const weekday_names = ["Mon", "Tue", "Wed", "Thu", "Fri", "Sat", "Sun"]
+
+pub table Currency | symbol: Str {
+  dollar           | "$"
+  euro             | "€"
+  pound            | "£"
+}
+
+pub Currency is Json
+
+pub fn Currency.amount(self, cents: Int) -> Text {
+  "{@symbol}{(cents / 100).with_commas()}.{(cents % 100).zero_pad(2)}"
+}
+
+// The decimals that it takes to write all of these as liters, with nothing rounded away.
+pub fn decimals_for(volumes: [Int]) -> Int {
+  claim 1 <= result <= 3
+  claim every volume in volumes {
+    (result > 1 or volume % 100 == 0) and (result > 2 or volume % 10 == 0)
+  }
+
+  if volumes.all(it => it % 100 == 0) { return 1 }
+  if volumes.all(it => it % 10 == 0) { 2 } else { 3 }
+}
+
+pub fn exact_liters(volume: Int, decimals: Int) -> Text {
+  "{(volume / 1000).with_commas()}.{(volume % 1000).zero_pad(3).first_bytes(decimals)}"
+}
+
+// A rounded amount, for a sentence.
+pub fn liters(volume: Int) -> Text {
+  if volume < 100_000 { return "{exact_liters(volume + 50, 1)} L" }
+  "{((volume + 500) / 1000).with_commas()} L"
+}
+
+fn date_of(at: Int) -> Date { time.date(Moment.from_ms(at * 1000)) }
+
+pub fn month_and_day(at: Int) -> Text {
+  date = date_of(at)
+  "{time.month_names[date.month - 1].first_bytes(3)} {date.day}"
+}
+
+pub fn weekday_and_date(at: Int) -> Text {
+  "{weekday_names[weekday_of(day_of(at))]} {month_and_day(at)}"
+}
+
+pub fn time_of_day(at: Int) -> Text {
+  seconds = since_midnight(at)
+  "{(seconds / hour).zero_pad(2)}:{(seconds % hour / minute).zero_pad(2)}"
+}
+
+pub fn moment(at: Int) -> Text { "{weekday_and_date(at)}, {time_of_day(at)}" }
+
+pub fn period(span: Span) -> Text {
+  if since_midnight(span.start) == 0 and since_midnight(span.end) == 0 {
+    if span.seconds() == day { return weekday_and_date(span.start) }
+    return "{month_and_day(span.start)} – {month_and_day(span.end - 1)}, {date_of(span.end - 1).year}"
+  }
+
+  is_one_day = day_of(span.start) == day_of(span.end)
+  "{moment(span.start)} – {if is_one_day { time_of_day(span.end) } else { moment(span.end) }}"
+}
+
+pub fn length(seconds: Int) -> Text {
+  if seconds < minute { return seconds.with_noun("second", "seconds") }
+  if seconds < 2 * hour {
+    return ((seconds + minute / 2) / minute).with_noun("minute", "minutes")
+  }
+
+  if seconds < 2 * day {
+    "{(seconds + hour / 2) / hour} hours"
+  } else {
+    "{(seconds + day / 2) / day} days"
+  }
+}
+
+pub fn schedule(watering: Watering) -> Text {
+  var names = List<Text>()
+  for i, is_on in watering.weekdays {
+    if is_on { names.push(weekday_names[i]) }
+  }
+
+  days = if names.size == 7 { "every day" } else { names.join(", ") }
+  "{days} at {time_of_day(watering.start * minute)}, for {length(watering.minutes * minute)}"
+}
