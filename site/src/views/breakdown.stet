@@ -1,0 +1,55 @@
+// Liters and cost by fixture.
+import fields
+import extra/data_table
+import ../rules/accounts { Account }
+import ../rules/bill { Bill }
+import ../state/project
+import ../text/wording { exact_liters }
+
+pub data Row { account: Account, volume: Int, cents: Int }
+pub Row is fields.Fields
+
+const columns = [
+  data_table.column("account", "Use"),
+  data_table.column("volume", "Liters"),
+  data_table.column("cents", "Cost"),
+]
+
+pub view Breakdown() {
+  live steps = project.readings.all_steps()
+  live total = Bill(project.ledger, @steps, project.price)
+  live rows = @total.lines
+    .filter(it => it.volume > 0 or it.account == :unexplained)
+    .map(it => Row { account: it.account, volume: it.volume, cents: it.cents })
+  live decimals = wording.decimals_for(@rows.map(it => it.volume) + [@total.opening])
+  live table = data_table.table(@rows, row => row.account.name, columns)
+
+  <section class="card breakdown" aria-label="Liters and cost">
+    <hgroup>
+      <h2>"The whole season"</h2>
+      <p>{wording.period(project.readings.span_of(@steps))}</p>
+    </hgroup>
+    <data_table.Table table={@table} label="Liters and cost by use" cards={false}>
+      view cell(row, field) {
+        match field {
+          "account" => <span
+            class="legend {row.account.name}"
+            class.leak={row.account.group == :leak}
+          >
+            {row.account.label}
+          </span>
+          "volume" => "{exact_liters(row.volume, @decimals)}"
+          else => "{project.currency.amount(row.cents)}"
+        }
+      }
+    </data_table.Table>
+    <p class="total">
+      <span>"Total"</span>
+      <span>"{exact_liters(@total.volume(), @decimals)} L"</span>
+      <span>{project.currency.amount(@total.cents)}</span>
+    </p>
+    <small class="dial muted">
+      "The meter went from {exact_liters(@total.opening, @decimals)} to {exact_liters(@total.closing, @decimals)} L."
+    </small>
+  </section>
+}

@@ -1,0 +1,34 @@
+svg { position: absolute; inset: 0; width: 100%; height: 100% }
+
+.vacant {
+  position: absolute;
+  inset-block: 0;
+  overflow: hidden;
+  border-top: 2px solid var(--input);
+  background: color-mix(in srgb, var(--foreground) 5%, transparent);
+  color: var(--muted-foreground);
+  font-size: 0.7rem;
+  text-align: center;
+  white-space: nowrap;
+}
+
+.stack-of-uses, .lanes { position: absolute; inset: 1.4rem 0 0 }
+.lanes { display: flex; flex-direction: column-reverse; gap: 2px }
+.lane { position: relative; flex: 1 }
+
+.name {
+  position: absolute;
+  top: 1px;
+  padding-inline: 0.25rem;
+  border-radius: 3px;
+  background: color-mix(in srgb, var(--card) 75%, transparent);
+  font-size: 0.72rem;
+  font-weight: 600;
+}
+
+.level { position: absolute; inset-inline: 0; border-top: 1px solid var(--border) }
+.level span { position: absolute; right: calc(100% + 0.4rem); translate: 0 -50% }
+
+.axis { position: relative; height: 1.4rem; margin-left: var(--axis-width) }
+.axis span { position: absolute; top: 0.25rem; translate: -50% }
+.level span, .axis span { color: var(--muted-foreground); font-size: 0.72rem; white-space: nowrap }

@@ -1,0 +1,62 @@
+// The layers that the charts are made of. Each fills the box that it's drawn in.
+import ../chart/plot { Plot, Shape, x_of }
+import ../rules/clock { Span }
+import ../state/project
+
+fn percent(at: Int, window: Span) -> F64 { x_of(at, window) * 100.0 / plot.side }
+
+// Marks a span, if any of it is in the window.
+pub view Band(span: Span, window: Span, children: view(), ...div) {
+  if span.overlaps(window) {
+    left = percent(span.start, window)
+    <div style.left="{left}%" style.width="{percent(span.end, window) - left}%" ...>children()</div>
+  }
+}
+
+pub view Bands(window: Span) {
+  for span in project.home.vacant_spans() key span.start {
+    <Band class="vacant" span={span} window={window}>"Empty"</Band>
+  }
+}
+
+view Shapes(shapes: [Shape]) {
+  <svg viewBox="0 0 1000 1000" preserveAspectRatio="none" aria-hidden="true">
+    for shape in shapes { <path class="water {shape.account.name}" d={shape.path}/> }
+  </svg>
+}
+
+fn flow_label(flow: F64) -> Text {
+  if flow == flow.round() {
+    flow.to_int_clamped(0, 1 << 50).with_commas()
+  } else {
+    flow.to_fixed(1)
+  }
+}
+
+pub view Stack(drawn: Plot) {
+  <div class="stack-of-uses">
+    <div class="level" style.top="0"><span>{flow_label(drawn.top())}</span></div>
+    <div class="level" style.top="50%"><span>{flow_label(drawn.top() / 2.0)}</span></div>
+    <Shapes shapes={drawn.stacked()}/>
+  </div>
+}
+
+pub view Lanes(drawn: Plot) {
+  <div class="lanes">
+    for shape in drawn.lanes() {
+      <div class="lane">
+        <div class="level"><span>{flow_label(shape.top)}</span></div>
+        <Shapes shapes={[shape]}/>
+        <span class="name">{shape.account.label}</span>
+      </div>
+    }
+  </div>
+}
+
+pub view TimeAxis(window: Span) {
+  <div class="axis" aria-hidden="true">
+    for tick in plot.ticks(window) {
+      <span style.left="{percent(tick.at, window)}%">{tick.label}</span>
+    }
+  </div>
+}
