@@ -44,3 +44,8 @@ h2 { font-size: 1rem }
   border-radius: 3px;
   background: var(--color);
 }
+
+dialog { width: 38rem }
+.readings { display: grid; gap: 0.5rem }
+.fields { display: grid; grid-template-columns: repeat(auto-fit, minmax(7.5rem, 1fr)); gap: 0.75rem; align-items: end }
+.lines { max-height: 8rem; font-family: var(--font-mono, monospace); font-size: 0.85rem }

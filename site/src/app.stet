@@ -2,15 +2,42 @@ import icons { Icon }
 import ./state/project
 import ./views/breakdown { Breakdown }
 import ./views/flow_chart { FlowChart }
+import ./views/readings_dialog { ReadingsDialog }
 import ./views/welcome { Welcome }
+
+var is_pasting = false
 
 view Page() {
   <div class="app">
-    <header class="top row">
-      <span class="wordmark"><Icon name={icons.droplets}/>"Water Meter Leak Finder"</span>
-    </header>
-    if project.source == :nothing { <Welcome/> } else { <Workspace/> }
+    <TopBar/>
+    if project.is_open { <Workspace/> } else { <Welcome on.start={@is_pasting = true}/> }
+    if @is_pasting { <ReadingsDialog on.close={@is_pasting = false}/> }
   </div>
+}
+
+view TopBar() {
+  <header class="top row">
+    <span class="wordmark"><Icon name={icons.droplets}/>"Water Meter Leak Finder"</span>
+    if project.is_open {
+      <div class="row">
+        if project.has_own_readings {
+          <div class="segmented" role="group" aria-label="Readings shown">
+            <button aria-pressed={project.source == :own} on.click={project.open(:own)}>
+              "My readings"
+            </button>
+            <button aria-pressed={project.source == :sample} on.click={project.open(:sample)}>
+              "Sample"
+            </button>
+          </div>
+        } else {
+          <span class="badge">"Sample season"</span>
+        }
+        <button on.click={@is_pasting = true}>
+          <Icon name={icons.clipboard_paste}/>"Paste readings"
+        </button>
+      </div>
+    }
+  </header>
 }
 
 view Workspace() {

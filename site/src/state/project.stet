@@ -1,30 +1,35 @@
-// What the host has given the page, and what follows from it.
+// What the host has given the page, and what follows from it. The sample has notes of its own, so
+// trying it never disturbs hers.
+import storage
 import ../detect/analysis
-import ../detect/examples { Example }
-import ../rules/bill { Price }
-import ../rules/house { House }
+import ../rules/house { Vacancy }
 import ../rules/meter { Meter, Reading }
 import ../sample
-import ../text/wording { Currency }
-
-pub type Source = nothing | sample
-
-pub data Notes {
-  house: House = House {},
-  labels: List<Example> = [],
-  price: Price = 6.50,
-  currency: Currency = :dollar,
-}
+import ./saved { Notes, PackedReadings, Source }
 
 // This stands in while nothing is open, and is never shown.
 const idle_meter = Meter.of([Reading { at: 0, total: 0 }, Reading { at: 60, total: 0 }])
   else panic("those readings are in order")
 
-pub var source = Source.nothing
-var notes = Notes { house: sample.cottage }
+live saved_source = storage.slot("source", Source.nothing)
+live own_readings = storage.slot("readings", PackedReadings {})
+live own_notes = storage.slot("notes", Notes {})
+live sample_notes = storage.slot("sample-notes", Notes { house: sample.cottage })
 
-pub live readings = if @source == :sample { sample.simulate_season().meter } else { idle_meter }
+pub live source = @saved_source.value
+pub live has_own_readings = not @own_readings.value.seconds.is_empty()
+pub live own_vacancies = @own_notes.value.house.vacancies
+
+pub live readings = match @source {
+  :nothing => idle_meter
+  :sample => sample.simulate_season().meter
+  :own => @own_readings.value.unpack() else idle_meter
+}
+
+pub live is_open = @readings != idle_meter
 pub live season = @readings.span_of(@readings.all_steps())
+
+live notes = if @source == :sample { @sample_notes.value } else { @own_notes.value }
 pub live home = @notes.house
 pub live labels = @notes.labels
 pub live price = @notes.price
@@ -33,4 +38,11 @@ pub live currency = @notes.currency
 pub live baseline = analysis.baseline(@readings, @home)
 pub live ledger = analysis.explain(@baseline, @labels)
 
-pub fn open(chosen: Source) { @source = chosen }
+pub fn open(chosen: Source) { @saved_source.set(chosen) }
+
+// The labels, the watering and the price carry over to the new readings.
+pub fn open_readings(meter: Meter, vacancies: [Vacancy]) {
+  @own_readings.set(saved.pack(meter))
+  @own_notes.change(it => it.house.vacancies = vacancies)
+  open(:own)
+}

@@ -1,7 +1,7 @@
 // Reads the readings and the vacant dates that a host pastes.
 import csv
 import time { Date }
-import ../rules/clock { day_of, hour, since_midnight }
+import ../rules/clock { day, day_of, hour, since_midnight }
 import ../rules/house { Vacancy, weekday_of }
 import ../rules/meter { Meter, Reading, follows }
 import ./notation { DateOrder, Notation, read_date }
@@ -13,6 +13,7 @@ pub type Problem =
   | extra_column(line: Int)
   | same_time(line: Int)
   | runs_backward(line: Int)
+  | too_far(line: Int)
   | bad_dates(line: Int)
   | dates_reversed(line: Int)
 
@@ -25,10 +26,14 @@ pub fn Problem.message(self) -> Text {
     :same_time(line) => "Line {line} gives a second, different total for the same time."
     :runs_backward(line) =>
       "The meter runs backward at line {line}. Each line needs its running total."
+    :too_far(line) => "Line {line} is over three years after the earliest. Are the years right?"
     :bad_dates(line) => "Line {line} should be a date or two, such as 2026-06-08 to 2026-06-12."
     :dates_reversed(line) => "Line {line} ends before it begins."
   }
 }
+
+// A mistyped year would squeeze the real readings into a sliver of the chart.
+const longest_season = 3 * 366 * day
 
 data Row { line: Int, reading: Reading }
 
@@ -43,6 +48,7 @@ pub fn read_meter(text: Str, notation: Notation) -> Meter fails Problem {
       if last == row.reading { continue }
       if last.at == row.reading.at { fail Problem.same_time(row.line) }
       if last.total > row.reading.total { fail Problem.runs_backward(row.line) }
+      if row.reading.at - readings[0].at > longest_season { fail Problem.too_far(row.line) }
     }
 
     readings.push(row.reading)

@@ -25,6 +25,7 @@ test "a mistake is reported with its line" {
   expect read("{start}2026-06-01 00:01,11,5") fails Problem.extra_column(3)
   expect read("{start}2026-06-01 00:00,11") fails Problem.same_time(3)
   expect read("{start}2026-06-01 00:01,9") fails Problem.runs_backward(3)
+  expect read("{start}2062-06-01 00:01,11") fails Problem.too_far(3)
 }
 
 test "the hour that repeats when the clocks go back is left out, and its water kept" {

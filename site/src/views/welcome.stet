@@ -1,6 +1,6 @@
 import ../state/project
 
-pub view Welcome() {
+pub view Welcome(on.start) {
   <main>
     <div class="pitch">
       <h1>"Where did all that water go?"</h1>
@@ -10,6 +10,7 @@ pub view Welcome() {
       </p>
       <div class="row">
         <button class="primary" on.click={project.open(:sample)}>"Try a sample season"</button>
+        <button on.click={on.start()}>"Paste readings"</button>
       </div>
       <small class="muted">"Your readings stay in this browser."</small>
     </div>

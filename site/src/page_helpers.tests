@@ -1,0 +1,47 @@
+// Two days that are small enough to work out by hand, and ways to read the page back.
+import test_tabs { BrowserTab, css, open_tab }
+import ./helpers { flush, minutes_with, rinse, shower }
+
+// Monday has guests: a 6 L flush at 07:00, a 56 L shower at 07:30, the two together at 09:00, and a
+// 1.3 L rinse at 10:00. There are no readings from 14:00 to 15:00, when a third shower is taken.
+// On Tuesday the house is empty. The toilet refills at 03:00 and at 15:00, the garden gets 200 L at
+// 05:00, and a trickle of 0.5 L a minute begins at noon.
+pub fn two_days() -> Text {
+  volumes = minutes_with(2880, [
+    (420, flush), (450, shower), (540, shower), (543, flush), (600, rinse), (860, shower),
+    (1620, flush), (1740, List.filled(10, 20_000)), (2160, List.filled(720, 500)), (2340, flush),
+  ])
+  var text = "time,liters\n2026-06-01 00:00,1000\n", total = 1_000_000
+  for i, volume in volumes {
+    total += volume
+    (days, minutes) = ((i + 1) / 1440, (i + 1) % 1440)
+    if 840 < i + 1 < 900 { continue }
+    text.add("2026-06-0{days + 1} {minutes / 60}:{(minutes % 60).zero_pad(2)},")
+    text.add("{total / 1000}.{total % 1000 / 100}\n")
+  }
+
+  text
+}
+
+pub fn paste(tab: BrowserTab, readings: Str, vacant: Str = "2026-06-02") {
+  tab.click("Paste readings")
+  tab.paste("Meter readings", readings)
+  tab.type("Vacant dates", vacant)
+  tab.click("Look for leaks")
+}
+
+pub fn open_two_days() -> BrowserTab {
+  tab = open_tab("/")
+  paste(tab, two_days())
+  tab
+}
+
+// The breakdown's rows, and then its total.
+pub fn breakdown(tab: BrowserTab) -> List<Text> {
+  var rows = List<Text>()
+  for cells in tab.texts(css(".breakdown td, .breakdown .total span")).chunks(3) {
+    rows.push(cells.join(" | "))
+  }
+
+  rows
+}

@@ -1,0 +1,140 @@
+// The form for the host's own readings.
+import uploads
+import widgets/dialog
+import ../rules/meter { Meter }
+import ../state/project
+import ../text/notation { DateOrder, DecimalMark, Notation, Unit }
+import ../text/pasted
+import ../text/wording
+import ./vacant_dates { VacantDates, VacantDatesField }
+
+// A browser takes many seconds to lay out a whole season in a text field.
+const most_bytes_shown = 200_000
+
+type Preview = blank | read(Meter) | refused(Text)
+
+fn Preview.new(text: Str, style: Notation) -> Preview {
+  if text.is_blank() { return :blank }
+  :read(pasted.read_meter(text, style) catch problem { return :refused(problem.message()) })
+}
+
+fn summary(meter: Meter) -> Text {
+  used = meter.readings[meter.step_count()].total - meter.readings[0].total
+  "{meter.readings.size.with_commas()} readings, {wording.length(meter.spacing)} apart. "
+    + "{wording.liters(used)} in all, over {wording.period(meter.span_of(meter.all_steps()))}."
+}
+
+pub view ReadingsDialog(on.close) {
+  var text = ""
+  var style = Notation {}
+  var vacant_text = pasted.write_vacancies(project.own_vacancies)
+  live preview = Preview(@text, @style)
+  live dates = VacantDates(@vacant_text, @style.date_order)
+
+  fn submit() {
+    :read(readings) = @preview else return
+    :read(vacancies) = @dates else return
+    project.open_readings(readings, vacancies)
+    on.close()
+  }
+
+  <dialog.AlertDialog aria-label="Your readings" on.close={on.close()}>
+    <form on.submit={submit()}>
+      <h2>"Your readings"</h2>
+      <ReadingsField text={edit @text}/>
+      <NotationFields style={edit @style}/>
+      match @preview {
+        :blank => <p class="alert">
+          "Give a time and the meter's running total on each line. A reading a minute works best."
+        </p>
+        :read(readings) => <p class="alert success" role="status">{summary(readings)}</p>
+        :refused(why) => <p class="alert danger" role="alert">{why}</p>
+      }
+      <VacantDatesField text={edit @vacant_text} dates={@dates}/>
+      if project.has_own_readings {
+        <small>"These replace the readings that you pasted before. Your labels are kept."</small>
+      }
+      <footer>
+        <button type="button" on.click={on.close()}>"Cancel"</button>
+        <button class="primary" disabled={@preview is not :read(_) or @dates is not :read(_)}>
+          "Look for leaks"
+        </button>
+      </footer>
+    </form>
+  </dialog.AlertDialog>
+}
+
+view ReadingsField(edit text: Text) {
+  var is_unreadable = false
+
+  action open_file(file: File) {
+    restart if running
+
+    contents = await Files.read_text(file)
+    @is_unreadable = contents is none
+    @text = contents else return
+  }
+
+  fn paste(event: TextEvent) {
+    if event.text.size <= most_bytes_shown { return }
+    event.prevent_default()
+    @text = event.text
+  }
+
+  <uploads.DropZone class="readings" on.files={for file in value { open_file(file) }}>
+    if @text.size > most_bytes_shown {
+      <pre>"{@text.first_bytes(120).cut_last('\n').0}\n…"</pre>
+    } else {
+      <label>
+        "Meter readings"
+        <textarea
+          class="lines"
+          rows="5"
+          spellcheck="false"
+          placeholder="2026-06-01 07:30, 482113.4\n2026-06-01 07:31, 482119.2"
+          value={edit @text}
+          on.paste={paste(event)}
+        ></textarea>
+      </label>
+    }
+    <div class="row">
+      <uploads.FileButton
+        class="small"
+        accept=".csv,.tsv,.txt"
+        multiple={false}
+        on.files={for file in value { open_file(file) }}
+      >
+        "Open a CSV file"
+      </uploads.FileButton>
+      if not @text.is_empty() {
+        <button type="button" class="small ghost" on.click={@text = ""}>"Clear"</button>
+      }
+      if @is_unreadable {
+        <small class="danger" role="alert">"That file isn't plain text. Save it as CSV."</small>
+      }
+    </div>
+  </uploads.DropZone>
+}
+
+view NotationFields(edit style: Notation) {
+  <div class="fields">
+    <label>
+      "The meter counts"
+      <select value={edit @style.unit}>
+        for unit in Unit.all { <option value={unit.name}>{unit.label}</option> }
+      </select>
+    </label>
+    <label>
+      "3/4 means"
+      <select value={edit @style.date_order}>
+        for order in DateOrder.all { <option value={order.name}>{order.label}</option> }
+      </select>
+    </label>
+    <label>
+      "Number style"
+      <select value={edit @style.decimal_mark}>
+        for mark in DecimalMark.all { <option value={mark.name}>{mark.label}</option> }
+      </select>
+    </label>
+  </div>
+}
