@@ -6,6 +6,7 @@
 
 html, body { background: light-dark(#f1f6f9, #0e1317) }
 h2 { font-size: 1rem }
+hgroup p { margin: 0; font-size: 0.8rem }
 
 .app { max-width: 92rem; margin: auto; padding: 0 clamp(0.6rem, 2vw, 1.5rem) 2rem }
 .top { min-height: 3.5rem; padding-block: 0.5rem }

@@ -1,4 +1,5 @@
 import icons { Icon }
+import widgets/tooltips
 import ./state/project
 import ./views/breakdown { Breakdown }
 import ./views/flow_chart { FlowChart }
@@ -12,6 +13,7 @@ view Page() {
     <TopBar/>
     if project.is_open { <Workspace/> } else { <Welcome on.start={@is_pasting = true}/> }
     if @is_pasting { <ReadingsDialog on.close={@is_pasting = false}/> }
+    <tooltips.Tooltips/>
   </div>
 }
 

@@ -45,3 +45,23 @@ pub fn breakdown(tab: BrowserTab) -> List<Text> {
 
   rows
 }
+
+pub fn shown(tab: BrowserTab) -> Text { tab.texts(css("#flow h2")).join("") }
+
+// Moves the pointer to a fraction of the way across the chart.
+pub fn point_across(tab: BrowserTab, fraction: F64) {
+  tab.point_at(css(".plot"), tab.bounding_box(css(".plot")).width * fraction, 100.0)
+}
+
+pub fn drag_across(tab: BrowserTab, from: F64, to: F64) {
+  point_across(tab, from)
+  tab.pointer_down()
+  point_across(tab, to)
+  tab.pointer_up()
+}
+
+// Clicks this many hours into the two days, from the view of them both.
+pub fn click_hour(tab: BrowserTab, hours: F64) {
+  if tab.is_enabled("Whole season") { tab.click("Whole season") }
+  drag_across(tab, hours / 48.0, hours / 48.0)
+}

@@ -3,6 +3,7 @@ import fields
 import extra/data_table
 import ../rules/accounts { Account }
 import ../rules/bill { Bill }
+import ../state/focus
 import ../state/project
 import ../text/wording { exact_liters }
 
@@ -15,9 +16,16 @@ const columns = [
   data_table.column("cents", "Cost"),
 ]
 
+live title = if focus.selection is not none {
+  "Your selection"
+} else if focus.can_zoom_out {
+  "What's in view"
+} else {
+  "The whole season"
+}
+
 pub view Breakdown() {
-  live steps = project.readings.all_steps()
-  live total = Bill(project.ledger, @steps, project.price)
+  live total = Bill(project.ledger, focus.steps, project.price)
   live rows = @total.lines
     .filter(it => it.volume > 0 or it.account == :unexplained)
     .map(it => Row { account: it.account, volume: it.volume, cents: it.cents })
@@ -26,8 +34,8 @@ pub view Breakdown() {
 
   <section class="card breakdown" aria-label="Liters and cost">
     <hgroup>
-      <h2>"The whole season"</h2>
-      <p>{wording.period(project.readings.span_of(@steps))}</p>
+      <h2>{@title}</h2>
+      <p>{wording.period(project.readings.span_of(focus.steps))}</p>
     </hgroup>
     <data_table.Table table={@table} label="Liters and cost by use" cards={false}>
       view cell(row, field) {

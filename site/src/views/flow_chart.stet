@@ -1,8 +1,13 @@
 // The chart of the flow, with its controls.
+import icons { Icon }
 import widgets/tabs
 import ../chart/plot { Plot }
+import ../state/focus
 import ../state/project
+import ../text/wording
 import ./layers { Bands, Lanes, Stack, TimeAxis }
+import ./selection_bar { SelectionBar }
+import ./surface { Surface }
 
 table Layout | label: Str {
   stacked    | "Stacked"
@@ -11,11 +16,11 @@ table Layout | label: Str {
 
 pub view FlowChart() {
   var layout = Layout.stacked
-  live drawn = Plot(project.ledger, project.season)
+  live drawn = Plot(project.ledger, focus.window)
 
   <section class="card" id="flow" aria-label="Flow">
     <header class="row">
-      <h2>{@drawn.scale.label}</h2>
+      <hgroup><h2>{wording.period(focus.window)}</h2><p>{@drawn.scale.label}</p></hgroup>
       <tabs.Tabs
         id="layout"
         aria-label="Layout"
@@ -25,13 +30,50 @@ pub view FlowChart() {
       >
         view label(choice) { {choice.label} }
       </tabs.Tabs>
+      <ZoomButtons/>
     </header>
     <tabs.Panel id="layout">
-      <div class="plot">
-        <Bands window={project.season}/>
+      <Surface>
+        <Bands window={focus.window}/>
         if @layout == :stacked { <Stack drawn={@drawn}/> } else { <Lanes drawn={@drawn}/> }
-      </div>
-      <TimeAxis window={project.season}/>
+      </Surface>
+      <TimeAxis window={focus.window}/>
     </tabs.Panel>
+    <SelectionBar/>
   </section>
+}
+
+view ZoomButtons() {
+  <div class="row zoom">
+    <Tool
+      label="Earlier"
+      disabled={focus.window.start == project.season.start}
+      on.click={focus.pan(-1.0)}
+    >
+      <Icon name={icons.chevron_left}/>
+    </Tool>
+    <Tool label="Later" disabled={focus.window.end == project.season.end} on.click={focus.pan(1.0)}>
+      <Icon name={icons.chevron_right}/>
+    </Tool>
+    <Tool label="Zoom in" disabled={not focus.can_zoom_in} on.click={focus.zoom(3.0, 0.5)}>
+      <Icon name={icons.zoom_in}/>
+    </Tool>
+    <Tool label="Zoom out" disabled={not focus.can_zoom_out} on.click={focus.zoom(1.0 / 3.0, 0.5)}>
+      <Icon name={icons.zoom_out}/>
+    </Tool>
+    <button
+      class="small"
+      disabled={not focus.can_zoom_out}
+      on.click={
+        focus.select(none)
+        focus.show(project.season)
+      }
+    >
+      "Whole season"
+    </button>
+  </div>
+}
+
+view Tool(label: Str, children: view(), ...button) {
+  <button class="ghost icon" aria-label={label} data-tip={label} ...>children()</button>
 }
