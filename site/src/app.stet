@@ -1,7 +1,10 @@
 import icons { Icon }
+import widgets/dialog
+import widgets/toasts
 import widgets/tooltips
 import ./state/project
 import ./views/breakdown { Breakdown }
+import ./views/fixture_list { FixtureList }
 import ./views/flow_chart { FlowChart }
 import ./views/readings_dialog { ReadingsDialog }
 import ./views/welcome { Welcome }
@@ -13,6 +16,8 @@ view Page() {
     <TopBar/>
     if project.is_open { <Workspace/> } else { <Welcome on.start={@is_pasting = true}/> }
     if @is_pasting { <ReadingsDialog on.close={@is_pasting = false}/> }
+    <dialog.ConfirmDialog/>
+    <toasts.ToastList/>
     <tooltips.Tooltips/>
   </div>
 }
@@ -45,6 +50,6 @@ view TopBar() {
 view Workspace() {
   <main class="workspace">
     <div class="stack"><FlowChart/></div>
-    <div class="stack"><Breakdown/></div>
+    <div class="stack"><FixtureList/><Breakdown/></div>
   </main>
 }

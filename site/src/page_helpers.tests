@@ -65,3 +65,8 @@ pub fn click_hour(tab: BrowserTab, hours: F64) {
   if tab.is_enabled("Whole season") { tab.click("Whole season") }
   drag_across(tab, hours / 48.0, hours / 48.0)
 }
+
+pub fn label_hour(tab: BrowserTab, hours: F64, fixture: Str) {
+  click_hour(tab, hours)
+  tab.click(css(".bar button", text: fixture))
+}

@@ -40,6 +40,7 @@ pub fn pan(fraction: F64) { show(viewport.panned(@window, fraction)) }
 pub fn inspect(span: Span) {
   select(span)
   show(viewport.around(span.middle(), max(hour, span.seconds() * 3 / 2)))
+  Window.scroll_into_view("flow")
 }
 
 // From far out, a click moves closer. Close up, it selects the nearest use.
@@ -56,7 +57,7 @@ pub fn click(at: Int) {
 
 fn use_near(at: Int) -> Span? {
   reach = viewport.around(at, @window.seconds() / 30)
-  bursts = flow.bursts_in(project.baseline, project.readings.steps_in(@window))
+  bursts = flow.bursts_in(project.baseline, project.readings.steps_in(viewport.around(at, day)))
   spans = bursts.map(it => project.readings.span_of(it.steps)).filter(it => it.overlaps(reach))
   spans.min_by(it => max(it.start - at, at - it.end))
 }

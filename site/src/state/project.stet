@@ -46,3 +46,11 @@ pub fn open_readings(meter: Meter, vacancies: [Vacancy]) {
   @own_notes.change(it => it.house.vacancies = vacancies)
   open(:own)
 }
+
+pub fn change_notes(make_change: pure fn(edit Notes)) {
+  if @source == :sample {
+    @sample_notes.change(make_change)
+  } else {
+    @own_notes.change(make_change)
+  }
+}
