@@ -4,6 +4,7 @@ import widgets/toasts
 import widgets/tooltips
 import ./state/project
 import ./views/breakdown { Breakdown }
+import ./views/findings { Findings }
 import ./views/fixture_list { FixtureList }
 import ./views/flow_chart { FlowChart }
 import ./views/readings_dialog { ReadingsDialog }
@@ -49,6 +50,7 @@ view TopBar() {
 
 view Workspace() {
   <main class="workspace">
+    <Findings/>
     <div class="stack"><FlowChart/></div>
     <div class="stack"><FixtureList/><Breakdown/></div>
   </main>

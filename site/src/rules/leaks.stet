@@ -5,7 +5,7 @@ import ./ledger { Ledger }
 import ./meter { Steps }
 
 // A leak has stopped once it's been watched for and not seen for `silence`. Its start is known if
-// it was watched for throughout the `lead` before it.
+// it was watched for in nearly all of the `lead` before it, which allows for a watering.
 pub table Kind | account: Account | silence: Int | lead: Int {
   trickle      | :trickle         | 6 * hour     | 30 * minute
   refill       | :refill          | 2 * day      | 6 * hour
@@ -68,16 +68,21 @@ fn stretches_of(ledger: Ledger, kind: Kind) -> List<Steps> {
 fn describe(ledger: Ledger, kind: Kind, steps: Steps) -> Leak {
   meter = ledger.meter
   span = meter.span_of(steps)
-  before = meter.steps_in(Span { start: span.start - kind.lead, end: span.start })
+  (bursts, watched) =
+    (count_bursts(ledger, kind.account, steps), watched_seconds(ledger, kind, steps))
+
+  // Rare refills need a longer watch, before it's clear that none was missed.
+  lead = if kind == :refill { max(kind.lead, 2 * watched / bursts) } else { kind.lead }
+  before = meter.steps_in(Span { start: span.start - lead, end: span.start })
   after = Steps { from: steps.to, to: meter.step_count() }
   Leak {
     kind,
     steps,
     span,
     volume: ledger.totals(steps)[Int(kind.account)],
-    bursts: count_bursts(ledger, kind.account, steps),
-    watched: watched_seconds(ledger, kind, steps),
-    is_start_known: watched_seconds(ledger, kind, before) >= kind.lead,
+    bursts,
+    watched,
+    is_start_known: watched_seconds(ledger, kind, before) >= lead * 5 / 6,
     has_stopped: watched_seconds(ledger, kind, after) >= kind.silence,
   }
 }
@@ -100,6 +105,14 @@ fn count_bursts(ledger: Ledger, account: Account, steps: Steps) -> Int {
   }
 
   count
+}
+
+// The leaks that lost any water in these steps.
+pub fn seen_in(leaks: [Leak], ledger: Ledger, steps: Steps) -> List<Leak> {
+  leaks.filter(leak => {
+    (from, to) = (max(steps.from, leak.steps.from), min(steps.to, leak.steps.to))
+    from < to and ledger.entries[from..to].any(it => it.share(leak.kind.account) > 0)
+  })
 }
 
 // The average loss in a day. It's none if the leak was too brief to tell.

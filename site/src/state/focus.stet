@@ -43,6 +43,13 @@ pub fn inspect(span: Span) {
   Window.scroll_into_view("flow")
 }
 
+// Shows the hours around a moment.
+pub fn visit(at: Int) {
+  select(none)
+  show(viewport.around(at, 6 * hour))
+  Window.scroll_into_view("flow")
+}
+
 // From far out, a click moves closer. Close up, it selects the nearest use.
 pub fn click(at: Int) {
   if @window.seconds() > 2 * day and @can_zoom_in {

@@ -3,6 +3,7 @@
 import storage
 import ../detect/analysis
 import ../rules/house { Vacancy }
+import ../rules/leaks { find_leaks }
 import ../rules/meter { Meter, Reading }
 import ../sample
 import ./saved { Notes, PackedReadings, Source }
@@ -37,6 +38,7 @@ pub live currency = @notes.currency
 
 pub live baseline = analysis.baseline(@readings, @home)
 pub live ledger = analysis.explain(@baseline, @labels)
+pub live suspects = find_leaks(@ledger)
 
 pub fn open(chosen: Source) { @saved_source.set(chosen) }
 

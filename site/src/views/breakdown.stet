@@ -3,8 +3,10 @@ import fields
 import extra/data_table
 import ../rules/accounts { Account }
 import ../rules/bill { Bill }
+import ../rules/leaks
 import ../state/focus
 import ../state/project
+import ../text/report
 import ../text/wording { exact_liters }
 
 pub data Row { account: Account, volume: Int, cents: Int }
@@ -59,5 +61,10 @@ pub view Breakdown() {
     <small class="dial muted">
       "The meter went from {exact_liters(@total.opening, @decimals)} to {exact_liters(@total.closing, @decimals)} L."
     </small>
+    for i, leak in leaks.seen_in(project.suspects, project.ledger, focus.steps) key i {
+      <small class="onset legend {leak.kind.name}">
+        "{leak.kind.account.label} began {report.onset(leak)}"
+      </small>
+    }
   </section>
 }

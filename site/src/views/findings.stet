@@ -1,0 +1,99 @@
+// The suspected leaks, at the top of the page.
+import icons { Icon }
+import widgets/toasts
+import ../rules/clock { minute }
+import ../rules/leaks { Leak, find_stray }
+import ../state/focus
+import ../state/labeling
+import ../state/project
+import ../text/report { Finding }
+import ../text/wording
+
+action copy_note() {
+  skip if running
+
+  note = report.note(project.suspects.map(leak => Finding(leak, project.price, project.currency)))
+  if await Clipboard.write(note) {
+    toasts.show("Copied. Paste it into a message.", kind: :success)
+  } else {
+    toasts.show("This browser wouldn't copy the note.", kind: :error)
+  }
+}
+
+pub view Findings() {
+  <section class="findings" aria-label="Suspected leaks">
+    <header class="row">
+      if project.suspects.is_empty() {
+        <h1>"No leak found so far"</h1>
+      } else {
+        <h1>{project.suspects.size.with_noun("suspected leak", "suspected leaks")}</h1>
+        <button class="small ghost" on.click={copy_note()}>
+          <Icon name={icons.message_square}/>"Copy a note for the plumber"
+        </button>
+      }
+    </header>
+    <div class="cards">
+      for leak in project.suspects key "{leak.kind.name} {leak.span.start}" {
+        <LeakCard leak={leak}/>
+      }
+      <Caveats/>
+    </div>
+  </section>
+}
+
+view LeakCard(leak: Leak) {
+  live finding = Finding(leak, project.price, project.currency)
+
+  <article class="card suspect {leak.kind.name}">
+    <div class="line"><h2>{@finding.title}</h2><strong>{@finding.loss}</strong></div>
+    <p>
+      <button
+        class="link"
+        data-tip="Show this on the chart"
+        on.click={focus.visit(leak.span.start)}
+      >
+        {@finding.began}
+      </button>
+      ". {@finding.pattern}"
+    </p>
+    <small class="muted">{@finding.advice}</small>
+  </article>
+}
+
+// What the search can't see yet, so that finding nothing isn't taken for an all-clear.
+view Caveats() {
+  live stray = find_stray(project.ledger)
+  live is_coarse = project.readings.spacing > 5 * minute
+  live is_never_vacant = not project.ledger.entries.any(it => it.is_vacant)
+  live lacks_toilet = not project.labels.any(it => it.fixture == :toilet)
+
+  if not (@is_coarse or @is_never_vacant or @lacks_toilet or @stray is not none) { return }
+  <aside class="card caveats">
+    if @stray is some(stray) {
+      <p>
+        "Another {wording.liters(stray.volume)} flowed while the house was empty, from "
+        <button class="link" on.click={focus.visit(stray.first.start)}>
+          {wording.moment(stray.first.start)}
+        </button>
+        "."
+      </p>
+    }
+    if project.ledger.entries.all(it => it.is_gap) {
+      <p>"These readings are too far apart to search. It takes at least one an hour."</p>
+    } else if @is_coarse {
+      <p>
+        "The readings are {wording.length(project.readings.spacing)} apart, so one fixture may be taken for another."
+      </p>
+    }
+    if @is_never_vacant {
+      <p>
+        "No vacant date falls in these readings, so a toilet that refills by itself can't be told from a flush."
+      </p>
+    } else if @lacks_toilet {
+      <div class="line">
+        <p>"Label one flush, to check for a toilet that refills by itself."</p>
+        <button class="small primary" on.click={labeling.find(:toilet)}>"Find a flush"</button>
+      </div>
+    }
+  </aside>
+}

@@ -1,0 +1,55 @@
+import test_tabs { BrowserTab, css, open_tab }
+import ../page_helpers { open_two_days, paste, shown }
+
+with test_tabs
+
+fn label_toilet(tab: BrowserTab) {
+  tab.click("Find a flush")
+  tab.click("Yes, label it")
+}
+
+test "each leak has its start, its loss and its outlook" {
+  tab = open_two_days()
+  expect tab.is_visible("1 suspected leak") and tab.has_text(css(".caveats"), "Another 212 L")
+  label_toilet(tab)
+  expect tab.texts(css(".suspect strong")) == ["12.0 L · $0.08", "360 L · $2.34"]
+  expect tab.texts(css(".suspect p")) == [
+    "Began Tue Jun 2, 03:00 or earlier. 2 refills, about 12 hours apart. At that rate, 30 more days cost $2.33.",
+    "Began Tue Jun 2, 12:00. It averages 720 L a day. At that rate, 30 more days cost $140.40.",
+  ]
+  expect tab.has_text(
+    css(".caveats"),
+    "Another 200 L flowed while the house was empty, from Tue Jun 2, 05:00",
+  )
+  tab.click("Copy a note for the plumber")
+  expect (tab.copied() else "").contains(
+    "A steady trickle (360 L · $2.34)\nBegan Tue Jun 2, 12:00."
+  )
+}
+
+test "a selection says when the leaks in it began, and leaves the others out" {
+  tab = open_two_days()
+  label_toilet(tab)
+  tab.click("Whole season")
+  expect tab.count(css(".onset")) == 2
+  tab.click("Began Tue Jun 2, 12:00")
+  expect shown(tab) == "Tue Jun 2, 09:00 – 15:00"
+  expect tab.texts(css(".onset")) == ["Steady trickle began Tue Jun 2, 12:00"]
+}
+
+test "the sample's two leaks are dated to the minute that they were made to begin" {
+  tab = open_tab("/")
+  tab.click("Try a sample season")
+  label_toilet(tab)
+  expect tab.texts(css(".suspect button")) == ["Began Wed Jun 24, 11:05", "Began Tue Jul 14, 15:40"]
+}
+
+test "finding nothing comes with what couldn't be looked for" {
+  tab = open_tab("/")
+  paste(tab, "2026-06-01 00:00,1\n2026-06-01 01:00,2", vacant: "")
+  expect tab.is_visible("No leak found so far")
+  expect tab.has_text(css(".caveats"), "60 minutes apart")
+    and tab.has_text(css(".caveats"), "No vacant date")
+  paste(tab, "2026-06-01 00:00,1\n2026-06-02 00:00,2")
+  expect tab.has_text(css(".caveats"), "too far apart to search")
+}
