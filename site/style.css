@@ -15,6 +15,7 @@ hgroup p { margin: 0; font-size: 0.8rem }
 
 .workspace { display: grid; grid-template-columns: minmax(0, 1fr) 22.5rem; gap: 1rem; align-items: start }
 .workspace > .stack { gap: 1rem; min-width: 0 }
+.workspace :is(h1, h2, p) { margin: 0 }
 .workspace .card { padding: 0.9rem 1rem }
 
 @media (max-width: 62rem) {

@@ -8,6 +8,7 @@ import ./views/findings { Findings }
 import ./views/fixture_list { FixtureList }
 import ./views/flow_chart { FlowChart }
 import ./views/readings_dialog { ReadingsDialog }
+import ./views/season_map { SeasonMap }
 import ./views/welcome { Welcome }
 
 var is_pasting = false
@@ -27,7 +28,7 @@ view TopBar() {
   <header class="top row">
     <span class="wordmark"><Icon name={icons.droplets}/>"Water Meter Leak Finder"</span>
     if project.is_open {
-      <div class="row">
+      <div class="row end">
         if project.has_own_readings {
           <div class="segmented" role="group" aria-label="Readings shown">
             <button aria-pressed={project.source == :own} on.click={project.open(:own)}>
@@ -51,7 +52,7 @@ view TopBar() {
 view Workspace() {
   <main class="workspace">
     <Findings/>
-    <div class="stack"><FlowChart/></div>
+    <div class="stack"><FlowChart/><SeasonMap/></div>
     <div class="stack"><FixtureList/><Breakdown/></div>
   </main>
 }

@@ -1,4 +1,5 @@
 import test_tabs { css, open_tab }
+import ./page_helpers { open_two_days, shown }
 
 with test_tabs
 
@@ -10,4 +11,14 @@ test "the sample opens with its trickle, its garden and its gaps already found" 
   expect tab.count(css(".plot .vacant")) == 5
   tab.click("Taken apart")
   expect tab.texts(css(".lane .name")) == tab.texts(css(".breakdown td .legend"))
+}
+
+test "a click on the map opens those hours, and marks them" {
+  tab = open_two_days()
+  tab.point_at(css(".map svg"), 750.0, 520.0)
+  tab.pointer_down()
+  tab.pointer_up()
+  expect shown(tab) == "Tue Jun 2, 09:30 – 15:30"
+  expect tab.attribute(css(".in-view"), "d") == "M500.0 396H1000.0V646H500.0Z"
+  expect tab.attribute(css(".map .gap"), "d") == "M0.0 583H500.0V625H0.0Z"
 }

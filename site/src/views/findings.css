@@ -11,7 +11,7 @@ h1 { font-size: 1.35rem }
   overflow-y: auto;
 }
 
-.card { display: grid; gap: 0.25rem; align-content: center }
+.card { display: grid; gap: 0.25rem; align-content: space-between }
 
 .suspect {
   border-color: color-mix(in srgb, var(--color) 45%, var(--card));
