@@ -7,17 +7,23 @@ import ./views/breakdown { Breakdown }
 import ./views/findings { Findings }
 import ./views/fixture_list { FixtureList }
 import ./views/flow_chart { FlowChart }
+import ./views/house_dialog { HouseDialog }
 import ./views/readings_dialog { ReadingsDialog }
 import ./views/season_map { SeasonMap }
 import ./views/welcome { Welcome }
 
-var is_pasting = false
+type Form = readings | house
+
+var open_form: Form? = none
 
 view Page() {
   <div class="app">
     <TopBar/>
-    if project.is_open { <Workspace/> } else { <Welcome on.start={@is_pasting = true}/> }
-    if @is_pasting { <ReadingsDialog on.close={@is_pasting = false}/> }
+    if project.is_open { <Workspace/> } else { <Welcome on.start={@open_form = :readings}/> }
+    if @open_form == :readings { <ReadingsDialog on.close={@open_form = none}/> }
+    if @open_form == :house {
+      <HouseDialog key={project.source} on.close={@open_form = none}/>
+    }
     <dialog.ConfirmDialog/>
     <toasts.ToastList/>
     <tooltips.Tooltips/>
@@ -41,7 +47,8 @@ view TopBar() {
         } else {
           <span class="badge">"Sample season"</span>
         }
-        <button on.click={@is_pasting = true}>
+        <button on.click={@open_form = :house}><Icon name={icons.house}/>"House and price"</button>
+        <button on.click={@open_form = :readings}>
           <Icon name={icons.clipboard_paste}/>"Paste readings"
         </button>
       </div>
@@ -53,6 +60,6 @@ view Workspace() {
   <main class="workspace">
     <Findings/>
     <div class="stack"><FlowChart/><SeasonMap/></div>
-    <div class="stack"><FixtureList/><Breakdown/></div>
+    <div class="stack"><FixtureList on.schedule={@open_form = :house}/><Breakdown/></div>
   </main>
 }

@@ -30,7 +30,8 @@ pub data Notation {
 const most_milliliters = 1_000_000_000_000
 const zone_marks = ascii_set("z+-")
 
-pub fn read_date(text: Str, order: DateOrder) -> Date? {
+// With no `order`, the year has to come first.
+pub fn read_date(text: Str, order: DateOrder?) -> Date? {
   dashed = text.replace("/", "-").replace(".", "-")
   [first, second, third] = dashed.split('-').list() else return none
   (a, b, c) = (try first.parse_digits(10), try second.parse_digits(10), try third.parse_digits(10))
@@ -41,7 +42,7 @@ pub fn read_date(text: Str, order: DateOrder) -> Date? {
     else => none
   }
 
-  if order == :month_first { Date.of(year, a, b) } else { Date.of(year, b, a) }
+  if (try order) == :month_first { Date.of(year, a, b) } else { Date.of(year, b, a) }
 }
 
 // Reads a time in lower case, such as "5:30pm" or "17:30:00.000+02:00", as seconds since midnight.

@@ -115,7 +115,7 @@ fn may_repeat(at: Int) -> Bool {
   weekday_of(day_of(at)) == 6 and since_midnight(at) < 4 * hour and month is 3 | 4 | 10 | 11
 }
 
-pub fn read_vacancies(text: Str, order: DateOrder) -> List<Vacancy> fails Problem {
+pub fn read_vacancies(text: Str, order: DateOrder?) -> List<Vacancy> fails Problem {
   var vacancies = List<Vacancy>()
   for index, line in text.lines() {
     if line.is_blank() { continue }
@@ -127,7 +127,7 @@ pub fn read_vacancies(text: Str, order: DateOrder) -> List<Vacancy> fails Proble
   vacancies
 }
 
-fn read_vacancy(line: Str, order: DateOrder) -> Vacancy? {
+fn read_vacancy(line: Str, order: DateOrder?) -> Vacancy? {
   var spaced = line.lower_ascii()
   for joiner in ["to", " - ", "–", ",", ";"] { spaced = spaced.replace(joiner, " ") }
   words = spaced.words().list()

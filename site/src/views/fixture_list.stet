@@ -15,7 +15,7 @@ fn summary(example: Example) -> Text {
   }
 }
 
-pub view FixtureList() {
+pub view FixtureList(on.schedule) {
   live done = Fixture.all.count(fixture => project.labels.any(it => it.fixture == fixture))
 
   <section class="card fixtures" aria-label="Fixtures">
@@ -27,7 +27,14 @@ pub view FixtureList() {
     </header>
     <ul tabindex="-1">
       for fixture in Fixture.all { <FixtureRow fixture={fixture}/> }
+      <li>
+        <span class="legend garden">"Garden timer"</span>
+        <button class="small" on.click={on.schedule()}>"Set times"</button>
+      </li>
     </ul>
+    for i, watering in project.home.waterings key i {
+      <small class="muted program">{wording.schedule(watering)}</small>
+    }
   </section>
 }
 

@@ -4,7 +4,7 @@ import ../text/pasted
 
 pub type VacantDates = read(List<Vacancy>) | refused(Text)
 
-pub fn VacantDates.new(text: Str, order: DateOrder) -> VacantDates {
+pub fn VacantDates.new(text: Str, order: DateOrder?) -> VacantDates {
   :read(pasted.read_vacancies(text, order) catch problem { return :refused(problem.message()) })
 }
 
