@@ -22,3 +22,12 @@ test "a click on the map opens those hours, and marks them" {
   expect tab.attribute(css(".in-view"), "d") == "M500.0 396H1000.0V646H500.0Z"
   expect tab.attribute(css(".map .gap"), "d") == "M0.0 583H500.0V625H0.0Z"
 }
+
+test "the chart marks the gap, the empty day and the start of the trickle where they are" {
+  tab = open_two_days()
+  chart = tab.bounding_box(css(".plot"))
+  for (mark, hours) in [(".unread", 14.0), (".vacant", 24.0), (".flag", 36.0)] {
+    across = (tab.bounding_box(css(".plot {mark}")).x - chart.x) / chart.width
+    expect (across * 48.0 - hours).abs() < 0.05
+  }
+}

@@ -5,7 +5,7 @@ import ../chart/plot { Plot }
 import ../state/focus
 import ../state/project
 import ../text/wording
-import ./layers { Bands, Lanes, Stack, TimeAxis }
+import ./layers { Bands, Gaps, Lanes, Onsets, Stack, TimeAxis }
 import ./selection_bar { SelectionBar }
 import ./surface { Surface }
 
@@ -35,7 +35,12 @@ pub view FlowChart() {
     <tabs.Panel id="layout">
       <Surface>
         <Bands window={focus.window}/>
-        if @layout == :stacked { <Stack drawn={@drawn}/> } else { <Lanes drawn={@drawn}/> }
+        if @layout == :stacked {
+          <Stack drawn={@drawn}/><Onsets window={focus.window}/>
+        } else {
+          <Lanes drawn={@drawn}/>
+        }
+        <Gaps window={focus.window}/>
       </Surface>
       <TimeAxis window={focus.window}/>
     </tabs.Panel>

@@ -32,3 +32,25 @@ svg { position: absolute; inset: 0; width: 100%; height: 100% }
 .axis { position: relative; height: 1.4rem; margin-left: var(--axis-width) }
 .axis span { position: absolute; top: 0.25rem; translate: -50% }
 .level span, .axis span { color: var(--muted-foreground); font-size: 0.72rem; white-space: nowrap }
+
+.unread {
+  position: absolute;
+  inset: 1.4rem auto 0;
+  background: repeating-linear-gradient(135deg, var(--input) 0 1px, transparent 1px 6px);
+  opacity: 0.4;
+}
+
+.flag { position: absolute; inset: 1.6rem auto 0; border-left: 1.5px dashed var(--color) }
+.flag.refill { top: 3rem }
+
+.flag span {
+  position: absolute;
+  padding: 0 0.35rem;
+  border-radius: 3px;
+  background: color-mix(in srgb, var(--color) 22%, var(--card));
+  font-size: 0.72rem;
+  font-weight: 600;
+  white-space: nowrap;
+}
+
+.flipped span { right: 1.5px }

@@ -1,7 +1,12 @@
 // The layers that the charts are made of. Each fills the box that it's drawn in.
 import ../chart/plot { Plot, Shape, x_of }
+import ../detect/flow
 import ../rules/clock { Span }
 import ../state/project
+
+live gaps = flow
+  .runs_where(project.readings.all_steps(), step => project.readings.is_gap(step))
+  .map(steps => project.readings.span_of(steps))
 
 fn percent(at: Int, window: Span) -> F64 { x_of(at, window) * 100.0 / plot.side }
 
@@ -25,11 +30,11 @@ view Shapes(shapes: [Shape]) {
   </svg>
 }
 
-fn flow_label(flow: F64) -> Text {
-  if flow == flow.round() {
-    flow.to_int_clamped(0, 1 << 50).with_commas()
+fn flow_label(rate: F64) -> Text {
+  if rate == rate.round() {
+    rate.to_int_clamped(0, 1 << 50).with_commas()
   } else {
-    flow.to_fixed(1)
+    rate.to_fixed(1)
   }
 }
 
@@ -59,4 +64,23 @@ pub view TimeAxis(window: Span) {
       <span style.left="{percent(tick.at, window)}%">{tick.label}</span>
     }
   </div>
+}
+
+// Hatches the gaps, so that their average flow isn't taken for something that was measured.
+pub view Gaps(window: Span) {
+  for span in @gaps.filter(it => it.seconds() * 400 >= window.seconds()) key span.start {
+    <Band class="unread" span={span} window={window}/>
+  }
+}
+
+// Flags the start of each suspected leak.
+pub view Onsets(window: Span) {
+  starting = project.suspects.filter(it => window.start <= it.span.start < window.end)
+
+  for i, leak in starting key i {
+    left = percent(leak.span.start, window)
+    <div class="flag {leak.kind.name}" class.flipped={left > 70.0} style.left="{left}%">
+      if starting.size <= 4 { <span>{leak.kind.account.label}</span> }
+    </div>
+  }
 }
