@@ -20,6 +20,18 @@ hgroup p { margin: 0; font-size: 0.8rem }
 
 @media (max-width: 62rem) {
   .workspace { grid-template-columns: minmax(0, 1fr) }
+
+  /* In one column, a selection's figures come straight after the chart. */
+  .workspace > .stack { display: contents }
+  .fixtures { order: 1 }
+  .season { order: 2 }
+}
+
+@media (max-width: 36rem) {
+  .top { padding-block: 0.75rem }
+  .top .end { gap: 0.35rem; margin: 0 }
+  .top button { padding-inline: 0.55rem; font-size: 0.8rem }
+  .top button svg { display: none }
 }
 
 /* Each account has one color everywhere. Only the leaks' are warm. */
@@ -47,7 +59,8 @@ hgroup p { margin: 0; font-size: 0.8rem }
   background: var(--color);
 }
 
-dialog { width: 38rem }
+dialog:has(.lines) { width: 38rem }
+dialog .alert { margin: 0 }
 .readings { display: grid; gap: 0.5rem }
 .fields { display: grid; grid-template-columns: repeat(auto-fit, minmax(7.5rem, 1fr)); gap: 0.75rem; align-items: end }
 .lines { max-height: 8rem; font-family: var(--font-mono, monospace); font-size: 0.85rem }

@@ -31,3 +31,10 @@ test "the chart marks the gap, the empty day and the start of the trickle where 
     expect (across * 48.0 - hours).abs() < 0.05
   }
 }
+
+test "the page fits a phone" {
+  tab = open_two_days()
+  tab.resize(360, 740)
+  tab.click("Find one shower")
+  expect not tab.overflows_horizontally(css("html"))
+}

@@ -5,7 +5,7 @@ import ../rules/ledger { Ledger }
 import ../rules/meter { Steps }
 import ./flow { runs_where }
 
-fn watering_times(ledger: Ledger) -> List<Steps> {
+pub fn watering_times(ledger: Ledger) -> List<Steps> {
   runs_where(
     ledger.meter.all_steps(),
     step => ledger.entries[step].is_watering and not ledger.entries[step].is_gap,

@@ -11,14 +11,14 @@ h1 { font-size: 1.35rem }
   overflow-y: auto;
 }
 
-.card { display: grid; gap: 0.25rem; align-content: space-between }
+.card { display: grid; gap: 0.25rem; align-content: start }
 
 .suspect {
   border-color: color-mix(in srgb, var(--color) 45%, var(--card));
   background: color-mix(in srgb, var(--color) 7%, var(--card));
 }
 
-.caveats { border-style: dashed; border-color: var(--input); background: none }
+.caveats { align-content: center; gap: 0.5rem; border-style: dashed; border-color: var(--input); background: none }
 .line { display: flex; flex-wrap: wrap; gap: 0.25rem 1rem; align-items: center; justify-content: space-between }
 strong { font-size: 1.1rem }
 .link { font-weight: 600; text-decoration: underline }

@@ -5,7 +5,7 @@ import ../chart/plot { Plot }
 import ../state/focus
 import ../state/project
 import ../text/wording
-import ./layers { Bands, Gaps, Lanes, Onsets, Stack, TimeAxis }
+import ./layers { Bands, Gaps, Lanes, Onsets, Stack, TimeAxis, WateringBands }
 import ./selection_bar { SelectionBar }
 import ./surface { Surface }
 
@@ -35,6 +35,7 @@ pub view FlowChart() {
     <tabs.Panel id="layout">
       <Surface>
         <Bands window={focus.window}/>
+        <WateringBands window={focus.window}/>
         if @layout == :stacked {
           <Stack drawn={@drawn}/><Onsets window={focus.window}/>
         } else {

@@ -1,6 +1,7 @@
 svg { position: absolute; inset: 0; width: 100%; height: 100% }
 
-.vacant {
+.vacant, .watering {
+  container-type: inline-size;
   position: absolute;
   inset-block: 0;
   overflow: hidden;
@@ -10,6 +11,12 @@ svg { position: absolute; inset: 0; width: 100%; height: 100% }
   font-size: 0.7rem;
   text-align: center;
   white-space: nowrap;
+}
+
+.watering { top: 1.4rem; border-color: var(--color); background: color-mix(in srgb, var(--color) 10%, transparent) }
+
+@container (width < 2rem) {
+  .vacant span, .watering span { display: none }
 }
 
 .stack-of-uses, .lanes { position: absolute; inset: 1.4rem 0 0 }

@@ -1,12 +1,16 @@
 // The layers that the charts are made of. Each fills the box that it's drawn in.
 import ../chart/plot { Plot, Shape, x_of }
 import ../detect/flow
+import ../detect/garden
 import ../rules/clock { Span }
 import ../state/project
 
 live gaps = flow
   .runs_where(project.readings.all_steps(), step => project.readings.is_gap(step))
   .map(steps => project.readings.span_of(steps))
+
+live waterings =
+  garden.watering_times(project.baseline).map(steps => project.readings.span_of(steps))
 
 fn percent(at: Int, window: Span) -> F64 { x_of(at, window) * 100.0 / plot.side }
 
@@ -20,7 +24,7 @@ pub view Band(span: Span, window: Span, children: view(), ...div) {
 
 pub view Bands(window: Span) {
   for span in project.home.vacant_spans() key span.start {
-    <Band class="vacant" span={span} window={window}>"Empty"</Band>
+    <Band class="vacant" span={span} window={window}><span>"Empty"</span></Band>
   }
 }
 
@@ -64,6 +68,13 @@ pub view TimeAxis(window: Span) {
       <span style.left="{percent(tick.at, window)}%">{tick.label}</span>
     }
   </div>
+}
+
+// Shows when no leak is looked for, which explains the notch in a trickle.
+pub view WateringBands(window: Span) {
+  for span in @waterings.filter(it => it.seconds() * 60 >= window.seconds()) key span.start {
+    <Band class="watering garden" span={span} window={window}><span>"Timer"</span></Band>
+  }
 }
 
 // Hatches the gaps, so that their average flow isn't taken for something that was measured.

@@ -6,6 +6,7 @@ svg { position: relative; display: block; width: 100%; height: 18rem; cursor: zo
 .in-view {
   fill: color-mix(in srgb, var(--ring) 15%, transparent);
   stroke: var(--foreground);
+  stroke-width: 1.5;
   vector-effect: non-scaling-stroke;
 }
 

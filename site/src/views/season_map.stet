@@ -14,10 +14,10 @@ fn visit(event: PointerEvent) {
 }
 
 pub view SeasonMap() {
-  <section class="card" aria-label="Season map">
+  <section class="card season" aria-label="Season map">
     <hgroup>
       <h2>"Every day, from midnight to midnight"</h2>
-      <p>"A sound house is blank at night and when it's empty. Click anywhere to look closer."</p>
+      <p>"With no leak, the nights are blank. Click anywhere to look closer."</p>
     </hgroup>
     <div class="map">
       <Bands window={@days}/>

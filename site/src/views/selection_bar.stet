@@ -1,4 +1,5 @@
 // Under the chart: what's selected, and what can be done with it.
+import icons { Icon }
 import ../detect/examples { Fixture }
 import ../rules/clock { day }
 import ../rules/meter { Steps }
@@ -30,7 +31,14 @@ view Selected(steps: Steps) {
       "{wording.liters(project.ledger.totals(steps).sum())} in {wording.length(@span.seconds())}"
     </strong>
     <button class="small ghost end" on.click={focus.inspect(@span)}>"Zoom to selection"</button>
-    <button class="small ghost" on.click={focus.select(none)}>"Deselect"</button>
+    <button
+      class="small ghost icon"
+      aria-label="Deselect"
+      data-tip="Deselect"
+      on.click={focus.select(none)}
+    >
+      <Icon name={icons.x}/>
+    </button>
   </div>
 }
 
