@@ -1,4 +1,5 @@
 import ./detect/analysis
+import ./rules/leaks { find_leaks }
 import ./detect/examples { Fixture, learn }
 import ./detect/suggestions { suggest }
 
@@ -31,4 +32,27 @@ test "labeling the first suggestions comes close to what really happened" {
   // Refills are counted as the toilet's while guests are in.
   (toilet, refill) = (Int(Account.toilet), Int(Account.refill))
   expect is_within(8, found[toilet] + found[refill], truth[toilet] + truth[refill])
+}
+
+// The sample as a rougher meter would have logged it.
+fn roughened(meter: Meter, minutes_apart: Int, dial_tick: Int) -> Meter {
+  kept = meter.readings.filter(it => it.at % (minutes_apart * minute) == 0)
+  Meter.of(kept.map(it => Reading { at: it.at, total: it.total / dial_tick * dial_tick }))
+    else panic("they're still in order")
+}
+
+test "a rougher meter still shows the trickle, and raises no false alarm" {
+  Season { meter, truth } = simulate_season()
+  (minutes_apart, dial_tick) = (each(1, 5, 15, 60), each(100, 1000, 3790))
+  found = find_leaks(analysis.baseline(roughened(meter, minutes_apart, dial_tick), cottage))
+  (lost, trickle) = (found.sum(it => it.volume), truth[Int(Account.trickle)])
+
+  if minutes_apart < 60 and dial_tick <= 1000 {
+    expect found.map(it => it.span.start / day) == [pipe_cracks / day]
+    expect is_within(2, lost, trickle)
+  } else {
+    // To a meter that can't show one refill, the leaking toilet is a trickle too.
+    expect found[0].span.start / day == flapper_fails / day
+    expect is_within(12, lost, trickle + truth[Int(Account.refill)])
+  }
 }

@@ -3,7 +3,7 @@ import ../rules/clock { hour, since_midnight }
 import ../rules/ledger { Ledger }
 import ./flow { rate_of, volume_at }
 
-const slowest_rate = 1.0 / 60.0
+const slowest_rate = rate_of(1000, hour)
 const fewest_hours = 6
 const fewest_telling_hours = 4
 
@@ -16,7 +16,7 @@ pub fn assign_trickles(edit ledger: Ledger) {
   var from = 0
   while from < hours.size {
     var to = from
-    while to < hours.size and hours[to].rate >= slowest_rate { to += 1 }
+    while to < hours.size and is_flowing(hours, to, ledger.meter.tick) { to += 1 }
     telling = hours[from..to].count(it => it.is_telling)
     if to - from >= fewest_hours and telling >= fewest_telling_hours {
       assign_run(edit ledger, hours, from, to)
@@ -24,6 +24,13 @@ pub fn assign_trickles(edit ledger: Ledger) {
 
     from = to + 1
   }
+}
+
+// A trickle of about one tick an hour misses an hour now and then.
+fn is_flowing(hours: [Hour], i: Int, tick: Int) -> Bool {
+  if hours[i].rate >= slowest_rate { return true }
+  if i == 0 or i + 1 == hours.size { return false }
+  min(hours[i - 1].rate, hours[i + 1].rate) >= slowest_rate and rate_of(tick, hour) > slowest_rate
 }
 
 // Gaps and watering are left out, so a trickle carries on across them.

@@ -1,0 +1,79 @@
+// The proofs say nothing about a call that panics, so these tests look for one.
+import test_tabs
+import ./chart/calendar
+import ./chart/plot { Plot }
+import ./detect/analysis
+import ./detect/examples { Example, Fixture, learn }
+import ./detect/garden
+import ./detect/suggestions { suggest }
+import ./helpers { at, vacancy }
+import ./page_helpers { open_two_days }
+import ./rules/bill { Bill, Price }
+import ./rules/house { House, Watering }
+import ./rules/leaks { Kind, find_leaks }
+import ./rules/meter { Meter, Reading, Steps }
+import ./state/saved
+import ./text/report { Finding }
+
+type Choice = Int where 0 <= it < 6
+
+// Some steps that are all alike.
+data Stretch { seconds: Choice, volume: Choice, count: Choice }
+
+fn meter_of(stretches: [Stretch]) -> Meter? {
+  var last = Reading { at: at("06-01 20:00"), total: 0 }
+  var readings: List<Reading> = [last]
+  for stretch in stretches[..min(stretches.size, 20)] {
+    for _ in 0..[1, 1, 2, 5, 30, 400][stretch.count] {
+      last.at += [60, 60, 60, 1, 900, 3600][stretch.seconds]
+      last.total += [0, 0, 1, 300, 6000, 100_000_000][stretch.volume]
+      readings.push(last)
+    }
+  }
+
+  Meter.of(readings)
+}
+
+test "any readings can be labeled and drawn, and the leaks listed hold all the leak water" (
+  stretches: List<Stretch>,
+  labels: List<(Fixture, u8, u8)>,
+  timer: Watering?,
+  price: Price,
+) {
+  set_time_limit(120s)
+  readings = meter_of(stretches) else return
+  expect saved.pack(readings).unpack() == readings
+  waterings = [timer].filter_map(it => it)
+  base = analysis.baseline(readings, House { vacancies: [vacancy("06-02", "06-04")], waterings })
+
+  var learned = List<Example>()
+  for (fixture, start, count) in labels[..min(labels.size, 6)] {
+    from = start % readings.step_count()
+    steps = Steps { from, to: min(from + count + 1, readings.step_count()) }
+    _ = (suggest(base, fixture), garden.schedule_like(base, steps))
+    learned.push(learn(base, fixture, steps) catch _ { continue })
+  }
+
+  ledger = analysis.explain(base, learned)
+  season = readings.span_of(readings.all_steps())
+  _ = (
+    Plot(ledger, season).stacked(),
+    plot.ticks(season),
+    calendar.patches(ledger, calendar.whole_days(season)),
+  )
+
+  found = find_leaks(ledger)
+  lines = Bill(ledger, readings.all_steps(), price).lines
+  for leak in found { _ = Finding(leak, price, :dollar) }
+  for kind in Kind.all {
+    expect found.filter(it => it.kind == kind).sum(it => it.volume)
+      == lines[Int(kind.account)].volume
+  }
+}
+
+test "no run of clicks and keys breaks the page" with test_tabs {
+  set_time_limit(120s)
+  tab = open_two_days()
+  tab.run_random_steps(120)
+  expect tab.is_visible("Water Meter Leak Finder")
+}
