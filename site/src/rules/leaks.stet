@@ -17,6 +17,7 @@ pub data Leak {
   steps: Steps,
   span: Span,
   volume: Int,
+  daily_volume: Int?,  // This is none if the leak was too brief to tell.
   bursts: Int,
   watched: Int,
   is_start_known: Bool,
@@ -75,11 +76,21 @@ fn describe(ledger: Ledger, kind: Kind, steps: Steps) -> Leak {
   lead = if kind == :refill { max(kind.lead, 2 * watched / bursts) } else { kind.lead }
   before = meter.steps_in(Span { start: span.start - lead, end: span.start })
   after = Steps { from: steps.to, to: meter.step_count() }
+  volume = ledger.totals(steps)[Int(kind.account)]
+
+  // The time from the first refill to the last is the time that it took to lose all but one.
+  daily_volume = if kind == :refill {
+    per_day(volume - volume / bursts, watched)
+  } else {
+    daily_trickle(ledger, span)
+  }
+
   Leak {
     kind,
     steps,
     span,
-    volume: ledger.totals(steps)[Int(kind.account)],
+    volume,
+    daily_volume,
     bursts,
     watched,
     is_start_known: watched_seconds(ledger, kind, before) >= lead * 5 / 6,
@@ -115,13 +126,14 @@ pub fn seen_in(leaks: [Leak], ledger: Ledger, steps: Steps) -> List<Leak> {
   })
 }
 
-// The average loss in a day. It's none if the leak was too brief to tell.
-pub fn Leak.daily_volume(self) -> Int? {
-  if @watched < 6 * hour { return none }
+// A crack may widen, so a trickle is judged by its last two days.
+fn daily_trickle(ledger: Ledger, span: Span) -> Int? {
+  lately = ledger.meter.steps_in(Span { start: max(span.start, span.end - 2 * day), end: span.end })
+  per_day(ledger.totals(lately)[Int(Account.trickle)], watched_seconds(ledger, :trickle, lately))
+}
 
-  // The time from the first refill to the last is the time that it took to lose all but one.
-  volume = if @kind == :refill { @volume - @volume / @bursts } else { @volume }
-  volume * day / @watched
+fn per_day(volume: Int, seconds: Int) -> Int? {
+  if seconds < 6 * hour { none } else { volume * day / seconds }
 }
 
 // The water in an empty house that's neither the garden's, nor a leak's, nor in a gap.

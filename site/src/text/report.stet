@@ -25,7 +25,7 @@ pub fn onset(leak: Leak) -> Text {
 
 fn rhythm(leak: Leak) -> Text {
   if leak.kind == :trickle {
-    return leak.daily_volume().map(it => "It averages {liters(it)} a day. ") else ""
+    return leak.daily_volume.map(it => "At last look it lost {liters(it)} a day. ") else ""
   }
 
   if leak.bursts == 1 { return "Just one refill, which may have been a visitor. " }
@@ -33,8 +33,8 @@ fn rhythm(leak: Leak) -> Text {
 }
 
 fn outlook(leak: Leak, price: Price, currency: Currency) -> Text {
-  if leak.has_stopped { return "It was last seen {moment(leak.span.end)}." }
-  daily = leak.daily_volume() else return "It's too soon to tell if it has stopped."
+  if leak.has_stopped { return "It stopped after {moment(leak.span.end)}." }
+  daily = leak.daily_volume else return "It's too soon to tell if it has stopped."
   "At that rate, 30 more days cost {currency.amount(cost(30 * daily, price))}."
 }
 

@@ -61,6 +61,9 @@ pub view Breakdown() {
     <small class="dial muted">
       "The meter went from {exact_liters(@total.opening, @decimals)} to {exact_liters(@total.closing, @decimals)} L."
     </small>
+    <small class="muted">
+      "Costs are at {project.currency.amount(project.price.units)} for 1,000 L."
+    </small>
     for i, leak in leaks.seen_in(project.suspects, project.ledger, focus.steps) key i {
       <small class="onset legend {leak.kind.name}">
         "{leak.kind.account.label} began {report.onset(leak)}"

@@ -1,7 +1,7 @@
 // The suspected leaks, at the top of the page.
 import icons { Icon }
 import widgets/toasts
-import ../rules/clock { minute }
+import ../rules/clock { day, minute }
 import ../rules/leaks { Leak, find_stray }
 import ../state/focus
 import ../state/labeling
@@ -64,18 +64,22 @@ view LeakCard(leak: Leak) {
 view Caveats() {
   live stray = find_stray(project.ledger)
   live is_coarse = project.readings.spacing > 5 * minute
+  live is_brief = project.season.seconds() < day
   live is_never_vacant = not project.ledger.entries.any(it => it.is_vacant)
   live lacks_toilet = not project.labels.any(it => it.fixture == :toilet)
 
-  if not (@is_coarse or @is_never_vacant or @lacks_toilet or @stray is not none) { return }
+  if not (@is_coarse or @is_brief or @is_never_vacant or @lacks_toilet or @stray is not none) {
+    return
+  }
   <aside class="card caveats">
     if @stray is some(stray) {
       <p>
-        "Another {wording.liters(stray.volume)} flowed while the house was empty, from "
+        "{wording.liters(stray.volume)} flowed in the empty house for no known reason, starting "
         <button class="link" on.click={focus.visit(stray.first.start)}>
           {wording.moment(stray.first.start)}
         </button>
         "."
+        if project.home.waterings.is_empty() { " If the garden has a timer, set its times." }
       </p>
     }
     if project.ledger.entries.all(it => it.is_gap) {
@@ -84,6 +88,9 @@ view Caveats() {
       <p>
         "The readings are {wording.length(project.readings.spacing)} apart, so one fixture may be taken for another."
       </p>
+    }
+    if @is_brief {
+      <p>"A trickle may not show in less than a day of readings."</p>
     }
     if @is_never_vacant {
       <p>

@@ -10,16 +10,16 @@ fn label_toilet(tab: BrowserTab) {
 
 test "each leak has its start, its loss and its outlook" {
   tab = open_two_days()
-  expect tab.is_visible("1 suspected leak") and tab.has_text(css(".caveats"), "Another 212 L")
+  expect tab.is_visible("1 suspected leak") and tab.has_text(css(".caveats"), "212 L flowed")
   label_toilet(tab)
   expect tab.texts(css(".suspect strong")) == ["12.0 L · $0.08", "360 L · $2.34"]
   expect tab.texts(css(".suspect p")) == [
     "Began Tue Jun 2, 03:00 or earlier. 2 refills, about 12 hours apart. At that rate, 30 more days cost $2.33.",
-    "Began Tue Jun 2, 12:00. It averages 720 L a day. At that rate, 30 more days cost $140.40.",
+    "Began Tue Jun 2, 12:00. At last look it lost 720 L a day. At that rate, 30 more days cost $140.40.",
   ]
   expect tab.has_text(
     css(".caveats"),
-    "Another 200 L flowed while the house was empty, from Tue Jun 2, 05:00",
+    "200 L flowed in the empty house for no known reason, starting Tue Jun 2, 05:00",
   )
   tab.click("Copy a note for the plumber")
   expect (tab.copied() else "").contains(
@@ -42,12 +42,15 @@ test "the sample's two leaks are dated to the minute that they were made to begi
   tab.click("Try a sample season")
   label_toilet(tab)
   expect tab.texts(css(".suspect button")) == ["Began Wed Jun 24, 11:05", "Began Tue Jul 14, 15:40"]
+
+  // The crack ends up losing 0.62 liters a minute.
+  expect tab.has_text(css(".suspect.trickle"), "893 L a day")
 }
 
 test "finding nothing comes with what couldn't be looked for" {
   tab = open_tab("/")
   paste(tab, "2026-06-01 00:00,1\n2026-06-01 01:00,2", vacant: "")
-  expect tab.is_visible("No leak found so far")
+  expect tab.is_visible("No leak found so far") and tab.has_text(css(".caveats"), "less than a day")
   expect tab.has_text(css(".caveats"), "60 minutes apart")
     and tab.has_text(css(".caveats"), "No vacant date")
   paste(tab, "2026-06-01 00:00,1\n2026-06-02 00:00,2")

@@ -36,7 +36,7 @@ test "the price and the vacant dates can be changed" {
   tab.click("Save")
   tab.reload()
   expect breakdown(tab).last() == "Total | 753.3 L | €7.53"
-  expect tab.has_text(css(".caveats"), "Another 125 L")
+  expect tab.has_text(css(".caveats"), "125 L flowed")
 }
 
 test "a form with no price isn't saved, and Cancel drops what was typed" {

@@ -19,7 +19,7 @@ pub view SeasonMap() {
       <h2>"Every day, from midnight to midnight"</h2>
       <p>"With no leak, the nights are blank. Click anywhere to look closer."</p>
     </hgroup>
-    <div class="map">
+    <div class="map" role="img" aria-label="The main use at each time of each day">
       <Bands window={@days}/>
       <div class="hours" aria-hidden="true">
         <span>"06:00"</span><span>"12:00"</span><span>"18:00"</span>
@@ -27,8 +27,7 @@ pub view SeasonMap() {
       <svg
         viewBox="0 0 1000 1000"
         preserveAspectRatio="none"
-        role="img"
-        aria-label="The main use at each time of each day"
+        role="presentation"
         on.click={visit(event)}
       >
         for patch in @patches { <path class="water {patch.account.name}" d={patch.path}/> }
