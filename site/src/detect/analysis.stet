@@ -38,7 +38,6 @@ pub fn explain(take ledger: Ledger, examples: [Example]) -> Ledger {
   for tank in tanks { toilets.assign_flushes(edit ledger, tank) }
   for tank in tanks {
     toilets.assign_hidden_flushes(edit ledger, tank)
-    toilets.assign_flushes(edit ledger, tank)
     toilets.assign_top_ups(edit ledger, tank)
   }
 

@@ -44,6 +44,7 @@ test "a hose stays unexplained, apart from the flush on top" {
 
 test "a flush in an empty house is a refill" {
   expect explained([(10, flush)], house: empty_house) == [(:refill, 6000)]
+  expect explained([(10, flush), (12, flush)], house: empty_house) == [(:refill, 12_000)]
 }
 
 test "small top-ups in an empty house count once there are three" {

@@ -34,7 +34,9 @@ pub fn assign_hidden_flushes(edit ledger: Ledger, tank: Fill) {
       extra = bump.volume - flow.volume_at(base, bump.seconds)
       slack = tank.slack(ledger.meter)
       if bump.seconds <= longest and tank.volume - slack <= extra <= 2 * tank.volume + slack {
-        flow.peel_top(edit ledger, steps, :toilet, tank.volume)
+        is_two_flushes = extra >= 2 * tank.volume - slack
+        volume = if is_two_flushes { extra } else { tank.volume }
+        flow.peel_top(edit ledger, steps, account_for(ledger, steps), volume)
       }
     }
   }

@@ -19,7 +19,7 @@ pub type Problem =
 
 pub fn Problem.message(self) -> Text {
   match self {
-    :too_few => "It takes at least two readings, each on its own line."
+    :too_few => "It takes at least two lines like this one: 2026-06-01 07:30, 482113.4"
     :bad_time(line) => "Line {line} should begin with a date and a time, such as 2026-06-01 07:30."
     :bad_amount(line) => "Line {line} should end with the meter's total. Is the number style right?"
     :extra_column(line) => "Line {line} has too many columns. Keep just the time and the total."
