@@ -38,3 +38,12 @@ test "the page fits a phone" {
   tab.click("Find one shower")
   expect not tab.overflows_horizontally(css("html"))
 }
+
+test "each lane has its own scale, and the time axis follows the zoom" {
+  tab = open_two_days()
+  tab.click("Taken apart")
+  expect tab.texts(css(".lane .name")) == ["Steady trickle", "Unexplained", "Gap in readings"]
+  expect tab.texts(css(".lane .level")) == ["1", "20", "1"]
+  tab.click("Zoom in")
+  expect tab.texts(css("#flow .axis span")) == ["18:00", "21:00", "Jun 2", "03:00", "06:00"]
+}

@@ -56,3 +56,11 @@ test "finding nothing comes with what couldn't be looked for" {
   paste(tab, "2026-06-01 00:00,1\n2026-06-02 00:00,2")
   expect tab.has_text(css(".caveats"), "too far apart to search")
 }
+
+test "a trickle that has stopped says when, and has no forecast" {
+  tab = open_tab("/")
+  paste(tab, List.filled_by(24, i => "2026-06-02 {i}:00,{20 * i.clamp(2, 10)}").join("\n"))
+  expect tab.texts(css(".suspect p")) == [
+    "Began Tue Jun 2, 02:00. At last look it lost 480 L a day. It stopped after Tue Jun 2, 10:00.",
+  ]
+}
