@@ -11,11 +11,17 @@ pub fn two_days() -> Text {
     (420, flush), (450, shower), (540, shower), (543, flush), (600, rinse), (860, shower),
     (1620, flush), (1740, List.filled(10, 20_000)), (2160, List.filled(720, 500)), (2340, flush),
   ])
+  logged(volumes, minutes => not (840 < minutes < 900))
+}
+
+// The text for minute-by-minute volumes from the start of June. After its first line, it has one at
+// just those minutes that pass the test.
+pub fn logged(volumes: [Int], has_line: fn(Int) -> Bool) -> Text {
   var text = "time,liters\n2026-06-01 00:00,1000\n", total = 1_000_000
   for i, volume in volumes {
     total += volume
     (days, minutes) = ((i + 1) / 1440, (i + 1) % 1440)
-    if 840 < i + 1 < 900 { continue }
+    if not has_line(i + 1) { continue }
     text.add("2026-06-0{days + 1} {minutes / 60}:{(minutes % 60).zero_pad(2)},")
     text.add("{total / 1000}.{total % 1000 / 100}\n")
   }

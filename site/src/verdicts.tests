@@ -1,0 +1,48 @@
+// What the host is told, from the readings that she pastes to the headline and the table.
+import test_tabs { BrowserTab, css, open_tab }
+import ./helpers { minutes_with }
+import ./page_helpers { breakdown, logged, paste }
+
+with test_tabs
+
+fn headline(tab: BrowserTab) -> Text { tab.texts(css(".findings h1")).join("") }
+
+// The breakdown without its costs.
+fn liters(tab: BrowserTab) -> List<Text> {
+  breakdown(tab).map(row => Text(row.cut_last('|').0.trim()))
+}
+
+fn open_with_guests(readings: Str) -> BrowserTab {
+  tab = open_tab("/")
+  paste(tab, readings, vacant: "")
+  tab
+}
+
+fn without_an_afternoon(volumes: [Int]) -> Text {
+  logged(volumes, minutes => not (12 * 60 < minutes < 18 * 60))
+}
+
+test "a sound house has no leak, though its logger writes only when the dial moves" {
+  week = List.filled_by(7 * 1440, i => {
+    if i / 60 % 24 is 7 | 9 | 12 | 15 | 18 | 21 and i % 60 < 10 { 8000 } else { 0 }
+  })
+
+  tab = open_with_guests(logged(week, minutes => week[minutes - 1] > 0))
+  expect headline(tab) == "No leak found so far"
+  expect liters(tab) == ["Unexplained | 3,024.0", "Gap in readings | 336.0", "Total | 3,360.0 L"]
+}
+
+test "a trickle carries on across a gap in which the meter kept moving" {
+  tab = open_with_guests(without_an_afternoon(List.filled(2880, 200)))
+  expect headline(tab) == "1 suspected leak"
+  expect liters(tab)
+    == ["Steady trickle | 504.0", "Unexplained | 0.0", "Gap in readings | 72.0", "Total | 576.0 L"]
+}
+
+test "two short flows with a dry gap between them are no trickle" {
+  four_hours = List.filled(240, 200)
+  volumes = minutes_with(2880, [(8 * 60, four_hours), (18 * 60, four_hours)])
+  tab = open_with_guests(without_an_afternoon(volumes))
+  expect headline(tab) == "No leak found so far"
+  expect liters(tab) == ["Unexplained | 96.0", "Total | 96.0 L"]
+}
