@@ -27,6 +27,18 @@ pub fn meter_moving(volumes: [Int], minutes_apart: Int = 1) -> Meter {
   meter_with(readings)
 }
 
+// A meter that moves by these milliliters each minute. After the start of June, it's read at just
+// those minutes that pass the test.
+pub fn meter_read_at(volumes: [Int], is_read: fn(Int) -> Bool) -> Meter {
+  var readings: List<(Int, Int)> = [(0, 0)], total = 0
+  for i, volume in volumes {
+    total += volume
+    if is_read(i + 1) { readings.push((i + 1, total)) }
+  }
+
+  meter_with(readings)
+}
+
 // Takes dates such as "06-01".
 pub fn vacancy(first: Str, last: Str) -> Vacancy {
   Vacancy { first: date(first), last: date(last) }
@@ -62,3 +74,6 @@ pub const flush: List<Int> = [4000, 2000]
 pub const rinse: List<Int> = [700, 600]
 pub const shower: List<Int> = [3000, 8000, 8000, 8000, 8000, 8000, 8000, 5000]
 pub const dishes = minutes_with(52, [(0, [2500, 1500]), (20, [2500, 500]), (50, [2500, 1500])])
+
+// Two quiet hours, with one drip to show that the dial counts in tenths of a liter.
+pub const quiet_start = minutes_with(120, [(0, [100])])

@@ -46,3 +46,8 @@ test "two short flows with a dry gap between them are no trickle" {
   expect headline(tab) == "No leak found so far"
   expect liters(tab) == ["Unexplained | 96.0", "Total | 96.0 L"]
 }
+
+test "a trickle is said to have stopped, if the meter then stood still through a long gap" {
+  tab = open_with_guests(without_an_afternoon(minutes_with(19 * 60, [(0, List.filled(720, 200))])))
+  expect tab.has_text(css(".suspect"), "It stopped after Mon Jun 1, 12:00.")
+}

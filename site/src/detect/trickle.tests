@@ -1,5 +1,6 @@
-import ../helpers { meter_moving, shares_of, watering }
+import ../helpers { meter_moving, meter_read_at, minutes_with, quiet_start, shares_of, watering }
 import ../rules/house { House }
+import ../rules/leaks { find_leaks }
 
 fn trickle_in(volumes: [Int], minutes_apart: Int = 1, house: House = House {}) -> List<Int> {
   var ledger = Ledger(meter_moving(volumes, minutes_apart: minutes_apart), house)
@@ -37,4 +38,62 @@ test "on hourly readings, a busy day is a trickle only if the night is wet too" 
   busy = List.filled_by(72, i => if i % 24 >= 6 { 40_000 } else { 0 })
   expect trickle_in(busy, minutes_apart: 60).sum() == 0
   expect trickle_in(busy.map(it => it + 9000), minutes_apart: 60) == List.filled(72, 9000)
+}
+
+type Percent = Int where 0 <= it <= 100
+
+data Use { start: Percent, minutes: Percent, rate: Percent }
+
+test "uses that stop overnight are no trickle, if the logger writes only when the dial moves" (
+  first: Use,
+  others: List<Use>,
+) {
+  uses = ([first] + others[..min(others.size, 7)]).map(
+    it => (6 * 60 + 9 * it.start, List.filled(5 + it.minutes / 5, 1000 + 100 * it.rate))
+  )
+  one_day = minutes_with(1440, uses)
+  month = List.filled_by(30 * 1440, i => one_day[i % 1440])
+  var ledger = Ledger(meter_read_at(month, minutes => month[minutes - 1] > 0), House {})
+  assign_trickles(edit ledger)
+  expect shares_of(ledger, :trickle).sum() == 0
+}
+
+// Two halves make a trickle, and a brief flow adds too little to make one of a half.
+table Length | minutes: Int {
+  brief      | 20
+  half       | 215
+  whole      | 430
+}
+
+test "a flow carries on across a gap just if the meter moved by half of it, less one tick" (
+  before: Length,
+  after: Length,
+  delay: Percent,
+  speed: Percent,
+  outage: Percent,
+) {
+  (rate, gap_minutes) = (400 + 200 * speed, 2 + 7 * outage)
+  least = rate * gap_minutes / 2 - 100
+  lead = quiet_start + List.filled(delay, 0)
+  gap = lead.size + before.minutes
+  for moved in [0, least - 100, least, rate * gap_minutes] {
+    volumes = lead
+      + List.filled(before.minutes, rate)
+      + minutes_with(gap_minutes, [(0, [moved])])
+      + List.filled(after.minutes, rate)
+      + List.filled(120, 0)
+    meter = meter_read_at(volumes, minutes => not (gap < minutes < gap + gap_minutes))
+    var ledger = Ledger(meter, House {})
+    assign_trickles(edit ledger)
+
+    is_one_trickle = moved >= least and before.minutes + after.minutes >= 7 * 60
+    expected =
+      [before, after].map(it => if is_one_trickle or it == :whole { rate * it.minutes } else { 0 })
+    shares = shares_of(ledger, :trickle)
+    expect [shares[..gap].sum(), shares[gap..].sum()] == expected
+
+    // As with any other pause, it takes six hours to make two leaks of it.
+    listed = if moved < least and gap_minutes >= 6 * 60 { expected } else { [expected.sum()] }
+    expect find_leaks(ledger).map(it => it.volume) == listed.filter(it => it > 0)
+  }
 }
