@@ -1,6 +1,7 @@
 // Finds steady trickles: water that goes on flowing, hour after hour, underneath everything else.
-import ../rules/clock { hour, since_midnight }
+import ../rules/clock { day, hour, since_midnight }
 import ../rules/ledger { Ledger }
+import ../rules/meter { Meter, Pace, Steps }
 import ./flow { rate_of, volume_at }
 
 const slowest_rate = rate_of(1000, hour)
@@ -11,19 +12,66 @@ const fewest_telling_hours = 4
 // an hour only `is_telling` if they're away or asleep, or if the water is seen never to stop.
 data Hour { steps: List<Int>, rate: F64, is_telling: Bool }
 
+// A trickle's hours, from `from` up to `to`. It begins and ends partway through an hour, so it has
+// `rates` for just the inner ones.
+data Run { from: Int, to: Int, rates: List<F64> }
+
+// The rate in the inner hour that's nearest to this one.
+fn Run.rate_in(self, i: Int) -> F64 { @rates[(i - @from - 1).clamp(0, @rates.size - 1)] }
+
+// A gap can only be judged against a trickle's rate. So this looks for trickles across every gap,
+// and if some gaps belie them, it starts again on each stretch between those.
 pub fn assign_trickles(edit ledger: Ledger) {
-  hours = hours_of(ledger)
-  var from = 0
+  var stretches: List<Steps> = [ledger.meter.all_steps()]
+  while stretches.pop() is some(stretch) {
+    hours = hours_of(ledger, stretch)
+    runs = runs_in(hours, ledger.meter.tick)
+    stops = Set.of(runs.flat_map(run => dry_gaps(ledger.meter, hours, run)))
+    if stops.is_empty() {
+      for run in runs { assign_run(edit ledger, hours, run) }
+    } else {
+      stretches.append(flow.runs_where(stretch, step => not stops.has(step)))
+    }
+  }
+}
+
+fn runs_in(hours: [Hour], tick: Int) -> List<Run> {
+  var runs = List<Run>(), from = 0
   while from < hours.size {
     var to = from
-    while to < hours.size and is_flowing(hours, to, ledger.meter.tick) { to += 1 }
+    while to < hours.size and is_flowing(hours, to, tick) { to += 1 }
     telling = hours[from..to].count(it => it.is_telling)
     if to - from >= fewest_hours and telling >= fewest_telling_hours {
-      assign_run(edit ledger, hours, from, to)
+      inner = hours[from + 1..to - 1]
+      window = if inner[0].steps.size >= 12 { 4 } else { min(24, inner.size) }
+      runs.push(Run { from, to, rates: without_peaks(inner.map(it => it.rate), window) })
     }
 
     from = to + 1
   }
+
+  runs
+}
+
+// The gaps that a trickle can't have run through, as far out as its ends may be followed.
+fn dry_gaps(meter: Meter, hours: [Hour], run: Run) -> List<Int> {
+  first = max(0, run.from - 1)
+  var gaps = List<Int>(), last_step = hours[first].steps[0], last_rate = run.rate_in(first)
+  for i in first..min(hours.size, run.to + 1) {
+    rate = run.rate_in(i)
+    for step in hours[i].steps {
+      for skipped in last_step + 1..step {
+        pace = Pace { volume: volume_at(min(last_rate, rate), day), seconds: day }
+        if meter.is_gap(skipped) and not meter.keeps_up(Steps.one(skipped), pace) {
+          gaps.push(skipped)
+        }
+      }
+
+      (last_step, last_rate) = (step, rate)
+    }
+  }
+
+  gaps
 }
 
 // A trickle of about one tick an hour misses an hour now and then.
@@ -33,11 +81,11 @@ fn is_flowing(hours: [Hour], i: Int, tick: Int) -> Bool {
   min(hours[i - 1].rate, hours[i + 1].rate) >= slowest_rate and rate_of(tick, hour) > slowest_rate
 }
 
-// Gaps and watering are left out, so a trickle carries on across them.
-fn hours_of(ledger: Ledger) -> List<Hour> {
+// Gaps and watering are left out, so an hour may reach across them.
+fn hours_of(ledger: Ledger, stretch: Steps) -> List<Hour> {
   var steps = List<Int>()
-  for step, entry in ledger.entries {
-    if entry.permits(:trickle) { steps.push(step) }
+  for step in stretch.from..stretch.to {
+    if ledger.entries[step].permits(:trickle) { steps.push(step) }
   }
 
   var hours = List<Hour>()
@@ -64,20 +112,16 @@ fn is_only_trickle(ledger: Ledger, step: Int, rate: F64) -> Bool {
   ledger.unexplained(step) <= volume_at(rate * 1.15, ledger.meter.seconds(step)) + ledger.meter.tick
 }
 
-// A trickle begins and ends partway through an hour, so its rate is taken from the inner hours, and
-// its ends are found by following it outward from them.
-fn assign_run(edit ledger: Ledger, hours: [Hour], from: Int, to: Int) {
-  inner = hours[from + 1..to - 1]
-  window = if inner[0].steps.size >= 12 { 4 } else { min(24, inner.size) }
-  rates = without_peaks(inner.map(it => it.rate), window)
-  for i, inner_hour in inner {
-    for step in inner_hour.steps { assign_step(edit ledger, step, rates[i]) }
+// A trickle's ends are found by following it outward from its inner hours.
+fn assign_run(edit ledger: Ledger, hours: [Hour], run: Run) {
+  for i in run.from + 1..run.to - 1 {
+    for step in hours[i].steps { assign_step(edit ledger, step, run.rate_in(i)) }
   }
 
-  before = hours[max(0, from - 1)..from + 1].flat_map(it => it.steps)
-  after = hours[to - 1..min(hours.size, to + 1)].flat_map(it => it.steps)
-  follow(edit ledger, before.reversed(), rates[0])
-  follow(edit ledger, after, rates[rates.size - 1])
+  before = hours[max(0, run.from - 1)..run.from + 1].flat_map(it => it.steps)
+  after = hours[run.to - 1..min(hours.size, run.to + 1)].flat_map(it => it.steps)
+  follow(edit ledger, before.reversed(), run.rate_in(run.from))
+  follow(edit ledger, after, run.rate_in(run.to - 1))
 }
 
 // Levels every rise that doesn't last for a whole window.

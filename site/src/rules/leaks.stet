@@ -2,7 +2,7 @@
 import ./accounts { Account }
 import ./clock { Span, day, hour, minute }
 import ./ledger { Ledger }
-import ./meter { Steps }
+import ./meter { Pace, Steps }
 
 // A leak has stopped once it's been watched for and not seen for `silence`. Its start is known if
 // it was watched for in nearly all of the `lead` before it, which allows for a watering.
@@ -47,23 +47,51 @@ spec fn begins_with_leak(ledger: Ledger, kind: Kind, steps: Steps) -> Bool {
 fn stretches_of(ledger: Ledger, kind: Kind) -> List<Steps> {
   claim every steps in result { begins_with_leak(ledger, kind, steps) }
 
-  var stretches = List<Steps>(), silence = 0
+  var stretches = List<Steps>()
   for step, entry in ledger.entries {
-    if entry.share(kind.account) == 0 {
-      if entry.permits(kind.account) { silence += ledger.meter.seconds(step) }
-      continue
-    }
-
-    if stretches.is_empty() or silence >= kind.silence {
-      stretches.push(Steps { from: step, to: step + 1 })
-    } else {
+    if entry.share(kind.account) == 0 { continue }
+    if stretches.last() is some(last)
+        and not stops_in(ledger, kind, Steps { from: last.to, to: step }) {
       stretches[stretches.size - 1].to = step + 1
+    } else {
+      stretches.push(Steps.one(step))
     }
-
-    silence = 0
   }
 
   stretches
+}
+
+// Whether a leak has stopped, given the steps after it in which it wasn't seen. A gap counts as
+// watched if the meter moved too little in it for the trickle on either side.
+fn stops_in(ledger: Ledger, kind: Kind, unseen: Steps) -> Bool {
+  meter = ledger.meter
+  if meter.span_of(unseen).seconds() < kind.silence { return false }
+  var silence = watched_seconds(ledger, kind, unseen)
+  if kind == :trickle {
+    paces = trickles_beside(ledger, unseen)
+    for step in unseen.from..unseen.to {
+      if meter.is_gap(step) and not paces.any(pace => meter.keeps_up(Steps.one(step), pace)) {
+        silence += meter.seconds(step)
+      }
+    }
+  }
+
+  silence >= kind.silence
+}
+
+// The pace of any trickle in the hour's worth of readings before these steps, and in that after.
+fn trickles_beside(ledger: Ledger, steps: Steps) -> List<Pace> {
+  reach = hour.ceil_div(ledger.meter.spacing)
+  before = Steps { from: max(0, steps.from - reach), to: steps.from }
+  after = Steps { from: steps.to, to: min(steps.to + reach, ledger.entries.size) }
+  [before, after].map(side => trickle_in(ledger, side)).filter(it => it.volume > 0)
+}
+
+fn trickle_in(ledger: Ledger, steps: Steps) -> Pace {
+  Pace {
+    volume: ledger.totals(steps)[Int(Account.trickle)],
+    seconds: watched_seconds(ledger, :trickle, steps),
+  }
 }
 
 fn describe(ledger: Ledger, kind: Kind, steps: Steps) -> Leak {
@@ -94,7 +122,7 @@ fn describe(ledger: Ledger, kind: Kind, steps: Steps) -> Leak {
     bursts,
     watched,
     is_start_known: watched_seconds(ledger, kind, before) >= lead * 5 / 6,
-    has_stopped: watched_seconds(ledger, kind, after) >= kind.silence,
+    has_stopped: stops_in(ledger, kind, after),
   }
 }
 
@@ -129,7 +157,8 @@ pub fn seen_in(leaks: [Leak], ledger: Ledger, steps: Steps) -> List<Leak> {
 // A crack may widen, so a trickle is judged by its last two days.
 fn daily_trickle(ledger: Ledger, span: Span) -> Int? {
   lately = ledger.meter.steps_in(Span { start: max(span.start, span.end - 2 * day), end: span.end })
-  per_day(ledger.totals(lately)[Int(Account.trickle)], watched_seconds(ledger, :trickle, lately))
+  Pace { volume, seconds } = trickle_in(ledger, lately)
+  per_day(volume, seconds)
 }
 
 fn per_day(volume: Int, seconds: Int) -> Int? {

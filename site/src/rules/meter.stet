@@ -11,7 +11,12 @@ pub data Reading { at: Int, total: Int }
 // The steps from reading `from` up to reading `to`.
 pub data Steps { from: Int, to: Int }
 
+pub fn Steps.one(step: Int) -> Steps { Steps { from: step, to: step + 1 } }
+
 pub fn Steps.count(self) -> Int { @to - @from }
+
+// A flow of this many milliliters in this many seconds.
+pub data Pace { volume: Int, seconds: Int }
 
 pub type Meter {
   pub readonly readings: List<Reading>,
@@ -87,6 +92,13 @@ pub fn Meter.span_of(self, steps: Steps) -> Span {
 // over 90 minutes is a gap however rarely the meter is read.
 pub fn Meter.is_gap(self, step: Int) -> Bool {
   @seconds(step) > (@spacing + @spacing / 2).clamp(90, 90 * minute)
+}
+
+// Whether a flow may have gone on through these steps. The meter has to have moved by half of what
+// it would have lost, allowing for one tick.
+pub fn Meter.keeps_up(self, steps: Steps, pace: Pace) -> Bool {
+  moved = @readings[steps.to].total - @readings[steps.from].total
+  2 * i128(moved + @tick) * pace.seconds >= i128(pace.volume) * @span_of(steps).seconds()
 }
 
 // The steps that overlap a span, which may be none.
