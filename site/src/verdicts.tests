@@ -1,6 +1,6 @@
 // What the host is told, from the readings that she pastes to the headline and the table.
 import test_tabs { BrowserTab, css, open_tab }
-import ./helpers { minutes_with }
+import ./helpers { flush, minutes_with }
 import ./page_helpers { breakdown, logged, paste }
 
 with test_tabs
@@ -50,4 +50,47 @@ test "two short flows with a dry gap between them are no trickle" {
 test "a trickle is said to have stopped, if the meter then stood still through a long gap" {
   tab = open_with_guests(without_an_afternoon(minutes_with(19 * 60, [(0, List.filled(720, 200))])))
   expect tab.has_text(css(".suspect"), "It stopped after Mon Jun 1, 12:00.")
+}
+
+const second_day = 1440
+
+// Monday has a flush and a shower, which are labeled, and a drip. On Tuesday the house is empty.
+fn open_labeled(uses: [(Int, List<Int>)]) -> BrowserTab {
+  monday: List<(Int, List<Int>)> = [(420, flush), (450, List.filled(7, 8000)), (540, [100])]
+  tab = open_tab("/")
+  paste(tab, logged(minutes_with(2 * second_day, monday + uses), _ => true))
+  for offer in ["Find a flush", "Find one shower"] {
+    tab.click(offer)
+    tab.click("Yes, label it")
+  }
+
+  tab.click("Whole season")
+  tab
+}
+
+fn open_with_top_ups(volume: Int) -> BrowserTab {
+  open_labeled([(second_day, List.filled_by(1440, i => if i % 10 == 5 { volume } else { 0 }))])
+}
+
+test "a tank that keeps topping itself up by 0.8 liters is a leak" {
+  tab = open_with_top_ups(800)
+  expect tab.texts(css(".suspect h2")) == ["A toilet refilling in the empty house"]
+  expect tab.texts(css(".suspect button")) == ["Began Tue Jun 2, 00:05 or earlier"]
+  expect liters(tab) == [
+    "Toilet refilling | 115.2",
+    "Shower | 56.0",
+    "Toilet | 6.0",
+    "Unexplained | 0.1",
+    "Total | 177.3 L",
+  ]
+  expect tab.count(css(".caveats")) == 0
+}
+
+test "top-ups of half a liter are refills" {
+  expect liters(open_with_top_ups(500))[0] == "Toilet refilling | 72.0"
+}
+
+test "anything less may be an ice maker" {
+  tab = open_with_top_ups(400)
+  expect headline(tab) == "No leak found so far" and liters(tab).has("Unexplained | 57.7")
 }
