@@ -1,4 +1,6 @@
-import ../helpers { dishes, flush, meter_moving, minutes_with, rinse, shower, vacancy, watering }
+import ../helpers {
+  dishes, flush, meter_moving, minutes_with, quiet_start, rinse, shower, vacancy, watering,
+}
 import ../rules/accounts { Account }
 import ../rules/meter { Steps }
 import ./examples { learn }
@@ -56,4 +58,28 @@ test "small top-ups in an empty house count once there are three" {
 test "a timer that waters the pots with one tankful isn't a toilet refilling" {
   house = House { ..empty_house, waterings: [watering("-T-----", 300, 2)] }
   expect explained([(each(293, 300, 308), flush)], house: house) == [(:garden, 6000)]
+}
+
+type Tenths = Int where 3 <= it <= 200
+type MinutesApart = Int where 10 <= it <= 400
+
+// A valve of 4 liters a minute.
+fn filling(volume: Int) -> List<Int> {
+  List.filled_by(volume.ceil_div(4000), i => min(4000, volume - 4000 * i))
+}
+
+test "whatever the tank, top-ups that recur in the empty house are refills from half a liter up" (
+  tank: Tenths,
+  drawn: Tenths,
+  apart: MinutesApart,
+) {
+  for tenths in [4, 5, drawn] {
+    (top_up, count) = (100 * min(tenths, tank), second_day / apart)
+    var uses: List<(Int, List<Int>)> = [(0, quiet_start), (420, filling(100 * tank))]
+    for i in 0..count { uses.push((second_day + i * apart, filling(top_up))) }
+    base = baseline(meter_moving(minutes_with(2 * second_day, uses)), empty_house)
+    ledger = explain(base, [learn(base, :toilet, Steps { from: 420, to: 430 })])
+    refills = ledger.totals(ledger.meter.all_steps())[Int(Account.refill)]
+    expect refills == if top_up >= 500 { count * top_up } else { 0 }
+  }
 }
