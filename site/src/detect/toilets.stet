@@ -2,18 +2,20 @@
 import ../rules/accounts { Account }
 import ../rules/clock { day }
 import ../rules/ledger { Ledger }
-import ../rules/meter { Steps }
 import ./fills { Fill }
 import ./flow { Burst }
 
-fn account_for(ledger: Ledger, steps: Steps) -> Account {
-  if ledger.entries[steps.from].permits(:refill) { :refill } else { :toilet }
+// Anything less might be an ice maker.
+const least_refill = 500
+
+fn account_for(ledger: Ledger, fill: Burst) -> Account {
+  if fill.volume >= least_refill and ledger.entries[fill.steps.from].permits(:refill) { :refill } else { :toilet }
 }
 
 pub fn assign_flushes(edit ledger: Ledger, tank: Fill) {
   for burst in flow.all_bursts(ledger) {
     if tank.is_like(burst, ledger.meter) {
-      flow.assign_all(edit ledger, burst.steps, account_for(ledger, burst.steps))
+      flow.assign_all(edit ledger, burst.steps, account_for(ledger, burst))
     }
   }
 }
@@ -36,7 +38,7 @@ pub fn assign_hidden_flushes(edit ledger: Ledger, tank: Fill) {
       if bump.seconds <= longest and tank.volume - slack <= extra <= 2 * tank.volume + slack {
         is_two_flushes = extra >= 2 * tank.volume - slack
         volume = if is_two_flushes { extra } else { tank.volume }
-        flow.peel_top(edit ledger, steps, account_for(ledger, steps), volume)
+        flow.peel_top(edit ledger, steps, account_for(ledger, bump), volume)
       }
     }
   }
@@ -47,12 +49,12 @@ pub fn assign_hidden_flushes(edit ledger: Ledger, tank: Fill) {
 pub fn assign_top_ups(edit ledger: Ledger, tank: Fill) {
   longest = tank.seconds + ledger.meter.spacing
   small = flow.all_bursts(ledger)
-    .filter(it => tank.volume / 6 <= it.volume < tank.volume and it.seconds <= longest)
-  unattended = small.filter(it => account_for(ledger, it.steps) == :refill)
+    .filter(it => least_refill <= it.volume < tank.volume and it.seconds <= longest)
+  unattended = small.filter(it => account_for(ledger, it) == :refill)
 
   var latest: Fill? = none
   for burst in small {
-    account = account_for(ledger, burst.steps)
+    account = account_for(ledger, burst)
     if account == :refill and recurs(burst, unattended, ledger) {
       latest = Fill(burst, burst.start)
     }
