@@ -94,3 +94,44 @@ test "anything less may be an ice maker" {
   tab = open_with_top_ups(400)
   expect headline(tab) == "No leak found so far" and liters(tab).has("Unexplained | 57.7")
 }
+
+fn open_with_burst(start: Int, minutes: Size) -> BrowserTab {
+  open_labeled([(start, List.filled(minutes, 8000))])
+}
+
+test "a burst in the empty house is a leak, though it flows like the shower" {
+  tab = open_with_burst(second_day + 20 * 60, 240)
+  expect headline(tab) == "1 suspected leak"
+  expect tab.texts(css(".suspect p"))
+    == ["Began Tue Jun 2, 20:00. It's too soon to tell if it has stopped."]
+  expect liters(tab) == [
+    "Steady trickle | 1,920.0",
+    "Shower | 56.0",
+    "Toilet | 6.0",
+    "Unexplained | 0.1",
+    "Total | 1,982.1 L",
+  ]
+}
+
+test "two hours of it are enough" {
+  tab = open_with_burst(second_day + 600, 120)
+  expect headline(tab) == "1 suspected leak" and liters(tab)[0] == "Steady trickle | 960.0"
+}
+
+test "a shorter flow is still a shower, and so is a long one while guests are in" {
+  (start, minutes, row) =
+    each((second_day + 600, 119, "Shower | 1,008.0"), (600, 240, "Shower | 1,976.0"))
+  tab = open_with_burst(start, minutes)
+  expect headline(tab) == "No leak found so far" and liters(tab)[0] == row
+}
+
+test "four hours of scheduled watering are no burst" {
+  tab = open_with_burst(second_day + 20 * 60, 240)
+  tab.click("House and price")
+  tab.click("Add a watering time")
+  tab.type("Starts at", "20:00")
+  tab.type("Minutes", "240")
+  for other in ["Mon", "Wed", "Thu", "Fri", "Sat", "Sun"] { tab.click(other) }
+  tab.click("Save")
+  expect headline(tab) == "No leak found so far" and liters(tab)[0] == "Garden watering | 1,920.0"
+}
