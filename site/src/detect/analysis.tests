@@ -1,5 +1,6 @@
 import ../helpers {
-  dishes, flush, meter_moving, minutes_with, quiet_start, rinse, shower, vacancy, watering,
+  dishes, flush, meter_moving, meter_read_at, minutes_with, quiet_start, rinse, shower, vacancy,
+  watering,
 }
 import ../rules/accounts { Account }
 import ../rules/meter { Steps }
@@ -9,17 +10,23 @@ const second_day = 1440
 const empty_house = House { vacancies: [vacancy("06-02", "06-02")] }
 
 // Labels one of each fixture on the first day, and returns what's made of the second day's uses.
-fn explained(uses: [(Int, List<Int>)], house: House = House {}) -> List<(Account, Int)> {
+// There are no readings between the two minutes of that day in `gap`.
+fn explained(
+  uses: [(Int, List<Int>)],
+  house: House = House {},
+  gap: (Int, Int) = (0, 0),
+) -> List<(Account, Int)> {
   labeled: List<(Int, List<Int>)> = [(0, flush), (10, shower), (30, rinse), (100, dishes)]
   later = uses.map(((start, use)) => (second_day + start, use))
-  base = baseline(meter_moving(minutes_with(2 * second_day, labeled + later)), house)
+  volumes = minutes_with(2 * second_day, labeled + later)
+  base = baseline(meter_read_at(volumes, it => not (gap.0 < it - second_day < gap.1)), house)
   examples = [
     learn(base, :toilet, Steps { from: 0, to: 5 }),
     learn(base, :shower, Steps { from: 5, to: 25 }),
     learn(base, :tap, Steps { from: 25, to: 35 }),
     learn(base, :dishwasher, Steps { from: 90, to: 160 }),
   ]
-  totals = explain(base, examples).totals(Steps { from: second_day, to: 2 * second_day })
+  totals = explain(base, examples).totals(Steps { from: second_day, to: base.entries.size })
   Account.all.map(it => (it, totals[Int(it)])).filter(it => it.1 > 0)
 }
 
@@ -82,4 +89,59 @@ test "whatever the tank, top-ups that recur in the empty house are refills from 
     refills = ledger.totals(ledger.meter.all_steps())[Int(Account.refill)]
     expect refills == if top_up >= 500 { count * top_up } else { 0 }
   }
+}
+
+type Minutes = Int where 1 <= it <= 130
+
+// The milliliters in one minute after another, over and over.
+type Rate = Int where 1000 <= it <= 16_000
+type Pattern = List<Rate> where 1 <= it.size <= 12
+
+// What comes between two parts of a flow.
+table Interruption | volumes: List<Int>               | is_gap: Bool | is_watering: Bool | is_pause: Bool {
+  nothing          | []                               | false        | false             | false
+  stop             | [0]                              | false        | false             | true
+  dribble          | [900]                            | false        | false             | true
+  wet_gap          | List.filled(21, 16_000)          | true         | false             | false
+  dry_gap          | List.filled(21, 400)             | true         | false             | true
+  sprinklers       | List.filled(21, 8000)            | false        | true              | false
+  lone_sprinklers  | minutes_with(21, [(10, [8000])]) | false        | true              | true
+}
+
+test "two hours of flow in the empty house are all leak, whatever its shape and the labels" (
+  pattern: Pattern,
+  before: Minutes,
+  drawn: Minutes,
+  between: Interruption,
+) {
+  (stops, resumes) = (600 + before, 600 + before + between.volumes.size)
+  timers = [watering("-T-----", stops + 10, 1)].filter(_ => between.is_watering)
+  for after in [drawn, 119 - before, 120 - before].filter(it => it > 0) {
+    volumes = List.filled_by(before + after, i => pattern[i % pattern.size] / 100 * 100)
+    (first, second) = (volumes[..before], volumes[before..])
+    found = explained(
+      [(600, first + between.volumes + second)],
+      house: House { ..empty_house, waterings: timers },
+      gap: if between.is_gap { (stops, resumes) } else { (0, 0) },
+    )
+
+    flows: List<List<Int>> = if between.is_pause { [first, second] } else { [volumes] }
+    expect found.filter(it => it.0 == :trickle).sum(it => it.1)
+      == flows.filter(it => it.size >= 120).sum(it => it.sum())
+    if between.is_gap { expect found.has((:gap, between.volumes.sum())) }
+    if between.is_watering { expect found.has((:garden, between.volumes.sum())) }
+  }
+}
+
+test "whatever is drawn on top of such a flow, and however long it lasts, no fixture gets any" (
+  rate: Rate,
+  extra: Minutes,
+  on_top: List<(Minutes, u8)>,
+) {
+  var uses: List<(Int, List<Int>)> = [(0, List.filled(180 + 9 * extra, Int(rate)))]
+  for (start, choice) in on_top {
+    uses.push((start, [flush, shower, rinse, dishes][choice % 4]))
+  }
+
+  expect explained(uses, house: empty_house).filter(it => it.0.group != :leak) == []
 }
