@@ -18,6 +18,7 @@ pub fn baseline(meter: Meter, house: House) -> Ledger {
 
   var ledger = Ledger(meter, house)
   trickle.assign_trickles(edit ledger)
+  trickle.assign_runaways(edit ledger)
   garden.assign_sprinklers(edit ledger)
   ledger
 }
@@ -41,6 +42,7 @@ pub fn explain(take ledger: Ledger, examples: [Example]) -> Ledger {
     toilets.assign_top_ups(edit ledger, tank)
   }
 
+  trickle.assign_rest(edit ledger)
   garden.assign_rest(edit ledger)
   for tap in taps { assign_taps(edit ledger, tap) }
   ledger

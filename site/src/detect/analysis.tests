@@ -145,3 +145,13 @@ test "whatever is drawn on top of such a flow, and however long it lasts, no fix
 
   expect explained(uses, house: empty_house).filter(it => it.0.group != :leak) == []
 }
+
+test "a fast trickle doesn't hide a toilet that's leaking too" {
+  uses: List<(Int, List<Int>)> = [
+    (0, List.filled(1440, 1500)),
+    (100, [2000]),
+    (200, [2000]),
+    (300, [2000]),
+  ]
+  expect explained(uses, house: empty_house) == [(:trickle, 2_160_000), (:refill, 6000)]
+}

@@ -9,7 +9,11 @@ import ./flow { Burst }
 const least_refill = 500
 
 fn account_for(ledger: Ledger, fill: Burst) -> Account {
-  if fill.volume >= least_refill and ledger.entries[fill.steps.from].permits(:refill) { :refill } else { :toilet }
+  if fill.volume >= least_refill and ledger.entries[fill.steps.from].permits(:refill) {
+    :refill
+  } else {
+    :toilet
+  }
 }
 
 pub fn assign_flushes(edit ledger: Ledger, tank: Fill) {

@@ -2,6 +2,7 @@
 import ../rules/clock { day, hour, since_midnight }
 import ../rules/ledger { Ledger }
 import ../rules/meter { Meter, Pace, Steps }
+import ../rules/runaways { is_fast_enough }
 import ./flow { rate_of, volume_at }
 
 const slowest_rate = rate_of(1000, hour)
@@ -159,4 +160,22 @@ fn assign_step(edit ledger: Ledger, step: Int, rate: F64) {
   }
 
   ledger.assign(step, :trickle, volume)
+}
+
+// A runaway counts as a trickle. Where a steady trickle accounts for it already, what's on top is
+// left for now, since a toilet may be leaking too.
+pub fn assign_runaways(edit ledger: Ledger) {
+  for step in 0..ledger.entries.size {
+    if ledger.entries[step].is_runaway
+        and not is_fast_enough(ledger.entries[step].share(:trickle), ledger.meter.seconds(step)) {
+      ledger.assign(step, :trickle, ledger.unexplained(step))
+    }
+  }
+}
+
+// Takes what was left of the runaways, once the refills have been found.
+pub fn assign_rest(edit ledger: Ledger) {
+  for step in 0..ledger.entries.size {
+    if ledger.entries[step].is_runaway { ledger.assign(step, :trickle, ledger.unexplained(step)) }
+  }
 }

@@ -1,8 +1,9 @@
-// The ledger says where each step's water went, and keeps the page's three rules. The code that
-// looks for fixtures and leaks can only ask it to `assign` water, so no guess can break them.
+// The ledger says where each step's water went, and keeps the page's rules. The code that looks for
+// fixtures and leaks can only ask it to `assign` water, so no guess can break them.
 import ./accounts { Account, Shares }
 import ./house { House }
 import ./meter { Meter, Steps }
+import ./runaways { runaway_steps }
 
 // One step's water.
 pub type Entry {
@@ -10,6 +11,7 @@ pub type Entry {
   pub readonly is_gap: Bool,
   pub readonly is_watering: Bool,
   pub readonly is_vacant: Bool,
+  pub readonly is_runaway: Bool,
   pub readonly shares: Shares,
 }
   claim @shares.sum() == @volume
@@ -17,13 +19,22 @@ pub type Entry {
   claim @shares[Int(Account.gap)] == if @is_gap { @volume } else { 0 }
   claim if @is_watering { @shares[Int(Account.trickle)] == 0 }
   claim if @is_watering or not @is_vacant { @shares[Int(Account.refill)] == 0 }
+  claim if @is_runaway {
+    every account: Account { account.group != :fixture or @shares[Int(account)] == 0 }
+  }
 
-fn Entry.new(volume: Int, is_gap: Bool, is_watering: Bool, is_vacant: Bool) -> Entry {
+fn Entry.new(
+  volume: Int,
+  is_gap: Bool,
+  is_watering: Bool,
+  is_vacant: Bool,
+  is_runaway: Bool = false,
+) -> Entry {
   require volume >= 0
 
   var shares: Shares = [0; 10]
   shares[Int(if is_gap { Account.gap } else { Account.unexplained })] = volume
-  Entry { volume, is_gap, is_watering, is_vacant, shares }
+  Entry { volume, is_gap, is_watering, is_vacant, is_runaway, shares }
 }
 
 pub fn Entry.share(self, account: Account) -> Int { @shares[Int(account)] }
@@ -33,7 +44,7 @@ pub fn Entry.permits(self, account: Account) -> Bool {
     :unexplained | :gap => false
     :trickle => not @is_gap and not @is_watering
     :refill => not @is_gap and not @is_watering and @is_vacant
-    else => not @is_gap
+    else => not @is_gap and not @is_runaway
   }
 }
 
@@ -69,6 +80,11 @@ pub fn Ledger.new(meter: Meter, house: House) -> Ledger {
     span = meter.span(step)
     is_vacant = vacant_spans.any(it => it.start <= span.start and span.end <= it.end)
     entries.push(Entry(meter.volume(step), meter.is_gap(step), house.is_watering(span), is_vacant))
+  }
+
+  for step in runaway_steps(meter, entries) {
+    Entry { volume, is_gap, is_watering, is_vacant, .. } = entries[step]
+    entries[step] = Entry(volume, is_gap, is_watering, is_vacant, is_runaway: true)
   }
 
   Ledger { meter, house, entries }

@@ -1,0 +1,52 @@
+// A runaway is water that runs in the empty house without a pause, at a liter a minute or more, for
+// two hours or more. It's a leak whatever it looks like.
+import ./clock { hour, minute }
+import ./ledger { Entry }
+import ./meter { Meter, Pace, Steps }
+
+const slowest = Pace { volume: 1000, seconds: minute }
+const shortest = 2 * hour
+
+pub fn is_fast_enough(volume: Int, seconds: Int) -> Bool { volume >= due_in(seconds) }
+
+fn due_in(seconds: Int) -> Int { slowest.volume * seconds / slowest.seconds }
+
+// A runaway may reach across gaps and watering, but their steps are no part of it.
+pub fn runaway_steps(meter: Meter, entries: [Entry]) -> List<Int> {
+  var steps = List<Int>(), from = 0
+  while from < entries.size {
+    if not may_count(entries[from]) or not is_fast_enough(meter.volume(from), meter.seconds(from)) {
+      from += 1
+      continue
+    }
+
+    to = end_of_flow(meter, entries, from)
+    counted = List.filled_by(to - from, i => from + i).filter(step => may_count(entries[step]))
+    if counted.sum(step => meter.seconds(step)) >= shortest { steps.append(counted) }
+    from = to
+  }
+
+  steps
+}
+
+fn may_count(entry: Entry) -> Bool { entry.is_vacant and entry.permits(:trickle) }
+
+// Follows a flow until it pauses or guests come. It ends with the last fast step that counts.
+fn end_of_flow(meter: Meter, entries: [Entry], from: Int) -> Int {
+  var to = from, pace = Pace { volume: 0, seconds: 0 }
+  for step in from..entries.size {
+    (entry, seconds) = (entries[step], meter.seconds(step))
+    if not entry.is_vacant { break }
+    if entry.is_gap {
+      if meter.keeps_up(Steps.one(step), pace) { continue }
+      break
+    }
+
+    if not is_fast_enough(entry.volume, seconds) { break }
+    if entry.is_watering { continue }
+    pace = Pace { volume: pace.volume + entry.volume, seconds: pace.seconds + seconds }
+    to = step + 1
+  }
+
+  to
+}
