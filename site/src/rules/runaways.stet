@@ -32,20 +32,33 @@ pub fn runaway_steps(meter: Meter, entries: [Entry]) -> List<Int> {
 fn may_count(entry: Entry) -> Bool { entry.is_vacant and entry.permits(:trickle) }
 
 // Follows a flow until it pauses or guests come. It ends with the last fast step that counts.
+//
+// A coarse dial stands still between its ticks. So slow steps are a pause only once they leave it a
+// whole tick behind the slowest runaway, or fail to keep up with the least that this one can be.
 fn end_of_flow(meter: Meter, entries: [Entry], from: Int) -> Int {
-  var to = from, pace = Pace { volume: 0, seconds: 0 }
+  var to = from, slow_from = from, behind = 0, pace = Pace { volume: 0, seconds: 0 }
   for step in from..entries.size {
     (entry, seconds) = (entries[step], meter.seconds(step))
     if not entry.is_vacant { break }
     if entry.is_gap {
-      if meter.keeps_up(Steps.one(step), pace) { continue }
-      break
+      if not meter.keeps_up(Steps.one(step), pace) { break }
+      (slow_from, behind) = (step + 1, 0)
+      continue
     }
 
-    if not is_fast_enough(entry.volume, seconds) { break }
-    if entry.is_watering { continue }
-    pace = Pace { volume: pace.volume + entry.volume, seconds: pace.seconds + seconds }
-    to = step + 1
+    if not entry.is_watering {
+      pace = Pace { volume: pace.volume + entry.volume, seconds: pace.seconds + seconds }
+    }
+
+    behind = max(0, behind + due_in(seconds) - entry.volume)
+    if is_fast_enough(entry.volume, seconds) {
+      slow_from = step + 1
+      if not entry.is_watering { to = step + 1 }
+    } else {
+      slow_steps = Steps { from: slow_from, to: step + 1 }
+      least = Pace { ..pace, volume: pace.volume - meter.tick }
+      if behind >= meter.tick or not meter.keeps_up(slow_steps, least) { break }
+    }
   }
 
   to
