@@ -118,6 +118,12 @@ test "two hours of it are enough" {
   expect headline(tab) == "1 suspected leak" and liters(tab)[0] == "Steady trickle | 960.0"
 }
 
+test "a burst that was running as the guests left counts from midnight, and may have begun earlier" {
+  (early, began) = each((0, "Began Tue Jun 2, 00:00"), (60, "Began Tue Jun 2, 00:00 or earlier"))
+  tab = open_with_burst(second_day - early, early + 120)
+  expect tab.texts(css(".suspect button")) == [began] and liters(tab)[0] == "Steady trickle | 960.0"
+}
+
 test "a shorter flow is still a shower, and so is a long one while guests are in" {
   (start, minutes, row) =
     each((second_day + 600, 119, "Shower | 1,008.0"), (600, 240, "Shower | 1,976.0"))

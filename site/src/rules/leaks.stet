@@ -121,9 +121,16 @@ fn describe(ledger: Ledger, kind: Kind, steps: Steps) -> Leak {
     daily_volume,
     bursts,
     watched,
-    is_start_known: watched_seconds(ledger, kind, before) >= lead * 5 / 6,
+    is_start_known: watched_seconds(ledger, kind, before) >= lead * 5 / 6
+      and not runs_on_from_a_stay(ledger, steps.from),
     has_stopped: stops_in(ledger, kind, after),
   }
+}
+
+// A runaway isn't looked for while guests are in, so its water may have been running already.
+fn runs_on_from_a_stay(ledger: Ledger, step: Int) -> Bool {
+  if step == 0 or not ledger.entries[step].is_runaway { return false }
+  not ledger.entries[step - 1].is_vacant and ledger.entries[step - 1].volume > 0
 }
 
 fn watched_seconds(ledger: Ledger, kind: Kind, steps: Steps) -> Int {
