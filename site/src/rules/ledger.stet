@@ -132,3 +132,9 @@ pub proof fn a_gap_keeps_all_its_water(ledger: Ledger, step: Int, account: Accou
   claim ledger.entries[step].share(account)
     == if account == :gap { ledger.meter.volume(step) } else { 0 }
 }
+
+pub proof fn a_runaway_goes_to_no_fixture(ledger: Ledger, step: Int, account: Account) {
+  require 0 <= step < ledger.entries.size and ledger.entries[step].is_runaway
+  require account.group == :fixture
+  claim ledger.entries[step].share(account) == 0
+}
