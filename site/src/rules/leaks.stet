@@ -66,17 +66,20 @@ fn stretches_of(ledger: Ledger, kind: Kind) -> List<Steps> {
 fn stops_in(ledger: Ledger, kind: Kind, unseen: Steps) -> Bool {
   meter = ledger.meter
   if meter.span_of(unseen).seconds() < kind.silence { return false }
-  var silence = watched_seconds(ledger, kind, unseen)
-  if kind == :trickle {
-    paces = trickles_beside(ledger, unseen)
-    for step in unseen.from..unseen.to {
-      if meter.is_gap(step) and not paces.any(pace => meter.keeps_up(Steps.one(step), pace)) {
-        silence += meter.seconds(step)
-      }
+  paces = trickles_beside(ledger, unseen)
+  var silence = 0
+  for step in unseen.from..unseen.to {
+    is_watched = if kind == :trickle and meter.is_gap(step) {
+      not paces.any(pace => meter.keeps_up(Steps.one(step), pace))
+    } else {
+      ledger.entries[step].permits(kind.account)
     }
+
+    if is_watched { silence += meter.seconds(step) }
+    if silence >= kind.silence { return true }
   }
 
-  silence >= kind.silence
+  false
 }
 
 // The pace of any trickle in the hour's worth of readings before these steps, and in that after.
