@@ -18,6 +18,7 @@ pub type Entry {
   claim every share in @shares { share >= 0 }
   claim @shares[Int(Account.gap)] == if @is_gap { @volume } else { 0 }
   claim if @is_watering { @shares[Int(Account.trickle)] == 0 }
+  claim if not @is_watering { @shares[Int(Account.garden)] == 0 }
   claim if @is_watering or not @is_vacant { @shares[Int(Account.refill)] == 0 }
   claim if @is_runaway {
     every account: Account { account.group != :fixture or @shares[Int(account)] == 0 }
@@ -44,6 +45,7 @@ pub fn Entry.permits(self, account: Account) -> Bool {
     :unexplained | :gap => false
     :trickle => not @is_gap and not @is_watering
     :refill => not @is_gap and not @is_watering and @is_vacant
+    :garden => not @is_gap and not @is_runaway and @is_watering
     else => not @is_gap and not @is_runaway
   }
 }
@@ -125,6 +127,11 @@ pub proof fn watering_is_never_a_leak(ledger: Ledger, step: Int, account: Accoun
   require 0 <= step < ledger.entries.size and account.group == :leak
   require any watering in ledger.house.waterings { watering.is_due(ledger.meter.span(step)) }
   claim ledger.entries[step].share(account) == 0
+}
+
+pub proof fn the_garden_keeps_to_its_schedule(ledger: Ledger, step: Int) {
+  require 0 <= step < ledger.entries.size and ledger.entries[step].share(:garden) > 0
+  claim any watering in ledger.house.waterings { watering.is_due(ledger.meter.span(step)) }
 }
 
 pub proof fn a_gap_keeps_all_its_water(ledger: Ledger, step: Int, account: Account) {

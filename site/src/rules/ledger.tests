@@ -28,3 +28,11 @@ test "a refill counts only from the first vacant midnight to the last" {
     expect (ledger.assign(step, :refill, 10) == 10) == (24 <= step < 48)
   }
 }
+
+test "the garden gets water only on its schedule, and for ten minutes on either side" {
+  house = House { waterings: [watering("M------", 30, 20)] }
+  var ledger = Ledger(meter_moving(List.filled(80, 10)), house)
+  for step in 0..80 {
+    expect (ledger.assign(step, :garden, 10) == 10) == (20 <= step < 60)
+  }
+}
