@@ -39,9 +39,21 @@ pub fn House.vacant_spans(self) -> List<Span> {
 }
 
 // Counts from 0 for Monday. Day 0 was a Thursday.
-pub fn weekday_of(day_number: Int) -> Int { (day_number.floor_mod(7) + 3) % 7 }
+pub fn weekday_of(day_number: Int) -> Int {
+  claim every date: Date {
+    if date.day_number() == day_number { result == date.weekday() - 1 }
+  }
 
-pub fn Watering.runs_on(self, day_number: Int) -> Bool { @weekdays[weekday_of(day_number)] }
+  (day_number.floor_mod(7) + 3) % 7
+}
+
+pub fn Watering.runs_on(self, day_number: Int) -> Bool {
+  claim every date: Date {
+    if date.day_number() == day_number { result == @weekdays[date.weekday() - 1] }
+  }
+
+  @weekdays[weekday_of(day_number)]
+}
 
 // Whether the program runs on this day, at a time that's within ten minutes of the span.
 spec fn Watering.is_due_on(self, day_number: Int, span: Span) -> Bool {

@@ -29,6 +29,16 @@ pub type Meter {
 }
   claim @readings.size >= 2
   claim every i in 1..@readings.size { follows(@readings[i - 1], @readings[i]) }
+  claim is_median(@spacing, waits_between(@readings))
+
+spec fn waits_between(readings: [Reading]) -> [Int] {
+  range_list(0, readings.size - 1).map(i => readings[i + 1].at - readings[i].at)
+}
+
+// Under half of the waits are shorter, and at least half are no longer. Only one number fits that.
+spec fn is_median(usual: Int, waits: [Int]) -> Bool {
+  2 * waits.count(it => it < usual) < waits.size <= 2 * waits.count(it => it <= usual)
+}
 
 // Time goes forward, and a meter never runs backward.
 pub fn follows(earlier: Reading, later: Reading) -> Bool {
@@ -52,9 +62,30 @@ pub fn Meter.of(take readings: List<Reading>) -> Meter? {
 }
 
 fn median_spacing(readings: [Reading]) -> Int {
+  require readings.size >= 2
+  claim is_median(result, waits_between(readings))
+
   var spacings = List.filled_by(readings.size - 1, i => readings[i + 1].at - readings[i].at)
+  prove spacings == waits_between(readings)
   spacings.sort()
+  proof the_middle_is_the_median(spacings)
   spacings[(spacings.size - 1) / 2]
+}
+
+proof fn the_middle_is_the_median(sorted: [Int]) {
+  require sorted.size > 0
+  require every j in 0..sorted.size {
+    every i in 0..j { sorted[i] <= sorted[j] }
+  }
+
+  spec middle = (sorted.size - 1) / 2
+  claim is_median(sorted[middle], sorted)
+
+  usual = sorted[middle]
+  prove sorted[middle..].count(it => it < usual) == 0
+  prove sorted[..middle + 1].count(it => it <= usual) == middle + 1
+  count_join(sorted[..middle], sorted[middle..], it => it < usual)
+  count_join(sorted[..middle + 1], sorted[middle + 1..], it => it <= usual)
 }
 
 // A leaking house's dial never stands still, so this goes by how little its movement ever changes.
@@ -81,6 +112,8 @@ pub fn Meter.volume(self, step: Int) -> Int { @readings[step + 1].total - @readi
 pub fn Meter.seconds(self, step: Int) -> Int { @readings[step + 1].at - @readings[step].at }
 
 pub fn Meter.span(self, step: Int) -> Span {
+  claim result.start == @readings[step].at and result.end == @readings[step + 1].at
+
   Span { start: @readings[step].at, end: @readings[step + 1].at }
 }
 
@@ -91,7 +124,22 @@ pub fn Meter.span_of(self, steps: Steps) -> Span {
 // A step is a gap if a reading is missing from it. A fast logger may stutter for 90 seconds, and
 // over 90 minutes is a gap however rarely the meter is read.
 pub fn Meter.is_gap(self, step: Int) -> Bool {
+  spec wait = @readings[step + 1].at - @readings[step].at
+  claim result == (wait > 90 * 60 or (wait > 90 and 2 * wait > 3 * @spacing))
+
   @seconds(step) > (@spacing + @spacing / 2).clamp(90, 90 * minute)
+}
+
+// Every reading that a steady logger drops leaves a gap, so its water can't pass for one fast use.
+// Nor does such a logger make gaps while it keeps time, which would hide every leak.
+pub proof fn a_steady_logger_has_gaps_just_where_it_skips(meter: Meter, beat: Int, step: Int) {
+  spec waits = waits_between(meter.readings)
+
+  require 60 <= beat <= 3600 and 2 * waits.count(it => it == beat) > waits.size
+  require 0 <= step < waits.size
+
+  claim if waits[step] == beat { not meter.is_gap(step) }
+  claim if waits[step] >= 2 * beat { meter.is_gap(step) }
 }
 
 // Whether a flow may have gone on through these steps. The meter has to have moved by half of what

@@ -21,6 +21,27 @@ test "hourly readings have no gaps, and daily ones are all gaps" {
   expect gaps(meter_moving([1, 2], minutes_apart: 1440)) == [true, true]
 }
 
+// Whether a wait is a gap, after three of the usual length.
+fn is_gap_after(usual: Int, wait: Int) -> Bool {
+  readings =
+    [0, usual, 2 * usual, 3 * usual, 3 * usual + wait].map(it => Reading { at: it, total: 0 })
+  (Meter.of(readings) else panic("they're in order")).is_gap(3)
+}
+
+test is_gap_after {
+  10, 90     => false
+  10, 91     => true
+  301, 451   => false
+  301, 452   => true
+  5400, 5400 => false
+  5400, 5401 => true
+}
+
+test "if half of the waits are long, they're the gaps" {
+  expect gaps(meter_with([(0, 0), (30, 0), (31, 0), (61, 0), (62, 0)]))
+    == [true, false, true, false]
+}
+
 test "a span takes in every step that it overlaps" {
   meter = meter_moving([1, 2, 3, 4])
   start = at("06-01 00:00")
