@@ -24,10 +24,52 @@ pub fn Vacancy.span(self) -> Span {
   Span { start: Int(@first.day_number()) * day, end: (Int(@last.day_number()) + 1) * day }
 }
 
+// Whether a second falls on one of the host's vacant dates.
+pub spec fn House.is_empty_at(self, at: Int) -> Bool {
+  any vacancy in @vacancies {
+    vacancy.first.day_number() <= at.floor_div(86_400) <= vacancy.last.day_number()
+  }
+}
+
+pub spec fn House.is_empty_throughout(self, span: Span) -> Bool {
+  every at in span.start..span.end { @is_empty_at(at) }
+}
+
+spec fn covers(spans: [Span], at: Int) -> Bool {
+  any span in spans { span.has(at) }
+}
+
+spec fn are_apart(spans: [Span]) -> Bool {
+  every j in 0..spans.size {
+    every i in 0..j { spans[i].end < spans[j].start }
+  }
+}
+
 // The vacancies in order, with any that touch or overlap joined into one.
 pub fn House.vacant_spans(self) -> List<Span> {
+  claim every at: Int { covers(result, at) == @is_empty_at(at) }
+  claim are_apart(result)
+
+  join(@vacancies.map(it => it.span()).sorted_by(it => it.start))
+}
+
+fn join(spans: [Span]) -> List<Span> {
+  proved require every j in 0..spans.size {
+    every i in 0..j { spans[i].start <= spans[j].start }
+  }
+
+  claim every at: Int { covers(result, at) == covers(spans, at) }
+  claim are_apart(result)
+
   var joined = List<Span>()
-  for span in @vacancies.map(it => it.span()).sorted_by(it => it.start) {
+  for i, span in spans {
+    invariant every at: Int { covers(joined, at) == covers(spans[..i], at) }
+    invariant every earlier in joined {
+      every later in spans[i..] { earlier.start <= later.start }
+    }
+
+    invariant are_apart(joined)
+
     if joined.last() is some(last) and span.start <= last.end {
       joined[joined.size - 1].end = max(last.end, span.end)
     } else {
@@ -36,6 +78,19 @@ pub fn House.vacant_spans(self) -> List<Span> {
   }
 
   joined
+}
+
+// The spans don't touch, so whatever they cover between them lies in just one.
+pub fn is_covered(span: Span, spans: [Span]) -> Bool {
+  proved require are_apart(spans) and span.start < span.end
+  claim result == every at in span.start..span.end { covers(spans, at) }
+
+  prove every it in spans {
+    if it.has(span.start) { not covers(spans, it.end) }
+  }
+
+  prove covers(spans, span.start) == any it in spans { it.has(span.start) }
+  spans.any(it => it.start <= span.start and span.end <= it.end)
 }
 
 // Counts from 0 for Monday. Day 0 was a Thursday.

@@ -1,7 +1,7 @@
 // The ledger says where each step's water went, and keeps the page's rules. The code that looks for
 // fixtures and leaks can only ask it to `assign` water, so no guess can break them.
 import ./accounts { Account, Shares }
-import ./house { House }
+import ./house { House, is_covered }
 import ./meter { Meter, Steps }
 import ./runaways { runaway_steps }
 
@@ -70,6 +70,7 @@ spec fn describes(entry: Entry, step: Int, meter: Meter, house: House) -> Bool {
   entry.volume == meter.readings[step + 1].total - meter.readings[step].total
     and entry.is_gap == meter.is_gap(step)
     and entry.is_watering == any watering in house.waterings { watering.is_due(meter.span(step)) }
+    and entry.is_vacant == house.is_empty_throughout(meter.span(step))
 }
 
 // A ledger in which nothing has been explained yet.
@@ -80,7 +81,7 @@ pub fn Ledger.new(meter: Meter, house: House) -> Ledger {
   var entries = List<Entry>()
   for step in 0..meter.step_count() {
     span = meter.span(step)
-    is_vacant = vacant_spans.any(it => it.start <= span.start and span.end <= it.end)
+    is_vacant = is_covered(span, vacant_spans)
     entries.push(Entry(meter.volume(step), meter.is_gap(step), house.is_watering(span), is_vacant))
   }
 
@@ -132,6 +133,12 @@ pub proof fn watering_is_never_a_leak(ledger: Ledger, step: Int, account: Accoun
 pub proof fn the_garden_keeps_to_its_schedule(ledger: Ledger, step: Int) {
   require 0 <= step < ledger.entries.size and ledger.entries[step].share(:garden) > 0
   claim any watering in ledger.house.waterings { watering.is_due(ledger.meter.span(step)) }
+}
+
+pub proof fn a_guests_flush_is_never_a_refill(ledger: Ledger, step: Int, at: Int) {
+  require 0 <= step < ledger.entries.size and ledger.meter.span(step).has(at)
+  require not ledger.house.is_empty_at(at)
+  claim ledger.entries[step].share(:refill) == 0
 }
 
 pub proof fn a_gap_keeps_all_its_water(ledger: Ledger, step: Int, account: Account) {

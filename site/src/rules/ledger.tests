@@ -36,3 +36,14 @@ test "the garden gets water only on its schedule, and for ten minutes on either 
     expect (ledger.assign(step, :garden, 10) == 10) == (20 <= step < 60)
   }
 }
+
+test "a step is vacant only if all of it is, though that may take two vacancies" {
+  // It's read at noon each day. A vacancy that ends before it begins has no dates.
+  meter = meter_with(List.filled_by(7, i => (720 + 1440 * i, 0)))
+  house = House {
+    vacancies: [vacancy("06-03", "06-04"), vacancy("06-07", "06-05"), vacancy("06-02", "06-02")],
+  }
+
+  expect Ledger(meter, house).entries.map(it => it.is_vacant)
+    == [false, true, true, false, false, false]
+}
