@@ -1,7 +1,7 @@
 // Gathers the water that the ledger has put down to leaks into the leaks that the page reports.
 import ./accounts { Account }
 import ./clock { Span, day, hour, minute }
-import ./ledger { Ledger }
+import ./ledger { Entry, Ledger }
 import ./meter { Pace, Steps }
 
 // A leak has stopped once it's been watched for and not seen for `silence`. Its start is known if
@@ -26,17 +26,39 @@ pub data Leak {
 
 // The leaks, in the order that they began.
 pub fn find_leaks(ledger: Ledger) -> List<Leak> {
-  claim every leak in result {
-    begins_with_leak(ledger, leak.kind, leak.steps)
-      and leak.span.start == ledger.meter.readings[leak.steps.from].at
+  claim every leak in result { is_in_ledger(leak, ledger) }
+  claim every kind: Kind { lists_all(result, ledger, kind) }
+
+  // So the host is told "No leak found" just if no water at all was put down to one.
+  claim result.is_empty() == every entry in ledger.entries {
+    every account: Account { account.group != :leak or entry.share(account) == 0 }
   }
 
+  claim every i in 1..result.size { result[i - 1].span.start <= result[i].span.start }
+
   var leaks = List<Leak>()
-  for kind in Kind.all {
-    for steps in stretches_of(ledger, kind) { leaks.push(describe(ledger, kind, steps)) }
+  for done, kind in Kind.all {
+    invariant every leak in leaks { Int(leak.kind) < done }
+    invariant every earlier: Kind { Int(earlier) >= done or lists_all(leaks, ledger, earlier) }
+
+    leaks.append(leaks_of(ledger, kind))
   }
 
   leaks.sorted_by(it => it.span.start)
+}
+
+fn leaks_of(ledger: Ledger, kind: Kind) -> List<Leak> {
+  claim every leak in result { leak.kind == kind and is_in_ledger(leak, ledger) }
+  claim lists_all(result, ledger, kind)
+
+  stretches_of(ledger, kind).map(steps => describe(ledger, kind, steps))
+}
+
+// A leak begins at water that was put down to its kind, and has all such water in its steps.
+spec fn is_in_ledger(leak: Leak, ledger: Ledger) -> Bool {
+  begins_with_leak(ledger, leak.kind, leak.steps)
+    and leak.span.start == ledger.meter.readings[leak.steps.from].at
+    and leak.volume == lost_in(ledger, leak.kind, leak.steps)
 }
 
 spec fn begins_with_leak(ledger: Ledger, kind: Kind, steps: Steps) -> Bool {
@@ -44,11 +66,44 @@ spec fn begins_with_leak(ledger: Ledger, kind: Kind, steps: Steps) -> Bool {
     and ledger.entries[steps.from].share(kind.account) > 0
 }
 
+spec fn lost_in(ledger: Ledger, kind: Kind, steps: Steps) -> Int {
+  if not (0 <= steps.from <= steps.to <= ledger.entries.size) { return 0 }
+  lost(ledger.entries[steps.from..steps.to], kind)
+}
+
+spec fn lost(entries: [Entry], kind: Kind) -> Int {
+  entries.sum(it => it.shares[Int(kind.account)])
+}
+
+// The leaks of this kind add up to its account, and take in every step that has any of its water.
+spec fn lists_all(leaks: [Leak], ledger: Ledger, kind: Kind) -> Bool {
+  leaks.sum(it => if it.kind == kind { it.volume } else { 0 }) == lost(ledger.entries, kind)
+    and every step, entry in ledger.entries {
+      entry.share(kind.account) == 0
+        or any leak in leaks { leak.kind == kind and leak.steps.has(step) }
+    }
+}
+
 fn stretches_of(ledger: Ledger, kind: Kind) -> List<Steps> {
   claim every steps in result { begins_with_leak(ledger, kind, steps) }
+  claim result.sum(steps => lost_in(ledger, kind, steps)) == lost(ledger.entries, kind)
+  claim every step, entry in ledger.entries {
+    entry.share(kind.account) == 0 or any steps in result { steps.has(step) }
+  }
 
   var stretches = List<Steps>()
   for step, entry in ledger.entries {
+    invariant every steps in stretches {
+      begins_with_leak(ledger, kind, steps) and steps.to <= step
+    }
+
+    invariant stretches.sum(steps => lost_in(ledger, kind, steps))
+      == lost(ledger.entries[..step], kind)
+    invariant if stretches.last() is some(last) { lost(ledger.entries[last.to..step], kind) == 0 }
+    invariant every seen in 0..step {
+      ledger.entries[seen].share(kind.account) == 0 or any steps in stretches { steps.has(seen) }
+    }
+
     if entry.share(kind.account) == 0 { continue }
     if stretches.last() is some(last)
         and not stops_in(ledger, kind, Steps { from: last.to, to: step }) {
@@ -98,6 +153,11 @@ fn trickle_in(ledger: Ledger, steps: Steps) -> Pace {
 }
 
 fn describe(ledger: Ledger, kind: Kind, steps: Steps) -> Leak {
+  claim result.kind == kind
+    and result.steps == steps
+    and result.volume == lost_in(ledger, kind, steps)
+  claim result.span.start == ledger.meter.readings[steps.from].at
+
   meter = ledger.meter
   span = meter.span_of(steps)
   (bursts, watched) =
@@ -158,6 +218,13 @@ fn count_bursts(ledger: Ledger, account: Account, steps: Steps) -> Int {
 
 // The leaks that lost any water in these steps.
 pub fn seen_in(leaks: [Leak], ledger: Ledger, steps: Steps) -> List<Leak> {
+  claim every leak: Leak {
+    result.has(leak)
+      == (leaks.has(leak) and any step, entry in ledger.entries {
+        steps.has(step) and leak.steps.has(step) and entry.share(leak.kind.account) > 0
+      })
+  }
+
   leaks.filter(leak => {
     (from, to) = (max(steps.from, leak.steps.from), min(steps.to, leak.steps.to))
     from < to and ledger.entries[from..to].any(it => it.share(leak.kind.account) > 0)
