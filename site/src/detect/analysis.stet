@@ -25,6 +25,7 @@ pub fn baseline(meter: Meter, house: House) -> Ledger {
 
 pub fn explain(take ledger: Ledger, examples: [Example]) -> Ledger {
   claim result.meter == old ledger.meter and result.house == old ledger.house
+  claim result.has_settled_runaways()
 
   machines = examples.filter(it => it.fixture.has_cycle)
   shower_heads = examples.filter(it => it.fixture == :shower)

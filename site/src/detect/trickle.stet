@@ -175,6 +175,8 @@ pub fn assign_runaways(edit ledger: Ledger) {
 
 // Takes what was left of the runaways, once the refills have been found.
 pub fn assign_rest(edit ledger: Ledger) {
+  claim ledger.has_settled_runaways()
+
   for step in 0..ledger.entries.size {
     if ledger.entries[step].is_runaway { ledger.assign(step, :trickle, ledger.unexplained(step)) }
   }

@@ -20,6 +20,7 @@ pub type Entry {
   claim if @is_watering { @shares[Int(Account.trickle)] == 0 }
   claim if not @is_watering { @shares[Int(Account.garden)] == 0 }
   claim if @is_watering or not @is_vacant { @shares[Int(Account.refill)] == 0 }
+  claim if @is_runaway { @is_vacant and not @is_gap and not @is_watering }
   claim if @is_runaway {
     every account: Account { account.group != :fixture or @shares[Int(account)] == 0 }
   }
@@ -32,6 +33,7 @@ fn Entry.new(
   is_runaway: Bool = false,
 ) -> Entry {
   require volume >= 0
+  proved require if is_runaway { is_vacant and not is_gap and not is_watering }
 
   var shares: Shares = [0; 10]
   shares[Int(if is_gap { Account.gap } else { Account.unexplained })] = volume
@@ -95,6 +97,13 @@ pub fn Ledger.new(meter: Meter, house: House) -> Ledger {
 
 pub fn Ledger.unexplained(self, step: Int) -> Int { @entries[step].share(:unexplained) }
 
+// Whether every milliliter of every runaway has been put down to a leak.
+pub spec fn Ledger.has_settled_runaways(self) -> Bool {
+  every entry in @entries {
+    if entry.is_runaway { entry.share(:trickle) + entry.share(:refill) == entry.volume }
+  }
+}
+
 // Moves up to `wanted` of a step's unexplained water to an account, and returns how much moved.
 pub fn Ledger.assign(edit self, step: Int, account: Account, wanted: Int) -> ignorable Int {
   spec before = old @entries[step]
@@ -102,6 +111,15 @@ pub fn Ledger.assign(edit self, step: Int, account: Account, wanted: Int) -> ign
     == if before.permits(account) { wanted.clamp(0, before.share(:unexplained)) } else { 0 }
   claim @entries[step].share(account) == before.share(account) + result
   claim @meter == old @meter and @house == old @house
+
+  // Water that has been put down to something stays there.
+  claim @entries == (old @entries).with_item_at(step, @entries[step])
+  claim every other: Account {
+    other == account or other == :unexplained or @entries[step].share(other) == before.share(other)
+  }
+
+  claim @entries[step].is_runaway == before.is_runaway
+  claim if old @has_settled_runaways() { @has_settled_runaways() }
 
   @entries[step].assign(account, wanted)
 }

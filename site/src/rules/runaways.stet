@@ -13,6 +13,8 @@ fn due_in(seconds: Int) -> Int { slowest.volume * seconds / slowest.seconds }
 
 // A runaway may reach across gaps and watering, but their steps are no part of it.
 pub fn runaway_steps(meter: Meter, entries: [Entry]) -> List<Int> {
+  claim every step in result { 0 <= step < entries.size and may_count(entries[step]) }
+
   var steps = List<Int>(), from = 0
   while from < entries.size {
     if not may_count(entries[from]) or not is_fast_enough(meter.volume(from), meter.seconds(from)) {
