@@ -3,6 +3,9 @@ import ./accounts { Account }
 import ./clock { Span, day, hour, minute }
 import ./ledger { Entry, Ledger }
 import ./meter { Pace, Steps }
+import ./runaway_limits {
+  counted_seconds, counts, facts_of, is_plain_runaway, is_running, must_be_runaway,
+}
 
 // A leak has stopped once it's been watched for and not seen for `silence`. Its start is known if
 // it was watched for in nearly all of the `lead` before it, which allows for a watering.
@@ -45,6 +48,38 @@ pub fn find_leaks(ledger: Ledger) -> List<Leak> {
   }
 
   leaks.sorted_by(it => it.span.start)
+}
+
+// A host with a burst pipe is never told that no leak was found. The analysis settles every
+// runaway, whatever she has labeled.
+pub proof fn a_burst_in_the_empty_house_is_reported(ledger: Ledger, burst: Steps) {
+  spec readings = ledger.meter.readings
+
+  require ledger.has_settled_runaways() and ledger.meter.has(burst)
+  require readings[burst.to].at - readings[burst.from].at >= 2 * hour
+  require every step in burst.from..burst.to { is_gushing(ledger, step) }
+
+  claim if find_leaks(ledger) returns leaks { not leaks.is_empty() }
+
+  season = facts_of(ledger.meter, ledger.entries)
+  prove every step in burst.from..burst.to { counts(season[step]) and is_running(season[step]) }
+  prove every to in burst.from..burst.to + 1 {
+    counted_seconds(season[burst.from..to]) == readings[to].at - readings[burst.from].at
+  }
+
+  prove is_plain_runaway(season, burst)
+  prove must_be_runaway(season, burst.from)
+  first = ledger.entries[burst.from]
+  prove first.is_runaway and first.volume > 0
+  prove first.share(:trickle) + first.share(:refill) > 0
+}
+
+spec fn is_gushing(ledger: Ledger, step: Int) -> Bool {
+  span = ledger.meter.span(step)
+  ledger.house.is_empty_throughout(span)
+    and not (any watering in ledger.house.waterings { watering.is_due(span) })
+    and not ledger.meter.is_gap(step)
+    and minute * ledger.meter.volume(step) >= 1000 * (span.end - span.start)
 }
 
 fn leaks_of(ledger: Ledger, kind: Kind) -> List<Leak> {

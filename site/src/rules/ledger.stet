@@ -3,6 +3,7 @@
 import ./accounts { Account, Shares }
 import ./house { House, is_covered }
 import ./meter { Meter, Steps }
+import ./runaway_limits { facts_of, may_be_runaway, must_be_runaway }
 import ./runaways { runaway_steps }
 
 // One step's water.
@@ -67,6 +68,21 @@ pub type Ledger {
 }
   claim @entries.size == @meter.step_count()
   claim every step, entry in @entries { describes(entry, step, @meter, @house) }
+  claim has_runaways_marked(@meter, @entries)
+
+// No plain runaway is missed, and nothing is taken for one that the readings rule out.
+spec fn has_runaways_marked(meter: Meter, entries: [Entry]) -> Bool {
+  require entries.size < meter.readings.size
+
+  season = facts_of(meter, entries)
+  every step, entry in entries {
+    if entry.is_runaway {
+      may_be_runaway(season, meter.tick, step)
+    } else {
+      not must_be_runaway(season, step)
+    }
+  }
+}
 
 spec fn describes(entry: Entry, step: Int, meter: Meter, house: House) -> Bool {
   entry.volume == meter.readings[step + 1].total - meter.readings[step].total
@@ -87,7 +103,12 @@ pub fn Ledger.new(meter: Meter, house: House) -> Ledger {
     entries.push(Entry(meter.volume(step), meter.is_gap(step), house.is_watering(span), is_vacant))
   }
 
-  for step in runaway_steps(meter, entries) {
+  spec season = facts_of(meter, entries)
+  runaways = runaway_steps(meter, entries)
+  for done, step in runaways {
+    invariant entries.size == meter.readings.size - 1 and facts_of(meter, entries) == season
+    invariant every other, entry in entries { entry.is_runaway == runaways[..done].has(other) }
+
     Entry { volume, is_gap, is_watering, is_vacant, .. } = entries[step]
     entries[step] = Entry(volume, is_gap, is_watering, is_vacant, is_runaway: true)
   }
@@ -121,7 +142,9 @@ pub fn Ledger.assign(edit self, step: Int, account: Account, wanted: Int) -> ign
   claim @entries[step].is_runaway == before.is_runaway
   claim if old @has_settled_runaways() { @has_settled_runaways() }
 
-  @entries[step].assign(account, wanted)
+  granted = @entries[step].assign(account, wanted)
+  prove facts_of(@meter, @entries) == facts_of(@meter, old @entries)
+  granted
 }
 
 // Where the water between two readings went.

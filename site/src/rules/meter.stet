@@ -32,6 +32,7 @@ pub type Meter {
   claim @readings.size >= 2
   claim every i in 1..@readings.size { follows(@readings[i - 1], @readings[i]) }
   claim is_median(@spacing, waits_between(@readings))
+  claim is_least_change(@tick, @readings)
 
 spec fn waits_between(readings: [Reading]) -> [Int] {
   range_list(0, readings.size - 1).map(i => readings[i + 1].at - readings[i].at)
@@ -40,6 +41,24 @@ spec fn waits_between(readings: [Reading]) -> [Int] {
 // Under half of the waits are shorter, and at least half are no longer. Only one number fits that.
 spec fn is_median(usual: Int, waits: [Int]) -> Bool {
   2 * waits.count(it => it < usual) < waits.size <= 2 * waits.count(it => it <= usual)
+}
+
+// How much more or less the dial moved up to this reading than it did up to the one before.
+spec fn change_at(readings: [Reading], i: Int) -> Int {
+  require 1 <= i < readings.size
+
+  previous = if i == 1 { 0 } else { readings[i - 1].total - readings[i - 2].total }
+  (readings[i].total - readings[i - 1].total - previous).abs()
+}
+
+// The rules allow for one tick, so too large a tick would let anything pass.
+spec fn is_least_change(tick: Int, readings: [Reading]) -> Bool {
+  (tick == 0 or any i in 1..readings.size {
+    10 < change_at(readings, i) and change_at(readings, i) == tick
+  })
+    and every i in 1..readings.size {
+      change_at(readings, i) <= 10 or 0 < tick <= change_at(readings, i)
+    }
 }
 
 // Time goes forward, and a meter never runs backward.
@@ -92,6 +111,8 @@ proof fn the_middle_is_the_median(sorted: [Int]) {
 
 // A leaking house's dial never stands still, so this goes by how little its movement ever changes.
 fn least_change(readings: [Reading]) -> Int {
+  claim is_least_change(result, readings)
+
   var least = 0, previous = 0
   for i in 1..readings.size {
     moved = readings[i].total - readings[i - 1].total

@@ -3,6 +3,10 @@
 import ./clock { hour, minute }
 import ./ledger { Entry }
 import ./meter { Meter, Pace, Steps }
+import ./runaway_limits {
+  Facts, counted_seconds, counted_volume, counts, facts_of, is_plain_runaway, is_possible_runaway,
+  is_running, may_be_runaway, may_run_through, must_be_runaway, shortfall,
+}
 
 const slowest = Pace { volume: 1000, seconds: minute }
 const shortest = 2 * hour
@@ -13,22 +17,107 @@ fn due_in(seconds: Int) -> Int { slowest.volume * seconds / slowest.seconds }
 
 // A runaway may reach across gaps and watering, but their steps are no part of it.
 pub fn runaway_steps(meter: Meter, entries: [Entry]) -> List<Int> {
+  proved require are_read_from(meter, entries)
+  spec season = facts_of(meter, entries)
   claim every step in result { 0 <= step < entries.size and may_count(entries[step]) }
+  claim every step in result { may_be_runaway(season, meter.tick, step) }
+  claim every step in 0..entries.size {
+    if must_be_runaway(season, step) { result.has(step) }
+  }
 
   var steps = List<Int>(), from = 0
   while from < entries.size {
+    invariant 0 <= from <= entries.size and splits_no_flow(season, from)
+    invariant every step in steps { may_be_runaway(season, meter.tick, step) }
+    invariant every step in 0..from {
+      if must_be_runaway(season, step) { steps.has(step) }
+    }
+
     if not may_count(entries[from]) or not is_fast_enough(meter.volume(from), meter.seconds(from)) {
       from += 1
       continue
     }
 
     to = end_of_flow(meter, entries, from)
-    counted = List.filled_by(to - from, i => from + i).filter(step => may_count(entries[step]))
-    if counted.sum(step => meter.seconds(step)) >= shortest { steps.append(counted) }
+    (counted, seconds) = counted_in(meter, entries, Steps { from, to })
+    if seconds >= shortest {
+      prove is_possible_runaway(season, meter.tick, Steps { from, to })
+      steps.append(counted)
+    } else {
+      prove every flow: Steps {
+        every step in from..to {
+          if is_plain_runaway(season, flow) and flow.has(step) { not counts(season[step]) }
+        }
+      } by {
+        a_flow_is_measured_whole(season, Steps { from, to }, flow)
+      }
+    }
+
     from = to
   }
 
   steps
+}
+
+spec fn are_read_from(meter: Meter, entries: [Entry]) -> Bool {
+  entries.size == meter.readings.size - 1 and every step, entry in entries {
+    entry.volume == meter.readings[step + 1].total - meter.readings[step].total
+  }
+}
+
+// Whether the search can start afresh at this step, without cutting a flow's two hours in half.
+spec fn splits_no_flow(season: [Facts], at: Int) -> Bool {
+  require 0 <= at <= season.size
+
+  every before in 0..at {
+    every after in at..season.size {
+      if counts(season[before]) and counts(season[after]) {
+        any step in before..after + 1 { not is_running(season[step]) }
+      }
+    }
+  }
+}
+
+proof fn a_flow_is_measured_whole(season: [Facts], found: Steps, flow: Steps) {
+  require every step in season { step.seconds > 0 }
+  require 0 <= found.from <= found.to <= season.size
+  require splits_no_flow(season, found.from) and splits_no_flow(season, found.to)
+  require counted_seconds(season[found.from..found.to]) < 2 * 3600
+  claim every step in found.from..found.to {
+    if is_plain_runaway(season, flow) and flow.has(step) { not counts(season[step]) }
+  }
+
+  if is_plain_runaway(season, flow)
+      and any step in found.from..found.to { flow.has(step) and counts(season[step]) } {
+    (from, to) = (max(found.from, flow.from), min(found.to, flow.to))
+    prove every step in flow.from..from { not counts(season[step]) }
+    prove every step in to..flow.to { not counts(season[step]) }
+    prove counted_seconds(season[flow.from..from]) == 0
+    prove counted_seconds(season[to..flow.to]) == 0
+    prove counted_seconds(season[flow.from..flow.to]) == counted_seconds(season[from..to])
+    prove counted_seconds(season[found.from..found.to]) >= counted_seconds(season[from..to])
+  }
+}
+
+// The steps that count toward the two hours, and how many seconds they last.
+fn counted_in(meter: Meter, entries: [Entry], flow: Steps) -> (List<Int>, Int) {
+  proved require are_read_from(meter, entries) and meter.has(flow)
+  spec season = facts_of(meter, entries)
+  claim every step in result.0 { flow.has(step) and counts(season[step]) }
+  claim every step in flow.from..flow.to {
+    if counts(season[step]) { result.0.has(step) }
+  }
+
+  claim result.1 == counted_seconds(season[flow.from..flow.to])
+
+  var steps = List<Int>(), seconds = 0
+  for step in flow.from..flow.to {
+    if not may_count(entries[step]) { continue }
+    steps.push(step)
+    seconds += meter.seconds(step)
+  }
+
+  (steps, seconds)
 }
 
 fn may_count(entry: Entry) -> Bool { entry.is_vacant and entry.permits(:trickle) }
@@ -38,8 +127,30 @@ fn may_count(entry: Entry) -> Bool { entry.is_vacant and entry.permits(:trickle)
 // A coarse dial stands still between its ticks. So slow steps are a pause only once they leave it a
 // whole tick behind the slowest runaway, or fail to keep up with the least that this one can be.
 fn end_of_flow(meter: Meter, entries: [Entry], from: Int) -> Int {
+  proved require are_read_from(meter, entries)
+  spec season = facts_of(meter, entries)
+  proved require 0 <= from < entries.size and counts(season[from]) and is_running(season[from])
+  claim from < result <= entries.size
+  claim splits_no_flow(season, result)
+  claim every step in from..result { may_run_through(season, meter.tick, from, step) }
+
   var to = from, slow_from = from, behind = 0, pace = Pace { volume: 0, seconds: 0 }
   for step in from..entries.size {
+    invariant from <= to <= step and (step == from or to > from) and behind >= 0
+    invariant behind < max(meter.tick, 1)
+    invariant pace.seconds == counted_seconds(season[from..step])
+    invariant pace.volume == counted_volume(season[from..step])
+    invariant every earlier in to..step {
+      not (counts(season[earlier]) and is_running(season[earlier]))
+    }
+
+    invariant every since in from..step {
+      (any between in since..step { season[between].is_gap })
+        or season[since..step].sum(shortfall) <= behind
+    }
+
+    invariant every earlier in from..step { may_run_through(season, meter.tick, from, earlier) }
+
     (entry, seconds) = (entries[step], meter.seconds(step))
     if not entry.is_vacant { break }
     if entry.is_gap {

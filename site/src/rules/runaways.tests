@@ -1,4 +1,4 @@
-import ../helpers { at, vacancy }
+import ../helpers { at, meter_read_at, minutes_with, quiet_start, vacancy, watering }
 import ./house { House }
 import ./ledger { Ledger }
 import ./meter { Reading }
@@ -34,4 +34,17 @@ test "a slower flow is no runaway, though each tick looks fast" {
 test "a pause that the dial can show is one" {
   flow = List.filled(100, 8000) + [0, 0] + List.filled(100, 8000)
   expect minutes_found(flow, each(100, 1000, 3790), each(10, 60)) == 0
+}
+
+test "a runaway carries on across a gap that has half of its average so far, less one tick" {
+  // It averages 6 liters a minute, since the watering doesn't count, and the gap lasts ten minutes.
+  (moved, minutes) = each((29_900, 120), (29_800, 0))
+  before = quiet_start + List.filled(30, 2000) + List.filled(21, 40_000) + List.filled(30, 10_000)
+  volumes = before + minutes_with(10, [(0, [moved])]) + List.filled(60, 20_000)
+  found = Ledger(meter_read_at(volumes, it => not (before.size < it < before.size + 10)), House {
+    vacancies: [vacancy("06-01", "06-01")],
+    waterings: [watering("M------", 160, 1)],
+  })
+
+  expect found.entries.count(it => it.is_runaway) == minutes
 }
