@@ -22,7 +22,22 @@ pub Notes is Json
 pub data PackedReadings { seconds: List<Int> = [], volumes: List<Int> = [] }
 pub PackedReadings is Json
 
+spec fn PackedReadings.holds(self, readings: [Reading]) -> Bool {
+  @seconds.size == readings.size
+    and @volumes.size == readings.size
+    and every i, reading in readings {
+      @seconds[i] == reading.at - reading_before(readings, i).at
+        and @volumes[i] == reading.total - reading_before(readings, i).total
+    }
+}
+
+spec fn reading_before(readings: [Reading], i: Int) -> Reading {
+  readings.get(i - 1) else Reading { at: 0, total: 0 }
+}
+
 pub fn pack(meter: Meter) -> PackedReadings {
+  claim result.holds(meter.readings)
+
   var packed = PackedReadings {}, last = Reading { at: 0, total: 0 }
   for reading in meter.readings {
     packed.seconds.push(reading.at - last.at)
@@ -34,8 +49,19 @@ pub fn pack(meter: Meter) -> PackedReadings {
 }
 
 pub fn PackedReadings.unpack(self) -> Meter? {
+  claim every meter: Meter {
+    if @holds(meter.readings) {
+      result is some(restored) and restored.readings == meter.readings
+    }
+  }
+
   var readings = List<Reading>(), last = Reading { at: 0, total: 0 }
   for i, seconds in @seconds {
+    invariant readings.size == i and last == reading_before(readings, i)
+    invariant every meter: Meter {
+      if @holds(meter.readings) { readings == meter.readings[..i] }
+    }
+
     volume = try @volumes.get(i)
     last = Reading {
       at: try last.at.checked_add(seconds),
@@ -46,4 +72,15 @@ pub fn PackedReadings.unpack(self) -> Meter? {
   }
 
   Meter.of(readings)
+}
+
+// A storage slot keeps its value as JSON, by these same two calls.
+pub proof fn readings_come_back_the_same(meter: Meter) {
+  claim json.try_decode<PackedReadings>(json.encode(pack(meter))) is some(packed)
+    and packed.unpack() is some(restored)
+    and restored.readings == meter.readings
+}
+
+pub proof fn notes_come_back_the_same(notes: Notes) {
+  claim identical(json.try_decode<Notes>(json.encode(notes)), some(notes))
 }

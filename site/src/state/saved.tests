@@ -1,0 +1,20 @@
+import ../helpers { meter_with }
+
+fn restored(text: Str) -> Meter? { (try json.try_decode<PackedReadings>(text)).unpack() }
+
+// Packing and unpacking could change together and still agree, but hosts have this in storage.
+test "readings that are saved already keep their meaning" {
+  text = `{"seconds":[1780272000,60,120],"volumes":[482113400,0,6000]}`
+  expect restored(text) == meter_with([(0, 482_113_400), (1, 482_113_400), (3, 482_119_400)])
+}
+
+test "damaged readings are refused" {
+  expect restored(
+    each(
+      `{"seconds":[0,60,60],"volumes":[0,5]}`,
+      `{"seconds":[0,0],"volumes":[0,5]}`,
+      `{"seconds":[0,60],"volumes":[9,-5]}`,
+      `{"seconds":[0,60],"volumes":[9223372036854775807,5]}`,
+    )
+  ) is none
+}
