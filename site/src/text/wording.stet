@@ -14,7 +14,32 @@ pub table Currency | symbol: Str {
 
 pub Currency is Json
 
+// What a reader takes a figure such as "1,234.5" to be, in thousandths.
+pub spec fn thousandths_in(figure: [u8]) -> Int {
+  opaque
+
+  (whole, decimals) = figure.cut('.')
+  1000 * value_of_digits(whole.filter(c => c != ','), 10)
+    + value_of_digits(((decimals else "") + "000")[..3], 10)
+}
+
+proof fn a_figure_reads_back(whole: Int, decimals: [u8]) {
+  require whole >= 0
+  claim thousandths_in(decimal_with_commas(whole) + "." + decimals)
+    == 1000 * whole + value_of_digits((decimals + "000")[..3], 10)
+
+  decimal_without_commas(whole)
+  decimal_back(whole)
+}
+
 pub fn Currency.amount(self, cents: Int) -> Text {
+  claim if cents >= 0 { thousandths_in(result.bytes[@symbol.size..]) == 10 * cents }
+
+  proof if cents >= 0 {
+    a_figure_reads_back(cents / 100, zero_padded(cents % 100, 2))
+    number_reads_back(cents % 100, 2)
+  }
+
   "{@symbol}{(cents / 100).with_commas()}.{(cents % 100).zero_pad(2)}"
 }
 
@@ -30,7 +55,32 @@ pub fn decimals_for(volumes: [Int]) -> Int {
 }
 
 pub fn exact_liters(volume: Int, decimals: Int) -> Text {
+  claim if volume >= 0 and fits_in(volume, decimals) { thousandths_in(result) == volume }
+
+  proof if volume >= 0 and fits_in(volume, decimals) {
+    a_figure_reads_back(volume / 1000, zero_padded(volume % 1000, 3)[..decimals])
+    only_zeros_are_cut(volume % 1000, decimals)
+  }
+
   "{(volume / 1000).with_commas()}.{(volume % 1000).zero_pad(3).first_bytes(decimals)}"
+}
+
+pub spec fn fits_in(volume: Int, decimals: Int) -> Bool {
+  decimals == 3 or (decimals == 2 and volume % 10 == 0) or (decimals == 1 and volume % 100 == 0)
+}
+
+proof fn only_zeros_are_cut(part: Int, decimals: Int) {
+  require 0 <= part < 1000 and fits_in(part, decimals)
+
+  spec digits = zero_padded(part, 3)
+  claim digits.size == 3 and every c in digits { '0' <= c <= '9' }
+  claim value_of_digits((digits[..decimals] + "000")[..3], 10) == part
+
+  number_reads_back(part, 3)
+  prove digits.size == 3
+  prove value_of_digits(digits, 10) == part
+  prove part == 100 * digit_of(digits[0]) + 10 * digit_of(digits[1]) + digit_of(digits[2])
+  prove (digits[..decimals] + "000")[..3] == digits
 }
 
 // A rounded amount, for a sentence.

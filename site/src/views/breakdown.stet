@@ -1,16 +1,11 @@
 // Liters and cost by fixture.
-import fields
 import extra/data_table
-import ../rules/accounts { Account }
-import ../rules/bill { Bill }
 import ../rules/leaks
 import ../state/focus
 import ../state/project
 import ../text/report
-import ../text/wording { exact_liters }
-
-pub data Row { account: Account, volume: Int, cents: Int }
-pub Row is fields.Fields
+import ../text/statement { Statement }
+import ../text/wording
 
 const columns = [
   data_table.column("account", "Use"),
@@ -27,12 +22,8 @@ live title = if focus.selection is not none {
 }
 
 pub view Breakdown() {
-  live total = Bill(project.ledger, focus.steps, project.price)
-  live rows = @total.lines
-    .filter(it => it.volume > 0 or it.account == :unexplained)
-    .map(it => Row { account: it.account, volume: it.volume, cents: it.cents })
-  live decimals = wording.decimals_for(@rows.map(it => it.volume) + [@total.opening])
-  live table = data_table.table(@rows, row => row.account.name, columns)
+  live figures = Statement(project.ledger, focus.steps, project.price)
+  live table = data_table.table(@figures.rows, row => row.account.name, columns)
 
   <section class="card breakdown" aria-label="Liters and cost">
     <hgroup>
@@ -48,18 +39,18 @@ pub view Breakdown() {
           >
             {row.account.label}
           </span>
-          "volume" => "{exact_liters(row.volume, @decimals)}"
+          "volume" => "{row.liters}"
           else => "{project.currency.amount(row.cents)}"
         }
       }
     </data_table.Table>
     <p class="total">
       <span>"Total"</span>
-      <span>"{exact_liters(@total.volume(), @decimals)} L"</span>
-      <span>{project.currency.amount(@total.cents)}</span>
+      <span>"{@figures.total} L"</span>
+      <span>{project.currency.amount(@figures.cents)}</span>
     </p>
     <small class="dial muted">
-      "The meter went from {exact_liters(@total.opening, @decimals)} to {exact_liters(@total.closing, @decimals)} L."
+      "The meter went from {@figures.opening} to {@figures.closing} L."
     </small>
     <small class="muted">
       "Costs are at {project.currency.amount(project.price.units)} for 1,000 L."
