@@ -1,0 +1,93 @@
+// Recognition on homes that it wasn't tuned on. If you tune it on these, judge it on other seeds.
+import ./detect/analysis
+import ./detect/examples { learn }
+import ./home_simulation { Fault, Home, simulate_home }
+import ./rules/accounts { Account }
+import ./rules/clock { Span, hour, minute }
+import ./rules/leaks { Kind, find_leaks }
+import ./rules/ledger { Ledger }
+
+fn explained(home: Home) -> Ledger {
+  base = analysis.baseline(home.meter, home.house)
+  labels = home.trial_runs.map(((fixture, span)) => learn(base, fixture, home.meter.steps_in(span)))
+  analysis.explain(base, labels)
+}
+
+const homes = 40
+
+fn seconds_logged(home: Home, span: Span) -> Int {
+  steps = home.meter.steps_in(span)
+  List
+    .filled_by(steps.count(), i => home.meter.seconds(steps.from + i))
+    .filter(it => it <= minute)
+    .sum()
+}
+
+test "a sound home has no leak" {
+  set_time_limit(120s)
+  expect find_leaks(explained(simulate_home(each(1..=homes), :sound))) == []
+}
+
+test "one fault is listed as one leak, with its start and its loss" {
+  set_time_limit(120s)
+  (fault, kind) = each((Fault.crack, Kind.trickle), (:flapper, :refill), (:burst, :trickle))
+  home = simulate_home(each(1..=homes), fault)
+  found = find_leaks(explained(home))
+
+  // A gap doesn't count toward a runaway's two hours.
+  if seconds_logged(home, home.fault_span) < 2 * hour {
+    expect found == []
+    return
+  }
+
+  expect found.map(it => it.kind) == [kind]
+  (leak, began, lost) = (found[0], home.fault_span.start, home.truth[Int(kind.account)])
+  expect (leak.volume - lost).abs() * 100 <= 5 * lost
+  expect leak.has_stopped == (fault == :burst)
+  if seconds_logged(home, Span { start: began, end: began + 1 }) > 0 {
+    expect (leak.span.start - began).abs() <= 30 * minute
+  } else {
+    expect leak.span.start > began and not leak.is_start_known
+  }
+}
+
+// These are the errors that were measured, in percent and rounded up, so any that grows is noticed.
+const fixture_errors: List<(Account, Int, Int)> = [
+  (:garden, 5, 24), (:shower, 7, 37), (:washer, 25, 71), (:dishwasher, 25, 54), (:toilet, 5, 11),
+  (:tap, 9, 51),
+]
+
+test "each fixture's total is no further out than README.md says, on average and at worst" {
+  set_time_limit(120s)
+  totals = List.filled_by(homes, i => {
+    home = simulate_home(i + 1, :sound)
+    (explained(home).totals(home.meter.all_steps()), home.truth)
+  })
+
+  for (account, average, worst) in fixture_errors {
+    errors = totals.map(
+      ((found, truth)) => 100.0 * (F64(found[Int(account)]) / F64(truth[Int(account)]) - 1.0).abs()
+    )
+    expect errors.sum() <= F64(average * homes) and errors.all(it => it <= F64(worst))
+  }
+}
+
+// Of 500 homes, four show the ways in which a dial that counts half liters misled it.
+// README.md has them among its limits.
+
+test "an ice maker that tips a coarse dial passes for refills, but only of a few liters" {
+  found = find_leaks(explained(simulate_home(268, :sound)))
+  expect found.all(it => it.kind == :refill) and found.sum(it => it.volume) <= 4500
+}
+
+test "a leaking toilet is listed first, though a trickle or the dishwasher takes much of its water" {
+  home = simulate_home(each(337, 351), :flapper)
+  leak = find_leaks(explained(home))[0]
+  expect leak.kind == :refill and (leak.span.start - home.fault_span.start).abs() <= hour
+}
+
+test "a crack is dated to within hours, though the taps before it look like its first drops" {
+  home = simulate_home(492, :crack)
+  [leak] = find_leaks(explained(home)) else panic("there should be one")
+  expect (leak.span.start - home.fault_span.start).abs() <= 190 * minute
+}
