@@ -58,9 +58,7 @@ pub fn simulate_home(seed: Int, fault: Fault) -> Home {
   for i, fixture in Fixture.all {
     start = (9 + 3 * i) * hour
     world.use(plumbing, fixture, start + 5 * minute + 20)
-    trial_runs.push(
-      (fixture, on_the_calendar(Span { start, end: start + 3 * hour }))
-    )
+    trial_runs.push((fixture, on_the_calendar(Span { start, end: start + 3 * hour })))
   }
 
   for date in 1..days {
@@ -71,13 +69,7 @@ pub fn simulate_home(seed: Int, fault: Fault) -> Home {
   }
 
   fault_span = on_the_calendar(world.spring(fault, plumbing))
-  Home {
-    meter: world.read_meter(spacing, tick),
-    house,
-    truth: world.truth,
-    trial_runs,
-    fault_span,
-  }
+  Home { meter: world.read_meter(spacing, tick), house, truth: world.truth, trial_runs, fault_span }
 }
 
 fn on_the_calendar(span: Span) -> Span {

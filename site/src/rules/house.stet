@@ -63,12 +63,9 @@ fn join(spans: [Span]) -> List<Span> {
 
   var joined = List<Span>()
   for i, span in spans {
-    invariant every at: Int { covers(joined, at) == covers(spans[..i], at) }
     invariant every earlier in joined {
       every later in spans[i..] { earlier.start <= later.start }
     }
-
-    invariant are_apart(joined)
 
     if joined.last() is some(last) and span.start <= last.end {
       joined[joined.size - 1].end = max(last.end, span.end)
@@ -89,7 +86,6 @@ pub fn is_covered(span: Span, spans: [Span]) -> Bool {
     if it.has(span.start) { not covers(spans, it.end) }
   }
 
-  prove covers(spans, span.start) == any it in spans { it.has(span.start) }
   spans.any(it => it.start <= span.start and span.end <= it.end)
 }
 
@@ -127,7 +123,6 @@ pub fn Watering.runs_during(self, span: Span) -> Bool {
   opens = @start * minute - watering_grace
   closes = (@start + @minutes) * minute + watering_grace
   for n in clock.day_of(span.start - closes) + 1..=clock.day_of(span.end - opens - 1) {
-    prove @is_due_on(n, span) == @runs_on(n)
     if @runs_on(n) { return true }
   }
 

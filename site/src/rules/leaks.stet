@@ -135,9 +135,6 @@ fn stretches_of(ledger: Ledger, kind: Kind) -> List<Steps> {
     invariant stretches.sum(steps => lost_in(ledger, kind, steps))
       == lost(ledger.entries[..step], kind)
     invariant if stretches.last() is some(last) { lost(ledger.entries[last.to..step], kind) == 0 }
-    invariant every seen in 0..step {
-      ledger.entries[seen].share(kind.account) == 0 or any steps in stretches { steps.has(seen) }
-    }
 
     if entry.share(kind.account) == 0 { continue }
     if stretches.last() is some(last)

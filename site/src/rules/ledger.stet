@@ -142,9 +142,7 @@ pub fn Ledger.assign(edit self, step: Int, account: Account, wanted: Int) -> ign
   claim @entries[step].is_runaway == before.is_runaway
   claim if old @has_settled_runaways() { @has_settled_runaways() }
 
-  granted = @entries[step].assign(account, wanted)
-  prove facts_of(@meter, @entries) == facts_of(@meter, old @entries)
-  granted
+  @entries[step].assign(account, wanted)
 }
 
 // Where the water between two readings went.

@@ -87,7 +87,6 @@ fn median_spacing(readings: [Reading]) -> Int {
   claim is_median(result, waits_between(readings))
 
   var spacings = List.filled_by(readings.size - 1, i => readings[i + 1].at - readings[i].at)
-  prove spacings == waits_between(readings)
   spacings.sort()
   proof the_middle_is_the_median(spacings)
   spacings[(spacings.size - 1) / 2]
@@ -101,12 +100,6 @@ proof fn the_middle_is_the_median(sorted: [Int]) {
 
   spec middle = (sorted.size - 1) / 2
   claim is_median(sorted[middle], sorted)
-
-  usual = sorted[middle]
-  prove sorted[middle..].count(it => it < usual) == 0
-  prove sorted[..middle + 1].count(it => it <= usual) == middle + 1
-  count_join(sorted[..middle], sorted[middle..], it => it < usual)
-  count_join(sorted[..middle + 1], sorted[middle + 1..], it => it <= usual)
 }
 
 // A leaking house's dial never stands still, so this goes by how little its movement ever changes.

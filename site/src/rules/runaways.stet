@@ -41,7 +41,6 @@ pub fn runaway_steps(meter: Meter, entries: [Entry]) -> List<Int> {
     to = end_of_flow(meter, entries, from)
     (counted, seconds) = counted_in(meter, entries, Steps { from, to })
     if seconds >= shortest {
-      prove is_possible_runaway(season, meter.tick, Steps { from, to })
       steps.append(counted)
     } else {
       prove every flow: Steps {
@@ -90,12 +89,12 @@ proof fn a_flow_is_measured_whole(season: [Facts], found: Steps, flow: Steps) {
   if is_plain_runaway(season, flow)
       and any step in found.from..found.to { flow.has(step) and counts(season[step]) } {
     (from, to) = (max(found.from, flow.from), min(found.to, flow.to))
+
+    // Neither end of what was found splits a flow, so none of this one counts before it,
     prove every step in flow.from..from { not counts(season[step]) }
+
+    // or after it. That leaves it short of two hours.
     prove every step in to..flow.to { not counts(season[step]) }
-    prove counted_seconds(season[flow.from..from]) == 0
-    prove counted_seconds(season[to..flow.to]) == 0
-    prove counted_seconds(season[flow.from..flow.to]) == counted_seconds(season[from..to])
-    prove counted_seconds(season[found.from..found.to]) >= counted_seconds(season[from..to])
   }
 }
 

@@ -29,7 +29,6 @@ proof fn a_figure_reads_back(whole: Int, decimals: [u8]) {
     == 1000 * whole + value_of_digits((decimals + "000")[..3], 10)
 
   decimal_without_commas(whole)
-  decimal_back(whole)
 }
 
 pub fn Currency.amount(self, cents: Int) -> Text {
@@ -75,12 +74,6 @@ proof fn only_zeros_are_cut(part: Int, decimals: Int) {
   spec digits = zero_padded(part, 3)
   claim digits.size == 3 and every c in digits { '0' <= c <= '9' }
   claim value_of_digits((digits[..decimals] + "000")[..3], 10) == part
-
-  number_reads_back(part, 3)
-  prove digits.size == 3
-  prove value_of_digits(digits, 10) == part
-  prove part == 100 * digit_of(digits[0]) + 10 * digit_of(digits[1]) + digit_of(digits[2])
-  prove (digits[..decimals] + "000")[..3] == digits
 }
 
 // A rounded amount, for a sentence.
