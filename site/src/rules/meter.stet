@@ -168,6 +168,9 @@ pub fn Meter.keeps_up(self, steps: Steps, pace: Pace) -> Bool {
 // The steps that overlap a span, which may be none.
 pub fn Meter.steps_in(self, span: Span) -> Steps {
   claim @has(result)
+  claim every step in 0..@step_count() {
+    result.has(step) == (@readings[step].at < span.end and span.start < @readings[step + 1].at)
+  }
 
   from = (@readings.partition_point(it => it.at <= span.start) - 1).clamp(0, @step_count())
   to = @readings.partition_point(it => it.at < span.end).clamp(from, @step_count())

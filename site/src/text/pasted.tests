@@ -16,6 +16,28 @@ test "readings may have a heading, any separator, repeats and any order" {
   ]
 }
 
+type Wait = Int where 1 <= it <= 200_000
+
+test "readings that are written out are read back to the second and the milliliter" (
+  moves: List<(Wait, u32)>,
+  style: notation.DecimalMark,
+  is_newest_first: Bool,
+) {
+  var readings: List<Reading> = [Reading { at: at("10-24 23:59"), total: 0 }]
+  for (wait, volume) in [(Wait(1), u32(1))] + moves[..min(moves.size, 100)] {
+    last = readings[readings.size - 1]
+    readings.push(Reading { at: last.at + wait, total: last.total + volume })
+  }
+
+  var lines = readings.map(it => {
+    whole = (it.total / 1000).with_commas().replace(",", "{Char(style.grouping)}")
+    "{Moment.from_ms(it.at * 1000)};{whole}{Char(style.mark)}{(it.total % 1000).zero_pad(3)}"
+  })
+
+  if is_newest_first { lines.reverse() }
+  expect read_meter(lines.join("\n"), Notation { decimal_mark: style }).readings == readings
+}
+
 test "a mistake is reported with its line" {
   start = "time,total\n2026-06-01 00:00,10\n"
   expect read(start) fails Problem.too_few
