@@ -15,31 +15,64 @@ A web page that takes a rental home's meter readings apart into showers, flushes
 
 On the chart, pinch or scroll with Ctrl to zoom. The arrows, `+`, `-` and `0` move it too, and Enter selects what's in view.
 
+## Open questions
+
+- **Should a flood during a gap be called out?** If the logger is down for most of a burst in the empty house, under two hours of it are seen. By the rules below, the headline is then "No leak found so far", and thousands of liters show only as the gap's. That happened to 10 of 500 simulated bursts.
+- **Should one step of a coarse dial count as a refill?** If the dial counts half liters or more, an ice maker that tips it three times in two days reads just as three top-ups do. Today that's listed as a leak of a few liters, since a miss would be worse.
+
 ## Its rules, and what's proved
 
-The code that recognizes fixtures and leaks is guesswork. It can only ask a ledger to assign water, and the rules are proved of the ledger, so they hold whatever it guesses.
+The code that recognizes fixtures and leaks is guesswork. It can only ask a ledger to assign water, and the rules are proved of the ledger, so they hold whatever it guesses. A *step* is the time from one reading to the next.
 
-- **Fixture totals plus the remainder equal the meter's difference exactly.** Between any two readings, the fixtures, leaks, gaps and unexplained water add up to that difference, to the milliliter, and none is negative. Their costs add up to the whole cost, and each is within a cent.
-- **Scheduled garden watering is never called a leak.** No water is put down to a leak during a watering on the schedule, or for ten minutes on either side. Each leak that's listed begins at water that was put down to it.
-- **Water used in a gap is kept in the total and assigned to no fixture,** or to any leak.
-- **Water that's been found to be a runaway goes to no fixture,** whatever is labeled. Finding it, by the limits below, is only tested.
+- **Fixture totals plus the remainder equal the meter's difference exactly.** Between any two readings, the fixtures, leaks, gaps and unexplained water add up to that difference, to the milliliter, and none is negative. So do the table's liters as they're written, with their commas and decimals. Their costs add up to the whole cost, and each is within a cent.
+- **Scheduled garden watering is never called a leak.** No water is put down to a leak in a step that overlaps a watering on the schedule, or the ten minutes on either side. The schedule's weekdays are the calendar's.
+- **The garden gets water only in those steps.** On hourly readings, that can be the whole hour's.
+- **Water used in a gap is kept in the total and assigned to no fixture,** or to any leak. The gaps are exactly those that the limits below describe.
+- **A guest's flush is never called a refill.** Refills and runaways are only in vacant steps, and a step is vacant just if every second of it is on the host's dates.
+- **The listed leaks hold all of the water that was put down to leaks.** Each begins at such water, those of each kind add up to its total, and the list is empty just if there's none. A selection takes in just the steps that it overlaps, and names just the leaks that lost water in it.
+- **Two hours at a liter a minute in the empty house are a runaway,** if every step shows that rate and none is a gap. Watering may come in between, and doesn't count.
+- **Nothing is a runaway that the readings rule out.** It has its two hours, all vacant. Between gaps it never falls a whole step of the dial behind a liter a minute, and each gap in it has half of its average so far, allowing one step of the dial.
+- **All of a runaway's water ends up as a leak,** and none as a fixture's or unexplained, whatever is labeled.
+- **Saved readings come back the same,** through their packing and JSON. So do the dates, the schedule, the labels and the price.
 
-The proofs are in site/src/rules, and say nothing about a call that panics.
+The claims are in site/src/rules, detect/analysis.stet, text/statement.stet and state/saved.stet. They say nothing about a call that panics.
 
 ## What's only tested
 
-Reading the pasted text, deciding what counts as a gap or as vacant, finding a date's weekday, saving, and all that the page draws or says are only tested. So is recognizing fixtures and leaks: the proofs would hold for a page that explained nothing.
+The proofs begin once the pasted text has been read, and end before anything is drawn. So these are only tested:
 
-Recognition is tested on small cases that were worked out by hand, on generated cases around the limits for gaps, refills and runaways, and on four simulated seasons. On the seasons, the trickle's total is within 2% of the truth, showers and taps within 5%, the garden and the toilet within 8%, the washing machine within 20% and the dishwasher within 40%. The same simulation was used to tune it, and **it hasn't been tried on a real meter's data.**
+- Reading the pasted readings and dates.
+- That the page hands the rules the right values and shows their answers, as in the headline and the table. The charts and the rounded amounts in sentences are only tested too.
+- That the browser keeps what it's given. It may have no room.
+- That a runaway does carry on across a gap, or while a coarse dial waits, and that a pause too brief to put it a step behind still ends a fast one.
+- Recognizing fixtures, refills and every trickle but a runaway. The proofs would hold for a page that found none of them.
+
+That a selection lies within the readings is also checked on every call.
+
+Recognition is tested on small cases that were worked out by hand, on generated cases around the limits for gaps, refills and runaways, and on two simulations. One is the sample's, which it was tuned on. The other was written afterward, and gives each of 40 homes its own fixtures, bookings, timer and dial, read every 30 or 60 seconds. **It hasn't been tried on a real meter's data.**
+
+None of the 40 is said to leak while it's sound. Given a crack, a leaking toilet or a burst, each lists one leak of the right kind, apart from a burst that fell mostly in a gap. The leak's start is within half an hour, or says "or earlier" if it began in a gap. Its loss is within 5% of what could be seen, which leaves out gaps, and refills while guests are in. **The fixtures' totals are much rougher than the sample suggests:**
+
+| Error in the total | Four sample seasons, at worst | 40 sound homes, on average | At worst |
+|-|-:|-:|-:|
+| Toilet | 8% | 5% | 11% |
+| Garden | 8% | 5% | 24% |
+| Shower | 5% | 7% | 37% |
+| Tap | 5% | 9% | 51% |
+| Washing machine | 20% | 25% | 71% |
+| Dishwasher | 40% | 25% | 54% |
+| Trickle | 2% | | |
+
+One run by hand on 500 such homes found rarer mistakes, all on dials that count half liters. The tests keep an example of each. Five sound homes had an ice maker listed as refills, four had a leaking toilet listed as trickles too, six lost much of a toilet's refills to the dishwasher, and six had a crack dated early by over half an hour, and up to about three hours.
 
 ## Limits, and choices that the brief left open
 
-- **A gap** is a wait of over 1½ times the usual one between readings. Up to 90 seconds never is, and over 90 minutes always is. So a logger that writes only when the dial moves has many gaps.
+- **A gap** is a wait of over 1½ times the usual one between readings, which is the median. Up to 90 seconds never is, and over 90 minutes always is. So a logger that writes only when the dial moves has many gaps.
 - **A trickle** is at least a liter an hour, for about six hours or more. On hourly readings, or a dial that counts whole gallons, a leaking toilet shows as one or more trickles.
 - **A trickle carries on across a gap** only if the meter moved in it by at least half of what the trickle would have lost, allowing one step of the dial. If its rate differs on the two sides, the slower one counts. Any other gap shows that it wasn't running, so each side has to qualify by itself. A trickle is listed as stopped, and what follows as another, after six hours without it, and such gaps count toward those.
 - **A runaway** is water that runs on vacant dates without a pause, at a liter a minute or more, for two hours or more. It needs no label, and is listed and counted as a trickle. Gaps and scheduled watering keep their water, and don't count toward the two hours. It carries on across a watering if the water doesn't pause, and across a gap as a trickle does, going by its average rate so far. A pause has to be one that the readings can show, so a coarse dial's wait for its next step isn't one, and on hourly readings two hours of 60 liters each are enough. Refills on top of it are told apart only once it has lasted long enough to be a trickle anyway.
 - **A refill** is a toilet's fill on a vacant date, or a smaller top-up that keeps recurring then. It takes a labeled toilet, and at least half a liter whatever the tank's size, since less might be an ice maker. While guests are in, top-ups count as the toilet's, so that leak's total is an underestimate. It's also too low if the top-ups have the size and timing of a labeled machine's fills, since machines are matched first.
-- **The schedule** is the one that the host gives, by the form or by labeling one run. A trickle's water counts as the garden's during it.
+- **The schedule** is the one that the host gives, by the form or by labeling one run. A trickle's water counts as the garden's during it. A timer that's more than ten minutes out has the rest of its water treated like any other.
 - **"Or earlier"** follows a leak's start if it couldn't have been seen just before then.
 - **Times** are taken as they're written, whatever their zone. An hour that repeats when the clocks go back becomes a gap. A meter that runs backward is refused, and so are more than three years of readings.
 - **Amounts** are read to the milliliter, or to 10 for gallons and cubic feet. There's one flat price, which starts at $6.50 for 1,000 liters. A leak's card rounds its own cost, so it may be a cent away from the table.
@@ -53,5 +86,6 @@ Recognition is tested on small cases that were worked out by hand, on generated 
 | text/, chart/ | Reading and writing text, and the charts' shapes |
 | state/, views/ | The page |
 | sample.stet | The simulated season |
+| home_simulation.tests, other_homes.tests | The second simulation, and how recognition does on it |
 
 It uses Stet's look, data table, dialogs, toasts, tabs, tooltips, uploads, icons and gestures. It leaves out extra/zoomable, which enlarges a picture both ways, where this chart redraws along time alone; the range slider, which can't pick minutes out of a season; shortcuts, since the only keys belong to the chart; and panes and menus, since the page scrolls as one and has few commands.
