@@ -40,6 +40,11 @@ test "on hourly readings, a busy day is a trickle only if the night is wet too" 
   expect trickle_in(busy.map(it => it + 9000), minutes_apart: 60) == List.filled(72, 9000)
 }
 
+test "on a gallon dial, three flushes in the night and a morning's uses are no trickle" {
+  uses = [70, 190, 310, 370, 430, 490].map(start => (start, List.filled(2, 3785)))
+  expect trickle_in(minutes_with(1440, uses)).sum() == 0
+}
+
 type Percent = Int where 0 <= it <= 100
 
 data Use { start: Percent, minutes: Percent, rate: Percent }
