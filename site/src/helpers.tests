@@ -39,6 +39,13 @@ pub fn meter_read_at(volumes: [Int], is_read: fn(Int) -> Bool) -> Meter {
   meter_with(readings)
 }
 
+// The same water, as a rougher meter would have logged it.
+pub fn roughened(meter: Meter, minutes_apart: Int, dial_tick: Int) -> Meter {
+  kept = meter.readings.filter(it => it.at % (minutes_apart * minute) == 0)
+  Meter.of(kept.map(it => Reading { at: it.at, total: it.total / dial_tick * dial_tick }))
+    else panic("they're still in order")
+}
+
 // Takes dates such as "06-01".
 pub fn vacancy(first: Str, last: Str) -> Vacancy {
   Vacancy { first: date(first), last: date(last) }

@@ -1,11 +1,13 @@
 // Recognition on homes that it wasn't tuned on. If you tune it on these, judge it on other seeds.
 import ./detect/analysis
 import ./detect/examples { learn }
+import ./helpers { roughened }
 import ./home_simulation { Fault, Home, simulate_home }
 import ./rules/accounts { Account }
 import ./rules/clock { Span, hour, minute }
 import ./rules/leaks { Kind, find_leaks }
 import ./rules/ledger { Ledger }
+import ./rules/meter { Meter, Reading }
 
 fn explained(home: Home) -> Ledger {
   base = analysis.baseline(home.meter, home.house)
@@ -48,6 +50,34 @@ test "one fault is listed as one leak, with its start and its loss" {
     expect (leak.span.start - began).abs() <= 30 * minute
   } else {
     expect leak.span.start > began and not leak.is_start_known
+  }
+}
+
+const gallon = 3785
+
+test "a sound home has no trickle, though its dial counts liters or gallons" {
+  set_time_limit(120s)
+  home = simulate_home(each(1..=homes), :sound)
+  for minutes_apart in [1, 15, 60] {
+    for dial_tick in [1000, gallon] {
+      rough = roughened(home.meter, minutes_apart, dial_tick)
+      expect find_leaks(analysis.baseline(rough, home.house)) == []
+    }
+  }
+}
+
+test "on a gallon dial, a crack that loses two gallons an hour is one leak, and hasn't stopped" {
+  set_time_limit(120s)
+  home = simulate_home(each(1..=homes), :sound)
+  began = home.fault_span.start
+  cracked = Meter.of(home.meter.readings.map(it => Reading {
+    at: it.at,
+    total: it.total + max(0, it.at - began) * 2 * gallon / hour,
+  })) else panic("they're still in order")
+
+  for minutes_apart in [1, 15, 60] {
+    found = find_leaks(analysis.baseline(roughened(cracked, minutes_apart, gallon), home.house))
+    expect found.map(it => it.has_stopped) == [false]
   }
 }
 

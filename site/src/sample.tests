@@ -1,4 +1,5 @@
 import ./detect/analysis
+import ./helpers { roughened }
 import ./rules/leaks { find_leaks }
 import ./detect/examples { Fixture, learn }
 import ./detect/suggestions { suggest }
@@ -32,13 +33,6 @@ test "labeling the first suggestions comes close to what really happened" {
   // Refills are counted as the toilet's while guests are in.
   (toilet, refill) = (Int(Account.toilet), Int(Account.refill))
   expect is_within(8, found[toilet] + found[refill], truth[toilet] + truth[refill])
-}
-
-// The sample as a rougher meter would have logged it.
-fn roughened(meter: Meter, minutes_apart: Int, dial_tick: Int) -> Meter {
-  kept = meter.readings.filter(it => it.at % (minutes_apart * minute) == 0)
-  Meter.of(kept.map(it => Reading { at: it.at, total: it.total / dial_tick * dial_tick }))
-    else panic("they're still in order")
 }
 
 test "a rougher meter still shows the trickle, and raises no false alarm" {
