@@ -11,7 +11,7 @@ const fewest_telling_hours = 4
 
 // An hour's steps, and the rate in its quiet ones. Busy guests can keep a coarse meter turning, so
 // an hour only `is_telling` if they're away or asleep, or if the water is seen never to stop.
-data Hour { steps: List<Int>, rate: F64, is_telling: Bool }
+data Hour { steps: List<Int>, rate: F64, has_moved: Bool, is_telling: Bool }
 
 // A trickle's hours, from `from` up to `to`. It begins and ends partway through an hour, so it has
 // `rates` for just the inner ones.
@@ -37,21 +37,31 @@ pub fn assign_trickles(edit ledger: Ledger) {
 }
 
 fn runs_in(hours: [Hour], tick: Int) -> List<Run> {
-  var runs = List<Run>(), from = 0
-  while from < hours.size {
-    var to = from
-    while to < hours.size and is_flowing(hours, to, tick) { to += 1 }
-    telling = hours[from..to].count(it => it.is_telling)
-    if to - from >= fewest_hours and telling >= fewest_telling_hours {
-      inner = hours[from + 1..to - 1]
-      window = if inner[0].steps.size >= 12 { 4 } else { min(24, inner.size) }
-      runs.push(Run { from, to, rates: without_peaks(inner.map(it => it.rate), window) })
-    }
-
-    from = to + 1
+  var runs = List<Run>()
+  for possible in flow.runs_where(
+    Steps { from: 0, to: hours.size },
+    i => may_flow(hours, i, tick),
+  ) {
+    seen = flow.runs_where(possible, i => hours[i].rate >= slowest_rate)
+    if not make_a_trickle(hours, seen) { continue }
+    (from, to) = (seen[0].from, seen[seen.size - 1].to)
+    inner = hours[from + 1..to - 1]
+    window = if inner[0].steps.size >= 12 { 4 } else { min(24, inner.size) }
+    runs.push(Run { from, to, rates: without_peaks(inner.map(it => it.rate), window) })
   }
 
   runs
+}
+
+// Only the hours in which it was `seen` are signs of a trickle. One that misses hours moves the
+// dial no more often than guests who flush at night, so it takes twice as many that are telling.
+fn make_a_trickle(hours: [Hour], seen: [Steps]) -> Bool {
+  seen.any(it => it.count() >= fewest_hours and count_telling(hours, it) >= fewest_telling_hours)
+    or seen.sum(it => count_telling(hours, it)) >= 2 * fewest_telling_hours
+}
+
+fn count_telling(hours: [Hour], some_hours: Steps) -> Int {
+  hours[some_hours.from..some_hours.to].count(it => it.is_telling)
 }
 
 // The gaps that a trickle can't have run through, as far out as its ends may be followed.
@@ -75,11 +85,11 @@ fn dry_gaps(meter: Meter, hours: [Hour], run: Run) -> List<Int> {
   gaps
 }
 
-// A trickle of about one tick an hour misses an hour now and then.
-fn is_flowing(hours: [Hour], i: Int, tick: Int) -> Bool {
-  if hours[i].rate >= slowest_rate { return true }
-  if i == 0 or i + 1 == hours.size { return false }
-  min(hours[i - 1].rate, hours[i + 1].rate) >= slowest_rate and rate_of(tick, hour) > slowest_rate
+// On a coarse dial, a trickle's one tick may be hidden in a use, or miss an hour now and then.
+fn may_flow(hours: [Hour], i: Int, tick: Int) -> Bool {
+  if rate_of(tick, hour) <= slowest_rate { return hours[i].rate >= slowest_rate }
+  hours[i].has_moved
+    or (0 < i < hours.size - 1 and hours[i - 1].has_moved and hours[i + 1].has_moved)
 }
 
 // Gaps and watering are left out, so an hour may reach across them.
@@ -105,7 +115,12 @@ fn measure(ledger: Ledger, steps: [Int]) -> Hour {
 
   is_night = since_midnight(meter.span(steps[0]).start) / hour is 1..=4
   never_stops = steps.size >= 12 and lowest > 0.0
-  Hour { steps, rate, is_telling: ledger.entries[steps[0]].is_vacant or is_night or never_stops }
+  Hour {
+    steps,
+    rate,
+    has_moved: steps.any(step => meter.volume(step) > 0),
+    is_telling: ledger.entries[steps[0]].is_vacant or is_night or never_stops,
+  }
 }
 
 // A meter moves in ticks, so an even flow gives steps that differ by one.
