@@ -1,7 +1,7 @@
 // What the host is told, from the readings that she pastes to the headline and the table.
 import test_tabs { BrowserTab, css, open_tab }
 import ./helpers { flush, minutes_with }
-import ./page_helpers { breakdown, logged, paste }
+import ./page_helpers { breakdown, label_hour, logged, paste }
 
 with test_tabs
 
@@ -93,6 +93,15 @@ test "top-ups of half a liter are refills" {
 test "anything less may be an ice maker" {
   tab = open_with_top_ups(400)
   expect headline(tab) == "No leak found so far" and liters(tab).has("Unexplained | 57.7")
+}
+
+test "top-ups are still a leak once a dishwasher's fill of their size is labeled" {
+  top_ups = List.filled_by(1440, i => if i % 30 == 5 { 3800 } else { 0 })
+  tab = open_labeled([(1200, [2500, 1500]), (second_day, top_ups)])
+  label_hour(tab, 20.0, "Dishwasher")
+  tab.click("Whole season")
+  expect headline(tab) == "1 suspected leak"
+  expect liters(tab)[..3] == ["Toilet refilling | 182.4", "Shower | 56.0", "Dishwasher | 4.0"]
 }
 
 fn open_with_burst(start: Int, minutes: Size) -> BrowserTab {
