@@ -91,6 +91,34 @@ test "whatever the tank, top-ups that recur in the empty house are refills from 
   }
 }
 
+type FillCount = Int where 1 <= it <= 4
+
+test "a day of top-ups in the empty house are all refills, whatever machine they're like" (
+  drawn: Tenths,
+  apart: MinutesApart,
+  fills: FillCount,
+  is_washer: Bool,
+) {
+  top_up = 100 * max(5, drawn)
+  times = List.filled_by((second_day - 5).ceil_div(apart), i => i * apart)
+  cycle = times[..fills].filter(it => it < 230)
+
+  // The machine's fills have just the size and the timing of the top-ups.
+  var uses: List<(Int, List<Int>)> = [(0, quiet_start), (420, filling(20_000))]
+  for time in cycle { uses.push((600 + time, filling(top_up))) }
+  for time in times { uses.push((second_day + time, filling(top_up))) }
+  base = baseline(meter_moving(minutes_with(2 * second_day, uses)), empty_house)
+  ledger = explain(base, [
+    learn(base, :toilet, Steps { from: 420, to: 430 }),
+    learn(base, if is_washer { :washer } else { :dishwasher }, Steps { from: 600, to: 840 }),
+  ])
+  expect ledger.totals(ledger.meter.all_steps())[Int(Account.refill)] == times.size * top_up
+}
+
+test "a cleaner's two loads on a vacant date are still the dishwasher's" {
+  expect explained([(540, dishes), (900, dishes)], house: empty_house) == [(:dishwasher, 22_000)]
+}
+
 type Minutes = Int where 1 <= it <= 130
 
 // The milliliters in one minute after another, over and over.
