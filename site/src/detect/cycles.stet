@@ -1,9 +1,9 @@
 // Finds an appliance's cycles: the example's fills, at the example's distances.
 import ../rules/accounts { Account }
-import ../rules/clock { Span }
+import ../rules/clock { Span, day }
 import ../rules/ledger { Ledger }
 import ../rules/meter { Steps }
-import ./examples { Example }
+import ./examples { Example, longest_use }
 import ./fills { Fill }
 import ./flow { Burst }
 
@@ -12,7 +12,7 @@ type Sighting = alone(Steps) | hidden(steps: Steps, volume: Int)
 
 // `may_overlap` also takes a cycle that has up to two fifths of its fills hidden.
 pub fn assign_cycles(edit ledger: Ledger, example: Example, may_overlap: Bool) {
-  bursts = flow.all_bursts(ledger)
+  bursts = possible_fills(ledger, example)
   most_hidden = if may_overlap { example.fills.size * 2 / 5 } else { 0 }
   for burst in bursts {
     for fill in example.fills[..most_hidden + 1] {
@@ -23,6 +23,29 @@ pub fn assign_cycles(edit ledger: Ledger, example: Example, may_overlap: Bool) {
       }
     }
   }
+}
+
+// A cleaner may run a load or two in the empty house. What keeps coming back there is left alone,
+// since a leaking toilet's top-ups can have a machine's size and timing.
+fn possible_fills(ledger: Ledger, example: Example) -> List<Burst> {
+  alike =
+    flow.all_bursts(ledger).filter(it => example.fills.any(fill => fill.is_like(it, ledger.meter)))
+  unattended = alike.filter(it => ledger.entries[it.steps.from].is_vacant)
+  alike.filter(
+    it => not ledger.entries[it.steps.from].is_vacant or loads_near(it.start, unattended) <= 2
+  )
+}
+
+// How many loads it would take to make the bursts that are within a day of this time.
+fn loads_near(at: Int, bursts: [Burst]) -> Int {
+  var loads = 0, from = at - day
+  while bursts.get(bursts.partition_point(it => it.start < from)) is some(next)
+      and next.start <= at + day {
+    loads += 1
+    from = next.start + longest_use
+  }
+
+  loads
 }
 
 fn find_cycle(ledger: Ledger, bursts: [Burst], example: Example, start: Int) -> List<Sighting>? {

@@ -30,6 +30,8 @@ pub table Refusal | message: Str {
 // No appliance fills more often than this in a cycle, and the search for its rhythm grows quickly.
 const most_fills = 24
 
+pub const longest_use = 4 * hour
+
 // `baseline` has only the trickles and the sprinklers taken out.
 pub fn learn(baseline: Ledger, fixture: Fixture, steps: Steps) -> Example fails Refusal {
   var selected = flow.bursts_in(baseline, steps)
@@ -41,7 +43,7 @@ pub fn learn(baseline: Ledger, fixture: Fixture, steps: Steps) -> Example fails 
     }
   }
 
-  if baseline.meter.span_of(steps).seconds() > 4 * hour { fail Refusal.too_long }
+  if baseline.meter.span_of(steps).seconds() > longest_use { fail Refusal.too_long }
   selected.sort_by(it => -it.volume)
   selected.truncate(if fixture.has_cycle { most_fills } else { 1 })
   selected.sort_by(it => it.start)
