@@ -150,3 +150,11 @@ test "four hours of scheduled watering are no burst" {
   tab.click("Save")
   expect headline(tab) == "No leak found so far" and liters(tab)[0] == "Garden watering | 1,920.0"
 }
+
+test "a flood in the empty house is pointed out, though the logger was down" {
+  volumes = minutes_with(2880, [(0, [100]), (second_day + 720, List.filled(360, 20_000))])
+  tab = open_tab("/")
+  paste(tab, logged(volumes, minutes => not (720 < minutes - second_day < 1080)))
+  expect tab.has_text(css(".caveats"), "7,200 L flowed during gaps in the readings")
+  expect tab.has_text(css(".caveats"), "7,200 L in the empty house, after Tue Jun 2, 12:00.")
+}
