@@ -158,3 +158,20 @@ test "a flood in the empty house is pointed out, though the logger was down" {
   expect tab.has_text(css(".caveats"), "7,200 L flowed during gaps in the readings")
   expect tab.has_text(css(".caveats"), "7,200 L in the empty house, after Tue Jun 2, 12:00.")
 }
+
+// The whole liters that the cards beside the headline say were lost, or flowed.
+fn liters_pointed_out(tab: BrowserTab) -> Int {
+  tab.texts(css(".suspect strong, .caveats p")).sum(text => {
+    (figure, rest) = text.cut_text(" L ")
+    if rest is none { return 0 }
+    figure.replace(",", "").cut('.').0.to_int() else panic("that isn't an amount")
+  })
+}
+
+test "whenever the logger is down, all of a flood in the empty house is pointed out" {
+  volumes = minutes_with(2880, [(second_day + 720, List.filled(360, 20_000))])
+  (stops, resumes) = (second_day + each(-60, 700, 730, 900), second_day + each(960, 1070, 1200))
+  tab = open_tab("/")
+  paste(tab, logged(volumes, minutes => not (stops < minutes < resumes)))
+  expect liters_pointed_out(tab) == 7200
+}
