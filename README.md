@@ -17,7 +17,6 @@ On the chart, pinch or scroll with Ctrl to zoom. The arrows, `+`, `-` and `0` mo
 
 ## Open questions
 
-- **Should a flood during a gap be called out?** If the logger is down for most of a burst in the empty house, under two hours of it are seen. By the rules below, the headline is then "No leak found so far", and thousands of liters show only as the gap's. That happened to 10 of 500 simulated bursts.
 - **Should one step of a coarse dial count as a refill?** If the dial counts half liters or more, an ice maker that tips it three times in two days reads just as three top-ups do. Today that's listed as a leak of a few liters, since a miss would be worse.
 
 ## Its rules, and what's proved
@@ -67,7 +66,7 @@ One run by hand on 500 such homes found rarer mistakes, all on dials that count 
 
 ## Limits, and choices that the brief left open
 
-- **A gap** is a wait of over 1½ times the usual one between readings, which is the median. Up to 90 seconds never is, and over 90 minutes always is. So a logger that writes only when the dial moves has many gaps.
+- **A gap** is a wait of over 1½ times the usual one between readings, which is the median. Up to 90 seconds never is, and over 90 minutes always is. So a logger that writes only when the dial moves has many gaps. No leak can be seen in one, so a note beside the headline gives their water, and points to the wettest gap in the empty house, or else the wettest of all.
 - **A trickle** is at least a liter an hour, for about six hours or more. One that's too slow to move a coarse dial every hour has to be seen in eight hours, at night or on vacant dates. On hourly readings, or a dial that counts whole gallons, a leaking toilet shows as one or more trickles.
 - **A trickle carries on across a gap** only if the meter moved in it by at least half of what the trickle would have lost, allowing one step of the dial. If its rate differs on the two sides, the slower one counts. Any other gap shows that it wasn't running, so each side has to qualify by itself. A trickle is listed as stopped, and what follows as another, after six hours without it, and such gaps count toward those.
 - **A runaway** is water that runs on vacant dates without a pause, at a liter a minute or more, for two hours or more. It needs no label, and is listed and counted as a trickle. Gaps and scheduled watering keep their water, and don't count toward the two hours. It carries on across a watering if the water doesn't pause, and across a gap as a trickle does, going by its average rate so far. A pause has to be one that the readings can show, so a coarse dial's wait for its next step isn't one, and on hourly readings two hours of 60 liters each are enough. Refills on top of it are told apart only once it has lasted long enough to be a trickle anyway.

@@ -2,7 +2,7 @@
 import icons { Icon }
 import widgets/toasts
 import ../rules/clock { day, minute }
-import ../rules/leaks { Leak, find_stray }
+import ../rules/leaks { Leak, find_stray, find_unread }
 import ../state/focus
 import ../state/labeling
 import ../state/project
@@ -63,14 +63,14 @@ view LeakCard(leak: Leak) {
 // What the search can't see yet, so that finding nothing isn't taken for an all-clear.
 view Caveats() {
   live stray = find_stray(project.ledger)
+  live unread = find_unread(project.ledger)
+  live has_odd_water = @stray is not none or @unread is not none
   live is_coarse = project.readings.spacing > 5 * minute
   live is_brief = project.season.seconds() < day
   live is_never_vacant = not project.ledger.entries.any(it => it.is_vacant)
   live lacks_toilet = not project.labels.any(it => it.fixture == :toilet)
 
-  if not (@is_coarse or @is_brief or @is_never_vacant or @lacks_toilet or @stray is not none) {
-    return
-  }
+  if not (@is_coarse or @is_brief or @is_never_vacant or @lacks_toilet or @has_odd_water) { return }
   <aside class="card caveats">
     if @stray is some(stray) {
       <p>
@@ -80,6 +80,17 @@ view Caveats() {
         </button>
         "."
         if project.home.waterings.is_empty() { " If the garden has a timer, set its times." }
+      </p>
+    }
+    if @unread is some(unread) {
+      <p>
+        "{wording.liters(unread.volume)} flowed during gaps in the readings, where no leak can be seen. "
+        "That includes {wording.liters(unread.worst.volume)}"
+        if unread.worst.is_vacant { " in the empty house, after " } else { " after " }
+        <button class="link" on.click={focus.inspect(unread.worst.span)}>
+          {wording.moment(unread.worst.span.start)}
+        </button>
+        "."
       </p>
     }
     if project.ledger.entries.all(it => it.is_gap) {
