@@ -16,6 +16,14 @@ test "readings may have a heading, any separator, repeats and any order" {
   ]
 }
 
+test "a total with a decimal comma is read whole, when only a space comes before it" {
+  style = Notation { unit: :cubic_meters, date_order: :day_first, decimal_mark: :comma }
+  expect read_meter("01.06.2026 07:30:00 48,213\n01.06.2026 07:31:00 48,219", style).readings == [
+    Reading { at: at("06-01 07:30"), total: 48_213_000 },
+    Reading { at: at("06-01 07:31"), total: 48_219_000 },
+  ]
+}
+
 type Wait = Int where 1 <= it <= 200_000
 
 test "readings that are written out are read back to the second and the milliliter" (
