@@ -46,6 +46,36 @@ test "readings that are written out are read back to the second and the millilit
   expect read_meter(lines.join("\n"), Notation { decimal_mark: style }).readings == readings
 }
 
+// Ways to write 17:30 and 17:31, with a star for the minutes.
+const clocks: List<Text> = [
+  "17:*", "17:*:00", "17:*:00.000", "17:*:00Z", "17:*:00+02:00", "17:*:00 -0700 PDT", "5:* PM",
+  "5:*:00.000pm", "5:*:00.000 PM -07:00",
+]
+
+test "every way to write the time goes with every separator and every way to write the total" {
+  (clock, separator) = (clocks[each(0..clocks.size)], each(" ", "\t", ";", ",", ", "))
+  (style, figure, total) = each(
+    (notation.DecimalMark.point, "48.2", 48_200),
+    (:point, "48,213.4", 48_213_400),
+    (:comma, "48,213", 48_213),
+    (:comma, "1.048,2", 1_048_200),
+  )
+  cell = if separator == "," and figure.has(',') { "\"{figure}\"" } else { Text(figure) }
+  text = ["30", "31"].map(it => "2026-06-01 {clock.replace("*", it)}{separator}{cell}").join("\n")
+  if separator == ", " and figure.has(',') {
+    expect read_meter(text, Notation { decimal_mark: style }) fails Problem.extra_column(1)
+    return
+  }
+
+  expect read_meter(text, Notation { decimal_mark: style }).readings
+    == [Reading { at: at("06-01 17:30"), total }, Reading { at: at("06-01 17:31"), total }]
+}
+
+test "a figure or a word that's left over after the time is never ignored" {
+  (clock, extra) = (clocks[each(0..clocks.size)], each("1", "48", "482", "p.m."))
+  expect read("2026-06-01 {clock.replace("*", "30")} {extra};113") fails Problem.bad_time(1)
+}
+
 test "a mistake is reported with its line" {
   start = "time,total\n2026-06-01 00:00,10\n"
   expect read(start) fails Problem.too_few
