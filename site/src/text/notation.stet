@@ -28,7 +28,8 @@ pub data Notation {
 
 // No meter's dial holds a million cubic meters.
 const most_milliliters = 1_000_000_000_000
-const zone_marks = ascii_set("z+-")
+const clock_marks = ascii_set("0123456789:.")
+const offset_marks = ascii_set("0123456789:")
 
 // With no `order`, the year has to come first.
 pub fn read_date(text: Str, order: DateOrder?) -> Date? {
@@ -47,8 +48,10 @@ pub fn read_date(text: Str, order: DateOrder?) -> Date? {
 
 // Reads a time in lower case, such as "5:30pm" or "17:30:00.000+02:00", as seconds since midnight.
 fn read_time(text: Str) -> Int? {
-  (is_am, is_pm) = (text.ends_with("am"), text.ends_with("pm"))
-  end = if is_am or is_pm { text.size - 2 } else { text.bytes.find_in(zone_marks) else text.size }
+  end = text.bytes.skip(0, clock_marks)
+  rest = text.bytes[end..].trim()
+  (is_am, is_pm) = (rest.starts_with("am"), rest.starts_with("pm"))
+  if not is_zone(if is_am or is_pm { rest[2..].trim() } else { rest }) { return none }
   parts = text.first_bytes(end).cut('.').0.split(':').list()
   if parts.size is not 2..=3 { return none }
 
@@ -62,12 +65,24 @@ fn read_time(text: Str) -> Int? {
   (try TimeOfDay.of(hours, try parts[1].parse_digits(10), seconds)).ms_since_midnight() / 1000
 }
 
+// A zone is ignored, so nothing else may pass for one. It has an offset, a name, both or neither.
+fn is_zone(text: [u8]) -> Bool {
+  has_offset = text.starts_with("+") or text.starts_with("-")
+  name = if has_offset { text[text.skip(1, offset_marks)..].trim() } else { text }
+  name.is_empty()
+    or name == "z"
+    or (name.size >= 3 and name.all(it => it is 'a'..='z'))
+    or (name.contains("[") and name.ends_with("]"))
+}
+
 // The time is taken as it's written, whatever zone it names.
 pub fn Notation.read_moment(self, text: Str) -> Int? {
-  spaced = text.lower_ascii().replace("t", " ")
-  (date_text, some(time_text)) = spaced.trim().cut(' ') else return none
+  lower = text.trim().lower_ascii()
+  before_t = lower.cut('t').0
+  (date_text, some(time_text)) =
+    lower.cut(if before_t.has(' ') { ' ' } else { 't' }) else return none
   date = try read_date(date_text, @date_order)
-  Int(date.day_number()) * day + try read_time(time_text.replace(" ", ""))
+  Int(date.day_number()) * day + try read_time(time_text.trim())
 }
 
 pub fn Notation.read_milliliters(self, text: Str) -> Int? {

@@ -72,13 +72,19 @@ fn read_rows(text: Str, notation: Notation) -> List<Row> fails Problem {
 // The cells of a line that aren't blank.
 fn cells_of(line: Str) -> List<Text> {
   separator: csv.Separator = if line.has('\t') { '\t' } else if line.has(';') { ';' } else { ',' }
-  if not line.has(separator) {
+  if not line.has(separator) or (separator == ',' and has_time_and_figure(line.cut(',').0)) {
     (moment, total) = line.trim().cut_last(' ')
     return trimmed([moment, total else ""])
   }
 
   rows = csv.rows(line, separator) catch _ { return trimmed([line]) }
   trimmed(rows.first() else return [])
+}
+
+// A comma that comes after this is part of the total.
+fn has_time_and_figure(text: Str) -> Bool {
+  (moment, some(figure)) = text.trim().cut_last(' ') else return false
+  moment.has(':') and figure.bytes.all(it => it.is_digit() or it == '.')
 }
 
 fn trimmed(cells: [Text]) -> List<Text> {
