@@ -1,4 +1,4 @@
-import ../helpers { at, meter_read_at, minutes_with, quiet_start, vacancy, watering }
+import ../helpers { at, meter_moving, meter_read_at, minutes_with, quiet_start, vacancy, watering }
 import ./house { House }
 import ./ledger { Ledger }
 import ./meter { Reading }
@@ -34,6 +34,12 @@ test "a slower flow is no runaway, though each tick looks fast" {
 test "a pause that the dial can show is one" {
   flow = List.filled(100, 8000) + [0, 0] + List.filled(100, 8000)
   expect minutes_found(flow, each(100, 1000, 3790), each(10, 60)) == 0
+}
+
+test "two uses with three still hours between them are no runaway, though nothing else is logged" {
+  logged = meter_moving(minutes_with(24, [(6, [301_400]), (10, [287_700])]), minutes_apart: 60)
+  found = Ledger(logged, House { vacancies: [vacancy("06-01", "06-01")] })
+  expect found.entries.count(it => it.is_runaway) == 0
 }
 
 test "a runaway carries on across a gap that has half of its average so far, less one tick" {
