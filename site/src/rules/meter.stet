@@ -32,7 +32,7 @@ pub type Meter {
   claim @readings.size >= 2
   claim every i in 1..@readings.size { follows(@readings[i - 1], @readings[i]) }
   claim is_median(@spacing, waits_between(@readings))
-  claim is_least_change(@tick, @readings)
+  claim is_least_difference(@tick, moves_to(@readings))
 
 spec fn waits_between(readings: [Reading]) -> [Int] {
   range_list(0, readings.size - 1).map(i => readings[i + 1].at - readings[i].at)
@@ -43,21 +43,17 @@ spec fn is_median(usual: Int, waits: [Int]) -> Bool {
   2 * waits.count(it => it < usual) < waits.size <= 2 * waits.count(it => it <= usual)
 }
 
-// How much more or less the dial moved up to this reading than it did up to the one before.
-spec fn change_at(readings: [Reading], i: Int) -> Int {
-  require 1 <= i < readings.size
-
-  previous = if i == 1 { 0 } else { readings[i - 1].total - readings[i - 2].total }
-  (readings[i].total - readings[i - 1].total - previous).abs()
+// How far the dial moved up to each reading, which is nothing for the first.
+spec fn moves_to(readings: [Reading]) -> [Int] {
+  range_list(0, readings.size).map(i => readings[i].total - readings[max(0, i - 1)].total)
 }
 
-// The rules allow for one tick, so too large a tick would let anything pass.
-spec fn is_least_change(tick: Int, readings: [Reading]) -> Bool {
-  (tick == 0 or any i in 1..readings.size {
-    10 < change_at(readings, i) and change_at(readings, i) == tick
-  })
-    and every i in 1..readings.size {
-      change_at(readings, i) <= 10 or 0 < tick <= change_at(readings, i)
+// The rules allow for one tick, so too large a tick would let anything pass. Any two moves differ
+// by whole ticks, however far apart they are.
+spec fn is_least_difference(tick: Int, moves: [Int]) -> Bool {
+  (tick == 0 or any less in moves { 10 < tick and moves.has(less + tick) })
+    and every less in moves {
+      every more in moves { more - less <= 10 or 0 < tick <= more - less }
     }
 }
 
@@ -104,7 +100,7 @@ proof fn the_middle_is_the_median(sorted: [Int]) {
 
 // A leaking house's dial never stands still, so this goes by how little its movement ever changes.
 fn least_change(readings: [Reading]) -> Int {
-  claim is_least_change(result, readings)
+  claim is_least_difference(result, moves_to(readings))
 
   var least = 0, previous = 0
   for i in 1..readings.size {
