@@ -51,7 +51,9 @@ spec fn moves_to(readings: [Reading]) -> [Int] {
 // The rules allow for one tick, so too large a tick would let anything pass. Any two moves differ
 // by whole ticks, however far apart they are.
 spec fn is_least_difference(tick: Int, moves: [Int]) -> Bool {
-  (tick == 0 or any less in moves { 10 < tick and moves.has(less + tick) })
+  (tick == 0 or any less in moves {
+    any more in moves { 10 < tick and more - less == tick }
+  })
     and every less in moves {
       every more in moves { more - less <= 10 or 0 < tick <= more - less }
     }
@@ -73,7 +75,8 @@ pub fn Meter.of(take readings: List<Reading>) -> Meter? {
     if not follows(readings[i - 1], readings[i]) { return none }
   }
 
-  (spacing, tick) = (median_spacing(readings), least_change(readings))
+  moves = List.filled_by(readings.size, i => readings[i].total - readings[max(0, i - 1)].total)
+  (spacing, tick) = (median_spacing(readings), least_difference(moves))
   grain = [100, 10].first_where(size => readings.all(it => it.total % size == 0)) else 1
   Meter { readings, spacing, tick, grain }
 }
@@ -98,19 +101,29 @@ proof fn the_middle_is_the_median(sorted: [Int]) {
   claim is_median(sorted[middle], sorted)
 }
 
-// A leaking house's dial never stands still, so this goes by how little its movement ever changes.
-fn least_change(readings: [Reading]) -> Int {
-  claim is_least_difference(result, moves_to(readings))
+// A leaking house's dial never stands still, so this goes by how little its moves ever differ.
+fn least_difference(moves: [Int]) -> Int {
+  claim is_least_difference(result, moves)
 
-  var least = 0, previous = 0
-  for i in 1..readings.size {
-    moved = readings[i].total - readings[i - 1].total
-    change = (moved - previous).abs()
-    if change > rounding_error and (least == 0 or change < least) { least = change }
-    previous = moved
+  sorted = moves.sorted()
+  var least = 0
+  for less in moves {
+    more = first_above(sorted, less + rounding_error) else continue
+    if least == 0 or more - less < least { least = more - less }
   }
 
   least
+}
+
+fn first_above(sorted: [Int], limit: Int) -> Int? {
+  proved require every j in 0..sorted.size {
+    every i in 0..j { sorted[i] <= sorted[j] }
+  }
+
+  claim if result is some(first) { sorted.has(first) and first > limit }
+  claim every other in sorted { other <= limit or (result is some(first) and first <= other) }
+
+  sorted.get(sorted.partition_point(it => it <= limit))
 }
 
 pub fn Meter.step_count(self) -> Int { @readings.size - 1 }
