@@ -1,4 +1,4 @@
-import test_tabs { css }
+import test_tabs { css, open_tab }
 import ../page_helpers { breakdown, open_two_days }
 
 with test_tabs
@@ -47,4 +47,17 @@ test "a form with no price isn't saved, and Cancel drops what was typed" {
   tab.click("Cancel")
   tab.click("House and price")
   expect tab.value("Price of 1,000 liters") == "6.50"
+}
+
+test "saving a new price keeps the watering that another tab added meanwhile" {
+  first = open_two_days()
+  second = open_tab("/")
+  for tab in [first, second] { tab.click("House and price") }
+  second.click("Add a watering time")
+  second.type("Starts at", "05:00")
+  second.type("Minutes", "10")
+  second.click("Save")
+  first.type("Price of 1,000 liters", "7")
+  first.click("Save")
+  expect first.texts(css(".program")) == ["every day at 05:00, for 10 minutes"]
 }
