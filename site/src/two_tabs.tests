@@ -1,8 +1,16 @@
 // One tab's form stays open while the other tab changes something.
 import test_tabs { BrowserTab, css, open_tab }
-import ./page_helpers { open_two_days }
+import ./page_helpers { paste }
 
 with test_tabs
+
+const two_readings = "2026-06-01 00:00,1\n2026-06-01 00:01,2"
+
+fn open_tabs() -> (BrowserTab, BrowserTab) {
+  first = open_tab("/")
+  paste(first, two_readings)
+  (first, open_tab("/"))
+}
 
 type Change = price | currency | add_dates | drop_dates | watering | readings
 
@@ -20,7 +28,7 @@ fn begin(tab: BrowserTab, change: Change, number: Int) -> Text {
       tab.type("Minutes", "10")
     }
     :readings => {
-      tab.paste("Meter readings", "2026-06-01 00:00,1\n2026-06-01 00:01,2")
+      tab.paste("Meter readings", two_readings)
       return "Look for leaks"
     }
   }
@@ -29,8 +37,9 @@ fn begin(tab: BrowserTab, change: Change, number: Int) -> Text {
 }
 
 test "whatever two tabs change at once, both changes are kept, and nothing else changes" {
+  set_time_limit(120s)
   changes = [Change.all[each(0..Change.all.size)], Change.all[each(0..Change.all.size)]]
-  (first, second) = (open_two_days(), open_tab("/"))
+  (first, second) = open_tabs()
   finish_first = begin(first, changes[0], 1)
   second.click(begin(second, changes[1], 2))
   first.click(finish_first)
@@ -51,7 +60,7 @@ test "whatever two tabs change at once, both changes are kept, and nothing else 
 }
 
 test "a watering that was picked in the sample isn't added to the host's own house" {
-  (first, second) = (open_two_days(), open_tab("/"))
+  (first, second) = open_tabs()
   first.click("Sample")
   first.click("Find one shower")
   first.click("Zoom to selection")

@@ -74,10 +74,12 @@ pub action label_watering() {
     return
   }
 
+  // Another tab may switch between the sample and her own readings while she's asked.
+  source = project.source
   question = "Is the garden watered {wording.schedule(watering)}?"
   detail = "Water at those times will never be called a leak."
   if not await dialog.confirm(question, detail: detail, accept: "Add to schedule") { return }
-  project.change_notes(notes => if not notes.house.waterings.has(watering) {
+  project.change_notes_of(source, notes => if not notes.house.waterings.has(watering) {
     notes.house.waterings.push(watering)
   })
 

@@ -30,7 +30,7 @@ pub live readings = match @source {
 pub live is_open = @readings != idle_meter
 pub live season = @readings.span_of(@readings.all_steps())
 
-live notes = if @source == :sample { @sample_notes.value } else { @own_notes.value }
+pub live notes = if @source == :sample { @sample_notes.value } else { @own_notes.value }
 pub live home = @notes.house
 pub live labels = @notes.labels
 pub live price = @notes.price
@@ -43,16 +43,14 @@ pub live suspects = find_leaks(@ledger)
 pub fn open(chosen: Source) { @saved_source.set(chosen) }
 
 // The labels, the watering and the price carry over to the new readings.
-pub fn open_readings(meter: Meter, vacancies: [Vacancy]) {
+pub fn open_readings(meter: Meter, opened: [Vacancy], edited: [Vacancy]) {
   @own_readings.set(saved.pack(meter))
-  @own_notes.change(it => it.house.vacancies = vacancies)
+  @own_notes.change(it => it.house.vacancies = saved.merged(opened, edited, it.house.vacancies))
   open(:own)
 }
 
-pub fn change_notes(make_change: pure fn(edit Notes)) {
-  if @source == :sample {
-    @sample_notes.change(make_change)
-  } else {
-    @own_notes.change(make_change)
-  }
+pub fn change_notes(make_change: pure fn(edit Notes)) { change_notes_of(@source, make_change) }
+
+pub fn change_notes_of(owner: Source, make_change: pure fn(edit Notes)) {
+  if owner == :sample { @sample_notes.change(make_change) } else { @own_notes.change(make_change) }
 }

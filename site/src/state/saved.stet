@@ -18,6 +18,18 @@ pub data Notes {
 
 pub Notes is Json
 
+// Another tab may save while a form is open. So only what the host changed in the form, from
+// `opened` to `edited`, is applied to the `latest` list.
+pub fn merged<T: Equal + Copy>(opened: [T], edited: [T], latest: [T]) -> List<T> {
+  claim every item: T {
+    result.has(item)
+      == if edited.has(item) == opened.has(item) { latest.has(item) } else { edited.has(item) }
+  }
+
+  edited.filter(it => latest.has(it) or not opened.has(it))
+    + latest.filter(it => not opened.has(it) and not edited.has(it))
+}
+
 // Readings are kept as the differences between them, so that a year of minutes fits in storage.
 pub data PackedReadings { seconds: List<Int> = [], volumes: List<Int> = [] }
 pub PackedReadings is Json

@@ -3,8 +3,9 @@ import icons { Icon }
 import time { TimeOfDay }
 import widgets/dialog
 import ../rules/bill { Price }
-import ../rules/house { House, MinuteOfDay, RunMinutes, Watering }
+import ../rules/house { MinuteOfDay, RunMinutes, Watering }
 import ../state/project
+import ../state/saved { merged }
 import ../text/pasted
 import ../text/wording { Currency, weekday_names }
 import ./vacant_dates { VacantDates, VacantDatesField }
@@ -33,6 +34,7 @@ fn Draft.finished(self) -> Watering? {
 }
 
 pub view HouseDialog(on.close) {
+  var opened = project.notes
   var vacant_text = pasted.write_vacancies(project.home.vacancies)
   var drafts = List.filled_by(project.home.waterings.size, i => Draft(i, project.home.waterings[i]))
   var price: Price? = project.price
@@ -43,12 +45,12 @@ pub view HouseDialog(on.close) {
 
   fn save() {
     :read(vacancies) = @dates else return
-    (home, new_price, new_currency) =
-      (House { vacancies, waterings: @waterings }, @price else return, @currency)
+    (before, timers, new_price, new_currency) = (@opened, @waterings, @price else return, @currency)
     project.change_notes(notes => {
-      notes.house = home
-      notes.price = new_price
-      notes.currency = new_currency
+      notes.house.vacancies = merged(before.house.vacancies, vacancies, notes.house.vacancies)
+      notes.house.waterings = merged(before.house.waterings, timers, notes.house.waterings)
+      if new_price != before.price { notes.price = new_price }
+      if new_currency != before.currency { notes.currency = new_currency }
     })
 
     on.close()

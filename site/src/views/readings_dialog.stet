@@ -27,14 +27,15 @@ fn summary(meter: Meter) -> Text {
 pub view ReadingsDialog(on.close) {
   var text = ""
   var style = Notation {}
-  var vacant_text = pasted.write_vacancies(project.own_vacancies)
+  var opened_vacancies = project.own_vacancies
+  var vacant_text = pasted.write_vacancies(@opened_vacancies)
   live preview = Preview(@text, @style)
   live dates = VacantDates(@vacant_text, @style.date_order)
 
   fn submit() {
     :read(readings) = @preview else return
     :read(vacancies) = @dates else return
-    project.open_readings(readings, vacancies)
+    project.open_readings(readings, @opened_vacancies, vacancies)
     on.close()
   }
 
