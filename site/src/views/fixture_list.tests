@@ -1,5 +1,8 @@
 import test_tabs { css, open_tab }
-import ../page_helpers { breakdown, click_hour, drag_across, label_hour, open_two_days, shown }
+import ../helpers { flush, minutes_with }
+import ../page_helpers {
+  breakdown, click_hour, drag_across, label_hour, logged, open_two_days, paste, shown,
+}
 
 with test_tabs
 
@@ -65,6 +68,14 @@ test "the page offers examples, and labels none until it's told to" {
   expect tab.is_visible("Toilet: 12.0 L found in all.") and tab.is_visible("1 of 5")
   tab.click("Sample")
   expect tab.is_visible("0 of 5")
+}
+
+test "an offer doesn't come back once shorter readings have been pasted" {
+  tab = open_two_days()
+  tab.click("Find one toilet")
+  paste(tab, logged(minutes_with(600, [(420, flush)]), _ => true))
+  drag_across(tab, 421.0 / 600.0, 421.0 / 600.0)
+  expect tab.is_visible("6.0 L in 2 minutes") and not tab.is_visible("Show another")
 }
 
 test "two tabs keep each other's labels" {
