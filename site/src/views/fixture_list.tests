@@ -1,7 +1,7 @@
 import test_tabs { css, open_tab }
 import ../helpers { flush, minutes_with }
 import ../page_helpers {
-  breakdown, click_hour, drag_across, label_hour, logged, open_two_days, paste, shown,
+  breakdown, click_hour, drag_across, label_hour, logged, open_two_days, paste, shown, two_days,
 }
 
 with test_tabs
@@ -76,6 +76,17 @@ test "an offer doesn't come back once shorter readings have been pasted" {
   paste(tab, logged(minutes_with(600, [(420, flush)]), _ => true))
   drag_across(tab, 421.0 / 600.0, 421.0 / 600.0)
   expect tab.is_visible("6.0 L in 2 minutes") and not tab.is_visible("Show another")
+}
+
+test "an offer stands just as long as its readings, in whichever tab they're replaced" {
+  (minutes, lines_apart, is_same) = each((2880, 1, true), (600, 1, false), (2880, 10, false))
+  text = logged(minutes_with(minutes, [(420, flush)]), it => it < 600 or it % lines_apart == 0)
+  tabs = [open_two_days(), open_tab("/")]
+  tabs[0].click("Find one toilet")
+  paste(tabs[each(0, 1)], if is_same { two_days() } else { text })
+  if tabs[0].is_enabled("Whole season") { tabs[0].click("Whole season") }
+  drag_across(tabs[0], 421.0 / F64(minutes), 421.0 / F64(minutes))
+  expect tabs[0].is_visible("6.0 L in 2 minutes") and tabs[0].is_visible("Show another") == is_same
 }
 
 test "two tabs keep each other's labels" {
