@@ -21,6 +21,13 @@ pub live offer = if @latest_offer is some(it) and it.candidates.first() == focus
   none
 }
 
+// The candidates are step numbers, which mean nothing in other readings.
+task withdraw_offer {
+  restart on project.readings
+
+  @latest_offer = none
+}
+
 pub fn find(fixture: Fixture) {
   candidates = suggest(project.baseline, fixture)
   if candidates.is_empty() {
