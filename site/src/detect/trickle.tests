@@ -1,4 +1,6 @@
-import ../helpers { meter_moving, meter_read_at, minutes_with, quiet_start, shares_of, watering }
+import ../helpers {
+  meter_moving, meter_read_at, minutes_with, quiet_start, roughened, shares_of, watering,
+}
 import ../rules/house { House }
 import ../rules/leaks { find_leaks }
 
@@ -43,6 +45,12 @@ test "on hourly readings, a busy day is a trickle only if the night is wet too" 
 test "on a gallon dial, three flushes in the night and a morning's uses are no trickle" {
   uses = [70, 190, 310, 370, 430, 490].map(start => (start, List.filled(2, 3785)))
   expect trickle_in(minutes_with(1440, uses)).sum() == 0
+}
+
+test "a trickle that was there from the first reading may have begun earlier, on a 10 L dial too" {
+  var ledger = Ledger(roughened(meter_moving(List.filled(2880, 200)), 1, 10_000), House {})
+  assign_trickles(edit ledger)
+  expect find_leaks(ledger).map(it => it.is_start_known) == [false]
 }
 
 type Percent = Int where 0 <= it <= 100
