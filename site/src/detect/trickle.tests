@@ -55,6 +55,20 @@ test "a trickle that was there from the first reading may have begun earlier, on
 
 type Percent = Int where 0 <= it <= 100
 
+test "whatever the dial, a trickle's start is known just if it came well after the watch began" (
+  speed: Percent,
+  was_in_gap: Bool,
+) {
+  (dial_tick, quiet_hours) = (each(1000, 3785, 10_000, 28_317), each(0, 12))
+  rate = dial_tick * (70 + 3 * speed) / 100 / 60 + 6
+  unseen = if was_in_gap { 600 } else { 0 }
+  volumes = List.filled(unseen / 2 + 60 * quiet_hours, 0) + List.filled(3 * 1440, rate)
+  meter = meter_read_at(volumes, minutes => minutes >= unseen)
+  var ledger = Ledger(roughened(meter, 1, dial_tick), House {})
+  assign_trickles(edit ledger)
+  expect find_leaks(ledger).map(it => it.is_start_known) == [quiet_hours > 0]
+}
+
 data Use { start: Percent, minutes: Percent, rate: Percent }
 
 test "uses that stop overnight are no trickle, if the logger writes only when the dial moves" (
