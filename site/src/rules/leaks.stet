@@ -195,8 +195,9 @@ fn describe(ledger: Ledger, kind: Kind, steps: Steps) -> Leak {
   (bursts, watched) =
     (count_bursts(ledger, kind.account, steps), watched_seconds(ledger, kind, steps))
 
-  // Rare refills need a longer watch, before it's clear that none was missed.
-  lead = if kind == :refill { max(kind.lead, 2 * watched / bursts) } else { kind.lead }
+  // Rare refills, or rare ticks of the dial, need a longer watch to show that none was missed.
+  beat = if kind == :refill { watched / bursts } else { seconds_per_tick(ledger, span) }
+  lead = max(kind.lead, 2 * beat)
   before = meter.steps_in(Span { start: span.start - lead, end: span.start })
   after = Steps { from: steps.to, to: meter.step_count() }
   volume = ledger.totals(steps)[Int(kind.account)]
@@ -220,6 +221,13 @@ fn describe(ledger: Ledger, kind: Kind, steps: Steps) -> Leak {
       and not runs_on_from_a_stay(ledger, steps.from),
     has_stopped: stops_in(ledger, kind, after),
   }
+}
+
+// How long a trickle took to move the dial, on its first day.
+fn seconds_per_tick(ledger: Ledger, span: Span) -> Int {
+  at_first = ledger.meter.steps_in(Span { start: span.start, end: min(span.end, span.start + day) })
+  Pace { volume, seconds } = trickle_in(ledger, at_first)
+  ledger.meter.tick * seconds / volume
 }
 
 // A runaway isn't looked for while guests are in, so its water may have been running already.
