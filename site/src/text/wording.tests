@@ -14,3 +14,8 @@ expect [10, 60, 2520, 9000, 300_000].map(length)
   == ["10 seconds", "1 minute", "42 minutes", "3 hours", "3 days"]
 
 expect schedule(watering("M-W---S", 390, 20)) == "Mon, Wed, Sun at 06:30, for 20 minutes"
+
+test "a year and two days aren't written as two days" {
+  expect period(Span { start: at("06-01 00:00") - 365 * day, end: at("06-03 00:00") })
+    == "Jun 1, 2025 – Jun 2, 2026"
+}
