@@ -19,3 +19,12 @@ test "a year and two days aren't written as two days" {
   expect period(Span { start: at("06-01 00:00") - 365 * day, end: at("06-03 00:00") })
     == "Jun 1, 2025 – Jun 2, 2026"
 }
+
+type Days = Int where 1 <= it <= 3 * 366
+
+test "a period that runs into another year names both" (first: Days, days: Days) {
+  start = at("01-01 00:00") + first * day + each(0, 7 * hour)
+  span = Span { start, end: start + days * day }
+  years = [date_of(span.start).year, date_of(span.end - 1).year]
+  if years[0] != years[1] { expect years.all(year => period(span).contains("{year}")) }
+}
