@@ -89,6 +89,8 @@ pub fn month_and_day(at: Int) -> Text {
   "{time.month_names[date.month - 1].first_bytes(3)} {date.day}"
 }
 
+fn full_date(at: Int) -> Text { "{month_and_day(at)}, {date_of(at).year}" }
+
 pub fn weekday_and_date(at: Int) -> Text {
   "{weekday_names[weekday_of(day_of(at))]} {month_and_day(at)}"
 }
@@ -101,9 +103,17 @@ pub fn time_of_day(at: Int) -> Text {
 pub fn moment(at: Int) -> Text { "{weekday_and_date(at)}, {time_of_day(at)}" }
 
 pub fn period(span: Span) -> Text {
-  if since_midnight(span.start) == 0 and since_midnight(span.end) == 0 {
+  is_whole_days = since_midnight(span.start) == 0 and since_midnight(span.end) == 0
+  last = if is_whole_days { span.end - 1 } else { span.end }
+  if date_of(span.start).year != date_of(last).year {
+    (from, to) = (full_date(span.start), full_date(last))
+    if is_whole_days { return "{from} – {to}" }
+    return "{from}, {time_of_day(span.start)} – {to}, {time_of_day(last)}"
+  }
+
+  if is_whole_days {
     if span.seconds() == day { return weekday_and_date(span.start) }
-    return "{month_and_day(span.start)} – {month_and_day(span.end - 1)}, {date_of(span.end - 1).year}"
+    return "{month_and_day(span.start)} – {full_date(last)}"
   }
 
   is_one_day = day_of(span.start) == day_of(span.end)

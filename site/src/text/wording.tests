@@ -28,3 +28,6 @@ test "a period that runs into another year names both" (first: Days, days: Days)
   years = [date_of(span.start).year, date_of(span.end - 1).year]
   if years[0] != years[1] { expect years.all(year => period(span).contains("{year}")) }
 }
+
+expect period(Span { start: at("12-31 23:00"), end: at("12-31 23:00") + 2 * hour })
+  == "Dec 31, 2026, 23:00 – Jan 1, 2027, 01:00"
