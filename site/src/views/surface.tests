@@ -1,6 +1,7 @@
 import test_tabs { css, open_blank_tab, open_tab }
+import ../helpers { minutes_with, shower }
 import ../page_helpers {
-  breakdown, click_hour, drag_across, open_two_days, paste, point_across, shown, two_days,
+  breakdown, click_hour, drag_across, logged, open_two_days, paste, point_across, shown, two_days,
 }
 
 with test_tabs
@@ -31,6 +32,15 @@ test "the buttons and the keys move the chart, and the breakdown follows" {
   expect shown(tab) == "Mon Jun 1, 01:36 – 17:36" and tab.is_visible("181 L in 16 hours")
   tab.press("0")
   expect shown(tab) == "Jun 1 – Jun 2, 2026"
+}
+
+test "a use can be labeled by the keys alone, on hourly readings" {
+  tab = open_tab("/")
+  paste(tab, logged(minutes_with(2880, [(1430, shower)]), it => it % 60 == 0))
+  for _ in 0..25 { tab.press_in(css(".plot"), "+") }
+  tab.press("enter")
+  tab.press_in(css(".bar button", text: "Shower"), "enter")
+  expect tab.is_visible("1 of 5")
 }
 
 test "Escape in the middle of a drag brings the earlier selection back" {
