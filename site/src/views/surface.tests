@@ -34,9 +34,11 @@ test "the buttons and the keys move the chart, and the breakdown follows" {
   expect shown(tab) == "Jun 1 – Jun 2, 2026"
 }
 
-test "a use can be labeled by the keys alone, on hourly readings" {
+test "a use can be labeled by the keys alone, however often the meter is read" {
+  set_time_limit(120s)
+  minutes_apart = each(5, 20, 30, 60)
   tab = open_tab("/")
-  paste(tab, logged(minutes_with(2880, [(1430, shower)]), it => it % 60 == 0))
+  paste(tab, logged(minutes_with(2880, [(1430, shower)]), it => it % minutes_apart == 0))
   for _ in 0..25 { tab.press_in(css(".plot"), "+") }
   tab.press("enter")
   tab.press_in(css(".bar button", text: "Shower"), "enter")
