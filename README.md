@@ -18,6 +18,11 @@ On the chart, pinch or scroll with Ctrl to zoom. The arrows, `+`, `-` and `0` mo
 ## Open questions
 
 - **Should one step of a coarse dial count as a refill?** If the dial counts half liters or more, an ice maker that tips it three times in two days reads just as three top-ups do. Today that's listed as a leak of a few liters, since a miss would be worse.
+- **Should times in UTC be moved to the house's own?** Today they're taken as written. If a logger exports UTC and the host gives the timer's hours by her own clock, her watering isn't on the schedule, and two hours of it in the empty house are a leak. Labeling a run avoids that, until the clocks change. Moving the times would mean asking for the house's zone.
+- **Should a burst on top of an older trickle have its own card?** Today they're one leak, with the trickle's start, and "At last look" is the average of its last two days. Four hours at 20 L a minute on top of 144 L a day reads as 2,544 L a day, whether or not it's still running.
+- **How slow a trickle should a coarse dial show?** Today it has to move the dial about every two hours. On a dial of cubic feet, 230 L a day isn't listed, and shows only as water in the empty house "for no known reason". Judging by whole days would find it, and date it less well.
+- **Is "2026-06-08, 2026-06-20" two vacant dates, or a stretch?** Today it's a stretch, as two columns of a spreadsheet are. If she meant two dates, her guests' flushes between them are called refills.
+- **What should a reload bring back if new readings didn't fit?** Two years of minutes don't. She's told so, and a reload then shows her old readings with her new vacant dates. It could drop the old readings, or keep the old dates too.
 
 ## Its rules, and what's proved
 
@@ -26,13 +31,14 @@ The code that recognizes fixtures and leaks is guesswork. It can only ask a ledg
 - **Fixture totals plus the remainder equal the meter's difference exactly.** Between any two readings, the fixtures, leaks, gaps and unexplained water add up to that difference, to the milliliter, and none is negative. So do the table's liters as they're written, with their commas and decimals. Their costs add up to the whole cost, and each is within a cent.
 - **Scheduled garden watering is never called a leak.** No water is put down to a leak in a step that overlaps a watering on the schedule, or the ten minutes on either side. The schedule's weekdays are the calendar's.
 - **The garden gets water only in those steps.** On hourly readings, that can be the whole hour's.
-- **Water used in a gap is kept in the total and assigned to no fixture,** or to any leak. The gaps are exactly those that the limits below describe.
+- **Water used in a gap is kept in the total and assigned to no fixture,** or to any leak. The gaps are exactly those that the limits below describe, and the note on gaps counts all of their water.
 - **A guest's flush is never called a refill.** Refills and runaways are only in vacant steps, and a step is vacant just if every second of it is on the host's dates.
 - **The listed leaks hold all of the water that was put down to leaks.** Each begins at such water, those of each kind add up to its total, and the list is empty just if there's none. A selection takes in just the steps that it overlaps, and names just the leaks that lost water in it.
 - **Two hours at a liter a minute in the empty house are a runaway,** if every step shows that rate and none is a gap. Watering may come in between, and doesn't count.
 - **Nothing is a runaway that the readings rule out.** It has its two hours, all vacant. Between gaps it never falls a whole step of the dial behind a liter a minute, and each gap in it has half of its average so far, allowing one step of the dial.
 - **All of a runaway's water ends up as a leak,** and none as a fixture's or unexplained, whatever is labeled.
 - **Saved readings come back the same,** through their packing and JSON. So do the dates, the schedule, the labels and the price.
+- **A form adds and removes only the dates and waterings that were changed in it,** so another tab's are kept.
 
 The claims are in site/src/rules, detect/analysis.stet, text/statement.stet and state/saved.stet. They say nothing about a call that panics.
 
@@ -43,6 +49,7 @@ The proofs begin once the pasted text has been read, and end before anything is 
 - Reading the pasted readings and dates.
 - That the page hands the rules the right values and shows their answers, as in the headline and the table. The charts and the rounded amounts in sentences are only tested too.
 - That the browser keeps what it's given. It may have no room.
+- That a form leaves another tab's price and currency alone.
 - That a runaway does carry on across a gap, or while a coarse dial waits, and that a pause too brief to put it a step behind still ends a fast one.
 - Recognizing fixtures, refills and every trickle but a runaway. The proofs would hold for a page that found none of them.
 
@@ -62,18 +69,21 @@ None of the 40 is said to leak while it's sound. Given a crack, a leaking toilet
 | Dishwasher | 40% | 25% | 54% |
 | Trickle | 2% | | |
 
-One run by hand on 500 such homes found rarer mistakes, all on dials that count half liters. The tests keep an example of each. Five sound homes had an ice maker listed as refills, four had a leaking toilet listed as trickles too, six lost much of a toilet's refills to the dishwasher, and six had a crack dated early by over half an hour, and up to about three hours.
+One run by hand on 500 such homes found rarer mistakes, all on dials that count half liters. The tests keep an example of each. Five sound homes had an ice maker listed as refills, four had a leaking toilet listed as trickles too, and six had a crack dated early by over half an hour, and up to about three hours.
+
+On a dial of liters or gallons, read every 1, 15 or 60 minutes, none of the 40 has a false trickle either. By hand, on dials of a gallon or ten liters, false ones were rare, and no crack of 0.6 steps an hour or more was missed. But such a dial can't tell a tap from a trickle's step. Read each minute, it makes a trickle of two steps an hour 35 to 45% too large, and one of 0.6 more than double. Read hourly, one that slow is listed in pieces, and may be said to have stopped.
 
 ## Limits, and choices that the brief left open
 
 - **A gap** is a wait of over 1½ times the usual one between readings, which is the median. Up to 90 seconds never is, and over 90 minutes always is. So a logger that writes only when the dial moves has many gaps. No leak can be seen in one, so a note beside the headline gives their water, and points to the wettest gap in the empty house, or else the wettest of all.
+- **The dial's step** isn't asked for. It's taken to be the least by which any two steps' water differs, or differs from none, leaving out 10 mL or less. Readings with very few uses can make it seem larger than it is.
 - **A trickle** is at least a liter an hour, for about six hours or more. One that's too slow to move a coarse dial every hour has to be seen in eight hours, at night or on vacant dates. On hourly readings, or a dial that counts whole gallons, a leaking toilet shows as one or more trickles.
 - **A trickle carries on across a gap** only if the meter moved in it by at least half of what the trickle would have lost, allowing one step of the dial. If its rate differs on the two sides, the slower one counts. Any other gap shows that it wasn't running, so each side has to qualify by itself. A trickle is listed as stopped, and what follows as another, after six hours without it, and such gaps count toward those.
-- **A runaway** is water that runs on vacant dates without a pause, at a liter a minute or more, for two hours or more. It needs no label, and is listed and counted as a trickle. Gaps and scheduled watering keep their water, and don't count toward the two hours. It carries on across a watering if the water doesn't pause, and across a gap as a trickle does, going by its average rate so far. A pause has to be one that the readings can show, so a coarse dial's wait for its next step isn't one, and on hourly readings two hours of 60 liters each are enough. Refills on top of it are told apart only once it has lasted long enough to be a trickle anyway.
-- **A refill** is a toilet's fill on a vacant date, or a smaller top-up that keeps recurring then. It takes a labeled toilet, and at least half a liter whatever the tank's size, since less might be an ice maker. While guests are in, top-ups count as the toilet's, so that leak's total is an underestimate. A labeled machine may run two loads in the empty house within a day or so. Fills that keep coming beyond that are never the machine's.
+- **A runaway** is water that runs on vacant dates without a pause, at a liter a minute or more, for two hours or more. It needs no label, and is listed and counted as a trickle. Gaps and scheduled watering keep their water, and don't count toward the two hours. It carries on across a watering if the water doesn't pause, and across a gap as a trickle does, going by its average rate so far. A pause has to be one that the readings can show, so a coarse dial's wait for its next step isn't one, and on hourly readings two hours of 60 liters each are enough. Refills on top of it are told apart only once it has lasted long enough to be a trickle anyway. If its rate swings by a fifth from minute to minute, the peaks then pass for refills.
+- **A refill** is a toilet's fill on a vacant date, or a smaller top-up that keeps recurring then. It takes a labeled toilet, and at least half a liter whatever the tank's size, since less might be an ice maker. While guests are in, top-ups count as the toilet's, so that leak's total is an underestimate. A labeled machine may run two loads in the empty house within a day or so. Fills that keep coming beyond that are left for the toilet. If a dial of liters is read every few seconds, a fill falls into pieces and may not be found.
 - **The schedule** is the one that the host gives, by the form or by labeling one run. A trickle's water counts as the garden's during it. A timer that's more than ten minutes out has the rest of its water treated like any other.
-- **"Or earlier"** follows a leak's start if it couldn't have been seen just before then.
-- **Times** are taken as they're written, whatever their zone. An hour that repeats when the clocks go back becomes a gap. A meter that runs backward is refused, and so are more than three years of readings.
+- **"Or earlier"** follows a leak's start if it couldn't have been seen just before then, or for as long as a trickle takes to move the dial twice. The start has no year, so it can be unclear in over a year of readings.
+- **Times** are taken as they're written, whatever their zone. Only AM or PM and a zone may follow one. An hour that repeats when the clocks go back becomes a gap. A meter that runs backward is refused, and so are more than three years of readings.
 - **Amounts** are read to the milliliter, or to 10 for gallons and cubic feet. There's one flat price, which starts at $6.50 for 1,000 liters. A leak's card rounds its own cost, so it may be a cent away from the table.
 
 ## The code

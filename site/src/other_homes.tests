@@ -102,7 +102,13 @@ test "each fixture's total is no further out than README.md says, on average and
   }
 }
 
-// Of 500 homes, four show the ways in which a dial that counts half liters misled it.
+test "a leaking toilet keeps its refills, though they're like the dishwasher's fills" {
+  home = simulate_home(351, :flapper)
+  lost = home.truth[Int(Account.refill)]
+  expect (find_leaks(explained(home)).sum(it => it.volume) - lost).abs() * 100 <= 5 * lost
+}
+
+// Of 500 homes, these show the ways in which a dial that counts half liters misled it.
 // README.md has them among its limits.
 
 test "an ice maker that tips a coarse dial passes for refills, but only of a few liters" {
@@ -110,8 +116,8 @@ test "an ice maker that tips a coarse dial passes for refills, but only of a few
   expect found.all(it => it.kind == :refill) and found.sum(it => it.volume) <= 4500
 }
 
-test "a leaking toilet is listed first, though a trickle or the dishwasher takes much of its water" {
-  home = simulate_home(each(337, 351), :flapper)
+test "a leaking toilet is listed first, though a trickle may take much of its water" {
+  home = simulate_home(each(337, 351, 367), :flapper)
   leak = find_leaks(explained(home))[0]
   expect leak.kind == :refill and (leak.span.start - home.fault_span.start).abs() <= hour
 }
