@@ -53,6 +53,11 @@ test "a trickle that was there from the first reading may have begun earlier, on
   expect find_leaks(ledger).map(it => it.is_start_known) == [false]
 }
 
+test "fills that each end with one step of the dial are no trickle" {
+  fill = List.filled(4, 4000) + [100]
+  expect trickle_in(minutes_with(1440, List.filled_by(144, i => (10 * i, fill)))).sum() == 0
+}
+
 type Percent = Int where 0 <= it <= 100
 
 test "whatever the dial, a trickle's start is known just if it came well after the watch began" (
