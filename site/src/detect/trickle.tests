@@ -74,6 +74,16 @@ test "whatever the dial, a trickle's start is known just if it came well after t
   expect find_leaks(ledger).map(it => it.is_start_known) == [quiet_hours > 0]
 }
 
+test "uses with still water between them are no trickle, however gently they begin and end" (
+  size: Percent,
+  rest: Percent,
+) {
+  dial_tick = each(100, 500, 1000)
+  (first, last) = each((0, dial_tick), (dial_tick, 0), (dial_tick, dial_tick))
+  use = [first] + List.filled(1 + size / 25, 4000) + [last] + List.filled(5 + rest / 3, 0)
+  expect trickle_in(List.filled_by(1440, i => use[i % use.size])).sum() == 0
+}
+
 data Use { start: Percent, minutes: Percent, rate: Percent }
 
 test "uses that stop overnight are no trickle, if the logger writes only when the dial moves" (
