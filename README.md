@@ -69,9 +69,9 @@ None of the 40 is said to leak while it's sound. Given a crack, a leaking toilet
 | Dishwasher | 40% | 25% | 54% |
 | Trickle | 2% | | |
 
-One run by hand on 500 such homes found rarer mistakes, all on dials that count half liters. The tests keep an example of each. Five sound homes had an ice maker listed as refills, four had a leaking toilet listed as trickles too, and six had a crack dated early by over half an hour, and up to about three hours.
+One run by hand on 500 such homes found rarer mistakes, all on dials that count half liters. The tests keep an example of each. Five sound homes had an ice maker listed as refills, one had half of a leaking toilet's water listed as trickles, and two had a crack dated early by over half an hour, and up to 50 minutes.
 
-On a dial of liters or gallons, read every 1, 15 or 60 minutes, none of the 40 has a false trickle either. By hand, on dials of a gallon or ten liters, false ones were rare, and no crack of 0.6 steps an hour or more was missed. But such a dial can't tell a tap from a trickle's step. Read each minute, it makes a trickle of two steps an hour 35 to 45% too large, and one of 0.6 more than double. Read hourly, one that slow is listed in pieces, and may be said to have stopped.
+On a dial of liters or gallons, read every 1, 15 or 60 minutes, none of the 40 has a false trickle either. By hand, on dials of a gallon or ten liters, false ones were rare, and no crack of 0.6 steps an hour or more was missed. But such a dial can't tell a tap from a trickle's step. Read each minute, it makes a trickle of two steps an hour 35 to 45% too large, and one of 0.6 more than double. Read hourly, one that slow is listed in pieces, and may be said to have stopped. On finer dials, so is one of little more than a liter an hour, or up to three on a liter dial that's read each quarter hour.
 
 ## Limits, and choices that the brief left open
 

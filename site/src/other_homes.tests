@@ -122,8 +122,8 @@ test "a leaking toilet is listed first, though a trickle may take much of its wa
   expect leak.kind == :refill and (leak.span.start - home.fault_span.start).abs() <= hour
 }
 
-test "a crack is dated to within hours, though the taps before it look like its first drops" {
-  home = simulate_home(492, :crack)
+test "a crack is dated to within the hour, though the taps before it look like its first drops" {
+  home = simulate_home(each(154, 492), :crack)
   [leak] = find_leaks(explained(home)) else panic("there should be one")
-  expect (leak.span.start - home.fault_span.start).abs() <= 190 * minute
+  expect (leak.span.start - home.fault_span.start).abs() <= hour
 }

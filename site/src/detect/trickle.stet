@@ -11,7 +11,7 @@ const fewest_telling_hours = 4
 
 // An hour's steps, and the rate in its quiet ones. Busy guests can keep a coarse meter turning, so
 // an hour only `is_telling` if they're away or asleep, or if the water is seen never to stop.
-data Hour { steps: List<Int>, rate: F64, has_moved: Bool, is_telling: Bool }
+data Hour { steps: List<Int>, rate: F64, is_seen: Bool, has_moved: Bool, is_telling: Bool }
 
 // A trickle's hours, from `from` up to `to`. It begins and ends partway through an hour, so it has
 // `rates` for just the inner ones.
@@ -42,7 +42,7 @@ fn runs_in(hours: [Hour], tick: Int) -> List<Run> {
     Steps { from: 0, to: hours.size },
     i => may_flow(hours, i, tick),
   ) {
-    seen = flow.runs_where(possible, i => hours[i].rate >= slowest_rate)
+    seen = flow.runs_where(possible, i => hours[i].is_seen)
     if not make_a_trickle(hours, seen) { continue }
     (from, to) = (seen[0].from, seen[seen.size - 1].to)
     inner = hours[from + 1..to - 1]
@@ -111,16 +111,32 @@ fn measure(ledger: Ledger, steps: [Int]) -> Hour {
   meter = ledger.meter
   lowest = steps.map(step => flow.rate_left(ledger, step)).min() else 0.0
   quiet = steps.filter(step => is_only_trickle(ledger, step, lowest))
-  rate = rate_of(quiet.sum(step => meter.volume(step)), quiet.sum(step => meter.seconds(step)))
+  rate = rate_over(meter, quiet)
+
+  // A use's first or last step may be as small as a trickle's. So a trickle has to show away from
+  // them too, if there are enough other steps to go by.
+  clear = quiet.filter(step => not is_beside_use(ledger, step, lowest))
+  is_seen = rate >= slowest_rate and (clear.size < 12 or rate_over(meter, clear) >= slowest_rate)
 
   is_night = since_midnight(meter.span(steps[0]).start) / hour is 1..=4
   never_stops = steps.size >= 12 and lowest > 0.0
   Hour {
     steps,
     rate,
+    is_seen,
     has_moved: steps.any(step => meter.volume(step) > 0),
     is_telling: ledger.entries[steps[0]].is_vacant or is_night or never_stops,
   }
+}
+
+fn rate_over(meter: Meter, steps: [Int]) -> F64 {
+  rate_of(steps.sum(step => meter.volume(step)), steps.sum(step => meter.seconds(step)))
+}
+
+fn is_beside_use(ledger: Ledger, step: Int, rate: F64) -> Bool {
+  [step - 1, step + 1].any(
+    it => 0 <= it < ledger.entries.size and not is_only_trickle(ledger, it, rate)
+  )
 }
 
 // A meter moves in ticks, so an even flow gives steps that differ by one.
