@@ -1,6 +1,6 @@
 // Two days that are small enough to work out by hand, and ways to read the page back.
 import test_tabs { BrowserTab, css, open_tab }
-import ./helpers { flush, minutes_with, rinse, shower }
+import ./helpers { at, flush, minutes_with, rinse, shower }
 
 // Monday has guests: a 6 L flush at 07:00, a 56 L shower at 07:30, the two together at 09:00, and a
 // 1.3 L rinse at 10:00. There are no readings from 14:00 to 15:00, when a third shower is taken.
@@ -29,6 +29,17 @@ pub fn logged(volumes: [Int], has_line: fn(Int) -> Bool) -> Text {
   text
 }
 
+// The same from a logger that writes UTC, and begins at a time such as "06-01 07:00".
+pub fn logged_in_utc(start: Str, volumes: [Int]) -> Text {
+  var text = "", total = 1_000_000
+  for i, volume in [0] + volumes {
+    total += volume
+    text.add("{Moment.from_seconds(at(start) + 60 * i)},{total / 1000}.{total % 1000 / 100}\n")
+  }
+
+  text
+}
+
 pub fn paste(tab: BrowserTab, readings: Str, vacant: Str = "2026-06-02") {
   tab.click("Paste readings")
   tab.paste("Meter readings", readings)
@@ -50,6 +61,13 @@ pub fn breakdown(tab: BrowserTab) -> List<Text> {
   }
 
   rows
+}
+
+pub fn headline(tab: BrowserTab) -> Text { tab.texts(css(".findings h1")).join("") }
+
+// The breakdown without its costs.
+pub fn liters(tab: BrowserTab) -> List<Text> {
+  breakdown(tab).map(row => Text(row.cut_last('|').0.trim()))
 }
 
 pub fn shown(tab: BrowserTab) -> Text { tab.texts(css("#flow h2")).join("") }

@@ -1,16 +1,9 @@
 // What the host is told, from the readings that she pastes to the headline and the table.
 import test_tabs { BrowserTab, css, open_tab }
 import ./helpers { flush, minutes_with }
-import ./page_helpers { breakdown, label_hour, logged, paste }
+import ./page_helpers { headline, label_hour, liters, logged, paste }
 
 with test_tabs
-
-fn headline(tab: BrowserTab) -> Text { tab.texts(css(".findings h1")).join("") }
-
-// The breakdown without its costs.
-fn liters(tab: BrowserTab) -> List<Text> {
-  breakdown(tab).map(row => Text(row.cut_last('|').0.trim()))
-}
 
 fn open_with_guests(readings: Str) -> BrowserTab {
   tab = open_tab("/")
