@@ -1,7 +1,8 @@
 // Readings whose times give a zone, and the hour that the house's clocks repeat.
 import test_tabs { BrowserTab, css, open_blank_tab }
-import ./helpers { minutes_with }
+import ./helpers { at, minutes_with }
 import ./page_helpers { headline, liters, logged_in_utc, paste, shown }
+import ./rules/clock { day, hour, minute }
 
 with test_tabs
 
@@ -54,4 +55,76 @@ test "the hour that the house's clocks repeat is a gap, even on a Saturday night
   expect liters(tab) == ["Unexplained | 11.9", "Gap in readings | 12.1", "Total | 24.0 L"]
   tab.click(css(".caveats button"))
   expect tab.texts(css(".breakdown hgroup p")) == [gap]
+}
+
+// A place's minutes ahead of UTC in June, and when in 2026 its clocks go back, in UTC. `ahead` is
+// for just before then. These are written out, so that they owe nothing to the page's own zones.
+table Place   | zone: Str             | in_june: Int | goes_back: Str | ahead: Int | back_by: Int {
+  los_angeles | "America/Los_Angeles" | -420         | "11-01 09:00"  | -420       | 60
+  santiago    | "America/Santiago"    | -240         | "04-05 03:00"  | -180       | 60
+  cairo       | "Africa/Cairo"        | 180          | "10-29 21:00"  | 180        | 60
+  chatham     | "Pacific/Chatham"     | 765          | "04-04 14:00"  | 825        | 60
+  lord_howe   | "Australia/Lord_Howe" | 630          | "04-04 15:00"  | 660        | 30
+}
+
+table Mark | written: Str | ahead: Int {
+  utc      | " UTC"       | 0
+  gmt      | " GMT"       | 0
+  east     | "+05:30"     | 330
+  west     | " -0800 PST" | -480
+}
+
+fn line(seconds: Int, mark: Str, total: Int) -> Text {
+  "{"{Moment.from_seconds(seconds)}".first_bytes(19)}{mark},{total}"
+}
+
+test "wherever the house is, and whatever zone its logger names, watering is the garden's" {
+  (place, mark) = (Place.all[each(0..Place.all.size)], Mark.all[each(0..Mark.all.size)])
+  lines = List.filled_by(day / hour * 6 + 1, i => {
+    in_utc = at("06-02 00:00") + (10 * i - place.in_june) * minute
+    line(in_utc + mark.ahead * minute, mark.written, 8 * (10 * i - 300).clamp(0, 150))
+  })
+
+  tab = open_in(place.zone)
+  paste(tab, lines.join("\n"))
+  water_on_tuesdays(tab, "05:00")
+  expect headline(tab) == "No leak found so far" and shown(tab) == "Tue Jun 2"
+  expect liters(tab) == ["Garden watering | 1,200.0", "Unexplained | 0.0", "Total | 1,200.0 L"]
+}
+
+fn liters_in_gaps(tab: BrowserTab) -> Int {
+  liters(tab)
+    .filter_map(it => (try it.strip_prefix("Gap in readings | ")).cut('.').0.to_int())
+    .sum()
+}
+
+// A liter flows each minute. The minutes count from when the clocks go back.
+test "wherever the clocks go back, the time that repeats is a gap, and no water is lost" {
+  (place, is_in_utc) = (Place.all[each(0..Place.all.size)], each(true, false))
+  (first, last, apart) = each((-240, 240, 1), (-240, 240, 60), (-1, 240, 1), (-240, 0, 1))
+  lines = List.filled_by((last - first) / apart + 1, i => {
+    minutes = first + i * apart
+    ahead = if is_in_utc {
+      0
+    } else if minutes < 0 {
+      place.ahead
+    } else {
+      place.ahead - place.back_by
+    }
+
+    line(
+      at(place.goes_back) + (minutes + ahead) * minute,
+      if is_in_utc { "Z" } else { "" },
+      i * apart,
+    )
+  })
+
+  tab = open_in(place.zone)
+  tab.click("Paste readings")
+  tab.paste("Meter readings", lines.join("\n"))
+  expect tab.is_enabled("Look for leaks")
+  tab.click("Look for leaks")
+  repeated = min(last, place.back_by) - max(first, -place.back_by)
+  expect liters(tab).last() == "Total | {last - first}.0 L"
+  expect repeated <= liters_in_gaps(tab) <= repeated + 2 * apart
 }
