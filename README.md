@@ -8,7 +8,7 @@ A web page that takes a rental home's meter readings apart into showers, flushes
 
 ## Using it
 
-1. **Try a sample season**, or **Paste readings**: a time and the meter's running total on each line, and the dates when the house was empty. A reading a minute works best.
+1. **Try a sample season**, or **Paste readings**: a time and the meter's running total on each line, the house's time zone, and the dates when the house was empty. A reading a minute works best.
 2. Under **House and price**, give the garden timer's schedule and the price of water.
 3. Label one use of each fixture. Click a day and then a spike, or drag across a machine's whole cycle, or press **Find one** to be offered a likely example. A second toilet or shower can have a label of its own.
 4. Suspected leaks are at the top, with when they began. Select any stretch for its liters and cost by fixture. **Taken apart** gives each fixture its own lane.
@@ -18,7 +18,6 @@ On the chart, pinch or scroll with Ctrl to zoom. The arrows, `+`, `-` and `0` mo
 ## Open questions
 
 - **Should one step of a coarse dial count as a refill?** If the dial counts half liters or more, an ice maker that tips it three times in two days reads just as three top-ups do. Today that's listed as a leak of a few liters, since a miss would be worse.
-- **Should times in UTC be moved to the house's own?** Today they're taken as written. If a logger exports UTC and the host gives the timer's hours by her own clock, her watering isn't on the schedule, and two hours of it in the empty house are a leak. Labeling a run avoids that, until the clocks change. Moving the times would mean asking for the house's zone.
 - **Should a burst on top of an older trickle have its own card?** Today they're one leak, with the trickle's start, and "At last look" is the average of its last two days. Four hours at 20 L a minute on top of 144 L a day reads as 2,544 L a day, whether or not it's still running.
 - **How slow a trickle should a coarse dial show?** Today it has to move the dial about every two hours. On a dial of cubic feet, 230 L a day isn't listed, and shows only as water in the empty house "for no known reason". Judging by whole days would find it, and date it less well.
 - **Is "2026-06-08, 2026-06-20" two vacant dates, or a stretch?** Today it's a stretch, as two columns of a spreadsheet are. If she meant two dates, her guests' flushes between them are called refills.
@@ -37,7 +36,7 @@ The code that recognizes fixtures and leaks is guesswork. It can only ask a ledg
 - **Two hours at a liter a minute in the empty house are a runaway,** if every step shows that rate and none is a gap. Watering may come in between, and doesn't count.
 - **Nothing is a runaway that the readings rule out.** It has its two hours, all vacant. Between gaps it never falls a whole step of the dial behind a liter a minute, and each gap in it has half of its average so far, allowing one step of the dial.
 - **All of a runaway's water ends up as a leak,** and none as a fixture's or unexplained, whatever is labeled.
-- **Saved readings come back the same,** through their packing and JSON. So do the dates, the schedule, the labels and the price.
+- **Saved readings come back the same,** through their packing and JSON. So do the dates, the schedule, the labels, the price and the zone.
 - **A form adds and removes only the dates and waterings that were changed in it,** so another tab's are kept.
 
 The claims are in site/src/rules, detect/analysis.stet, text/statement.stet and state/saved.stet. They say nothing about a call that panics.
@@ -46,10 +45,10 @@ The claims are in site/src/rules, detect/analysis.stet, text/statement.stet and 
 
 The proofs begin once the pasted text has been read, and end before anything is drawn. So these are only tested:
 
-- Reading the pasted readings and dates.
+- Reading the pasted readings and dates, which includes moving times to the house's clock and making a gap of a repeated hour.
 - That the page hands the rules the right values and shows their answers, as in the headline and the table. The charts and the rounded amounts in sentences are only tested too.
 - That the browser keeps what it's given. It may have no room.
-- That a form leaves another tab's price and currency alone.
+- That a form leaves another tab's price, currency and zone alone.
 - That a runaway does carry on across a gap, or while a coarse dial waits, and that a pause too brief to put it a step behind still ends a fast one.
 - Recognizing fixtures, refills and every trickle but a runaway. The proofs would hold for a page that found none of them.
 
@@ -83,7 +82,10 @@ On a dial of liters or gallons, read every 1, 15 or 60 minutes, none of the 40 h
 - **A refill** is a toilet's fill on a vacant date, or a smaller top-up that keeps recurring then. It takes a labeled toilet, and at least half a liter whatever the tank's size, since less might be an ice maker. While guests are in, top-ups count as the toilet's, so that leak's total is an underestimate. A labeled machine may run two loads in the empty house within a day or so. Fills that keep coming beyond that are left for the toilet. If a dial of liters is read every few seconds, a fill falls into pieces and may not be found.
 - **The schedule** is the one that the host gives, by the form or by labeling one run. A trickle's water counts as the garden's during it. A timer that's more than ten minutes out has the rest of its water treated like any other.
 - **"Or earlier"** follows a leak's start if it couldn't have been seen just before then, or for as long as a trickle takes to move the dial twice. The start has no year, so it can be unclear in over a year of readings.
-- **Times** are taken as they're written, whatever their zone. Only AM or PM and a zone may follow one. An hour that repeats when the clocks go back becomes a gap. A meter that runs backward is refused, and so are more than three years of readings.
+- **Times** that are marked Z, UTC or GMT, or have a numeric offset, are moved to the house's clock, and the form then names its zone. Any other is taken as written, even "12:00 PDT". Only AM or PM and a zone may follow a time. A meter that runs backward is refused, and so are more than three years of readings.
+- **The house's zone** starts as the browser's, and is remembered. It applies as readings are pasted, so saved ones don't move. The zones' rules are built into the page, which has to be rebuilt with a newer Stet when a country changes them.
+- **An hour that the house's clocks repeat** becomes a gap. If the first or last reading is in it, that's shown at the hour's edge, so its water is kept. On sparse readings the gap may take in one more wait, and readings that leave just two have no gap. An hour that's logged twice early on a Sunday in March, April, October or November is a gap whatever the zone.
+- **An hour that the clocks skip** looks like a gap with hardly any water, so a runaway needs its two hours on one side of it. A watering that runs across it ends an hour later than its schedule says.
 - **Amounts** are read to the milliliter, or to 10 for gallons and cubic feet. There's one flat price, which starts at $6.50 for 1,000 liters. A leak's card rounds its own cost, so it may be a cent away from the table.
 
 ## The code
@@ -97,4 +99,4 @@ On a dial of liters or gallons, read every 1, 15 or 60 minutes, none of the 40 h
 | sample.stet | The simulated season |
 | home_simulation.tests, other_homes.tests | The second simulation, and how recognition does on it |
 
-It uses Stet's look, data table, dialogs, toasts, tabs, tooltips, uploads, icons and gestures. It leaves out extra/zoomable, which enlarges a picture both ways, where this chart redraws along time alone; the range slider, which can't pick minutes out of a season; shortcuts, since the only keys belong to the chart; and panes and menus, since the page scrolls as one and has few commands.
+It uses Stet's look, data table, dialogs, toasts, tabs, tooltips, combobox, uploads, icons and gestures. It leaves out extra/zoomable, which enlarges a picture both ways, where this chart redraws along time alone; the range slider, which can't pick minutes out of a season; shortcuts, since the only keys belong to the chart; and panes and menus, since the page scrolls as one and has few commands.

@@ -1,4 +1,6 @@
 import time
+import tzdata
+import zone { Zone }
 import ./rules/accounts { Account }
 import ./rules/ledger { Ledger }
 import ./rules/clock { minute }
@@ -9,6 +11,8 @@ import ./rules/meter { Meter, Reading }
 pub fn at(text: Str) -> Int {
   (time.parse("2026-{text.replace(" ", "T")}:00Z") else panic("that isn't a time")).ms() / 1000
 }
+
+pub fn zone_named(name: Str) -> Zone { tzdata.load(name) else panic("that isn't a zone") }
 
 // A meter that's read at these minutes after the start of June, with these totals in milliliters.
 pub fn meter_with(readings: [(Int, Int)]) -> Meter {

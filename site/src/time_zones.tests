@@ -1,7 +1,7 @@
 // Readings whose times give a zone, and the hour that the house's clocks repeat.
-import test_tabs { BrowserTab, css, open_blank_tab }
+import test_tabs { BrowserTab, css, open_blank_tab, role }
 import ./helpers { at, minutes_with }
-import ./page_helpers { headline, liters, logged_in_utc, paste, shown }
+import ./page_helpers { breakdown, headline, liters, logged_in_utc, paste, shown }
 import ./rules/clock { day, hour, minute }
 
 with test_tabs
@@ -37,6 +37,65 @@ test "watering by the house's clock is no leak, though the logger writes UTC" {
     expect liters(tab) == ["Garden watering | 1,200.0", "Unexplained | 0.1", "Total | 1,200.1 L"]
     tab.reload()
   }
+}
+
+const zone_field = "The house's time zone"
+
+test "the same hours are a leak if they're taken for the house's own" {
+  (zone, mark) = each(("UTC", "Z"), ("America/Los_Angeles", ""))
+  tab = open_in(zone)
+  paste(tab, two_days_in_utc().replace("Z", mark))
+  water_on_tuesdays(tab, "05:00")
+  expect tab.texts(css(".suspect strong")) == ["1,200 L · $7.80"]
+  expect tab.texts(css(".suspect button")) == ["Began Tue Jun 2, 12:00"]
+}
+
+test "the zone starts as the browser's, is named if it moved a time, and is remembered" {
+  tab = open_in("Europe/London")
+  tab.click("Paste readings")
+  expect tab.value(zone_field) == "Europe/London"
+  tab.paste("Meter readings", "2026-06-01 07:00,1\n2026-06-01 07:01 PDT,2")
+  expect tab.is_visible("2 readings, 1 minute apart. 1.0 L in all, over Mon Jun 1, 07:00 – 07:01.")
+  tab.type("Meter readings", "2026-06-01 07:00,1\n2026-06-01 14:01Z,2")
+  tab.type(zone_field, "los ang")
+  expect tab.has_text(css("dialog"), "Choose the house's time zone")
+    and tab.is_disabled("Look for leaks")
+  tab.click(role(:option, "America/Los_Angeles"))
+  expect tab.is_visible(
+    "2 readings, 1 minute apart. 1.0 L in all, over Mon Jun 1, 07:00 – 07:01. Times were moved to the clock in America/Los_Angeles."
+  )
+  tab.click("Look for leaks")
+  tab.reload()
+  tab.click("Paste readings")
+  expect tab.value(zone_field) == "America/Los_Angeles"
+}
+
+test "a form that was left open keeps the zone that another tab chose" {
+  (first, second) = (open_in("Europe/London"), open_in("Europe/London"))
+  for tab in [first, second] {
+    tab.click("Paste readings")
+    tab.paste("Meter readings", "2026-06-01 07:00,1\n2026-06-01 07:01,2")
+  }
+
+  second.type(zone_field, "Asia/Tokyo")
+  second.press("enter")
+  for tab in [second, first] { tab.click("Look for leaks") }
+  first.click("Paste readings")
+  expect first.value(zone_field) == "Asia/Tokyo"
+}
+
+test "readings and notes that were saved with no zone open as they were" {
+  tab = open_in("America/Los_Angeles")
+  tab.store(:local, "readings", `{"seconds":[1793494800,60,60],"volumes":[0,1000,1000]}`)
+  tab.store(
+    :local,
+    "notes",
+    `{"house":{"vacancies":[],"waterings":[]},"labels":[],"price":"10.00","currency":"euro"}`,
+  )
+  tab.store(:local, "source", `"own"`)
+  tab.reload()
+  expect shown(tab) == "Sun Nov 1, 01:00 – 01:02"
+    and breakdown(tab).last() == "Total | 2.0 L | €0.02"
 }
 
 test "the hour that the house's clocks repeat is a gap, even on a Saturday night" {

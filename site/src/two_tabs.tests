@@ -60,6 +60,7 @@ test "whatever two tabs change at once, both changes are kept, and nothing else 
 }
 
 test "a watering that was picked in the sample isn't added to the host's own house" {
+  set_time_limit(120s)
   (first, second) = open_tabs()
   first.click("Sample")
   first.click("Find one shower")

@@ -20,6 +20,7 @@ live sample_notes = storage.slot("sample-notes", Notes { house: sample.cottage }
 pub live source = @saved_source.value
 pub live has_own_readings = not @own_readings.value.seconds.is_empty()
 pub live own_vacancies = @own_notes.value.house.vacancies
+pub live own_zone = @own_notes.value.zone
 
 pub live readings = match @source {
   :nothing => idle_meter
@@ -47,6 +48,11 @@ pub fn open_readings(meter: Meter, opened: [Vacancy], edited: [Vacancy]) {
   @own_readings.set(saved.pack(meter))
   @own_notes.change(it => it.house.vacancies = saved.merged(opened, edited, it.house.vacancies))
   open(:own)
+}
+
+// A form that left the zone as it was doesn't undo another tab's choice.
+pub fn remember_zone(opened: Str, edited: Str) {
+  @own_notes.change(it => if edited != opened or it.zone is none { it.zone = Text(edited) })
 }
 
 pub fn change_notes(make_change: pure fn(edit Notes)) { change_notes_of(@source, make_change) }

@@ -14,6 +14,7 @@ pub data Notes {
   labels: List<Example> = [],
   price: Price = 6.50,
   currency: Currency = :dollar,
+  zone: Text? = none,  // The name of the zone that readings were last pasted with.
 }
 
 pub Notes is Json

@@ -1,6 +1,8 @@
 // Reads dates, times and amounts as meters and spreadsheets write them.
 import time { Date, TimeOfDay }
+import zone { Zone }
 import ../rules/clock { day }
+import ./zones
 
 // Gallons and cubic feet are rounded to 10 milliliters, so that liters need only two decimals.
 pub table Unit | label: Str     | nanoliters: Int   | rounded_to: Int {
@@ -26,6 +28,14 @@ pub data Notation {
   decimal_mark: DecimalMark = :point,
 }
 
+// A time as it's written, and how many seconds ahead of UTC it says that it is.
+pub data Stamp { at: Int, offset: Int? = none }
+
+pub fn Stamp.on_clock_of(self, house: Zone) -> Int {
+  offset = @offset else return @at
+  zones.wall_time(house, Moment.from_seconds(@at - offset))
+}
+
 // No meter's dial holds a million cubic meters.
 const most_milliliters = 1_000_000_000_000
 const clock_marks = ascii_set("0123456789:.")
@@ -47,11 +57,10 @@ pub fn read_date(text: Str, order: DateOrder?) -> Date? {
 }
 
 // Reads a time in lower case, such as "5:30pm" or "17:30:00.000+02:00", as seconds since midnight.
-fn read_time(text: Str) -> Int? {
+fn read_time(text: Str) -> Stamp? {
   end = text.bytes.skip(0, clock_marks)
   rest = text.bytes[end..].trim()
   (is_am, is_pm) = (rest.starts_with("am"), rest.starts_with("pm"))
-  if not is_zone(if is_am or is_pm { rest[2..].trim() } else { rest }) { return none }
   parts = text.first_bytes(end).cut('.').0.split(':').list()
   if parts.size is not 2..=3 { return none }
 
@@ -62,27 +71,55 @@ fn read_time(text: Str) -> Int? {
   }
 
   seconds = if parts.size == 3 { try parts[2].parse_digits(10) } else { 0 }
-  (try TimeOfDay.of(hours, try parts[1].parse_digits(10), seconds)).ms_since_midnight() / 1000
+  at = try seconds_in(hours, try parts[1].parse_digits(10), seconds)
+  with_zone(at, if is_am or is_pm { rest[2..].trim() } else { rest })
 }
 
-// A zone is ignored, so nothing else may pass for one. It has an offset, a name, both or neither.
-fn is_zone(text: [u8]) -> Bool {
-  has_offset = text.starts_with("+") or text.starts_with("-")
-  name = if has_offset { text[text.skip(1, offset_marks)..].trim() } else { text }
+fn seconds_in(hours: Int, minutes: Int, seconds: Int) -> Int? {
+  (try TimeOfDay.of(hours, minutes, seconds)).ms_since_midnight() / 1000
+}
+
+// Only a zone may follow a time. It has an offset, a name, both or neither.
+fn with_zone(at: Int, text: [u8]) -> Stamp? {
+  signed = (text.strip_prefix("utc") else text.strip_prefix("gmt") else text).trim()
+  if signed.starts_with("+") or signed.starts_with("-") {
+    end = signed.skip(1, offset_marks)
+    if not is_zone_name(signed[end..].trim()) { return none }
+    size = try read_offset(signed[1..end])
+    return Stamp { at, offset: if signed[0] == '-' { -size } else { size } }
+  }
+
+  if not is_zone_name(text) { return none }
+  is_utc = text.cut('[').0.trim() is "z" | "utc" | "gmt" or text is "[utc]" | "[gmt]"
+  Stamp { at, offset: if is_utc { 0 } else { none } }
+}
+
+fn is_zone_name(name: [u8]) -> Bool {
   name.is_empty()
     or name == "z"
     or (name.size >= 3 and name.all(it => it is 'a'..='z'))
     or (name.contains("[") and name.ends_with("]"))
 }
 
-// The time is taken as it's written, whatever zone it names.
-pub fn Notation.read_moment(self, text: Str) -> Int? {
+// Reads "5", "0530" or "05:30" as seconds.
+fn read_offset(text: [u8]) -> Int? {
+  (hours, minutes) = if text.size > 2 and not text.has(':') {
+    (text[..text.size - 2], some(text[text.size - 2..]))
+  } else {
+    text.cut(':')
+  }
+
+  seconds_in(try hours.parse_digits(10), try (minutes else "0").parse_digits(10), 0)
+}
+
+pub fn Notation.read_moment(self, text: Str) -> Stamp? {
   lower = text.trim().lower_ascii()
   before_t = lower.cut('t').0
   (date_text, some(time_text)) =
     lower.cut(if before_t.has(' ') { ' ' } else { 't' }) else return none
   date = try read_date(date_text, @date_order)
-  Int(date.day_number()) * day + try read_time(time_text.trim())
+  Stamp { at, offset } = try read_time(time_text.trim())
+  Stamp { at: Int(date.day_number()) * day + at, offset }
 }
 
 pub fn Notation.read_milliliters(self, text: Str) -> Int? {

@@ -1,10 +1,12 @@
 // Reads the readings and the vacant dates that a host pastes.
 import csv
 import time { Date }
-import ../rules/clock { day, day_of, hour, since_midnight }
+import zone { Zone }
+import ../rules/clock { Span, day, day_of, hour, since_midnight }
 import ../rules/house { Vacancy, weekday_of }
 import ../rules/meter { Meter, Reading, follows }
 import ./notation { DateOrder, Notation, read_date }
+import ./zones
 
 pub type Problem =
   | too_few
@@ -35,11 +37,19 @@ pub fn Problem.message(self) -> Text {
 // A mistyped year would squeeze the real readings into a sliver of the chart.
 const longest_season = 3 * 366 * day
 
-data Row { line: Int, reading: Reading }
+data Row { line: Int, reading: Reading, was_moved: Bool }
 
-pub fn read_meter(text: Str, notation: Notation) -> Meter fails Problem {
-  var rows = read_rows(text, notation)
+// A time that gives its zone is moved to the house's clock.
+pub data Pasted { meter: Meter, has_moved_times: Bool }
+
+pub fn read_meter(text: Str, notation: Notation, house: Zone) -> Pasted fails Problem {
+  var rows = read_rows(text, notation, house)
+  if rows.all(row => row.reading == rows[0].reading) { fail Problem.too_few }
+  has_moved_times = rows.any(row => row.was_moved)
   rows.sort_by(row => row.reading.at)
+  season = Span { start: rows[0].reading.at, end: rows[rows.size - 1].reading.at }
+  repeats = zones.repeats_near(house, season)
+  for repeat in repeats { leave_out(edit rows, repeat) }
   drop_repeated_hours(edit rows)
 
   var readings = List<Reading>()
@@ -54,16 +64,18 @@ pub fn read_meter(text: Str, notation: Notation) -> Meter fails Problem {
     readings.push(row.reading)
   }
 
-  Meter.of(readings) else fail Problem.too_few
+  var meter = Meter.of(readings) else fail Problem.too_few
+  for repeat in repeats { widen_to_a_gap(edit meter, repeat) }
+  Pasted { meter, has_moved_times }
 }
 
-fn read_rows(text: Str, notation: Notation) -> List<Row> fails Problem {
+fn read_rows(text: Str, notation: Notation, house: Zone) -> List<Row> fails Problem {
   var rows = List<Row>()
   for index, line in text.lines() {
     cells = cells_of(line)
     first = cells.first() else continue
     is_heading = rows.is_empty() and not first[0].is_digit()
-    if not is_heading { rows.push(read_row(cells, index + 1, notation)) }
+    if not is_heading { rows.push(read_row(cells, index + 1, notation, house)) }
   }
 
   rows
@@ -92,16 +104,45 @@ fn trimmed(cells: [Text]) -> List<Text> {
 }
 
 // The date and the time may share a cell, or have one each.
-fn read_row(cells: [Text], line: Int, notation: Notation) -> Row fails Problem {
+fn read_row(cells: [Text], line: Int, notation: Notation, house: Zone) -> Row fails Problem {
   time_cells = if cells[0].has(':') { 1 } else { min(2, cells.size) }
-  at = notation.read_moment(cells[..time_cells].join(" ")) else fail Problem.bad_time(line)
+  stamp = notation.read_moment(cells[..time_cells].join(" ")) else fail Problem.bad_time(line)
   if cells.size > time_cells + 1 { fail Problem.extra_column(line) }
   amount = cells.get(time_cells) else fail Problem.bad_amount(line)
   total = notation.read_milliliters(amount) else fail Problem.bad_amount(line)
-  Row { line, reading: Reading { at, total } }
+  reading = Reading { at: stamp.on_clock_of(house), total }
+  Row { line, reading, was_moved: stamp.offset is not none }
 }
 
-// When the clocks go back, an hour early on a Sunday is logged twice. That hour becomes a gap.
+// Drops the readings in a time that the house's clocks repeat. If the first or the last of all is
+// among them, it goes to that time's edge, so that no water is lost.
+fn leave_out(edit rows: List<Row>, repeat: Span) {
+  from = rows.partition_point(row => row.reading.at < repeat.start)
+  to = rows.partition_point(row => row.reading.at < repeat.end)
+  first = rows[from..to].min_by(row => row.reading.total) else return
+  last = rows[from..to].max_by(row => row.reading.total) else return
+  (opening, closing) = (first.placed_at(repeat.start), last.placed_at(repeat.end))
+  if to == rows.size { rows.push(closing) }
+  rows.remove_range(from, to)
+  if from == 0 { rows.insert(0, opening) }
+}
+
+fn Row.placed_at(self, at: Int) -> Row { Row { ..self, reading: Reading { ..@reading, at } } }
+
+// On sparse readings, the wait across a repeated time may be too short for a gap. Then it takes in
+// the wait beside it.
+fn widen_to_a_gap(edit meter: Meter, repeat: Span) {
+  while meter.step_count() > 1 {
+    steps = meter.steps_in(repeat)
+    if steps.count() == 0 or meter.is_gap(steps.from) { return }
+    var readings = copy meter.readings
+    readings.remove(min(steps.to, meter.step_count() - 1))
+    meter = Meter.of(readings) else panic("two or more are left, in order")
+  }
+}
+
+// A logger may keep another clock than the zone that the host gave. If it logs an hour twice early
+// on a Sunday, when most clocks go back, that hour becomes a gap too.
 fn drop_repeated_hours(edit rows: List<Row>) {
   var repeated = Set<Int>()
   for i in 1..rows.size {

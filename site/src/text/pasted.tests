@@ -1,6 +1,8 @@
-import ../helpers { at, vacancy }
+import ../helpers { at, vacancy, zone_named }
 
-fn read(text: Str) -> List<Reading> { read_meter(text, Notation {}).readings }
+fn read(text: Str, style: Notation = Notation {}, house: Str = "UTC") -> List<Reading> {
+  read_meter(text, style, zone_named(house)).meter.readings
+}
 
 test "readings may have a heading, any separator, repeats and any order" {
   text = each(
@@ -18,7 +20,7 @@ test "readings may have a heading, any separator, repeats and any order" {
 
 test "a total with a decimal comma is read whole, when only a space comes before it" {
   style = Notation { unit: :cubic_meters, date_order: :day_first, decimal_mark: :comma }
-  expect read_meter("01.06.2026 07:30:00 48,213\n01.06.2026 07:31:00 48,219", style).readings == [
+  expect read("01.06.2026 07:30:00 48,213\n01.06.2026 07:31:00 48,219", style: style) == [
     Reading { at: at("06-01 07:30"), total: 48_213_000 },
     Reading { at: at("06-01 07:31"), total: 48_219_000 },
   ]
@@ -43,13 +45,13 @@ test "readings that are written out are read back to the second and the millilit
   })
 
   if is_newest_first { lines.reverse() }
-  expect read_meter(lines.join("\n"), Notation { decimal_mark: style }).readings == readings
+  expect read(lines.join("\n"), style: Notation { decimal_mark: style }) == readings
 }
 
-// Ways to write 17:30 and 17:31, with a star for the minutes.
+// Ways to write 17:30 and 17:31 UTC, with a star for the minutes.
 const clocks: List<Text> = [
-  "17:*", "17:*:00", "17:*:00.000", "17:*:00Z", "17:*:00+02:00", "17:*:00 -0700 PDT", "5:* PM",
-  "5:*:00.000pm", "5:*:00.000 PM -07:00",
+  "17:*", "17:*:00", "17:*:00.000", "17:*:00Z", "19:*:00+02:00", "10:*:00 -0700 PDT", "5:* PM",
+  "5:*:00.000pm", "12:*:00.000 PM -05:00",
 ]
 
 test "every way to write the time goes with every separator and every way to write the total" {
@@ -63,11 +65,11 @@ test "every way to write the time goes with every separator and every way to wri
   cell = if separator == "," and figure.has(',') { "\"{figure}\"" } else { Text(figure) }
   text = ["30", "31"].map(it => "2026-06-01 {clock.replace("*", it)}{separator}{cell}").join("\n")
   if separator == ", " and figure.has(',') {
-    expect read_meter(text, Notation { decimal_mark: style }) fails Problem.extra_column(1)
+    expect read(text, style: Notation { decimal_mark: style }) fails Problem.extra_column(1)
     return
   }
 
-  expect read_meter(text, Notation { decimal_mark: style }).readings
+  expect read(text, style: Notation { decimal_mark: style })
     == [Reading { at: at("06-01 17:30"), total }, Reading { at: at("06-01 17:31"), total }]
 }
 
@@ -93,6 +95,45 @@ test "the hour that repeats when the clocks go back is left out, and its water k
   text = List.filled_by(6, i => "2026-11-01 {times[i]},{i}").join("\n")
   expect read(text)
     == [Reading { at: at("11-01 00:30"), total: 0 }, Reading { at: at("11-01 02:00"), total: 5000 }]
+}
+
+test "readings that begin or end in the repeated hour go to its edges" {
+  (first, last, start, end) = each(
+    ("08:30", "10:30", "01:00", "02:30"),
+    ("07:30", "09:00", "00:30", "02:00"),
+    ("08:50", "09:10", "01:00", "02:00"),
+  )
+  expect read("2026-11-01T{first}Z,1\n2026-11-01T{last}Z,5", house: "America/Los_Angeles") == [
+    Reading { at: at("11-01 {start}"), total: 1000 },
+    Reading { at: at("11-01 {end}"), total: 5000 },
+  ]
+  expect read("2026-11-01T{first}Z,1", house: "America/Los_Angeles") fails Problem.too_few
+}
+
+test "every zone's repeated time is one gap, with all of its water, at any usual spacing" {
+  set_time_limit(120s)
+  apart = each(1, 15, 45, 60)
+  for name in zones.names_like("") {
+    house = zone_named(name)
+    var now = Moment.from_seconds(at("01-01 00:00"))
+    while house.next_change(now) is some(change) and change.seconds() < at("12-31 00:00") {
+      back_by = house.offset_at(now).seconds - house.offset_at(change).seconds
+      now = change
+      if back_by <= 0 { continue }
+      lines = List.filled_by(480 / apart + 1, i => "{change + 1m * (i * apart - 240)},{i}")
+      meter = read_meter(lines.join("\n"), Notation {}, house).meter
+      gaps = List.filled_by(meter.step_count(), i => i).filter(step => meter.is_gap(step))
+      expect gaps.size == 1 and meter.volume(gaps[0]) * apart * 60 >= 2000 * back_by
+      expect meter.readings[meter.step_count()].total - meter.readings[0].total
+        == 480 / apart * 1000
+    }
+  }
+}
+
+test "the calendar's first and last days don't make it panic" {
+  house = each("Pacific/Kiritimati", "America/Los_Angeles")
+  (date, offset) = (each("0000-01-01", "9999-12-31"), each("+23:59", "-23:59"))
+  expect read("{date} 00:00{offset},1\n{date} 23:59{offset},0", house: house) fails _
 }
 
 test "vacant dates come one or two to a line" {

@@ -1,27 +1,35 @@
 // The form for the host's own readings.
+import locale
+import tzdata
 import uploads
+import widgets/combobox
 import widgets/dialog
-import ../rules/meter { Meter }
 import ../state/project
 import ../text/notation { DateOrder, DecimalMark, Notation, Unit }
-import ../text/pasted
+import ../text/pasted { Pasted }
 import ../text/wording
+import ../text/zones
 import ./vacant_dates { VacantDates, VacantDatesField }
 
 // A browser takes many seconds to lay out a whole season in a text field.
 const most_bytes_shown = 200_000
 
-type Preview = blank | read(Meter) | refused(Text)
+type Preview = blank | read(Pasted) | refused(Text)
 
-fn Preview.new(text: Str, style: Notation) -> Preview {
+fn Preview.new(text: Str, style: Notation, zone_name: Str) -> Preview {
+  house = tzdata.load(zone_name)
+    else return :refused("Choose the house's time zone from the list. Try the nearest large city.")
+
   if text.is_blank() { return :blank }
-  :read(pasted.read_meter(text, style) catch problem { return :refused(problem.message()) })
+  :read(pasted.read_meter(text, style, house) catch problem { return :refused(problem.message()) })
 }
 
-fn summary(meter: Meter) -> Text {
+fn summary(readings: Pasted, zone_name: Str) -> Text {
+  meter = readings.meter
   used = meter.readings[meter.step_count()].total - meter.readings[0].total
   "{meter.readings.size.with_commas()} readings, {wording.length(meter.spacing)} apart. "
     + "{wording.liters(used)} in all, over {wording.period(meter.span_of(meter.all_steps()))}."
+    + if readings.has_moved_times { " Times were moved to the clock in {zone_name}." } else { "" }
 }
 
 pub view ReadingsDialog(on.close) {
@@ -29,13 +37,16 @@ pub view ReadingsDialog(on.close) {
   var style = Notation {}
   var opened_vacancies = project.own_vacancies
   var vacant_text = pasted.write_vacancies(@opened_vacancies)
-  live preview = Preview(@text, @style)
+  var opened_zone = project.own_zone else locale.zone_name() else ""
+  var zone_name = @opened_zone
+  live preview = Preview(@text, @style, @zone_name)
   live dates = VacantDates(@vacant_text, @style.date_order)
 
   fn submit() {
     :read(readings) = @preview else return
     :read(vacancies) = @dates else return
-    project.open_readings(readings, @opened_vacancies, vacancies)
+    project.remember_zone(@opened_zone, @zone_name)
+    project.open_readings(readings.meter, @opened_vacancies, vacancies)
     on.close()
   }
 
@@ -44,11 +55,14 @@ pub view ReadingsDialog(on.close) {
       <h2>"Your readings"</h2>
       <ReadingsField text={edit @text}/>
       <NotationFields style={edit @style}/>
+      <ZoneField name={edit @zone_name}/>
       match @preview {
         :blank => <p class="alert">
           "Give a time and the meter's running total on each line. A reading a minute works best."
         </p>
-        :read(readings) => <p class="alert success" role="status">{summary(readings)}</p>
+        :read(readings) => <p class="alert success" role="status">
+          {summary(readings, @zone_name)}
+        </p>
         :refused(why) => <p class="alert danger" role="alert">{why}</p>
       }
       <VacantDatesField text={edit @vacant_text} dates={@dates}/>
@@ -138,4 +152,21 @@ view NotationFields(edit style: Notation) {
       </select>
     </label>
   </div>
+}
+
+view ZoneField(edit name: Text) {
+  <label>
+    "The house's time zone"
+    <combobox.Combobox
+      text={@name}
+      options={zones.names_like(@name)}
+      mode={:auto_highlight}
+      no_options="No zone has that name."
+      spellcheck="false"
+      on.input={@name = value}
+      on.pick={@name = value}
+    >
+      view row(option) { {option} }
+    </combobox.Combobox>
+  </label>
 }
