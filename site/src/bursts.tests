@@ -1,7 +1,14 @@
 // A burst, and any trickle that it comes on top of.
 import test_tabs { BrowserTab, css, open_tab }
-import ./helpers { minutes_with }
+import ./detect/analysis
+import ./helpers { at, meter_moving, minutes_with, roughened, vacancy }
 import ./page_helpers { liters, logged, paste }
+import ./rules/clock { minute }
+import ./rules/house { House }
+import ./rules/leaks { find_leaks }
+import ./rules/meter { Meter }
+import ./text/report { Finding }
+import ./text/wording
 
 const four_days = 4 * 1440
 
@@ -55,4 +62,90 @@ test "a flow that began while guests were in is one leak with its runaway" with 
     "25,920 L · $168.48",
     "Began Tue Jun 2, 00:00. It averaged 6.0 L a minute. At last look it lost 8,640 L a day. It was still running at the last reading. At that rate, 30 more days cost $1,684.80.",
   ]
+}
+
+const two_days_empty = House { vacancies: [vacancy("06-03", "06-04")] }
+const trickling = "A steady trickle"
+const nonstop = "Water running nonstop"
+const still_running = "It was still running at the last reading."
+
+fn findings(meter: Meter, house: House = two_days_empty) -> List<Finding> {
+  ledger = analysis.explain(analysis.baseline(meter, house), [])
+  find_leaks(ledger).map(leak => Finding(leak, 6.50, :dollar))
+}
+
+fn after(minutes: Int) -> Text { wording.moment(at("06-01 00:00") + minutes * minute) }
+
+fn says(finding: Finding, title: Str, start: Int, volume: Int) -> Bool {
+  finding.title == title
+    and finding.began == "Began {after(start)}"
+    and finding.loss.starts_with("{wording.liters(volume)} ·")
+}
+
+type Tenths = Int where 1 <= it <= 9
+type Extra = Int where 0 <= it <= 300
+type Minutes = Int where 0 <= it <= 1200
+
+test "a runaway is apart from a trickle of half its rate or less, and one leak with any other" (
+  tenths: Tenths,
+  drawn: Extra,
+  delay: Minutes,
+  length: Minutes,
+  is_over: Bool,
+) {
+  set_time_limit(120s)
+  (slow, start) = (100 * tenths, 2 * 1440 + delay)
+  minutes = if is_over { 120 + length } else { four_days - start }
+  for fast in [2 * slow - 100, 2 * slow, 1000 + 100 * drawn].filter(it => it >= 1000) {
+    found = findings(meter_moving(minutes_with(four_days, [
+      (0, [100]),
+      (600, List.filled(four_days - 600, slow)),
+      (start, List.filled(minutes, fast - slow)),
+    ])))
+
+    (trickled, poured) = ((four_days - 600 - minutes) * slow, minutes * fast)
+    if 2 * slow <= fast {
+      expect found.size == 2
+      expect says(found[0], trickling, 600, trickled) and says(found[1], nonstop, start, poured)
+      expect found[0].pattern.starts_with(
+        "At last look it lost {wording.liters(1440 * slow)} a day. At that"
+      )
+      expect found[1].pattern.contains("It stopped after {after(start + minutes)}.") == is_over
+    } else {
+      expect found.size == 1 and says(found[0], nonstop, 600, trickled + poured)
+    }
+
+    burst = found[found.size - 1].pattern
+    expect burst.contains("It averaged {wording.liters(fast)} a minute.")
+    expect burst.contains(still_running) != is_over
+  }
+}
+
+test "on any dial, however often it's read, a burst is one card that says if it's still running" (
+  drawn: Extra,
+  delay: Minutes,
+  length: Minutes,
+  has_trickle: Bool,
+  is_over: Bool,
+) {
+  set_time_limit(120s)
+  (fast, start) = (2000 + 100 * drawn, 2 * 1440 + delay)
+  minutes = if is_over { 240 + length / 2 } else { four_days - start }
+
+  // It begins and ends partway through a minute. A first small use shows the dial's step.
+  burst = [400] + List.filled(minutes - 2, fast) + [if is_over { 400 } else { fast }]
+  for dial_tick in [100, 1000, 3785, 10_000] {
+    volumes = minutes_with(four_days, [
+      (0, [dial_tick]),
+      (600, List.filled(four_days - 600, if has_trickle { 400 } else { 0 })),
+      (start, burst),
+    ])
+    for minutes_apart in [1, 15, 60] {
+      found = findings(roughened(meter_moving(volumes), minutes_apart, dial_tick))
+      expect found.map(it => it.title).join(", ")
+        == if has_trickle { "{trickling}, {nonstop}" } else { nonstop }
+      expect found[found.size - 1].pattern.contains(still_running) != is_over
+      if has_trickle { expect not found[0].pattern.contains("stopped") }
+    }
+  }
 }
