@@ -18,7 +18,6 @@ On the chart, pinch or scroll with Ctrl to zoom. The arrows, `+`, `-` and `0` mo
 ## Open questions
 
 - **Should one step of a coarse dial count as a refill?** If the dial counts half liters or more, an ice maker that tips it three times in two days reads just as three top-ups do. Today that's listed as a leak of a few liters, since a miss would be worse.
-- **Should a burst on top of an older trickle have its own card?** Today they're one leak, with the trickle's start, and "At last look" is the average of its last two days. Four hours at 20 L a minute on top of 144 L a day reads as 2,544 L a day, whether or not it's still running.
 - **How slow a trickle should a coarse dial show?** Today it has to move the dial about every two hours. On a dial of cubic feet, 230 L a day isn't listed, and shows only as water in the empty house "for no known reason". Judging by whole days would find it, and date it less well.
 - **Is "2026-06-08, 2026-06-20" two vacant dates, or a stretch?** Today it's a stretch, as two columns of a spreadsheet are. If she meant two dates, her guests' flushes between them are called refills.
 - **What should a reload bring back if new readings didn't fit?** Two years of minutes don't. She's told so, and a reload then shows her old readings with her new vacant dates. It could drop the old readings, or keep the old dates too.
@@ -32,7 +31,7 @@ The code that recognizes fixtures and leaks is guesswork. It can only ask a ledg
 - **The garden gets water only in those steps.** On hourly readings, that can be the whole hour's.
 - **Water used in a gap is kept in the total and assigned to no fixture,** or to any leak. The gaps are exactly those that the limits below describe, and the note on gaps counts all of their water.
 - **A guest's flush is never called a refill.** Refills and runaways are only in vacant steps, and a step is vacant just if every second of it is on the host's dates.
-- **The listed leaks hold all of the water that was put down to leaks.** Each begins at such water, those of each kind add up to its total, and the list is empty just if there's none. A selection takes in just the steps that it overlaps, and names just the leaks that lost water in it.
+- **The listed leaks hold all of the water that was put down to leaks, and no liter is in two of them.** Each begins at such water, those of each kind add up to its total, and the list is empty just if there's none. A leak other than a toilet's is marked as nonstop just if it holds a step of a runaway. A selection takes in just the steps that it overlaps, and names just the leaks that lost water in it.
 - **Two hours at a liter a minute in the empty house are a runaway,** if every step shows that rate and none is a gap. Watering may come in between, and doesn't count.
 - **Nothing is a runaway that the readings rule out.** It has its two hours, all vacant. Between gaps it never falls a whole step of the dial behind a liter a minute, and each gap in it has half of its average so far, allowing one step of the dial.
 - **All of a runaway's water ends up as a leak,** and none as a fixture's or unexplained, whatever is labeled.
@@ -50,6 +49,7 @@ The proofs begin once the pasted text has been read, and end before anything is 
 - That the browser keeps what it's given. It may have no room.
 - That a form leaves another tab's price, currency and zone alone.
 - That a runaway does carry on across a gap, or while a coarse dial waits, and that a pause too brief to put it a step behind still ends a fast one.
+- Which leak has which water where a runaway meets a trickle, the runaway's average, and whether it's still running.
 - Recognizing fixtures, refills and every trickle but a runaway. The proofs would hold for a page that found none of them.
 
 That a selection lies within the readings is also checked on every call.
@@ -78,7 +78,9 @@ On a dial of liters or gallons, read every 1, 15 or 60 minutes, none of the 40 h
 - **The dial's step** isn't asked for. It's taken to be the least by which any two steps' water differs, or differs from none, leaving out 10 mL or less. Readings with very few uses can make it seem larger than it is.
 - **A trickle** is at least a liter an hour, for about six hours or more. One that's too slow to move a coarse dial every hour has to be seen in eight hours, at night or on vacant dates. On hourly readings, or a dial that counts whole gallons, a leaking toilet shows as one or more trickles.
 - **A trickle carries on across a gap** only if the meter moved in it by at least half of what the trickle would have lost, allowing one step of the dial. If its rate differs on the two sides, the slower one counts. Any other gap shows that it wasn't running, so each side has to qualify by itself. A trickle is listed as stopped, and what follows as another, after six hours without it, and such gaps count toward those.
-- **A runaway** is water that runs on vacant dates without a pause, at a liter a minute or more, for two hours or more. It needs no label, and is listed and counted as a trickle. Gaps and scheduled watering keep their water, and don't count toward the two hours. It carries on across a watering if the water doesn't pause, and across a gap as a trickle does, going by its average rate so far. A pause has to be one that the readings can show, so a coarse dial's wait for its next step isn't one, and on hourly readings two hours of 60 liters each are enough. Refills on top of it are told apart only once it has lasted long enough to be a trickle anyway. If its rate swings by a fifth from minute to minute, the peaks then pass for refills.
+- **A runaway** is water that runs on vacant dates without a pause, at a liter a minute or more, for two hours or more. It needs no label, and shares the trickles' row in the table. Gaps and scheduled watering keep their water, and don't count toward the two hours. It carries on across a watering if the water doesn't pause, and across a gap as a trickle does, going by its average rate so far. A pause has to be one that the readings can show, so a coarse dial's wait for its next step isn't one, and on hourly readings two hours of 60 liters each are enough. Refills on top of it are told apart only once it has lasted long enough to be a trickle anyway. If its rate swings by a fifth from minute to minute, the peaks then pass for refills.
+- **A runaway is a leak of its own,** apart from any trickle that runs at half its average rate or less. While it runs it has the trickle's water too, and that time counts neither in the trickle's daily loss nor toward its having stopped. A faster trickle joins it, and so does a faster stretch of a slow one, as when a burst begins before the vacancy does. So does water that's never more than an hour from it, which is taken for its edge. Runaways under six hours apart are one leak, unless one runs at half the other's rate or less.
+- **"Water running nonstop"** is the title of every leak that holds a runaway, and it gives the average over all that it holds. A burst on top of a flow that's a runaway already is part of that runaway, and only raises its average. It's "still running at the last reading" if the runaway is, even across a last gap or watering. A flow that has gone on into a stay is no longer a runaway, so it gets a trickle's forecast.
 - **A refill** is a toilet's fill on a vacant date, or a smaller top-up that keeps recurring then. It takes a labeled toilet, and at least half a liter whatever the tank's size, since less might be an ice maker. While guests are in, top-ups count as the toilet's, so that leak's total is an underestimate. A labeled machine may run two loads in the empty house within a day or so. Fills that keep coming beyond that are left for the toilet. If a dial of liters is read every few seconds, a fill falls into pieces and may not be found.
 - **The schedule** is the one that the host gives, by the form or by labeling one run. A trickle's water counts as the garden's during it. A timer that's more than ten minutes out has the rest of its water treated like any other.
 - **"Or earlier"** follows a leak's start if it couldn't have been seen just before then, or for as long as a trickle takes to move the dial twice. The start has no year, so it can be unclear in over a year of readings.
@@ -92,7 +94,7 @@ On a dial of liters or gallons, read every 1, 15 or 60 minutes, none of the 40 h
 
 | In site/src | |
 |-|-|
-| rules/ | The meter, the house, runaways, the ledger, the bill and the list of leaks |
+| rules/ | The meter, the house, runaways and their layers, the ledger, the bill and the list of leaks |
 | detect/ | Learning from an example, and peeling uses apart. Start at analysis.stet |
 | text/, chart/ | Reading and writing text, and the charts' shapes |
 | state/, views/ | The page |

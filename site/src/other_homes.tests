@@ -45,12 +45,32 @@ test "one fault is listed as one leak, with its start and its loss" {
   expect found.map(it => it.kind) == [kind]
   (leak, began, lost) = (found[0], home.fault_span.start, home.truth[Int(kind.account)])
   expect (leak.volume - lost).abs() * 100 <= 5 * lost
-  expect leak.has_stopped == (fault == :burst)
+  expect leak.has_stopped == (fault == :burst) and (leak.nonstop is not none) == (fault == :burst)
   if seconds_logged(home, Span { start: began, end: began + 1 }) > 0 {
     expect (leak.span.start - began).abs() <= 30 * minute
   } else {
     expect leak.span.start > began and not leak.is_start_known
   }
+}
+
+// The same meter, with a crack that loses this many milliliters an hour.
+fn with_crack(meter: Meter, began: Int, hourly: Int) -> Meter {
+  Meter.of(meter.readings.map(it => Reading {
+    at: it.at,
+    total: it.total + max(0, it.at - began) * hourly / hour,
+  })) else panic("they're still in order")
+}
+
+test "a burst on top of an older crack is listed apart from it, with its own start and loss" {
+  set_time_limit(120s)
+  home = simulate_home(each(1..=homes), :burst)
+  if seconds_logged(home, home.fault_span) < 2 * hour { return }
+  [alone] = find_leaks(explained(home)) else panic("there should be one")
+  cracked = with_crack(home.meter, home.meter.readings[0].at + 24 * hour, 12_000)
+  found = find_leaks(explained(Home { ..home, meter: cracked }))
+  expect found.map(it => (it.nonstop is not none, it.has_stopped)) == [(false, false), (true, true)]
+  expect (found[1].span.start - alone.span.start).abs() <= minute
+  expect (found[1].volume - alone.volume - 200 * alone.watched / minute).abs() * 100 <= alone.volume
 }
 
 const gallon = 3785
@@ -69,12 +89,7 @@ test "a sound home has no trickle, though its dial counts liters or gallons" {
 test "on a gallon dial, a crack that loses two gallons an hour is one leak, and hasn't stopped" {
   set_time_limit(120s)
   home = simulate_home(each(1..=homes), :sound)
-  began = home.fault_span.start
-  cracked = Meter.of(home.meter.readings.map(it => Reading {
-    at: it.at,
-    total: it.total + max(0, it.at - began) * 2 * gallon / hour,
-  })) else panic("they're still in order")
-
+  cracked = with_crack(home.meter, home.fault_span.start, 2 * gallon)
   for minutes_apart in [1, 15, 60] {
     found = find_leaks(analysis.baseline(roughened(cracked, minutes_apart, gallon), home.house))
     expect found.map(it => it.has_stopped) == [false]

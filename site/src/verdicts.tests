@@ -104,8 +104,9 @@ fn open_with_burst(start: Int, minutes: Size) -> BrowserTab {
 test "a burst in the empty house is a leak, though it flows like the shower" {
   tab = open_with_burst(second_day + 20 * 60, 240)
   expect headline(tab) == "1 suspected leak"
-  expect tab.texts(css(".suspect p"))
-    == ["Began Tue Jun 2, 20:00. It's too soon to tell if it has stopped."]
+  expect tab.texts(css(".suspect p")) == [
+    "Began Tue Jun 2, 20:00. It averaged 8.0 L a minute. It was still running at the last reading.",
+  ]
   expect liters(tab) == [
     "Steady trickle | 1,920.0",
     "Shower | 56.0",

@@ -1,6 +1,7 @@
 // Gathers the water that the ledger has put down to leaks into the leaks that the page reports.
 import ./accounts { Account }
 import ./clock { Span, day, hour, minute }
+import ./layers { layers_of, longest_pause, runaway_pace }
 import ./ledger { Entry, Ledger }
 import ./meter { Pace, Steps }
 import ./runaway_limits {
@@ -9,15 +10,20 @@ import ./runaway_limits {
 
 // A leak has stopped once it's been watched for and not seen for `silence`. Its start is known if
 // it was watched for in nearly all of the `lead` before it, which allows for a watering.
-pub table Kind | account: Account | silence: Int | lead: Int {
-  trickle      | :trickle         | 6 * hour     | 30 * minute
-  refill       | :refill          | 2 * day      | 6 * hour
+pub table Kind | account: Account | silence: Int  | lead: Int {
+  trickle      | :trickle         | longest_pause | 30 * minute
+  refill       | :refill          | 2 * day       | 6 * hour
 }
 
+// What's known of the runaways that a leak holds.
+pub data Nonstop { pace: Pace, is_still_running: Bool }
+
+// It has all of its kind's water in its `parts`, and another leak may have the water between them.
 // `watched` counts the seconds of its span in which it could have been seen.
 pub data Leak {
   kind: Kind,
-  steps: Steps,
+  parts: List<Steps>,
+  nonstop: Nonstop?,
   span: Span,
   volume: Int,
   daily_volume: Int?,  // This is none if the leak was too brief to tell.
@@ -26,6 +32,15 @@ pub data Leak {
   is_start_known: Bool,
   has_stopped: Bool,
 }
+
+// What a leak in one layer has of the ledger's water, and when it could be seen.
+data Watch { kind: Kind, layers: [Int], layer: Int }
+
+fn Watch.new(kind: Kind, layers: [Int], steps: Steps) -> Watch {
+  Watch { kind, layers, layer: layers[steps.from] }
+}
+
+fn Watch.is_hidden(self, step: Int) -> Bool { @layers[step] > @layer }
 
 // The leaks, in the order that they began.
 pub fn find_leaks(ledger: Ledger) -> List<Leak> {
@@ -86,14 +101,38 @@ fn leaks_of(ledger: Ledger, kind: Kind) -> List<Leak> {
   claim every leak in result { leak.kind == kind and is_in_ledger(leak, ledger) }
   claim lists_all(result, ledger, kind)
 
-  stretches_of(ledger, kind).map(steps => describe(ledger, kind, steps))
+  layers = if kind == :trickle { layers_of(ledger) } else { List.filled(ledger.entries.size, 0) }
+  gathered = gather(ledger, kind, layers, parts_of(ledger, kind, layers))
+  var leaks = List<Leak>()
+  for done, parts in gathered {
+    invariant every leak in leaks { leak.kind == kind and is_in_ledger(leak, ledger) }
+    invariant leaks.sum(it => if it.kind == kind { it.volume } else { 0 })
+      == gathered[..done].sum(leak => leak.sum(part => lost_in(ledger, kind, part)))
+    invariant every step: Int {
+      leaks.sum(it => if it.kind == kind { times_held(it.parts, step) } else { 0 })
+        == gathered[..done].sum(leak => times_held(leak, step))
+    }
+
+    leaks.push(describe(ledger, Watch(kind, layers, parts[0]), parts))
+  }
+
+  leaks
 }
 
-// A leak begins at water that was put down to its kind, and has all such water in its steps.
+// A leak begins at water that was put down to its kind, and has all such water in its parts. It's
+// nonstop just if it holds a runaway.
 spec fn is_in_ledger(leak: Leak, ledger: Ledger) -> Bool {
-  begins_with_leak(ledger, leak.kind, leak.steps)
-    and leak.span.start == ledger.meter.readings[leak.steps.from].at
-    and leak.volume == lost_in(ledger, leak.kind, leak.steps)
+  leak.parts.size > 0
+    and (every part in leak.parts { begins_with_leak(ledger, leak.kind, part) })
+    and leak.span.start == ledger.meter.readings[leak.parts[0].from].at
+    and leak.volume == leak.parts.sum(part => lost_in(ledger, leak.kind, part))
+    and (leak.nonstop is not none) == (leak.kind == :trickle and has_runaway(ledger, leak.parts))
+}
+
+spec fn has_runaway(ledger: Ledger, parts: [Steps]) -> Bool {
+  any part in parts {
+    any step, entry in ledger.entries { part.has(step) and entry.is_runaway }
+  }
 }
 
 spec fn begins_with_leak(ledger: Ledger, kind: Kind, steps: Steps) -> Bool {
@@ -110,52 +149,88 @@ spec fn lost(entries: [Entry], kind: Kind) -> Int {
   entries.sum(it => it.shares[Int(kind.account)])
 }
 
-// The leaks of this kind add up to its account, and take in every step that has any of its water.
+// The leaks of this kind add up to its account, and each step's water is in just one of them.
 spec fn lists_all(leaks: [Leak], ledger: Ledger, kind: Kind) -> Bool {
   leaks.sum(it => if it.kind == kind { it.volume } else { 0 }) == lost(ledger.entries, kind)
     and every step, entry in ledger.entries {
       entry.share(kind.account) == 0
-        or any leak in leaks { leak.kind == kind and leak.steps.has(step) }
+        or leaks.sum(it => if it.kind == kind { times_held(it.parts, step) } else { 0 }) == 1
     }
 }
 
-fn stretches_of(ledger: Ledger, kind: Kind) -> List<Steps> {
-  claim every steps in result { begins_with_leak(ledger, kind, steps) }
-  claim result.sum(steps => lost_in(ledger, kind, steps)) == lost(ledger.entries, kind)
+spec fn times_held(parts: [Steps], step: Int) -> Int { parts.count(it => it.has(step)) }
+
+// Cuts up a kind's water wherever it stops, or passes from one layer to another.
+fn parts_of(ledger: Ledger, kind: Kind, layers: [Int]) -> List<Steps> {
+  claim every part in result { begins_with_leak(ledger, kind, part) }
+  claim result.sum(part => lost_in(ledger, kind, part)) == lost(ledger.entries, kind)
   claim every step, entry in ledger.entries {
-    entry.share(kind.account) == 0 or any steps in result { steps.has(step) }
+    entry.share(kind.account) == 0 or times_held(result, step) == 1
   }
 
-  var stretches = List<Steps>()
+  var parts = List<Steps>()
   for step, entry in ledger.entries {
-    invariant every steps in stretches {
-      begins_with_leak(ledger, kind, steps) and steps.to <= step
-    }
-
-    invariant stretches.sum(steps => lost_in(ledger, kind, steps))
-      == lost(ledger.entries[..step], kind)
-    invariant if stretches.last() is some(last) { lost(ledger.entries[last.to..step], kind) == 0 }
+    invariant every part in parts { begins_with_leak(ledger, kind, part) and part.to <= step }
+    invariant parts.sum(part => lost_in(ledger, kind, part)) == lost(ledger.entries[..step], kind)
+    invariant if parts.last() is some(last) { lost(ledger.entries[last.to..step], kind) == 0 }
 
     if entry.share(kind.account) == 0 { continue }
-    if stretches.last() is some(last)
-        and not stops_in(ledger, kind, Steps { from: last.to, to: step }) {
-      stretches[stretches.size - 1].to = step + 1
+    if parts.last() is some(last) and carries_on(ledger, Watch(kind, layers, last), last, step) {
+      parts[parts.size - 1].to = step + 1
     } else {
-      stretches.push(Steps.one(step))
+      parts.push(Steps.one(step))
     }
   }
 
-  stretches
+  parts
+}
+
+// Puts together the parts of each leak.
+fn gather(ledger: Ledger, kind: Kind, layers: [Int], parts: [Steps]) -> List<List<Steps>> {
+  claim every leak in result {
+    leak.size > 0 and every part in leak { parts.has(part) }
+  }
+
+  claim result.sum(leak => leak.sum(part => lost_in(ledger, kind, part)))
+    == parts.sum(part => lost_in(ledger, kind, part))
+  claim every step: Int {
+    result.sum(leak => times_held(leak, step)) == times_held(parts, step)
+  }
+
+  var leaks = List<List<Steps>>()
+  for done, part in parts {
+    invariant leaks.sum(leak => leak.sum(it => lost_in(ledger, kind, it)))
+      == parts[..done].sum(it => lost_in(ledger, kind, it))
+    invariant every step: Int {
+      leaks.sum(leak => times_held(leak, step)) == times_held(parts[..done], step)
+    }
+
+    watch = Watch(kind, layers, part)
+    if leaks.find_last_where(it => layers[it[0].from] == watch.layer) is some(i)
+        and carries_on(ledger, watch, leaks[i][leaks[i].size - 1], part.from) {
+      leaks[i].push(part)
+    } else {
+      leaks.push([part])
+    }
+  }
+
+  leaks
+}
+
+fn carries_on(ledger: Ledger, watch: Watch, last: Steps, step: Int) -> Bool {
+  watch.layers[step] == watch.layer
+    and not stops_in(ledger, watch, Steps { from: last.to, to: step })
 }
 
 // Whether a leak has stopped, given the steps after it in which it wasn't seen. A gap counts as
 // watched if the meter moved too little in it for the trickle on either side.
-fn stops_in(ledger: Ledger, kind: Kind, unseen: Steps) -> Bool {
-  meter = ledger.meter
+fn stops_in(ledger: Ledger, watch: Watch, unseen: Steps) -> Bool {
+  (meter, kind) = (ledger.meter, watch.kind)
   if meter.span_of(unseen).seconds() < kind.silence { return false }
-  paces = trickles_beside(ledger, unseen)
+  paces = paces_beside(ledger, watch, unseen)
   var silence = 0
   for step in unseen.from..unseen.to {
+    if watch.is_hidden(step) { continue }
     is_watched = if kind == :trickle and meter.is_gap(step) {
       not paces.any(pace => meter.keeps_up(Steps.one(step), pace))
     } else {
@@ -169,77 +244,101 @@ fn stops_in(ledger: Ledger, kind: Kind, unseen: Steps) -> Bool {
   false
 }
 
-// The pace of any trickle in the hour's worth of readings before these steps, and in that after.
-fn trickles_beside(ledger: Ledger, steps: Steps) -> List<Pace> {
+// The leak's pace in the hour's worth of readings before these steps, and in that after.
+fn paces_beside(ledger: Ledger, watch: Watch, steps: Steps) -> List<Pace> {
   reach = hour.ceil_div(ledger.meter.spacing)
   before = Steps { from: max(0, steps.from - reach), to: steps.from }
   after = Steps { from: steps.to, to: min(steps.to + reach, ledger.entries.size) }
-  [before, after].map(side => trickle_in(ledger, side)).filter(it => it.volume > 0)
+  [before, after].map(side => pace_in(ledger, watch, side)).filter(it => it.volume > 0)
 }
 
-fn trickle_in(ledger: Ledger, steps: Steps) -> Pace {
-  Pace {
-    volume: ledger.totals(steps)[Int(Account.trickle)],
-    seconds: watched_seconds(ledger, :trickle, steps),
+fn pace_in(ledger: Ledger, watch: Watch, steps: Steps) -> Pace {
+  var volume = 0
+  for step in steps.from..steps.to {
+    if watch.layers[step] == watch.layer {
+      volume += ledger.entries[step].share(watch.kind.account)
+    }
   }
+
+  Pace { volume, seconds: watched_seconds(ledger, watch, steps) }
 }
 
-fn describe(ledger: Ledger, kind: Kind, steps: Steps) -> Leak {
-  claim result.kind == kind
-    and result.steps == steps
-    and result.volume == lost_in(ledger, kind, steps)
-  claim result.span.start == ledger.meter.readings[steps.from].at
+fn describe(ledger: Ledger, watch: Watch, parts: [Steps]) -> Leak {
+  proved require parts.size > 0
+    and every part in parts { begins_with_leak(ledger, watch.kind, part) }
+  claim result.kind == watch.kind and result.parts == parts and is_in_ledger(result, ledger)
 
-  meter = ledger.meter
+  (meter, kind) = (ledger.meter, watch.kind)
+  steps = Steps { from: parts[0].from, to: parts[parts.size - 1].to }
   span = meter.span_of(steps)
   (bursts, watched) =
-    (count_bursts(ledger, kind.account, steps), watched_seconds(ledger, kind, steps))
+    (count_bursts(ledger, kind.account, steps), watched_seconds(ledger, watch, steps))
 
   // Rare refills, or rare ticks of the dial, need a longer watch to show that none was missed.
-  beat = if kind == :refill { watched / bursts } else { seconds_per_tick(ledger, span) }
+  beat = if kind == :refill { watched / bursts } else { seconds_per_tick(ledger, watch, span) }
   lead = max(kind.lead, 2 * beat)
   before = meter.steps_in(Span { start: span.start - lead, end: span.start })
   after = Steps { from: steps.to, to: meter.step_count() }
-  volume = ledger.totals(steps)[Int(kind.account)]
+  volume = parts.sum(part => ledger.totals(part)[Int(kind.account)])
 
   // The time from the first refill to the last is the time that it took to lose all but one.
   daily_volume = if kind == :refill {
     per_day(volume - volume / bursts, watched)
   } else {
-    daily_trickle(ledger, span)
+    daily_trickle(ledger, watch, steps)
   }
 
   Leak {
     kind,
-    steps,
+    parts,
+    nonstop: if kind == :trickle { nonstop_in(ledger, parts) } else { none },
     span,
     volume,
     daily_volume,
     bursts,
     watched,
-    is_start_known: watched_seconds(ledger, kind, before) >= lead * 5 / 6
-      and not runs_on_from_a_stay(ledger, steps.from),
-    has_stopped: stops_in(ledger, kind, after),
+    is_start_known: watched_seconds(ledger, watch, before) >= lead * 5 / 6
+      and not runs_on_from_a_stay(ledger, kind, steps.from),
+    has_stopped: stops_in(ledger, watch, after),
+  }
+}
+
+fn nonstop_in(ledger: Ledger, parts: [Steps]) -> Nonstop? {
+  if not parts.any(part => ledger.entries[part.from..part.to].any(it => it.is_runaway)) {
+    return none
+  }
+
+  Nonstop {
+    pace: runaway_pace(ledger, parts),
+    is_still_running: ledger.runaways.last() is some(last)
+      and last.is_unbroken
+      and parts.any(part => part.has(last.steps.to - 1)),
   }
 }
 
 // How long a trickle took to move the dial, on its first day.
-fn seconds_per_tick(ledger: Ledger, span: Span) -> Int {
+fn seconds_per_tick(ledger: Ledger, watch: Watch, span: Span) -> Int {
   at_first = ledger.meter.steps_in(Span { start: span.start, end: min(span.end, span.start + day) })
-  Pace { volume, seconds } = trickle_in(ledger, at_first)
+  Pace { volume, seconds } = pace_in(ledger, watch, at_first)
   ledger.meter.tick * seconds / volume
 }
 
-// A runaway isn't looked for while guests are in, so its water may have been running already.
-fn runs_on_from_a_stay(ledger: Ledger, step: Int) -> Bool {
-  if step == 0 or not ledger.entries[step].is_runaway { return false }
-  not ledger.entries[step - 1].is_vacant and ledger.entries[step - 1].volume > 0
+// A runaway isn't looked for while guests are in, and on top of a trickle it passes for one of
+// their uses at first. So its water may have been running already.
+fn runs_on_from_a_stay(ledger: Ledger, kind: Kind, step: Int) -> Bool {
+  before = ledger.entries.get(step - 1) else return false
+  beneath = before.share(kind.account)
+  (ledger.entries[step].is_runaway or beneath > 0)
+    and not before.is_vacant
+    and before.volume > beneath
 }
 
-fn watched_seconds(ledger: Ledger, kind: Kind, steps: Steps) -> Int {
+fn watched_seconds(ledger: Ledger, watch: Watch, steps: Steps) -> Int {
   var seconds = 0
   for step in steps.from..steps.to {
-    if ledger.entries[step].permits(kind.account) { seconds += ledger.meter.seconds(step) }
+    if ledger.entries[step].permits(watch.kind.account) and not watch.is_hidden(step) {
+      seconds += ledger.meter.seconds(step)
+    }
   }
 
   seconds
@@ -261,20 +360,27 @@ pub fn seen_in(leaks: [Leak], ledger: Ledger, steps: Steps) -> List<Leak> {
   claim every leak: Leak {
     result.has(leak)
       == (leaks.has(leak) and any step, entry in ledger.entries {
-        steps.has(step) and leak.steps.has(step) and entry.share(leak.kind.account) > 0
+        steps.has(step)
+          and (any part in leak.parts { part.has(step) })
+          and entry.share(leak.kind.account) > 0
       })
   }
 
-  leaks.filter(leak => {
-    (from, to) = (max(steps.from, leak.steps.from), min(steps.to, leak.steps.to))
+  leaks.filter(leak => leak.parts.any(part => {
+    (from, to) = (max(steps.from, part.from), min(steps.to, part.to))
     from < to and ledger.entries[from..to].any(it => it.share(leak.kind.account) > 0)
-  })
+  }))
 }
 
-// A crack may widen, so a trickle is judged by its last two days.
-fn daily_trickle(ledger: Ledger, span: Span) -> Int? {
-  lately = ledger.meter.steps_in(Span { start: max(span.start, span.end - 2 * day), end: span.end })
-  Pace { volume, seconds } = trickle_in(ledger, lately)
+// A crack may widen, so a trickle is judged by the last two days in which no runaway hid it.
+fn daily_trickle(ledger: Ledger, watch: Watch, steps: Steps) -> Int? {
+  var from = steps.to, lately = 0
+  while from > steps.from and lately < 2 * day {
+    from -= 1
+    if not watch.is_hidden(from) { lately += ledger.meter.seconds(from) }
+  }
+
+  Pace { volume, seconds } = pace_in(ledger, watch, Steps { from, to: steps.to })
   per_day(volume, seconds)
 }
 

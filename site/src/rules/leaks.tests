@@ -25,7 +25,7 @@ test "a leak that's there as the guests leave may have begun earlier" {
 
 test "a trickle that stops for six hours is two leaks" {
   expect find_leaks(leaking(:trickle, [1, 2, 8, 9])).size == 1
-  expect find_leaks(leaking(:trickle, [1, 2, 9, 10])).map(it => it.steps.from) == [1, 9]
+  expect find_leaks(leaking(:trickle, [1, 2, 9, 10])).map(it => it.parts[0].from) == [1, 9]
 }
 
 test "other water is stray only while the house is empty" {

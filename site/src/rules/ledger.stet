@@ -4,7 +4,7 @@ import ./accounts { Account, Shares }
 import ./house { House, is_covered }
 import ./meter { Meter, Steps }
 import ./runaway_limits { facts_of, may_be_runaway, must_be_runaway }
-import ./runaways { runaway_steps }
+import ./runaways { Runaway, find_runaways }
 
 // One step's water.
 pub type Entry {
@@ -65,6 +65,7 @@ pub type Ledger {
   pub readonly meter: Meter,
   pub readonly house: House,
   pub readonly entries: List<Entry>,
+  pub readonly runaways: List<Runaway>,
 }
   claim @entries.size == @meter.step_count()
   claim every step, entry in @entries { describes(entry, step, @meter, @house) }
@@ -104,16 +105,16 @@ pub fn Ledger.new(meter: Meter, house: House) -> Ledger {
   }
 
   spec season = facts_of(meter, entries)
-  runaways = runaway_steps(meter, entries)
-  for done, step in runaways {
+  (marked, runaways) = find_runaways(meter, entries)
+  for done, step in marked {
     invariant entries.size == meter.readings.size - 1 and facts_of(meter, entries) == season
-    invariant every other, entry in entries { entry.is_runaway == runaways[..done].has(other) }
+    invariant every other, entry in entries { entry.is_runaway == marked[..done].has(other) }
 
     Entry { volume, is_gap, is_watering, is_vacant, .. } = entries[step]
     entries[step] = Entry(volume, is_gap, is_watering, is_vacant, is_runaway: true)
   }
 
-  Ledger { meter, house, entries }
+  Ledger { meter, house, entries, runaways }
 }
 
 pub fn Ledger.unexplained(self, step: Int) -> Int { @entries[step].share(:unexplained) }

@@ -15,7 +15,7 @@ pub fn Steps.one(step: Int) -> Steps { Steps { from: step, to: step + 1 } }
 
 pub fn Steps.count(self) -> Int { @to - @from }
 
-pub spec fn Steps.has(self, step: Int) -> Bool { @from <= step < @to }
+pub fn Steps.has(self, step: Int) -> Bool { @from <= step < @to }
 
 // A flow of this many milliliters in this many seconds.
 pub data Pace { volume: Int, seconds: Int }

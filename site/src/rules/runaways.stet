@@ -15,17 +15,21 @@ pub fn is_fast_enough(volume: Int, seconds: Int) -> Bool { volume >= due_in(seco
 
 fn due_in(seconds: Int) -> Int { slowest.volume * seconds / slowest.seconds }
 
-// A runaway may reach across gaps and watering, but their steps are no part of it.
-pub fn runaway_steps(meter: Meter, entries: [Entry]) -> List<Int> {
+// It `is_unbroken` if nothing between its steps and the last reading shows it to have ended.
+pub data Runaway { steps: Steps, is_unbroken: Bool }
+
+// The steps that belong to a runaway, and the runaways. One may reach across gaps and watering, but
+// their steps are no part of it.
+pub fn find_runaways(meter: Meter, entries: [Entry]) -> (List<Int>, List<Runaway>) {
   proved require are_read_from(meter, entries)
   spec season = facts_of(meter, entries)
-  claim every step in result { 0 <= step < entries.size and may_count(entries[step]) }
-  claim every step in result { may_be_runaway(season, meter.tick, step) }
+  claim every step in result.0 { 0 <= step < entries.size and may_count(entries[step]) }
+  claim every step in result.0 { may_be_runaway(season, meter.tick, step) }
   claim every step in 0..entries.size {
-    if must_be_runaway(season, step) { result.has(step) }
+    if must_be_runaway(season, step) { result.0.has(step) }
   }
 
-  var steps = List<Int>(), from = 0
+  var steps = List<Int>(), runaways = List<Runaway>(), from = 0
   while from < entries.size {
     invariant 0 <= from <= entries.size and splits_no_flow(season, from)
     invariant every step in steps { may_be_runaway(season, meter.tick, step) }
@@ -38,10 +42,11 @@ pub fn runaway_steps(meter: Meter, entries: [Entry]) -> List<Int> {
       continue
     }
 
-    to = end_of_flow(meter, entries, from)
+    (to, is_unbroken) = end_of_flow(meter, entries, from)
     (counted, seconds) = counted_in(meter, entries, Steps { from, to })
     if seconds >= shortest {
       steps.append(counted)
+      runaways.push(Runaway { steps: Steps { from, to }, is_unbroken })
     } else {
       prove every flow: Steps {
         every step in from..to {
@@ -55,7 +60,7 @@ pub fn runaway_steps(meter: Meter, entries: [Entry]) -> List<Int> {
     from = to
   }
 
-  steps
+  (steps, runaways)
 }
 
 spec fn are_read_from(meter: Meter, entries: [Entry]) -> Bool {
@@ -121,17 +126,18 @@ fn counted_in(meter: Meter, entries: [Entry], flow: Steps) -> (List<Int>, Int) {
 
 fn may_count(entry: Entry) -> Bool { entry.is_vacant and entry.permits(:trickle) }
 
-// Follows a flow until it pauses or guests come. It ends with the last fast step that counts.
+// Follows a flow until it pauses or guests come. It ends with the last fast step that counts. The
+// Bool is true if the readings ran out first.
 //
 // A coarse dial stands still between its ticks. So slow steps are a pause only once they leave it a
 // whole tick behind the slowest runaway, or fail to keep up with the least that this one can be.
-fn end_of_flow(meter: Meter, entries: [Entry], from: Int) -> Int {
+fn end_of_flow(meter: Meter, entries: [Entry], from: Int) -> (Int, Bool) {
   proved require are_read_from(meter, entries)
   spec season = facts_of(meter, entries)
   proved require 0 <= from < entries.size and counts(season[from]) and is_running(season[from])
-  claim from < result <= entries.size
-  claim splits_no_flow(season, result)
-  claim every step in from..result { may_run_through(season, meter.tick, from, step) }
+  claim from < result.0 <= entries.size
+  claim splits_no_flow(season, result.0)
+  claim every step in from..result.0 { may_run_through(season, meter.tick, from, step) }
 
   var to = from, slow_from = from, behind = 0, pace = Pace { volume: 0, seconds: 0 }
   for step in from..entries.size {
@@ -151,9 +157,9 @@ fn end_of_flow(meter: Meter, entries: [Entry], from: Int) -> Int {
     invariant every earlier in from..step { may_run_through(season, meter.tick, from, earlier) }
 
     (entry, seconds) = (entries[step], meter.seconds(step))
-    if not entry.is_vacant { break }
+    if not entry.is_vacant { return (to, false) }
     if entry.is_gap {
-      if not meter.keeps_up(Steps.one(step), pace) { break }
+      if not meter.keeps_up(Steps.one(step), pace) { return (to, false) }
       (slow_from, behind) = (step + 1, 0)
       continue
     }
@@ -169,9 +175,9 @@ fn end_of_flow(meter: Meter, entries: [Entry], from: Int) -> Int {
     } else {
       slow_steps = Steps { from: slow_from, to: step + 1 }
       least = Pace { ..pace, volume: pace.volume - meter.tick }
-      if behind >= meter.tick or not meter.keeps_up(slow_steps, least) { break }
+      if behind >= meter.tick or not meter.keeps_up(slow_steps, least) { return (to, false) }
     }
   }
 
-  to
+  (to, true)
 }

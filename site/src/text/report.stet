@@ -1,26 +1,41 @@
 // What the page says about each suspected leak.
 import ../rules/bill { Price, cost }
+import ../rules/clock { minute }
 import ../rules/leaks { Leak }
 import ./wording { Currency, length, liters, moment }
+
+const nonstop_title = "Water running nonstop"
 
 pub data Finding { title: Text, began: Text, loss: Text, pattern: Text, advice: Text }
 
 pub fn Finding.new(leak: Leak, price: Price, currency: Currency) -> Finding {
   Finding {
-    title: if leak.kind == :trickle {
+    title: if leak.nonstop is not none {
+      nonstop_title
+    } else if leak.kind == :trickle {
       "A steady trickle"
     } else {
       "A toilet refilling in the empty house"
     },
     began: "Began {onset(leak)}",
     loss: "{liters(leak.volume)} · {currency.amount(cost(leak.volume, price))}",
-    pattern: "{rhythm(leak)}{outlook(leak, price, currency)}",
+    pattern: "{average(leak)}{rhythm(leak)}{outlook(leak, price, currency)}",
     advice: advice(leak),
   }
 }
 
+// What it's called on the chart and under the table.
+pub fn label(leak: Leak) -> Str {
+  if leak.nonstop is none { leak.kind.account.label } else { nonstop_title }
+}
+
 pub fn onset(leak: Leak) -> Text {
   "{moment(leak.span.start)}{if leak.is_start_known { "" } else { " or earlier" }}"
+}
+
+fn average(leak: Leak) -> Text {
+  pace = leak.nonstop?.pace else return ""
+  "It averaged {liters(pace.volume * minute / pace.seconds)} a minute. "
 }
 
 fn rhythm(leak: Leak) -> Text {
@@ -33,9 +48,15 @@ fn rhythm(leak: Leak) -> Text {
 }
 
 fn outlook(leak: Leak, price: Price, currency: Currency) -> Text {
+  forecast = leak.daily_volume.map(
+    daily => "At that rate, 30 more days cost {currency.amount(cost(30 * daily, price))}."
+  )
+  if leak.nonstop is some(nonstop) and nonstop.is_still_running {
+    return "It was still running at the last reading.{forecast.map(it => " {it}") else ""}"
+  }
+
   if leak.has_stopped { return "It stopped after {moment(leak.span.end)}." }
-  daily = leak.daily_volume else return "It's too soon to tell if it has stopped."
-  "At that rate, 30 more days cost {currency.amount(cost(30 * daily, price))}."
+  forecast else "It's too soon to tell if it has stopped."
 }
 
 fn advice(leak: Leak) -> Str {

@@ -57,7 +57,7 @@ pub view Breakdown() {
     </small>
     for i, leak in leaks.seen_in(project.suspects, project.ledger, focus.steps) key i {
       <small class="onset legend {leak.kind.name}">
-        "{leak.kind.account.label} began {report.onset(leak)}"
+        "{report.label(leak)} began {report.onset(leak)}"
       </small>
     }
   </section>

@@ -4,6 +4,7 @@ import ../detect/flow
 import ../detect/garden
 import ../rules/clock { Span }
 import ../state/project
+import ../text/report
 
 live gaps = flow
   .runs_where(project.readings.all_steps(), step => project.readings.is_gap(step))
@@ -90,8 +91,13 @@ pub view Onsets(window: Span) {
 
   for i, leak in starting key i {
     left = percent(leak.span.start, window)
-    <div class="flag {leak.kind.name}" class.flipped={left > 70.0} style.left="{left}%">
-      if starting.size <= 4 { <span>{leak.kind.account.label}</span> }
+    <div
+      class="flag {leak.kind.name}"
+      class.nonstop={leak.nonstop is not none}
+      class.flipped={left > 70.0}
+      style.left="{left}%"
+    >
+      if starting.size <= 4 { <span>{report.label(leak)}</span> }
     </div>
   }
 }

@@ -1,0 +1,122 @@
+// A runaway may come on top of a trickle, and the ledger keeps their water in one account. To tell
+// them apart, each step is put in a layer, whose leak has all of that step's water. A plain trickle
+// is in layer 0. A runaway is above whatever runs at half its rate or less, and hides it.
+import ./clock { hour }
+import ./ledger { Ledger }
+import ./meter { Pace, Steps }
+
+// A flow that isn't seen for this long has stopped.
+pub const longest_pause = 6 * hour
+
+// How fast the runaways in these steps lost water, on average.
+pub fn runaway_pace(ledger: Ledger, parts: [Steps]) -> Pace {
+  var pace = Pace { volume: 0, seconds: 0 }
+  for part in parts {
+    for step in part.from..part.to {
+      if not ledger.entries[step].is_runaway { continue }
+      pace.volume += ledger.entries[step].share(:trickle)
+      pace.seconds += ledger.meter.seconds(step)
+    }
+  }
+
+  pace
+}
+
+data Flow { steps: Steps, pace: Pace }
+
+// This is positive just if the water ran at over half of the flow's rate, and adds up over steps.
+fn Flow.lead_of(self, volume: Int, seconds: Int) -> i128 {
+  2 * i128(volume) * @pace.seconds - i128(@pace.volume) * seconds
+}
+
+pub fn layers_of(ledger: Ledger) -> List<Int> {
+  claim result.size == ledger.entries.size
+
+  var layers = List.filled(ledger.entries.size, 0)
+  if ledger.runaways.is_empty() { return layers }
+  flows = ledger.runaways
+    .map(it => Flow { steps: it.steps, pace: runaway_pace(ledger, [it.steps]) })
+    .sorted_by(it => it.pace.volume * hour / it.pace.seconds)
+
+  for i, flow in reverse flows {
+    if layers[flow.steps.from] > 0 { continue }
+    layers[flow.steps.from..flow.steps.to].fill(i + 1)
+    for direction in [-1, 1] { spread(ledger, edit layers, flows, flow, direction) }
+  }
+
+  for steps in trickles_left(ledger, layers) { join_if_edges(ledger, edit layers, steps) }
+  layers
+}
+
+// Follows a runaway outward, and adds to its layer whatever runs at over half of its rate.
+fn spread(ledger: Ledger, edit layers: List<Int>, flows: [Flow], flow: Flow, direction: Int) {
+  (meter, layer) = (ledger.meter, layers[flow.steps.from])
+  var step = flow.steps.from, passed = List<Int>(), waited = 0, dry_seconds = 0, lead = i128(0)
+  while 0 <= step + direction < layers.size and waited < longest_pause {
+    step += direction
+    if layers[step] >= layer { continue }
+    (entry, seconds) = (ledger.entries[step], meter.seconds(step))
+    if entry.is_runaway {
+      other = flows.first_where(it => it.steps.has(step)) else panic("each runaway is a flow")
+      if flow.lead_of(other.pace.volume, other.pace.seconds) <= 0 { return }
+      layers[other.steps.from..other.steps.to].fill(layer)
+      (passed, waited, dry_seconds, lead) = ([], 0, 0, 0)
+    } else if entry.permits(:trickle) {
+      // A dial that waits for a tick or two may be counting a slow flow. Any longer is a pause,
+      // which says nothing about the rate.
+      volume = entry.share(:trickle)
+      if volume > 0 or flow.lead_of(2 * meter.tick, dry_seconds) > 0 {
+        lead += flow.lead_of(volume, seconds)
+      }
+
+      dry_seconds = if volume > 0 { 0 } else { dry_seconds + seconds }
+      waited += seconds
+      passed.push(step)
+      if lead > 0 {
+        for fast in passed { layers[fast] = layer }
+        (passed, waited, lead) = ([], 0, 0)
+      }
+    } else if entry.is_gap and not meter.keeps_up(Steps.one(step), flow.pace) {
+      waited += seconds
+    }
+  }
+}
+
+// The steps in which each trickle of layer 0 has water.
+fn trickles_left(ledger: Ledger, layers: [Int]) -> List<List<Int>> {
+  var trickles = List<List<Int>>(), silence = longest_pause
+  for step, entry in ledger.entries {
+    if layers[step] > 0 or entry.is_watering { continue }
+    if entry.share(:trickle) == 0 {
+      silence += ledger.meter.seconds(step)
+      continue
+    }
+
+    if silence >= longest_pause { trickles.push([]) }
+    trickles[trickles.size - 1].push(step)
+    silence = 0
+  }
+
+  trickles
+}
+
+// A runaway begins and ends partway through a step, and a use may touch it. So water that's never
+// more than an hour's readings from one is just its edge, and no trickle.
+fn join_if_edges(ledger: Ledger, edit layers: List<Int>, steps: [Int]) {
+  var nearest = List<Int>()
+  for step in steps {
+    nearest.push(layer_near(layers, step, hour.ceil_div(ledger.meter.spacing)) else return)
+  }
+
+  for i, step in steps { layers[step] = nearest[i] }
+}
+
+fn layer_near(layers: [Int], step: Int, reach: Int) -> Int? {
+  for distance in 1..=reach {
+    for other in [step - distance, step + distance] {
+      if layers.get(other) is some(layer) and layer > 0 { return layer }
+    }
+  }
+
+  none
+}
