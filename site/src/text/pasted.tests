@@ -148,6 +148,29 @@ test "vacant dates come one or two to a line" {
   expect read_vacancies("2026-06-08 to 2026-06-07", :day_first) fails Problem.dates_reversed(1)
 }
 
+table Joiner | text: Str | is_stretch: Bool {
+  space      | " "       | false
+  comma      | ","       | false
+  semicolon  | ";"       | false
+  to         | "to"      | true
+  hyphen     | " - "     | true
+  dash       | "–"       | true
+}
+
+type Joiners = List<Joiner> where 1 <= it.size <= 3
+
+test "the days between two dates are vacant only if the line can't be a list of two" (
+  joiners: Joiners,
+) {
+  (first, last) = each(("2026-06-02", "2026-06-04"), ("6/2/26", "6/4/26"))
+  line = "{first}{joiners.map(it => Text(it.text)).join("")}{last}{each("", ",", " ;")}"
+  if joiners.any(it => it.is_stretch) or joiners.all(it => it == :space) {
+    expect read_vacancies(line, :month_first) == [vacancy("06-02", "06-04")]
+  } else {
+    expect read_vacancies(line, :month_first) fails _
+  }
+}
+
 test "no text makes it panic" (text: Text) {
   _ = read("2026-06-01 00:00,10\n{text}") catch _ { return }
 }
