@@ -19,7 +19,6 @@ On the chart, pinch or scroll with Ctrl to zoom. The arrows, `+`, `-` and `0` mo
 
 - **Should one step of a coarse dial count as a refill?** If the dial counts half liters or more, an ice maker that tips it three times in two days reads just as three top-ups do. Today that's listed as a leak of a few liters, since a miss would be worse.
 - **How slow a trickle should a coarse dial show?** Today it has to move the dial about every two hours. On a dial of cubic feet, 230 L a day isn't listed, and shows only as water in the empty house "for no known reason". Judging by whole days would find it, and date it less well.
-- **Is "2026-06-08, 2026-06-20" two vacant dates, or a stretch?** Today it's a stretch, as two columns of a spreadsheet are. If she meant two dates, her guests' flushes between them are called refills.
 - **What should a reload bring back if new readings didn't fit?** Two years of minutes don't. She's told so, and a reload then shows her old readings with her new vacant dates. It could drop the old readings, or keep the old dates too.
 
 ## Its rules, and what's proved
@@ -82,6 +81,7 @@ On a dial of liters or gallons, read every 1, 15 or 60 minutes, none of the 40 h
 - **A runaway is a leak of its own,** apart from any trickle that runs at half its average rate or less. While it runs it has the trickle's water too, and that time counts neither in the trickle's daily loss nor toward its having stopped. A faster trickle joins it, and so does a faster stretch of a slow one, as when a burst begins before the vacancy does. So does water that's never more than an hour from it, which is taken for its edge. Runaways under six hours apart are one leak, unless one runs at half the other's rate or less.
 - **"Water running nonstop"** is the title of every leak that holds a runaway, and it gives the average over all that it holds. A burst on top of a flow that's a runaway already is part of that runaway, and only raises its average. It's "still running at the last reading" if the runaway is, even across a last gap or watering. A flow that has gone on into a stay is no longer a runaway, so it gets a trickle's forecast.
 - **A refill** is a toilet's fill on a vacant date, or a smaller top-up that keeps recurring then. It takes a labeled toilet, and at least half a liter whatever the tank's size, since less might be an ice maker. While guests are in, top-ups count as the toilet's, so that leak's total is an underestimate. A labeled machine may run two loads in the empty house within a day or so. Fills that keep coming beyond that are left for the toilet. If a dial of liters is read every few seconds, a fill falls into pieces and may not be found.
+- **Vacant dates** come one date or one stretch to a line. Two dates with only a comma or a semicolon between them could be either, so they're refused.
 - **The schedule** is the one that the host gives, by the form or by labeling one run. A trickle's water counts as the garden's during it. A timer that's more than ten minutes out has the rest of its water treated like any other.
 - **"Or earlier"** follows a leak's start if it couldn't have been seen just before then, or for as long as a trickle takes to move the dial twice. The start has no year, so it can be unclear in over a year of readings.
 - **Times** that are marked Z, UTC or GMT, or have a numeric offset, are moved to the house's clock, and the form then names its zone. Any other is taken as written, even "12:00 PDT". Only AM or PM and a zone may follow a time. A meter that runs backward is refused, and so are more than three years of readings.

@@ -17,6 +17,7 @@ pub type Problem =
   | runs_backward(line: Int)
   | too_far(line: Int)
   | bad_dates(line: Int)
+  | dates_listed(line: Int)
   | dates_reversed(line: Int)
 
 pub fn Problem.message(self) -> Text {
@@ -30,6 +31,7 @@ pub fn Problem.message(self) -> Text {
       "The meter runs backward at line {line}. Each line needs its running total."
     :too_far(line) => "Line {line} is over three years after the earliest. Are the years right?"
     :bad_dates(line) => "Line {line} should be a date or two, such as 2026-06-08 to 2026-06-12."
+    :dates_listed(line) => "Line {line} could be two dates or a stretch. Write \"to\" for a stretch, or give each date its own line."
     :dates_reversed(line) => "Line {line} ends before it begins."
   }
 }
@@ -166,23 +168,29 @@ pub fn read_vacancies(text: Str, order: DateOrder?) -> List<Vacancy> fails Probl
   var vacancies = List<Vacancy>()
   for index, line in text.lines() {
     if line.is_blank() { continue }
-    vacancy = read_vacancy(line, order) else fail Problem.bad_dates(index + 1)
-    if vacancy.last < vacancy.first { fail Problem.dates_reversed(index + 1) }
-    vacancies.push(vacancy)
+    vacancies.push(read_vacancy(line.lower_ascii(), index + 1, order))
   }
 
   vacancies
 }
 
-fn read_vacancy(line: Str, order: DateOrder?) -> Vacancy? {
-  var spaced = line.lower_ascii()
+fn read_vacancy(text: Str, line: Int, order: DateOrder?) -> Vacancy fails Problem {
+  var spaced = Text(text)
   for joiner in ["to", " - ", "–", ",", ";"] { spaced = spaced.replace(joiner, " ") }
   words = spaced.words().list()
-  if words.size is not 1..=2 { return none }
-  Vacancy {
-    first: try read_date(words[0], order),
-    last: try read_date(words[words.size - 1], order),
-  }
+  if words.size is not 1..=2 { fail Problem.bad_dates(line) }
+  first = read_date(words[0], order) else fail Problem.bad_dates(line)
+  last = read_date(words[words.size - 1], order) else fail Problem.bad_dates(line)
+  if words.size == 2 and is_a_list(text, words[0], words[1]) { fail Problem.dates_listed(line) }
+  if last < first { fail Problem.dates_reversed(line) }
+  Vacancy { first, last }
+}
+
+// Whether only a comma or a semicolon joins two of a line's words.
+fn is_a_list(text: Str, first: Str, second: Str) -> Bool {
+  rest = text.cut_text(first).1 else panic("the word came from this line")
+  joiner = rest.cut_text(second).0.trim()
+  not joiner.is_empty() and joiner.bytes.all(it => it is ',' | ';' or it.is_space())
 }
 
 pub fn write_vacancies(vacancies: [Vacancy]) -> Text {

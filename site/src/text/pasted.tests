@@ -137,7 +137,7 @@ test "the calendar's first and last days don't make it panic" {
 }
 
 test "vacant dates come one or two to a line" {
-  text = "2026-06-08 to 2026-06-12\n\n20/6/2026\n1/7/26 - 3/7/26\n2026-08-01,2026-08-02"
+  text = "2026-06-08 to 2026-06-12\n\n20/6/2026\n1/7/26 - 3/7/26\n2026-08-01\t2026-08-02"
   vacancies = read_vacancies(text, :day_first)
   expect vacancies == [
     vacancy("06-08", "06-12"), vacancy("06-20", "06-20"), vacancy("07-01", "07-03"),
@@ -167,7 +167,7 @@ test "the days between two dates are vacant only if the line can't be a list of 
   if joiners.any(it => it.is_stretch) or joiners.all(it => it == :space) {
     expect read_vacancies(line, :month_first) == [vacancy("06-02", "06-04")]
   } else {
-    expect read_vacancies(line, :month_first) fails _
+    expect read_vacancies(line, :month_first) fails Problem.dates_listed(1)
   }
 }
 
