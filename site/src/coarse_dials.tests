@@ -1,0 +1,32 @@
+// A slow trickle may not move a coarse dial often enough to be found.
+import test_tabs { BrowserTab, css, open_tab }
+import ./helpers { at }
+import ./page_helpers { headline, liters }
+
+with test_tabs
+
+// Four vacant days of hourly readings.
+fn open_hourly(unit: Str, total_at: fn(Int) -> Text) -> BrowserTab {
+  lines = List.filled_by(
+    97,
+    i => "{Moment.from_seconds(at("06-01 00:00") + 3600 * i)},{total_at(i)}".replace("Z", ""),
+  )
+  tab = open_tab("/")
+  tab.click("Paste readings")
+  tab.paste("Meter readings", lines.join("\n"))
+  tab.type("The meter counts", unit)
+  tab.type("Vacant dates", "2026-06-01 to 2026-06-04")
+  tab.click("Look for leaks")
+  tab
+}
+
+fn dial_notes(tab: BrowserTab) -> List<Text> { tab.texts(css(".caveats .coarse-dial")) }
+
+test "a dial of cubic feet comes with a note on the trickles that it may hide" {
+  tab = open_hourly("Cubic feet", hours => "{1000 + hours / 3}")
+  expect headline(tab) == "No leak found so far" and liters(tab)[0] == "Unexplained | 906.14"
+  expect dial_notes(tab)
+    == ["The dial moves in steps of 28.3 L, so a trickle of under 340 L a day may not be listed."]
+  tab.click("Sample")
+  expect dial_notes(tab) == []
+}
