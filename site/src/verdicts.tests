@@ -155,7 +155,7 @@ test "a flood in the empty house is pointed out, though the logger was down" {
 
 // The whole liters that the cards beside the headline say were lost, or flowed.
 fn liters_pointed_out(tab: BrowserTab) -> Int {
-  tab.texts(css(".suspect strong, .caveats p")).sum(text => {
+  tab.texts(css(".suspect strong, .caveats p:not(.coarse-dial)")).sum(text => {
     (figure, rest) = text.cut_text(" L ")
     if rest is none { return 0 }
     figure.replace(",", "").cut('.').0.to_int() else panic("that isn't an amount")

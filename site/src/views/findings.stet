@@ -9,6 +9,11 @@ import ../state/project
 import ../text/report { Finding }
 import ../text/wording
 
+// A trickle has to move the dial about every two hours to be found. On a dial that's no coarser
+// than this, the slowest trickle of all does.
+const fewest_daily_ticks = 12
+const coarsest_fine_tick = 2000
+
 action copy_note() {
   skip if running
 
@@ -66,11 +71,14 @@ view Caveats() {
   live unread = find_unread(project.ledger)
   live has_odd_water = @stray is not none or @unread is not none
   live is_coarse = project.readings.spacing > 5 * minute
+  live tick = project.readings.tick
+  live has_coarse_dial = @tick > coarsest_fine_tick
   live is_brief = project.season.seconds() < day
+  live has_rough_readings = @is_coarse or @has_coarse_dial or @is_brief
   live is_never_vacant = not project.ledger.entries.any(it => it.is_vacant)
   live lacks_toilet = not project.labels.any(it => it.fixture == :toilet)
 
-  if not (@is_coarse or @is_brief or @is_never_vacant or @lacks_toilet or @has_odd_water) { return }
+  if not (@has_rough_readings or @is_never_vacant or @lacks_toilet or @has_odd_water) { return }
   <aside class="card caveats">
     if @stray is some(stray) {
       <p>
@@ -98,6 +106,12 @@ view Caveats() {
     } else if @is_coarse {
       <p>
         "The readings are {wording.length(project.readings.spacing)} apart, so one fixture may be taken for another."
+      </p>
+    }
+    if @has_coarse_dial {
+      <p class="coarse-dial">
+        "The dial moves in steps of {wording.liters(@tick)}, "
+        "so a trickle of under {wording.liters(fewest_daily_ticks * @tick)} a day may not be listed."
       </p>
     }
     if @is_brief {
