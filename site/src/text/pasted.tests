@@ -26,6 +26,14 @@ test "a total with a decimal comma is read whole, when only a space comes before
   ]
 }
 
+test "a spreadsheet's no-break space before PM is a space" {
+  space = each("\u{202f}", "\u{a0}")
+  expect read("6/1/2026 11:58{space}PM,5\n6/1/2026 11:59{space}PM,11") == [
+    Reading { at: at("06-01 23:58"), total: 5000 },
+    Reading { at: at("06-01 23:59"), total: 11_000 },
+  ]
+}
+
 type Wait = Int where 1 <= it <= 200_000
 
 test "readings that are written out are read back to the second and the milliliter" (
