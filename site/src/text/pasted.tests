@@ -81,6 +81,19 @@ test "every way to write the time goes with every separator and every way to wri
     == [Reading { at: at("06-01 17:30"), total }, Reading { at: at("06-01 17:31"), total }]
 }
 
+test "no-break spaces are spaces anywhere in a date and time, but never part of a total" {
+  (clock, separator) = (clocks[each(0..clocks.size)], each(" ", "\t", ";", ","))
+  space = each("\u{202f}", "\u{a0}")
+  times = ["30", "31"].map(it => " 6/1/2026 {clock.replace("*", it)} ".replace(" ", space))
+  expect read(times.map(it => "{it}{separator}5").join("\n")) == [
+    Reading { at: at("06-01 17:30"), total: 5000 },
+    Reading { at: at("06-01 17:31"), total: 5000 },
+  ]
+  expect read(times.map(it => "{it}{separator}48{space}213").join("\n")) fails _
+  expect read_vacancies("6/2/26 - 6/4/26 \n ".replace(" ", space), :month_first)
+    == [vacancy("06-02", "06-04")]
+}
+
 test "a figure or a word that's left over after the time is never ignored" {
   (clock, extra) = (clocks[each(0..clocks.size)], each("1", "48", "482", "p.m."))
   expect read("2026-06-01 {clock.replace("*", "30")} {extra};113") fails Problem.bad_time(1)
