@@ -83,7 +83,7 @@ On a dial of liters or gallons, read every 1, 15 or 60 minutes, none of the 40 h
 - **Vacant dates** come one date or one stretch to a line. Two dates with only a comma or a semicolon between them could be either, so they're refused.
 - **The schedule** is the one that the host gives, by the form or by labeling one run. A trickle's water counts as the garden's during it. A timer that's more than ten minutes out has the rest of its water treated like any other.
 - **"Or earlier"** follows a leak's start if it couldn't have been seen just before then, or for as long as a trickle takes to move the dial twice. The start has no year, so it can be unclear in over a year of readings.
-- **Times** that are marked Z, UTC or GMT, or have a numeric offset, are moved to the house's clock, and the form then names its zone. Any other is taken as written, even "12:00 PDT". Only AM or PM and a zone may follow a time. A meter that runs backward is refused, and so are more than three years of readings.
+- **Times** that are marked Z, UTC or GMT, or have a numeric offset, are moved to the house's clock, and the form then names its zone. Any other is taken as written, even "12:00 PDT". Only AM or PM and a zone may follow a time, and a no-break space is read as a space. A meter that runs backward is refused, and so are more than three years of readings.
 - **The house's zone** starts as the browser's, and is remembered. It applies as readings are pasted, so saved ones don't move. The zones' rules are built into the page, which has to be rebuilt with a newer Stet when a country changes them.
 - **An hour that the house's clocks repeat** becomes a gap. If the first or last reading is in it, that's shown at the hour's edge, so its water is kept. On sparse readings the gap may take in one more wait, and readings that leave just two have no gap. An hour that's logged twice early on a Sunday in March, April, October or November is a gap whatever the zone.
 - **An hour that the clocks skip** looks like a gap with hardly any water, so a runaway needs its two hours on one side of it. A watering that runs across it ends an hour later than its schedule says.

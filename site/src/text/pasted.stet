@@ -73,7 +73,7 @@ pub fn read_meter(text: Str, notation: Notation, house: Zone) -> Pasted fails Pr
 
 fn read_rows(text: Str, notation: Notation, house: Zone) -> List<Row> fails Problem {
   var rows = List<Row>()
-  for index, line in text.lines() {
+  for index, line in with_plain_spaces(text).lines() {
     cells = cells_of(line)
     first = cells.first() else continue
     is_heading = rows.is_empty() and not first[0].is_digit()
@@ -82,6 +82,9 @@ fn read_rows(text: Str, notation: Notation, house: Zone) -> List<Row> fails Prob
 
   rows
 }
+
+// Spreadsheets write no-break spaces in dates and times.
+fn with_plain_spaces(text: Str) -> Text { text.replace("\u{a0}", " ").replace("\u{202f}", " ") }
 
 // The cells of a line that aren't blank.
 fn cells_of(line: Str) -> List<Text> {
@@ -166,7 +169,7 @@ fn may_repeat(at: Int) -> Bool {
 
 pub fn read_vacancies(text: Str, order: DateOrder?) -> List<Vacancy> fails Problem {
   var vacancies = List<Vacancy>()
-  for index, line in text.lines() {
+  for index, line in with_plain_spaces(text).lines() {
     if line.is_blank() { continue }
     vacancies.push(read_vacancy(line.lower_ascii(), index + 1, order))
   }
