@@ -15,11 +15,6 @@ A web page that takes a rental home's meter readings apart into showers, flushes
 
 On the chart, pinch or scroll with Ctrl to zoom. The arrows, `+`, `-` and `0` move it too, and Enter selects what's in view.
 
-## Open questions
-
-- **Should one step of a coarse dial count as a refill?** If the dial counts half liters or more, an ice maker that tips it three times in two days reads just as three top-ups do. Today that's listed as a leak of a few liters, since a miss would be worse.
-- **What should a reload bring back if new readings didn't fit?** Two years of minutes don't. She's told so, and a reload then shows her old readings with her new vacant dates. It could drop the old readings, or keep the old dates too.
-
 ## Its rules, and what's proved
 
 The code that recognizes fixtures and leaks is guesswork. It can only ask a ledger to assign water, and the rules are proved of the ledger, so they hold whatever it guesses. A *step* is the time from one reading to the next.
@@ -81,6 +76,9 @@ On a dial of liters or gallons, read every 1, 15 or 60 minutes, none of the 40 h
 - **"Water running nonstop"** is the title of every leak that holds a runaway, and it gives the average over all that it holds. A burst on top of a flow that's a runaway already is part of that runaway, and only raises its average. It's "still running at the last reading" if the runaway is, even across a last gap or watering. A flow that has gone on into a stay is no longer a runaway, so it gets a trickle's forecast.
 - **A refill** is a toilet's fill on a vacant date, or a smaller top-up that keeps recurring then. It takes a labeled toilet, and at least half a liter whatever the tank's size, since less might be an ice maker. While guests are in, top-ups count as the toilet's, so that leak's total is an underestimate. A labeled machine may run two loads in the empty house within a day or so. Fills that keep coming beyond that are left for the toilet. If a dial of liters is read every few seconds, a fill falls into pieces and may not be found.
 - **Vacant dates** come one date or one stretch to a line. Two dates with only a comma or a semicolon between them could be either, so they're refused.
+- **One step of a coarse dial can count as a refill.** If the dial counts half liters or more, an ice maker that tips it three times in two days reads just as three top-ups do. That's listed as a leak of a few liters, since a miss would be worse.
+- **On a logger that writes only on change, hours of frequent uses may show as a trickle,** since no reading shows the still water between them.
+- **A reload shows the old readings if new ones didn't fit** in the browser's storage, as two years of minutes don't. The host is told so when she pastes them, and her new vacant dates are kept.
 - **The schedule** is the one that the host gives, by the form or by labeling one run. A trickle's water counts as the garden's during it. A timer that's more than ten minutes out has the rest of its water treated like any other.
 - **"Or earlier"** follows a leak's start if it couldn't have been seen just before then, or for as long as a trickle takes to move the dial twice. The start has no year, so it can be unclear in over a year of readings.
 - **Times** that are marked Z, UTC or GMT, or have a numeric offset, are moved to the house's clock, and the form then names its zone. Any other is taken as written, even "12:00 PDT". Only AM or PM and a zone may follow a time, and a no-break space is read as a space. A meter that runs backward is refused, and so are more than three years of readings.
