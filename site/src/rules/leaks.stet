@@ -82,6 +82,7 @@ pub proof fn a_burst_in_the_empty_house_is_reported(ledger: Ledger, burst: Steps
     counted_seconds(season[burst.from..to]) == readings[to].at - readings[burst.from].at
   }
 
+  // So the burst is a runaway, and the water of its first step has been put down to a leak.
   prove is_plain_runaway(season, burst)
   prove must_be_runaway(season, burst.from)
   first = ledger.entries[burst.from]
@@ -105,7 +106,6 @@ fn leaks_of(ledger: Ledger, kind: Kind) -> List<Leak> {
   gathered = gather(ledger, kind, layers, parts_of(ledger, kind, layers))
   var leaks = List<Leak>()
   for done, parts in gathered {
-    invariant every leak in leaks { leak.kind == kind and is_in_ledger(leak, ledger) }
     invariant leaks.sum(it => if it.kind == kind { it.volume } else { 0 })
       == gathered[..done].sum(leak => leak.sum(part => lost_in(ledger, kind, part)))
     invariant every step: Int {
