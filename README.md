@@ -8,10 +8,11 @@ A web page that takes a rental home's meter readings apart into showers, flushes
 
 ## Using it
 
-1. **Try a sample season**, or **Paste readings**: a time and the meter's running total on each line, the house's time zone, and the dates when the house was empty. A reading a minute works best.
+1. **Try a sample season**, or **Paste readings**: the meter's export as it comes, the house's time zone, and the dates when the house was empty. Say whether the amounts are running totals or usage, and which column is which if it asks. A reading a minute works best.
 2. Under **House and price**, give the garden timer's schedule and the price of water.
 3. Label one use of each fixture. Click a day and then a spike, or drag across a machine's whole cycle, or press **Find one** to be offered a likely example. A second toilet or shower can have a label of its own.
 4. Suspected leaks are at the top, with when they began. Select any stretch for its liters and cost by fixture. **Taken apart** gives each fixture its own lane.
+5. To see whether a repair held, paste the next export and leave **Add to my readings** chosen.
 
 On the chart, pinch or scroll with Ctrl to zoom. The arrows, `+`, `-` and `0` move it too, and Enter selects what's in view.
 
@@ -68,6 +69,11 @@ On a dial of liters or gallons, read every 1, 15 or 60 minutes, none of the 40 h
 ## Limits, and choices that the brief left open
 
 - **A gap** is a wait of over 1½ times the usual one between readings, which is the median. Up to 90 seconds never is, and over 90 minutes always is. So a logger that writes only when the dial moves has many gaps. No leak can be seen in one, so a note beside the headline gives their water, and points to the wettest gap in the empty house, or else the wettest of all.
+- **Columns** are asked for when lines hold more than a time and an amount. The time starts as the first column that holds one, which may be a date with its time in the next. The amount starts as the only other column of numbers, and has to be chosen if there are several. Blank cells keep their places, and 24:00 is the day's end. The form remembers the unit, date order, number style and kind of amount, and the columns while the headings are the same.
+- **A line whose amount has no digit is skipped,** and the preview counts it. A bad time, a bad number, or an amount that a stray comma has split is refused.
+- **A usage line** covers the wait until the next line, or since the one before. If there's no such line, or that wait is over 1½ times the usual one, it covers one usual wait. Usage is added up from zero, before any rounding. In an hour that the clocks repeat, every line's water goes to that hour's gap. Elsewhere a line given twice counts once, and two amounts for one time are refused.
+- **Unmeasured time** is what no usage line covers. However short, it's drawn as a gap, and holds no water. A note beside the headline gives its length in all, and points to the longest stretch. A trickle or a runaway carries on across ten unmeasured minutes or less. Across more, each side has to qualify by itself. It never counts toward a leak's hours, its rate, or its having stopped.
+- **Added readings** may come before, after or among the saved ones, and give the same answers as one paste of them all. Adding is refused, and changes nothing, if a line contradicts a saved one, makes the meter run backward or brings the whole to over three years, or if the amounts aren't of the saved kind. Readings that were saved before there were kinds are running totals. **Where two pieces meet inside a repeated hour, adding may be refused.**
 - **The dial's step** isn't asked for. It's taken to be the least by which any two steps' water differs, or differs from none, leaving out 10 mL or less. Readings with very few uses can make it seem larger than it is. If it's over 2 L, a note beside the headline gives it, and says that a trickle of under twelve steps a day may not be listed.
 - **A trickle** is at least a liter an hour, for about six hours or more. One that's too slow to move a coarse dial every hour has to be seen in eight hours, at night or on vacant dates. On hourly readings, or a dial that counts whole gallons, a leaking toilet shows as one or more trickles.
 - **A trickle carries on across a gap** only if the meter moved in it by at least half of what the trickle would have lost, allowing one step of the dial. If its rate differs on the two sides, the slower one counts. Any other gap shows that it wasn't running, so each side has to qualify by itself. A trickle is listed as stopped, and what follows as another, after six hours without it, and such gaps count toward those.
