@@ -71,7 +71,13 @@ fn read_time(text: Str) -> Stamp? {
   }
 
   seconds = if parts.size == 3 { try parts[2].parse_digits(10) } else { 0 }
-  at = try seconds_in(hours, try parts[1].parse_digits(10), seconds)
+  minutes = try parts[1].parse_digits(10)
+  at = if (hours, minutes, seconds) == (24, 0, 0) {
+    day
+  } else {
+    try seconds_in(hours, minutes, seconds)
+  }
+
   with_zone(at, if is_am or is_pm { rest[2..].trim() } else { rest })
 }
 

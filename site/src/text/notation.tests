@@ -33,6 +33,12 @@ test in_london {
   "7/15/2026 1:00 PM GMT+2"              => at("07-15 12:00")
   "2026-03-29 00:59 GMT"                 => at("03-29 00:59")
   "2026-03-29 01:00 GMT"                 => at("03-29 02:00")
+  "2026-07-15 24:00"                     => at("07-16 00:00")
+  "2026-07-31T24:00:00Z"                 => at("08-01 01:00")
+  "2026-07-15 24:01"                     => none
+  "2026-07-15 24:00:01"                  => none
+  "2026-07-15 24:00 PM"                  => none
+  "2026-07-15 12:00+24:00"               => none
   "2026-07-15 12:00+"                    => none
   "2026-07-15 12:00+02:60"               => none
   "2026-07-15 12:00 -48213"              => none

@@ -1,6 +1,6 @@
 // Reads the readings and the vacant dates that a host pastes.
 import csv
-import time { Date }
+import time
 import zone { Zone }
 import ../rules/clock { Span, day, day_of, hour, since_midnight }
 import ../rules/house { Vacancy, weekday_of }
@@ -163,7 +163,7 @@ fn drop_repeated_hours(edit rows: List<Row>) {
 }
 
 fn may_repeat(at: Int) -> Bool {
-  month = Date.from_day_number(day_of(at)).month
+  month = time.date(Moment.from_seconds(at)).month
   weekday_of(day_of(at)) == 6 and since_midnight(at) < 4 * hour and month is 3 | 4 | 10 | 11
 }
 

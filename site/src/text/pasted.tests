@@ -155,6 +155,7 @@ test "the calendar's first and last days don't make it panic" {
   house = each("Pacific/Kiritimati", "America/Los_Angeles")
   (date, offset) = (each("0000-01-01", "9999-12-31"), each("+23:59", "-23:59"))
   expect read("{date} 00:00{offset},1\n{date} 23:59{offset},0", house: house) fails _
+  expect read("{date} 00:00,1\n{date} 24:00,0", house: house) fails _
 }
 
 test "vacant dates come one or two to a line" {
