@@ -41,6 +41,9 @@ const most_milliliters = 1_000_000_000_000
 const clock_marks = ascii_set("0123456789:.")
 const offset_marks = ascii_set("0123456789:")
 
+// Spreadsheets write no-break spaces in dates and times.
+pub fn with_plain_spaces(text: Str) -> Text { text.replace("\u{a0}", " ").replace("\u{202f}", " ") }
+
 // With no `order`, the year has to come first.
 pub fn read_date(text: Str, order: DateOrder?) -> Date? {
   dashed = text.replace("/", "-").replace(".", "-")

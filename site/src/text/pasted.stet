@@ -1,11 +1,11 @@
 // Reads the readings and the vacant dates that a host pastes.
-import csv
 import time
 import zone { Zone }
 import ../rules/clock { Span, day, day_of, hour, since_midnight }
 import ../rules/house { Vacancy, weekday_of }
 import ../rules/meter { Meter, Reading, follows }
-import ./notation { DateOrder, Notation, read_date }
+import ./notation { DateOrder, Notation, read_date, with_plain_spaces }
+import ./sheet { Sheet, begins_with_digit, has_digit }
 import ./zones
 
 pub type Problem =
@@ -42,10 +42,11 @@ const longest_season = 3 * 366 * day
 data Row { line: Int, reading: Reading, was_moved: Bool }
 
 // A time that gives its zone is moved to the house's clock.
-pub data Pasted { meter: Meter, has_moved_times: Bool }
+pub data Pasted { meter: Meter, has_moved_times: Bool, skipped_count: Int }
 
-pub fn read_meter(text: Str, notation: Notation, house: Zone) -> Pasted fails Problem {
-  var rows = read_rows(text, notation, house)
+pub fn read_meter(export: Sheet, notation: Notation, house: Zone) -> Pasted fails Problem {
+  var rows = export.rows.filter_map(row => read_row(row, notation, house))
+  skipped_count = export.rows.size - rows.size
   if rows.all(row => row.reading == rows[0].reading) { fail Problem.too_few }
   has_moved_times = rows.any(row => row.was_moved)
   rows.sort_by(row => row.reading.at)
@@ -68,52 +69,20 @@ pub fn read_meter(text: Str, notation: Notation, house: Zone) -> Pasted fails Pr
 
   var meter = Meter.of(readings) else fail Problem.too_few
   for repeat in repeats { widen_to_a_gap(edit meter, repeat) }
-  Pasted { meter, has_moved_times }
+  Pasted { meter, has_moved_times, skipped_count }
 }
 
-fn read_rows(text: Str, notation: Notation, house: Zone) -> List<Row> fails Problem {
-  var rows = List<Row>()
-  for index, line in with_plain_spaces(text).lines() {
-    cells = cells_of(line)
-    first = cells.first() else continue
-    is_heading = rows.is_empty() and not first[0].is_digit()
-    if not is_heading { rows.push(read_row(cells, index + 1, notation, house)) }
+// This is none for a line that's skipped, because its amount has no digit.
+fn read_row(row: sheet.Row, notation: Notation, house: Zone) -> Row? fails Problem {
+  (line, when, amount) = (row.line, row.cell(0), row.cell(1))
+  stamp = notation.read_moment(when) else {
+    // A line of words, such as a footer, makes no attempt at a time.
+    if not has_digit(amount) and not begins_with_digit(when) { return none }
+    fail Problem.bad_time(line)
   }
 
-  rows
-}
-
-// Spreadsheets write no-break spaces in dates and times.
-fn with_plain_spaces(text: Str) -> Text { text.replace("\u{a0}", " ").replace("\u{202f}", " ") }
-
-// The cells of a line that aren't blank.
-fn cells_of(line: Str) -> List<Text> {
-  separator: csv.Separator = if line.has('\t') { '\t' } else if line.has(';') { ';' } else { ',' }
-  if not line.has(separator) or (separator == ',' and has_time_and_figure(line.cut(',').0)) {
-    (moment, total) = line.trim().cut_last(' ')
-    return trimmed([moment, total else ""])
-  }
-
-  rows = csv.rows(line, separator) catch _ { return trimmed([line]) }
-  trimmed(rows.first() else return [])
-}
-
-// A comma that comes after this is part of the total.
-fn has_time_and_figure(text: Str) -> Bool {
-  (moment, some(figure)) = text.trim().cut_last(' ') else return false
-  moment.has(':') and figure.bytes.all(it => it.is_digit() or it == '.')
-}
-
-fn trimmed(cells: [Text]) -> List<Text> {
-  cells.map(cell => Text(cell.trim())).filter(cell => not cell.is_empty())
-}
-
-// The date and the time may share a cell, or have one each.
-fn read_row(cells: [Text], line: Int, notation: Notation, house: Zone) -> Row fails Problem {
-  time_cells = if cells[0].has(':') { 1 } else { min(2, cells.size) }
-  stamp = notation.read_moment(cells[..time_cells].join(" ")) else fail Problem.bad_time(line)
-  if cells.size > time_cells + 1 { fail Problem.extra_column(line) }
-  amount = cells.get(time_cells) else fail Problem.bad_amount(line)
+  if row.cells.size > 2 { fail Problem.extra_column(line) }
+  if not has_digit(amount) { return none }
   total = notation.read_milliliters(amount) else fail Problem.bad_amount(line)
   reading = Reading { at: stamp.on_clock_of(house), total }
   Row { line, reading, was_moved: stamp.offset is not none }

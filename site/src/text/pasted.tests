@@ -1,7 +1,7 @@
 import ../helpers { at, vacancy, zone_named }
 
 fn read(text: Str, style: Notation = Notation {}, house: Str = "UTC") -> List<Reading> {
-  read_meter(text, style, zone_named(house)).meter.readings
+  read_meter(Sheet(text), style, zone_named(house)).meter.readings
 }
 
 test "readings may have a heading, any separator, repeats and any order" {
@@ -103,12 +103,28 @@ test "a mistake is reported with its line" {
   start = "time,total\n2026-06-01 00:00,10\n"
   expect read(start) fails Problem.too_few
   expect read("{start}noon,11") fails Problem.bad_time(3)
-  expect read("{start}2026-06-01 00:01,lots") fails Problem.bad_amount(3)
-  expect read("{start}2026-06-01 00:01,") fails Problem.bad_amount(3)
+  expect read("{start}2026-06-31 00:01,unavailable") fails Problem.bad_time(3)
+  expect read("{start}2026-06-01 00:01|11") fails Problem.bad_time(3)
+  expect read("{start}2026-06-01 00:01,1o") fails Problem.bad_amount(3)
+  expect read("{start}2026-06-01 00:01,-11") fails Problem.bad_amount(3)
   expect read("{start}2026-06-01 00:01,11,5") fails Problem.extra_column(3)
   expect read("{start}2026-06-01 00:00,11") fails Problem.same_time(3)
   expect read("{start}2026-06-01 00:01,9") fails Problem.runs_backward(3)
   expect read("{start}2062-06-01 00:01,11") fails Problem.too_far(3)
+}
+
+test "a line whose amount has no digit is skipped, and counted" {
+  line = each(
+    "2026-06-01 00:01,lots",
+    "2026-06-01 00:01,",
+    "2026-06-01 00:01",
+    "2026-06-01 00:01 unavailable",
+    "6/1/2026\t00:01\t--",
+    "End of report",
+  )
+  text = "2026-06-01 00:00,10\n{line}\n\n2026-06-01 00:02,11"
+  found = read_meter(Sheet(text), Notation {}, zone_named("UTC"))
+  expect found.skipped_count == 1 and found.meter.readings.map(it => it.total) == [10_000, 11_000]
 }
 
 test "the hour that repeats when the clocks go back is left out, and its water kept" {
@@ -142,7 +158,7 @@ test "every zone's repeated time is one gap, with all of its water, at any usual
       now = change
       if back_by <= 0 { continue }
       lines = List.filled_by(480 / apart + 1, i => "{change + 1m * (i * apart - 240)},{i}")
-      meter = read_meter(lines.join("\n"), Notation {}, house).meter
+      meter = read_meter(Sheet(lines.join("\n")), Notation {}, house).meter
       gaps = List.filled_by(meter.step_count(), i => i).filter(step => meter.is_gap(step))
       expect gaps.size == 1 and meter.volume(gaps[0]) * apart * 60 >= 2000 * back_by
       expect meter.readings[meter.step_count()].total - meter.readings[0].total

@@ -7,6 +7,7 @@ import widgets/dialog
 import ../state/project
 import ../text/notation { DateOrder, DecimalMark, Notation, Unit }
 import ../text/pasted { Pasted }
+import ../text/sheet { Sheet }
 import ../text/wording
 import ../text/zones
 import ./vacant_dates { VacantDates, VacantDatesField }
@@ -16,20 +17,33 @@ const most_bytes_shown = 200_000
 
 type Preview = blank | read(Pasted) | refused(Text)
 
-fn Preview.new(text: Str, style: Notation, zone_name: Str) -> Preview {
+fn Preview.new(export: Sheet, style: Notation, zone_name: Str) -> Preview {
   house = tzdata.load(zone_name)
     else return :refused("Choose the house's time zone from the list. Try the nearest large city.")
 
-  if text.is_blank() { return :blank }
-  :read(pasted.read_meter(text, style, house) catch problem { return :refused(problem.message()) })
+  if export.heading_count == 0 and export.rows.is_empty() { return :blank }
+  :read(pasted.read_meter(export, style, house) catch problem {
+    return :refused(problem.message())
+  })
 }
 
-fn summary(readings: Pasted, zone_name: Str) -> Text {
+fn summary(export: Sheet, readings: Pasted, zone_name: Str) -> Text {
   meter = readings.meter
   used = meter.readings[meter.step_count()].total - meter.readings[0].total
   "{meter.readings.size.with_commas()} readings, {wording.length(meter.spacing)} apart. "
     + "{wording.liters(used)} in all, over {wording.period(meter.span_of(meter.all_steps()))}."
+    + left_out(export.heading_count, readings.skipped_count)
     + if readings.has_moved_times { " Times were moved to the clock in {zone_name}." } else { "" }
+}
+
+fn left_out(headings: Int, skipped: Int) -> Text {
+  var counts = List<Text>()
+  if headings > 0 { counts.push(headings.with_noun("heading", "headings")) }
+  if skipped > 0 {
+    counts.push(skipped.with_noun("skipped line", "skipped lines"))
+  }
+
+  if counts.is_empty() { "" } else { " That leaves out {counts.join(" and ")}." }
 }
 
 pub view ReadingsDialog(on.close) {
@@ -39,7 +53,8 @@ pub view ReadingsDialog(on.close) {
   var vacant_text = pasted.write_vacancies(@opened_vacancies)
   var opened_zone = project.own_zone else locale.zone_name() else ""
   var zone_name = @opened_zone
-  live preview = Preview(@text, @style, @zone_name)
+  live export = Sheet(@text)
+  live preview = Preview(@export, @style, @zone_name)
   live dates = VacantDates(@vacant_text, @style.date_order)
 
   fn submit() {
@@ -61,7 +76,7 @@ pub view ReadingsDialog(on.close) {
           "Give a time and the meter's running total on each line. A reading a minute works best."
         </p>
         :read(readings) => <p class="alert success" role="status">
-          {summary(readings, @zone_name)}
+          {summary(@export, readings, @zone_name)}
         </p>
         :refused(why) => <p class="alert danger" role="alert">{why}</p>
       }

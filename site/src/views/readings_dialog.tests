@@ -62,3 +62,15 @@ test "readings are shown even if there's no room to save them" {
   paste(tab, two_days())
   expect breakdown(tab) == unlabeled
 }
+
+test "the preview counts the headings and the skipped lines" {
+  tab = open_tab("/")
+  tab.click("Paste readings")
+  tab.paste(
+    "Meter readings",
+    "time,m3\n2026-06-01 00:00,5\n2026-06-01 00:01,unavailable\ntime,m3\n2026-06-01 00:02,6",
+  )
+  expect tab.is_visible(
+    "2 readings, 2 minutes apart. 1.0 L in all, over Mon Jun 1, 00:00 – 00:02. That leaves out 2 headings and 1 skipped line."
+  )
+}
