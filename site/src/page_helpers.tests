@@ -47,6 +47,31 @@ pub fn paste(tab: BrowserTab, readings: Str, vacant: Str = "2026-06-02") {
   tab.click("Look for leaks")
 }
 
+// Opens the form, and puts readings in it.
+pub fn offer(tab: BrowserTab, readings: Str) {
+  tab.click("Paste readings")
+  tab.paste("Meter readings", readings)
+}
+
+// What the form says of the readings that are in it.
+pub fn preview(tab: BrowserTab) -> Text { tab.texts(css("dialog p.alert")).join("") }
+
+pub const sensor_export = """
+  entity_id,state,last_changed
+  sensor.water,1000,2026-06-01T00:00:00Z
+  sensor.water,1006,2026-06-01T00:01:00Z
+  sensor.water,1006,2026-06-01T00:02:00Z
+  sensor.water,unavailable,2026-06-01T00:03:00Z
+  sensor.water,1010.5,2026-06-01T00:04:00Z
+  """
+
+pub const utility_export = """
+  Meter,Date,Time,Note,Reading,Usage
+  77,6/1/2026,23:58,,1000,0
+  77,6/1/2026,23:59,checked,1002,2
+  77,6/1/2026,24:00,,1005,3
+  """
+
 pub fn open_two_days() -> BrowserTab {
   tab = open_tab("/")
   paste(tab, two_days())

@@ -6,6 +6,8 @@ import ../rules/house { Vacancy }
 import ../rules/leaks { find_leaks }
 import ../rules/meter { Meter, Reading }
 import ../sample
+import ../text/notation { Notation }
+import ../text/sheet { Choice }
 import ./saved { Notes, PackedReadings, Source }
 
 // This stands in while nothing is open, and is never shown.
@@ -21,6 +23,8 @@ pub live source = @saved_source.value
 pub live has_own_readings = not @own_readings.value.seconds.is_empty()
 pub live own_vacancies = @own_notes.value.house.vacancies
 pub live own_zone = @own_notes.value.zone
+pub live own_notation = @own_notes.value.notation
+pub live own_columns = @own_notes.value.columns
 
 pub live readings = match @source {
   :nothing => idle_meter
@@ -53,6 +57,14 @@ pub fn open_readings(meter: Meter, opened: [Vacancy], edited: [Vacancy]) {
 // A form that left the zone as it was doesn't undo another tab's choice.
 pub fn remember_zone(opened: Str, edited: Str) {
   @own_notes.change(it => if edited != opened or it.zone is none { it.zone = Text(edited) })
+}
+
+// Columns with no headings aren't remembered, since nothing would show that an export is like it.
+pub fn remember_style(notation: Notation, columns: Choice) {
+  @own_notes.change(it => {
+    it.notation = notation
+    if columns.headings.any(heading => not heading.is_empty()) { it.columns = columns }
+  })
 }
 
 pub fn change_notes(make_change: pure fn(edit Notes)) { change_notes_of(@source, make_change) }

@@ -4,6 +4,8 @@ import ../detect/examples { Example }
 import ../rules/bill { Price }
 import ../rules/house { House }
 import ../rules/meter { Meter, Reading }
+import ../text/notation { Notation }
+import ../text/sheet { Choice }
 import ../text/wording { Currency }
 
 pub type Source = nothing | sample | own
@@ -15,6 +17,8 @@ pub data Notes {
   price: Price = 6.50,
   currency: Currency = :dollar,
   zone: Text? = none,  // The name of the zone that readings were last pasted with.
+  notation: Notation = Notation {},
+  columns: Choice? = none,
 }
 
 pub Notes is Json

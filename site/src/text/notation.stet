@@ -1,4 +1,5 @@
 // Reads dates, times and amounts as meters and spreadsheets write them.
+import json { Json }
 import time { Date, TimeOfDay }
 import zone { Zone }
 import ../rules/clock { day }
@@ -27,6 +28,11 @@ pub data Notation {
   date_order: DateOrder = :month_first,
   decimal_mark: DecimalMark = :point,
 }
+
+pub Unit is Json
+pub DateOrder is Json
+pub DecimalMark is Json
+pub Notation is Json
 
 // A time as it's written, and how many seconds ahead of UTC it says that it is.
 pub data Stamp { at: Int, offset: Int? = none }

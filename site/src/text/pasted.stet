@@ -4,12 +4,14 @@ import zone { Zone }
 import ../rules/clock { Span, day, day_of, hour, since_midnight }
 import ../rules/house { Vacancy, weekday_of }
 import ../rules/meter { Meter, Reading, follows }
+import ./cells { begins_with_digit, has_digit }
 import ./notation { DateOrder, Notation, read_date, with_plain_spaces }
-import ./sheet { Sheet, begins_with_digit, has_digit }
+import ./sheet { Layout, Sheet }
 import ./zones
 
 pub type Problem =
   | too_few
+  | no_amount_chosen
   | bad_time(line: Int)
   | bad_amount(line: Int)
   | extra_column(line: Int)
@@ -23,9 +25,10 @@ pub type Problem =
 pub fn Problem.message(self) -> Text {
   match self {
     :too_few => "It takes at least two lines like this one: 2026-06-01 07:30, 482113.4"
-    :bad_time(line) => "Line {line} should begin with a date and a time, such as 2026-06-01 07:30."
-    :bad_amount(line) => "Line {line} should end with the meter's total. Is the number style right?"
-    :extra_column(line) => "Line {line} has too many columns. Keep just the time and the total."
+    :no_amount_chosen => "Choose the column that has the amounts."
+    :bad_time(line) => "Line {line} should have a date and a time, such as 2026-06-01 07:30."
+    :bad_amount(line) => "Line {line} has an amount that can't be read. Is the number style right?"
+    :extra_column(line) => "Line {line} has too many columns. Has a comma split its amount? If not, give each column a heading."
     :same_time(line) => "Line {line} gives a second, different total for the same time."
     :runs_backward(line) =>
       "The meter runs backward at line {line}. Each line needs its running total."
@@ -44,8 +47,14 @@ data Row { line: Int, reading: Reading, was_moved: Bool }
 // A time that gives its zone is moved to the house's clock.
 pub data Pasted { meter: Meter, has_moved_times: Bool, skipped_count: Int }
 
-pub fn read_meter(export: Sheet, notation: Notation, house: Zone) -> Pasted fails Problem {
-  var rows = export.rows.filter_map(row => read_row(row, notation, house))
+pub fn read_meter(export: Sheet, layout: Layout, notation: Notation, house: Zone) -> Pasted
+    fails Problem {
+  amount = layout.amount else fail Problem.no_amount_chosen
+  var rows = export.rows.filter_map(row => {
+    if export.has_split_amount(row, amount) { fail Problem.extra_column(row.line) }
+    read_row(row.line, row.time_in(layout.time), row.cell(amount), notation, house)
+  })
+
   skipped_count = export.rows.size - rows.size
   if rows.all(row => row.reading == rows[0].reading) { fail Problem.too_few }
   has_moved_times = rows.any(row => row.was_moved)
@@ -73,15 +82,14 @@ pub fn read_meter(export: Sheet, notation: Notation, house: Zone) -> Pasted fail
 }
 
 // This is none for a line that's skipped, because its amount has no digit.
-fn read_row(row: sheet.Row, notation: Notation, house: Zone) -> Row? fails Problem {
-  (line, when, amount) = (row.line, row.cell(0), row.cell(1))
+fn read_row(line: Int, when: Str, amount: Str, notation: Notation, house: Zone) -> Row?
+    fails Problem {
   stamp = notation.read_moment(when) else {
     // A line of words, such as a footer, makes no attempt at a time.
     if not has_digit(amount) and not begins_with_digit(when) { return none }
     fail Problem.bad_time(line)
   }
 
-  if row.cells.size > 2 { fail Problem.extra_column(line) }
   if not has_digit(amount) { return none }
   total = notation.read_milliliters(amount) else fail Problem.bad_amount(line)
   reading = Reading { at: stamp.on_clock_of(house), total }

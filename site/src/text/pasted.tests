@@ -1,7 +1,12 @@
 import ../helpers { at, vacancy, zone_named }
 
+fn read_all(text: Str, style: Notation, house: Zone) -> Pasted {
+  export = Sheet(text, style)
+  read_meter(export, export.first_guess, style, house)
+}
+
 fn read(text: Str, style: Notation = Notation {}, house: Str = "UTC") -> List<Reading> {
-  read_meter(Sheet(text), style, zone_named(house)).meter.readings
+  read_all(text, style, zone_named(house)).meter.readings
 }
 
 test "readings may have a heading, any separator, repeats and any order" {
@@ -123,7 +128,7 @@ test "a line whose amount has no digit is skipped, and counted" {
     "End of report",
   )
   text = "2026-06-01 00:00,10\n{line}\n\n2026-06-01 00:02,11"
-  found = read_meter(Sheet(text), Notation {}, zone_named("UTC"))
+  found = read_all(text, Notation {}, zone_named("UTC"))
   expect found.skipped_count == 1 and found.meter.readings.map(it => it.total) == [10_000, 11_000]
 }
 
@@ -158,7 +163,7 @@ test "every zone's repeated time is one gap, with all of its water, at any usual
       now = change
       if back_by <= 0 { continue }
       lines = List.filled_by(480 / apart + 1, i => "{change + 1m * (i * apart - 240)},{i}")
-      meter = read_meter(Sheet(lines.join("\n")), Notation {}, house).meter
+      meter = read_all(lines.join("\n"), Notation {}, house).meter
       gaps = List.filled_by(meter.step_count(), i => i).filter(step => meter.is_gap(step))
       expect gaps.size == 1 and meter.volume(gaps[0]) * apart * 60 >= 2000 * back_by
       expect meter.readings[meter.step_count()].total - meter.readings[0].total

@@ -7,9 +7,10 @@ import widgets/dialog
 import ../state/project
 import ../text/notation { DateOrder, DecimalMark, Notation, Unit }
 import ../text/pasted { Pasted }
-import ../text/sheet { Sheet }
+import ../text/sheet { Choice, Layout, Sheet }
 import ../text/wording
 import ../text/zones
+import ./column_fields { ColumnFields }
 import ./vacant_dates { VacantDates, VacantDatesField }
 
 // A browser takes many seconds to lay out a whole season in a text field.
@@ -17,12 +18,12 @@ const most_bytes_shown = 200_000
 
 type Preview = blank | read(Pasted) | refused(Text)
 
-fn Preview.new(export: Sheet, style: Notation, zone_name: Str) -> Preview {
+fn Preview.new(export: Sheet, layout: Layout, style: Notation, zone_name: Str) -> Preview {
   house = tzdata.load(zone_name)
     else return :refused("Choose the house's time zone from the list. Try the nearest large city.")
 
   if export.heading_count == 0 and export.rows.is_empty() { return :blank }
-  :read(pasted.read_meter(export, style, house) catch problem {
+  :read(pasted.read_meter(export, layout, style, house) catch problem {
     return :refused(problem.message())
   })
 }
@@ -48,19 +49,25 @@ fn left_out(headings: Int, skipped: Int) -> Text {
 
 pub view ReadingsDialog(on.close) {
   var text = ""
-  var style = Notation {}
+  var style = project.own_notation
+  var opened_columns = project.own_columns
+  var chosen_columns: Choice? = none
   var opened_vacancies = project.own_vacancies
   var vacant_text = pasted.write_vacancies(@opened_vacancies)
   var opened_zone = project.own_zone else locale.zone_name() else ""
   var zone_name = @opened_zone
-  live export = Sheet(@text)
-  live preview = Preview(@export, @style, @zone_name)
+  live export = Sheet(@text, @style)
+  live layout = @export.layout_from(@chosen_columns)
+    else @export.layout_from(@opened_columns)
+    else @export.first_guess
+  live preview = Preview(@export, @layout, @style, @zone_name)
   live dates = VacantDates(@vacant_text, @style.date_order)
 
   fn submit() {
     :read(readings) = @preview else return
     :read(vacancies) = @dates else return
     project.remember_zone(@opened_zone, @zone_name)
+    project.remember_style(@style, @export.choice(@layout))
     project.open_readings(readings.meter, @opened_vacancies, vacancies)
     on.close()
   }
@@ -69,6 +76,13 @@ pub view ReadingsDialog(on.close) {
     <form on.submit={submit()}>
       <h2>"Your readings"</h2>
       <ReadingsField text={edit @text}/>
+      if not @export.columns.is_empty() {
+        <ColumnFields
+          columns={@export.columns}
+          layout={@layout}
+          on.choose={@chosen_columns = @export.choice(value)}
+        />
+      }
       <NotationFields style={edit @style}/>
       <ZoneField name={edit @zone_name}/>
       match @preview {
