@@ -21,9 +21,11 @@ data Run { from: Int, to: Int, rates: List<F64> }
 fn Run.rate_in(self, i: Int) -> F64 { @rates[(i - @from - 1).clamp(0, @rates.size - 1)] }
 
 // A gap can only be judged against a trickle's rate. So this looks for trickles across every gap,
-// and if some gaps belie them, it starts again on each stretch between those.
+// and if some gaps belie them, it starts again on each stretch between those. It never looks across
+// a blackout.
 pub fn assign_trickles(edit ledger: Ledger) {
-  var stretches: List<Steps> = [ledger.meter.all_steps()]
+  var stretches =
+    flow.runs_where(ledger.meter.all_steps(), step => not ledger.meter.is_blackout(step))
   while stretches.pop() is some(stretch) {
     hours = hours_of(ledger, stretch)
     runs = runs_in(hours, ledger.meter.tick)
@@ -73,7 +75,7 @@ fn dry_gaps(meter: Meter, hours: [Hour], run: Run) -> List<Int> {
     for step in hours[i].steps {
       for skipped in last_step + 1..step {
         pace = Pace { volume: volume_at(min(last_rate, rate), day), seconds: day }
-        if meter.is_gap(skipped) and not meter.keeps_up(Steps.one(skipped), pace) {
+        if meter.is_gap(skipped) and not meter.may_flow_through(skipped, pace) {
           gaps.push(skipped)
         }
       }

@@ -54,7 +54,7 @@ fn spread(ledger: Ledger, edit layers: List<Int>, flows: [Flow], flow: Flow, dir
   var step = flow.steps.from, passed = List<Int>(), waited = 0, dry_seconds = 0, lead = i128(0)
   while 0 <= step + direction < layers.size and waited < longest_pause {
     step += direction
-    if layers[step] >= layer { continue }
+    if layers[step] >= layer or meter.is_unmeasured(step) { continue }
     (entry, seconds) = (ledger.entries[step], meter.seconds(step))
     if entry.is_runaway {
       other = flows.first_where(it => it.steps.has(step)) else panic("each runaway is a flow")

@@ -223,14 +223,15 @@ fn carries_on(ledger: Ledger, watch: Watch, last: Steps, step: Int) -> Bool {
 }
 
 // Whether a leak has stopped, given the steps after it in which it wasn't seen. A gap counts as
-// watched if the meter moved too little in it for the trickle on either side.
+// watched if the meter moved too little in it for the trickle on either side. Unmeasured time never
+// does.
 fn stops_in(ledger: Ledger, watch: Watch, unseen: Steps) -> Bool {
   (meter, kind) = (ledger.meter, watch.kind)
   if meter.span_of(unseen).seconds() < kind.silence { return false }
   paces = paces_beside(ledger, watch, unseen)
   var silence = 0
   for step in unseen.from..unseen.to {
-    if watch.is_hidden(step) { continue }
+    if watch.is_hidden(step) or meter.is_unmeasured(step) { continue }
     is_watched = if kind == :trickle and meter.is_gap(step) {
       not paces.any(pace => meter.keeps_up(Steps.one(step), pace))
     } else {
@@ -372,12 +373,14 @@ pub fn seen_in(leaks: [Leak], ledger: Ledger, steps: Steps) -> List<Leak> {
   }))
 }
 
-// A crack may widen, so a trickle is judged by the last two days in which no runaway hid it.
+// A crack may widen, so a trickle is judged by the last two measured days in which no runaway hid
+// it.
 fn daily_trickle(ledger: Ledger, watch: Watch, steps: Steps) -> Int? {
   var from = steps.to, lately = 0
   while from > steps.from and lately < 2 * day {
     from -= 1
-    if not watch.is_hidden(from) { lately += ledger.meter.seconds(from) }
+    if watch.is_hidden(from) or ledger.meter.is_unmeasured(from) { continue }
+    lately += ledger.meter.seconds(from)
   }
 
   Pace { volume, seconds } = pace_in(ledger, watch, Steps { from, to: steps.to })

@@ -5,8 +5,14 @@ import ./clock { Span, minute }
 // Two steps of one gallon can differ by this much, once they're in milliliters.
 const rounding_error = 10
 
-// `total` is the running total on the meter's dial.
-pub data Reading { at: Int, total: Int }
+// A trickle or a runaway carries on across this much unmeasured time.
+const longest_blink = 10 * minute
+
+// Usage may leave a wait `unmeasured`, or lump together an hour that the clocks `repeated`.
+pub type Wait = measured | unmeasured | repeated
+
+// `total` is the running total on the meter's dial, and `wait` describes the step that ends here.
+pub data Reading { at: Int, total: Int, wait: Wait = :measured }
 
 // The steps from reading `from` up to reading `to`.
 pub data Steps { from: Int, to: Int }
@@ -22,20 +28,22 @@ pub data Pace { volume: Int, seconds: Int }
 
 pub type Meter {
   pub readonly readings: List<Reading>,
-  // The usual number of seconds between two readings.
+  // The usual number of seconds between two readings, leaving out unmeasured time.
   pub readonly spacing: Int,
   // The smallest amount that the dial is seen to count.
   pub readonly tick: Int,
   // The last decimal place that the totals need, as liters: 100, 10 or 1 milliliters.
   grain: Int,
 }
-  claim @readings.size >= 2
+  claim @readings.size >= 2 and @readings[1].wait != :unmeasured
   claim every i in 1..@readings.size { follows(@readings[i - 1], @readings[i]) }
   claim is_median(@spacing, waits_between(@readings))
   claim is_least_difference(@tick, moves_to(@readings))
 
 spec fn waits_between(readings: [Reading]) -> [Int] {
-  range_list(0, readings.size - 1).map(i => readings[i + 1].at - readings[i].at)
+  range_list(0, readings.size - 1)
+    .filter(i => readings[i + 1].wait != :unmeasured)
+    .map(i => readings[i + 1].at - readings[i].at)
 }
 
 // Under half of the waits are shorter, and at least half are no longer. Only one number fits that.
@@ -59,18 +67,21 @@ spec fn is_least_difference(tick: Int, moves: [Int]) -> Bool {
     }
 }
 
-// Time goes forward, and a meter never runs backward.
+// Time goes forward, a meter never runs backward, and unmeasured time holds no water.
 pub fn follows(earlier: Reading, later: Reading) -> Bool {
-  earlier.at < later.at and earlier.total <= later.total
+  earlier.at < later.at
+    and earlier.total <= later.total
+    and (later.wait != :unmeasured or earlier.total == later.total)
 }
 
 pub fn Meter.of(take readings: List<Reading>) -> Meter? {
   claim (result is not none)
     == (readings.size >= 2
+      and readings[1].wait != :unmeasured
       and every i in 1..readings.size { follows(readings[i - 1], readings[i]) })
   claim if result is some(meter) { meter.readings == readings }
 
-  if readings.size < 2 { return none }
+  if readings.size < 2 or readings[1].wait == :unmeasured { return none }
   for i in 1..readings.size {
     if not follows(readings[i - 1], readings[i]) { return none }
   }
@@ -82,13 +93,24 @@ pub fn Meter.of(take readings: List<Reading>) -> Meter? {
 }
 
 fn median_spacing(readings: [Reading]) -> Int {
-  require readings.size >= 2
+  require readings.size >= 2 and readings[1].wait != :unmeasured
   claim is_median(result, waits_between(readings))
 
-  var spacings = List.filled_by(readings.size - 1, i => readings[i + 1].at - readings[i].at)
-  spacings.sort()
-  proof the_middle_is_the_median(spacings)
-  spacings[(spacings.size - 1) / 2]
+  var waits = List<Int>()
+  for i in 0..readings.size - 1 {
+    if readings[i + 1].wait != :unmeasured { waits.push(readings[i + 1].at - readings[i].at) }
+  }
+
+  usual_wait(waits)
+}
+
+pub fn usual_wait(take waits: List<Int>) -> Int {
+  require waits.size > 0
+  claim is_median(result, old waits)
+
+  waits.sort()
+  proof the_middle_is_the_median(waits)
+  waits[(waits.size - 1) / 2]
 }
 
 proof fn the_middle_is_the_median(sorted: [Int]) {
@@ -146,13 +168,25 @@ pub fn Meter.span_of(self, steps: Steps) -> Span {
   Span { start: @readings[steps.from].at, end: @readings[steps.to].at }
 }
 
+pub fn Meter.is_unmeasured(self, step: Int) -> Bool { @readings[step + 1].wait == :unmeasured }
+
+// Whether so much time went unmeasured in this step that each side has to be judged by itself.
+pub fn Meter.is_blackout(self, step: Int) -> Bool {
+  @is_unmeasured(step) and @seconds(step) > longest_blink
+}
+
 // A step is a gap if a reading is missing from it. A fast logger may stutter for 90 seconds, and
-// over 90 minutes is a gap however rarely the meter is read.
+// over 90 minutes is a gap however rarely the meter is read. Unmeasured time is a gap however
+// short.
 pub fn Meter.is_gap(self, step: Int) -> Bool {
   spec wait = @readings[step + 1].at - @readings[step].at
-  claim result == (wait > 90 * 60 or (wait > 90 and 2 * wait > 3 * @spacing))
+  claim result
+    == (@readings[step + 1].wait != :measured
+      or wait > 90 * 60
+      or (wait > 90 and 2 * wait > 3 * @spacing))
 
-  @seconds(step) > (@spacing + @spacing / 2).clamp(90, 90 * minute)
+  @readings[step + 1].wait != :measured
+    or @seconds(step) > (@spacing + @spacing / 2).clamp(90, 90 * minute)
 }
 
 // Every reading that a steady logger drops leaves a gap, so its water can't pass for one fast use.
@@ -161,10 +195,11 @@ pub proof fn a_steady_logger_has_gaps_just_where_it_skips(meter: Meter, beat: In
   spec waits = waits_between(meter.readings)
 
   require 60 <= beat <= 3600 and 2 * waits.count(it => it == beat) > waits.size
-  require 0 <= step < waits.size
+  require 0 <= step < meter.step_count()
 
-  claim if waits[step] == beat { not meter.is_gap(step) }
-  claim if waits[step] >= 2 * beat { meter.is_gap(step) }
+  spec wait = meter.readings[step + 1].at - meter.readings[step].at
+  claim if wait == beat and meter.readings[step + 1].wait == :measured { not meter.is_gap(step) }
+  claim if wait >= 2 * beat { meter.is_gap(step) }
 }
 
 // Whether a flow may have gone on through these steps. The meter has to have moved by half of what
@@ -172,6 +207,11 @@ pub proof fn a_steady_logger_has_gaps_just_where_it_skips(meter: Meter, beat: In
 pub fn Meter.keeps_up(self, steps: Steps, pace: Pace) -> Bool {
   moved = @readings[steps.to].total - @readings[steps.from].total
   2 * i128(moved + @tick) * pace.seconds >= i128(pace.volume) * @span_of(steps).seconds()
+}
+
+// The same for a gap. If it's unmeasured, the meter has nothing to say.
+pub fn Meter.may_flow_through(self, gap: Int, pace: Pace) -> Bool {
+  if @is_unmeasured(gap) { not @is_blackout(gap) } else { @keeps_up(Steps.one(gap), pace) }
 }
 
 // The steps that overlap a span, which may be none.

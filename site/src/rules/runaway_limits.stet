@@ -3,7 +3,7 @@ import ./ledger { Entry }
 import ./meter { Meter, Steps }
 
 // What's known of a step before any of its water is explained.
-pub spec data Facts { seconds: Int, volume: Int, is_gap: Bool, is_watering: Bool, is_vacant: Bool }
+pub spec data Facts { seconds: Int, volume: Int, is_gap: Bool, is_unmeasured: Bool, is_watering: Bool, is_vacant: Bool }
 
 pub spec fn facts_of(meter: Meter, entries: [Entry]) -> [Facts] {
   require entries.size < meter.readings.size
@@ -12,6 +12,7 @@ pub spec fn facts_of(meter: Meter, entries: [Entry]) -> [Facts] {
     seconds: meter.readings[step + 1].at - meter.readings[step].at,
     volume: meter.readings[step + 1].total - meter.readings[step].total,
     is_gap: entries[step].is_gap,
+    is_unmeasured: meter.readings[step + 1].wait == :unmeasured,
     is_watering: entries[step].is_watering,
     is_vacant: entries[step].is_vacant,
   })
@@ -33,9 +34,9 @@ pub spec fn counted_volume(steps: [Facts]) -> Int {
   steps.sum(it => if counts(it) { it.volume } else { 0 })
 }
 
-// Whether the readings show a liter a minute in the empty house.
+// Whether the readings show a liter a minute in the empty house, or look away for ten minutes or less.
 pub spec fn is_running(step: Facts) -> Bool {
-  step.is_vacant and not step.is_gap and shortfall(step) <= 0
+  step.is_vacant and if step.is_gap { step.is_unmeasured and step.seconds <= 600 } else { shortfall(step) <= 0 }
 }
 
 // Two hours in which every reading shows it.
@@ -52,14 +53,17 @@ pub spec fn is_possible_runaway(season: [Facts], tick: Int, flow: Steps) -> Bool
     and every step in flow.from..flow.to { may_run_through(season, tick, flow.from, step) }
 }
 
-// A flow can't outlast the vacancy, or a gap with under half of its average so far, or a stretch in
-// which it falls behind a liter a minute by as much as one tick of the dial.
+// A flow can't outlast the vacancy, or over ten unmeasured minutes, or another gap with under half
+// of its average so far, or a stretch in which it falls behind a liter a minute by as much as one
+// tick of the dial.
 pub spec fn may_run_through(season: [Facts], tick: Int, from: Int, step: Int) -> Bool {
   require 0 <= from <= step < season.size
 
   (so_far, latest) = (season[from..step], season[step])
   latest.is_vacant
-    and if latest.is_gap {
+    and if latest.is_gap and latest.is_unmeasured {
+      latest.seconds <= 600
+    } else if latest.is_gap {
       2 * (latest.volume + tick) * counted_seconds(so_far)
         >= counted_volume(so_far) * latest.seconds
     } else {

@@ -139,7 +139,11 @@ fn end_of_flow(meter: Meter, entries: [Entry], from: Int) -> (Int, Bool) {
   claim splits_no_flow(season, result.0)
   claim every step in from..result.0 { may_run_through(season, meter.tick, from, step) }
 
-  var to = from, slow_from = from, behind = 0, pace = Pace { volume: 0, seconds: 0 }
+  var to = from
+  var slow_from = from
+  var last_gap = from
+  var behind = 0
+  var pace = Pace { volume: 0, seconds: 0 }
   for step in from..entries.size {
     invariant from <= to <= step and (step == from or to > from) and behind >= 0
     invariant behind < max(meter.tick, 1)
@@ -159,8 +163,11 @@ fn end_of_flow(meter: Meter, entries: [Entry], from: Int) -> (Int, Bool) {
     (entry, seconds) = (entries[step], meter.seconds(step))
     if not entry.is_vacant { return (to, false) }
     if entry.is_gap {
-      if not meter.keeps_up(Steps.one(step), pace) { return (to, false) }
-      (slow_from, behind) = (step + 1, 0)
+      if not meter.may_flow_through(step, pace) { return (to, false) }
+
+      // A tick may have come unmeasured. That can't excuse a dial that stays still time after time.
+      if not meter.is_unmeasured(step) or to > last_gap { behind = 0 }
+      (slow_from, last_gap) = (step + 1, step)
       continue
     }
 

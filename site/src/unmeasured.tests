@@ -1,0 +1,113 @@
+// Leaks, where no usage line covers some of the time.
+import ./detect/analysis
+import ./helpers { at, vacancy }
+import ./rules/clock { hour, minute }
+import ./rules/house { House }
+import ./rules/leaks { Leak, find_leaks }
+import ./rules/meter { Meter, Reading }
+
+// So many minutes of so many milliliters each, or so many that nobody measured.
+type Stretch = flow(minutes: Int, volume: Int) | unmeasured(minutes: Int)
+
+fn meter_of(stretches: [Stretch]) -> Meter {
+  var last = Reading { at: at("06-01 00:00"), total: 0 }
+  var readings: List<Reading> = [last]
+  for stretch in stretches {
+    match stretch {
+      :flow(minutes, volume) => for _ in 0..minutes {
+        last = Reading { at: last.at + minute, total: last.total + volume }
+        readings.push(last)
+      }
+      :unmeasured(minutes) => {
+        last = Reading { at: last.at + minutes * minute, total: last.total, wait: :unmeasured }
+        readings.push(last)
+      }
+    }
+  }
+
+  Meter.of(readings) else panic("they're in order")
+}
+
+// The house is empty throughout, and a first drip shows the dial's step.
+fn leaks_in(stretches: List<Stretch>, tick: Int = 100) -> List<Leak> {
+  quiet: List<Stretch> = [:flow(1, tick), :flow(119, 0)]
+  house = House { vacancies: [vacancy("06-01", "06-30")] }
+  find_leaks(analysis.explain(analysis.baseline(meter_of(quiet + stretches), house), []))
+}
+
+test "unmeasured time is a gap however short, holds no water, and isn't the usual wait" {
+  meter = meter_of([:flow(1, 100), :unmeasured(1), :flow(1, 100)])
+  expect [0, 1, 2].map(step => meter.is_gap(step)) == [false, true, false]
+  var readings = copy meter.readings
+  readings[2].total += 1
+  expect Meter.of(readings) is none
+
+  waits = [(0, false), (50, false), (80, true), (140, false), (170, true), (230, false)]
+  expect Meter.of(waits.map(((at, is_missed)) => Reading {
+    at,
+    total: 0,
+    wait: if is_missed { :unmeasured } else { :measured },
+  }))?.spacing == 60
+}
+
+type Delay = Int where 0 <= it < 60
+
+test "a trickle carries on across ten unmeasured minutes, and beyond that each side stands alone" (
+  delay: Delay,
+) {
+  (before, after, missed) = (each(20, 215, 430), each(20, 215, 430), each(1, 10, 11, 600))
+  found = leaks_in([
+    :flow(delay, 0),
+    :flow(before, 400),
+    :unmeasured(missed),
+    :flow(after, 400),
+    :flow(120, 0),
+  ])
+  is_one_flow = missed <= 10 and before + after >= 7 * 60
+  lost = [before, after].sum(it => if is_one_flow or it == 430 { 400 * it } else { 0 })
+  expect found.map(it => it.volume) == [lost].filter(it => it > 0)
+  expect found.all(it => (it.daily_volume else 576_000) == 576_000 and not it.has_stopped)
+}
+
+test "unmeasured minutes make up no part of a trickle's six hours" {
+  turn: List<Stretch> = [:flow(10, 400), :unmeasured(10)]
+  expect leaks_in(turn.repeat(27) + [:flow(120, 0)]) == []
+  expect leaks_in(turn.repeat(42) + [:flow(120, 0)]).map(it => (it.volume, it.daily_volume))
+    == [(168_000, some(576_000))]
+}
+
+test "a runaway carries on across ten unmeasured minutes, which aren't part of its two hours" {
+  (before, after, missed) = (each(1, 60, 120), each(59, 60, 120), each(1, 10, 11, 600))
+  found = leaks_in([:flow(before, 8000), :unmeasured(missed), :flow(after, 8000)])
+  is_one_flow = missed <= 10 and before + after >= 120
+  minutes = [before, after].sum(it => if is_one_flow or it == 120 { it } else { 0 })
+  expect found.map(it => it.volume) == [8000 * minutes].filter(it => it > 0)
+  for leak in found {
+    nonstop = leak.nonstop else panic("it's a runaway")
+    expect nonstop.pace.seconds == minutes * minute and not leak.has_stopped
+    expect nonstop.is_still_running == (is_one_flow or after == 120)
+  }
+}
+
+test "a slow runaway on a coarse dial carries on, though a tick went unmeasured" {
+  ticks: List<Stretch> = [:flow(1, 4000), :flow(3, 0)]
+  found = leaks_in(ticks.repeat(20) + [:unmeasured(1), :flow(3, 0)] + ticks.repeat(20), tick: 4000)
+  expect found.map(it => it.nonstop is not none) == [true]
+}
+
+test "two flushes with still water between them are no runaway, however often a line is missing" {
+  still: List<Stretch> = [:flow(2, 0), :unmeasured(1)]
+  flush: List<Stretch> = [:flow(1, 4000)]
+  expect leaks_in(flush + still.repeat(90) + flush, tick: 4000) == []
+}
+
+test "only measured hours show that a leak has stopped" {
+  (volume, dry) = (each(400, 8000), each(359, 360))
+  found = leaks_in([:flow(480, volume), :flow(100, 0), :unmeasured(3000), :flow(dry - 100, 0)])
+  expect found.map(it => it.has_stopped) == [dry * minute >= 6 * hour]
+}
+
+test "a trickle's daily loss goes by its last two measured days" {
+  found = leaks_in([:flow(1440, 200), :unmeasured(5 * 1440), :flow(1440, 400)])
+  expect found.map(it => it.daily_volume) == [some(432_000)]
+}
