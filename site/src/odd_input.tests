@@ -11,6 +11,7 @@ import ./page_helpers { open_two_days }
 import ./rules/bill { Bill, Price }
 import ./rules/house { House, Watering }
 import ./rules/leaks { Kind, find_leaks }
+import ./rules/logbook { Line, Logbook }
 import ./rules/meter { Meter, Reading, Steps }
 import ./state/saved
 import ./text/report { Finding }
@@ -42,7 +43,9 @@ test "any readings can be labeled and drawn, and the leaks listed hold all the l
 ) {
   set_time_limit(120s)
   readings = meter_of(stretches) else return
-  expect saved.pack(readings).unpack() == readings
+  book = Logbook.of(readings.readings.map(it => Line { at: it.at, amount: it.total }), [])
+    else panic("a meter's readings are in order")
+  expect saved.pack(book).meter() == readings
   waterings = [timer].filter_map(it => it)
   base = analysis.baseline(readings, House { vacancies: [vacancy("06-02", "06-04")], waterings })
 

@@ -4,6 +4,7 @@ import storage
 import ../detect/analysis
 import ../rules/house { Vacancy }
 import ../rules/leaks { find_leaks }
+import ../rules/logbook { Logbook }
 import ../rules/meter { Meter, Reading }
 import ../sample
 import ../text/notation { Notation }
@@ -29,7 +30,7 @@ pub live own_columns = @own_notes.value.columns
 pub live readings = match @source {
   :nothing => idle_meter
   :sample => sample.simulate_season().meter
-  :own => @own_readings.value.unpack() else idle_meter
+  :own => @own_readings.value.meter() else idle_meter
 }
 
 pub live is_open = @readings != idle_meter
@@ -48,8 +49,8 @@ pub live suspects = find_leaks(@ledger)
 pub fn open(chosen: Source) { @saved_source.set(chosen) }
 
 // The labels, the watering and the price carry over to the new readings.
-pub fn open_readings(meter: Meter, opened: [Vacancy], edited: [Vacancy]) {
-  @own_readings.set(saved.pack(meter))
+pub fn open_readings(book: Logbook, opened: [Vacancy], edited: [Vacancy]) {
+  @own_readings.set(saved.pack(book))
   @own_notes.change(it => it.house.vacancies = saved.merged(opened, edited, it.house.vacancies))
   open(:own)
 }

@@ -2,8 +2,10 @@
 import json { Json }
 import ../detect/examples { Example }
 import ../rules/bill { Price }
+import ../rules/clock { Span }
 import ../rules/house { House }
-import ../rules/meter { Meter, Reading }
+import ../rules/logbook { Line, Logbook }
+import ../rules/meter { Meter }
 import ../text/notation { Notation }
 import ../text/sheet { Choice }
 import ../text/wording { Currency }
@@ -35,67 +37,70 @@ pub fn merged<T: Equal + Copy>(opened: [T], edited: [T], latest: [T]) -> List<T>
     + latest.filter(it => not opened.has(it) and not edited.has(it))
 }
 
-// Readings are kept as the differences between them, so that a year of minutes fits in storage.
-pub data PackedReadings { seconds: List<Int> = [], volumes: List<Int> = [] }
+// Lines are kept as the differences between them, so that a year of minutes fits in storage.
+pub data PackedReadings {
+  seconds: List<Int> = [],
+  volumes: List<Int> = [],
+  repeats: List<Span> = [],
+}
+
 pub PackedReadings is Json
 
-spec fn PackedReadings.holds(self, readings: [Reading]) -> Bool {
-  @seconds.size == readings.size
-    and @volumes.size == readings.size
-    and every i, reading in readings {
-      @seconds[i] == reading.at - reading_before(readings, i).at
-        and @volumes[i] == reading.total - reading_before(readings, i).total
+spec fn PackedReadings.holds(self, book: Logbook) -> Bool {
+  @seconds.size == book.lines.size
+    and @volumes.size == book.lines.size
+    and @repeats == book.repeats
+    and every i, line in book.lines {
+      @seconds[i] == line.at - line_before(book.lines, i).at
+        and @volumes[i] == line.amount - line_before(book.lines, i).amount
     }
 }
 
-spec fn reading_before(readings: [Reading], i: Int) -> Reading {
-  readings.get(i - 1) else Reading { at: 0, total: 0 }
+spec fn line_before(lines: [Line], i: Int) -> Line {
+  lines.get(i - 1) else Line { at: 0, amount: 0 }
 }
 
-pub fn pack(meter: Meter) -> PackedReadings {
-  claim result.holds(meter.readings)
+pub fn pack(book: Logbook) -> PackedReadings {
+  claim result.holds(book)
 
-  var packed = PackedReadings {}, last = Reading { at: 0, total: 0 }
-  for reading in meter.readings {
-    packed.seconds.push(reading.at - last.at)
-    packed.volumes.push(reading.total - last.total)
-    last = reading
+  var packed = PackedReadings { repeats: book.repeats }, last = Line { at: 0, amount: 0 }
+  for line in book.lines {
+    packed.seconds.push(line.at - last.at)
+    packed.volumes.push(Int(line.amount) - Int(last.amount))
+    last = line
   }
 
   packed
 }
 
-pub fn PackedReadings.unpack(self) -> Meter? {
-  claim every meter: Meter {
-    if @holds(meter.readings) {
-      result is some(restored) and restored.readings == meter.readings
-    }
+pub fn PackedReadings.unpack(self) -> Logbook? {
+  claim every book: Logbook {
+    if @holds(book) { result == some(book) }
   }
 
-  var readings = List<Reading>(), last = Reading { at: 0, total: 0 }
+  var lines = List<Line>(), last = Line { at: 0, amount: 0 }
   for i, seconds in @seconds {
-    invariant readings.size == i and last == reading_before(readings, i)
-    invariant every meter: Meter {
-      if @holds(meter.readings) { readings == meter.readings[..i] }
+    invariant lines.size == i and last == line_before(lines, i)
+    invariant every book: Logbook {
+      if @holds(book) { lines == book.lines[..i] }
     }
 
-    volume = try @volumes.get(i)
-    last = Reading {
-      at: try last.at.checked_add(seconds),
-      total: try last.total.checked_add(volume),
-    }
-
-    readings.push(last)
+    last = Line { at: try last.at.checked_add(seconds), amount: last.amount + try @volumes.get(i) }
+    lines.push(last)
   }
 
-  Meter.of(readings)
+  Logbook.of(lines, @repeats)
+}
+
+// This is none if they've been damaged.
+pub fn PackedReadings.meter(self) -> Meter? {
+  (try @unpack()).meter() catch _ { return none }
 }
 
 // A storage slot keeps its value as JSON, by these same two calls.
-pub proof fn readings_come_back_the_same(meter: Meter) {
-  claim json.try_decode<PackedReadings>(json.encode(pack(meter))) is some(packed)
-    and packed.unpack() is some(restored)
-    and restored.readings == meter.readings
+pub proof fn readings_come_back_the_same(book: Logbook) {
+  claim json.try_decode<PackedReadings>(json.encode(pack(book))) is some(packed)
+    and packed.unpack() == some(book)
 }
 
 pub proof fn notes_come_back_the_same(notes: Notes) {

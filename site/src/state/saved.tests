@@ -1,6 +1,6 @@
-import ../helpers { meter_with }
+import ../helpers { at, meter_with }
 
-fn restored(text: Str) -> Meter? { (try json.try_decode<PackedReadings>(text)).unpack() }
+fn restored(text: Str) -> Meter? { (try json.try_decode<PackedReadings>(text)).meter() }
 
 // Packing and unpacking could change together and still agree, but hosts have this in storage.
 test "readings that are saved already keep their meaning" {
@@ -17,4 +17,13 @@ test "damaged readings are refused" {
       `{"seconds":[0,60],"volumes":[9223372036854775807,5]}`,
     )
   ) is none
+}
+
+test "the lines in a repeated hour are saved, though the meter leaves them out" {
+  times = ["00:59", "01:00", "01:00", "01:30", "02:00"]
+  lines = List.filled_by(5, i => Line { at: at("11-01 {times[i]}"), amount: [0, 1, 3, 2, 4][i] })
+  book = Logbook.of(lines, [Span { start: at("11-01 01:00"), end: at("11-01 02:00") }])
+    else panic("they're in order")
+  expect pack(book).unpack() == book
+  expect restored(json.encode(pack(book)))?.readings.size == 2
 }

@@ -1,9 +1,9 @@
 // Reads the readings and the vacant dates that a host pastes.
-import time
 import zone { Zone }
-import ../rules/clock { Span, day, day_of, hour, since_midnight }
-import ../rules/house { Vacancy, weekday_of }
-import ../rules/meter { Meter, Reading, follows }
+import ../rules/clock { Span }
+import ../rules/house { Vacancy }
+import ../rules/logbook { Flaw, Line, Logbook }
+import ../rules/meter { Meter }
 import ./cells { begins_with_digit, has_digit }
 import ./notation { DateOrder, Notation, read_date, with_plain_spaces }
 import ./sheet { Layout, Sheet }
@@ -39,13 +39,10 @@ pub fn Problem.message(self) -> Text {
   }
 }
 
-// A mistyped year would squeeze the real readings into a sliver of the chart.
-const longest_season = 3 * 366 * day
+// If its time gives a zone, `in_utc` is when that was, and `value` has it on the house's clock.
+data Row { line: Int, value: Line, in_utc: Int? }
 
-data Row { line: Int, reading: Reading, was_moved: Bool }
-
-// A time that gives its zone is moved to the house's clock.
-pub data Pasted { meter: Meter, has_moved_times: Bool, skipped_count: Int }
+pub data Pasted { book: Logbook, meter: Meter, has_moved_times: Bool, skipped_count: Int }
 
 pub fn read_meter(export: Sheet, layout: Layout, notation: Notation, house: Zone) -> Pasted
     fails Problem {
@@ -55,30 +52,40 @@ pub fn read_meter(export: Sheet, layout: Layout, notation: Notation, house: Zone
     read_row(row.line, row.time_in(layout.time), row.cell(amount), notation, house)
   })
 
-  skipped_count = export.rows.size - rows.size
-  if rows.all(row => row.reading == rows[0].reading) { fail Problem.too_few }
-  has_moved_times = rows.any(row => row.was_moved)
-  rows.sort_by(row => row.reading.at)
-  season = Span { start: rows[0].reading.at, end: rows[rows.size - 1].reading.at }
-  repeats = zones.repeats_near(house, season)
-  for repeat in repeats { leave_out(edit rows, repeat) }
-  drop_repeated_hours(edit rows)
+  if rows.is_empty() { fail Problem.too_few }
+  rows.sort_by(row => row.value)
+  book = logbook_of(rows, house)
+  Pasted {
+    meter: book.meter() catch flaw { fail problem_of(flaw, rows) },
+    book,
+    has_moved_times: rows.any(row => row.in_utc is not none),
+    skipped_count: export.rows.size - rows.size,
+  }
+}
 
-  var readings = List<Reading>()
+// A line that's given twice counts once.
+fn logbook_of(rows: [Row], house: Zone) -> Logbook {
+  season = Span { start: rows[0].value.at, end: rows[rows.size - 1].value.at }
+  var lines = List<Line>()
   for row in rows {
-    if readings.last() is some(last) {
-      if last == row.reading { continue }
-      if last.at == row.reading.at { fail Problem.same_time(row.line) }
-      if last.total > row.reading.total { fail Problem.runs_backward(row.line) }
-      if row.reading.at - readings[0].at > longest_season { fail Problem.too_far(row.line) }
-    }
-
-    readings.push(row.reading)
+    if lines.last() != row.value { lines.push(row.value) }
   }
 
-  var meter = Meter.of(readings) else fail Problem.too_few
-  for repeat in repeats { widen_to_a_gap(edit meter, repeat) }
-  Pasted { meter, has_moved_times, skipped_count }
+  Logbook.of(lines, zones.repeats_near(house, season)) else panic("the rows are sorted")
+}
+
+fn problem_of(flaw: Flaw, rows: [Row]) -> Problem {
+  match flaw {
+    :too_few => :too_few
+    :same_time(one, other) => :same_time(max(number_of(one, rows), number_of(other, rows)))
+    :runs_backward(_, later) => :runs_backward(number_of(later, rows))
+    :too_far(late) => :too_far(number_of(late, rows))
+    :too_much(line) => :bad_amount(number_of(line, rows))
+  }
+}
+
+fn number_of(line: Line, rows: [Row]) -> Int {
+  rows.first_where(it => it.value == line)?.line else panic("each line came from a row")
 }
 
 // This is none for a line that's skipped, because its amount has no digit.
@@ -92,56 +99,8 @@ fn read_row(line: Int, when: Str, amount: Str, notation: Notation, house: Zone) 
 
   if not has_digit(amount) { return none }
   total = notation.read_milliliters(amount) else fail Problem.bad_amount(line)
-  reading = Reading { at: stamp.on_clock_of(house), total }
-  Row { line, reading, was_moved: stamp.offset is not none }
-}
-
-// Drops the readings in a time that the house's clocks repeat. If the first or the last of all is
-// among them, it goes to that time's edge, so that no water is lost.
-fn leave_out(edit rows: List<Row>, repeat: Span) {
-  from = rows.partition_point(row => row.reading.at < repeat.start)
-  to = rows.partition_point(row => row.reading.at < repeat.end)
-  first = rows[from..to].min_by(row => row.reading.total) else return
-  last = rows[from..to].max_by(row => row.reading.total) else return
-  (opening, closing) = (first.placed_at(repeat.start), last.placed_at(repeat.end))
-  if to == rows.size { rows.push(closing) }
-  rows.remove_range(from, to)
-  if from == 0 { rows.insert(0, opening) }
-}
-
-fn Row.placed_at(self, at: Int) -> Row { Row { ..self, reading: Reading { ..@reading, at } } }
-
-// On sparse readings, the wait across a repeated time may be too short for a gap. Then it takes in
-// the wait beside it.
-fn widen_to_a_gap(edit meter: Meter, repeat: Span) {
-  while meter.step_count() > 1 {
-    steps = meter.steps_in(repeat)
-    if steps.count() == 0 or meter.is_gap(steps.from) { return }
-    var readings = copy meter.readings
-    readings.remove(min(steps.to, meter.step_count() - 1))
-    meter = Meter.of(readings) else panic("two or more are left, in order")
-  }
-}
-
-// A logger may keep another clock than the zone that the host gave. If it logs an hour twice early
-// on a Sunday, when most clocks go back, that hour becomes a gap too.
-fn drop_repeated_hours(edit rows: List<Row>) {
-  var repeated = Set<Int>()
-  for i in 1..rows.size {
-    at = rows[i].reading.at
-    if not follows(rows[i - 1].reading, rows[i].reading)
-        and rows[i - 1].reading != rows[i].reading
-        and may_repeat(at) {
-      repeated.add(at.floor_div(hour))
-    }
-  }
-
-  rows.retain(row => not repeated.has(row.reading.at.floor_div(hour)))
-}
-
-fn may_repeat(at: Int) -> Bool {
-  month = time.date(Moment.from_seconds(at)).month
-  weekday_of(day_of(at)) == 6 and since_midnight(at) < 4 * hour and month is 3 | 4 | 10 | 11
+  value = Line { at: stamp.on_clock_of(house), amount: total }
+  Row { line, value, in_utc: stamp.offset.map(it => stamp.at - it) }
 }
 
 pub fn read_vacancies(text: Str, order: DateOrder?) -> List<Vacancy> fails Problem {

@@ -1,4 +1,5 @@
 import ../helpers { at, vacancy, zone_named }
+import ../rules/meter { Reading }
 
 fn read_all(text: Str, style: Notation, house: Zone) -> Pasted {
   export = Sheet(text, style)

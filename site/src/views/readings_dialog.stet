@@ -68,7 +68,7 @@ pub view ReadingsDialog(on.close) {
     :read(vacancies) = @dates else return
     project.remember_zone(@opened_zone, @zone_name)
     project.remember_style(@style, @export.choice(@layout))
-    project.open_readings(readings.meter, @opened_vacancies, vacancies)
+    project.open_readings(readings.book, @opened_vacancies, vacancies)
     on.close()
   }
 

@@ -1,0 +1,82 @@
+// Makes a meter of running totals.
+import time
+import ./clock { Span, day_of, hour, since_midnight }
+import ./house { weekday_of }
+import ./logbook { Flaw, Line, Logbook }
+import ./meter { Meter, Reading, follows }
+
+data Row { line: Line, reading: Reading }
+
+pub fn meter_of(book: Logbook) -> Meter fails Flaw {
+  if book.lines.size < 2 { fail Flaw.too_few }
+  var rows = book.lines.map(line => {
+    total = Int.of(line.amount) else fail Flaw.too_much(line)
+    Row { line, reading: Reading { at: line.at, total } }
+  })
+
+  for repeat in book.repeats { leave_out(edit rows, repeat) }
+  drop_repeated_hours(edit rows)
+
+  var readings = List<Reading>()
+  for i, row in rows {
+    if readings.last() is some(last) {
+      if last == row.reading { continue }
+      if last.at == row.reading.at { fail Flaw.same_time(rows[i - 1].line, row.line) }
+      if last.total > row.reading.total { fail Flaw.runs_backward(rows[i - 1].line, row.line) }
+    }
+
+    readings.push(row.reading)
+  }
+
+  var meter = Meter.of(readings) else fail Flaw.too_few
+  for repeat in book.repeats { widen_to_a_gap(edit meter, repeat) }
+  meter
+}
+
+// Drops the readings in a time that the house's clocks repeat. If the first or the last of all is
+// among them, it goes to that time's edge, so that no water is lost.
+fn leave_out(edit rows: List<Row>, repeat: Span) {
+  from = rows.partition_point(row => row.reading.at < repeat.start)
+  to = rows.partition_point(row => row.reading.at < repeat.end)
+  first = rows[from..to].min_by(row => row.reading.total) else return
+  last = rows[from..to].max_by(row => row.reading.total) else return
+  (opening, closing) = (first.placed_at(repeat.start), last.placed_at(repeat.end))
+  if to == rows.size { rows.push(closing) }
+  rows.remove_range(from, to)
+  if from == 0 { rows.insert(0, opening) }
+}
+
+fn Row.placed_at(self, at: Int) -> Row { Row { ..self, reading: Reading { ..@reading, at } } }
+
+// On sparse readings, the wait across a repeated time may be too short for a gap. Then it takes in
+// the wait beside it.
+fn widen_to_a_gap(edit meter: Meter, repeat: Span) {
+  while meter.step_count() > 1 {
+    steps = meter.steps_in(repeat)
+    if steps.count() == 0 or meter.is_gap(steps.from) { return }
+    var readings = copy meter.readings
+    readings.remove(min(steps.to, meter.step_count() - 1))
+    meter = Meter.of(readings) else panic("two or more are left, in order")
+  }
+}
+
+// A logger may keep another clock than the zone that the host gave. If it logs an hour twice early
+// on a Sunday, when most clocks go back, that hour becomes a gap too.
+fn drop_repeated_hours(edit rows: List<Row>) {
+  var repeated = Set<Int>()
+  for i in 1..rows.size {
+    at = rows[i].reading.at
+    if not follows(rows[i - 1].reading, rows[i].reading)
+        and rows[i - 1].reading != rows[i].reading
+        and may_repeat(at) {
+      repeated.add(at.floor_div(hour))
+    }
+  }
+
+  rows.retain(row => not repeated.has(row.reading.at.floor_div(hour)))
+}
+
+fn may_repeat(at: Int) -> Bool {
+  month = time.date(Moment.from_seconds(at)).month
+  weekday_of(day_of(at)) == 6 and since_midnight(at) < 4 * hour and month is 3 | 4 | 10 | 11
+}
