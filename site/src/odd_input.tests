@@ -43,7 +43,7 @@ test "any readings can be labeled and drawn, and the leaks listed hold all the l
 ) {
   set_time_limit(120s)
   readings = meter_of(stretches) else return
-  book = Logbook.of(readings.readings.map(it => Line { at: it.at, amount: it.total }), [])
+  book = Logbook.of(:totals, readings.readings.map(it => Line { at: it.at, amount: it.total }), [])
     else panic("a meter's readings are in order")
   expect saved.pack(book).meter() == readings
   waterings = [timer].filter_map(it => it)

@@ -53,6 +53,21 @@ pub fn offer(tab: BrowserTab, readings: Str) {
   tab.paste("Meter readings", readings)
 }
 
+// A line for each of these minutes after the start of June.
+pub fn minute_lines(from: Int, to: Int, amount_at: fn(Int) -> Text) -> Text {
+  List.filled_by(to - from, i => {
+    when = "{Moment.from_seconds(at("06-01 00:00") + 60 * (from + i))}"
+    "{when.first_bytes(16).replace("T", " ")},{amount_at(from + i)}\n"
+  }).join("")
+}
+
+pub fn paste_usage(tab: BrowserTab, lines: Str, vacant: Str = "") {
+  offer(tab, lines)
+  tab.type("The amounts are", "Usage from each time")
+  tab.type("Vacant dates", vacant)
+  tab.click("Look for leaks")
+}
+
 // What the form says of the readings that are in it.
 pub fn preview(tab: BrowserTab) -> Text { tab.texts(css("dialog p.alert")).join("") }
 

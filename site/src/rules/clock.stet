@@ -11,7 +11,7 @@ pub fn Span.seconds(self) -> Int { @end - @start }
 
 pub fn Span.middle(self) -> Int { @start + @seconds() / 2 }
 
-pub spec fn Span.has(self, at: Int) -> Bool { @start <= at < @end }
+pub fn Span.has(self, at: Int) -> Bool { @start <= at < @end }
 
 pub fn Span.overlaps(self, other: Span) -> Bool { @start < other.end and other.start < @end }
 

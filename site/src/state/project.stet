@@ -33,6 +33,7 @@ pub live readings = match @source {
   :own => @own_readings.value.meter() else idle_meter
 }
 
+pub live is_usage = @source == :own and @own_readings.value.amounts != :totals
 pub live is_open = @readings != idle_meter
 pub live season = @readings.span_of(@readings.all_steps())
 

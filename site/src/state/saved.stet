@@ -4,7 +4,7 @@ import ../detect/examples { Example }
 import ../rules/bill { Price }
 import ../rules/clock { Span }
 import ../rules/house { House }
-import ../rules/logbook { Line, Logbook }
+import ../rules/logbook { Amounts, Line, Logbook }
 import ../rules/meter { Meter }
 import ../text/notation { Notation }
 import ../text/sheet { Choice }
@@ -37,22 +37,36 @@ pub fn merged<T: Equal + Copy>(opened: [T], edited: [T], latest: [T]) -> List<T>
     + latest.filter(it => not opened.has(it) and not edited.has(it))
 }
 
-// Lines are kept as the differences between them, so that a year of minutes fits in storage.
+// A year of minutes has to fit in storage. So times are kept as the differences between them, and
+// so are running totals, in `volumes`. Usage has many digits but few different amounts, so each of
+// its `uses` is a position in `sizes`.
 pub data PackedReadings {
   seconds: List<Int> = [],
   volumes: List<Int> = [],
+  amounts: Amounts = :totals,
+  uses: List<Int> = [],
+  sizes: List<i128> = [],
   repeats: List<Span> = [],
+  rounded_to: Int = 1,
 }
 
 pub PackedReadings is Json
 
 spec fn PackedReadings.holds(self, book: Logbook) -> Bool {
-  @seconds.size == book.lines.size
-    and @volumes.size == book.lines.size
-    and @repeats == book.repeats
-    and every i, line in book.lines {
-      @seconds[i] == line.at - line_before(book.lines, i).at
-        and @volumes[i] == line.amount - line_before(book.lines, i).amount
+  (@amounts, @repeats, @rounded_to) == (book.amounts, book.repeats, book.rounded_to)
+    and @holds_lines(book.lines)
+}
+
+spec fn PackedReadings.holds_lines(self, lines: [Line]) -> Bool {
+  @seconds.size == lines.size
+    and (if @amounts == :totals { @volumes.size } else { @uses.size }) == lines.size
+    and every i, line in lines {
+      @seconds[i] == line.at - line_before(lines, i).at
+        and if @amounts == :totals {
+          @volumes[i] == line.amount - line_before(lines, i).amount
+        } else {
+          @sizes.get(@uses[i]) == line.amount
+        }
     }
 }
 
@@ -63,10 +77,25 @@ spec fn line_before(lines: [Line], i: Int) -> Line {
 pub fn pack(book: Logbook) -> PackedReadings {
   claim result.holds(book)
 
-  var packed = PackedReadings { repeats: book.repeats }, last = Line { at: 0, amount: 0 }
+  var packed = PackedReadings {
+    amounts: book.amounts,
+    repeats: book.repeats,
+    rounded_to: book.rounded_to,
+  }
+
+  var last = Line { at: 0, amount: 0 }, positions = Map<i128, Int>()
   for line in book.lines {
     packed.seconds.push(line.at - last.at)
-    packed.volumes.push(Int(line.amount) - Int(last.amount))
+    if book.amounts == :totals {
+      packed.volumes.push(Int(line.amount - last.amount))
+    } else if positions.get(line.amount) is some(position) {
+      packed.uses.push(position)
+    } else {
+      positions[line.amount] = packed.sizes.size
+      packed.uses.push(packed.sizes.size)
+      packed.sizes.push(line.amount)
+    }
+
     last = line
   }
 
@@ -85,11 +114,17 @@ pub fn PackedReadings.unpack(self) -> Logbook? {
       if @holds(book) { lines == book.lines[..i] }
     }
 
-    last = Line { at: try last.at.checked_add(seconds), amount: last.amount + try @volumes.get(i) }
+    amount = if @amounts == :totals {
+      last.amount + try @volumes.get(i)
+    } else {
+      try @sizes.get(try @uses.get(i))
+    }
+
+    last = Line { at: try last.at.checked_add(seconds), amount }
     lines.push(last)
   }
 
-  Logbook.of(lines, @repeats)
+  Logbook.of(@amounts, lines, @repeats, rounded_to: @rounded_to)
 }
 
 // This is none if they've been damaged.

@@ -3,6 +3,7 @@ import json { Json }
 import time { Date, TimeOfDay }
 import zone { Zone }
 import ../rules/clock { day }
+import ../rules/logbook { Amounts, most_milliliters }
 import ./zones
 
 // Gallons and cubic feet are rounded to 10 milliliters, so that liters need only two decimals.
@@ -27,6 +28,7 @@ pub data Notation {
   unit: Unit = :liters,
   date_order: DateOrder = :month_first,
   decimal_mark: DecimalMark = :point,
+  amounts: Amounts = :totals,
 }
 
 pub Unit is Json
@@ -42,8 +44,6 @@ pub fn Stamp.on_clock_of(self, house: Zone) -> Int {
   zones.wall_time(house, Moment.from_seconds(@at - offset))
 }
 
-// No meter's dial holds a million cubic meters.
-const most_milliliters = 1_000_000_000_000
 const clock_marks = ascii_set("0123456789:.")
 const offset_marks = ascii_set("0123456789:")
 
@@ -137,7 +137,23 @@ pub fn Notation.read_moment(self, text: Str) -> Stamp? {
   Stamp { at: Int(date.day_number()) * day + at, offset }
 }
 
+// Reads an amount as a logbook keeps it.
+pub fn Notation.read_amount(self, text: Str) -> i128? {
+  milliliters = try @read_milliliters(text)
+  if @amounts == :totals { return i128(milliliters) }
+  (try @read_figure(text, 15)) * i128(@unit.nanoliters)
+}
+
 pub fn Notation.read_milliliters(self, text: Str) -> Int? {
+  billionths = try @read_figure(text, 9)
+  divisor = i128(@unit.rounded_to) * 1_000_000_000_000_000
+  milliliters =
+    (billionths * i128(@unit.nanoliters) + divisor / 2) / divisor * i128(@unit.rounded_to)
+  if milliliters > most_milliliters { none } else { Int(milliliters) }
+}
+
+// Reads a figure to so many decimals, as a count of the last of them.
+fn Notation.read_figure(self, text: Str, decimals: Size) -> i128? {
   (whole_text, fraction_text) = text.trim().cut(@decimal_mark.mark)
   groups = whole_text.split(@decimal_mark.grouping).list()
   if groups[1..].any(group => group.size != 3) { return none }
@@ -145,10 +161,6 @@ pub fn Notation.read_milliliters(self, text: Str) -> Int? {
   fraction = fraction_text else ""
   if whole > most_milliliters or not fraction.bytes.all(it => it.is_digit()) { return none }
 
-  billionths = i128(whole) * 1_000_000_000
-    + i128(try fraction.first_bytes(9).pad_end(9, fill: '0').parse_digits(10))
-  divisor = i128(@unit.rounded_to) * 1_000_000_000_000_000
-  milliliters =
-    (billionths * i128(@unit.nanoliters) + divisor / 2) / divisor * i128(@unit.rounded_to)
-  if milliliters > most_milliliters { none } else { Int(milliliters) }
+  i128(whole) * i128(Int(10).pow(decimals))
+    + i128(try fraction.first_bytes(decimals).pad_end(decimals, fill: '0').parse_digits(10))
 }

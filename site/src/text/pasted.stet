@@ -18,6 +18,7 @@ pub type Problem =
   | same_time(line: Int)
   | runs_backward(line: Int)
   | too_far(line: Int)
+  | too_much(line: Int)
   | bad_dates(line: Int)
   | dates_listed(line: Int)
   | dates_reversed(line: Int)
@@ -29,10 +30,12 @@ pub fn Problem.message(self) -> Text {
     :bad_time(line) => "Line {line} should have a date and a time, such as 2026-06-01 07:30."
     :bad_amount(line) => "Line {line} has an amount that can't be read. Is the number style right?"
     :extra_column(line) => "Line {line} has too many columns. Has a comma split its amount? If not, give each column a heading."
-    :same_time(line) => "Line {line} gives a second, different total for the same time."
+    :same_time(line) => "Line {line} gives a second, different amount for the same time."
     :runs_backward(line) =>
-      "The meter runs backward at line {line}. Each line needs its running total."
+      "The meter runs backward at line {line}. Are the amounts running totals?"
     :too_far(line) => "Line {line} is over three years after the earliest. Are the years right?"
+    :too_much(line) =>
+      "The usage passes a million cubic meters at line {line}. Are these running totals?"
     :bad_dates(line) => "Line {line} should be a date or two, such as 2026-06-08 to 2026-06-12."
     :dates_listed(line) => "Line {line} could be two dates or a stretch. Write \"to\" for a stretch, or give each date its own line."
     :dates_reversed(line) => "Line {line} ends before it begins."
@@ -54,7 +57,7 @@ pub fn read_meter(export: Sheet, layout: Layout, notation: Notation, house: Zone
 
   if rows.is_empty() { fail Problem.too_few }
   rows.sort_by(row => row.value)
-  book = logbook_of(rows, house)
+  book = logbook_of(rows, notation, house)
   Pasted {
     meter: book.meter() catch flaw { fail problem_of(flaw, rows) },
     book,
@@ -63,15 +66,31 @@ pub fn read_meter(export: Sheet, layout: Layout, notation: Notation, house: Zone
   }
 }
 
-// A line that's given twice counts once.
-fn logbook_of(rows: [Row], house: Zone) -> Logbook {
+// A line that's given twice counts once, unless it's the usage in both runs of a repeated hour.
+fn logbook_of(rows: [Row], notation: Notation, house: Zone) -> Logbook {
   season = Span { start: rows[0].value.at, end: rows[rows.size - 1].value.at }
+  repeats = zones.repeats_near(house, season)
   var lines = List<Line>()
-  for row in rows {
-    if lines.last() != row.value { lines.push(row.value) }
+  for same_time in rows.chunks_by(it => it.value.at) {
+    for row in same_time {
+      if lines.last() != row.value { lines.push(row.value) }
+    }
+
+    line = same_time[0].value
+    if notation.amounts != :totals and repeats.any(it => it.has(line.at)) and are_twins(same_time) {
+      lines.push(line)
+    }
   }
 
-  Logbook.of(lines, zones.repeats_near(house, season)) else panic("the rows are sorted")
+  Logbook.of(notation.amounts, lines, repeats, rounded_to: notation.unit.rounded_to)
+    else panic("the rows are sorted")
+}
+
+// Whether these give one amount for both runs. A clock shows no time more than twice, and times
+// that give their zone say which run they're in.
+fn are_twins(rows: [Row]) -> Bool {
+  rows.all(it => it.value == rows[0].value)
+    and rows[1..].any(it => it.in_utc is none or it.in_utc != rows[0].in_utc)
 }
 
 fn problem_of(flaw: Flaw, rows: [Row]) -> Problem {
@@ -80,7 +99,7 @@ fn problem_of(flaw: Flaw, rows: [Row]) -> Problem {
     :same_time(one, other) => :same_time(max(number_of(one, rows), number_of(other, rows)))
     :runs_backward(_, later) => :runs_backward(number_of(later, rows))
     :too_far(late) => :too_far(number_of(late, rows))
-    :too_much(line) => :bad_amount(number_of(line, rows))
+    :too_much(line) => :too_much(number_of(line, rows))
   }
 }
 
@@ -98,8 +117,11 @@ fn read_row(line: Int, when: Str, amount: Str, notation: Notation, house: Zone) 
   }
 
   if not has_digit(amount) { return none }
-  total = notation.read_milliliters(amount) else fail Problem.bad_amount(line)
-  value = Line { at: stamp.on_clock_of(house), amount: total }
+  value = Line {
+    at: stamp.on_clock_of(house),
+    amount: notation.read_amount(amount) else fail Problem.bad_amount(line),
+  }
+
   Row { line, value, in_utc: stamp.offset.map(it => stamp.at - it) }
 }
 

@@ -52,6 +52,7 @@ fn has_time_and_figure(text: Str) -> Bool {
 }
 
 fn make_one_total(rows: [Row], notation: Notation) -> Bool {
+  if notation.amounts != :totals { return false }
   var readings = List<(Int, Int)>()
   for row in rows {
     if not has_digit(row.cell(1)) { continue }

@@ -50,7 +50,8 @@ pub view Breakdown() {
       <span>{project.currency.amount(@figures.cents)}</span>
     </p>
     <small class="dial muted">
-      "The meter went from {@figures.opening} to {@figures.closing} L."
+      if project.is_usage { "Added up from zero, the usage" } else { "The meter" }
+      " went from {@figures.opening} to {@figures.closing} L."
     </small>
     <small class="muted">
       "Costs are at {project.currency.amount(project.price.units)} for 1,000 L."

@@ -4,7 +4,7 @@ import ../text/sheet { Column, Layout }
 const longest_value = 26
 
 pub view ColumnFields(columns: [Column], layout: Layout, on.choose: Layout) {
-  <div class="fields">
+  <div class="fields pairs">
     <label>
       "Time column"
       <select value={layout.time} on.change={on.choose(Layout { ..layout, time: value })}>

@@ -4,6 +4,7 @@ import tzdata
 import uploads
 import widgets/combobox
 import widgets/dialog
+import ../rules/logbook { Amounts }
 import ../state/project
 import ../text/notation { DateOrder, DecimalMark, Notation, Unit }
 import ../text/pasted { Pasted }
@@ -31,7 +32,13 @@ fn Preview.new(export: Sheet, layout: Layout, style: Notation, zone_name: Str) -
 fn summary(export: Sheet, readings: Pasted, zone_name: Str) -> Text {
   meter = readings.meter
   used = meter.readings[meter.step_count()].total - meter.readings[0].total
-  "{meter.readings.size.with_commas()} readings, {wording.length(meter.spacing)} apart. "
+  count = if readings.book.amounts == :totals {
+    meter.readings.size
+  } else {
+    readings.book.lines.size
+  }
+
+  "{count.with_commas()} readings, {wording.length(meter.spacing)} apart. "
     + "{wording.liters(used)} in all, over {wording.period(meter.span_of(meter.all_steps()))}."
     + left_out(export.heading_count, readings.skipped_count)
     + if readings.has_moved_times { " Times were moved to the clock in {zone_name}." } else { "" }
@@ -87,7 +94,7 @@ pub view ReadingsDialog(on.close) {
       <ZoneField name={edit @zone_name}/>
       match @preview {
         :blank => <p class="alert">
-          "Give a time and the meter's running total on each line. A reading a minute works best."
+          "Give a time and an amount on each line, with any other columns. A reading a minute works best."
         </p>
         :read(readings) => <p class="alert success" role="status">
           {summary(@export, readings, @zone_name)}
@@ -161,7 +168,13 @@ view ReadingsField(edit text: Text) {
 }
 
 view NotationFields(edit style: Notation) {
-  <div class="fields">
+  <div class="fields pairs">
+    <label>
+      "The amounts are"
+      <select value={edit @style.amounts}>
+        for amounts in Amounts.all { <option value={amounts.name}>{amounts.label}</option> }
+      </select>
+    </label>
     <label>
       "The meter counts"
       <select value={edit @style.unit}>

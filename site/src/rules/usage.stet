@@ -1,0 +1,70 @@
+// Makes a meter of usage, by adding it up from zero.
+import ./clock { Span }
+import ./logbook { Flaw, Line, Logbook, most_milliliters, parts_in_a_milliliter }
+import ./meter { Meter, Reading, Wait, usual_wait }
+
+pub fn meter_of(book: Logbook) -> Meter fails Flaw {
+  times = distinct_times(book)
+  if times.size < 2 { fail Flaw.too_few }
+  usual = usual_wait(List.filled_by(times.size - 1, i => times[i + 1] - times[i]))
+
+  var readings: List<Reading> = [Reading { at: covered(book, times, 0, usual).start, total: 0 }]
+  var used = i128(0)
+  for i, lines in book.lines.chunks_by(it => it.at) {
+    for line in lines {
+      if line.amount > most_milliliters * parts_in_a_milliliter - used { fail Flaw.too_much(line) }
+      used += line.amount
+    }
+
+    span = covered(book, times, i, usual)
+    is_repeated = book.repeats_at(times[i]) or book.repeats.any(it => it.overlaps(span))
+    add(
+      edit readings,
+      span,
+      rounded(used, book.rounded_to),
+      if is_repeated { :repeated } else { :measured },
+    )
+  }
+
+  Meter.of(readings) else panic("the spans follow one another, and no amount is negative")
+}
+
+// Only a time that the clocks repeat may have two lines.
+fn distinct_times(book: Logbook) -> List<Int> fails Flaw {
+  var times = List<Int>()
+  for i, line in book.lines {
+    if times.last() != line.at {
+      times.push(line.at)
+    } else if not book.repeats_at(line.at) {
+      fail Flaw.same_time(book.lines[i - 1], line)
+    }
+  }
+
+  times
+}
+
+// The time that the usage at `times[i]` covers.
+fn covered(book: Logbook, times: [Int], i: Int, usual: Int) -> Span {
+  at = times[i]
+  is_ahead = book.amounts == :usage_from
+  wait = times.get(if is_ahead { i + 1 } else { i - 1 }).map(it => (it - at).abs()) else usual
+  length = if 2 * wait > 3 * usual { usual } else { wait }
+  if is_ahead { Span { start: at, end: at + length } } else { Span { start: at - length, end: at } }
+}
+
+// Adds a step, and any unmeasured time before it. All of a repeated hour is one step.
+fn add(edit readings: List<Reading>, span: Span, total: Int, wait: Wait) {
+  last = copy readings[readings.size - 1]
+  if last.at < span.start {
+    readings.push(Reading { at: span.start, total: last.total, wait: :unmeasured })
+  } else if wait == :repeated and last.wait == :repeated {
+    readings.truncate(readings.size - 1)
+  }
+
+  readings.push(Reading { at: span.end, total, wait })
+}
+
+fn rounded(parts: i128, to: Int) -> Int {
+  size = parts_in_a_milliliter * to
+  Int((parts + size / 2) / size) * to
+}

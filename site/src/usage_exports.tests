@@ -1,0 +1,81 @@
+// What the host is told, from an export that gives usage.
+import test_tabs { BrowserTab, css, open_blank_tab, open_tab }
+import ./page_helpers {
+  headline, liters, minute_lines, offer, paste_usage, preview, shown, utility_export,
+}
+
+with test_tabs
+
+test "usage covers the time before or after each line, and the choices are remembered" {
+  (amounts, name, period) = each(
+    ("Usage up to each time", "usage_until", "Mon Jun 1, 23:57 – Tue Jun 2, 00:00"),
+    ("Usage from each time", "usage_from", "Mon Jun 1, 23:58 – Tue Jun 2, 00:01"),
+  )
+  tab = open_tab("/")
+  offer(tab, utility_export)
+  tab.type("Amount column", "Usage (0, 2)")
+  tab.type("The amounts are", amounts)
+  expect preview(tab).starts_with("3 readings, 1 minute apart. 5.0 L in all, over {period}.")
+  tab.click("Look for leaks")
+  tab.reload()
+  expect liters(tab) == ["Unexplained | 5.0", "Total | 5.0 L"] and shown(tab) == period
+  expect tab.texts(css(".dial")) == ["Added up from zero, the usage went from 0.0 to 5.0 L."]
+  offer(tab, utility_export)
+  expect (tab.value("Amount column"), tab.value("The amounts are")) == ("5", name)
+}
+
+test "a day of hundredths of a gallon is 54.51 liters" {
+  tab = open_tab("/")
+  offer(tab, minute_lines(0, 1440, _ => "0.01"))
+  tab.type("The meter counts", "US gallons")
+  tab.type("The amounts are", "Usage from each time")
+  tab.click("Look for leaks")
+  expect liters(tab).last() == "Total | 54.51 L"
+}
+
+fn open_with_burst(unavailable_minutes: Int) -> BrowserTab {
+  tab = open_tab("/")
+  lines = minute_lines(0, 2880, i => {
+    if 0 <= i - (1440 + 11 * 60 + 25) < unavailable_minutes { return "unavailable" }
+    if i == 60 { "0.1" } else if i / 60 - 24 is 10..=12 { "8" } else { "0" }
+  })
+
+  paste_usage(tab, lines, vacant: "2026-06-02")
+  tab
+}
+
+test "a burst carries on across ten lines that are unavailable" {
+  expect open_with_burst(10).texts(css(".suspect :is(h2, strong, p)")) == [
+    "Water running nonstop",
+    "1,360 L · $8.84",
+    "Began Tue Jun 2, 10:00. It averaged 8.0 L a minute. It stopped after Tue Jun 2, 13:00.",
+  ]
+}
+
+test "eleven leave it too short on either side" {
+  tab = open_with_burst(11)
+  expect headline(tab) == "No leak found so far"
+  expect liters(tab) == ["Unexplained | 1,352.1", "Total | 1,352.1 L"]
+}
+
+test "a line given twice counts twice only in an hour that the clocks repeat" {
+  (date, rows) = each(
+    ("11-01", "Unexplained | 10.0; Gap in readings | 10.0; Total | 20.0 L"),
+    ("06-01", "Unexplained | 15.0; Total | 15.0 L"),
+  )
+  lines = ["00:00,1", "01:00,5", "01:00,5", "02:00,2", "03:00,3", "04:00,4"]
+  tab = open_blank_tab()
+  tab.set_time_zone("America/Los_Angeles")
+  tab.visit("/")
+  paste_usage(tab, lines.map(it => "2026-{date} {it}").join("\n"))
+  tab.reload()
+  expect liters(tab).join("; ") == rows
+}
+
+test "two amounts for one time are refused at the second" {
+  tab = open_tab("/")
+  lines = ["00:00,1", "01:00,5", "01:00,6", "02:00,2", "03:00,3", "04:00,4"]
+  offer(tab, lines.map(it => "2026-06-01 {it}").join("\n"))
+  tab.type("The amounts are", "Usage from each time")
+  expect preview(tab) == "Line 3 gives a second, different amount for the same time."
+}
