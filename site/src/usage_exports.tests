@@ -33,6 +33,39 @@ test "a day of hundredths of a gallon is 54.51 liters" {
   expect liters(tab).last() == "Total | 54.51 L"
 }
 
+test "a day with no lines is pointed out as unmeasured, and the trickle isn't said to have stopped" {
+  tab = open_tab("/")
+  paste_usage(tab, minute_lines(0, 1440, _ => "0.2") + minute_lines(2880, 4320, _ => "0.2"))
+  expect tab.texts(css(".suspect :is(h2, strong, p)")) == [
+    "A steady trickle",
+    "576 L · $3.74",
+    "Began Mon Jun 1, 00:00 or earlier. At last look it lost 288 L a day. At that rate, 30 more days cost $56.16.",
+  ]
+  expect tab.texts(css(".unmeasured")) == [
+    "24 hours in all went unmeasured, and that time's water is missing from the totals. The longest stretch is 24 hours, from Tue Jun 2, 00:00.",
+  ]
+  expect liters(tab) == ["Steady trickle | 576.0", "Unexplained | 0.0", "Total | 576.0 L"]
+  expect tab.attribute(css(".map .gap"), "d") == "M333.3 0H666.7V1000H333.3Z"
+  tab.click("Tue Jun 2, 00:00")
+  expect tab.texts(css(".selected")) == ["0.0 L in 24 hours"]
+}
+
+test "each unmeasured stretch is drawn however short, and the note adds them up" {
+  tab = open_tab("/")
+  paste_usage(tab, minute_lines(0, 4320, i => if i is 100 | 102 | 2000..=2002 | 4000 {
+    "-"
+  } else {
+    "0"
+  }))
+
+  expect tab.texts(css(".unmeasured")) == [
+    "6 minutes in all went unmeasured, and that time's water is missing from the totals. The longest stretch is 3 minutes, from Tue Jun 2, 09:20.",
+  ]
+
+  // From this far out, the first two touch.
+  expect tab.count(css(".plot .unread")) == 3
+}
+
 fn open_with_burst(unavailable_minutes: Int) -> BrowserTab {
   tab = open_tab("/")
   lines = minute_lines(0, 2880, i => {

@@ -1,7 +1,8 @@
 // The shapes of the season's map, which has a column for each day, with midnight at the top.
-import ../rules/accounts { Account, Shares }
+import ../rules/accounts { Account }
 import ../rules/clock { Span, day, day_of, hour, minute, since_midnight }
 import ../rules/ledger { Ledger }
+import ../rules/meter { Steps }
 import ./plot { rectangle, side, x_of }
 
 pub data Patch { key account: Account, path: Text }
@@ -11,11 +12,14 @@ pub fn whole_days(span: Span) -> Span {
 }
 
 // A refill is small but telling, so it always shows. A trickle is everywhere, so it shows only
-// where there's nothing else.
-fn main_account(totals: Shares) -> Account? {
+// where there's nothing else. Unmeasured time is a gap, though it has no water.
+fn main_account(ledger: Ledger, steps: Steps) -> Account? {
+  totals = ledger.totals(steps)
   if totals[Int(Account.refill)] > 0 { return Account.refill }
-  used = Account.all.filter(it => totals[Int(it)] > 0)
-  try used.max_by(it => if it == :trickle { 0 } else { totals[Int(it)] })
+  used = Account.all.filter(
+    it => totals[Int(it)] > 0 or (it == :gap and ledger.meter.has_unmeasured(steps))
+  )
+  try used.max_by(it => if it == :trickle { -1 } else { totals[Int(it)] })
 }
 
 pub fn patches(ledger: Ledger, days: Span) -> List<Patch> {
@@ -23,7 +27,7 @@ pub fn patches(ledger: Ledger, days: Span) -> List<Patch> {
   var all = Account.all.map(account => Patch { account, path: "" })
   var start = days.start, current: Account? = none
   for at in days.start..=days.end by cell {
-    next = main_account(ledger.totals(ledger.meter.steps_in(Span { start: at, end: at + cell })))
+    next = main_account(ledger, ledger.meter.steps_in(Span { start: at, end: at + cell }))
     if next == current { continue }
     if current is some(account) {
       all[Int(account)].path.add(outline(Span { start, end: at }, days))

@@ -3,6 +3,7 @@ import ../detect/flow { rate_of }
 import ../rules/accounts { Account }
 import ../rules/clock { Span, day, hour, minute, since_midnight }
 import ../rules/ledger { Ledger }
+import ../rules/meter { Meter, Steps }
 import ../text/wording
 
 pub const side = 1000.0
@@ -157,6 +158,29 @@ fn Plot.shape(self, account: Account, top: F64, is_stacked: Bool = false) -> Sha
   }
 
   Shape { account, path, top }
+}
+
+// The runs of gaps that are wide enough to see. Unmeasured time is drawn however short, so it's
+// widened to a column, and joined to any that this reaches.
+pub fn gaps(meter: Meter, runs: [Steps], window: Span) -> List<Span> {
+  least = window.seconds().ceil_div(most_columns)
+  var drawn = List<Span>()
+  for steps in runs {
+    var span = meter.span_of(steps)
+    if not span.overlaps(window) { continue }
+    if span.seconds() < least {
+      if not meter.has_unmeasured(steps) { continue }
+      span.end = span.start + least
+    }
+
+    if drawn.last() is some(last) and span.start <= last.end {
+      drawn[drawn.size - 1].end = span.end
+    } else {
+      drawn.push(span)
+    }
+  }
+
+  drawn
 }
 
 pub fn x_of(at: Int, window: Span) -> F64 {

@@ -170,6 +170,39 @@ pub fn Meter.span_of(self, steps: Steps) -> Span {
 
 pub fn Meter.is_unmeasured(self, step: Int) -> Bool { @readings[step + 1].wait == :unmeasured }
 
+pub fn Meter.has_unmeasured(self, steps: Steps) -> Bool {
+  @readings[steps.from + 1..steps.to + 1].any(it => it.wait == :unmeasured)
+}
+
+// The time that no usage line covers, in all and at its longest.
+pub data Unmeasured { seconds: Int, longest: Span }
+
+pub fn Meter.unmeasured(self) -> Unmeasured? {
+  claim (result is none) == every step in 0..@step_count() { not @is_unmeasured(step) }
+  claim if result is some(found) {
+    found.seconds == range_list(0, @step_count()).sum(step => @unmeasured_seconds(step))
+      and (any step in 0..@step_count() { @is_unmeasured(step) and found.longest == @span(step) })
+      and every step in 0..@step_count() { @unmeasured_seconds(step) <= found.longest.end - found.longest.start }
+  }
+
+  var seconds = 0, longest: Int? = none
+  for step in 0..@step_count() {
+    if not @is_unmeasured(step) { continue }
+    seconds += @seconds(step)
+    if longest is some(it) and @seconds(step) <= @seconds(it) { continue }
+    longest = step
+  }
+
+  Unmeasured { seconds, longest: @span(try longest) }
+}
+
+spec fn Meter.unmeasured_seconds(self, step: Int) -> Int {
+  require 0 <= step < @readings.size - 1
+
+  (earlier, later) = (@readings[step], @readings[step + 1])
+  if later.wait == :unmeasured { later.at - earlier.at } else { 0 }
+}
+
 // Whether so much time went unmeasured in this step that each side has to be judged by itself.
 pub fn Meter.is_blackout(self, step: Int) -> Bool {
   @is_unmeasured(step) and @seconds(step) > longest_blink

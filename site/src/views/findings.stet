@@ -69,11 +69,12 @@ view LeakCard(leak: Leak) {
 view Caveats() {
   live stray = find_stray(project.ledger)
   live unread = find_unread(project.ledger)
-  live has_odd_water = @stray is not none or @unread is not none
+  live unmeasured = project.readings.unmeasured()
+  live has_odd_water = @stray is not none or @unread is not none or @unmeasured is not none
   live is_coarse = project.readings.spacing > 5 * minute
   live tick = project.readings.tick
   live has_coarse_dial = @tick > coarsest_fine_tick
-  live is_brief = project.season.seconds() < day
+  live is_brief = project.season.seconds() - (@unmeasured?.seconds else 0) < day
   live has_rough_readings = @is_coarse or @has_coarse_dial or @is_brief
   live is_never_vacant = not project.ledger.entries.any(it => it.is_vacant)
   live lacks_toilet = not project.labels.any(it => it.fixture == :toilet)
@@ -97,6 +98,16 @@ view Caveats() {
         if unread.worst.is_vacant { " in the empty house, after " } else { " after " }
         <button class="link" on.click={focus.inspect(unread.worst.span)}>
           {wording.moment(unread.worst.span.start)}
+        </button>
+        "."
+      </p>
+    }
+    if @unmeasured is some(unmeasured) {
+      <p class="unmeasured">
+        "{wording.length(unmeasured.seconds)} in all went unmeasured, and that time's water is missing from the totals. "
+        "The longest stretch is {wording.length(unmeasured.longest.seconds())}, from "
+        <button class="link" on.click={focus.inspect(unmeasured.longest)}>
+          {wording.moment(unmeasured.longest.start)}
         </button>
         "."
       </p>

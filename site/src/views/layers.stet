@@ -6,9 +6,7 @@ import ../rules/clock { Span }
 import ../state/project
 import ../text/report
 
-live gaps = flow
-  .runs_where(project.readings.all_steps(), step => project.readings.is_gap(step))
-  .map(steps => project.readings.span_of(steps))
+live gaps = flow.runs_where(project.readings.all_steps(), step => project.readings.is_gap(step))
 
 live waterings =
   garden.watering_times(project.baseline).map(steps => project.readings.span_of(steps))
@@ -80,7 +78,7 @@ pub view WateringBands(window: Span) {
 
 // Hatches the gaps, so that their average flow isn't taken for something that was measured.
 pub view Gaps(window: Span) {
-  for span in @gaps.filter(it => it.seconds() * 400 >= window.seconds()) key span.start {
+  for span in plot.gaps(project.readings, @gaps, window) key span.start {
     <Band class="unread" span={span} window={window}/>
   }
 }
