@@ -56,6 +56,42 @@ pub fn Logbook.of(amounts: Amounts, take lines: List<Line>, take repeats: List<S
 
 pub fn Logbook.repeats_at(self, at: Int) -> Bool { @repeats.any(it => it.has(at)) }
 
+pub fn Logbook.lines_in(self, span: Span) -> [Line] {
+  @lines[@count_before(span.start)..@count_before(span.end)]
+}
+
+pub fn Logbook.line_before(self, span: Span) -> Line? { @lines.get(@count_before(span.start) - 1) }
+
+pub fn Logbook.line_after(self, span: Span) -> Line? { @lines.get(@count_before(span.end)) }
+
+fn Logbook.count_before(self, at: Int) -> Int { @lines.partition_point(it => it.at < at) }
+
+pub fn Logbook.has(self, line: Line) -> Bool {
+  @lines.get(@lines.partition_point(it => it < line)) == line
+}
+
+// A line that's in both counts once. One that a repeated hour has twice is still there twice.
+pub fn Logbook.joined(self, other: Logbook) -> Logbook {
+  Logbook {
+    amounts: @amounts,
+    lines: union(@lines, other.lines),
+    repeats: (@repeats + other.repeats.filter(it => not @repeats.has(it))).sorted_by(it => (it.start, it.end)),
+    rounded_to: min(@rounded_to, other.rounded_to),
+  }
+}
+
+fn union(left: [Line], right: [Line]) -> List<Line> {
+  var lines = List<Line>(), i = 0, j = 0
+  while i < left.size or j < right.size {
+    next = if j == right.size or (i < left.size and left[i] < right[j]) { left[i] } else { right[j] }
+    lines.push(next)
+    if left.get(i) == next { i += 1 }
+    if right.get(j) == next { j += 1 }
+  }
+
+  lines
+}
+
 pub fn Logbook.meter(self) -> Meter fails Flaw {
   first = @lines.first() else fail Flaw.too_few
   if @lines.first_where(it => it.at - first.at > longest_season) is some(late) {

@@ -9,28 +9,35 @@ data Row { line: Line, reading: Reading }
 
 pub fn meter_of(book: Logbook) -> Meter fails Flaw {
   if book.lines.size < 2 { fail Flaw.too_few }
+  var rows = rows_of(book)
+  doubled = doubled_in(rows)
+  rows.retain(row => not doubled.has(hour_around(row.reading.at)))
+
+  var readings = List<Reading>()
+  for i, row in rows {
+    if i > 0 and flaw_in(rows[i - 1], row) is some(flaw) { fail flaw }
+    if readings.last() != row.reading { readings.push(row.reading) }
+  }
+
+  var meter = Meter.of(readings) else fail Flaw.too_few
+  for repeat in book.repeats { widen_to_a_gap(edit meter, repeat) }
+  meter
+}
+
+fn rows_of(book: Logbook) -> List<Row> fails Flaw {
   var rows = book.lines.map(line => {
     total = Int.of(line.amount) else fail Flaw.too_much(line)
     Row { line, reading: Reading { at: line.at, total } }
   })
 
   for repeat in book.repeats { leave_out(edit rows, repeat) }
-  drop_repeated_hours(edit rows)
+  rows
+}
 
-  var readings = List<Reading>()
-  for i, row in rows {
-    if readings.last() is some(last) {
-      if last == row.reading { continue }
-      if last.at == row.reading.at { fail Flaw.same_time(rows[i - 1].line, row.line) }
-      if last.total > row.reading.total { fail Flaw.runs_backward(rows[i - 1].line, row.line) }
-    }
-
-    readings.push(row.reading)
-  }
-
-  var meter = Meter.of(readings) else fail Flaw.too_few
-  for repeat in book.repeats { widen_to_a_gap(edit meter, repeat) }
-  meter
+fn flaw_in(earlier: Row, later: Row) -> Flaw? {
+  if earlier.reading == later.reading or follows(earlier.reading, later.reading) { return none }
+  if earlier.reading.at == later.reading.at { return Flaw.same_time(earlier.line, later.line) }
+  Flaw.runs_backward(earlier.line, later.line)
 }
 
 // Drops the readings in a time that the house's clocks repeat. If the first or the last of all is
@@ -61,19 +68,25 @@ fn widen_to_a_gap(edit meter: Meter, repeat: Span) {
 }
 
 // A logger may keep another clock than the zone that the host gave. If it logs an hour twice early
-// on a Sunday, when most clocks go back, that hour becomes a gap too.
-fn drop_repeated_hours(edit rows: List<Row>) {
-  var repeated = Set<Int>()
+// on a Sunday, when most clocks go back, that hour becomes a gap too. Each comes with the flaw that
+// gave it away.
+pub fn doubled_hours(book: Logbook) -> Map<Span, Flaw> fails Flaw { doubled_in(rows_of(book)) }
+
+fn doubled_in(rows: [Row]) -> Map<Span, Flaw> {
+  var doubled = Map<Span, Flaw>()
   for i in 1..rows.size {
     at = rows[i].reading.at
-    if not follows(rows[i - 1].reading, rows[i].reading)
-        and rows[i - 1].reading != rows[i].reading
-        and may_repeat(at) {
-      repeated.add(at.floor_div(hour))
+    if flaw_in(rows[i - 1], rows[i]) is some(flaw) and may_repeat(at) {
+      _ = doubled.get_or_insert(hour_around(at), flaw)
     }
   }
 
-  rows.retain(row => not repeated.has(row.reading.at.floor_div(hour)))
+  doubled
+}
+
+fn hour_around(at: Int) -> Span {
+  start = at - at.floor_mod(hour)
+  Span { start, end: start + hour }
 }
 
 fn may_repeat(at: Int) -> Bool {

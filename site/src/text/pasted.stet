@@ -1,8 +1,9 @@
 // Reads the readings and the vacant dates that a host pastes.
 import zone { Zone }
+import ../rules/adding { Clash, Whole }
 import ../rules/clock { Span }
 import ../rules/house { Vacancy }
-import ../rules/logbook { Flaw, Line, Logbook }
+import ../rules/logbook { Amounts, Flaw, Line, Logbook }
 import ../rules/meter { Meter }
 import ./cells { begins_with_digit, has_digit }
 import ./notation { DateOrder, Notation, read_date, with_plain_spaces }
@@ -19,6 +20,11 @@ pub type Problem =
   | runs_backward(line: Int)
   | too_far(line: Int)
   | too_much(line: Int)
+  | nothing_to_add
+  | other_kind(saved: Amounts)
+  | contradicts(line: Int)
+  | too_long(line: Int)
+  | unclear_run(line: Int)
   | bad_dates(line: Int)
   | dates_listed(line: Int)
   | dates_reversed(line: Int)
@@ -36,6 +42,13 @@ pub fn Problem.message(self) -> Text {
     :too_far(line) => "Line {line} is over three years after the earliest. Are the years right?"
     :too_much(line) =>
       "The usage passes a million cubic meters at line {line}. Are these running totals?"
+    :nothing_to_add => "It takes a line like this one: 2026-06-01 07:30, 482113.4"
+    :other_kind(saved) =>
+      "Your saved readings are {saved.label.lower_ascii()}, so only that kind can be added."
+    :contradicts(line) => "Line {line} contradicts the amount that's saved for that time."
+    :too_long(line) =>
+      "Line {line} would bring your readings to over three years. Are the years right?"
+    :unclear_run(line) => "Line {line} is in an hour that the clocks repeat, and may or may not be saved already. Add an export that runs right through that hour."
     :bad_dates(line) => "Line {line} should be a date or two, such as 2026-06-08 to 2026-06-12."
     :dates_listed(line) => "Line {line} could be two dates or a stretch. Write \"to\" for a stretch, or give each date its own line."
     :dates_reversed(line) => "Line {line} ends before it begins."
@@ -45,24 +58,65 @@ pub fn Problem.message(self) -> Text {
 // If its time gives a zone, `in_utc` is when that was, and `value` has it on the house's clock.
 data Row { line: Int, value: Line, in_utc: Int? }
 
-pub data Pasted { book: Logbook, meter: Meter, has_moved_times: Bool, skipped_count: Int }
+// `book` has just the pasted lines, and `meter` has any saved ones too. `new_count` is how many
+// lines it adds to those.
+pub data Pasted {
+  book: Logbook,
+  meter: Meter,
+  new_count: Int?,
+  has_moved_times: Bool,
+  skipped_count: Int,
+}
 
-pub fn read_meter(export: Sheet, layout: Layout, notation: Notation, house: Zone) -> Pasted
-    fails Problem {
+pub fn read_meter(
+  export: Sheet,
+  layout: Layout,
+  notation: Notation,
+  house: Zone,
+  added_to: Logbook? = none,
+) -> Pasted fails Problem {
   amount = layout.amount else fail Problem.no_amount_chosen
   var rows = export.rows.filter_map(row => {
     if export.has_split_amount(row, amount) { fail Problem.extra_column(row.line) }
     read_row(row.line, row.time_in(layout.time), row.cell(amount), notation, house)
   })
 
-  if rows.is_empty() { fail Problem.too_few }
+  if rows.is_empty() {
+    fail if added_to is none { Problem.too_few } else { Problem.nothing_to_add }
+  }
+
   rows.sort_by(row => row.value)
   book = logbook_of(rows, notation, house)
-  Pasted {
-    meter: book.meter() catch flaw { fail problem_of(flaw, rows) },
-    book,
-    has_moved_times: rows.any(row => row.in_utc is not none),
-    skipped_count: export.rows.size - rows.size,
+  (meter, new_count): (Meter, Int?) = if added_to is some(saved) {
+    whole = add(saved, book, rows)
+    (whole.meter, some(whole.book.lines.size - saved.lines.size))
+  } else {
+    (book.meter() catch flaw { fail problem_of(flaw, rows) }, none)
+  }
+
+  has_moved_times = rows.any(row => row.in_utc is not none)
+  Pasted { book, meter, new_count, has_moved_times, skipped_count: export.rows.size - rows.size }
+}
+
+fn add(saved: Logbook, piece: Logbook, rows: [Row]) -> Whole fails Problem {
+  adding.add(saved, piece) catch refusal {
+    fail match refusal {
+      Clash(:other_kind) => Problem.other_kind(saved.amounts)
+      Clash(:too_long(line)) => Problem.too_long(number_of([line], rows))
+      Clash(:contradicts(line)) => Problem.contradicts(number_of([line], rows))
+      Clash(:unclear_run(line)) => Problem.unclear_run(number_of([line], rows))
+      Flaw(flaw) => problem_with_saved(flaw, rows, saved)
+    }
+  }
+}
+
+// Of two lines at odds, the one to name is the one that isn't saved yet.
+fn problem_with_saved(flaw: Flaw, rows: [Row], saved: Logbook) -> Problem {
+  match flaw {
+    :same_time(had, given) if saved.has(had) => :contradicts(number_of([given, had], rows))
+    :same_time(given, had) if saved.has(had) => :contradicts(number_of([given, had], rows))
+    :runs_backward(given, had) if saved.has(had) => :runs_backward(number_of([given, had], rows))
+    else => problem_of(flaw, rows)
   }
 }
 
@@ -82,7 +136,8 @@ fn logbook_of(rows: [Row], notation: Notation, house: Zone) -> Logbook {
     }
   }
 
-  Logbook.of(notation.amounts, lines, repeats, rounded_to: notation.unit.rounded_to)
+  rounded_to = if notation.amounts == :totals { 1 } else { notation.unit.rounded_to }
+  Logbook.of(notation.amounts, lines, repeats, rounded_to: rounded_to)
     else panic("the rows are sorted")
 }
 
@@ -96,15 +151,21 @@ fn are_twins(rows: [Row]) -> Bool {
 fn problem_of(flaw: Flaw, rows: [Row]) -> Problem {
   match flaw {
     :too_few => :too_few
-    :same_time(one, other) => :same_time(max(number_of(one, rows), number_of(other, rows)))
-    :runs_backward(_, later) => :runs_backward(number_of(later, rows))
-    :too_far(late) => :too_far(number_of(late, rows))
-    :too_much(line) => :too_much(number_of(line, rows))
+    :same_time(one, other) => :same_time(max(number_of([one], rows), number_of([other], rows)))
+    :runs_backward(_, later) => :runs_backward(number_of([later], rows))
+    :too_far(late) => :too_far(number_of([late], rows))
+    :too_much(line) => :too_much(number_of([line], rows))
   }
 }
 
-fn number_of(line: Line, rows: [Row]) -> Int {
-  rows.first_where(it => it.value == line)?.line else panic("each line came from a row")
+// The number of a pasted line that's one of these. If they're saved lines, what was added ahead of
+// them has brought on their flaw, as when it takes the sum of the usage too high.
+fn number_of(suspects: [Line], rows: [Row]) -> Int {
+  for suspect in suspects {
+    if rows.first_where(it => it.value == suspect) is some(row) { return row.line }
+  }
+
+  rows[0].line
 }
 
 // This is none for a line that's skipped, because its amount has no digit.
