@@ -45,7 +45,7 @@ test "any readings can be labeled and drawn, and the leaks listed hold all the l
   readings = meter_of(stretches) else return
   book = Logbook.of(:totals, readings.readings.map(it => Line { at: it.at, amount: it.total }), [])
     else panic("a meter's readings are in order")
-  expect saved.pack(book).meter() == readings
+  expect saved.meter_of(saved.pack(book).unpack()) == readings
   waterings = [timer].filter_map(it => it)
   base = analysis.baseline(readings, House { vacancies: [vacancy("06-02", "06-04")], waterings })
 

@@ -40,10 +40,17 @@ pub fn logged_in_utc(start: Str, volumes: [Int]) -> Text {
   text
 }
 
+// These take the place of any that are saved.
 pub fn paste(tab: BrowserTab, readings: Str, vacant: Str = "2026-06-02") {
   tab.click("Paste readings")
   tab.paste("Meter readings", readings)
+  if tab.is_visible("Replace them") { tab.click("Replace them") }
   tab.type("Vacant dates", vacant)
+  tab.click("Look for leaks")
+}
+
+pub fn add(tab: BrowserTab, readings: Str) {
+  offer(tab, readings)
   tab.click("Look for leaks")
 }
 
@@ -55,10 +62,12 @@ pub fn offer(tab: BrowserTab, readings: Str) {
 
 // A line for each of these minutes after the start of June.
 pub fn minute_lines(from: Int, to: Int, amount_at: fn(Int) -> Text) -> Text {
-  List.filled_by(to - from, i => {
-    when = "{Moment.from_seconds(at("06-01 00:00") + 60 * (from + i))}"
-    "{when.first_bytes(16).replace("T", " ")},{amount_at(from + i)}\n"
-  }).join("")
+  List
+    .filled_by(to - from, i => {
+      when = "{Moment.from_seconds(at("06-01 00:00") + 60 * (from + i))}"
+      "{when.first_bytes(16).replace("T", " ")},{amount_at(from + i)}\n"
+    })
+    .join("")
 }
 
 pub fn paste_usage(tab: BrowserTab, lines: Str, vacant: Str = "") {

@@ -1,7 +1,7 @@
 // What the host is told, from an export that gives usage.
 import test_tabs { BrowserTab, css, open_blank_tab, open_tab }
 import ./page_helpers {
-  headline, liters, minute_lines, offer, paste_usage, preview, shown, utility_export,
+  add, headline, liters, minute_lines, offer, paste_usage, preview, shown, utility_export,
 }
 
 with test_tabs
@@ -24,12 +24,14 @@ test "usage covers the time before or after each line, and the choices are remem
   expect (tab.value("Amount column"), tab.value("The amounts are")) == ("5", name)
 }
 
-test "a day of hundredths of a gallon is 54.51 liters" {
-  tab = open_tab("/")
-  offer(tab, minute_lines(0, 1440, _ => "0.01"))
+test "a day of hundredths of a gallon is 54.51 liters, in one piece or two" {
+  (tab, first) = (open_tab("/"), each(0, 720))
+  offer(tab, minute_lines(first, 1440, _ => "0.01"))
   tab.type("The meter counts", "US gallons")
   tab.type("The amounts are", "Usage from each time")
   tab.click("Look for leaks")
+  tab.reload()
+  if first > 0 { add(tab, minute_lines(0, first, _ => "0.01")) }
   expect liters(tab).last() == "Total | 54.51 L"
 }
 
@@ -48,6 +50,12 @@ test "a day with no lines is pointed out as unmeasured, and the trickle isn't sa
   expect tab.attribute(css(".map .gap"), "d") == "M333.3 0H666.7V1000H333.3Z"
   tab.click("Tue Jun 2, 00:00")
   expect tab.texts(css(".selected")) == ["0.0 L in 24 hours"]
+
+  add(tab, minute_lines(1440, 2880, _ => "0.2"))
+  tab.reload()
+  expect tab.texts(css(".suspect strong")) == ["864 L · $5.62"]
+    and tab.count(css(".unmeasured")) == 0
+  expect liters(tab).last() == "Total | 864.0 L"
 }
 
 test "each unmeasured stretch is drawn however short, and the note adds them up" {

@@ -12,8 +12,9 @@ pub data Whole { book: Logbook, meter: Meter }
 
 pub fn add(saved: Logbook, piece: Logbook) -> Whole fails Clash | Flaw {
   if piece.amounts != saved.amounts { fail Clash.other_kind }
-  for end in [saved.lines.first_items(1), saved.lines.last_items(1)].flat_map(it => it.list()) {
-    far = piece.lines.first_where(it => (it.at - end.at).abs() > longest_season) else continue
+  Span { start, end } = saved.span()
+  if piece.lines.first_where(it => max(end, it.at) - min(start, it.at) > longest_season)
+      is some(far) {
     fail Clash.too_long(far)
   }
 

@@ -21,7 +21,7 @@ fn in_pieces(pieces: [List<Text>], amounts: Amounts, house: Str) -> Meter {
     packed = saved.pack(add(book, read(piece, style, house, added_to: book).book).book)
   }
 
-  packed.meter() else panic("each piece was accepted")
+  saved.meter_of(packed.unpack()) else panic("each piece was accepted")
 }
 
 // Takes pieces such as "00:00,1 00:01,2 / 00:02,3", and gives the liters in all.

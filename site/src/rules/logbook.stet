@@ -16,9 +16,9 @@ pub const most_milliliters = 1_000_000_000_000
 pub const parts_in_a_milliliter: i128 = 1_000_000_000_000_000_000_000
 
 pub table Amounts | label: Str {
-  totals | "Running totals"
-  usage_from | "Usage from each time"
-  usage_until | "Usage up to each time"
+  totals          | "Running totals"
+  usage_from      | "Usage from each time"
+  usage_until     | "Usage up to each time"
 }
 
 pub Amounts is Json
@@ -43,15 +43,25 @@ pub type Logbook {
   // The milliliters that the sum of the usage is rounded to.
   pub readonly rounded_to: Int,
 }
-  claim @lines.is_sorted()
+  claim @lines.size > 0 and @lines.is_sorted()
   claim every line in @lines { line.amount >= 0 }
   claim @rounded_to > 0
   claim every repeat in @repeats { repeat.start < repeat.end }
 
-pub fn Logbook.of(amounts: Amounts, take lines: List<Line>, take repeats: List<Span>, rounded_to: Int = 1) -> Logbook? {
-  if not lines.is_sorted() or lines.any(it => it.amount < 0) { return none }
+pub fn Logbook.of(
+  amounts: Amounts,
+  take lines: List<Line>,
+  take repeats: List<Span>,
+  rounded_to: Int = 1,
+) -> Logbook? {
+  if lines.is_empty() or not lines.is_sorted() or lines.any(it => it.amount < 0) { return none }
   if repeats.any(it => it.start >= it.end) or rounded_to <= 0 { return none }
   Logbook { amounts, lines, repeats, rounded_to }
+}
+
+// From the first line's time to the last's.
+pub fn Logbook.span(self) -> Span {
+  Span { start: @lines[0].at, end: @lines[@lines.size - 1].at }
 }
 
 pub fn Logbook.repeats_at(self, at: Int) -> Bool { @repeats.any(it => it.has(at)) }
@@ -75,7 +85,9 @@ pub fn Logbook.joined(self, other: Logbook) -> Logbook {
   Logbook {
     amounts: @amounts,
     lines: union(@lines, other.lines),
-    repeats: (@repeats + other.repeats.filter(it => not @repeats.has(it))).sorted_by(it => (it.start, it.end)),
+    repeats: (@repeats + other.repeats.filter(it => not @repeats.has(it))).sorted_by(
+      it => (it.start, it.end)
+    ),
     rounded_to: min(@rounded_to, other.rounded_to),
   }
 }
@@ -83,7 +95,12 @@ pub fn Logbook.joined(self, other: Logbook) -> Logbook {
 fn union(left: [Line], right: [Line]) -> List<Line> {
   var lines = List<Line>(), i = 0, j = 0
   while i < left.size or j < right.size {
-    next = if j == right.size or (i < left.size and left[i] < right[j]) { left[i] } else { right[j] }
+    next = if j == right.size or (i < left.size and left[i] < right[j]) {
+      left[i]
+    } else {
+      right[j]
+    }
+
     lines.push(next)
     if left.get(i) == next { i += 1 }
     if right.get(j) == next { j += 1 }
@@ -93,8 +110,7 @@ fn union(left: [Line], right: [Line]) -> List<Line> {
 }
 
 pub fn Logbook.meter(self) -> Meter fails Flaw {
-  first = @lines.first() else fail Flaw.too_few
-  if @lines.first_where(it => it.at - first.at > longest_season) is some(late) {
+  if @lines.first_where(it => it.at - @span().start > longest_season) is some(late) {
     fail Flaw.too_far(late)
   }
 

@@ -182,7 +182,9 @@ pub fn Meter.unmeasured(self) -> Unmeasured? {
   claim if result is some(found) {
     found.seconds == range_list(0, @step_count()).sum(step => @unmeasured_seconds(step))
       and (any step in 0..@step_count() { @is_unmeasured(step) and found.longest == @span(step) })
-      and every step in 0..@step_count() { @unmeasured_seconds(step) <= found.longest.end - found.longest.start }
+      and every step in 0..@step_count() {
+        @unmeasured_seconds(step) <= found.longest.end - found.longest.start
+      }
   }
 
   var seconds = 0, longest: Int? = none
@@ -220,6 +222,10 @@ pub fn Meter.is_gap(self, step: Int) -> Bool {
 
   @readings[step + 1].wait != :measured
     or @seconds(step) > (@spacing + @spacing / 2).clamp(90, 90 * minute)
+}
+
+pub fn Meter.volume_in_gaps(self) -> Int {
+  List.filled_by(@step_count(), step => if @is_gap(step) { @volume(step) } else { 0 }).sum()
 }
 
 // Every reading that a steady logger drops leaves a gap, so its water can't pass for one fast use.

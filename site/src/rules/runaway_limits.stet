@@ -3,7 +3,14 @@ import ./ledger { Entry }
 import ./meter { Meter, Steps }
 
 // What's known of a step before any of its water is explained.
-pub spec data Facts { seconds: Int, volume: Int, is_gap: Bool, is_unmeasured: Bool, is_watering: Bool, is_vacant: Bool }
+pub spec data Facts {
+  seconds: Int,
+  volume: Int,
+  is_gap: Bool,
+  is_unmeasured: Bool,
+  is_watering: Bool,
+  is_vacant: Bool,
+}
 
 pub spec fn facts_of(meter: Meter, entries: [Entry]) -> [Facts] {
   require entries.size < meter.readings.size
@@ -34,9 +41,11 @@ pub spec fn counted_volume(steps: [Facts]) -> Int {
   steps.sum(it => if counts(it) { it.volume } else { 0 })
 }
 
-// Whether the readings show a liter a minute in the empty house, or look away for ten minutes or less.
+// Whether the readings show a liter a minute in the empty house, or look away for ten minutes or
+// less.
 pub spec fn is_running(step: Facts) -> Bool {
-  step.is_vacant and if step.is_gap { step.is_unmeasured and step.seconds <= 600 } else { shortfall(step) <= 0 }
+  step.is_vacant
+    and if step.is_gap { step.is_unmeasured and step.seconds <= 600 } else { shortfall(step) <= 0 }
 }
 
 // Two hours in which every reading shows it.

@@ -2,6 +2,7 @@
 // trying it never disturbs hers.
 import storage
 import ../detect/analysis
+import ../rules/adding
 import ../rules/house { Vacancy }
 import ../rules/leaks { find_leaks }
 import ../rules/logbook { Logbook }
@@ -22,6 +23,7 @@ live sample_notes = storage.slot("sample-notes", Notes { house: sample.cottage }
 
 pub live source = @saved_source.value
 pub live has_own_readings = not @own_readings.value.seconds.is_empty()
+pub live own_logbook = @own_readings.value.unpack()
 pub live own_vacancies = @own_notes.value.house.vacancies
 pub live own_zone = @own_notes.value.zone
 pub live own_notation = @own_notes.value.notation
@@ -30,7 +32,7 @@ pub live own_columns = @own_notes.value.columns
 pub live readings = match @source {
   :nothing => idle_meter
   :sample => sample.simulate_season().meter
-  :own => @own_readings.value.meter() else idle_meter
+  :own => saved.meter_of(@own_logbook) else idle_meter
 }
 
 pub live is_usage = @source == :own and @own_readings.value.amounts != :totals
@@ -49,9 +51,24 @@ pub live suspects = find_leaks(@ledger)
 
 pub fn open(chosen: Source) { @saved_source.set(chosen) }
 
+pub fn replace_readings(book: Logbook) { @own_readings.set(saved.pack(book)) }
+
+// The piece joins the newest saved lines. This returns false, and changes nothing, if another tab
+// has just saved some that it doesn't go with.
+pub fn add_readings(piece: Logbook) -> Bool {
+  @own_readings.change(packed => {
+    packed =
+      saved.pack(if packed.unpack() is some(had) { adding.add(had, piece).book } else { piece })
+  }) catch _ {
+    @own_readings.read_again()
+    return false
+  }
+
+  true
+}
+
 // The labels, the watering and the price carry over to the new readings.
-pub fn open_readings(book: Logbook, opened: [Vacancy], edited: [Vacancy]) {
-  @own_readings.set(saved.pack(book))
+pub fn open_readings(opened: [Vacancy], edited: [Vacancy]) {
   @own_notes.change(it => it.house.vacancies = saved.merged(opened, edited, it.house.vacancies))
   open(:own)
 }

@@ -127,9 +127,9 @@ pub fn PackedReadings.unpack(self) -> Logbook? {
   Logbook.of(@amounts, lines, @repeats, rounded_to: @rounded_to)
 }
 
-// This is none if they've been damaged.
-pub fn PackedReadings.meter(self) -> Meter? {
-  (try @unpack()).meter() catch _ { return none }
+// This is none if nothing is saved, or if it's been damaged.
+pub fn meter_of(book: Logbook?) -> Meter? {
+  (try book).meter() catch _ { return none }
 }
 
 // A storage slot keeps its value as JSON, by these same two calls.

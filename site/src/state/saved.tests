@@ -1,6 +1,8 @@
 import ../helpers { at, meter_with }
 
-fn restored(text: Str) -> Meter? { (try json.try_decode<PackedReadings>(text)).meter() }
+fn restored(text: Str) -> Meter? {
+  meter_of((try json.try_decode<PackedReadings>(text)).unpack())
+}
 
 // Packing and unpacking could change together and still agree, but hosts have this in storage.
 test "readings that are saved already keep their meaning" {

@@ -4,7 +4,7 @@ import tzdata
 import uploads
 import widgets/combobox
 import widgets/dialog
-import ../rules/logbook { Amounts }
+import ../rules/logbook { Amounts, Logbook }
 import ../state/project
 import ../text/notation { DateOrder, DecimalMark, Notation, Unit }
 import ../text/pasted { Pasted }
@@ -17,29 +17,42 @@ import ./vacant_dates { VacantDates, VacantDatesField }
 // A browser takes many seconds to lay out a whole season in a text field.
 const most_bytes_shown = 200_000
 
+table Mode | label: Str {
+  add      | "Add to my readings"
+  replace  | "Replace them"
+}
+
 type Preview = blank | read(Pasted) | refused(Text)
 
-fn Preview.new(export: Sheet, layout: Layout, style: Notation, zone_name: Str) -> Preview {
+fn Preview.new(
+  export: Sheet,
+  layout: Layout,
+  style: Notation,
+  zone_name: Str,
+  added_to: Logbook?,
+) -> Preview {
   house = tzdata.load(zone_name)
     else return :refused("Choose the house's time zone from the list. Try the nearest large city.")
 
   if export.heading_count == 0 and export.rows.is_empty() { return :blank }
-  :read(pasted.read_meter(export, layout, style, house) catch problem {
+  :read(pasted.read_meter(export, layout, style, house, added_to: added_to) catch problem {
     return :refused(problem.message())
   })
 }
 
 fn summary(export: Sheet, readings: Pasted, zone_name: Str) -> Text {
-  meter = readings.meter
+  (book, meter) = (readings.book, readings.meter)
   used = meter.readings[meter.step_count()].total - meter.readings[0].total
-  count = if readings.book.amounts == :totals {
-    meter.readings.size
+  whole = "{wording.liters(used)} in all, over {wording.period(meter.span_of(meter.all_steps()))}"
+  opening = if readings.new_count is some(new) {
+    "{new.with_noun("new line", "new lines")}, and {(book.lines.size - new).with_commas()} that you already have. "
+      + "That makes {whole}, with {wording.liters(meter.volume_in_gaps())} in gaps."
   } else {
-    readings.book.lines.size
+    count = if book.amounts == :totals { meter.readings.size } else { book.lines.size }
+    "{count.with_commas()} readings, {wording.length(meter.spacing)} apart. {whole}."
   }
 
-  "{count.with_commas()} readings, {wording.length(meter.spacing)} apart. "
-    + "{wording.liters(used)} in all, over {wording.period(meter.span_of(meter.all_steps()))}."
+  opening
     + left_out(export.heading_count, readings.skipped_count)
     + if readings.has_moved_times { " Times were moved to the clock in {zone_name}." } else { "" }
 }
@@ -63,25 +76,34 @@ pub view ReadingsDialog(on.close) {
   var vacant_text = pasted.write_vacancies(@opened_vacancies)
   var opened_zone = project.own_zone else locale.zone_name() else ""
   var zone_name = @opened_zone
+  var mode = Mode.add
+  live added_to = if @mode == :add { project.own_logbook } else { none }
   live export = Sheet(@text, @style)
   live layout = @export.layout_from(@chosen_columns)
     else @export.layout_from(@opened_columns)
     else @export.first_guess
-  live preview = Preview(@export, @layout, @style, @zone_name)
+  live preview = Preview(@export, @layout, @style, @zone_name, @added_to)
   live dates = VacantDates(@vacant_text, @style.date_order)
 
   fn submit() {
     :read(readings) = @preview else return
     :read(vacancies) = @dates else return
+    if @mode == :replace {
+      project.replace_readings(readings.book)
+    } else if not project.add_readings(readings.book) {
+      return
+    }
+
     project.remember_zone(@opened_zone, @zone_name)
     project.remember_style(@style, @export.choice(@layout))
-    project.open_readings(readings.book, @opened_vacancies, vacancies)
+    project.open_readings(@opened_vacancies, vacancies)
     on.close()
   }
 
   <dialog.AlertDialog aria-label="Your readings" on.close={on.close()}>
     <form on.submit={submit()}>
       <h2>"Your readings"</h2>
+      if project.own_logbook is not none { <ModeField mode={edit @mode}/> }
       <ReadingsField text={edit @text}/>
       if not @export.columns.is_empty() {
         <ColumnFields
@@ -102,9 +124,6 @@ pub view ReadingsDialog(on.close) {
         :refused(why) => <p class="alert danger" role="alert">{why}</p>
       }
       <VacantDatesField text={edit @vacant_text} dates={@dates}/>
-      if project.has_own_readings {
-        <small>"These replace the readings that you pasted before. Your labels are kept."</small>
-      }
       <footer>
         <button type="button" on.click={on.close()}>"Cancel"</button>
         <button class="primary" disabled={@preview is not :read(_) or @dates is not :read(_)}>
@@ -113,6 +132,18 @@ pub view ReadingsDialog(on.close) {
       </footer>
     </form>
   </dialog.AlertDialog>
+}
+
+view ModeField(edit mode: Mode) {
+  <div class="row" role="radiogroup" aria-label="You have readings saved">
+    for choice in Mode.all {
+      <label>
+        <input type="radio" name="mode" checked={@mode == choice} on.change={@mode = choice}/>
+        {choice.label}
+      </label>
+    }
+    <small class="muted">"Your labels are kept either way."</small>
+  </div>
 }
 
 view ReadingsField(edit text: Text) {
