@@ -64,4 +64,5 @@ dialog .alert { margin: 0 }
 .readings { display: grid; gap: 0.5rem }
 .fields { display: grid; grid-template-columns: repeat(auto-fit, minmax(7.5rem, 1fr)); gap: 0.75rem; align-items: end }
 .pairs { grid-template-columns: repeat(auto-fit, minmax(min(12rem, 100%), 1fr)) }
+.modes { column-gap: 1.25rem }
 .lines { max-height: 8rem; font-family: var(--font-mono, monospace); font-size: 0.85rem }

@@ -19,7 +19,7 @@ test "usage covers the time before or after each line, and the choices are remem
   tab.click("Look for leaks")
   tab.reload()
   expect liters(tab) == ["Unexplained | 5.0", "Total | 5.0 L"] and shown(tab) == period
-  expect tab.texts(css(".dial")) == ["Added up from zero, the usage went from 0.0 to 5.0 L."]
+  expect tab.texts(css(".dial")) == ["The usage so far went from 0.0 to 5.0 L."]
   offer(tab, utility_export)
   expect (tab.value("Amount column"), tab.value("The amounts are")) == ("5", name)
 }

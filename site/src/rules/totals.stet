@@ -11,7 +11,7 @@ pub fn meter_of(book: Logbook) -> Meter fails Flaw {
   if book.lines.size < 2 { fail Flaw.too_few }
   var rows = rows_of(book)
   doubled = doubled_in(rows)
-  rows.retain(row => not doubled.has(hour_around(row.reading.at)))
+  if not doubled.is_empty() { rows.retain(row => not doubled.has(hour_around(row.reading.at))) }
 
   var readings = List<Reading>()
   for i, row in rows {
@@ -89,7 +89,7 @@ fn hour_around(at: Int) -> Span {
   Span { start, end: start + hour }
 }
 
-fn may_repeat(at: Int) -> Bool {
+pub fn may_repeat(at: Int) -> Bool {
   month = time.date(Moment.from_seconds(at)).month
   weekday_of(day_of(at)) == 6 and since_midnight(at) < 4 * hour and month is 3 | 4 | 10 | 11
 }

@@ -6,12 +6,19 @@ import ./notation { DateOrder, Notation, read_date }
 pub data Row { line: Int, cells: List<Text> }
 
 pub fn Row.new(line: Int, text: Str, separator: csv.Separator) -> Row {
-  // A quote that isn't CSV's, such as an inch mark, is taken as written.
-  rows = csv.rows(text, separator) catch _ {
-    return Row { line, cells: text.split(separator).list().map(it => Text(it.trim())) }
+  if text.has('"') or text.starts_with("\u{feff}") {
+    if unquoted(text, separator) is some(cells) { return Row { line, cells } }
   }
 
-  Row { line, cells: rows.flat_map(cells => cells.map(it => Text(it.trim()))) }
+  var cells = List<Text>()
+  for cell in text.split(separator) { cells.push(cell.trim()) }
+  Row { line, cells }
+}
+
+// This is none if a quote isn't CSV's, such as an inch mark.
+fn unquoted(text: Str, separator: csv.Separator) -> List<Text>? {
+  rows = csv.rows(text, separator) catch _ { return none }
+  rows.flat_map(cells => cells.map(it => Text(it.trim())))
 }
 
 // A cell that a short line leaves out is blank.

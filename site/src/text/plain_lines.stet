@@ -1,6 +1,7 @@
 // Reads lines that hold only a time and an amount. Each may have a separator of its own, and blank
 // cells don't count.
 import csv
+import ../rules/totals
 import ./cells { Row, begins_with_digit, has_digit }
 import ./notation { Notation }
 
@@ -58,7 +59,7 @@ fn make_one_total(rows: [Row], notation: Notation) -> Bool {
     if not has_digit(row.cell(1)) { continue }
     stamp = notation.read_moment(row.cell(0)) else return false
     total = notation.read_milliliters(row.cell(1)) else return false
-    readings.push((stamp.at - (stamp.offset else 0), total))
+    if not totals.may_repeat(stamp.at) { readings.push((stamp.at - (stamp.offset else 0), total)) }
   }
 
   readings.sorted().is_sorted_by(it => it.1)

@@ -42,6 +42,11 @@ test "lines of a time and an amount need no columns, wherever their blank cells 
   expect sheet(text).columns == [] and totals(text) == [5, 6]
 }
 
+test "amounts that aren't under one another are one total across a repeated hour too" {
+  lines = ["00:30\t\t998", "01:00\t\t999", "01:30\t1000", "01:00\t1001", "02:00\t1002"]
+  expect totals(lines.map(it => "2026-11-01 {it}").join("\n")) == [998, 1002]
+}
+
 test "a column has its heading and its first values, whatever is above and below the heading" {
   export = sheet("Water use\n12 Elm St,,\nAt,Note,Total\n,,L\n*0,,5\n*1,ok,6\n*2,,7")
   expect export.heading_count == 4 and export.rows.size == 3

@@ -50,7 +50,7 @@ pub view Breakdown() {
       <span>{project.currency.amount(@figures.cents)}</span>
     </p>
     <small class="dial muted">
-      if project.is_usage { "Added up from zero, the usage" } else { "The meter" }
+      if project.is_usage { "The usage so far" } else { "The meter" }
       " went from {@figures.opening} to {@figures.closing} L."
     </small>
     <small class="muted">

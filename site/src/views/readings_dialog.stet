@@ -135,7 +135,7 @@ pub view ReadingsDialog(on.close) {
 }
 
 view ModeField(edit mode: Mode) {
-  <div class="row" role="radiogroup" aria-label="You have readings saved">
+  <div class="row modes" role="radiogroup" aria-label="You have readings saved">
     for choice in Mode.all {
       <label>
         <input type="radio" name="mode" checked={@mode == choice} on.change={@mode = choice}/>
