@@ -1,7 +1,7 @@
 // Adds a piece to the saved lines. Wherever they have an hour that's repeated, the meter asks no
 // questions, so what the two make of each other there is checked here.
 import ./clock { Span }
-import ./logbook { Flaw, Line, Logbook, longest_season }
+import ./logbook { Flaw, Line, Logbook, is_union, longest_season }
 import ./meter { Meter }
 import ./totals
 
@@ -11,6 +11,12 @@ pub type Clash = other_kind | too_long(Line) | contradicts(Line) | unclear_run(L
 pub data Whole { book: Logbook, meter: Meter }
 
 pub fn add(saved: Logbook, piece: Logbook) -> Whole fails Clash | Flaw {
+  claim if succeeds {
+    piece.amounts == saved.amounts and result.book.amounts == saved.amounts
+  }
+
+  claim if succeeds { is_union(result.book.lines, saved.lines, piece.lines) }
+
   if piece.amounts != saved.amounts { fail Clash.other_kind }
   Span { start, end } = saved.span()
   if piece.lines.first_where(it => max(end, it.at) - min(start, it.at) > longest_season)

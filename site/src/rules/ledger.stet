@@ -187,6 +187,11 @@ pub proof fn a_gap_keeps_all_its_water(ledger: Ledger, step: Int, account: Accou
     == if account == :gap { ledger.meter.volume(step) } else { 0 }
 }
 
+pub proof fn unmeasured_time_is_a_gap_with_no_water(ledger: Ledger, step: Int, account: Account) {
+  require 0 <= step < ledger.entries.size and ledger.meter.readings[step + 1].wait == :unmeasured
+  claim ledger.entries[step].is_gap and ledger.entries[step].share(account) == 0
+}
+
 pub proof fn a_runaway_goes_to_no_fixture(ledger: Ledger, step: Int, account: Account) {
   require 0 <= step < ledger.entries.size and ledger.entries[step].is_runaway
   require account.group == :fixture

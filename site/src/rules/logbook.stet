@@ -82,6 +82,8 @@ pub fn Logbook.has(self, line: Line) -> Bool {
 
 // A line that's in both counts once. One that a repeated hour has twice is still there twice.
 pub fn Logbook.joined(self, other: Logbook) -> Logbook {
+  claim is_union(result.lines, @lines, other.lines) and result.amounts == @amounts
+
   Logbook {
     amounts: @amounts,
     lines: union(@lines, other.lines),
@@ -92,15 +94,36 @@ pub fn Logbook.joined(self, other: Logbook) -> Logbook {
   }
 }
 
+pub spec fn is_union(whole: [Line], left: [Line], right: [Line]) -> Bool {
+  every line: Line {
+    whole.count_of(line) == max(left.count_of(line), right.count_of(line))
+  }
+}
+
 fn union(left: [Line], right: [Line]) -> List<Line> {
+  proved require left.is_sorted() and right.is_sorted()
+  claim result.is_sorted() and is_union(result, left, right)
+
   var lines = List<Line>(), i = 0, j = 0
   while i < left.size or j < right.size {
+    invariant 0 <= i <= left.size and 0 <= j <= right.size and lines.is_sorted()
+    invariant if lines.last() is some(last) {
+      (i == left.size or last <= left[i]) and (j == right.size or last <= right[j])
+    }
+
+    invariant every line: Line {
+      lines.count_of(line) + max(left[i..].count_of(line), right[j..].count_of(line))
+        == max(left.count_of(line), right.count_of(line))
+    }
+
     next = if j == right.size or (i < left.size and left[i] < right[j]) {
       left[i]
     } else {
       right[j]
     }
 
+    prove left.get(i) == next or left[i..].count_of(next) == 0
+    prove right.get(j) == next or right[j..].count_of(next) == 0
     lines.push(next)
     if left.get(i) == next { i += 1 }
     if right.get(j) == next { j += 1 }
@@ -109,7 +132,54 @@ fn union(left: [Line], right: [Line]) -> List<Line> {
   lines
 }
 
+// It has each line as often as the piece that has it most often.
+spec fn gathers(whole: Logbook, pieces: [Logbook]) -> Bool {
+  every line: Line {
+    (every piece in pieces { piece.lines.count_of(line) <= whole.lines.count_of(line) })
+      and any piece in pieces { piece.lines.count_of(line) == whole.lines.count_of(line) }
+  }
+}
+
+pub proof fn adding_gathers_the_pieces(
+  saved: Logbook,
+  pieces: [Logbook],
+  piece: Logbook,
+  whole: Logbook,
+) {
+  require gathers(saved, pieces) and is_union(whole.lines, saved.lines, piece.lines)
+  claim gathers(piece, [piece]) and gathers(whole, pieces + [piece])
+}
+
+// It doesn't matter in which order the pieces were added, or how often.
+pub proof fn the_same_pieces_make_the_same_lines(
+  one: Logbook,
+  pieces: [Logbook],
+  other: Logbook,
+  shuffled: [Logbook],
+) {
+  require gathers(one, pieces) and gathers(other, shuffled)
+  require (every piece in pieces { shuffled.has(piece) })
+    and every piece in shuffled { pieces.has(piece) }
+  claim one.lines == other.lines
+
+  sorted_lines_have_one_order(one.lines, other.lines)
+}
+
+proof fn sorted_lines_have_one_order(one: [Line], other: [Line]) {
+  require one.is_sorted() and other.is_sorted()
+  require every line: Line { one.count_of(line) == other.count_of(line) }
+  claim one == other
+
+  if one.size > 0 and other.size > 0 {
+    prove one.has(other[0]) and other.has(one[0])
+    prove one[0] == other[0]
+    sorted_lines_have_one_order(one[1..], other[1..])
+  }
+}
+
 pub fn Logbook.meter(self) -> Meter fails Flaw {
+  claim if succeeds and @amounts != :totals { usage.adds_up(result, self) }
+
   if @lines.first_where(it => it.at - @span().start > longest_season) is some(late) {
     fail Flaw.too_far(late)
   }

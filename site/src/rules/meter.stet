@@ -40,8 +40,12 @@ pub type Meter {
   claim is_median(@spacing, waits_between(@readings))
   claim is_least_difference(@tick, moves_to(@readings))
 
-spec fn waits_between(readings: [Reading]) -> [Int] {
-  range_list(0, readings.size - 1)
+spec fn waits_between(readings: [Reading]) -> [Int] { waits_before(readings, readings.size - 1) }
+
+spec fn waits_before(readings: [Reading], last: Int) -> [Int] {
+  require last < readings.size
+
+  range_list(0, last)
     .filter(i => readings[i + 1].wait != :unmeasured)
     .map(i => readings[i + 1].at - readings[i].at)
 }
@@ -98,6 +102,8 @@ fn median_spacing(readings: [Reading]) -> Int {
 
   var waits = List<Int>()
   for i in 0..readings.size - 1 {
+    invariant waits == waits_before(readings, i)
+
     if readings[i + 1].wait != :unmeasured { waits.push(readings[i + 1].at - readings[i].at) }
   }
 
@@ -239,6 +245,13 @@ pub proof fn a_steady_logger_has_gaps_just_where_it_skips(meter: Meter, beat: In
   spec wait = meter.readings[step + 1].at - meter.readings[step].at
   claim if wait == beat and meter.readings[step + 1].wait == :measured { not meter.is_gap(step) }
   claim if wait >= 2 * beat { meter.is_gap(step) }
+
+  a_majority_is_the_median(waits, beat, meter.spacing)
+}
+
+proof fn a_majority_is_the_median(waits: [Int], beat: Int, usual: Int) {
+  require 2 * waits.count(it => it == beat) > waits.size and is_median(usual, waits)
+  claim usual == beat
 }
 
 // Whether a flow may have gone on through these steps. The meter has to have moved by half of what

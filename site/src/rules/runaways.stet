@@ -161,6 +161,7 @@ fn end_of_flow(meter: Meter, entries: [Entry], from: Int) -> (Int, Bool) {
     invariant every earlier in from..step { may_run_through(season, meter.tick, from, earlier) }
 
     (entry, seconds) = (entries[step], meter.seconds(step))
+    proof if not is_running(season[step]) { a_flow_may_end(season, to, step) }
     if not entry.is_vacant { return (to, false) }
     if entry.is_gap {
       if not meter.may_flow_through(step, pace) { return (to, false) }
@@ -186,5 +187,13 @@ fn end_of_flow(meter: Meter, entries: [Entry], from: Int) -> (Int, Bool) {
     }
   }
 
+  proof a_flow_may_end(season, to, entries.size)
   (to, true)
+}
+
+// Nothing that runs and counts is left between a flow's end and the step that stopped it.
+proof fn a_flow_may_end(season: [Facts], to: Int, stop: Int) {
+  require 0 <= to <= stop <= season.size and (stop == season.size or not is_running(season[stop]))
+  require every step in to..stop { not (counts(season[step]) and is_running(season[step])) }
+  claim splits_no_flow(season, to)
 }

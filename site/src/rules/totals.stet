@@ -11,7 +11,9 @@ pub fn meter_of(book: Logbook) -> Meter fails Flaw {
   if book.lines.size < 2 { fail Flaw.too_few }
   var rows = rows_of(book)
   doubled = doubled_in(rows)
-  if not doubled.is_empty() { rows.retain(row => not doubled.has(hour_around(row.reading.at))) }
+  if not doubled.is_empty() {
+    rows.retain(row => not doubled.has(hour_around(row.reading.at)))
+  }
 
   var readings = List<Reading>()
   for i, row in rows {

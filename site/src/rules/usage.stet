@@ -4,20 +4,24 @@ import ./logbook { Flaw, Line, Logbook, most_milliliters, parts_in_a_milliliter 
 import ./meter { Meter, Reading, Wait, usual_wait }
 
 pub fn meter_of(book: Logbook) -> Meter fails Flaw {
+  claim if succeeds { adds_up(result, book) }
+
   times = distinct_times(book)
   if times.size < 2 { fail Flaw.too_few }
   usual = usual_wait(List.filled_by(times.size - 1, i => times[i + 1] - times[i]))
 
   var readings: List<Reading> = [Reading { at: covered(book, times, 0, usual).start, total: 0 }]
-  var used = i128(0)
-  for i, lines in book.lines.chunks_by(it => it.at) {
-    for line in lines {
-      if line.amount > most_milliliters * parts_in_a_milliliter - used { fail Flaw.too_much(line) }
-      used += line.amount
-    }
+  var used = i128(0), i = 0
+  for done, line in book.lines {
+    invariant used == book.lines[..done].sum(it => it.amount) and used >= 0
+    invariant readings.size > 0 and readings[0].total == 0 and readings[0].wait == :measured
+    invariant is_nearest(readings[readings.size - 1].total, used, book.rounded_to)
 
+    if line.amount > most_milliliters * parts_in_a_milliliter - used { fail Flaw.too_much(line) }
+    used += line.amount
+    if times[i] != line.at { i += 1 }
     span = covered(book, times, i, usual)
-    is_repeated = book.repeats_at(times[i]) or book.repeats.any(it => it.overlaps(span))
+    is_repeated = book.repeats_at(line.at) or book.repeats.any(it => it.overlaps(span))
     add(
       edit readings,
       span,
@@ -27,6 +31,19 @@ pub fn meter_of(book: Logbook) -> Meter fails Flaw {
   }
 
   Meter.of(readings) else panic("the spans follow one another, and no amount is negative")
+}
+
+// The meter goes from zero to the exact sum of every line, rounded just once.
+pub spec fn adds_up(meter: Meter, book: Logbook) -> Bool {
+  last = meter.readings[meter.readings.size - 1]
+  meter.readings[0].total == 0
+    and is_nearest(last.total, book.lines.sum(it => it.amount), book.rounded_to)
+}
+
+// A half rounds up.
+spec fn is_nearest(milliliters: Int, parts: Int, rounded_to: Int) -> Bool {
+  error = 2 * (milliliters * parts_in_a_milliliter - parts)
+  -rounded_to * parts_in_a_milliliter < error <= rounded_to * parts_in_a_milliliter
 }
 
 // Only a time that the clocks repeat may have two lines.
@@ -65,6 +82,9 @@ fn add(edit readings: List<Reading>, span: Span, total: Int, wait: Wait) {
 }
 
 fn rounded(parts: i128, to: Int) -> Int {
+  proved require parts >= 0 and to > 0
+  claim is_nearest(result, parts, to)
+
   size = parts_in_a_milliliter * to
   Int((parts + size / 2) / size) * to
 }
