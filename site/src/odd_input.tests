@@ -11,7 +11,7 @@ import ./page_helpers { open_two_days }
 import ./rules/bill { Bill, Price }
 import ./rules/house { House, Watering }
 import ./rules/leaks { Kind, find_leaks }
-import ./rules/logbook { Line, Logbook }
+import ./rules/logbook { Amounts, Line, Logbook, parts_in_a_milliliter }
 import ./rules/meter { Meter, Reading, Steps }
 import ./state/saved
 import ./text/report { Finding }
@@ -35,6 +35,22 @@ fn meter_of(stretches: [Stretch]) -> Meter? {
   Meter.of(readings)
 }
 
+// As usage, the longer waits go unmeasured.
+fn logbook_of(dial: Meter, amounts: Amounts) -> Logbook {
+  lines = List.filled_by(dial.readings.size, i => {
+    used = if i < dial.step_count() { dial.volume(i) } else { 0 }
+    amount = if amounts == :totals {
+      i128(dial.readings[i].total)
+    } else {
+      parts_in_a_milliliter * used
+    }
+
+    Line { at: dial.readings[i].at, amount }
+  })
+
+  Logbook.of(amounts, lines, []) else panic("a meter's readings are in order")
+}
+
 test "any readings can be labeled and drawn, and the leaks listed hold all the leak water" (
   stretches: List<Stretch>,
   labels: List<(Fixture, u8, u8)>,
@@ -42,10 +58,11 @@ test "any readings can be labeled and drawn, and the leaks listed hold all the l
   price: Price,
 ) {
   set_time_limit(120s)
-  readings = meter_of(stretches) else return
-  book = Logbook.of(:totals, readings.readings.map(it => Line { at: it.at, amount: it.total }), [])
-    else panic("a meter's readings are in order")
-  expect saved.meter_of(saved.pack(book).unpack()) == readings
+  dial = meter_of(stretches) else return
+  amounts = each(Amounts.totals, :usage_from)
+  book = logbook_of(dial, amounts)
+  readings = saved.meter_of(saved.pack(book).unpack()) else panic("nothing is damaged")
+  expect readings == if amounts == :totals { dial } else { book.meter() }
   waterings = [timer].filter_map(it => it)
   base = analysis.baseline(readings, House { vacancies: [vacancy("06-02", "06-04")], waterings })
 
@@ -62,6 +79,7 @@ test "any readings can be labeled and drawn, and the leaks listed hold all the l
   _ = (
     Plot(ledger, season).stacked(),
     plot.ticks(season),
+    plot.gaps(readings, [readings.all_steps()], season),
     calendar.patches(ledger, calendar.whole_days(season)),
   )
 
