@@ -119,6 +119,7 @@ pub fn usual_wait(take waits: List<Int>) -> Int {
   waits[(waits.size - 1) / 2]
 }
 
+// The prover can do without this, but it's the reason why sorting finds the median.
 proof fn the_middle_is_the_median(sorted: [Int]) {
   require sorted.size > 0
   require every j in 0..sorted.size {

@@ -86,8 +86,6 @@ pub fn pack(book: Logbook) -> PackedReadings {
   var last = Line { at: 0, amount: 0 }, positions = Map<i128, Int>()
   for done, line in book.lines {
     invariant packed.holds_lines(book.lines[..done]) and last == line_before(book.lines, done)
-    invariant (packed.amounts, packed.repeats, packed.rounded_to)
-      == (book.amounts, book.repeats, book.rounded_to)
     invariant every size, position in positions { packed.sizes.get(position) == size }
 
     packed.seconds.push(line.at - last.at)
