@@ -21,15 +21,18 @@ On the chart, pinch or scroll with Ctrl to zoom. The arrows, `+`, `-` and `0` mo
 The code that recognizes fixtures and leaks is guesswork. It can only ask a ledger to assign water, and the rules are proved of the ledger, so they hold whatever it guesses. A *step* is the time from one reading to the next.
 
 - **Fixture totals plus the remainder equal the meter's difference exactly.** Between any two readings, the fixtures, leaks, gaps and unexplained water add up to that difference, to the milliliter, and none is negative. So do the table's liters as they're written, with their commas and decimals. Their costs add up to the whole cost, and each is within a cent.
+- **Usage adds up exactly.** Its meter goes from zero to the sum of all of its lines, with no more error than one rounding makes.
+- **Adding loses no line, and doubles none.** Once a piece is accepted, each line is there as often as in the saved ones or the piece, whichever has it more often, and they're of one kind. So pieces make the same lines in any order, with any overlap.
 - **Scheduled garden watering is never called a leak.** No water is put down to a leak in a step that overlaps a watering on the schedule, or the ten minutes on either side. The schedule's weekdays are the calendar's.
 - **The garden gets water only in those steps.** On hourly readings, that can be the whole hour's.
 - **Water used in a gap is kept in the total and assigned to no fixture,** or to any leak. The gaps are exactly those that the limits below describe, and the note on gaps counts all of their water.
+- **A step that's unmeasured is a gap, and holds no water.** The note on them counts all of their seconds, and points to the longest.
 - **A guest's flush is never called a refill.** Refills and runaways are only in vacant steps, and a step is vacant just if every second of it is on the host's dates.
 - **The listed leaks hold all of the water that was put down to leaks, and no liter is in two of them.** Each begins at such water, those of each kind add up to its total, and the list is empty just if there's none. A leak other than a toilet's is marked as nonstop just if it holds a step of a runaway. A selection takes in just the steps that it overlaps, and names just the leaks that lost water in it.
-- **Two hours at a liter a minute in the empty house are a runaway,** if every step shows that rate and none is a gap. Watering may come in between, and doesn't count.
-- **Nothing is a runaway that the readings rule out.** It has its two hours, all vacant. Between gaps it never falls a whole step of the dial behind a liter a minute, and each gap in it has half of its average so far, allowing one step of the dial.
+- **Two hours at a liter a minute in the empty house are a runaway,** if every step shows that rate and none is a gap. Watering may come in between, and so may ten unmeasured minutes or less at a time. Neither counts.
+- **Nothing is a runaway that the readings rule out.** It has its two hours, all vacant. Between gaps it never falls a whole step of the dial behind a liter a minute, and each gap in it is either ten unmeasured minutes or less, or is measured and has half of its average so far, allowing one step of the dial.
 - **All of a runaway's water ends up as a leak,** and none as a fixture's or unexplained, whatever is labeled.
-- **Saved readings come back the same,** through their packing and JSON. So do the dates, the schedule, the labels, the price and the zone.
+- **Saved lines come back the same,** through their packing and JSON, with their kind and their repeated hours. So do the dates, the schedule, the labels, the price, the zone and the form's choices.
 - **A form adds and removes only the dates and waterings that were changed in it,** so another tab's are kept.
 
 The claims are in site/src/rules, detect/analysis.stet, text/statement.stet and state/saved.stet. They say nothing about a call that panics.
@@ -38,11 +41,14 @@ The claims are in site/src/rules, detect/analysis.stet, text/statement.stet and 
 
 The proofs begin once the pasted text has been read, and end before anything is drawn. So these are only tested:
 
-- Reading the pasted readings and dates, which includes moving times to the house's clock and making a gap of a repeated hour.
+- Reading the pasted readings and dates, which includes finding the columns, skipping lines, counting a line once, moving times to the house's clock and making a gap of a repeated hour.
+- Making a meter of running totals, and which time each usage line covers.
+- Which pieces are refused, and that accepted ones make the same meter as one paste. The proofs would hold for a page that refused them all.
 - That the page hands the rules the right values and shows their answers, as in the headline and the table. The charts and the rounded amounts in sentences are only tested too.
 - That the browser keeps what it's given. It may have no room.
-- That a form leaves another tab's price, currency and zone alone.
-- That a runaway does carry on across a gap, or while a coarse dial waits, and that a pause too brief to put it a step behind still ends a fast one.
+- That a form leaves another tab's price, currency and zone alone, and keeps the lines that it has added.
+- How a trickle carries on across unmeasured time, and that such time counts toward no leak's rate or its having stopped.
+- That a runaway does carry on across a measured gap, or while a coarse dial waits, and that a pause too brief to put it a step behind still ends a fast one.
 - Which leak has which water where a runaway meets a trickle, the runaway's average, and whether it's still running.
 - Recognizing fixtures, refills and every trickle but a runaway. The proofs would hold for a page that found none of them.
 
@@ -68,12 +74,14 @@ On a dial of liters or gallons, read every 1, 15 or 60 minutes, none of the 40 h
 
 ## Limits, and choices that the brief left open
 
-- **A gap** is a wait of over 1½ times the usual one between readings, which is the median. Up to 90 seconds never is, and over 90 minutes always is. So a logger that writes only when the dial moves has many gaps. No leak can be seen in one, so a note beside the headline gives their water, and points to the wettest gap in the empty house, or else the wettest of all.
-- **Columns** are asked for when lines hold more than a time and an amount. The time starts as the first column that holds one, which may be a date with its time in the next. The amount starts as the only other column of numbers, and has to be chosen if there are several. Blank cells keep their places, and 24:00 is the day's end. The form remembers the unit, date order, number style and kind of amount, and the columns while the headings are the same.
-- **A line whose amount has no digit is skipped,** and the preview counts it. A bad time, a bad number, or an amount that a stray comma has split is refused.
-- **A usage line** covers the wait until the next line, or since the one before. If there's no such line, or that wait is over 1½ times the usual one, it covers one usual wait. Usage is added up from zero, before any rounding. In an hour that the clocks repeat, every line's water goes to that hour's gap. Elsewhere a line given twice counts once, and two amounts for one time are refused.
-- **Unmeasured time** is what no usage line covers. However short, it's drawn as a gap, and holds no water. A note beside the headline gives its length in all, and points to the longest stretch. A trickle or a runaway carries on across ten unmeasured minutes or less. Across more, each side has to qualify by itself. It never counts toward a leak's hours, its rate, or its having stopped.
-- **Added readings** may come before, after or among the saved ones, and give the same answers as one paste of them all. Adding is refused, and changes nothing, if a line contradicts a saved one, makes the meter run backward or brings the whole to over three years, or if the amounts aren't of the saved kind. Readings that were saved before there were kinds are running totals. **Where two pieces meet inside a repeated hour, adding may be refused.**
+- **A gap** is a wait of over 1½ times the usual one between readings, which is the median. Up to 90 seconds never is, and over 90 minutes always is. In usage, so are unmeasured time and a repeated hour. So a logger that writes only when the dial moves has many gaps. No leak can be seen in one, so a note beside the headline gives their water, and points to the wettest gap in the empty house, or else the wettest of all.
+- **Columns** are asked for when lines hold more than a time and an amount. The time starts as the first column that holds one, which may be a date with its time in the next. The amount starts as the only other column of numbers, and has to be chosen if there are several. Blank cells keep their places, and 24:00 is the day's end. The form remembers the unit, date order, number style and kind of amount, and the columns while the headings are the same. It keeps one set of headings, and asks each time if there are none.
+- **Headings** are the lines above the first reading, and any repeat of them. An export with other columns has to keep to one separator, with no line break in a cell. Amounts that aren't under one another are still read as one column if they make one running total.
+- **A line whose amount has no digit is skipped,** and the preview counts it. A bad time, a bad number, or an amount that a stray comma has split is refused. So is a bad time on a line that would be skipped, unless it's just words. An amount is taken to be split if its line has too many cells and a figure follows it. With no heading to tell them apart, so are two columns that read as one number on every line, such as 77 and 100.
+- **A usage line** covers the wait until the next line, or since the one before. If there's no such line, or that wait is over 1½ times the usual one, it covers one usual wait. Usage is added up from zero, before any rounding. In an hour that the clocks repeat, every line's water goes to that hour's gap. Elsewhere a line given twice counts once, and two amounts for one time are refused. So is usage of over a million cubic meters in all, which no dial holds.
+- **Usage in a repeated hour** goes by the house's zone alone. A clock shows a time only twice, so copies of a line beyond that are left out, and so is a copy whose zone shows it to be the same moment. If one of the hour's two runs has no lines, that isn't noticed as unmeasured.
+- **Unmeasured time** is what no usage line covers. However short, it's drawn as a gap, and holds no water. A note beside the headline gives its length in all, and points to the longest stretch. A trickle or a runaway carries on across ten unmeasured minutes or less. Across more, each side has to qualify by itself. It never counts toward a leak's hours, its rate, or its having stopped, so two sides that both qualify are listed as one leak, however long it is.
+- **Added readings** may come before, after or among the saved ones, and give the same answers as one paste of them all. Adding is refused, and changes nothing, if a line contradicts a saved one, makes the meter run backward or brings the whole to over three years, or if the amounts aren't of the saved kind. Readings that were saved before there were kinds are running totals. **Where two pieces meet inside a repeated hour, adding may be refused,** since a line there can't always be told from one in the hour's other run. An export that runs right through that hour can be added instead, though readings that an older page saved, and that end inside it, may have to be replaced.
 - **The dial's step** isn't asked for. It's taken to be the least by which any two steps' water differs, or differs from none, leaving out 10 mL or less. Readings with very few uses can make it seem larger than it is. If it's over 2 L, a note beside the headline gives it, and says that a trickle of under twelve steps a day may not be listed.
 - **A trickle** is at least a liter an hour, for about six hours or more. One that's too slow to move a coarse dial every hour has to be seen in eight hours, at night or on vacant dates. On hourly readings, or a dial that counts whole gallons, a leaking toilet shows as one or more trickles.
 - **A trickle carries on across a gap** only if the meter moved in it by at least half of what the trickle would have lost, allowing one step of the dial. If its rate differs on the two sides, the slower one counts. Any other gap shows that it wasn't running, so each side has to qualify by itself. A trickle is listed as stopped, and what follows as another, after six hours without it, and such gaps count toward those.
@@ -89,19 +97,19 @@ On a dial of liters or gallons, read every 1, 15 or 60 minutes, none of the 40 h
 - **"Or earlier"** follows a leak's start if it couldn't have been seen just before then, or for as long as a trickle takes to move the dial twice. The start has no year, so it can be unclear in over a year of readings.
 - **Times** that are marked Z, UTC or GMT, or have a numeric offset, are moved to the house's clock, and the form then names its zone. Any other is taken as written, even "12:00 PDT". Only AM or PM and a zone may follow a time, and a no-break space is read as a space. A meter that runs backward is refused, and so are more than three years of readings.
 - **The house's zone** starts as the browser's, and is remembered. It applies as readings are pasted, so saved ones don't move. The zones' rules are built into the page, which has to be rebuilt with a newer Stet when a country changes them.
-- **An hour that the house's clocks repeat** becomes a gap. If the first or last reading is in it, that's shown at the hour's edge, so its water is kept. On sparse readings the gap may take in one more wait, and readings that leave just two have no gap. An hour that's logged twice early on a Sunday in March, April, October or November is a gap whatever the zone.
-- **An hour that the clocks skip** looks like a gap with hardly any water, so a runaway needs its two hours on one side of it. A watering that runs across it ends an hour later than its schedule says.
-- **Amounts** are read to the milliliter, or to 10 for gallons and cubic feet. There's one flat price, which starts at $6.50 for 1,000 liters. A leak's card rounds its own cost, so it may be a cent away from the table.
+- **An hour that the house's clocks repeat** becomes a gap. If the first or last reading is in it, that's shown at the hour's edge, so its water is kept. On sparse readings the gap may take in one more wait, and readings that leave just two have no gap. In running totals, an hour that's logged twice early on a Sunday in March, April, October or November is a gap whatever the zone.
+- **An hour that the clocks skip** looks like a gap with hardly any water, so a runaway needs its two hours on one side of it. In usage it's unmeasured time. A watering that runs across it ends an hour later than its schedule says.
+- **Amounts** are read to the milliliter, or to 10 for gallons and cubic feet. Usage is read to 15 decimals, and it's the running sum that's rounded. There's one flat price, which starts at $6.50 for 1,000 liters. A leak's card rounds its own cost, so it may be a cent away from the table.
 
 ## The code
 
 | In site/src | |
 |-|-|
-| rules/ | The meter, the house, runaways and their layers, the ledger, the bill and the list of leaks |
+| rules/ | The saved lines and adding to them, the meter that totals or usage make, the house, runaways and their layers, the ledger, the bill and the list of leaks |
 | detect/ | Learning from an example, and peeling uses apart. Start at analysis.stet |
 | text/, chart/ | Reading and writing text, and the charts' shapes |
 | state/, views/ | The page |
 | sample.stet | The simulated season |
 | home_simulation.tests, other_homes.tests | The second simulation, and how recognition does on it |
 
-It uses Stet's look, data table, dialogs, toasts, tabs, tooltips, combobox, uploads, icons and gestures. It leaves out extra/zoomable, which enlarges a picture both ways, where this chart redraws along time alone; the range slider, which can't pick minutes out of a season; shortcuts, since the only keys belong to the chart; and panes and menus, since the page scrolls as one and has few commands.
+It uses Stet's look, data table, dialogs, toasts, tabs, tooltips, combobox, uploads, icons and gestures. It shows an export's columns in the lists that choose them, and not in a data table, which would push the form's buttons further down. It leaves out extra/zoomable, which enlarges a picture both ways, where this chart redraws along time alone; the range slider, which can't pick minutes out of a season; shortcuts, since the only keys belong to the chart; and panes and menus, since the page scrolls as one and has few commands.
