@@ -36,8 +36,14 @@ pub fn read(lines: [Str], notation: Notation) -> PlainLines? {
   PlainLines { heading_count, rows }
 }
 
+// The separator that comes first is the line's own. A later one may be in an amount or a note.
 fn row_of(number: Int, line: Str) -> Row {
-  separator: csv.Separator = if line.has('\t') { '\t' } else if line.has(';') { ';' } else { ',' }
+  separator: csv.Separator = match line.bytes.first_where(it => it is '\t' | ';' | ',') {
+    some('\t') => '\t'
+    some(';') => ';'
+    else => ','
+  }
+
   if not line.has(separator) or (separator == ',' and has_time_and_figure(line.cut(',').0)) {
     (moment, total) = line.trim().cut_last(' ')
     return Row { line: number, cells: [moment.trim(), (total else "").trim()] }

@@ -61,6 +61,11 @@ test "blank cells keep their places" {
   expect totals("At,Total,Note\n*0,5,\n*1,,2 guests\n*2,7,") == [5, 7]
 }
 
+test "a semicolon in the only note doesn't hide that line's amount" {
+  (lead, note) = (each("", ","), each("\"at 9:30; dry, I think\"", "dry; checked"))
+  expect totals("{lead}*0,5,\n{lead}*1,6,{note}\n{lead}*2,7,") == [5, 6, 7]
+}
+
 test "a sensor may be unavailable for any number of lines" {
   text = "Id,Total,At\n{"a,unavailable,*0\n".repeat(300)}a,5,*1\na,6,*2"
   expect totals(text) == [5, 6] and sheet(text).heading_count == 1
