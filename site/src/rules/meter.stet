@@ -250,6 +250,17 @@ pub proof fn a_steady_logger_has_gaps_just_where_it_skips(meter: Meter, beat: In
   a_majority_is_the_median(waits, beat, meter.spacing)
 }
 
+// Over 20 even waits are read at their own pace, whatever comes before and after them. So no
+// readings that are added elsewhere can turn them into gaps, and hide a leak.
+pub proof fn a_change_of_pace_makes_no_gap(meter: Meter, even: Steps, beat: Int, step: Int) {
+  require meter.has(even) and even.count() > 20 and even.has(step) and beat <= 90 * 60
+  require every i in even.from..even.to {
+    meter.readings[i + 1].wait == :measured and meter.readings[i + 1].at - meter.readings[i].at == beat
+  }
+
+  claim not meter.is_gap(step)
+}
+
 proof fn a_majority_is_the_median(waits: [Int], beat: Int, usual: Int) {
   require 2 * waits.count(it => it == beat) > waits.size and is_median(usual, waits)
   claim usual == beat

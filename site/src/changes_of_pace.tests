@@ -1,0 +1,147 @@
+// Whatever paces the readings keep, and in whatever order, each is read as it would be by itself.
+import ./detect/analysis
+import ./detect/examples { Example, learn }
+import ./helpers { at, meter_read_at, vacancy }
+import ./home_simulation { Fault, Home, simulate_home }
+import ./rules/clock { Span, day, hour, minute }
+import ./rules/house { House }
+import ./rules/leaks { find_leaks }
+import ./rules/ledger { Ledger }
+import ./rules/logbook { Amounts, Line, Logbook }
+import ./rules/meter { Meter }
+
+table Beat       | seconds: Int {
+  one_minute     | 60
+  two_minutes    | 120
+  five_minutes   | 300
+  quarter        | 900
+  three_quarters | 2700
+  hourly         | 3600
+  slowest        | 5400
+}
+
+type Count = Int where 21 <= it <= 100
+
+// Some even waits.
+data Spell { beat: Beat, count: Count }
+
+fn times_of(spells: [Spell]) -> List<Int> {
+  var times: List<Int> = [at("06-01 00:00")]
+  for spell in spells.first_items(5) {
+    for _ in 0..spell.count { times.push(times[times.size - 1] + spell.beat.seconds) }
+  }
+
+  times
+}
+
+fn still_meter(times: [Int], amounts: Amounts) -> Meter {
+  book = Logbook.of(amounts, times.map(it => Line { at: it, amount: 0 }), [])
+    else panic("they're in order")
+  book.meter()
+}
+
+// Unmeasured time is among them.
+fn gaps_in(meter: Meter) -> List<Span> {
+  List
+    .filled_by(meter.step_count(), i => i)
+    .filter(it => meter.is_gap(it))
+    .map(it => meter.span(it))
+}
+
+test "with no line missing, changes of pace make no gap and no unmeasured time" (
+  first: Spell,
+  more: List<Spell>,
+  amounts: Amounts,
+) {
+  spells = [first] + more.first_items(4)
+  times = times_of(spells)
+  meter = still_meter(times, amounts)
+  expect gaps_in(meter) == []
+
+  // The line at an open end covers one wait at that end's pace.
+  expect meter.span_of(meter.all_steps()) == Span {
+    start: times[0] - if amounts == :usage_until { first.beat.seconds } else { 0 },
+    end: times[times.size - 1]
+      + if amounts == :usage_from { spells[spells.size - 1].beat.seconds } else { 0 },
+  }
+}
+
+test "a line that's missing is noticed, whatever the paces on either side of its own" (
+  before: List<Spell>,
+  own: Spell,
+  after: List<Spell>,
+  amounts: Amounts,
+) {
+  earlier = before.first_items(2)
+  var times = times_of(earlier + [Spell { ..own, count: 44 }] + after.first_items(2))
+  missing = times.remove(earlier.sum(it => it.count) + 22)
+  expect gaps_in(still_meter(times, amounts)) == [
+    Span {
+      start: missing - if amounts == :usage_from { 0 } else { own.beat.seconds },
+      end: missing + if amounts == :usage_until { 0 } else { own.beat.seconds },
+    },
+  ]
+}
+
+fn baseline_of(volumes: [Int], times: [Int], house: House) -> Ledger {
+  read = Set.of(times.map(it => (it - times[0]) / minute))
+  analysis.baseline(meter_read_at(volumes, it => read.has(it)), house)
+}
+
+test "a trickle that runs through every change of pace is one leak, with all of the water" (
+  first: Spell,
+  more: List<Spell>,
+) {
+  times = times_of([Spell { beat: :hourly, count: first.count }] + more)
+  volumes = List.filled((times[times.size - 1] - times[0]) / minute, 200)
+  expect find_leaks(baseline_of(volumes, times, House {})).map(it => it.volume) == [volumes.sum()]
+}
+
+type Percent = Int where 0 <= it <= 100
+
+test "an hour and a half of flow in the empty house is no leak, whatever the paces" (
+  first: Spell,
+  more: List<Spell>,
+  start: Percent,
+) {
+  times = times_of([first] + more)
+  size = (times[times.size - 1] - times[0]) / minute
+  from = size * start / 100
+  volumes =
+    List.filled_by(size, i => if i == 0 { 100 } else if 0 <= i - from < 90 { 500 } else { 0 })
+  house = House { vacancies: [vacancy("06-01", "07-31")] }
+  expect find_leaks(baseline_of(volumes, times, house)) == []
+}
+
+fn explained(home: Home, labels: [Example], is_kept: fn(Int) -> Bool) -> Ledger {
+  meter = Meter.of(home.meter.readings.filter(it => is_kept(it.at))) else panic("they're in order")
+  analysis.explain(analysis.baseline(meter, home.house), labels)
+}
+
+test "each stretch of a home's season is taken apart as it would be by itself" {
+  set_time_limit(120s)
+  home = simulate_home(each(1..=6), each(Fault.sound, :crack))
+  base = analysis.baseline(home.meter, home.house)
+  labels = home.trial_runs.map(((fixture, span)) => learn(base, fixture, home.meter.steps_in(span)))
+
+  // The quick readings are outnumbered in the first, and outnumber the others in the second.
+  (apart, quick_days) = each((5 * minute, 3), (hour, 12))
+  start = home.meter.readings[0].at + 20 * day + 8 * hour
+  quick = Span { start, end: start + quick_days * day }
+  whole = explained(home, labels, it => quick.has(it) or it % apart == 0)
+  for part in [
+    Span { start: 0, end: quick.start },
+    quick,
+    Span { start: quick.end, end: 2 * quick.end },
+  ] {
+    alone = explained(
+      home,
+      labels,
+      it => (quick.has(it) or it % apart == 0) and part.start <= it <= part.end,
+    )
+
+    // A use or a leak may run across the change.
+    inner = Span { start: part.start + 2 * hour, end: part.end - 2 * hour }
+    expect whole.totals(whole.meter.steps_in(inner)) == alone.totals(alone.meter.steps_in(inner))
+  }
+}
