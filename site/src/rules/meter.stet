@@ -1,6 +1,9 @@
 // The meter's readings. Water is counted in whole milliliters, so that sums are exact.
 // A "step" is the time between one reading and the next, and has the number of the earlier one.
 import ./clock { Span, minute }
+import ./waits {
+  a_majority_is_usual, even_waits_are_usual, is_median, is_usual, median, nearby, usual_waits,
+}
 
 // Two steps of one gallon can differ by this much, once they're in milliliters.
 const rounding_error = 10
@@ -8,8 +11,9 @@ const rounding_error = 10
 // A trickle or a runaway carries on across this much unmeasured time.
 const longest_blink = 10 * minute
 
-// Usage may leave a wait `unmeasured`, or lump together an hour that the clocks `repeated`.
-pub type Wait = measured | unmeasured | repeated
+// A wait is `measured` between two running totals, or `covered` by a usage line. Usage may also
+// leave it `unmeasured`, or lump together an hour that the clocks `repeated`.
+pub type Wait = measured | covered | unmeasured | repeated
 
 // `total` is the running total on the meter's dial, and `wait` describes the step that ends here.
 pub data Reading { at: Int, total: Int, wait: Wait = :measured }
@@ -28,8 +32,10 @@ pub data Pace { volume: Int, seconds: Int }
 
 pub type Meter {
   pub readonly readings: List<Reading>,
-  // The usual number of seconds between two readings, leaving out unmeasured time.
+  // The median of the seconds between two readings, leaving out unmeasured time.
   pub readonly spacing: Int,
+  // Each step's usual wait. One that's unmeasured has that of the step before it.
+  usual: List<Int>,
   // The smallest amount that the dial is seen to count.
   pub readonly tick: Int,
   // The last decimal place that the totals need, as liters: 100, 10 or 1 milliliters.
@@ -38,6 +44,8 @@ pub type Meter {
   claim @readings.size >= 2 and @readings[1].wait != :unmeasured
   claim every i in 1..@readings.size { follows(@readings[i - 1], @readings[i]) }
   claim is_median(@spacing, waits_between(@readings))
+  claim @usual.size == @readings.size - 1
+  claim every step, usual in @usual { is_usual_for(usual, @readings, step) }
   claim is_least_difference(@tick, moves_to(@readings))
 
 spec fn waits_between(readings: [Reading]) -> [Int] { waits_before(readings, readings.size - 1) }
@@ -50,9 +58,16 @@ spec fn waits_before(readings: [Reading], last: Int) -> [Int] {
     .map(i => readings[i + 1].at - readings[i].at)
 }
 
-// Under half of the waits are shorter, and at least half are no longer. Only one number fits that.
-spec fn is_median(usual: Int, waits: [Int]) -> Bool {
-  2 * waits.count(it => it < usual) < waits.size <= 2 * waits.count(it => it <= usual)
+spec fn is_usual_for(usual: Int, readings: [Reading], step: Int) -> Bool {
+  require 0 <= step < readings.size - 1
+
+  is_usual(usual, waits_near(readings, step), waits_between(readings))
+}
+
+spec fn waits_near(readings: [Reading], step: Int) -> [Int] {
+  require 0 <= step < readings.size - 1
+
+  nearby(waits_between(readings), waits_before(readings, step + 1).size - 1)
 }
 
 // How far the dial moved up to each reading, which is nothing for the first.
@@ -91,14 +106,15 @@ pub fn Meter.of(take readings: List<Reading>) -> Meter? {
   }
 
   moves = List.filled_by(readings.size, i => readings[i].total - readings[max(0, i - 1)].total)
-  (spacing, tick) = (median_spacing(readings), least_difference(moves))
+  waits = measured_waits(readings)
+  (spacing, usual, tick) = (median(waits), usual_by_step(readings, waits), least_difference(moves))
   grain = [100, 10].first_where(size => readings.all(it => it.total % size == 0)) else 1
-  Meter { readings, spacing, tick, grain }
+  Meter { readings, spacing, usual, tick, grain }
 }
 
-fn median_spacing(readings: [Reading]) -> Int {
+fn measured_waits(readings: [Reading]) -> List<Int> {
   require readings.size >= 2 and readings[1].wait != :unmeasured
-  claim is_median(result, waits_between(readings))
+  claim result == waits_between(readings) and result.size > 0
 
   var waits = List<Int>()
   for i in 0..readings.size - 1 {
@@ -107,27 +123,24 @@ fn median_spacing(readings: [Reading]) -> Int {
     if readings[i + 1].wait != :unmeasured { waits.push(readings[i + 1].at - readings[i].at) }
   }
 
-  usual_wait(waits)
+  waits
 }
 
-pub fn usual_wait(take waits: List<Int>) -> Int {
-  require waits.size > 0
-  claim is_median(result, old waits)
+fn usual_by_step(readings: [Reading], waits: [Int]) -> List<Int> {
+  proved require readings.size >= 2 and waits == waits_between(readings)
+  claim result.size == readings.size - 1
+  claim every step, usual in result { is_usual_for(usual, readings, step) }
 
-  waits.sort()
-  proof the_middle_is_the_median(waits)
-  waits[(waits.size - 1) / 2]
-}
+  by_wait = usual_waits(waits)
+  var by_step = List<Int>(), count = 0
+  for step in 0..readings.size - 1 {
+    invariant count == waits_before(readings, step).size
 
-// The prover can do without this, but it's the reason why sorting finds the median.
-proof fn the_middle_is_the_median(sorted: [Int]) {
-  require sorted.size > 0
-  require every j in 0..sorted.size {
-    every i in 0..j { sorted[i] <= sorted[j] }
+    if readings[step + 1].wait != :unmeasured { count += 1 }
+    by_step.push(by_wait[count - 1])
   }
 
-  spec middle = (sorted.size - 1) / 2
-  claim is_median(sorted[middle], sorted)
+  by_step
 }
 
 // A leaking house's dial never stands still, so this goes by how little its moves ever differ.
@@ -219,16 +232,21 @@ pub fn Meter.is_blackout(self, step: Int) -> Bool {
 
 // A step is a gap if a reading is missing from it. A fast logger may stutter for 90 seconds, and
 // over 90 minutes is a gap however rarely the meter is read. Unmeasured time is a gap however
-// short.
+// short, and it's how a missing usage line shows.
 pub fn Meter.is_gap(self, step: Int) -> Bool {
   spec wait = @readings[step + 1].at - @readings[step].at
+  spec kind = @readings[step + 1].wait
   claim result
-    == (@readings[step + 1].wait != :measured
+    == (kind == :unmeasured
+      or kind == :repeated
       or wait > 90 * 60
-      or (wait > 90 and 2 * wait > 3 * @spacing))
+      or (kind == :measured and wait > 90 and 2 * wait > 3 * @usual[step]))
 
-  @readings[step + 1].wait != :measured
-    or @seconds(step) > (@spacing + @spacing / 2).clamp(90, 90 * minute)
+  match @readings[step + 1].wait {
+    :measured => @seconds(step) > (@usual[step] + @usual[step] / 2).clamp(90, 90 * minute)
+    :covered => @seconds(step) > 90 * minute
+    :unmeasured | :repeated => true
+  }
 }
 
 pub fn Meter.volume_in_gaps(self) -> Int {
@@ -236,18 +254,20 @@ pub fn Meter.volume_in_gaps(self) -> Int {
 }
 
 // Every reading that a steady logger drops leaves a gap, so its water can't pass for one fast use.
-// Nor does such a logger make gaps while it keeps time, which would hide every leak.
+// Nor does such a logger make gaps while it keeps time, which would hide every leak. It's steady if
+// most of the waits nearby are on its beat.
 pub proof fn a_steady_logger_has_gaps_just_where_it_skips(meter: Meter, beat: Int, step: Int) {
-  spec waits = waits_between(meter.readings)
+  require 0 <= step < meter.step_count() and meter.readings[step + 1].wait == :measured
 
-  require 60 <= beat <= 3600 and 2 * waits.count(it => it == beat) > waits.size
-  require 0 <= step < meter.step_count()
+  spec near = waits_near(meter.readings, step)
+
+  require 60 <= beat <= 3600 and 2 * near.count(it => it == beat) > near.size
 
   spec wait = meter.readings[step + 1].at - meter.readings[step].at
-  claim if wait == beat and meter.readings[step + 1].wait == :measured { not meter.is_gap(step) }
+  claim if wait == beat { not meter.is_gap(step) }
   claim if wait >= 2 * beat { meter.is_gap(step) }
 
-  a_majority_is_the_median(waits, beat, meter.spacing)
+  a_majority_is_usual(near, waits_between(meter.readings), beat, meter.usual[step])
 }
 
 // Over 20 even waits are read at their own pace, whatever comes before and after them. So no
@@ -255,15 +275,20 @@ pub proof fn a_steady_logger_has_gaps_just_where_it_skips(meter: Meter, beat: In
 pub proof fn a_change_of_pace_makes_no_gap(meter: Meter, even: Steps, beat: Int, step: Int) {
   require meter.has(even) and even.count() > 20 and even.has(step) and beat <= 90 * 60
   require every i in even.from..even.to {
-    meter.readings[i + 1].wait == :measured and meter.readings[i + 1].at - meter.readings[i].at == beat
+    meter.readings[i + 1].wait == :measured
+      and meter.readings[i + 1].at - meter.readings[i].at == beat
   }
 
   claim not meter.is_gap(step)
-}
 
-proof fn a_majority_is_the_median(waits: [Int], beat: Int, usual: Int) {
-  require 2 * waits.count(it => it == beat) > waits.size and is_median(usual, waits)
-  claim usual == beat
+  spec from = waits_before(meter.readings, even.from).size
+  even_waits_are_usual(
+    waits_between(meter.readings),
+    from,
+    from + even.count(),
+    from + step - even.from,
+    meter.usual[step],
+  )
 }
 
 // Whether a flow may have gone on through these steps. The meter has to have moved by half of what

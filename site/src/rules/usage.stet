@@ -1,14 +1,15 @@
 // Makes a meter of usage, by adding it up from zero.
 import ./clock { Span }
 import ./logbook { Flaw, Line, Logbook, most_milliliters, parts_in_a_milliliter }
-import ./meter { Meter, Reading, Wait, usual_wait }
+import ./meter { Meter, Reading, Wait }
+import ./waits { usual_waits }
 
 pub fn meter_of(book: Logbook) -> Meter fails Flaw {
   claim if succeeds { adds_up(result, book) }
 
   times = distinct_times(book)
   if times.size < 2 { fail Flaw.too_few }
-  usual = usual_wait(List.filled_by(times.size - 1, i => times[i + 1] - times[i]))
+  usual = usual_waits(List.filled_by(times.size - 1, i => times[i + 1] - times[i]))
 
   var readings: List<Reading> = [Reading { at: covered(book, times, 0, usual).start, total: 0 }]
   var used = i128(0), i = 0
@@ -26,7 +27,7 @@ pub fn meter_of(book: Logbook) -> Meter fails Flaw {
       edit readings,
       span,
       rounded(used, book.rounded_to),
-      if is_repeated { :repeated } else { :measured },
+      if is_repeated { :repeated } else { :covered },
     )
   }
 
@@ -60,12 +61,15 @@ fn distinct_times(book: Logbook) -> List<Int> fails Flaw {
   times
 }
 
-// The time that the usage at `times[i]` covers.
-fn covered(book: Logbook, times: [Int], i: Int, usual: Int) -> Span {
+// The time that the usage at `times[i]` covers. A line with no wait on its side goes by the usual
+// one at that end.
+fn covered(book: Logbook, times: [Int], i: Int, usual: [Int]) -> Span {
   at = times[i]
   is_ahead = book.amounts == :usage_from
-  wait = times.get(if is_ahead { i + 1 } else { i - 1 }).map(it => (it - at).abs()) else usual
-  length = if 2 * wait > 3 * usual { usual } else { wait }
+  other = if is_ahead { i + 1 } else { i - 1 }
+  usual_wait = usual[min(i, other).clamp(0, usual.size - 1)]
+  wait = times.get(other).map(it => (it - at).abs()) else usual_wait
+  length = if 2 * wait > 3 * usual_wait { usual_wait } else { wait }
   if is_ahead { Span { start: at, end: at + length } } else { Span { start: at - length, end: at } }
 }
 

@@ -74,24 +74,51 @@ test "usage that no dial could hold is refused, and so are over three years of i
   expect read(["2026-06-01 00:00,1", "2062-06-01 00:00,1"], :usage_from) fails Problem.too_far(2)
 }
 
+// The hole has a vote for the first 17 hours, and is too far from the others to have one.
+test "a step that a line covers is no gap, though few that are like it are left" {
+  var times: List<Int> = [at("06-01 00:00")]
+  for (count, wait) in [(50, 60), (1, 7200), (3, 60), (20, 3600), (50, 60)] {
+    for _ in 0..count { times.push(times[times.size - 1] + wait) }
+  }
+
+  meter = read(times.map(it => "{Moment.from_seconds(it)},1"), :usage_from)
+  hours = List.filled_by(meter.step_count(), i => i).filter(it => meter.seconds(it) == 3600)
+  expect hours.size == 17 and not hours.any(it => meter.is_gap(it))
+}
+
 type Seconds = Int where 1 <= it <= 40
+type Repeats = Int where 1 <= it <= 30
+
+fn middle_of(waits: [Int]) -> Int { waits.sorted()[(waits.size - 1) / 2] }
+
+fn usual_at(waits: [Int], i: Int) -> Int {
+  nearest = List.filled_by(waits.size, j => j).sorted_by(j => (j - i).abs())
+  near = nearest.first_items(41).map(j => waits[j])
+  middle = middle_of(near)
+  close = near.count(it => F64((it - middle).abs()) <= F64(middle) / 10.0)
+  if F64(close) >= F64(near.size) / 3.0 { middle } else { middle_of(waits) }
+}
 
 // This goes by the ticket's words, a second at a time.
 test "each second is measured just if a line covers it, and each line's water is in its own step" (
   first: Seconds,
   more: List<(Seconds, u16)>,
+  repeats: List<Repeats>,
   is_ahead: Bool,
 ) {
   var uses: List<(Int, Int)> = [(0, 7), (first, 0)]
-  for (wait, volume) in more.first_items(20) { uses.push((uses[uses.size - 1].0 + wait, volume)) }
+  for i, (wait, volume) in more.first_items(20) {
+    for _ in 0..(repeats.get(i) else 1) { uses.push((uses[uses.size - 1].0 + wait, volume)) }
+  }
+
   waits = List.filled_by(uses.size - 1, i => uses[i + 1].0 - uses[i].0)
-  usual = waits.sorted()[(waits.size - 1) / 2]
 
   start = at("06-01 00:00")
   lines = uses.map(((seconds, volume)) => "{Moment.from_seconds(start + seconds)},{volume}")
   meter = read(lines.reversed(), if is_ahead { :usage_from } else { :usage_until })
   var covered_seconds = Set<Int>()
   for i, (seconds, volume) in uses {
+    usual = usual_at(waits, if is_ahead { min(i, waits.size - 1) } else { max(0, i - 1) })
     wait = waits.get(if is_ahead { i } else { i - 1 }) else usual
     length = if F64(wait) > 1.5 * F64(usual) { usual } else { wait }
     from = start + seconds - if is_ahead { 0 } else { length }
@@ -107,5 +134,5 @@ test "each second is measured just if a line covers it, and each line's water is
     }
   }
 
-  expect meter.spacing == usual
+  if waits.size <= 41 { expect meter.spacing == middle_of(waits) }
 }

@@ -1,0 +1,22 @@
+fn repeated(runs: [(Int, Int)]) -> List<Int> {
+  runs.flat_map(((count, wait)) => List.filled(count, wait))
+}
+
+test "it takes 21 waits to outvote those around them, even at an end" {
+  (before, after) = each((50, 50), (0, 50), (50, 0))
+  own = repeated([(before, 60), (21, 3600), (after, 60)])
+  expect usual_waits(own) == own
+  expect usual_waits(repeated([(before, 60), (20, 3600), (after, 60)])).all(it => it == 60)
+}
+
+test "a nearby median counts just if a third of the waits are within a tenth of it" {
+  (close, count, usual) = each((900, 13, 1000), (900, 12, 60), (899, 13, 60))
+  uneven = repeated([(20 - count, 100), (count, close), (1, 1000), (20, 1101)])
+  expect usual_waits(uneven + List.filled(100, 60))[0] == usual
+}
+
+test "a wait that falls between two paces belongs to neither, so it goes by the median of all" {
+  (hours, usual) = each((30, 60), (100, 3600))
+  expect usual_waits(repeated([(hours, 3600), (1, 2220), (50, 60)]))
+    == repeated([(hours, 3600), (1, usual), (50, 60)])
+}
