@@ -11,7 +11,15 @@ const fewest_telling_hours = 4
 
 // An hour's steps, and the rate in its quiet ones. Busy guests can keep a coarse meter turning, so
 // an hour only `is_telling` if they're away or asleep, or if the water is seen never to stop.
-data Hour { steps: List<Int>, rate: F64, is_seen: Bool, has_moved: Bool, is_telling: Bool }
+data Hour {
+  steps: List<Int>,
+  spacing: Int,
+  is_brief: Bool,
+  rate: F64,
+  is_seen: Bool,
+  has_moved: Bool,
+  is_telling: Bool,
+}
 
 // A trickle's hours, from `from` up to `to`. It begins and ends partway through an hour, so it has
 // `rates` for just the inner ones.
@@ -21,19 +29,18 @@ data Run { from: Int, to: Int, rates: List<F64> }
 fn Run.rate_in(self, i: Int) -> F64 { @rates[(i - @from - 1).clamp(0, @rates.size - 1)] }
 
 // A gap can only be judged against a trickle's rate. So this looks for trickles across every gap,
-// and if some gaps belie them, it starts again on each stretch between those. It never looks across
-// a blackout.
+// and if some gaps belie them, it starts again on each part between those. It never looks across a
+// blackout.
 pub fn assign_trickles(edit ledger: Ledger) {
-  var stretches =
-    flow.runs_where(ledger.meter.all_steps(), step => not ledger.meter.is_blackout(step))
-  while stretches.pop() is some(stretch) {
-    hours = hours_of(ledger, stretch)
+  var parts = flow.runs_where(ledger.meter.all_steps(), step => not ledger.meter.is_blackout(step))
+  while parts.pop() is some(part) {
+    hours = hours_of(ledger, part)
     runs = runs_in(hours, ledger.meter.tick)
     stops = Set.of(runs.flat_map(run => dry_gaps(ledger.meter, hours, run)))
     if stops.is_empty() {
       for run in runs { assign_run(edit ledger, hours, run) }
     } else {
-      stretches.append(flow.runs_where(stretch, step => not stops.has(step)))
+      parts.append(flow.runs_where(part, step => not stops.has(step)))
     }
   }
 }
@@ -44,15 +51,33 @@ fn runs_in(hours: [Hour], tick: Int) -> List<Run> {
     Steps { from: 0, to: hours.size },
     i => may_flow(hours, i, tick),
   ) {
-    seen = flow.runs_where(possible, i => hours[i].is_seen)
-    if not make_a_trickle(hours, seen) { continue }
-    (from, to) = (seen[0].from, seen[seen.size - 1].to)
-    inner = hours[from + 1..to - 1]
-    window = if inner[0].steps.size >= 12 { 4 } else { min(24, inner.size) }
-    runs.push(Run { from, to, rates: without_peaks(inner.map(it => it.rate), window) })
+    var run = run_in(hours, possible) else continue
+
+    // Across a change of pace, each side that's a trickle by itself keeps its own rates.
+    var from = possible.from
+    for side in hours[possible.from..possible.to].chunks_by(it => it.spacing) {
+      if run_in(hours, Steps { from, to: from + side.size }) is some(own) {
+        for i in max(own.from, run.from + 1)..min(own.to, run.to - 1) {
+          run.rates[i - run.from - 1] = own.rate_in(i)
+        }
+      }
+
+      from += side.size
+    }
+
+    runs.push(run)
   }
 
   runs
+}
+
+fn run_in(hours: [Hour], possible: Steps) -> Run? {
+  seen = flow.runs_where(possible, i => hours[i].is_seen)
+  if not make_a_trickle(hours, seen) { return none }
+  (from, to) = (seen[0].from, seen[seen.size - 1].to)
+  inner = hours[from + 1..to - 1]
+  window = if inner.all(it => hour.ceil_div(it.spacing) >= 12) { 4 } else { min(24, inner.size) }
+  Run { from, to, rates: without_peaks(inner.map(it => it.rate), window) }
 }
 
 // Only the hours in which it was `seen` are signs of a trickle. One that misses hours moves the
@@ -94,19 +119,41 @@ fn may_flow(hours: [Hour], i: Int, tick: Int) -> Bool {
     or (0 < i < hours.size - 1 and hours[i - 1].has_moved and hours[i + 1].has_moved)
 }
 
-// Gaps and watering are left out, so an hour may reach across them.
-fn hours_of(ledger: Ledger, stretch: Steps) -> List<Hour> {
-  var steps = List<Int>()
-  for step in stretch.from..stretch.to {
-    if ledger.entries[step].permits(:trickle) { steps.push(step) }
-  }
-
+fn hours_of(ledger: Ledger, searched: Steps) -> List<Hour> {
   var hours = List<Hour>()
-  for chunk in steps.chunks(hour.ceil_div(ledger.meter.spacing)) {
-    hours.push(measure(ledger, chunk))
+  for stretch in ledger.meter.stretches_in(searched) {
+    for steps in steps_to_search(ledger, stretch.steps).chunks(hour.ceil_div(stretch.spacing)) {
+      add_hour(edit hours, ledger, measure(ledger, steps))
+    }
   }
 
   hours
+}
+
+// A change of pace may leave a few minutes over. They pass for one hour at most, and are too few to
+// show that a trickle has slowed or stopped.
+fn add_hour(edit hours: List<Hour>, ledger: Ledger, take next: Hour) {
+  if hours.last()?.is_brief == true and hours.pop() is some(scrap) {
+    if next.is_brief {
+      next = measure(ledger, scrap.steps + next.steps)
+    } else if scrap.is_seen or hours.is_empty() {
+      hours.push(Hour { ..scrap, rate: max(scrap.rate, hours.last()?.rate else 0.0) })
+    } else {
+      hours[hours.size - 1].steps.extend(scrap.steps)
+    }
+  }
+
+  hours.push(next)
+}
+
+// Gaps and watering are left out, so an hour may reach across them.
+fn steps_to_search(ledger: Ledger, among: Steps) -> List<Int> {
+  var steps = List<Int>()
+  for step in among.from..among.to {
+    if ledger.entries[step].permits(:trickle) { steps.push(step) }
+  }
+
+  steps
 }
 
 fn measure(ledger: Ledger, steps: [Int]) -> Hour {
@@ -124,6 +171,8 @@ fn measure(ledger: Ledger, steps: [Int]) -> Hour {
   never_stops = steps.size >= 12 and lowest > 0.0
   Hour {
     steps,
+    spacing: meter.stretch_at(steps[0]).spacing,
+    is_brief: steps.sum(step => meter.seconds(step)) < hour / 2,
     rate,
     is_seen,
     has_moved: steps.any(step => meter.volume(step) > 0),

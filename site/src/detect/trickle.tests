@@ -1,5 +1,5 @@
 import ../helpers {
-  meter_moving, meter_read_at, minutes_with, quiet_start, roughened, shares_of, watering,
+  meter_moving, meter_read_at, minutes_with, quiet_start, roughened, shares_of, vacancy, watering,
 }
 import ../rules/house { House }
 import ../rules/leaks { find_leaks }
@@ -138,4 +138,39 @@ test "a flow carries on across a gap just if the meter moved by half of it, less
     listed = if moved < least and gap_minutes >= 6 * 60 { expected } else { [expected.sum()] }
     expect find_leaks(ledger).map(it => it.volume) == listed.filter(it => it > 0)
   }
+}
+
+// The trickle's water, if the meter is read each minute from `from` to `to`, and otherwise hourly.
+fn trickle_with_minutes(volumes: [Int], from: Int, to: Int, dial_tick: Int = 100) -> Int {
+  meter = meter_read_at(volumes, it => it % 60 == 0 or from <= it <= to)
+  var ledger =
+    Ledger(roughened(meter, 1, dial_tick), House { vacancies: [vacancy("06-01", "06-30")] })
+  assign_trickles(edit ledger)
+  shares_of(ledger, :trickle).sum()
+}
+
+test "a trickle makes up its hours from both sides of a change of pace" {
+  volumes = minutes_with(4320, [(0, quiet_start), (1440 - 240, List.filled(480, 200))])
+  (from, to) = each((0, 1440), (1440, 4320))
+  expect trickle_with_minutes(volumes, from, to) == 96_000
+}
+
+test "the minutes that are left over at a change of pace don't break a trickle on a liter dial" {
+  volumes = minutes_with(4320, [(0, [1000]), (1440 - 240, List.filled(480, 200))])
+  left_over = each(0..60)
+
+  // A wait for the next hour that's at neither pace is a gap.
+  in_gap = if 5 < left_over < 59 { 12_000 - left_over / 5 * 1000 } else { 0 }
+  expect trickle_with_minutes(volumes, 0, 1440 + left_over, dial_tick: 1000) == 96_000 - in_gap
+}
+
+test "a trickle that slows at a change of pace keeps the rate that it had before" {
+  volumes =
+    minutes_with(4320, [(1440 - 480, List.filled(480, 500)), (1440, List.filled(2880, 100))])
+  expect trickle_with_minutes(volumes, 1440, 4320) == volumes.sum()
+}
+
+test "a quarter hour of minutes among hourly readings doesn't make a trickle of a shower" {
+  volumes = minutes_with(4320, [(0, quiet_start), (1440, List.filled(15, 8000))])
+  expect trickle_with_minutes(volumes, 1440, 1455) == 0
 }

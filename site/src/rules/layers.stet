@@ -3,7 +3,7 @@
 // is in layer 0. A runaway is above whatever runs at half its rate or less, and hides it.
 import ./clock { hour }
 import ./ledger { Ledger }
-import ./meter { Pace, Steps }
+import ./meter { Meter, Pace, Steps }
 
 // A flow that isn't seen for this long has stopped.
 pub const longest_pause = 6 * hour
@@ -105,16 +105,17 @@ fn trickles_left(ledger: Ledger, layers: [Int]) -> List<List<Int>> {
 fn join_if_edges(ledger: Ledger, edit layers: List<Int>, steps: [Int]) {
   var nearest = List<Int>()
   for step in steps {
-    nearest.push(layer_near(layers, step, hour.ceil_div(ledger.meter.spacing)) else return)
+    nearest.push(layer_near(ledger.meter, layers, step) else return)
   }
 
   for i, step in steps { layers[step] = nearest[i] }
 }
 
-fn layer_near(layers: [Int], step: Int, reach: Int) -> Int? {
-  for distance in 1..=reach {
+fn layer_near(meter: Meter, layers: [Int], step: Int) -> Int? {
+  (before, after) = meter.hours_beside(Steps.one(step))
+  for distance in 1..=max(before.count(), after.count()) {
     for other in [step - distance, step + distance] {
-      if layers.get(other) is some(layer) and layer > 0 { return layer }
+      if before.from <= other < after.to and layers[other] > 0 { return layers[other] }
     }
   }
 

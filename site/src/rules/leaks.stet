@@ -247,9 +247,7 @@ fn stops_in(ledger: Ledger, watch: Watch, unseen: Steps) -> Bool {
 
 // The leak's pace in the hour's worth of readings before these steps, and in that after.
 fn paces_beside(ledger: Ledger, watch: Watch, steps: Steps) -> List<Pace> {
-  reach = hour.ceil_div(ledger.meter.spacing)
-  before = Steps { from: max(0, steps.from - reach), to: steps.from }
-  after = Steps { from: steps.to, to: min(steps.to + reach, ledger.entries.size) }
+  (before, after) = ledger.meter.hours_beside(steps)
   [before, after].map(side => pace_in(ledger, watch, side)).filter(it => it.volume > 0)
 }
 

@@ -1,8 +1,9 @@
 // The meter's readings. Water is counted in whole milliliters, so that sums are exact.
 // A "step" is the time between one reading and the next, and has the number of the earlier one.
-import ./clock { Span, minute }
+import ./clock { Span, hour, minute }
 import ./waits {
-  a_majority_is_usual, even_waits_are_usual, is_median, is_usual, median, nearby, usual_waits,
+  a_majority_is_usual, edges_of_paces, even_waits_are_usual, is_median, is_usual, median, nearby,
+  usual_waits,
 }
 
 // Two steps of one gallon can differ by this much, once they're in milliliters.
@@ -30,12 +31,17 @@ pub fn Steps.has(self, step: Int) -> Bool { @from <= step < @to }
 // A flow of this many milliliters in this many seconds.
 pub data Pace { volume: Int, seconds: Int }
 
+// Steps that are read at one pace, and the median of their waits.
+pub data Stretch { steps: Steps, spacing: Int }
+
 pub type Meter {
   pub readonly readings: List<Reading>,
   // The median of the seconds between two readings, leaving out unmeasured time.
   pub readonly spacing: Int,
   // Each step's usual wait. One that's unmeasured has that of the step before it.
   usual: List<Int>,
+  // Every step is in one of these, and they're in order.
+  pub readonly stretches: List<Stretch>,
   // The smallest amount that the dial is seen to count.
   pub readonly tick: Int,
   // The last decimal place that the totals need, as liters: 100, 10 or 1 milliliters.
@@ -107,9 +113,11 @@ pub fn Meter.of(take readings: List<Reading>) -> Meter? {
 
   moves = List.filled_by(readings.size, i => readings[i].total - readings[max(0, i - 1)].total)
   waits = measured_waits(readings)
-  (spacing, usual, tick) = (median(waits), usual_by_step(readings, waits), least_difference(moves))
+  by_wait = usual_waits(waits)
+  (usual, stretches) = (usual_by_step(readings, by_wait), stretches_of(readings, waits, by_wait))
+  (spacing, tick) = (median(waits), least_difference(moves))
   grain = [100, 10].first_where(size => readings.all(it => it.total % size == 0)) else 1
-  Meter { readings, spacing, usual, tick, grain }
+  Meter { readings, spacing, usual, stretches, tick, grain }
 }
 
 fn measured_waits(readings: [Reading]) -> List<Int> {
@@ -126,12 +134,13 @@ fn measured_waits(readings: [Reading]) -> List<Int> {
   waits
 }
 
-fn usual_by_step(readings: [Reading], waits: [Int]) -> List<Int> {
-  proved require readings.size >= 2 and waits == waits_between(readings)
+fn usual_by_step(readings: [Reading], by_wait: [Int]) -> List<Int> {
+  proved require readings.size >= 2
+  spec waits = waits_between(readings)
+  proved require every i, usual in by_wait { is_usual(usual, nearby(waits, i), waits) }
   claim result.size == readings.size - 1
   claim every step, usual in result { is_usual_for(usual, readings, step) }
 
-  by_wait = usual_waits(waits)
   var by_step = List<Int>(), count = 0
   for step in 0..readings.size - 1 {
     invariant count == waits_before(readings, step).size
@@ -141,6 +150,17 @@ fn usual_by_step(readings: [Reading], waits: [Int]) -> List<Int> {
   }
 
   by_step
+}
+
+fn stretches_of(readings: [Reading], waits: [Int], usual: [Int]) -> List<Stretch> {
+  // The reading at which each wait begins, and then the last.
+  starts =
+    List.filled_by(readings.size, i => i).filter(i => readings.get(i + 1)?.wait != :unmeasured)
+  edges = edges_of_paces(waits, usual)
+  List.filled_by(edges.size - 1, i => Stretch {
+    steps: Steps { from: starts[edges[i]], to: starts[edges[i + 1]] },
+    spacing: median(waits[edges[i]..edges[i + 1]]),
+  })
 }
 
 // A leaking house's dial never stands still, so this goes by how little its moves ever differ.
@@ -186,6 +206,43 @@ pub fn Meter.span(self, step: Int) -> Span {
 
 pub fn Meter.span_of(self, steps: Steps) -> Span {
   Span { start: @readings[steps.from].at, end: @readings[steps.to].at }
+}
+
+pub fn Meter.stretch_at(self, step: Int) -> Stretch {
+  @stretches[@stretches.partition_point(it => it.steps.to <= step)]
+}
+
+// The parts of the stretches that lie in these steps.
+pub fn Meter.stretches_in(self, steps: Steps) -> List<Stretch> {
+  from = @stretches.partition_point(it => it.steps.to <= steps.from)
+  to = @stretches.partition_point(it => it.steps.from < steps.to)
+  @stretches[from..to].map(it => Stretch {
+    ..it,
+    steps: Steps { from: max(it.steps.from, steps.from), to: min(it.steps.to, steps.to) },
+  })
+}
+
+// An hour's worth of readings before some steps, and after them, as far as there are any.
+pub fn Meter.hours_beside(self, steps: Steps) -> (Steps, Steps) {
+  (
+    Steps { from: steps.from - @count_in_an_hour(steps.from - 1, -1), to: steps.from },
+    Steps { from: steps.to, to: steps.to + @count_in_an_hour(steps.to, 1) },
+  )
+}
+
+fn Meter.count_in_an_hour(self, first: Int, direction: Int) -> Int {
+  var step = first, left = hour
+  while left > 0 and @all_steps().has(step) {
+    Stretch { steps, spacing } = @stretch_at(step)
+    count = min(
+      left.ceil_div(spacing),
+      if direction > 0 { steps.to - step } else { step + 1 - steps.from },
+    )
+    left -= count * spacing
+    step += count * direction
+  }
+
+  (step - first).abs()
 }
 
 pub fn Meter.is_unmeasured(self, step: Int) -> Bool { @readings[step + 1].wait == :unmeasured }

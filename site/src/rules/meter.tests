@@ -1,4 +1,4 @@
-import ../helpers { at, meter_moving, meter_with }
+import ../helpers { at, meter_moving, meter_read_at, meter_with }
 
 fn gaps(meter: Meter) -> List<Bool> { List.filled_by(meter.step_count(), i => meter.is_gap(i)) }
 
@@ -54,4 +54,13 @@ test "a span takes in every step that it overlaps" {
 test "the tick is found even if the water never stops" {
   expect meter_moving([900, 1000, 900]).tick == 100
   expect meter_moving([3780, 3790, 0]).tick == 3780
+}
+
+test "the hour beside some steps goes by the pace on each side" {
+  meter = meter_read_at(List.filled(31 * 60 + 30, 0), it => it % 60 == 0 or it > 30 * 60)
+  expect meter.stretches.map(it => (it.steps.to, it.spacing)) == [(30, 3600), (120, 60)]
+  expect meter.hours_beside(Steps.one(29))
+    == (Steps { from: 28, to: 29 }, Steps { from: 30, to: 90 })
+  expect meter.hours_beside(Steps.one(70))
+    == (Steps { from: 29, to: 70 }, Steps { from: 71, to: 120 })
 }

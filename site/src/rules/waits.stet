@@ -25,6 +25,40 @@ pub fn usual_waits(waits: [Int]) -> List<Int> {
   found
 }
 
+// Where one pace gives way to another, with both ends. It takes over 20 waits to set a pace, so a
+// logger that's only uneven has just the one.
+pub fn edges_of_paces(waits: [Int], usual: [Int]) -> List<Int> {
+  var edges: List<Int> = [0], from = 0, last_pace: Int? = none
+  for to in 1..=waits.size {
+    if to < waits.size and are_alike(usual[to - 1], usual[to]) { continue }
+    if to - from > 20 and average_on_time(waits[from..to], usual[from..to]) is some(pace) {
+      if last_pace is some(last) and not are_alike(last, pace) { edges.push(from) }
+      last_pace = pace
+    }
+
+    from = to
+  }
+
+  edges + [waits.size]
+}
+
+// If a logger wavers between two waits then so does their median, but their average holds.
+fn average_on_time(waits: [Int], usual: [Int]) -> Int? {
+  var seconds = 0, count = 0
+  for i, wait in waits {
+    if 2 * wait > 3 * usual[i] { continue }
+    seconds += wait
+    count += 1
+  }
+
+  if count == 0 { none } else { seconds / count }
+}
+
+// Whether two waits are near enough to be one pace. Times are only known to the second.
+pub fn are_alike(one: Int, other: Int) -> Bool {
+  (one - other).abs() <= max(1, min(one, other) / 4)
+}
+
 // A wait and the 20 on each side, or else the first or last 41, or all if there are fewer.
 pub spec fn nearby(waits: [Int], i: Int) -> [Int] {
   if waits.size <= 41 { return waits }

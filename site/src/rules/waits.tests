@@ -1,3 +1,5 @@
+import random
+
 fn repeated(runs: [(Int, Int)]) -> List<Int> {
   runs.flat_map(((count, wait)) => List.filled(count, wait))
 }
@@ -19,4 +21,19 @@ test "a wait that falls between two paces belongs to neither, so it goes by the 
   (hours, usual) = each((30, 60), (100, 3600))
   expect usual_waits(repeated([(hours, 3600), (1, 2220), (50, 60)]))
     == repeated([(hours, 3600), (1, usual), (50, 60)])
+}
+
+fn edges_in(waits: [Int]) -> List<Int> { edges_of_paces(waits, usual_waits(waits)) }
+
+test "a pace lasts from its first wait to its last, whatever lines it lacks" {
+  waits = repeated([(30, 3600), (40, 60), (1, 1800), (40, 60), (21, 600), (21, 900)])
+  expect edges_in(waits) == [0, 30, 111, 132, 153]
+  expect edges_in(repeated([(50, 60), (20, 3600), (50, 60)])) == [0, 120]
+}
+
+test "a logger that's only uneven keeps one pace" {
+  (least, choices, apart) = each((3, 2, 1), (55, 11, 1), (50, 2, 20), (120, 2, 60), (3000, 1200, 1))
+  var rng = random.new(1)
+  expect edges_in(List.filled_by(5000, _ => least + apart * rng.below(choices))) == [0, 5000]
+  expect edges_in(List.filled_by(5000, i => least + apart * (i % choices))).size == 2
 }
