@@ -1,14 +1,15 @@
 // Whatever paces the readings keep, and in whatever order, each is read as it would be by itself.
 import ./detect/analysis
-import ./detect/examples { Example, learn }
-import ./helpers { at, meter_read_at, vacancy }
+import ./detect/examples { Example, Fixture, learn }
+import ./detect/suggestions { suggest }
+import ./helpers { at, flush, meter_read_at, minutes_with, quiet_start, shares_of, shower, vacancy }
 import ./home_simulation { Fault, Home, simulate_home }
 import ./rules/clock { Span, day, hour, minute }
 import ./rules/house { House }
 import ./rules/leaks { find_leaks }
 import ./rules/ledger { Ledger }
 import ./rules/logbook { Amounts, Line, Logbook }
-import ./rules/meter { Meter }
+import ./rules/meter { Meter, Steps }
 
 table Beat       | seconds: Int {
   one_minute     | 60
@@ -113,9 +114,13 @@ test "an hour and a half of flow in the empty house is no leak, whatever the pac
   expect find_leaks(baseline_of(volumes, times, house)) == []
 }
 
-fn explained(home: Home, labels: [Example], is_kept: fn(Int) -> Bool) -> Ledger {
+fn baseline_where(home: Home, is_kept: fn(Int) -> Bool) -> Ledger {
   meter = Meter.of(home.meter.readings.filter(it => is_kept(it.at))) else panic("they're in order")
-  analysis.explain(analysis.baseline(meter, home.house), labels)
+  analysis.baseline(meter, home.house)
+}
+
+fn explained(home: Home, labels: [Example], is_kept: fn(Int) -> Bool) -> Ledger {
+  analysis.explain(baseline_where(home, is_kept), labels)
 }
 
 test "each stretch of a home's season is taken apart as it would be by itself" {
@@ -144,4 +149,30 @@ test "each stretch of a home's season is taken apart as it would be by itself" {
     inner = Span { start: part.start + 2 * hour, end: part.end - 2 * hour }
     expect whole.totals(whole.meter.steps_in(inner)) == alone.totals(alone.meter.steps_in(inner))
   }
+}
+
+test "the uses that are offered, and what's learned from them, come from the quickest readings" {
+  set_time_limit(120s)
+  home = simulate_home(each(1..=3), :flapper)
+  change = home.meter.readings[0].at + 28 * day
+  (whole, alone) = (
+    baseline_where(home, it => it >= change or it % hour == 0),
+    baseline_where(home, it => it >= change),
+  )
+  for fixture in Fixture.all {
+    (offered, best) = (suggest(whole, fixture), suggest(alone, fixture))
+    expect offered.size >= best.size
+    for i, steps in best {
+      expect whole.meter.span_of(offered[i]) == alone.meter.span_of(steps)
+      expect learn(whole, fixture, offered[i]) == learn(alone, fixture, steps)
+    }
+  }
+}
+
+test "a use in the first minutes isn't mixed up with the last hour's water" {
+  (fixture, use) = each((Fixture.toilet, flush), (Fixture.shower, shower[1..]))
+  volumes = minutes_with(2880, [(0, quiet_start), (1400, [30_000]), (1440, use), (2000, use)])
+  base = analysis.baseline(meter_read_at(volumes, it => it % 60 == 0 or it > 1440), House {})
+  label = learn(base, fixture, Steps { from: 570, to: 600 })
+  expect shares_of(analysis.explain(base, [label]), fixture.account).sum() == 2 * use.sum()
 }

@@ -17,7 +17,8 @@ pub fn assign_cycles(edit ledger: Ledger, example: Example, may_overlap: Bool) {
   for burst in bursts {
     for fill in example.fills[..most_hidden + 1] {
       if not fill.is_like(burst, ledger.meter) { continue }
-      cycle = find_cycle(ledger, bursts, example, burst.start - fill.offset) else continue
+      cycle =
+        find_cycle(ledger, bursts, example, burst.start - fill.offset, burst.spacing) else continue
       if cycle.count(it => it is :hidden(_, _)) <= most_hidden {
         assign_cycle(edit ledger, cycle, example.fixture.account)
       }
@@ -48,20 +49,29 @@ fn loads_near(at: Int, bursts: [Burst]) -> Int {
   loads
 }
 
-fn find_cycle(ledger: Ledger, bursts: [Burst], example: Example, start: Int) -> List<Sighting>? {
+fn find_cycle(
+  ledger: Ledger,
+  bursts: [Burst],
+  example: Example,
+  start: Int,
+  spacing: Int,
+) -> List<Sighting>? {
   var cycle = List<Sighting>()
-  for fill in example.fills { cycle.push(try find_fill(ledger, bursts, fill, start)) }
+  for fill in example.fills {
+    cycle.push(try find_fill(ledger, bursts, fill, start, spacing))
+  }
+
   cycle
 }
 
-fn find_fill(ledger: Ledger, bursts: [Burst], fill: Fill, start: Int) -> Sighting? {
+fn find_fill(ledger: Ledger, bursts: [Burst], fill: Fill, start: Int, spacing: Int) -> Sighting? {
   meter = ledger.meter
-  if fill.find_in(bursts, start, meter) is some(i) {
+  if fill.find_in(bursts, start, spacing, meter) is some(i) {
     is_taken = ledger.unexplained(bursts[i].steps.from) == 0
     return if is_taken { none } else { :alone(bursts[i].steps) }
   }
 
-  (due, leeway) = (start + fill.offset, fill.leeway(meter))
+  (due, leeway) = (start + fill.offset, fill.leeway(spacing))
   steps = meter.steps_in(Span { start: due - leeway, end: due + fill.seconds + leeway })
   if flow.volumes_left(ledger, steps).sum() < fill.volume { return none }
   :hidden(steps, fill.volume)

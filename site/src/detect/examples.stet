@@ -61,8 +61,9 @@ pub fn learn(baseline: Ledger, fixture: Fixture, steps: Steps) -> Example fails 
 // People flush and wash while a machine runs, so this keeps just the bursts that recur together.
 fn without_strays(selected: [Burst], baseline: Ledger) -> List<Burst> {
   if selected.size == 1 { return selected }
-  season = flow.all_bursts(baseline)
-  likely = fills.without_unattended(selected, baseline)
+  spacing = selected[0].spacing
+  season = flow.bursts_read_at(baseline, spacing)
+  likely = fills.without_unattended(selected, baseline, spacing)
   rhythms = List.filled_by(likely.size, i => rhythm_from(likely[i..], season, baseline.meter))
   rhythm = strongest(rhythms.filter_map(it => it)) else return selected
   rhythm.bursts

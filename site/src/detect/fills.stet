@@ -19,16 +19,17 @@ pub fn Fill.slack(self, meter: Meter) -> Int { max(@volume / 10, min(meter.tick,
 
 pub fn Fill.is_like(self, burst: Burst, meter: Meter) -> Bool {
   (burst.volume - @volume).abs() <= @slack(meter)
-    and (burst.seconds - @seconds).abs() <= @seconds / 4 + meter.spacing
+    and (burst.seconds - @seconds).abs() <= @seconds / 4 + burst.spacing
 }
 
 // How early or late a fill may come. A cycle drifts as it heats its water.
-pub fn Fill.leeway(self, meter: Meter) -> Int { 150 + meter.spacing + @offset / 30 }
+pub fn Fill.leeway(self, spacing: Int) -> Int { 150 + spacing + @offset / 30 }
 
-// The position of the burst that is this fill, for a use that began at `use_start`.
-pub fn Fill.find_in(self, bursts: [Burst], use_start: Int, meter: Meter) -> Int? {
+// The position of the burst that is this fill, for a use that began at `use_start` and is read at
+// this spacing.
+pub fn Fill.find_in(self, bursts: [Burst], use_start: Int, spacing: Int, meter: Meter) -> Int? {
   due = use_start + @offset
-  leeway = @leeway(meter)
+  leeway = @leeway(spacing)
   for i in bursts.partition_point(it => it.start < due - leeway)..bursts.size {
     if bursts[i].start > due + leeway { break }
     if @is_like(bursts[i], meter) { return i }
@@ -54,7 +55,8 @@ pub fn rhythm_from(candidates: [Burst], season: [Burst], meter: Meter) -> Rhythm
   for opening in openings {
     var present: List<Int> = [0]
     for i in 1..fills.size {
-      if fills[i].find_in(season, opening.start, meter) is some(at) and season[at] != opening {
+      if fills[i].find_in(season, opening.start, opening.spacing, meter) is some(at)
+          and season[at] != opening {
         present.push(i)
       }
     }
@@ -92,9 +94,14 @@ pub fn strongest(rhythms: [Rhythm]) -> Rhythm? { rhythms.max_by(it => it.score) 
 
 // Leaves out the bursts of a size that keeps coming while the house is empty. A leaking toilet has
 // a rhythm too, and learning that as a machine's would hide the leak.
-pub fn without_unattended(bursts: [Burst], ledger: Ledger) -> List<Burst> {
-  vacant_days = ledger.entries.count(it => it.is_vacant) * ledger.meter.spacing / day
-  unattended = flow.all_bursts(ledger).filter(it => ledger.entries[it.steps.from].is_vacant)
+pub fn without_unattended(bursts: [Burst], ledger: Ledger, spacing: Int) -> List<Burst> {
+  vacant_seconds = ledger.meter.stretches_like(spacing).sum(
+    stretch => ledger.entries[stretch.steps.from..stretch.steps.to].count(it => it.is_vacant)
+      * stretch.spacing
+  )
+  vacant_days = vacant_seconds / day
+  unattended =
+    flow.bursts_read_at(ledger, spacing).filter(it => ledger.entries[it.steps.from].is_vacant)
   volumes = unattended.map(it => it.volume).sorted()
   bursts.filter(burst => {
     from = volumes.partition_point(it => it < burst.volume - burst.volume / 10)

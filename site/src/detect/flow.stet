@@ -41,8 +41,9 @@ pub fn runs_where(steps: Steps, passes: fn(Int) -> Bool) -> List<Steps> {
   runs
 }
 
-// Water that flows without a pause. It may be one use, or several that overlap.
-pub data Burst { steps: Steps, start: Int, seconds: Int, volume: Int }
+// Water that flows without a pause. It may be one use, or several that overlap. `spacing` is that
+// of the stretch that it's in.
+pub data Burst { steps: Steps, start: Int, seconds: Int, volume: Int, spacing: Int }
 
 pub fn Burst.new(ledger: Ledger, steps: Steps) -> Burst {
   span = ledger.meter.span_of(steps)
@@ -51,19 +52,30 @@ pub fn Burst.new(ledger: Ledger, steps: Steps) -> Burst {
     start: span.start,
     seconds: span.seconds(),
     volume: volumes_left(ledger, steps).sum(),
+    spacing: ledger.meter.stretch_at(steps.from).spacing,
   }
 }
 
+// A burst ends at a change of pace, or an hour's uses would swallow the flush that came next.
 pub fn bursts_in(ledger: Ledger, steps: Steps) -> List<Burst> {
-  runs_where(steps, step => ledger.unexplained(step) > 0).map(run => Burst(ledger, run))
+  ledger.meter.stretches_in(steps)
+    .flat_map(stretch => runs_where(stretch.steps, step => ledger.unexplained(step) > 0))
+    .map(run => Burst(ledger, run))
 }
 
 pub fn all_bursts(ledger: Ledger) -> List<Burst> { bursts_in(ledger, ledger.meter.all_steps()) }
 
+// The bursts that are read at about this spacing, since only those can be compared.
+pub fn bursts_read_at(ledger: Ledger, spacing: Int) -> List<Burst> {
+  ledger.meter.stretches_like(spacing).flat_map(stretch => bursts_in(ledger, stretch.steps))
+}
+
 // Peels a level use from underneath whatever overlaps it. The steps on either side are where it
-// was turned on and off.
+// was turned on and off, unless they're read at another pace.
 pub fn peel_bottom(edit ledger: Ledger, steps: Steps, account: Account, rate: F64) {
-  for step in max(0, steps.from - 1)..min(steps.to + 1, ledger.entries.size) {
+  from = max(ledger.meter.stretch_at(steps.from).steps.from, steps.from - 1)
+  to = min(steps.to + 1, ledger.meter.stretch_at(steps.to - 1).steps.to)
+  for step in from..to {
     level = ledger.meter.rounded(volume_at(rate, ledger.meter.seconds(step)))
     left = ledger.unexplained(step)
     is_alone = left <= level + level / 25 + ledger.meter.tick

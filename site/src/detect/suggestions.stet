@@ -2,6 +2,7 @@
 import ../rules/clock { hour, minute }
 import ../rules/ledger { Ledger }
 import ../rules/meter { Meter, Steps }
+import ../rules/waits { are_alike }
 import ./examples { Fixture }
 import ./fills { Rhythm, rhythm_from, without_unattended }
 import ./flow { Burst }
@@ -19,24 +20,28 @@ table is_typical(fixture: Fixture, liters: Int, minutes: Int) -> Bool {
   _           | _        | _      => false
 }
 
-// The best come first.
+// The best come first, and the quickest readings show a use best.
 pub fn suggest(baseline: Ledger, fixture: Fixture) -> List<Steps> {
-  season = flow.all_bursts(baseline)
-  typical = season.filter(
-    it => is_typical(fixture, it.volume / 1000, (it.seconds - baseline.meter.spacing) / minute)
-  )
-  var found = if fixture.has_cycle {
-    cycles_from(
-      without_unattended(typical, baseline),
-      without_unattended(season, baseline),
-      baseline.meter,
-    )
-  } else {
-    most_ordinary(typical)
+  var found = List<Steps>(), spacings = baseline.meter.stretches.map(it => it.spacing)
+  while found.size < most_offered and spacings.min() is some(spacing) {
+    found.append(suggest_at(baseline, fixture, spacing).filter(it => not found.has(it)))
+    spacings.retain(it => not are_alike(it, spacing))
   }
 
   found.truncate(most_offered)
   found
+}
+
+fn suggest_at(baseline: Ledger, fixture: Fixture, spacing: Int) -> List<Steps> {
+  season = flow.bursts_read_at(baseline, spacing)
+  typical =
+    season.filter(it => is_typical(fixture, it.volume / 1000, (it.seconds - it.spacing) / minute))
+  if not fixture.has_cycle { return most_ordinary(typical) }
+  cycles_from(
+    without_unattended(typical, baseline, spacing),
+    without_unattended(season, baseline, spacing),
+    baseline.meter,
+  )
 }
 
 fn most_ordinary(bursts: [Burst]) -> List<Steps> {

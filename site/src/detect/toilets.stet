@@ -26,9 +26,9 @@ pub fn assign_flushes(edit ledger: Ledger, tank: Fill) {
 
 // Finds the flushes that run into a hand wash or another flush, or sit on top of a long use.
 pub fn assign_hidden_flushes(edit ledger: Ledger, tank: Fill) {
-  longest = 2 * (tank.seconds + ledger.meter.spacing)
   for burst in flow.all_bursts(ledger) {
     if burst.volume <= tank.volume { continue }
+    longest = 2 * (tank.seconds + burst.spacing)
     base = if burst.seconds > longest {
       flow.median(flow.rates_left(ledger, burst.steps))
     } else {
@@ -51,9 +51,9 @@ pub fn assign_hidden_flushes(edit ledger: Ledger, tank: Fill) {
 // A leaking tank is topped up long before it's empty, and by the same amount each time. That goes
 // on when guests come back, but then it's counted as the toilet's, since it could be a short flush.
 pub fn assign_top_ups(edit ledger: Ledger, tank: Fill) {
-  longest = tank.seconds + ledger.meter.spacing
-  small = flow.all_bursts(ledger)
-    .filter(it => least_refill <= it.volume < tank.volume and it.seconds <= longest)
+  small = flow.all_bursts(ledger).filter(
+    it => least_refill <= it.volume < tank.volume and it.seconds <= tank.seconds + it.spacing
+  )
   unattended = small.filter(it => account_for(ledger, it) == :refill)
 
   var latest: Fill? = none

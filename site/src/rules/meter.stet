@@ -2,8 +2,8 @@
 // A "step" is the time between one reading and the next, and has the number of the earlier one.
 import ./clock { Span, hour, minute }
 import ./waits {
-  a_majority_is_usual, edges_of_paces, even_waits_are_usual, is_median, is_usual, median, nearby,
-  usual_waits,
+  a_majority_is_usual, are_alike, edges_of_paces, even_waits_are_usual, is_median, is_usual, median,
+  nearby, usual_waits,
 }
 
 // Two steps of one gallon can differ by this much, once they're in milliliters.
@@ -220,6 +220,10 @@ pub fn Meter.stretches_in(self, steps: Steps) -> List<Stretch> {
     ..it,
     steps: Steps { from: max(it.steps.from, steps.from), to: min(it.steps.to, steps.to) },
   })
+}
+
+pub fn Meter.stretches_like(self, spacing: Int) -> List<Stretch> {
+  @stretches.filter(it => are_alike(it.spacing, spacing))
 }
 
 // An hour's worth of readings before some steps, and after them, as far as there are any.
