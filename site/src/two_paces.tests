@@ -68,9 +68,13 @@ test "a trickle in an hourly week is the same once minutes are added, as totals 
   ]
   tab = open_with(hourly, amounts: amounts)
   expect cards(tab) == trickle
+  expect tab.texts(css(".far-apart"))
+    == ["The readings are 60 minutes apart, so one fixture may be taken for another."]
   add(tab, by_the_minute.join("\n"))
   expect cards(tab) == trickle and tab.count(css(".unmeasured")) == 0
   expect liters(tab) == ["Steady trickle | 864.0", "Unexplained | 0.1", "Total | 864.1 L"]
+  expect tab.texts(css(".far-apart"))
+    == ["Some of the readings are 60 minutes apart, so one fixture may be taken for another."]
 }
 
 test "a trickle that runs across a change of pace is one leak" {

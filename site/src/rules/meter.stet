@@ -1,6 +1,6 @@
 // The meter's readings. Water is counted in whole milliliters, so that sums are exact.
 // A "step" is the time between one reading and the next, and has the number of the earlier one.
-import ./clock { Span, hour, minute }
+import ./clock { Span, day, hour, minute }
 import ./waits {
   a_majority_is_usual, are_alike, edges_of_paces, even_waits_are_usual, is_median, is_usual, median,
   nearby, usual_waits,
@@ -11,6 +11,9 @@ const rounding_error = 10
 
 // A trickle or a runaway carries on across this much unmeasured time.
 const longest_blink = 10 * minute
+
+// On readings that are further apart than this, one fixture may be taken for another.
+pub const longest_fine_wait = 5 * minute
 
 // A wait is `measured` between two running totals, or `covered` by a usage line. Usage may also
 // leave it `unmeasured`, or lump together an hour that the clocks `repeated`.
@@ -308,6 +311,18 @@ pub fn Meter.is_gap(self, step: Int) -> Bool {
     :covered => @seconds(step) > 90 * minute
     :unmeasured | :repeated => true
   }
+}
+
+// If the usual wait is over five minutes for a day or more in all, this is the one that covers most
+// of that time.
+pub fn Meter.slow_wait(self) -> Int? {
+  var seconds = Map<Int, Int>()
+  for step, usual in @usual {
+    if usual > longest_fine_wait { seconds.get_or_insert(usual, 0) += @seconds(step) }
+  }
+
+  if seconds.values().sum() < day { return none }
+  seconds.map((usual, covered) => (covered, usual)).max()?.1
 }
 
 pub fn Meter.volume_in_gaps(self) -> Int {

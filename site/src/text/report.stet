@@ -1,7 +1,8 @@
-// What the page says about each suspected leak.
+// What the page says about each suspected leak, and about readings that are far apart.
 import ../rules/bill { Price, cost }
 import ../rules/clock { minute }
 import ../rules/leaks { Leak }
+import ../rules/meter { Meter, longest_fine_wait }
 import ./wording { Currency, length, liters, moment }
 
 const nonstop_title = "Water running nonstop"
@@ -74,4 +75,19 @@ pub fn note(findings: [Finding]) -> Text {
   }
 
   text
+}
+
+// This is none if the readings are close enough to tell fixtures apart.
+pub fn far_apart(meter: Meter) -> Text? {
+  // One pace has many usual waits if the logger is uneven, but those are close to its spacing.
+  if meter.slow_wait() is some(wait)
+      and (meter.stretches.size > 1 or 10 * (wait - meter.spacing).abs() > meter.spacing) {
+    return "Some of the readings are {length(wait)} apart"
+  }
+
+  if meter.spacing > longest_fine_wait {
+    "The readings are {length(meter.spacing)} apart"
+  } else {
+    none
+  }
 }

@@ -1,7 +1,7 @@
 // The suspected leaks, at the top of the page.
 import icons { Icon }
 import widgets/toasts
-import ../rules/clock { day, minute }
+import ../rules/clock { day }
 import ../rules/leaks { Leak, find_stray, find_unread }
 import ../state/focus
 import ../state/labeling
@@ -71,11 +71,11 @@ view Caveats() {
   live unread = find_unread(project.ledger)
   live unmeasured = project.readings.unmeasured()
   live has_odd_water = @stray is not none or @unread is not none or @unmeasured is not none
-  live is_coarse = project.readings.spacing > 5 * minute
+  live far_apart = report.far_apart(project.readings)
   live tick = project.readings.tick
   live has_coarse_dial = @tick > coarsest_fine_tick
   live is_brief = project.season.seconds() - (@unmeasured?.seconds else 0) < day
-  live has_rough_readings = @is_coarse or @has_coarse_dial or @is_brief
+  live has_rough_readings = @far_apart is not none or @has_coarse_dial or @is_brief
   live is_never_vacant = not project.ledger.entries.any(it => it.is_vacant)
   live lacks_toilet = not project.labels.any(it => it.fixture == :toilet)
 
@@ -114,10 +114,8 @@ view Caveats() {
     }
     if project.ledger.entries.all(it => it.is_gap) {
       <p>"These readings are too far apart to search. It takes at least one an hour."</p>
-    } else if @is_coarse {
-      <p>
-        "The readings are {wording.length(project.readings.spacing)} apart, so one fixture may be taken for another."
-      </p>
+    } else if @far_apart is some(far_apart) {
+      <p class="far-apart">"{far_apart}, so one fixture may be taken for another."</p>
     }
     if @has_coarse_dial {
       <p class="coarse-dial">
