@@ -1,7 +1,7 @@
 // What the page shows for readings that change their pace.
 import test_tabs { BrowserTab, css, open_tab }
 import ./helpers { at, minutes_with }
-import ./page_helpers { add, liters, offer }
+import ./page_helpers { add, liters, offer, shown }
 import ./rules/logbook { Amounts }
 
 with test_tabs
@@ -135,4 +135,11 @@ test "it takes over 20 slower waits to make a pace of their own" {
   }
 
   expect liters(tab) == rows + ["Total | 864.0 L"]
+}
+
+test "the chart zooms in as far as the quickest readings allow, though most are hourly" {
+  times = read_each(60, 0, one_week) + read_each(1, one_week + 1, one_week + 60)
+  tab = open_with(lines(List.filled(one_week + 60, 0), times))
+  for _ in 0..25 { tab.press_in(css(".plot"), "+") }
+  expect shown(tab) == "Thu Jun 4, 12:22 – 12:37"
 }

@@ -59,7 +59,7 @@ pub fn Plot.new(ledger: Ledger, window: Span) -> Plot {
   steps = ledger.meter.steps_in(window)
   is_close = steps.count() <= most_columns
   length = if is_close {
-    ledger.meter.spacing
+    ledger.meter.stretch_at((steps.from + steps.to) / 2).spacing
   } else {
     fitting(column_lengths, window, most_columns)
   }

@@ -1,4 +1,4 @@
-import ../helpers { at, meter_moving }
+import ../helpers { at, meter_moving, meter_read_at }
 import ../rules/house { House }
 
 fn whole(ledger: Ledger) -> Plot { Plot(ledger, ledger.meter.span_of(ledger.meter.all_steps())) }
@@ -23,6 +23,12 @@ test "a flush is stacked on a shower, and has its own floor in its lane" {
 test "a month is drawn in liters a day" {
   plot = whole(Ledger(meter_moving(List.filled(30 * 24, 10_000), minutes_apart: 60), House {}))
   expect (plot.scale, plot.columns.size, plot.top()) == (:per_day, 30, 300.0)
+}
+
+test "close up, the scale suits the pace that's in view" {
+  ledger = Ledger(meter_read_at(List.filled(2880, 200), it => it % 60 == 0 or it > 1440), House {})
+  (date, scale) = each(("06-01", Scale.per_hour), ("06-02", Scale.per_minute))
+  expect Plot(ledger, Span { start: at("{date} 06:00"), end: at("{date} 09:00") }).scale == scale
 }
 
 test "ticks fall on round times, and name the day at midnight" {

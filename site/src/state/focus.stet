@@ -8,7 +8,9 @@ var wanted: Span? = none
 pub var chosen: Span? = none
 
 // The keys select all that's in view, so that has to get short enough to be one example.
-live shortest = min(15 * project.readings.spacing, 3 * hour)
+live quickest = project.readings.stretches.map(it => it.spacing).min()
+  else panic("every step is in a stretch")
+live shortest = min(15 * @quickest, 3 * hour)
 pub live window = viewport.fit(@wanted else project.season, project.season, @shortest)
 pub live can_zoom_in = @window.seconds() > @shortest
 pub live can_zoom_out = @window != project.season
