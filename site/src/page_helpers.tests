@@ -143,3 +143,9 @@ pub fn label_hour(tab: BrowserTab, hours: F64, fixture: Str) {
   click_hour(tab, hours)
   tab.click(css(".bar button", text: fixture))
 }
+
+// Whether all of a button shows in the open form, with no scrolling.
+pub fn is_in_view(tab: BrowserTab, button: Str) -> Bool {
+  (form, box) = (tab.bounding_box(css("dialog")), tab.bounding_box(button))
+  form.y <= box.y and box.y + box.height <= form.y + form.height
+}

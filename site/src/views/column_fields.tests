@@ -1,5 +1,5 @@
 import test_tabs { css, open_tab }
-import ../page_helpers { liters, offer, preview, sensor_export, shown, utility_export }
+import ../page_helpers { is_in_view, liters, offer, preview, sensor_export, shown, utility_export }
 
 with test_tabs
 
@@ -62,4 +62,11 @@ test "columns with no headings are asked for each time" {
   tab.click("Look for leaks")
   offer(tab, text)
   expect tab.value("Amount column") == ""
+}
+
+test "the buttons stay in view when columns are asked for" {
+  tab = open_tab("/")
+  tab.resize(1280, 800)
+  offer(tab, utility_export)
+  expect is_in_view(tab, "Look for leaks") and is_in_view(tab, "Cancel")
 }
