@@ -1,5 +1,5 @@
 import test_tabs { css, open_tab }
-import ./page_helpers { open_two_days, shown }
+import ./page_helpers { is_in_view, offer, utility_export, open_two_days, shown }
 
 with test_tabs
 
@@ -37,6 +37,19 @@ test "the page fits a phone" {
   tab.resize(360, 740)
   tab.click("Find one shower")
   expect not tab.overflows_horizontally(css("html"))
+}
+
+test "every form keeps its buttons in view, however long it grows and whatever the window" {
+  set_time_limit(120s)
+  (width, height) = each((1280, 800), (1024, 600), (360, 740), (740, 360))
+  tab = open_two_days()
+  tab.resize(width, height)
+  offer(tab, utility_export)
+  expect is_in_view(tab, "Look for leaks") and is_in_view(tab, "Cancel")
+  tab.click("Cancel")
+  tab.click("House and price")
+  for _ in 0..6 { tab.click("Add a watering time") }
+  expect is_in_view(tab, "Save") and is_in_view(tab, "Cancel")
 }
 
 test "each lane has its own scale, and the time axis follows the zoom" {
