@@ -61,6 +61,12 @@ hgroup p { margin: 0; font-size: 0.8rem }
 
 dialog:has(.lines) { width: 38rem }
 dialog .alert { margin: 0 }
+
+/* A long form scrolls under its buttons, and a field that takes the focus stays clear of them. */
+dialog:has(> form > footer) { padding-bottom: 0; scroll-padding-bottom: 6rem }
+dialog > form { background: inherit }
+dialog > form > footer { position: sticky; bottom: 0; padding-bottom: 1rem; background: inherit }
+
 .readings { display: grid; gap: 0.5rem }
 .fields { display: grid; grid-template-columns: repeat(auto-fit, minmax(7.5rem, 1fr)); gap: 0.75rem; align-items: end }
 .pairs { grid-template-columns: repeat(auto-fit, minmax(min(12rem, 100%), 1fr)) }
