@@ -96,6 +96,26 @@ test "on a gallon dial, a crack that loses two gallons an hour is one leak, and 
   }
 }
 
+test "a home has its one crack, or no leak, though its logger keeps changing pace" {
+  set_time_limit(120s)
+  (fault, count) = each((Fault.sound, 0), (:crack, 1))
+  home = simulate_home(each(1..=homes), fault)
+  kept =
+    home.meter.readings.filter(it => it.at % (15 * minute) == 0 or it.at / (34 * hour) % 2 == 0)
+  meter = Meter.of(kept) else panic("they're still in order")
+  for dial in [meter, roughened(meter, 1, gallon)] {
+    expect find_leaks(analysis.baseline(dial, home.house)).size == count
+  }
+}
+
+test "a sound home has no trickle, though its logger writes only when the dial has moved" {
+  set_time_limit(120s)
+  home = simulate_home(each(1..=homes), :sound)
+  kept = roughened(home.meter, 5, 1).readings.chunks_by(it => it.total).map(it => it[0])
+  meter = Meter.of(kept) else panic("they're still in order")
+  expect find_leaks(analysis.baseline(meter, home.house)) == []
+}
+
 // These are the errors that were measured, in percent and rounded up, so any that grows is noticed.
 const fixture_errors: List<(Account, Int, Int)> = [
   (:garden, 5, 24), (:shower, 7, 37), (:washer, 25, 71), (:dishwasher, 25, 54), (:toilet, 5, 11),

@@ -53,12 +53,12 @@ fn runs_in(hours: [Hour], tick: Int) -> List<Run> {
   ) {
     var run = run_in(hours, possible) else continue
 
-    // Across a change of pace, each side that's a trickle by itself keeps its own rates.
+    // Across a change of pace, a side that's a trickle by itself is no slower for the other.
     var from = possible.from
     for side in hours[possible.from..possible.to].chunks_by(it => it.spacing) {
       if run_in(hours, Steps { from, to: from + side.size }) is some(own) {
         for i in max(own.from, run.from + 1)..min(own.to, run.to - 1) {
-          run.rates[i - run.from - 1] = own.rate_in(i)
+          run.rates[i - run.from - 1] = max(run.rate_in(i), own.rate_in(i))
         }
       }
 

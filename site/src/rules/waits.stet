@@ -42,16 +42,17 @@ pub fn edges_of_paces(waits: [Int], usual: [Int]) -> List<Int> {
   edges + [waits.size]
 }
 
-// If a logger wavers between two waits then so does their median, but their average holds.
+// If a logger wavers between two waits then so does their median, but their average holds. This is
+// none unless most are on time, since a logger that writes only on change keeps no pace.
 fn average_on_time(waits: [Int], usual: [Int]) -> Int? {
   var seconds = 0, count = 0
   for i, wait in waits {
-    if 2 * wait > 3 * usual[i] { continue }
+    if 2 * max(wait, usual[i]) > 3 * min(wait, usual[i]) { continue }
     seconds += wait
     count += 1
   }
 
-  if count == 0 { none } else { seconds / count }
+  if 2 * count > waits.size { seconds / count } else { none }
 }
 
 // Whether two waits are near enough to be one pace. Times are only known to the second.
