@@ -7,22 +7,48 @@ pub fn usual_waits(waits: [Int]) -> List<Int> {
   claim result.size == waits.size
   claim every i, usual in result { is_usual(usual, nearby(waits, i), waits) }
 
-  overall = median(waits)
-  var found = List<Int>(), middle = overall
+  (overall, size) = (median(waits), min(41, waits.size))
+  var found = List<Int>(), tally = Tally(waits[..size])
   for i in 0..waits.size {
-    from = max(0, min(i - 20, waits.size - 41))
-    near = waits[from..min(from + 41, waits.size)]
+    invariant tally.is_of(nearby(waits, i - 1)) and is_median(tally.middle, nearby(waits, i - 1))
 
-    // The median seldom changes from one wait to the next, and counting is quicker than sorting.
-    if not (2 * near.count(it => it < middle) < near.size <= 2 * near.count(it => it <= middle)) {
-      middle = median(near)
+    // The median seldom changes from one wait to the next, so there's seldom a need to sort.
+    if 20 < i < waits.size - 20 {
+      tally.count(waits[i - 21], -1)
+      tally.count(waits[i + 20], 1)
+      if not (2 * tally.shorter < size <= 2 * tally.no_longer) {
+        tally = Tally(waits[i - 20..i + 21])
+      }
     }
 
-    is_steady = 3 * near.count(it => 10 * (it - middle).abs() <= middle) >= near.size
-    found.push(if is_steady { middle } else { overall })
+    found.push(if 3 * tally.close >= size { tally.middle } else { overall })
   }
 
   found
+}
+
+// How many of some waits are shorter than `middle`, no longer than it, and within a tenth of it.
+data Tally { middle: Int, shorter: Int = 0, no_longer: Int = 0, close: Int = 0 }
+
+fn Tally.new(waits: [Int]) -> Tally {
+  require waits.size > 0
+  claim result.is_of(waits) and is_median(result.middle, waits)
+
+  var tally = Tally { middle: median(waits) }
+  for wait in waits { tally.count(wait, 1) }
+  tally
+}
+
+fn Tally.count(edit self, wait: Int, times: Int) {
+  if wait < @middle { @shorter += times }
+  if wait <= @middle { @no_longer += times }
+  if 10 * (wait - @middle).abs() <= @middle { @close += times }
+}
+
+spec fn Tally.is_of(self, waits: [Int]) -> Bool {
+  @shorter == waits.count(it => it < @middle)
+    and @no_longer == waits.count(it => it <= @middle)
+    and @close == waits.count(it => 9 * @middle <= 10 * it <= 11 * @middle)
 }
 
 // Where one pace gives way to another, with both ends. It takes over 20 waits to set a pace, so a
@@ -89,6 +115,9 @@ pub fn median(waits: [Int]) -> Int {
   require waits.size > 0
   claim is_median(result, waits)
 
+  // Most loggers keep time, so a guess usually saves sorting a whole season.
+  guess = waits[waits.size / 2]
+  if 2 * waits.count(it => it == guess) > waits.size { return guess }
   sorted = waits.sorted()
   proof the_middle_is_the_median(sorted)
   sorted[(sorted.size - 1) / 2]
