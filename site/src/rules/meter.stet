@@ -2,8 +2,8 @@
 // A "step" is the time between one reading and the next, and has the number of the earlier one.
 import ./clock { Span, day, hour, minute }
 import ./waits {
-  a_majority_is_usual, are_alike, edges_of_paces, even_waits_are_usual, is_median, is_usual, median,
-  nearby, usual_waits,
+  a_majority_is_usual, are_alike, are_even_around, edges_of_paces, even_waits_are_usual, is_median,
+  is_usual, median, nearby, usual_waits,
 }
 
 // Two steps of one gallon can differ by this much, once they're in milliliters.
@@ -357,14 +357,29 @@ pub proof fn a_change_of_pace_makes_no_gap(meter: Meter, even: Steps, beat: Int,
 
   claim not meter.is_gap(step)
 
+  spec waits = waits_between(meter.readings)
   spec from = waits_before(meter.readings, even.from).size
-  even_waits_are_usual(
-    waits_between(meter.readings),
-    from,
-    from + even.count(),
-    from + step - even.from,
-    meter.usual[step],
-  )
+  spec position = from + step - even.from
+  prove every i in from..from + even.count() { waits.get(i) == beat } by {
+    measured_waits_stay_together(meter.readings, even.from, even.from + i - from)
+  }
+
+  measured_waits_stay_together(meter.readings, even.from, even.to - 1)
+  measured_waits_stay_together(meter.readings, even.from, step)
+  prove are_even_around(waits, max(from, position - 20), position)
+  even_waits_are_usual(waits, position, meter.usual[step])
+}
+
+proof fn measured_waits_stay_together(readings: [Reading], first: Int, step: Int) {
+  require 0 <= first <= step < readings.size - 1
+  require every i in first..step + 1 { readings[i + 1].wait != :unmeasured }
+
+  spec position = waits_before(readings, first).size + step - first
+  claim waits_before(readings, step + 1).size == position + 1
+  claim waits_between(readings).get(position) == readings[step + 1].at - readings[step].at
+
+  if first < step { measured_waits_stay_together(readings, first, step - 1) }
+  range_list_join(0, step + 1, readings.size - 1)
 }
 
 // Whether a flow may have gone on through these steps. The meter has to have moved by half of what

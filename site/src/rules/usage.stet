@@ -2,14 +2,23 @@
 import ./clock { Span }
 import ./logbook { Flaw, Line, Logbook, most_milliliters, parts_in_a_milliliter }
 import ./meter { Meter, Reading, Wait }
-import ./waits { usual_waits }
+import ./waits { even_waits_are_usual, is_among_even_waits, usual_waits }
 
 pub fn meter_of(book: Logbook) -> Meter fails Flaw {
   claim if succeeds { adds_up(result, book) }
+  claim if succeeds and has_no_line_missing(book.lines) {
+    every reading in result.readings { reading.wait != :unmeasured }
+  }
 
   times = distinct_times(book)
   if times.size < 2 { fail Flaw.too_few }
-  usual = usual_waits(List.filled_by(times.size - 1, i => times[i + 1] - times[i]))
+  waits = List.filled_by(times.size - 1, i => times[i + 1] - times[i])
+  usual = usual_waits(waits)
+  spec is_whole = has_no_line_missing(book.lines)
+  prove if is_whole { waits == waits_between(book.lines) }
+  prove every i in 0..waits.size { not is_whole or usual[i] == waits[i] } by {
+    if is_whole { even_waits_are_usual(waits, i, usual[i]) }
+  }
 
   var readings: List<Reading> = [Reading { at: covered(book, times, 0, usual).start, total: 0 }]
   var used = i128(0), i = 0
@@ -17,6 +26,16 @@ pub fn meter_of(book: Logbook) -> Meter fails Flaw {
     invariant used == book.lines[..done].sum(it => it.amount) and used >= 0
     invariant readings.size > 0 and readings[0].total == 0 and readings[0].wait == :measured
     invariant is_nearest(readings[readings.size - 1].total, used, book.rounded_to)
+    invariant if is_whole {
+      i == max(0, done - 1)
+        and (every reading in readings { reading.wait != :unmeasured })
+        and readings[readings.size - 1].at
+          == if book.amounts == :usage_from {
+            times.get(done) else (times[done - 1] + usual[done - 2])
+          } else {
+            times.get(done - 1) else (times[0] - usual[0])
+          }
+    }
 
     if line.amount > most_milliliters * parts_in_a_milliliter - used { fail Flaw.too_much(line) }
     used += line.amount
@@ -41,6 +60,17 @@ pub spec fn adds_up(meter: Meter, book: Logbook) -> Bool {
     and is_nearest(last.total, book.lines.sum(it => it.amount), book.rounded_to)
 }
 
+// Each wait is among 21 in a row that are equal, however often the pace changes.
+spec fn has_no_line_missing(lines: [Line]) -> Bool {
+  waits = waits_between(lines)
+  (every i in 1..lines.size { lines[i - 1].at < lines[i].at })
+    and every i in 0..waits.size { is_among_even_waits(waits, i) }
+}
+
+spec fn waits_between(lines: [Line]) -> [Int] {
+  range_list(0, lines.size - 1).map(i => lines[i + 1].at - lines[i].at)
+}
+
 // A half rounds up.
 spec fn is_nearest(milliliters: Int, parts: Int, rounded_to: Int) -> Bool {
   error = 2 * (milliliters * parts_in_a_milliliter - parts)
@@ -49,6 +79,11 @@ spec fn is_nearest(milliliters: Int, parts: Int, rounded_to: Int) -> Bool {
 
 // Only a time that the clocks repeat may have two lines.
 fn distinct_times(book: Logbook) -> List<Int> fails Flaw {
+  claim if succeeds
+      and (every i in 1..book.lines.size { book.lines[i - 1].at < book.lines[i].at }) {
+    result == book.lines.map(it => it.at)
+  }
+
   var times = List<Int>()
   for i, line in book.lines {
     if times.last() != line.at {

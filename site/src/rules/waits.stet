@@ -139,12 +139,37 @@ pub proof fn a_majority_is_usual(near: [Int], all: [Int], beat: Int, usual: Int)
   claim usual == beat
 }
 
-// Over 20 even waits are a majority of those near any one of them.
-pub proof fn even_waits_are_usual(waits: [Int], from: Int, to: Int, i: Int, usual: Int) {
-  require 0 <= from <= i < to <= waits.size and to - from > 20 and waits[i] >= 0
-  require every other in from..to { waits[other] == waits[i] }
+// Whether this wait is one of 21 in a row that are equal.
+pub spec fn is_among_even_waits(waits: [Int], i: Int) -> Bool {
+  any from in 0..waits.size - 20 { are_even_around(waits, from, i) }
+}
+
+pub spec fn are_even_around(waits: [Int], from: Int, i: Int) -> Bool {
+  0 <= from <= i < from + 21 <= waits.size
+    and every other in from..from + 21 { waits[other] == waits[i] }
+}
+
+// Those 21 are a majority of the waits near any one of them.
+pub proof fn even_waits_are_usual(waits: [Int], i: Int, usual: Int) {
+  require is_among_even_waits(waits, i) and waits[i] >= 0
   require is_usual(usual, nearby(waits, i), waits)
   claim usual == waits[i]
 
-  a_majority_is_usual(nearby(waits, i), waits, waits[i], usual)
+  spec near = nearby(waits, i)
+  prove every from in 0..waits.size - 20 {
+    not are_even_around(waits, from, i) or near.count(it => it == waits[i]) > 20
+  } by {
+    if are_even_around(waits, from, i) { even_waits_are_nearby(waits, from, i) }
+  }
+
+  a_majority_is_usual(near, waits, waits[i], usual)
+}
+
+proof fn even_waits_are_nearby(waits: [Int], from: Int, i: Int) {
+  require are_even_around(waits, from, i)
+  claim nearby(waits, i).count(it => it == waits[i]) > 20
+
+  spec near = nearby(waits, i)
+  spec offset = from - max(0, min(i - 20, waits.size - 41))
+  prove near[offset..offset + 21].count(it => it == waits[i]) == 21
 }

@@ -8,8 +8,9 @@ var wanted: Span? = none
 pub var chosen: Span? = none
 
 // The keys select all that's in view, so that has to get short enough to be one example.
-live quickest = project.readings.stretches.map(it => it.spacing).min()
-  else panic("every step is in a stretch")
+live quickest =
+  project.readings.stretches.map(it => it.spacing).min() else panic("every step is in a stretch")
+
 live shortest = min(15 * @quickest, 3 * hour)
 pub live window = viewport.fit(@wanted else project.season, project.season, @shortest)
 pub live can_zoom_in = @window.seconds() > @shortest
