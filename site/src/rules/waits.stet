@@ -162,6 +162,7 @@ pub proof fn even_waits_are_usual(waits: [Int], i: Int, usual: Int) {
     if are_even_around(waits, from, i) { even_waits_are_nearby(waits, from, i) }
   }
 
+  // That's over half of 41, so it's their median.
   a_majority_is_usual(near, waits, waits[i], usual)
 }
 
