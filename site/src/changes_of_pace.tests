@@ -4,6 +4,7 @@ import ./detect/examples { Example, Fixture, learn }
 import ./detect/suggestions { suggest }
 import ./helpers { at, flush, meter_read_at, minutes_with, quiet_start, shares_of, shower, vacancy }
 import ./home_simulation { Fault, Home, simulate_home }
+import ./rules/adding
 import ./rules/clock { Span, day, hour, minute }
 import ./rules/house { House }
 import ./rules/leaks { find_leaks }
@@ -35,11 +36,12 @@ fn times_of(spells: [Spell]) -> List<Int> {
   times
 }
 
-fn still_meter(times: [Int], amounts: Amounts) -> Meter {
-  book = Logbook.of(amounts, times.map(it => Line { at: it, amount: 0 }), [])
+fn still_book(times: [Int], amounts: Amounts) -> Logbook {
+  Logbook.of(amounts, times.map(it => Line { at: it, amount: 0 }), [])
     else panic("they're in order")
-  book.meter()
 }
+
+fn still_meter(times: [Int], amounts: Amounts) -> Meter { still_book(times, amounts).meter() }
 
 // Unmeasured time is among them.
 fn gaps_in(meter: Meter) -> List<Span> {
@@ -82,6 +84,22 @@ test "a line that's missing is noticed, whatever the paces on either side of its
       end: missing + if amounts == :usage_until { 0 } else { own.beat.seconds },
     },
   ]
+}
+
+test "pieces at any paces, in any order, make the meter that one paste does" (
+  first: Spell,
+  more: List<Spell>,
+  places: List<u8>,
+  amounts: Amounts,
+) {
+  times = times_of([first] + more)
+  piece_count = times.size.ceil_div(15)
+  order = List.filled_by(piece_count, i => i).sorted_by(i => places.get(i) else 0)
+  pieces =
+    order.map(i => still_book(times[max(0, 15 * i - 2)..min(15 * i + 15, times.size)], amounts))
+  var whole = adding.add(pieces[0], pieces[0])
+  for piece in pieces[1..] { whole = adding.add(whole.book, piece) }
+  expect whole.meter == still_meter(times, amounts)
 }
 
 fn baseline_of(volumes: [Int], times: [Int], house: House) -> Ledger {
