@@ -6,9 +6,13 @@ A web page that takes a rental home's meter readings apart into showers, flushes
     stet test           # the page tests need Node 22.15 and Chromium
     stet prove
 
+## An open question
+
+**Should the one wait between two paces be a gap?** Say that hourly readings end at 14:00, and the minutes begin at 14:37. That wait is at neither pace, so its usual wait is the median of all. If most readings are minutes, it's a gap, and in usage 36 minutes are unmeasured. The page takes those minutes' lines to be missing. If they shouldn't count as missing, the rule for the usual wait needs an exception.
+
 ## Using it
 
-1. **Try a sample season**, or **Paste readings**: the meter's export as it comes, the house's time zone, and the dates when the house was empty. Say whether the amounts are running totals or usage, and which column is which if it asks. A reading a minute works best.
+1. **Try a sample season**, or **Paste readings**: the meter's export as it comes, the house's time zone, and the dates when the house was empty. Say whether the amounts are running totals or usage, and which column is which if it asks. A reading a minute works best, and the pace may change along the way.
 2. Under **House and price**, give the garden timer's schedule and the price of water.
 3. Label one use of each fixture. Click a day and then a spike, or drag across a machine's whole cycle, or press **Find one** to be offered a likely example. A second toilet or shower can have a label of its own.
 4. Suspected leaks are at the top, with when they began. Select any stretch for its liters and cost by fixture. **Taken apart** gives each fixture its own lane.
@@ -26,6 +30,7 @@ The code that recognizes fixtures and leaks is guesswork. It can only ask a ledg
 - **Scheduled garden watering is never called a leak.** No water is put down to a leak in a step that overlaps a watering on the schedule, or the ten minutes on either side. The schedule's weekdays are the calendar's.
 - **The garden gets water only in those steps.** On hourly readings, that can be the whole hour's.
 - **Water used in a gap is kept in the total and assigned to no fixture,** or to any leak. The gaps are exactly those that the limits below describe, and the note on gaps counts all of their water.
+- **A change of pace makes no gap and no unmeasured time.** Over 20 equal waits in a row between running totals, of 90 minutes or less, are never gaps, whatever comes before and after. Usage has no unmeasured time if each of its waits is one of over 20 equal ones in a row. Each usual wait is just what the limits below say.
 - **A step that's unmeasured is a gap, and holds no water.** The note on them counts all of their seconds, and points to the longest.
 - **A guest's flush is never called a refill.** Refills and runaways are only in vacant steps, and a step is vacant just if every second of it is on the host's dates.
 - **The listed leaks hold all of the water that was put down to leaks, and no liter is in two of them.** Each begins at such water, those of each kind add up to its total, and the list is empty just if there's none. A leak other than a toilet's is marked as nonstop just if it holds a step of a runaway. A selection takes in just the steps that it overlaps, and names just the leaks that lost water in it.
@@ -42,7 +47,8 @@ The claims are in site/src/rules, detect/analysis.stet, text/statement.stet and 
 The proofs begin once the pasted text has been read, and end before anything is drawn. So these are only tested:
 
 - Reading the pasted readings and dates, which includes finding the columns, skipping lines, counting a line once, moving times to the house's clock and making a gap of a repeated hour.
-- Making a meter of running totals, and which time each usage line covers.
+- Making a meter of running totals, and which time each usage line covers, which is what keeps it from being a gap.
+- Where one stretch ends and the next begins, that each is searched as it would be by itself, that a leak across them is one leak, and the note on readings that are far apart.
 - Which pieces are refused, and that accepted ones make the same meter as one paste. The proofs would hold for a page that refused them all.
 - That the page hands the rules the right values and shows their answers, as in the headline and the table. The charts and the rounded amounts in sentences are only tested too.
 - That the browser keeps what it's given. It may have no room.
@@ -74,11 +80,14 @@ On a dial of liters or gallons, read every 1, 15 or 60 minutes, none of the 40 h
 
 ## Limits, and choices that the brief left open
 
-- **A gap** is a wait of over 1½ times the usual one between readings, which is the median. Up to 90 seconds never is, and over 90 minutes always is. In usage, so are unmeasured time and a repeated hour. So a logger that writes only when the dial moves has many gaps. No leak can be seen in one, so a note beside the headline gives their water, and points to the wettest gap in the empty house, or else the wettest of all.
+- **The usual wait** goes by the readings nearby. For any wait, take it and the 20 on each side. Near an end, take the first or last 41, or all if there are fewer. If at least a third of those are within a tenth of their median, that's its usual wait. Otherwise it's the median of all the waits. So **a slower stretch of 20 waits or fewer is still read at the pace around it.**
+- **A stretch** is over 20 waits at one pace, with any odd ones that follow. Paces within a quarter of each other are one, and waits that are mostly off their usual length set none. Each stretch is searched for leaks and fixtures as it would be by itself, though the dial's step goes by them all. A leak that runs across a change of pace is one leak, and may make up its hours from both sides. But a leaking toilet that shows as a trickle on hourly readings and as refills on minutes is listed as both. **Find one** offers uses from the quickest readings first. One that was labeled on slow readings may not be found on quick ones, so label it again there.
+- **A note says that the readings are far apart** if their median wait is over five minutes. If the pace changes, and the usual wait is over five minutes for a day or more in all, it says "Some of the readings", and gives the usual wait that covers most of that time.
+- **A gap** is a wait between running totals of over 1½ times its usual one. Up to 90 seconds never is, and over 90 minutes always is. In usage, the gaps are unmeasured time, a repeated hour, and a line that covers over 90 minutes. So a logger that writes only when the dial moves has many gaps. No leak can be seen in one, so a note beside the headline gives their water, and points to the wettest gap in the empty house, or else the wettest of all.
 - **Columns** are asked for when lines hold more than a time and an amount. The time starts as the first column that holds one, which may be a date with its time in the next. The amount starts as the only other column of numbers, and has to be chosen if there are several. Blank cells keep their places, and 24:00 is the day's end. The form remembers the unit, date order, number style and kind of amount, and the columns while the headings are the same. It keeps one set of headings, and asks each time if there are none.
 - **Headings** are the lines above the first reading, and any repeat of them. An export with other columns has to keep to one separator, with no line break in a cell. Amounts that aren't under one another are still read as one column if they make one running total.
 - **A line whose amount has no digit is skipped,** and the preview counts it. A bad time, a bad number, or an amount that a stray comma has split is refused. So is a bad time on a line that would be skipped, unless it's just words. An amount is taken to be split if its line has too many cells and a figure follows it. With no heading to tell them apart, so are two columns that read as one number on every line, such as 77 and 100.
-- **A usage line** covers the wait until the next line, or since the one before. If there's no such line, or that wait is over 1½ times the usual one, it covers one usual wait. Usage is added up from zero, before any rounding. In an hour that the clocks repeat, every line's water goes to that hour's gap. Elsewhere a line given twice counts once, and two amounts for one time are refused. So is usage of over a million cubic meters in all, which no dial holds.
+- **A usage line** covers the wait until the next line, or since the one before. If that wait is over 1½ times its usual one, it covers one usual wait. So does a first or last line with no wait on its side, by the usual wait at that end. **Where usage at two paces overlaps, it may be refused, or counted twice.** Usage is added up from zero, before any rounding. In an hour that the clocks repeat, every line's water goes to that hour's gap. Elsewhere a line given twice counts once, and two amounts for one time are refused. So is usage of over a million cubic meters in all, which no dial holds.
 - **Usage in a repeated hour** goes by the house's zone alone. A clock shows a time only twice, so copies of a line beyond that are left out, and so is a copy whose zone shows it to be the same moment. If one of the hour's two runs has no lines, that isn't noticed as unmeasured.
 - **Unmeasured time** is what no usage line covers. However short, it's drawn as a gap, and holds no water. A note beside the headline gives its length in all, and points to the longest stretch. A trickle or a runaway carries on across ten unmeasured minutes or less. Across more, each side has to qualify by itself. It never counts toward a leak's hours, its rate, or its having stopped, so two sides that both qualify are listed as one leak, however long it is.
 - **Added readings** may come before, after or among the saved ones, and give the same answers as one paste of them all. Adding is refused, and changes nothing, if a line contradicts a saved one, makes the meter run backward or brings the whole to over three years, or if the amounts aren't of the saved kind. Readings that were saved before there were kinds are running totals. **Where two pieces meet inside a repeated hour, adding may be refused,** since a line there can't always be told from one in the hour's other run. An export that runs right through that hour can be added instead, though readings that an older page saved, and that begin or end inside it, may have to be replaced.
@@ -105,7 +114,7 @@ On a dial of liters or gallons, read every 1, 15 or 60 minutes, none of the 40 h
 
 | In site/src | |
 |-|-|
-| rules/ | The saved lines and adding to them, the meter that totals or usage make, the house, runaways and their layers, the ledger, the bill and the list of leaks |
+| rules/ | The saved lines and adding to them, the meter that totals or usage make, its usual waits and stretches, the house, runaways and their layers, the ledger, the bill and the list of leaks |
 | detect/ | Learning from an example, and peeling uses apart. Start at analysis.stet |
 | text/, chart/ | Reading and writing text, and the charts' shapes |
 | state/, views/ | The page |
