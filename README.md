@@ -81,7 +81,7 @@ On a dial of liters or gallons, read every 1, 15 or 60 minutes, none of the 40 h
 ## Limits, and choices that the brief left open
 
 - **The usual wait** goes by the readings nearby. For any wait, take it and the 20 on each side. Near an end, take the first or last 41, or all if there are fewer. If at least a third of those are within a tenth of their median, that's its usual wait. Otherwise it's the median of all the waits. So **a slower stretch of 20 waits or fewer is still read at the pace around it.**
-- **A stretch** is over 20 waits at one pace, with any odd ones that follow. Paces within a quarter of each other are one, and waits that are mostly off their usual length set none. Each stretch is searched for leaks and fixtures as it would be by itself, though the dial's step goes by them all. A leak that runs across a change of pace is one leak, and may make up its hours from both sides. But a leaking toilet that shows as a trickle on hourly readings and as refills on minutes is listed as both. **Find one** offers uses from the quickest readings first. One that was labeled on slow readings may not be found on quick ones, so label it again there.
+- **A stretch** is over 20 waits at one pace, with any odd ones that follow. Paces within a quarter of each other are one. Waits that are mostly off their usual length are a pace of their own only if that's over four times quicker or slower. Each stretch is searched for leaks and fixtures as it would be by itself, though the dial's step goes by them all. A leak that runs across a change of pace is one leak, and may make up its hours from both sides. But a leaking toilet that shows as a trickle on hourly readings and as refills on minutes is listed as both. **Find one** offers uses from the quickest readings first. One that was labeled on slow readings may not be found on quick ones, so label it again there.
 - **A note says that the readings are far apart** if their median wait is over five minutes. If the pace changes, and the usual wait is over five minutes for a day or more in all, it says "Some of the readings", and gives the usual wait that covers most of that time.
 - **A gap** is a wait between running totals of over 1½ times its usual one. Up to 90 seconds never is, and over 90 minutes always is. In usage, the gaps are unmeasured time, a repeated hour, and a line that covers over 90 minutes. So a logger that writes only when the dial moves has many gaps. No leak can be seen in one, so a note beside the headline gives their water, and points to the wettest gap in the empty house, or else the wettest of all.
 - **Columns** are asked for when lines hold more than a time and an amount. The time starts as the first column that holds one, which may be a date with its time in the next. The amount starts as the only other column of numbers, and has to be chosen if there are several. Blank cells keep their places, and 24:00 is the day's end. The form remembers the unit, date order, number style and kind of amount, and the columns while the headings are the same. It keeps one set of headings, and asks each time if there are none.

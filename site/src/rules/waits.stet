@@ -54,12 +54,14 @@ spec fn Tally.is_of(self, waits: [Int]) -> Bool {
 // Where one pace gives way to another, with both ends. It takes over 20 waits to set a pace, so a
 // logger that's only uneven has just the one.
 pub fn edges_of_paces(waits: [Int], usual: [Int]) -> List<Int> {
-  var edges: List<Int> = [0], from = 0, last_pace: Int? = none
+  var edges: List<Int> = [0], from = 0, last_beat: Beat? = none
   for to in 1..=waits.size {
     if to < waits.size and are_alike(usual[to - 1], usual[to]) { continue }
-    if to - from > 20 and average_on_time(waits[from..to], usual[from..to]) is some(pace) {
-      if last_pace is some(last) and not are_alike(last, pace) { edges.push(from) }
-      last_pace = pace
+    if to - from > 20 {
+      beat = Beat(waits[from..to], usual[from..to])
+      is_change = last_beat is some(last) and beat.differs_from(last)
+      if is_change { edges.push(from) }
+      if is_change or beat.is_regular or last_beat is none { last_beat = beat }
     }
 
     from = to
@@ -68,9 +70,11 @@ pub fn edges_of_paces(waits: [Int], usual: [Int]) -> List<Int> {
   edges + [waits.size]
 }
 
-// If a logger wavers between two waits then so does their median, but their average holds. This is
-// none unless most are on time, since a logger that writes only on change keeps no pace.
-fn average_on_time(waits: [Int], usual: [Int]) -> Int? {
+// The pace of some waits. It `is_regular` if most of them are on time.
+data Beat { seconds: Int, is_regular: Bool }
+
+// If a logger wavers between two waits then so does their median, but their average holds.
+fn Beat.new(waits: [Int], usual: [Int]) -> Beat {
   var seconds = 0, count = 0
   for i, wait in waits {
     if 2 * max(wait, usual[i]) > 3 * min(wait, usual[i]) { continue }
@@ -78,7 +82,14 @@ fn average_on_time(waits: [Int], usual: [Int]) -> Int? {
     count += 1
   }
 
-  if 2 * count > waits.size { seconds / count } else { none }
+  is_regular = 2 * count > waits.size
+  Beat { seconds: if is_regular { seconds / count } else { usual[0] }, is_regular }
+}
+
+// A logger that writes only on change is quicker at busy times, and that's no change of pace.
+fn Beat.differs_from(self, other: Beat) -> Bool {
+  if @is_regular and other.is_regular { return not are_alike(@seconds, other.seconds) }
+  max(@seconds, other.seconds) > 4 * min(@seconds, other.seconds)
 }
 
 // Whether two waits are near enough to be one pace. Times are only known to the second.

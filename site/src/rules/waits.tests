@@ -37,3 +37,8 @@ test "a logger that's only uneven keeps one pace" {
   expect edges_in(List.filled_by(5000, _ => least + apart * rng.below(choices))) == [0, 5000]
   expect edges_in(List.filled_by(5000, i => least + apart * (i % choices))).size == 2
 }
+
+test "hourly readings keep their own pace beside a logger that has none" {
+  (hourly, ragged) = (List.filled(168, 3600), List.filled_by(2000, i => [60, 300, 900][i % 3]))
+  expect edges_in(hourly + ragged + hourly) == [0, 168, 2168, 2336]
+}
