@@ -12,7 +12,9 @@ test "readings that are saved already keep their meaning" {
 
 test "so does usage" {
   text = `{"seconds":[1780272000,60,60],"amounts":"usage_from","uses":[0,1,0],"sizes":["2500000000000000000000000","0"]}`
-  expect restored(text) == meter_with([(0, 0), (1, 2500), (2, 2500), (3, 5000)])
+  var readings = copy meter_with([(0, 0), (1, 2500), (2, 2500), (3, 5000)]).readings
+  for edit reading in readings[1..] { reading.wait = :covered }
+  expect restored(text) == Meter.of(readings)
 }
 
 test "damaged readings are refused" {
