@@ -8,12 +8,12 @@ A web page that takes a rental home's meter readings apart into showers, flushes
 
 ## An open question
 
-**Should the one wait between two paces be a gap?** Say that hourly readings end at 14:00, and the minutes begin at 14:37. That wait is at neither pace, so its usual wait is the median of all. If most readings are minutes, it's a gap, and in usage 36 minutes are unmeasured. The page takes those minutes' lines to be missing. If they shouldn't count as missing, the rule for the usual wait needs an exception.
+**When nobody comes, should a gap's water in the empty house be a leak too?** The box makes a leak of all water on vacant dates, but the older rule is that a gap's water goes to no fixture and no leak. The page keeps that rule. So water that ran only while the logger was down still gets "No leak found so far", with the note on gaps beside it. That matters most on a logger that writes only when the dial moves, where a slow drip may fall wholly in gaps.
 
 ## Using it
 
 1. **Try a sample season**, or **Paste readings**: the meter's export as it comes, the house's time zone, and the dates when the house was empty. Say whether the amounts are running totals or usage, and which column is which if it asks. A reading a minute works best, and the pace may change along the way.
-2. Under **House and price**, give the garden timer's schedule and the price of water.
+2. Under **House and price**, give the garden timer's schedule and the price of water. If no one has a key, tick **Nobody comes while it's empty**.
 3. Label one use of each fixture. Click a day and then a spike, or drag across a machine's whole cycle, or press **Find one** to be offered a likely example. A second toilet or shower can have a label of its own.
 4. Suspected leaks are at the top, with when they began. Select any stretch for its liters and cost by fixture. **Taken apart** gives each fixture its own lane.
 5. To see whether a repair held, paste the next export and leave **Add to my readings** chosen.
@@ -81,6 +81,7 @@ On a dial of liters or gallons, read every 1, 15 or 60 minutes, none of the 40 h
 ## Limits, and choices that the brief left open
 
 - **The usual wait** goes by the readings nearby. For any wait, take it and the 20 on each side. Near an end, take the first or last 41, or all if there are fewer. If at least a third of those are within a tenth of their median, that's its usual wait. Otherwise it's the median of all the waits. So **a slower stretch of 20 waits or fewer is still read at the pace around it.**
+- **The one wait between two paces may be a gap.** Say that hourly readings end at 14:00, and the minutes begin at 14:37. That wait is at neither pace, so its usual wait is the median of all. If most readings are minutes, it's a gap, and in usage 36 minutes are unmeasured.
 - **A stretch** is over 20 waits at one pace, with any odd ones that follow. Paces within a quarter of each other are one. Waits that are mostly off their usual length are a pace of their own only if that's over four times quicker or slower. Each stretch is searched for leaks and fixtures as it would be by itself, though the dial's step goes by them all. A leak that runs across a change of pace is one leak, and may make up its hours from both sides. But a leaking toilet that shows as a trickle on hourly readings and as refills on minutes is listed as both. **Find one** offers uses from the quickest readings first. One that was labeled on slow readings may not be found on quick ones, so label it again there.
 - **A note says that the readings are far apart** if their median wait is over five minutes. If the pace changes, and the usual wait is over five minutes for a day or more in all, it says "Some of the readings", and gives the usual wait that covers most of that time.
 - **A gap** is a wait between running totals of over 1½ times its usual one. Up to 90 seconds never is, and over 90 minutes always is. In usage, the gaps are unmeasured time, a repeated hour, and a line that covers over 90 minutes. So a logger that writes only when the dial moves has many gaps. No leak can be seen in one, so a note beside the headline gives their water, and points to the wettest gap in the empty house, or else the wettest of all.
@@ -98,12 +99,14 @@ On a dial of liters or gallons, read every 1, 15 or 60 minutes, none of the 40 h
 - **A runaway is a leak of its own,** apart from any trickle that runs at half its average rate or less. While it runs it has the trickle's water too, and that time counts neither in the trickle's daily loss nor toward its having stopped. A faster trickle joins it, and so does a faster stretch of a slow one, as when a burst begins before the vacancy does. So does water that's never more than an hour from it, which is taken for its edge. Runaways under six hours apart are one leak, unless one runs at half the other's rate or less.
 - **"Water running nonstop"** is the title of every leak that holds a runaway, and it gives the average over all that it holds. A burst on top of a flow that's a runaway already is part of that runaway, and only raises its average. It's "still running at the last reading" if the runaway is, even across a last gap or watering. A flow that has gone on into a stay is no longer a runaway, so its card doesn't say that.
 - **A refill** is a toilet's fill on a vacant date, or a smaller top-up that keeps recurring then. It takes a labeled toilet, and at least half a liter whatever the tank's size, since less might be an ice maker. While guests are in, top-ups count as the toilet's, so that leak's total is an underestimate. A labeled machine may run two loads in the empty house within a day or so. Fills that keep coming beyond that are left for the toilet. If a dial of liters is read every few seconds, a fill falls into pieces and may not be found.
+- **"Nobody comes while it's empty"** starts unticked, and is remembered like the price. While it's ticked, all water in vacant steps is a leak, however little, and whatever is labeled. Trickles, refills and runaways keep their water, and the rest goes to the row "Empty house" in place of its fixture or Unexplained. **Gaps and scheduled watering keep their water too,** since neither is ever a leak. A step that's only partly on vacant dates isn't vacant. An ice maker or a softener counts, and so does a garden timer that isn't on the schedule.
+- **"Water used in the empty house"** is that row's one leak, however many vacancies it's in. It has no rate or forecast. It begins with the first step that holds any of it, and says "or earlier" just if the step before wasn't vacant, or there's none. The note on water that flowed for no known reason leaves it out.
 - **Vacant dates** come one date or one stretch to a line. Two dates with only a comma or a semicolon between them could be either, so they're refused.
 - **One step of a coarse dial can count as a refill.** If the dial counts half liters or more, an ice maker that tips it three times in two days reads just as three top-ups do. That's listed as a leak of a few liters, since a miss would be worse.
 - **On a logger that writes only on change, hours of frequent uses may show as a trickle,** since no reading shows the still water between them.
 - **A reload shows the old readings if new ones didn't fit** in the browser's storage, as two years of minutes don't. The host is told so when she pastes them, and her new vacant dates are kept.
 - **The schedule** is the one that the host gives, by the form or by labeling one run. A trickle's water counts as the garden's during it. A timer that's more than ten minutes out has the rest of its water treated like any other.
-- **"Or earlier"** follows a leak's start if it couldn't have been seen just before then, or for as long as a trickle takes to move the dial twice. The start has no year, so it can be unclear in over a year of readings.
+- **"Or earlier"** follows the start of a trickle, a runaway or refills if it couldn't have been seen just before then, or for as long as a trickle takes to move the dial twice. The start has no year, so it can be unclear in over a year of readings.
 - **Times** that are marked Z, UTC or GMT, or have a numeric offset, are moved to the house's clock, and the form then names its zone. Any other is taken as written, even "12:00 PDT". Only AM or PM and a zone may follow a time, and a no-break space is read as a space. A meter that runs backward is refused, and so are more than three years of readings.
 - **The house's zone** starts as the browser's, and is remembered. It applies as readings are pasted, so saved ones don't move. The zones' rules are built into the page, which has to be rebuilt with a newer Stet when a country changes them.
 - **An hour that the house's clocks repeat** becomes a gap. If the first or last reading is in it, that's shown at the hour's edge, so its water is kept. On sparse readings the gap may take in one more wait, and readings that leave just two have no gap. In running totals, an hour that's logged twice early on a Sunday in March, April, October or November is a gap whatever the zone.
