@@ -6,7 +6,7 @@ import random { Rng }
 import time { Date }
 import ./detect/examples { Fixture }
 import ./helpers { at }
-import ./rules/accounts { Account, Shares }
+import ./rules/accounts { Account, Shares, account_count }
 import ./rules/clock { Span, day, hour, minute }
 import ./rules/house { House, Vacancy, Watering }
 import ./rules/meter { Meter, Reading }
@@ -37,7 +37,7 @@ type World {
   flow: List<Int> = List.filled(days * day / slot, 0),
   is_empty_on: List<Bool> = [],
   outages: List<Span> = [],
-  truth: Shares = [0; 10],
+  truth: Shares = [0; account_count],
 }
 
 pub fn simulate_home(seed: Int, fault: Fault) -> Home {

@@ -2,7 +2,7 @@
 // which the page never looks at, so that tests can mark the page's answers.
 import random { Rng }
 import time { Date }
-import ./rules/accounts { Account, Shares }
+import ./rules/accounts { Account, Shares, account_count }
 import ./rules/clock { Span, day, hour, minute }
 import ./rules/house { House, Vacancy, Watering }
 import ./rules/meter { Meter, Reading }
@@ -52,7 +52,7 @@ fn midnight(month: Int, day_of_month: Int) -> Int {
 }
 
 // `flow` has the milliliters that passed in each minute of the season.
-type Simulation { rng: Rng, flow: List<Int>, truth: Shares = [0; 10] }
+type Simulation { rng: Rng, flow: List<Int>, truth: Shares = [0; account_count] }
 
 pub fn simulate_season(seed: Int = 1) -> Season {
   var simulation = Simulation {

@@ -1,6 +1,6 @@
 // The shapes of the flow chart, in a box that's 1000 wide and 1000 high, and is stretched to fit.
 import ../detect/flow { rate_of }
-import ../rules/accounts { Account }
+import ../rules/accounts { Account, account_count }
 import ../rules/clock { Span, day, hour, minute, since_midnight }
 import ../rules/ledger { Ledger }
 import ../rules/meter { Meter, Steps }
@@ -39,7 +39,7 @@ const tick_lengths = [
 ]
 
 // `rates` has each account's average flow, in liters a minute.
-data Column { span: Span, rates: [F64; 10] }
+data Column { span: Span, rates: [F64; account_count] }
 
 pub table Scale | label: Str        | minutes: F64 {
   per_minute    | "Liters a minute" | 1.0
@@ -98,7 +98,7 @@ fn multiples(length: Int, window: Span) -> List<Int> {
 
 // A step that lies across two columns is shared between them by time.
 fn column(ledger: Ledger, span: Span) -> Column {
-  var rates = [0.0; 10]
+  var rates = [0.0; account_count]
   steps = ledger.meter.steps_in(span)
   for step in steps.from..steps.to {
     if ledger.entries[step].volume == 0 { continue }

@@ -11,9 +11,12 @@ pub table Account | label: Str         | group: Group {
   dishwasher      | "Dishwasher"       | :fixture
   toilet          | "Toilet"           | :fixture
   tap             | "Tap"              | :fixture
+  empty_house     | "Empty house"      | :leak
   unexplained     | "Unexplained"      | :remainder
   gap             | "Gap in readings"  | :remainder
 }
 
+pub const account_count = 11
+
 // Milliliters for each account, in the table's order.
-pub type Shares = [Int; 10]
+pub type Shares = [Int; account_count]

@@ -1,5 +1,5 @@
 // What a stretch of water cost, account by account.
-import ./accounts { Account }
+import ./accounts { Account, account_count }
 import ./ledger { Ledger }
 import ./meter { Steps }
 
@@ -36,7 +36,7 @@ pub fn Bill.new(ledger: Ledger, steps: Steps, price: Price) -> Bill {
   claim result.lines.sum(it => it.volume) == result.closing - result.opening
   claim result.lines.sum(it => it.cents) == result.cents
   claim result.cents == exact_cost(result.closing - result.opening, price)
-  claim result.lines.size == 10
+  claim result.lines.size == account_count
   claim every i, line in result.lines {
     Int(line.account) == i and line.volume == entries.sum(it => it.shares[i])
   }

@@ -396,7 +396,8 @@ pub fn find_stray(ledger: Ledger) -> Stray? {
   var volume = 0, first: Span? = none
   for step, entry in ledger.entries {
     if not entry.is_vacant or entry.is_gap { continue }
-    stray = entry.volume - entry.share(:garden) - entry.share(:trickle) - entry.share(:refill)
+    leaked = entry.share(:trickle) + entry.share(:refill) + entry.share(:empty_house)
+    stray = entry.volume - entry.share(:garden) - leaked
     if stray > 0 and first is none { first = ledger.meter.span(step) }
     volume += stray
   }

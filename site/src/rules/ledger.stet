@@ -1,6 +1,6 @@
 // The ledger says where each step's water went, and keeps the page's rules. The code that looks for
 // fixtures and leaks can only ask it to `assign` water, so no guess can break them.
-import ./accounts { Account, Shares }
+import ./accounts { Account, Shares, account_count }
 import ./house { House, is_covered }
 import ./meter { Meter, Steps }
 import ./runaway_limits { facts_of, may_be_runaway, must_be_runaway }
@@ -36,7 +36,7 @@ fn Entry.new(
   require volume >= 0
   proved require if is_runaway { is_vacant and not is_gap and not is_watering }
 
-  var shares: Shares = [0; 10]
+  var shares: Shares = [0; account_count]
   shares[Int(if is_gap { Account.gap } else { Account.unexplained })] = volume
   Entry { volume, is_gap, is_watering, is_vacant, is_runaway, shares }
 }
@@ -45,7 +45,7 @@ pub fn Entry.share(self, account: Account) -> Int { @shares[Int(account)] }
 
 pub fn Entry.permits(self, account: Account) -> Bool {
   match account {
-    :unexplained | :gap => false
+    :empty_house | :unexplained | :gap => false
     :trickle => not @is_gap and not @is_watering
     :refill => not @is_gap and not @is_watering and @is_vacant
     :garden => not @is_gap and not @is_runaway and @is_watering
@@ -61,11 +61,28 @@ fn Entry.assign(edit self, account: Account, wanted: Int) -> Int {
   granted
 }
 
+// Whether the house is empty, and its water is neither a gap's nor the garden timer's.
+fn Entry.is_unattended(self) -> Bool { @is_vacant and not @is_gap and not @is_watering }
+
+// The water that's in no trickle, runaway or refill.
+fn Entry.rest(self) -> Int { @volume - @share(:trickle) - @share(:refill) }
+
+fn Entry.leave_to_empty_house(edit self) {
+  proved require @is_unattended()
+
+  var shares: Shares = [0; account_count]
+  shares[Int(Account.trickle)] = @share(:trickle)
+  shares[Int(Account.refill)] = @share(:refill)
+  shares[Int(Account.empty_house)] = @rest()
+  @shares = shares
+}
+
 pub type Ledger {
   pub readonly meter: Meter,
   pub readonly house: House,
   pub readonly entries: List<Entry>,
   pub readonly runaways: List<Runaway>,
+  pub readonly nobody_comes: Bool = false,
 }
   claim @entries.size == @meter.step_count()
   claim every step, entry in @entries { describes(entry, step, @meter, @house) }
@@ -146,19 +163,29 @@ pub fn Ledger.assign(edit self, step: Int, account: Account, wanted: Int) -> ign
   @entries[step].assign(account, wanted)
 }
 
+// If nobody comes, no fixture is used in the empty house, and so all of its water is a leak. This
+// has to come after the search for fixtures, since a use or a cycle may run across midnight.
+pub fn Ledger.assume_nobody_comes(edit self) {
+  for edit entry in @entries {
+    if entry.is_unattended() { entry.leave_to_empty_house() }
+  }
+
+  @nobody_comes = true
+}
+
 // Where the water between two readings went.
 pub fn Ledger.totals(self, steps: Steps) -> Shares {
   require @meter.has(steps)
   spec entries = @entries[steps.from..steps.to]
-  claim every i in 0..10 {
+  claim every i in 0..account_count {
     result[i] == entries.sum(it => it.shares[i]) and result[i] >= 0
   }
 
   claim result.sum() == @meter.readings[steps.to].total - @meter.readings[steps.from].total
 
-  var totals: Shares = [0; 10]
+  var totals: Shares = [0; account_count]
   for step in steps.from..steps.to {
-    for i in 0..10 { totals[i] += @entries[step].shares[i] }
+    for i in 0..account_count { totals[i] += @entries[step].shares[i] }
   }
 
   totals

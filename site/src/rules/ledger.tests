@@ -1,17 +1,17 @@
-import ../helpers { meter_moving, meter_with, vacancy, watering }
+import ../helpers { meter_moving, meter_read_at, meter_with, shares_of, vacancy, watering }
 
 test "no more water is assigned than the meter measured" {
   var ledger = Ledger(meter_moving([9000, 500]), House {})
   expect ledger.assign(0, :shower, 8000) == 8000
   expect ledger.assign(0, :toilet, 6000) == 1000
   expect ledger.assign(1, :tap, -5) == 0
-  expect ledger.totals(Steps { from: 0, to: 2 }) == [0, 0, 0, 8000, 0, 0, 1000, 0, 500, 0]
+  expect ledger.totals(Steps { from: 0, to: 2 }) == [0, 0, 0, 8000, 0, 0, 1000, 0, 0, 500, 0]
 }
 
 test "a gap's water stays in the total, and no account can take it" {
   var ledger = Ledger(meter_with([(0, 0), (1, 100), (2, 200), (60, 7200)]), House {})
   for account in Account.all { expect ledger.assign(2, account, 7000) == 0 }
-  expect ledger.totals(Steps { from: 0, to: 3 }) == [0, 0, 0, 0, 0, 0, 0, 0, 200, 7000]
+  expect ledger.totals(Steps { from: 0, to: 3 }) == [0, 0, 0, 0, 0, 0, 0, 0, 0, 200, 7000]
 }
 
 test "a shower may overlap the watering, but a leak may not" {
@@ -46,4 +46,35 @@ test "a step is vacant only if all of it is, though that may take two vacancies"
 
   expect Ledger(meter, house).entries.map(it => it.is_vacant)
     == [false, true, true, false, false, false]
+}
+
+test "if nobody comes, the empty house takes a fixture's water, but not a leak's or a guest's" {
+  house = House { vacancies: [vacancy("06-02", "06-02")] }
+  var ledger = Ledger(meter_moving(List.filled(72, 1000), minutes_apart: 60), house)
+  for step in [23, 24, 47, 48] {
+    ledger.assign(step, :trickle, 100)
+    ledger.assign(step, :refill, 200)
+    ledger.assign(step, :shower, 300)
+  }
+
+  before = copy ledger
+  ledger.assume_nobody_comes()
+  expect ledger.entries[..24] == before.entries[..24]
+    and ledger.entries[48..] == before.entries[48..]
+  expect ledger.totals(Steps { from: 24, to: 48 }) == [200, 400, 0, 0, 0, 0, 0, 0, 23_400, 0, 0]
+}
+
+test "a gap and a watering keep their water, though nobody comes" {
+  house = House { vacancies: [vacancy("06-01", "06-01")], waterings: [watering("M------", 30, 5)] }
+  var ledger = Ledger(meter_read_at(List.filled(70, 10), it => not (50 < it < 60)), house)
+  ledger.assign(30, :garden, 10)
+  ledger.assume_nobody_comes()
+  expect shares_of(ledger, :empty_house)
+    == List.filled_by(61, step => if 20 <= step < 45 or step == 50 { 0 } else { 10 })
+  expect ledger.totals(ledger.meter.all_steps()) == [0, 0, 10, 0, 0, 0, 0, 0, 350, 240, 100]
+}
+
+test "the search for fixtures can't put water down to the empty house" {
+  var ledger = Ledger(meter_moving([500]), House { vacancies: [vacancy("06-01", "06-01")] })
+  expect ledger.assign(0, :empty_house, 500) == 0
 }
