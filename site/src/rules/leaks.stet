@@ -9,28 +9,31 @@ import ./runaway_limits {
 }
 
 // A leak has stopped once it's been watched for and not seen for `silence`. Its start is known if
-// it was watched for in nearly all of the `lead` before it, which allows for a watering.
+// it was watched for in nearly all of the `lead` before it, which allows for a watering. The
+// empty house's water is one leak whenever it flows, and goes by neither.
 pub table Kind | account: Account | silence: Int  | lead: Int {
   trickle      | :trickle         | longest_pause | 30 * minute
   refill       | :refill          | 2 * day       | 6 * hour
+  empty_house  | :empty_house     | 0             | 0
 }
 
 // What's known of the runaways that a leak holds.
 pub data Nonstop { pace: Pace, is_still_running: Bool }
 
 // It has all of its kind's water in its `parts`, and another leak may have the water between them.
-// `watched` counts the seconds of its span in which it could have been seen.
+// `watched` counts the seconds of its span in which it could have been seen. The empty house's leak
+// has no rate or outlook, so it keeps the defaults.
 pub data Leak {
   kind: Kind,
   parts: List<Steps>,
-  nonstop: Nonstop?,
+  nonstop: Nonstop? = none,
   span: Span,
   volume: Int,
-  daily_volume: Int?,  // This is none if the leak was too brief to tell.
-  bursts: Int,
-  watched: Int,
+  daily_volume: Int? = none,  // This is none if the leak was too brief to tell.
+  bursts: Int = 0,
+  watched: Int = 0,
   is_start_known: Bool,
-  has_stopped: Bool,
+  has_stopped: Bool = false,
 }
 
 // What a leak in one layer has of the ledger's water, and when it could be seen.
@@ -59,7 +62,9 @@ pub fn find_leaks(ledger: Ledger) -> List<Leak> {
     invariant every leak in leaks { Int(leak.kind) < done }
     invariant every earlier: Kind { Int(earlier) >= done or lists_all(leaks, ledger, earlier) }
 
-    leaks.append(leaks_of(ledger, kind))
+    leaks.append(
+      if kind == :empty_house { empty_house_leaks(ledger) } else { leaks_of(ledger, kind) }
+    )
   }
 
   leaks.sorted_by(it => it.span.start)
@@ -117,6 +122,23 @@ fn leaks_of(ledger: Ledger, kind: Kind) -> List<Leak> {
   }
 
   leaks
+}
+
+// There's just one, however many vacancies it's in, or none if it has no water.
+fn empty_house_leaks(ledger: Ledger) -> List<Leak> {
+  from = ledger.entries.find_where(it => it.share(:empty_house) > 0) else return []
+  last =
+    ledger.entries.find_last_where(it => it.share(:empty_house) > 0) else panic("there's a first")
+  steps = Steps { from, to: last + 1 }
+  [
+    Leak {
+      kind: :empty_house,
+      parts: [steps],
+      span: ledger.meter.span_of(steps),
+      volume: ledger.totals(steps)[Int(Account.empty_house)],
+      is_start_known: from > 0 and ledger.entries[from - 1].is_vacant,
+    },
+  ]
 }
 
 // A leak begins at water that was put down to its kind, and has all such water in its parts. It's

@@ -34,6 +34,30 @@ test "other water is stray only while the house is empty" {
   expect find_stray(leaking(:trickle, [30, 60])) is none
 }
 
+fn with_nobody(take ledger: Ledger) -> Ledger {
+  ledger.assume_nobody_comes()
+  ledger
+}
+
+test "if nobody comes, the water in all the vacancies is one leak, and none is stray" {
+  ledger = with_nobody(leaking(:shower, [0, 60, 239]))
+  [leak] = find_leaks(ledger) else panic("there should be one")
+  expect (leak.kind, leak.volume, leak.span.start) == (:empty_house, 12_000, at("06-01 00:00"))
+  expect find_stray(ledger) is none
+  expect seen_in([leak], ledger, Steps { from: 1, to: 239 }) == []
+  expect seen_in([leak], ledger, Steps.one(239)) == [leak]
+}
+
+test "the empty house's leak may have begun earlier just if no vacant wait comes before it" {
+  (step, is_known) = each((0, false), (1, true), (144, false), (145, true))
+  expect find_leaks(with_nobody(leaking(:tap, [step]))).map(it => it.is_start_known) == [is_known]
+}
+
+test "the empty house has no leak of its own if guests or other leaks have all the water" {
+  ledger = each(leaking(:shower, [48, 143]), leaking(:trickle, [30]), leaking(:refill, [30]))
+  expect find_leaks(with_nobody(ledger)) == find_leaks(ledger)
+}
+
 test "the gap most worth a look is the wettest in the empty house, or else the wettest of all" {
   logged = meter_with([(0, 0), (600, 9000), (1440, 10_000), (2000, 12_000), (2880, 15_000)])
   (date, start, volume) = each(("06-02", "06-02 09:20", 3000), ("06-09", "06-01 00:00", 9000))

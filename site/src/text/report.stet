@@ -6,32 +6,38 @@ import ../rules/meter { Meter, longest_fine_wait }
 import ./wording { Currency, length, liters, moment }
 
 const nonstop_title = "Water running nonstop"
+const empty_house_title = "Water used in the empty house"
 
 pub data Finding { title: Text, began: Text, loss: Text, pattern: Text, advice: Text }
 
 pub fn Finding.new(leak: Leak, price: Price, currency: Currency) -> Finding {
   Finding {
-    title: if leak.nonstop is not none {
-      nonstop_title
-    } else if leak.kind == :trickle {
-      "A steady trickle"
-    } else {
-      "A toilet refilling in the empty house"
+    title: match leak.kind {
+      :trickle if leak.nonstop is not none => nonstop_title
+      :trickle => "A steady trickle"
+      :refill => "A toilet refilling in the empty house"
+      :empty_house => empty_house_title
     },
     began: "Began {onset(leak)}",
     loss: "{liters(leak.volume)} · {currency.amount(cost(leak.volume, price))}",
-    pattern: "{average(leak)}{rhythm(leak)}{outlook(leak, price, currency)}",
+    pattern: pattern(leak, price, currency),
     advice: advice(leak),
   }
 }
 
 // What it's called on the chart and under the table.
 pub fn label(leak: Leak) -> Str {
+  if leak.kind == :empty_house { return empty_house_title }
   if leak.nonstop is none { leak.kind.account.label } else { nonstop_title }
 }
 
 pub fn onset(leak: Leak) -> Text {
   "{moment(leak.span.start)}{if leak.is_start_known { "" } else { " or earlier" }}"
+}
+
+fn pattern(leak: Leak, price: Price, currency: Currency) -> Text {
+  if leak.kind == :empty_house { return "" }
+  "{average(leak)}{rhythm(leak)}{outlook(leak, price, currency)}"
 }
 
 fn average(leak: Leak) -> Text {
@@ -64,6 +70,7 @@ fn advice(leak: Leak) -> Str {
   match leak.kind {
     :trickle => "Shut the house's main valve. If the meter still turns, the leak is outside."
     :refill => "Put food coloring in each tank. If it seeps into the bowl, replace the flapper."
+    :empty_house => "Look for a dripping tap, or for an appliance or a timer that runs by itself."
   }
 }
 
@@ -71,7 +78,8 @@ fn advice(leak: Leak) -> Str {
 pub fn note(findings: [Finding]) -> Text {
   var text = "The water meter suggests a leak at the house. Could you take a look?"
   for it in findings {
-    text.add("\n\n{it.title} ({it.loss})\n{it.began}. {it.pattern}\nTo check: {it.advice}")
+    story = "{it.began}. {it.pattern}"
+    text.add("\n\n{it.title} ({it.loss})\n{story.trim()}\nTo check: {it.advice}")
   }
 
   text

@@ -1,3 +1,7 @@
+import ../helpers { meter_moving, vacancy }
+import ../rules/house { House }
+import ../rules/leaks { find_leaks }
+import ../rules/ledger { Ledger }
 import ../rules/meter { Reading }
 
 // Takes so many waits of so many seconds each.
@@ -24,4 +28,17 @@ test note_on {
   [(200, 3600), (100, 3601)]           => "The readings are 60 minutes apart"
   [(1000, 300), (400, 301)]            => "none"
   [(60, 900), (30, 60)]                => "The readings are 15 minutes apart"
+}
+
+test "the plumber is told of the empty house's water, with no rate or forecast" {
+  house = House { vacancies: [vacancy("06-01", "06-01")] }
+  var ledger = Ledger(meter_moving([0] + List.filled(23, 500), minutes_apart: 60), house)
+  ledger.assume_nobody_comes()
+  expect note(find_leaks(ledger).map(it => Finding(it, 6.50, :dollar))) == """
+    The water meter suggests a leak at the house. Could you take a look?
+
+    Water used in the empty house (11.5 L · $0.07)
+    Began Mon Jun 1, 01:00.
+    To check: Look for a dripping tap, or for an appliance or a timer that runs by itself.
+    """
 }
