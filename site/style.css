@@ -37,6 +37,7 @@ hgroup p { margin: 0; font-size: 0.8rem }
 /* Each account has one color everywhere. Only the leaks' are warm. */
 .trickle { --color: light-dark(#e11d48, #fb5c7c) }
 .refill { --color: light-dark(#f08c00, #fbb024) }
+.empty_house { --color: light-dark(#b4400f, #f97f45) }
 .garden { --color: light-dark(#5fa845, #6dbb52) }
 .shower { --color: light-dark(#2379d8, #3f8fe8) }
 .washer { --color: light-dark(#9563e0, #b18af0) }

@@ -44,9 +44,15 @@ pub live home = @notes.house
 pub live labels = @notes.labels
 pub live price = @notes.price
 pub live currency = @notes.currency
+pub live nobody_comes = @notes.nobody_comes
 
 pub live baseline = analysis.baseline(@readings, @home)
-pub live ledger = analysis.explain(@baseline, @labels)
+pub live ledger = {
+  var explained = analysis.explain(@baseline, @labels)
+  if @nobody_comes { explained.assume_nobody_comes() }
+  explained
+}
+
 pub live suspects = find_leaks(@ledger)
 
 pub fn open(chosen: Source) { @saved_source.set(chosen) }

@@ -21,6 +21,7 @@ pub data Notes {
   zone: Text? = none,  // The name of the zone that readings were last pasted with.
   notation: Notation = Notation {},
   columns: Choice? = none,
+  nobody_comes: Bool = false,  // Whether all water in the empty house is a leak.
 }
 
 pub Notes is Json

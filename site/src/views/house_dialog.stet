@@ -1,4 +1,4 @@
-// The form for the vacant dates, the garden's timer and the price.
+// The form for the vacant dates, whether anyone comes on them, the garden's timer and the price.
 import icons { Icon }
 import time { TimeOfDay }
 import widgets/dialog
@@ -36,6 +36,7 @@ fn Draft.finished(self) -> Watering? {
 pub view HouseDialog(on.close) {
   var opened = project.notes
   var vacant_text = pasted.write_vacancies(project.home.vacancies)
+  var nobody_comes = project.nobody_comes
   var drafts = List.filled_by(project.home.waterings.size, i => Draft(i, project.home.waterings[i]))
   var price: Price? = project.price
   var currency = project.currency
@@ -46,9 +47,11 @@ pub view HouseDialog(on.close) {
   fn save() {
     :read(vacancies) = @dates else return
     (before, timers, new_price, new_currency) = (@opened, @waterings, @price else return, @currency)
+    is_ticked = @nobody_comes
     project.change_notes(notes => {
       notes.house.vacancies = merged(before.house.vacancies, vacancies, notes.house.vacancies)
       notes.house.waterings = merged(before.house.waterings, timers, notes.house.waterings)
+      if is_ticked != before.nobody_comes { notes.nobody_comes = is_ticked }
       if new_price != before.price { notes.price = new_price }
       if new_currency != before.currency { notes.currency = new_currency }
     })
@@ -60,6 +63,15 @@ pub view HouseDialog(on.close) {
     <form on.submit={save()}>
       <h2>"About the house"</h2>
       <VacantDatesField text={edit @vacant_text} dates={@dates}/>
+      <div>
+        <label>
+          <input type="checkbox" aria-describedby="nobody-comes-hint" checked={edit @nobody_comes}/>
+          "Nobody comes while it's empty"
+        </label>
+        <small id="nobody-comes-hint" class="muted">
+          "Any water on vacant dates then counts as a leak, however little."
+        </small>
+      </div>
       <fieldset class="stack">
         <legend>"The garden's timer, whose water is never called a leak"</legend>
         for i, draft in @drafts {

@@ -50,6 +50,7 @@ svg { position: absolute; inset: 0; width: 100%; height: 100% }
 .flag { position: absolute; inset: 1.6rem auto 0; border-left: 1.5px dashed var(--color) }
 .flag.refill { top: 3rem }
 .flag.nonstop { top: 4.4rem }
+.flag.empty_house { top: 5.8rem }
 
 .flag span {
   position: absolute;

@@ -1,0 +1,124 @@
+// While "Nobody comes while it's empty" is ticked, any water in the empty house is a leak.
+import test_tabs { BrowserTab, css, open_tab }
+import ./helpers { at, minutes_with }
+import ./page_helpers { drag_across, headline, liters, paste }
+
+with test_tabs
+
+const box = "Nobody comes while it's empty"
+const title = "Water used in the empty house"
+const june_2 = 1440
+
+// Milliliters a minute, from so many minutes after the start of June.
+type Use = (Int, List<Int>)
+
+const ninety_minutes: Use = (june_2 + 600, List.filled(90, 8000))
+const morning_shower: Use = (420, List.filled(7, 8000))
+
+// Running totals at the minutes that pass the test. A tenth of a liter flows at 01:00 on June 1.
+fn readings(uses: [Use], days: Int, has_line: fn(Int) -> Bool) -> Text {
+  var text = "", total = 0
+  for minutes, volume in [0] + minutes_with(days * 1440, uses + [(60, [100])]) {
+    total += volume
+    if not has_line(minutes) { continue }
+    when = Moment.from_seconds(at("06-01 00:00") + 60 * minutes)
+    text.add("{when},{total / 1000}.{(total % 1000).zero_pad(3)}\n")
+  }
+
+  text
+}
+
+fn toggle(tab: BrowserTab) {
+  tab.click("House and price")
+  tab.click(box)
+  tab.click("Save")
+}
+
+fn open_ticked(text: Str, vacant: Str = "2026-06-02") -> BrowserTab {
+  tab = open_tab("/")
+  paste(tab, text, vacant: vacant)
+  toggle(tab)
+  tab
+}
+
+fn open_with(uses: [Use]) -> BrowserTab { open_ticked(readings(uses, 3, _ => true)) }
+
+// Each card's title, loss and story.
+fn cards(tab: BrowserTab) -> List<Text> {
+  tab.texts(css(".suspect h2, .suspect strong, .suspect p")).chunks(3).map(it => it.join(" | "))
+}
+
+fn has_stray_note(tab: BrowserTab) -> Bool { tab.screen().contains("for no known reason") }
+
+test "an hour and a half of water is a leak, after a reload too, until the box is unticked" {
+  tab = open_with([ninety_minutes])
+  for _ in 0..2 {
+    expect headline(tab) == "1 suspected leak" and not has_stray_note(tab)
+    expect cards(tab) == ["{title} | 720 L · $4.68 | Began Tue Jun 2, 10:00."]
+    expect liters(tab) == ["Empty house | 720.0", "Unexplained | 0.1", "Total | 720.1 L"]
+    tab.reload()
+  }
+
+  toggle(tab)
+  expect headline(tab) == "No leak found so far" and has_stray_note(tab)
+  expect liters(tab) == ["Unexplained | 720.1", "Total | 720.1 L"]
+}
+
+test "it's a leak though it's like the labeled shower" {
+  tab = open_with([morning_shower, ninety_minutes])
+  tab.click("Find one shower")
+  tab.click("Yes, label it")
+  tab.click("Whole season")
+  expect liters(tab)
+    == ["Shower | 56.0", "Empty house | 720.0", "Unexplained | 0.1", "Total | 776.1 L"]
+  toggle(tab)
+  expect liters(tab) == ["Shower | 776.0", "Unexplained | 0.1", "Total | 776.1 L"]
+}
+
+test "a drip that's too slow for a trickle is a leak while the house is empty" {
+  tab = open_with([(0, List.filled(3 * 1440, 10))])
+  expect cards(tab) == ["{title} | 14.4 L · $0.09 | Began Tue Jun 2, 00:00 or earlier."]
+  expect liters(tab) == ["Empty house | 14.4", "Unexplained | 28.9", "Total | 43.3 L"]
+}
+
+test "a trickle underneath keeps its water and its card" {
+  tab = open_with([ninety_minutes, (0, List.filled(3 * 1440, 200))])
+  expect headline(tab) == "2 suspected leaks"
+  expect liters(tab)
+    == ["Steady trickle | 864.1", "Empty house | 720.0", "Unexplained | 0.0", "Total | 1,584.1 L"]
+  ticked = cards(tab)
+  toggle(tab)
+  expect ticked == cards(tab) + ["{title} | 720 L · $4.68 | Began Tue Jun 2, 10:00."]
+}
+
+test "water running nonstop keeps its card, and a selection names just the leak that's in it" {
+  tab = open_with([(june_2 + 600, List.filled(180, 8000)), (june_2 + 1200, [5000])])
+  ticked = cards(tab)
+  expect ticked[0].starts_with("Water running nonstop | 1,440 L")
+
+  drag_across(tab, 43.0 / 72.0, 45.0 / 72.0)
+  expect liters(tab) == ["Empty house | 5.0", "Unexplained | 0.0", "Total | 5.0 L"]
+  expect tab.texts(css(".onset")) == ["{title} began Tue Jun 2, 20:00"]
+
+  toggle(tab)
+  expect ticked == cards(tab) + ["{title} | 5.0 L · $0.03 | Began Tue Jun 2, 20:00."]
+}
+
+test "two vacancies have one leak, which leaves out what flowed before midnight" {
+  uses: List<Use> = [(june_2 - 10, List.filled(20, 8000)), (3 * 1440 + 540, [3000])]
+  tab = open_ticked(readings(uses, 5, _ => true), vacant: "2026-06-02\n2026-06-04")
+  expect cards(tab) == ["{title} | 83.0 L · $0.54 | Began Tue Jun 2, 00:00 or earlier."]
+  expect liters(tab) == ["Empty house | 83.0", "Unexplained | 80.1", "Total | 163.1 L"]
+}
+
+test "a wait that's only partly on a vacant date has no leak" {
+  tab = open_ticked(readings([(june_2 + 5, List.filled(10, 8000))], 3, it => it % 60 == 30))
+  expect headline(tab) == "No leak found so far"
+  expect liters(tab) == ["Unexplained | 80.1", "Total | 80.1 L"]
+}
+
+test "with no vacant date there's no leak" {
+  tab = open_ticked(readings([ninety_minutes], 3, _ => true), vacant: "")
+  expect headline(tab) == "No leak found so far"
+  expect liters(tab) == ["Unexplained | 720.1", "Total | 720.1 L"]
+}
