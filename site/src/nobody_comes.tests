@@ -122,3 +122,26 @@ test "with no vacant date there's no leak" {
   expect headline(tab) == "No leak found so far"
   expect liters(tab) == ["Unexplained | 720.1", "Total | 720.1 L"]
 }
+
+test "a few drops are a leak, and aren't written as none" {
+  (volume, written) = each((1, "0.001"), (40, "0.04"), (50, "0.1"))
+  expect cards(open_with([(june_2 + 600, [volume])]))
+    == ["{title} | {written} L · $0.00 | Began Tue Jun 2, 10:00."]
+}
+
+test "the leak is in both charts and the plumber's note" {
+  tab = open_with([ninety_minutes])
+  expect tab.texts(css(".plot .flag")) == [title] and tab.count(css(".plot path.empty_house")) == 1
+  expect tab.attribute(css(".map .empty_house"), "d") == "M333.3 417H666.7V479H333.3Z"
+  tab.click("Taken apart")
+  expect tab.texts(css(".lane .name")) == ["Empty house", "Unexplained"]
+  tab.click("Copy a note for the plumber")
+  expect (tab.copied() else "").contains("{title} (720 L · $4.68)\nBegan Tue Jun 2, 10:00.\n")
+}
+
+test "its flag fits a phone, on either side of where flags turn around" {
+  tab = open_ticked(readings([(each(3020, 3030), [5000])], 3, _ => true), vacant: "2026-06-03")
+  tab.resize(360, 740)
+  expect tab.is_visible(css(".flag span")) and not tab.overflows_horizontally(css("html"))
+  expect tab.bounding_box(css(".flag span")).x >= 0.0
+}

@@ -3,7 +3,7 @@ import ../rules/bill { Price, cost }
 import ../rules/clock { minute }
 import ../rules/leaks { Leak }
 import ../rules/meter { Meter, longest_fine_wait }
-import ./wording { Currency, length, liters, moment }
+import ./wording { Currency, decimals_for, exact_liters, length, liters, moment }
 
 const nonstop_title = "Water running nonstop"
 const empty_house_title = "Water used in the empty house"
@@ -19,7 +19,7 @@ pub fn Finding.new(leak: Leak, price: Price, currency: Currency) -> Finding {
       :empty_house => empty_house_title
     },
     began: "Began {onset(leak)}",
-    loss: "{liters(leak.volume)} · {currency.amount(cost(leak.volume, price))}",
+    loss: "{liters_lost(leak)} · {currency.amount(cost(leak.volume, price))}",
     pattern: pattern(leak, price, currency),
     advice: advice(leak),
   }
@@ -33,6 +33,12 @@ pub fn label(leak: Leak) -> Str {
 
 pub fn onset(leak: Leak) -> Text {
   "{moment(leak.span.start)}{if leak.is_start_known { "" } else { " or earlier" }}"
+}
+
+// The empty house's water is a leak however little it is, so it's never rounded to nothing.
+fn liters_lost(leak: Leak) -> Text {
+  if leak.kind != :empty_house or leak.volume >= 50 { return liters(leak.volume) }
+  "{exact_liters(leak.volume, decimals_for([leak.volume]))} L"
 }
 
 fn pattern(leak: Leak, price: Price, currency: Currency) -> Text {
@@ -70,7 +76,7 @@ fn advice(leak: Leak) -> Str {
   match leak.kind {
     :trickle => "Shut the house's main valve. If the meter still turns, the leak is outside."
     :refill => "Put food coloring in each tank. If it seeps into the bowl, replace the flapper."
-    :empty_house => "Look for a dripping tap, or for an appliance or a timer that runs by itself."
+    :empty_house => "Look for a dripping tap, a running toilet, or a machine that fills by itself."
   }
 }
 

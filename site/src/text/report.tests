@@ -39,6 +39,6 @@ test "the plumber is told of the empty house's water, with no rate or forecast" 
 
     Water used in the empty house (11.5 L · $0.07)
     Began Mon Jun 1, 01:00.
-    To check: Look for a dripping tap, or for an appliance or a timer that runs by itself.
+    To check: Look for a dripping tap, a running toilet, or a machine that fills by itself.
     """
 }

@@ -62,4 +62,7 @@ svg { position: absolute; inset: 0; width: 100%; height: 100% }
   white-space: nowrap;
 }
 
+/* This name is too long for one line of a phone's chart. */
+.flag.empty_house span { width: max-content; max-width: 28vw; white-space: normal }
+
 .flipped span { right: 1.5px }
