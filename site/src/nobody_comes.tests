@@ -1,7 +1,7 @@
 // While "Nobody comes while it's empty" is ticked, any water in the empty house is a leak.
 import test_tabs { BrowserTab, css, open_tab }
-import ./helpers { at, minutes_with }
-import ./page_helpers { drag_across, headline, liters, paste }
+import ./helpers { at, flush, minutes_with }
+import ./page_helpers { breakdown, drag_across, headline, liters, paste }
 
 with test_tabs
 
@@ -144,4 +144,77 @@ test "its flag fits a phone, on either side of where flags turn around" {
   tab.resize(360, 740)
   expect tab.is_visible(css(".flag span")) and not tab.overflows_horizontally(css("html"))
   expect tab.bounding_box(css(".flag span")).x >= 0.0
+}
+
+test "the garden's timer is a leak only until it's on the schedule" {
+  tab = open_with([(june_2 + 300, List.filled(10, 20_000)), (june_2 + 320, [2000])])
+  expect cards(tab) == ["{title} | 202 L · $1.31 | Began Tue Jun 2, 05:00."]
+  tab.click("House and price")
+  tab.click("Add a watering time")
+  tab.type("Starts at", "05:00")
+  tab.type("Minutes", "10")
+  tab.click("Save")
+  expect cards(tab) == ["{title} | 2.0 L · $0.01 | Began Tue Jun 2, 05:20."]
+  expect liters(tab)
+    == ["Garden watering | 200.0", "Empty house | 2.0", "Unexplained | 0.1", "Total | 202.1 L"]
+}
+
+test "a gap keeps its water and its note, and is a vacant wait like any other" {
+  tab = open_ticked(readings([ninety_minutes], 3, it => not (590 < it - june_2 < 660)))
+  expect cards(tab) == ["{title} | 240 L · $1.56 | Began Tue Jun 2, 11:00."]
+  expect liters(tab)
+    == ["Empty house | 240.0", "Unexplained | 0.1", "Gap in readings | 480.0", "Total | 720.1 L"]
+  expect tab.has_text(css(".caveats"), "That includes 480 L in the empty house")
+}
+
+test "refills leave the empty house's leak once a flush is labeled" {
+  tab = open_with([(420, flush), (june_2 + 180, flush), (june_2 + 900, flush)])
+  expect cards(tab) == ["{title} | 12.0 L · $0.08 | Began Tue Jun 2, 03:00."]
+  tab.click("Find a flush")
+  tab.click("Yes, label it")
+  tab.click("Whole season")
+  expect tab.texts(css(".suspect h2")) == ["A toilet refilling in the empty house"]
+  expect liters(tab)
+    == ["Toilet refilling | 12.0", "Toilet | 6.0", "Unexplained | 0.1", "Total | 18.1 L"]
+}
+
+test "the guests keep their minute of a shower that runs past midnight" {
+  tab = open_with([morning_shower, (june_2 - 1, morning_shower.1)])
+  tab.click("Find one shower")
+  tab.click("Yes, label it")
+  tab.click("Whole season")
+  drag_across(tab, 20.0 / 72.0, 26.0 / 72.0)
+  expect breakdown(tab)[..2] == ["Shower | 8.0 | $0.05", "Empty house | 48.0 | $0.31"]
+}
+
+fn is_ticked(tab: BrowserTab) -> Bool {
+  tab.click("House and price")
+  answer = tab.is_checked(box)
+  tab.click("Cancel")
+  answer
+}
+
+test "the box starts unticked, changes only by Save, outlasts new readings, and isn't the sample's" {
+  tab = open_tab("/")
+  paste(tab, readings([], 3, it => it % 60 == 0))
+  tab.click("House and price")
+  tab.click(box)
+  tab.click("Cancel")
+  expect not is_ticked(tab)
+  toggle(tab)
+  paste(tab, readings([], 2, it => it % 60 == 0))
+  expect is_ticked(tab)
+  tab.click("Sample")
+  expect not is_ticked(tab)
+}
+
+test "notes that were saved before there was a box open with it unticked" {
+  tab = open_tab("/")
+  paste(tab, readings([ninety_minutes], 3, _ => true))
+  saved = tab.stored(:local, "notes") else panic("the dates were saved")
+  older = saved.replace(`,"nobody_comes":false`, "")
+  expect not older.contains("nobody_comes")
+  tab.store(:local, "notes", older)
+  tab.reload()
+  expect headline(tab) == "No leak found so far" and has_stray_note(tab) and not is_ticked(tab)
 }

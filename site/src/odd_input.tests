@@ -56,6 +56,7 @@ test "any readings can be labeled and drawn, and the leaks listed hold all the l
   labels: List<(Fixture, u8, u8)>,
   timer: Watering?,
   price: Price,
+  nobody_comes: Bool,
 ) {
   set_time_limit(120s)
   dial = meter_of(stretches) else return
@@ -74,7 +75,8 @@ test "any readings can be labeled and drawn, and the leaks listed hold all the l
     learned.push(learn(base, fixture, steps) catch _ { continue })
   }
 
-  ledger = analysis.explain(base, learned)
+  var ledger = analysis.explain(base, learned)
+  if nobody_comes { ledger.assume_nobody_comes() }
   season = readings.span_of(readings.all_steps())
   _ = (
     Plot(ledger, season).stacked(),

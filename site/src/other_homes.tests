@@ -5,7 +5,7 @@ import ./helpers { roughened }
 import ./home_simulation { Fault, Home, simulate_home }
 import ./rules/accounts { Account }
 import ./rules/clock { Span, hour, minute }
-import ./rules/leaks { Kind, find_leaks }
+import ./rules/leaks { Kind, find_leaks, find_stray }
 import ./rules/ledger { Ledger }
 import ./rules/meter { Meter, Reading }
 
@@ -71,6 +71,26 @@ test "a burst on top of an older crack is listed apart from it, with its own sta
   expect found.map(it => (it.nonstop is not none, it.has_stopped)) == [(false, false), (true, true)]
   expect (found[1].span.start - alone.span.start).abs() <= minute
   expect (found[1].volume - alone.volume - 200 * alone.watched / minute).abs() * 100 <= alone.volume
+}
+
+test "if nobody comes, a home keeps its guests' figures and its leaks, and gains one at most" {
+  set_time_limit(120s)
+  home = simulate_home(each(1..=10), each(Fault.sound, :crack, :flapper, :burst))
+  unticked = explained(home)
+  var ticked = copy unticked
+  ticked.assume_nobody_comes()
+  for step, entry in unticked.entries {
+    if not entry.is_vacant { expect ticked.entries[step] == entry }
+  }
+
+  found = find_leaks(ticked)
+  expect found.filter(it => it.kind != :empty_house) == find_leaks(unticked)
+
+  // Every home has an ice maker, whose water the page had put down to no known reason.
+  stray = find_stray(unticked) else panic("there should be some")
+  expect found.filter(it => it.kind == :empty_house).map(it => (it.volume, it.span.start))
+    == [(stray.volume, stray.first.start)]
+  expect find_stray(ticked) is none
 }
 
 const gallon = 3785

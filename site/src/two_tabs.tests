@@ -12,7 +12,7 @@ fn open_tabs() -> (BrowserTab, BrowserTab) {
   (first, open_tab("/"))
 }
 
-type Change = price | currency | add_dates | drop_dates | watering | readings
+type Change = price | currency | add_dates | drop_dates | watering | box | readings
 
 // Fills in a form, and returns the button that would save it. Each tab has its own `number`.
 fn begin(tab: BrowserTab, change: Change, number: Int) -> Text {
@@ -27,6 +27,7 @@ fn begin(tab: BrowserTab, change: Change, number: Int) -> Text {
       tab.type("Starts at", "0{number}:00")
       tab.type("Minutes", "10")
     }
+    :box => tab.click("Nobody comes while it's empty")
     :readings => {
       tab.paste("Meter readings", two_readings)
       return "Look for leaks"
@@ -52,6 +53,7 @@ test "whatever two tabs change at once, both changes are kept, and nothing else 
   first.click("House and price")
   expect first.value("Price of 1,000 liters") == if changes.has(:price) { "7.00" } else { "6.50" }
   expect first.value("Currency") == if changes.has(:currency) { "euro" } else { "dollar" }
+  expect first.is_checked("Nobody comes while it's empty") == changes.has(:box)
   dates = first.value("Vacant dates")
   expect dates.contains("2026-06-02") != changes.has(:drop_dates)
   for i, change in changes {
