@@ -14,7 +14,7 @@ import ./trickle
 
 // What can be told with no examples at all.
 pub fn baseline(meter: Meter, house: House) -> Ledger {
-  claim result.meter == meter and result.house == house
+  claim result.meter == meter and result.house == house and not result.nobody_comes
 
   var ledger = Ledger(meter, house)
   trickle.assign_trickles(edit ledger)
@@ -25,6 +25,7 @@ pub fn baseline(meter: Meter, house: House) -> Ledger {
 
 pub fn explain(take ledger: Ledger, examples: [Example]) -> Ledger {
   claim result.meter == old ledger.meter and result.house == old ledger.house
+  claim result.nobody_comes == old ledger.nobody_comes
   claim result.has_settled_runaways()
 
   machines = examples.filter(it => it.fixture.has_cycle)

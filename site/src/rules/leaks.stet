@@ -56,6 +56,10 @@ pub fn find_leaks(ledger: Ledger) -> List<Leak> {
   }
 
   claim every i in 1..result.size { result[i - 1].span.start <= result[i].span.start }
+  claim result.count(it => it.kind == :empty_house) <= 1
+  claim every leak in result {
+    leak.kind != :empty_house or begins_at_first_use(leak, ledger)
+  }
 
   var leaks = List<Leak>()
   for done, kind in Kind.all {
@@ -65,6 +69,11 @@ pub fn find_leaks(ledger: Ledger) -> List<Leak> {
     leaks.append(
       if kind == :empty_house { empty_house_leaks(ledger) } else { leaks_of(ledger, kind) }
     )
+  }
+
+  prove if leaks.first() is some(leak) {
+    leak.kind.account.group == :leak
+      and ledger.entries[leak.parts[0].from].share(leak.kind.account) > 0
   }
 
   leaks.sorted_by(it => it.span.start)
@@ -93,6 +102,17 @@ pub proof fn a_burst_in_the_empty_house_is_reported(ledger: Ledger, burst: Steps
   first = ledger.entries[burst.from]
   prove first.is_runaway and first.volume > 0
   prove first.share(:trickle) + first.share(:refill) > 0
+}
+
+// If nobody comes, a host whose meter is seen to move in the empty house is never told that no leak
+// was found, unless the garden's timer was due.
+pub proof fn any_water_is_reported_if_nobody_comes(ledger: Ledger, step: Int) {
+  require ledger.nobody_comes and 0 <= step < ledger.entries.size
+  require ledger.meter.readings[step + 1].total > ledger.meter.readings[step].total
+  require ledger.house.is_empty_throughout(ledger.meter.span(step))
+    and not ledger.meter.is_gap(step)
+  require not any watering in ledger.house.waterings { watering.is_due(ledger.meter.span(step)) }
+  claim if find_leaks(ledger) returns leaks { not leaks.is_empty() }
 }
 
 spec fn is_gushing(ledger: Ledger, step: Int) -> Bool {
@@ -126,10 +146,25 @@ fn leaks_of(ledger: Ledger, kind: Kind) -> List<Leak> {
 
 // There's just one, however many vacancies it's in, or none if it has no water.
 fn empty_house_leaks(ledger: Ledger) -> List<Leak> {
+  claim result.size <= 1 and lists_all(result, ledger, :empty_house)
+  claim every leak in result {
+    leak.kind == :empty_house and is_in_ledger(leak, ledger) and begins_at_first_use(leak, ledger)
+  }
+
   from = ledger.entries.find_where(it => it.share(:empty_house) > 0) else return []
   last =
     ledger.entries.find_last_where(it => it.share(:empty_house) > 0) else panic("there's a first")
   steps = Steps { from, to: last + 1 }
+  prove every entry in ledger.entries[..from] { entry.share(:empty_house) == 0 }
+  prove every entry in ledger.entries[last + 1..] { entry.share(:empty_house) == 0 }
+  prove lost(ledger.entries[..from], :empty_house) == 0
+  prove lost(ledger.entries[last + 1..], :empty_house) == 0
+  prove ledger.entries
+    == ledger.entries[..from] + ledger.entries[from..last + 1] + ledger.entries[last + 1..]
+  prove lost(ledger.entries, :empty_house) == lost_in(ledger, :empty_house, steps)
+  prove from == 0
+    or ledger.entries[from - 1].is_vacant
+      == ledger.house.is_empty_throughout(ledger.meter.span(from - 1))
   [
     Leak {
       kind: :empty_house,
@@ -139,6 +174,18 @@ fn empty_house_leaks(ledger: Ledger) -> List<Leak> {
       is_start_known: from > 0 and ledger.entries[from - 1].is_vacant,
     },
   ]
+}
+
+// Its start is that of the first wait with any of the empty house's water, and is known just if
+// there's a wait before that, which is wholly on vacant dates.
+spec fn begins_at_first_use(leak: Leak, ledger: Ledger) -> Bool {
+  any first, entry in ledger.entries {
+    entry.share(:empty_house) > 0
+      and (every earlier in ledger.entries[..first] { earlier.share(:empty_house) == 0 })
+      and leak.span.start == ledger.meter.readings[first].at
+      and leak.is_start_known
+        == (first > 0 and ledger.house.is_empty_throughout(ledger.meter.span(first - 1)))
+  }
 }
 
 // A leak begins at water that was put down to its kind, and has all such water in its parts. It's

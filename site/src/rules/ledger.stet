@@ -21,6 +21,7 @@ pub type Entry {
   claim if @is_watering { @shares[Int(Account.trickle)] == 0 }
   claim if not @is_watering { @shares[Int(Account.garden)] == 0 }
   claim if @is_watering or not @is_vacant { @shares[Int(Account.refill)] == 0 }
+  claim if @is_runaway { @shares[Int(Account.empty_house)] == 0 }
   claim if @is_runaway { @is_vacant and not @is_gap and not @is_watering }
   claim if @is_runaway {
     every account: Account { account.group != :fixture or @shares[Int(account)] == 0 }
@@ -68,7 +69,7 @@ fn Entry.is_unattended(self) -> Bool { @is_vacant and not @is_gap and not @is_wa
 fn Entry.rest(self) -> Int { @volume - @share(:trickle) - @share(:refill) }
 
 fn Entry.leave_to_empty_house(edit self) {
-  proved require @is_unattended()
+  proved require @is_unattended() and (not @is_runaway or @rest() == 0)
 
   var shares: Shares = [0; account_count]
   shares[Int(Account.trickle)] = @share(:trickle)
@@ -87,6 +88,14 @@ pub type Ledger {
   claim @entries.size == @meter.step_count()
   claim every step, entry in @entries { describes(entry, step, @meter, @house) }
   claim has_runaways_marked(@meter, @entries)
+  claim every entry in @entries {
+    entry.share(:empty_house)
+      == if @nobody_comes and entry.is_vacant and not entry.is_gap and not entry.is_watering {
+        entry.volume - entry.share(:trickle) - entry.share(:refill)
+      } else {
+        0
+      }
+  }
 
 // No plain runaway is missed, and nothing is taken for one that the readings rule out.
 spec fn has_runaways_marked(meter: Meter, entries: [Entry]) -> Bool {
@@ -111,7 +120,7 @@ spec fn describes(entry: Entry, step: Int, meter: Meter, house: House) -> Bool {
 
 // A ledger in which nothing has been explained yet.
 pub fn Ledger.new(meter: Meter, house: House) -> Ledger {
-  claim result.meter == meter and result.house == house
+  claim result.meter == meter and result.house == house and not result.nobody_comes
 
   vacant_spans = house.vacant_spans()
   var entries = List<Entry>()
@@ -149,7 +158,7 @@ pub fn Ledger.assign(edit self, step: Int, account: Account, wanted: Int) -> ign
   claim result
     == if before.permits(account) { wanted.clamp(0, before.share(:unexplained)) } else { 0 }
   claim @entries[step].share(account) == before.share(account) + result
-  claim @meter == old @meter and @house == old @house
+  claim @meter == old @meter and @house == old @house and @nobody_comes == old @nobody_comes
 
   // Water that has been put down to something stays there.
   claim @entries == (old @entries).with_item_at(step, @entries[step])
@@ -166,6 +175,22 @@ pub fn Ledger.assign(edit self, step: Int, account: Account, wanted: Int) -> ign
 // If nobody comes, no fixture is used in the empty house, and so all of its water is a leak. This
 // has to come after the search for fixtures, since a use or a cycle may run across midnight.
 pub fn Ledger.assume_nobody_comes(edit self) {
+  proved require @has_settled_runaways()
+  claim @nobody_comes
+    and @meter == old @meter
+    and @house == old @house
+    and @runaways == old @runaways
+  claim @has_settled_runaways()
+  claim every step, before in old @entries {
+    if not before.is_vacant or before.is_gap or before.is_watering { @entries[step] == before }
+  }
+
+  claim every step, before in old @entries {
+    @entries[step].share(:trickle) == before.share(:trickle)
+      and @entries[step].share(:refill) == before.share(:refill)
+      and @entries[step].is_runaway == before.is_runaway
+  }
+
   for edit entry in @entries {
     if entry.is_unattended() { entry.leave_to_empty_house() }
   }
@@ -206,6 +231,12 @@ pub proof fn a_guests_flush_is_never_a_refill(ledger: Ledger, step: Int, at: Int
   require 0 <= step < ledger.entries.size and ledger.meter.span(step).has(at)
   require not ledger.house.is_empty_at(at)
   claim ledger.entries[step].share(:refill) == 0
+}
+
+pub proof fn a_guests_water_is_never_the_empty_houses(ledger: Ledger, step: Int, at: Int) {
+  require 0 <= step < ledger.entries.size and ledger.meter.span(step).has(at)
+  require not ledger.house.is_empty_at(at)
+  claim ledger.entries[step].share(:empty_house) == 0
 }
 
 pub proof fn a_gap_keeps_all_its_water(ledger: Ledger, step: Int, account: Account) {

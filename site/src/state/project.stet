@@ -47,6 +47,7 @@ pub live currency = @notes.currency
 pub live nobody_comes = @notes.nobody_comes
 
 pub live baseline = analysis.baseline(@readings, @home)
+
 pub live ledger = {
   var explained = analysis.explain(@baseline, @labels)
   if @nobody_comes { explained.assume_nobody_comes() }
