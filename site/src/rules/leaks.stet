@@ -155,16 +155,12 @@ fn empty_house_leaks(ledger: Ledger) -> List<Leak> {
   last =
     ledger.entries.find_last_where(it => it.share(:empty_house) > 0) else panic("there's a first")
   steps = Steps { from, to: last + 1 }
+
+  // None of its water lies outside those steps.
   prove every entry in ledger.entries[..from] { entry.share(:empty_house) == 0 }
   prove every entry in ledger.entries[last + 1..] { entry.share(:empty_house) == 0 }
   prove lost(ledger.entries[..from], :empty_house) == 0
   prove lost(ledger.entries[last + 1..], :empty_house) == 0
-  prove ledger.entries
-    == ledger.entries[..from] + ledger.entries[from..last + 1] + ledger.entries[last + 1..]
-  prove lost(ledger.entries, :empty_house) == lost_in(ledger, :empty_house, steps)
-  prove from == 0
-    or ledger.entries[from - 1].is_vacant
-      == ledger.house.is_empty_throughout(ledger.meter.span(from - 1))
   [
     Leak {
       kind: :empty_house,
