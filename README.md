@@ -33,11 +33,14 @@ The code that recognizes fixtures and leaks is guesswork. It can only ask a ledg
 - **A change of pace makes no gap and no unmeasured time.** Over 20 equal waits in a row between running totals, of 90 minutes or less, are never gaps, whatever comes before and after. Usage has no unmeasured time if each of its waits is one of over 20 equal ones in a row. Each usual wait is just what the limits below say.
 - **A step that's unmeasured is a gap, and holds no water.** The note on them counts all of their seconds, and points to the longest.
 - **A guest's flush is never called a refill.** Refills and runaways are only in vacant steps, and a step is vacant just if every second of it is on the host's dates.
-- **The listed leaks hold all of the water that was put down to leaks, and no liter is in two of them.** Each begins at such water, those of each kind add up to its total, and the list is empty just if there's none. A leak other than a toilet's is marked as nonstop just if it holds a step of a runaway. A selection takes in just the steps that it overlaps, and names just the leaks that lost water in it.
+- **The listed leaks hold all of the water that was put down to leaks, and no liter is in two of them.** Each begins at such water, those of each kind add up to its total, and the list is empty just if there's none. A leak in the trickles' row is marked as nonstop just if it holds a step of a runaway, and no other is. A selection takes in just the steps that it overlaps, and names just the leaks that lost water in it.
 - **Two hours at a liter a minute in the empty house are a runaway,** if every step shows that rate and none is a gap. Watering may come in between, and so may ten unmeasured minutes or less at a time. Neither counts.
 - **Nothing is a runaway that the readings rule out.** It has its two hours, all vacant. Between gaps it never falls a whole step of the dial behind a liter a minute, and each gap in it is either ten unmeasured minutes or less, or is measured and has half of its average so far, allowing one step of the dial.
 - **All of a runaway's water ends up as a leak,** and none as a fixture's or unexplained, whatever is labeled.
-- **Saved lines come back the same,** through their packing and JSON, with their kind and their repeated hours. So do the dates, the schedule, the labels, the price, the zone and the form's choices.
+- **If nobody comes, all water in a vacant step is a leak,** unless it's a gap or a watering is due. The empty house gets all that no trickle, runaway or refill has, so any such water means that a leak is listed. It gets none in any other step, and none from the search by itself.
+- **Taking it that nobody comes changes no step that a guest has any part of,** nor a gap or a watering. Trickles, runaways and refills keep their water.
+- **The empty house's water is at most one leak.** It begins with the first step that holds any, and its start is marked as known just if there's a vacant step right before that.
+- **Saved lines come back the same,** through their packing and JSON, with their kind and their repeated hours. So do the dates, the schedule, the labels, the price, the box, the zone and the form's choices.
 - **A form adds and removes only the dates and waterings that were changed in it,** so another tab's are kept.
 
 The claims are in site/src/rules, detect/analysis.stet, text/statement.stet and state/saved.stet. They say nothing about a call that panics.
@@ -51,8 +54,9 @@ The proofs begin once the pasted text has been read, and end before anything is 
 - Where one stretch ends and the next begins, that each is searched as it would be by itself, that a leak across them is one leak, and the note on readings that are far apart.
 - Which pieces are refused, and that accepted ones make the same meter as one paste. The proofs would hold for a page that refused them all.
 - That the page hands the rules the right values and shows their answers, as in the headline and the table. The charts and the rounded amounts in sentences are only tested too.
+- That the page takes it that nobody comes just while the box is ticked, and that older notes open with it unticked. That the other leaks' cards then stay as they were, and that the note on water with no known reason leaves out the empty house's.
 - That the browser keeps what it's given. It may have no room.
-- That a form leaves another tab's price, currency and zone alone, and keeps the lines that it has added.
+- That a form leaves another tab's price, currency, zone and box alone, and keeps the lines that it has added.
 - How a trickle carries on across unmeasured time, and that such time counts toward no leak's rate or its having stopped.
 - That a runaway does carry on across a measured gap, or while a coarse dial waits, and that a pause too brief to put it a step behind still ends a fast one.
 - Which leak has which water where a runaway meets a trickle, the runaway's average, and whether it's still running.
@@ -62,7 +66,7 @@ That a selection lies within the readings is also checked on every call.
 
 Recognition is tested on small cases that were worked out by hand, on generated cases around the limits for gaps, refills and runaways, and on two simulations. One is the sample's, which it was tuned on. The other was written afterward, and gives each of 40 homes its own fixtures, bookings, timer and dial, read every 30 or 60 seconds. **It hasn't been tried on a real meter's data.**
 
-None of the 40 is said to leak while it's sound. Given a crack, a leaking toilet or a burst, each lists one leak of the right kind, apart from a burst that fell mostly in a gap. The leak's start is within half an hour, or says "or earlier" if it began in a gap. Its loss is within 5% of what could be seen, which leaves out gaps, and refills while guests are in. **The fixtures' totals are much rougher than the sample suggests:**
+With the box unticked, none of the 40 is said to leak while it's sound. Given a crack, a leaking toilet or a burst, each lists one leak of the right kind, apart from a burst that fell mostly in a gap. The leak's start is within half an hour, or says "or earlier" if it began in a gap. Its loss is within 5% of what could be seen, which leaves out gaps, and refills while guests are in. **The fixtures' totals are much rougher than the sample suggests:**
 
 | Error in the total | Four sample seasons, at worst | 40 sound homes, on average | At worst |
 |-|-:|-:|-:|
@@ -99,8 +103,8 @@ On a dial of liters or gallons, read every 1, 15 or 60 minutes, none of the 40 h
 - **A runaway is a leak of its own,** apart from any trickle that runs at half its average rate or less. While it runs it has the trickle's water too, and that time counts neither in the trickle's daily loss nor toward its having stopped. A faster trickle joins it, and so does a faster stretch of a slow one, as when a burst begins before the vacancy does. So does water that's never more than an hour from it, which is taken for its edge. Runaways under six hours apart are one leak, unless one runs at half the other's rate or less.
 - **"Water running nonstop"** is the title of every leak that holds a runaway, and it gives the average over all that it holds. A burst on top of a flow that's a runaway already is part of that runaway, and only raises its average. It's "still running at the last reading" if the runaway is, even across a last gap or watering. A flow that has gone on into a stay is no longer a runaway, so its card doesn't say that.
 - **A refill** is a toilet's fill on a vacant date, or a smaller top-up that keeps recurring then. It takes a labeled toilet, and at least half a liter whatever the tank's size, since less might be an ice maker. While guests are in, top-ups count as the toilet's, so that leak's total is an underestimate. A labeled machine may run two loads in the empty house within a day or so. Fills that keep coming beyond that are left for the toilet. If a dial of liters is read every few seconds, a fill falls into pieces and may not be found.
-- **"Nobody comes while it's empty"** starts unticked, and is remembered like the price. While it's ticked, all water in vacant steps is a leak, however little, and whatever is labeled. Trickles, refills and runaways keep their water, and the rest goes to the row "Empty house" in place of its fixture or Unexplained. **Gaps and scheduled watering keep their water too,** since neither is ever a leak. A step that's only partly on vacant dates isn't vacant. An ice maker or a softener counts, and so does a garden timer that isn't on the schedule.
-- **"Water used in the empty house"** is that row's one leak, however many vacancies it's in. It has no rate or forecast. It begins with the first step that holds any of it, and says "or earlier" just if the step before wasn't vacant, or there's none. The note on water that flowed for no known reason leaves it out.
+- **"Nobody comes while it's empty"** starts unticked, and is remembered like the price. While it's ticked, all water in vacant steps is a leak, however little, and whatever is labeled. Trickles, refills and runaways keep their water, and the rest goes to the row "Empty house" in place of its fixture or Unexplained. **Gaps and scheduled watering keep their water too,** since neither is ever a leak. A step that's only partly on vacant dates isn't vacant. An ice maker or a softener counts, and so does a garden timer that isn't on the schedule. So do a toilet's refills until a flush is labeled, and whatever a trickle's estimate leaves over.
+- **"Water used in the empty house"** is that row's one leak, however many vacancies it's in. It has no rate or forecast, and under 0.05 L is written exactly, so that it never reads as none. It begins with the first step that holds any of it, and says "or earlier" just if the step before wasn't vacant, or there's none. The note on water that flowed for no known reason leaves it out.
 - **Vacant dates** come one date or one stretch to a line. Two dates with only a comma or a semicolon between them could be either, so they're refused.
 - **One step of a coarse dial can count as a refill.** If the dial counts half liters or more, an ice maker that tips it three times in two days reads just as three top-ups do. That's listed as a leak of a few liters, since a miss would be worse.
 - **On a logger that writes only on change, hours of frequent uses may show as a trickle,** since no reading shows the still water between them.
