@@ -22,25 +22,42 @@ On the chart, pinch or scroll with Ctrl to zoom. The arrows, `+`, `-` and `0` mo
 
 ## Its rules, and what's proved
 
-The code that recognizes fixtures and leaks is guesswork. It can only ask a ledger to assign water, and the rules are proved of the ledger, so they hold whatever it guesses. A *step* is the time from one reading to the next.
+Recognizing fixtures and leaks is guesswork. The rules below are proved to hold whatever the page guesses. They start from the readings as the page has read them, and from the dates and the schedule that the host gave. **They don't show that every leak is found, or that one has really stopped.**
 
-- **Fixture totals plus the remainder equal the meter's difference exactly.** Between any two readings, the fixtures, leaks, gaps and unexplained water add up to that difference, to the milliliter, and none is negative. So do the table's liters as they're written, with their commas and decimals. Their costs add up to the whole cost, and each is within a cent.
-- **Usage adds up exactly.** Its meter goes from zero to the sum of all of its lines, with no more error than one rounding makes.
-- **Adding loses no line, and doubles none.** Once a piece is accepted, each line is there as often as in the saved ones or the piece, whichever has it more often, and they're of one kind. So pieces make the same lines in any order, with any overlap.
-- **Scheduled garden watering is never called a leak.** No water is put down to a leak in a step that overlaps a watering on the schedule, or the ten minutes on either side. The schedule's weekdays are the calendar's.
+A *step* is the time from one reading to the next. It's *vacant* if all of it is on the host's vacant dates, and *unmeasured* if no usage line covers it. A *runaway* is what the page calls "Water running nonstop".
+
+### Totals
+
+- **Fixture totals plus the remainder equal the meter's difference exactly.** Between any two readings, the fixtures, leaks, gaps and unexplained water add up to that difference, to the milliliter, and none is negative. The table's liters add up as they're written. The costs add up to the whole cost, and each is within a cent.
+- **Usage adds up exactly.** Its total is the sum of all of its lines, rounded just once.
+- **Adding loses no line, and doubles none.** A line that's both saved and added is kept once, so exports make the same lines in any order. Running totals and usage are never mixed. This is about lines: where usage at two paces overlaps, the same water may still be counted twice.
+
+### Watering and gaps
+
+- **Scheduled garden watering is never called a leak.** No water goes to a leak in a step that overlaps a scheduled watering, or the ten minutes on either side. That goes for a real leak's water too.
 - **The garden gets water only in those steps.** On hourly readings, that can be the whole hour's.
-- **Water used in a gap is kept in the total and assigned to no fixture,** or to any leak. The gaps are exactly those that the limits below describe, and the note on gaps counts all of their water.
-- **A change of pace makes no gap and no unmeasured time.** Over 20 equal waits in a row between running totals, of 90 minutes or less, are never gaps, whatever comes before and after. Usage has no unmeasured time if each of its waits is one of over 20 equal ones in a row. Each usual wait is just what the limits below say.
-- **A step that's unmeasured is a gap, and holds no water.** The note on them counts all of their seconds, and points to the longest.
-- **A guest's flush is never called a refill.** Refills and runaways are only in vacant steps, and a step is vacant just if every second of it is on the host's dates.
-- **The listed leaks hold all of the water that was put down to leaks, and no liter is in two of them.** Each begins at such water, those of each kind add up to its total, and the list is empty just if there's none. A leak in the trickles' row is marked as nonstop just if it holds a step of a runaway, and no other is. A selection takes in just the steps that it overlaps, and names just the leaks that lost water in it.
-- **Two hours at a liter a minute in the empty house are a runaway,** if every step shows that rate and none is a gap. Watering may come in between, and so may ten unmeasured minutes or less at a time. Neither counts.
-- **Nothing is a runaway that the readings rule out.** It has its two hours, all vacant. Between gaps it never falls a whole step of the dial behind a liter a minute, and each gap in it is either ten unmeasured minutes or less, or is measured and has half of its average so far, allowing one step of the dial.
-- **All of a runaway's water ends up as a leak,** and none as a fixture's or unexplained, whatever is labeled.
-- **If nobody comes, all water in a vacant step is a leak,** unless it's a gap or a watering is due. The empty house gets all that no trickle, runaway or refill has, so any such water means that a leak is listed. It gets none in any other step, and none from the search by itself.
-- **Taking it that nobody comes changes no step that a guest has any part of,** nor a gap or a watering. Trickles, runaways and refills keep their water.
-- **The empty house's water is at most one leak.** It begins with the first step that holds any, and its start is marked as known just if there's a vacant step right before that.
-- **Saved lines come back the same,** through their packing and JSON, with their kind and their repeated hours. So do the dates, the schedule, the labels, the price, the box, the zone and the form's choices.
+- **Water used in a gap is kept in the total and assigned to no fixture,** or to any leak. A wait is a gap just when the limits below say so, and the note on gaps counts all of their water.
+- **A steady pace makes no gap, whatever pace comes before or after it.** That's proved of over 20 equal waits in a row between running totals, of 90 minutes or less. Usage has no unmeasured time if it's all in runs of over 20 equal waits. A shorter run, or the odd wait between two paces, may still be a gap.
+- **An unmeasured step is a gap, and holds no water.** The note on them counts all of their time, and points to the longest.
+
+### Leaks
+
+- **A guest's flush is never called a refill.** Refills and runaways are only in vacant steps.
+- **The listed leaks hold all of the water that was put down to leaks, and no liter is in two of them.** So no leak is listed just if there's no such water. Each begins at some of its own water, and is marked as nonstop just if it's in the trickles' row and holds a runaway.
+- **A selection takes in just the steps that it overlaps,** and names just the leaks that lost water in them.
+- **Two hours at a liter a minute in the empty house are a runaway, if every step shows that rate and none is a gap.** The flow may also run through a watering, or through ten unmeasured minutes at a time, but neither counts toward its two hours.
+- **Nothing is a runaway that the readings rule out.** It has its two vacant hours, and between gaps it never falls behind a liter a minute by the smallest amount that the dial counts. It crosses a gap only if that's ten unmeasured minutes or less, or if the meter moved by half of the runaway's average, allowing for that same amount.
+- **All of a runaway's water ends up as a leak,** whatever is labeled.
+
+### With "Nobody comes while it's empty" ticked
+
+- **All water in a vacant step is a leak, unless the step is a gap or a watering is due.** Trickles, runaways and refills keep their water, and "Empty house" gets the rest. It gets none in any other step, and none with the box unticked.
+- **The box changes nothing in a step that guests have any part of,** nor in a gap or a watering.
+- **The empty house's water is at most one leak,** which begins with the first step that holds any. It says "or earlier" just if no vacant step comes right before that. So it doesn't say so after a vacant gap or watering, though the water may have begun there.
+
+### Saving
+
+- **What's saved comes back the same:** the lines, with their kind and their repeated hours, and the dates, schedule, labels, price, box, zone and the form's choices.
 - **A form adds and removes only the dates and waterings that were changed in it,** so another tab's are kept.
 
 The claims are in site/src/rules, detect/analysis.stet, text/statement.stet and state/saved.stet. They say nothing about a call that panics.
@@ -60,9 +77,10 @@ The proofs begin once the pasted text has been read, and end before anything is 
 - How a trickle carries on across unmeasured time, and that such time counts toward no leak's rate or its having stopped.
 - That a runaway does carry on across a measured gap, or while a coarse dial waits, and that a pause too brief to put it a step behind still ends a fast one.
 - Which leak has which water where a runaway meets a trickle, the runaway's average, and whether it's still running.
+- What a card says of a trickle, a runaway or refills: that its start is the earliest of its water, its "or earlier", its rate and forecast, and whether it has stopped.
 - Recognizing fixtures, refills and every trickle but a runaway. The proofs would hold for a page that found none of them.
 
-That a selection lies within the readings is also checked on every call.
+That a selection lies within the readings is also checked on every call. REVIEWS.md lists bugs that have been found in the tested parts.
 
 Recognition is tested on small cases that were worked out by hand, on generated cases around the limits for gaps, refills and runaways, and on two simulations. One is the sample's, which it was tuned on. The other was written afterward, and gives each of 40 homes its own fixtures, bookings, timer and dial, read every 30 or 60 seconds. **It hasn't been tried on a real meter's data.**
 
