@@ -41,3 +41,63 @@ These look deliberate, and README.md gives most of them. I tried each, and each 
 - **"At last look" is two days' average.** A trickle of 0.1 L a minute that becomes 20.1 at 19:00 on June 3, with guests in, is "A steady trickle" that loses 3,144 L a day. At the last reading it's losing 28,944. README.md says only that such a flow is no runaway.
 - **A burst on the night that the clocks skip may not be listed.** In America/Los_Angeles, with March 8 vacant, 8 L a minute for 3½ hours from 00:15 gets "No leak found so far", and the note on water with no known reason. Ticking the box lists it.
 - **Readings that didn't fit are gone after a reload.** The only warning is "Your changes couldn't be saved on this device".
+
+## 2027-01-08, a second review, at 22f562f
+
+I looked where the first review didn't: two faults at once, leaks that get worse, quick refills on slow readings, night watering, converted and mixed dials, a drifting clock, several files or pastes, other encodings and headings, odd prices and vacant dates, and how long **Find one** takes. I used test tabs, and timed the built site in Chromium. I also tried the proved rules at a watering that crosses Sunday midnight, at a runaway's exact limits, and at the lowest and highest prices. I saw no panic, no table that didn't add up, and no proved rule broken. All inputs were made up. The code hasn't changed since the first review, so its findings stand.
+
+Cases have the same defaults as above.
+
+### Bugs, worst first
+
+**1. A burst that's still running is said to have stopped when the guests arrive.**
+- *Input:* hourly readings to June 3 18:00, with June 2 vacant. 0.05 L flows every minute, and another 8 L a minute from 20:00 on June 2 to the end.
+- *Right answer:* it hasn't stopped, and has lost about 10,600 L, as the page says if it's read every 1 or 5 minutes, or without the small trickle. Every hour to the last shows 483 L. README.md says only that such a card leaves out "still running".
+- *What it did:* "Water running nonstop", 1,932 L, "It stopped after Wed Jun 3, 00:00". The plumber's note says so too. The other 8,640 L is Unexplained, and no note mentions it. Quarter-hour readings do the same, even if they end at 06:00.
+
+**2. Giving the garden's night schedule erases a leak of 720 L a day.**
+- *Input:* hourly readings to June 15 00:00. 0.5 L flows every minute, and the garden gets 20 L a minute for 10 minutes at 02:00 and at 04:00 each day. The page lists a steady trickle. Then add those two watering times.
+- *Right answer:* the trickle stays, with the 8,400 L that's outside the watering's steps. It shows in 20 unbroken hours each day, and README.md asks for about six.
+- *What it did:* "No leak found so far", with Unexplained 8,400.0 and no note about that water. One watering from 02:00 to 04:00 does the same. With that one at 06:00, the trickle is listed.
+
+**3. A toilet that leaks faster is said to have stopped, or isn't listed.**
+- *Input:* quarter-hour readings to June 7 00:00, with June 2 to 6 vacant. A 6 L flush at 07:00 on June 1 is labeled by **Find one**. A 6 L fill comes every two hours from June 2 00:00, and every 20 minutes from June 4 00:00.
+- *Right answer:* a leak of 1,440 L that hasn't stopped. README.md says that a toilet's fill on a vacant date is a refill, and it now leaks six times as fast.
+- *What it did:* 144 L, and "It stopped after Wed Jun 3, 22:15". The other 1,296 L gets only the note on water with no known reason.
+- With June 2 and 3 vacant and a fill every 20 minutes on both, 864 L gets "No leak found so far". The same water is listed if it's read each minute, or each hour. Nor is a fill every 6 minutes listed on five-minute readings (2,880 L), or one every 75 on hourly readings.
+
+**4. A coarse dial's trickle vanishes if its figures are rounded, or one reading is finer.**
+- *Input:* 0.5 L flows every minute, and nothing else. The dial counts whole gallons, and the logger writes them as liters with one decimal: 0.0, 3.8, 7.6, 11.4, 15.1 and so on.
+- *Right answer:* a steady trickle of about 720 L a day, as the page finds if they're written with two decimals. That's 190 of the dial's steps a day, and README.md warns only of under twelve.
+- *What it did:* "No leak found so far", with Unexplained 2,157.7. There's no note about that water, or about the dial.
+- On a dial of 10 L, the same trickle is listed. Add the one line `2026-06-04 00:01,2160.4`, as if read off the meter by hand, and the leak and the note on the dial are both gone. README.md says how the step is guessed, but not that this can follow.
+
+**5. A slow drip hides a leaking toilet, and every fixture from Find one.**
+- *Input:* June 2 and 3 are vacant. A flush of 4 L and then 2 L at 07:00 on June 1 is labeled, and a 2 L top-up comes every half hour from June 2 00:00. The page lists 96 refills, 192 L. Now 0.01 L also flows every minute, as in the ticket's case 3.
+- *Right answer:* the same 96 refills. README.md says that a top-up that keeps recurring on vacant dates is one, and each is 200 times the drip.
+- *What it did:* "No leak found so far", with only the note on water with no known reason. That's so whether the flush was labeled beforehand, or by dragging on these readings.
+- With 0.005 L a minute added to the sample's first 23 days, **Find one** offers nothing for any of the five fixtures. Without it, it offers all five.
+
+**6. Of two exports given together, one is dropped without a word.**
+- *Input:* a.csv has June 1's minutes, with totals from 0 to 1,439. b.csv has June 2's, all 1,440. Drop both on the form at once.
+- *Right answer:* both are read, and June 1's trickle of 1,440 L is listed, or else the form says that it takes one file at a time.
+- *What it did:* it read only b.csv, and said "No leak found so far". The preview's count and dates are the only sign. With **Replace them** chosen, a saved June 1 is lost.
+- Pasting June 1 and then the next day's minutes keeps both. Pasting June 1 and then the next week's discards June 1 from the field.
+
+**7. Find one freezes the page for up to two minutes in a home with a leaking toilet.**
+- *Input:* 90 days of minutes on a dial of 0.1 L. A 3.5 L top-up takes 35 seconds, at random waits of 5.6 to 10.4 minutes. Each day also has, at random waking times, 3 showers of 40 to 100 L, 15 flushes of 6 L, 20 taps of 0.5 to 3 L, and a dishwasher with four fills of 3.6 L. Press **Find one** for the dishwasher.
+- *Right answer:* a second or so. It takes 0.4 s without the top-ups, and **Look for leaks** takes under 1 s with them.
+- *What it did:* three such seasons took 86, 87 and 114 s on the built site, and 30 days took 30 s. Top-ups alone, at whole minutes, took only 4 to 5 s.
+
+**8. An hourly logger that's a second fast misses a ten-hour trickle.**
+- *Input:* 73 readings that are 3,599 seconds apart, from June 1 00:00, with June 2 vacant. The 2nd wait has 0.1 L, and the 31st to the 40th have 30 L each.
+- *Right answer:* a trickle of 300 L, as the page finds at 3,600 or 3,601 seconds. README.md asks for about six hours.
+- *What it did:* "No leak found so far", with only the note on water with no known reason.
+
+### For the owner to decide
+
+- **A second export with its columns in another order is misread.** As usage, paste two hourly lines of 30 L costing 0.2 under `time,usage,cost`, and then two more under `time,cost,usage`. The total is 60.4 L and not 120, and the second heading is only "1 skipped line".
+- **Two meters in one export aren't noticed where their lines agree.** Two hours of 30 L each from `house` and from `garden` make 60 L, not 120.
+- **A range of times is taken for a zone.** Usage at `00:00-01:00`, `01:00-02:00` and `02:00-03:00` is accepted as "2 hours apart", from 01:00 to 07:00. The form does say that times were moved.
+- **An unfinished stretch of vacant dates is one day.** `2026-06-02 to` is saved as June 2 alone, so a host who means "from then on" has the rest searched as if guests were in.
+- **A CSV in Windows' encoding is refused if its heading has "m³".** The form says "Save it as CSV", which it already is.
