@@ -1,0 +1,65 @@
+// A leak that's still running is listed, and its card doesn't say that it has stopped.
+import test_tabs { BrowserTab, css, open_tab }
+import ./helpers { minutes_with }
+import ./page_helpers { liters, minute_lines, paste }
+
+with test_tabs
+
+const one_day = 1440
+
+// Milliliters a minute, from so many minutes after the start of June.
+type Use = (Int, List<Int>)
+
+fn flow(from: Int, to: Int, rate: Int) -> Use { (from, List.filled(to - from, rate)) }
+
+// The running total at each minute. A tenth of a liter flows just after 01:00 on June 1.
+fn totals(uses: [Use], minutes: Size) -> List<Int> {
+  var so_far: List<Int> = [0]
+  for i, volume in minutes_with(minutes, uses + [(60, [100])]) { so_far.push(so_far[i] + volume) }
+  so_far
+}
+
+fn open_read_each(apart: Int, shown: [Int], vacant: Str = "") -> BrowserTab {
+  lines = List
+    .filled_by(shown.size, i => i)
+    .filter(it => it % apart == 0)
+    .map(at => minute_lines(at, at + 1, _ => "{shown[at] / 1000}.{(shown[at] % 1000).zero_pad(3)}"))
+  tab = open_tab("/")
+  paste(tab, lines.join(""), vacant: vacant)
+  tab
+}
+
+fn cards(tab: BrowserTab) -> List<Text> { tab.texts(css(".suspect :is(h2, strong, p)")) }
+
+// The readings end at 18:00 on June 3, and the burst begins at 20:00 on June 2, which is vacant.
+fn open_with_burst(apart: Int, ends: Int) -> BrowserTab {
+  uses = [flow(0, 66 * 60, 50), flow(44 * 60, ends, 8000)]
+  open_read_each(apart, totals(uses, 66 * 60), vacant: "2026-06-02")
+}
+
+test "a burst on a small trickle goes on when the guests arrive" {
+  tab = open_with_burst(each(60, 15), 66 * 60)
+  expect cards(tab) == [
+    "A steady trickle",
+    "132 L · $0.86",
+    "Began Mon Jun 1, 00:00 or earlier. At last look it lost 72.1 L a day. At that rate, 30 more days cost $14.05.",
+    "Water running nonstop",
+    "10,626 L · $69.07",
+    "Began Tue Jun 2, 20:00. It averaged 8.1 L a minute. At last look it lost 11,592 L a day. At that rate, 30 more days cost $2,260.44.",
+  ]
+  expect liters(tab) == ["Steady trickle | 10,758.1", "Unexplained | 0.0", "Total | 10,758.1 L"]
+  tab.click("Copy a note for the plumber")
+  note = tab.copied() else ""
+  expect note.contains("Water running nonstop (10,626 L") and not note.contains("stopped")
+}
+
+test "a burst that ends as the guests arrive has stopped, and the trickle hasn't" {
+  expect cards(open_with_burst(each(60, 15), 2 * one_day)) == [
+    "A steady trickle",
+    "186 L · $1.21",
+    "Began Mon Jun 1, 00:00 or earlier. At last look it lost 72.0 L a day. At that rate, 30 more days cost $14.04.",
+    "Water running nonstop",
+    "1,932 L · $12.56",
+    "Began Tue Jun 2, 20:00. It averaged 8.1 L a minute. It stopped after Wed Jun 3, 00:00.",
+  ]
+}
