@@ -76,7 +76,7 @@ The proofs begin once the pasted text has been read, and end before anything is 
 - That a form leaves another tab's price, currency, zone and box alone, and keeps the lines that it has added.
 - How a trickle carries on across unmeasured time, and that such time counts toward no leak's rate or its having stopped.
 - That a runaway does carry on across a measured gap, or while a coarse dial waits, and that a pause too brief to put it a step behind still ends a fast one.
-- Which leak has which water where a runaway meets a trickle, the runaway's average, and whether it's still running.
+- Which leak has which water where a runaway meets a trickle, the runaway's average, how far it goes on into a stay, and whether it's still running.
 - What a card says of a trickle, a runaway or refills: that its start is the earliest of its water, its "or earlier", its rate and forecast, and whether it has stopped.
 - Recognizing fixtures, refills and every trickle but a runaway. The proofs would hold for a page that found none of them.
 
@@ -120,6 +120,7 @@ On a dial of liters or gallons, read every 1, 15 or 60 minutes, none of the 40 h
 - **A runaway** is water that runs on vacant dates without a pause, at a liter a minute or more, for two hours or more. It needs no label, and shares the trickles' row in the table. Gaps and scheduled watering keep their water, and don't count toward the two hours. It carries on across a watering if the water doesn't pause, and across a gap as a trickle does, going by its average rate so far. A pause has to be one that the readings can show, so a coarse dial's wait for its next step isn't one, and on hourly readings two hours of 60 liters each are enough. Refills on top of it are told apart only once it has lasted long enough to be a trickle anyway. If its rate swings by a fifth from minute to minute, the peaks then pass for refills.
 - **A runaway is a leak of its own,** apart from any trickle that runs at half its average rate or less. While it runs it has the trickle's water too, and that time counts neither in the trickle's daily loss nor toward its having stopped. A faster trickle joins it, and so does a faster stretch of a slow one, as when a burst begins before the vacancy does. So does water that's never more than an hour from it, which is taken for its edge. Runaways under six hours apart are one leak, unless one runs at half the other's rate or less.
 - **"Water running nonstop"** is the title of every leak that holds a runaway, and it gives the average over all that it holds. A burst on top of a flow that's a runaway already is part of that runaway, and only raises its average. It's "still running at the last reading" if the runaway is, even across a last gap or watering. A flow that has gone on into a stay is no longer a runaway, so its card doesn't say that.
+- **A burst goes on into a stay for as long as every step still shows its rate.** That takes over half of its average, or of its last hours' rate if it had slowed. It crosses gaps, watering and a coarse dial's waits as a runaway does. It's given no more than about its last rate, so what guests use on top is still theirs.
 - **A refill** is a toilet's fill on a vacant date, or a smaller top-up that keeps recurring then. It takes a labeled toilet, and at least half a liter whatever the tank's size, since less might be an ice maker. While guests are in, top-ups count as the toilet's, so that leak's total is an underestimate. A labeled machine may run two loads in the empty house within a day or so. Fills that keep coming beyond that are left for the toilet. If a dial of liters is read every few seconds, a fill falls into pieces and may not be found.
 - **"Nobody comes while it's empty"** starts unticked, and is remembered like the price. While it's ticked, all water in vacant steps is a leak, however little, and whatever is labeled. Trickles, refills and runaways keep their water, and the rest goes to the row "Empty house" in place of its fixture or Unexplained. **Gaps and scheduled watering keep their water too,** since neither is ever a leak. A step that's only partly on vacant dates isn't vacant. An ice maker or a softener counts, and so does a garden timer that isn't on the schedule. So do a toilet's refills until a flush is labeled, and whatever a trickle's estimate leaves over.
 - **"Water used in the empty house"** is that row's one leak, however many vacancies it's in. It has no rate or forecast, and under 0.05 L is written exactly, so that it never reads as none. It begins with the first step that holds any of it, and says "or earlier" just if the step before wasn't vacant, or there's none. The note on water that flowed for no known reason leaves it out.

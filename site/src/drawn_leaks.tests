@@ -56,9 +56,11 @@ test "a burst that runs into a stay keeps its water until it's mended, and only 
       bursts = found.filter(it => it.nonstop is not none)
       expect bursts.map(it => it.has_stopped) == [is_mended]
 
-      // Its first and last steps may be missed, and it may take a guest's shower.
+      // Its first and last steps may be missed, and it may take a guest's shower. A drip that's too
+      // slow for a trickle may pass for its edge, for up to an hour.
+      edge = if 0 < 60 * slow < max(1000, dial_tick) { 60 } else { 10 }
       (burst, minutes) = (bursts[0], min(ends, last) - begins)
-      expect (minutes_to_end(burst) - min(ends, last)).abs() <= apart + 10
+      expect (minutes_to_end(burst) - min(ends, last)).abs() <= apart + edge
       expect (burst.volume - minutes * rate).abs() <= (apart + 10) * rate + 130_000
     }
   }

@@ -1,8 +1,9 @@
 // Finds steady trickles: water that goes on flowing, hour after hour, underneath everything else.
 import ../rules/clock { day, hour, since_midnight }
+import ../rules/layers { latest_pace, onward_pace }
 import ../rules/ledger { Ledger }
 import ../rules/meter { Meter, Pace, Steps }
-import ../rules/runaways { is_fast_enough }
+import ../rules/runaways { Runaway, is_fast_enough }
 import ./flow { rate_of, volume_at }
 
 const slowest_rate = rate_of(1000, hour)
@@ -192,7 +193,9 @@ fn is_beside_use(ledger: Ledger, step: Int, rate: F64) -> Bool {
 
 // A meter moves in ticks, so an even flow gives steps that differ by one.
 fn is_only_trickle(ledger: Ledger, step: Int, rate: F64) -> Bool {
-  ledger.unexplained(step) <= volume_at(rate * 1.15, ledger.meter.seconds(step)) + ledger.meter.tick
+  meter = ledger.meter
+  ledger.entries[step].is_gap
+    or meter.volume(step) <= volume_at(rate * 1.15, meter.seconds(step)) + meter.tick
 }
 
 // A trickle's ends are found by following it outward from its inner hours.
@@ -234,14 +237,15 @@ fn follow(edit ledger: Ledger, steps: [Int], rate: F64) {
   }
 }
 
+// The rate includes whatever has been put down to a trickle in this step already.
 fn assign_step(edit ledger: Ledger, step: Int, rate: F64) {
   volume = if is_only_trickle(ledger, step, rate) {
-    ledger.unexplained(step)
+    ledger.meter.volume(step)
   } else {
     ledger.meter.rounded(volume_at(rate, ledger.meter.seconds(step)))
   }
 
-  ledger.assign(step, :trickle, volume)
+  ledger.assign(step, :trickle, volume - ledger.entries[step].share(:trickle))
 }
 
 // A runaway counts as a trickle. Where a steady trickle accounts for it already, what's on top is
@@ -253,6 +257,47 @@ pub fn assign_runaways(edit ledger: Ledger) {
       ledger.assign(step, :trickle, ledger.unexplained(step))
     }
   }
+
+  for runaway in ledger.runaways.filter(it => it.ending == :guests) {
+    follow_into_stay(edit ledger, runaway)
+  }
+}
+
+// A burst doesn't stop because guests come. It may run there too briefly to be a trickle, or pass
+// for a peak on top of a slower one.
+fn follow_into_stay(edit ledger: Ledger, runaway: Runaway) {
+  (pace, latest) = (onward_pace(ledger, runaway), latest_pace(ledger, runaway))
+  steps = steps_showing(ledger, runaway.steps.to, pace)
+  if steps.is_empty() { return }
+
+  // What the guests use on top is theirs, so the burst is taken to run no faster than it did.
+  usual = flow.median(steps.map(step => rate_over(ledger.meter, [step])))
+  rate = min(usual, rate_of(latest.volume, latest.seconds))
+  for step in steps {
+    (had, seconds) = (ledger.entries[step].share(:trickle), ledger.meter.seconds(step))
+    if 2 * had <= pace.volume_in(seconds) { assign_step(edit ledger, step, rate) }
+  }
+}
+
+// The steps from here on that hold over half of a flow's water, until it pauses or is a runaway
+// again.
+fn steps_showing(ledger: Ledger, from: Int, pace: Pace) -> List<Int> {
+  meter = ledger.meter
+  var steps = List<Int>(), waited = 0
+  for step in from..ledger.entries.size {
+    if ledger.entries[step].is_runaway { break }
+    if ledger.entries[step].is_gap {
+      if not meter.may_flow_through(step, pace) { break }
+    } else if 2 * meter.volume(step) > pace.volume_in(meter.seconds(step)) {
+      steps.push(step)
+      waited = 0
+    } else {
+      waited += meter.seconds(step)
+      if waited > meter.longest_wait(pace) { break }
+    }
+  }
+
+  steps
 }
 
 // Takes what was left of the runaways, once the refills have been found.

@@ -4,6 +4,7 @@
 import ./clock { hour }
 import ./ledger { Ledger }
 import ./meter { Meter, Pace, Steps }
+import ./runaways { Runaway }
 
 // A flow that isn't seen for this long has stopped.
 pub const longest_pause = 6 * hour
@@ -22,7 +23,26 @@ pub fn runaway_pace(ledger: Ledger, parts: [Steps]) -> Pace {
   pace
 }
 
-data Flow { steps: Steps, pace: Pace }
+// Its last hour may hold only its edge, so this is the faster of its last two.
+pub fn latest_pace(ledger: Ledger, runaway: Runaway) -> Pace {
+  (last, _) = ledger.meter.hours_beside(Steps { from: runaway.steps.to, to: runaway.steps.to })
+  (earlier, _) = ledger.meter.hours_beside(last)
+  [last, earlier]
+      .map(it => runaway_pace(ledger, [it]))
+      .filter(it => it.seconds > 0)
+      .max_by(it => it.volume_in(hour))
+    else panic("a runaway ends with a step of its own")
+}
+
+// The pace that the water after a runaway is compared with. It's the average, unless the runaway
+// had slowed by the time that guests came.
+pub fn onward_pace(ledger: Ledger, runaway: Runaway) -> Pace {
+  (average, latest) = (runaway_pace(ledger, [runaway.steps]), latest_pace(ledger, runaway))
+  has_slowed = latest.volume_in(hour) < average.volume_in(hour)
+  if runaway.ending == :guests and has_slowed { latest } else { average }
+}
+
+data Flow { steps: Steps, pace: Pace, onward: Pace }
 
 // This is positive just if the water ran at over half of the flow's rate, and adds up over steps.
 fn Flow.lead_of(self, volume: Int, seconds: Int) -> i128 {
@@ -35,13 +55,18 @@ pub fn layers_of(ledger: Ledger) -> List<Int> {
   var layers = List.filled(ledger.entries.size, 0)
   if ledger.runaways.is_empty() { return layers }
   flows = ledger.runaways
-    .map(it => Flow { steps: it.steps, pace: runaway_pace(ledger, [it.steps]) })
+    .map(it => Flow {
+      steps: it.steps,
+      pace: runaway_pace(ledger, [it.steps]),
+      onward: onward_pace(ledger, it),
+    })
     .sorted_by(it => it.pace.volume * hour / it.pace.seconds)
 
   for i, flow in reverse flows {
     if layers[flow.steps.from] > 0 { continue }
     layers[flow.steps.from..flow.steps.to].fill(i + 1)
-    for direction in [-1, 1] { spread(ledger, edit layers, flows, flow, direction) }
+    spread(ledger, edit layers, flows, flow, -1)
+    spread(ledger, edit layers, flows, Flow { ..flow, pace: flow.onward }, 1)
   }
 
   for steps in trickles_left(ledger, layers) { join_if_edges(ledger, edit layers, steps) }

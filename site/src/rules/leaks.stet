@@ -375,7 +375,7 @@ fn nonstop_in(ledger: Ledger, parts: [Steps]) -> Nonstop? {
   Nonstop {
     pace: runaway_pace(ledger, parts),
     is_still_running: ledger.runaways.last() is some(last)
-      and last.is_unbroken
+      and last.ending == :last_reading
       and parts.any(part => part.has(last.steps.to - 1)),
   }
 }

@@ -34,6 +34,8 @@ pub fn Steps.has(self, step: Int) -> Bool { @from <= step < @to }
 // A flow of this many milliliters in this many seconds.
 pub data Pace { volume: Int, seconds: Int }
 
+pub fn Pace.volume_in(self, seconds: Int) -> Int { @volume * seconds / @seconds }
+
 // Steps that are read at one pace, and the median of their waits.
 pub data Stretch { steps: Steps, spacing: Int }
 
@@ -393,6 +395,9 @@ pub fn Meter.keeps_up(self, steps: Steps, pace: Pace) -> Bool {
 pub fn Meter.may_flow_through(self, gap: Int, pace: Pace) -> Bool {
   if @is_unmeasured(gap) { not @is_blackout(gap) } else { @keeps_up(Steps.one(gap), pace) }
 }
+
+// A coarse dial stands still between its ticks. This is the longest that a flow lets it.
+pub fn Meter.longest_wait(self, pace: Pace) -> Int { 2 * @tick * pace.seconds / pace.volume }
 
 // The steps that overlap a span, which may be none.
 pub fn Meter.steps_in(self, span: Span) -> Steps {

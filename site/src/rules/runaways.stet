@@ -15,8 +15,10 @@ pub fn is_fast_enough(volume: Int, seconds: Int) -> Bool { volume >= due_in(seco
 
 fn due_in(seconds: Int) -> Int { slowest.volume * seconds / slowest.seconds }
 
-// It `is_unbroken` if nothing between its steps and the last reading shows it to have ended.
-pub data Runaway { steps: Steps, is_unbroken: Bool }
+// What a runaway runs into. Only a `pause` shows that its water stopped flowing.
+pub type Ending = pause | guests | last_reading
+
+pub data Runaway { steps: Steps, ending: Ending }
 
 // The steps that belong to a runaway, and the runaways. One may reach across gaps and watering, but
 // their steps are no part of it.
@@ -42,11 +44,11 @@ pub fn find_runaways(meter: Meter, entries: [Entry]) -> (List<Int>, List<Runaway
       continue
     }
 
-    (to, is_unbroken) = end_of_flow(meter, entries, from)
+    (to, ending) = end_of_flow(meter, entries, from)
     (counted, seconds) = counted_in(meter, entries, Steps { from, to })
     if seconds >= shortest {
       steps.append(counted)
-      runaways.push(Runaway { steps: Steps { from, to }, is_unbroken })
+      runaways.push(Runaway { steps: Steps { from, to }, ending })
     } else {
       prove every flow: Steps {
         every step in from..to {
@@ -126,12 +128,11 @@ fn counted_in(meter: Meter, entries: [Entry], flow: Steps) -> (List<Int>, Int) {
 
 fn may_count(entry: Entry) -> Bool { entry.is_vacant and entry.permits(:trickle) }
 
-// Follows a flow until it pauses or guests come. It ends with the last fast step that counts. The
-// Bool is true if the readings ran out first.
+// Follows a flow until it pauses or guests come. It ends with the last fast step that counts.
 //
 // A coarse dial stands still between its ticks. So slow steps are a pause only once they leave it a
 // whole tick behind the slowest runaway, or fail to keep up with the least that this one can be.
-fn end_of_flow(meter: Meter, entries: [Entry], from: Int) -> (Int, Bool) {
+fn end_of_flow(meter: Meter, entries: [Entry], from: Int) -> (Int, Ending) {
   proved require are_read_from(meter, entries)
   spec season = facts_of(meter, entries)
   proved require 0 <= from < entries.size and counts(season[from]) and is_running(season[from])
@@ -162,9 +163,9 @@ fn end_of_flow(meter: Meter, entries: [Entry], from: Int) -> (Int, Bool) {
 
     (entry, seconds) = (entries[step], meter.seconds(step))
     proof if not is_running(season[step]) { a_flow_may_end(season, to, step) }
-    if not entry.is_vacant { return (to, false) }
+    if not entry.is_vacant { return (to, :guests) }
     if entry.is_gap {
-      if not meter.may_flow_through(step, pace) { return (to, false) }
+      if not meter.may_flow_through(step, pace) { return (to, :pause) }
 
       // A tick may have come unmeasured. That can't excuse a dial that stays still time after time.
       if not meter.is_unmeasured(step) or to > last_gap { behind = 0 }
@@ -183,12 +184,12 @@ fn end_of_flow(meter: Meter, entries: [Entry], from: Int) -> (Int, Bool) {
     } else {
       slow_steps = Steps { from: slow_from, to: step + 1 }
       least = Pace { ..pace, volume: pace.volume - meter.tick }
-      if behind >= meter.tick or not meter.keeps_up(slow_steps, least) { return (to, false) }
+      if behind >= meter.tick or not meter.keeps_up(slow_steps, least) { return (to, :pause) }
     }
   }
 
   proof a_flow_may_end(season, to, entries.size)
-  (to, true)
+  (to, :last_reading)
 }
 
 // Nothing that runs and counts is left between a flow's end and the step that stopped it.
