@@ -63,3 +63,39 @@ test "a burst that ends as the guests arrive has stopped, and the trickle hasn't
     "Began Tue Jun 2, 20:00. It averaged 8.1 L a minute. It stopped after Wed Jun 3, 00:00.",
   ]
 }
+
+const two_weeks = 14 * one_day
+
+// Two weeks of hourly readings, in which the garden is watered from 02:00 to 04:00 each day.
+fn open_with_night_watering(uses: [Use]) -> BrowserTab {
+  watered = List.filled_by(14, date => flow(date * one_day + 120, date * one_day + 240, 2000))
+  tab = open_read_each(60, totals(watered + uses, two_weeks))
+  tab.click("House and price")
+  tab.click("Add a watering time")
+  tab.type("Starts at", "02:00")
+  tab.type("Minutes", "120")
+  tab.click("Save")
+  tab
+}
+
+test "a trickle stays once the garden's night schedule is given" {
+  tab = open_with_night_watering([flow(0, two_weeks, 500)])
+  expect cards(tab) == [
+    "A steady trickle",
+    "8,400 L · $54.60",
+    "Began Mon Jun 1, 00:00 or earlier. At last look it lost 720 L a day. At that rate, 30 more days cost $140.40.",
+  ]
+  expect liters(tab) == [
+    "Steady trickle | 8,400.0",
+    "Garden watering | 5,040.1",
+    "Unexplained | 0.0",
+    "Total | 13,440.1 L",
+  ]
+}
+
+test "guests who use water in every waking hour are no trickle, though the night is watered" {
+  hours = List.filled_by(14 * 24, i => i).filter(it => it % 24 >= 6)
+  tab = open_with_night_watering(hours.map(it => flow(60 * it + 30, 60 * it + 31, 30_000)))
+  expect cards(tab) == []
+  expect liters(tab) == ["Garden watering | 3,360.1", "Unexplained | 7,560.0", "Total | 10,920.1 L"]
+}
