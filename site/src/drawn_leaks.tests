@@ -83,3 +83,70 @@ test "a burst that has slowed, or a gap or a watering in the stay, doesn't make 
   // The gap keeps two hours of it, and the watering one.
   expect found[1].volume == 540 * (first_rate + 100) + 18 * 60 * 8100
 }
+
+// The minutes between two others that the meter reads outside any watering.
+fn minutes_unwatered(meter: Meter, house: House, from: Int, to: Int) -> Int {
+  List
+    .filled_by(meter.step_count(), step => meter.span(step))
+    .filter(span => not house.is_watering(span))
+    .sum(span => {
+      (start, end) =
+        ((span.start - at("06-01 00:00")) / minute, (span.end - at("06-01 00:00")) / minute)
+      max(0, min(end, to) - max(start, from))
+    })
+}
+
+test "two days of steady water are a trickle, wherever the watering falls" (
+  speed: Percent,
+  delay: Percent,
+  timer: Percent,
+  length: Percent,
+  is_mended: Bool,
+) {
+  set_time_limit(120s)
+  (rate, begins) = (200 + 7 * speed, 120 + 15 * delay)
+  last = if is_mended { 5 * one_day } else { (begins + 2 * one_day).ceil_div(60) * 60 }
+  ends = if is_mended { begins + 2 * one_day } else { last }
+  volumes = minutes_with(last, [drip, flow(begins, ends, rate)])
+
+  // The second program covers the whole night, whatever the first does.
+  drawn = watering("MTWTFSS", 14 * timer, 1 + 4 * length)
+  for waterings in [[drawn, drawn], [drawn, watering("MTWTFSS", 60, 240)]] {
+    for (apart, dial_tick) in [(60, 100), (15, 100), (1, 100), (60, 3785), (1, 3785)] {
+      (meter, house) = (roughened(meter_moving(volumes), apart, dial_tick), House { waterings })
+      found = leaks_in(meter, house)
+      expect found.map(it => it.has_stopped) == [is_mended]
+
+      // Each watering may cost it a step of the dial.
+      poured = rate * minutes_unwatered(meter, house, begins, ends)
+      expect (found[0].volume - poured).abs() <= poured / 50 + 6 * dial_tick
+    }
+  }
+}
+
+const watered_nightly = House { waterings: [watering("MTWTFSS", 120, 120)] }
+
+test "a reading that's missing each day doesn't let the watering hide a trickle" {
+  meter = meter_read_at(
+    minutes_with(4 * one_day, [drip, flow(0, 4 * one_day, 500)]),
+    it => it % 60 == 0 and it % one_day != 720,
+  )
+  expect leaks_in(meter, watered_nightly).map(it => (it.volume, it.has_stopped))
+    == [(4 * 18 * 30_000, false)]
+}
+
+test "busy hours around a watered night are no trickle, unless they go on for two days" {
+  hours = each(20, 30, 47)
+  volumes = minutes_with(4 * one_day, [drip, flow(12 * 60, (12 + hours) * 60, 500)])
+  expect leaks_in(roughened(meter_moving(volumes), 60, 100), watered_nightly) == []
+}
+
+test "nor are busy days, if the logger is down each night or the garden is watered for days" {
+  volumes = List.filled_by(7 * one_day, i => if i % one_day >= 6 * 60 { 500 } else { 20 })
+  by_day = meter_read_at(volumes, it => it % 60 == 0 and not (0 < it % one_day < 7 * 60))
+  expect leaks_in(by_day, watered_nightly) == []
+
+  evening = minutes_with(7 * one_day, [drip, flow(15 * 60, one_day, 500)])
+  long_watering = House { waterings: [watering("-TW----", 10, 1440)] }
+  expect leaks_in(roughened(meter_moving(evening), 60, 100), long_watering) == []
+}
