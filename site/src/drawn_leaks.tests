@@ -56,14 +56,20 @@ test "a burst that runs into a stay keeps its water until it's mended, and only 
       bursts = found.filter(it => it.nonstop is not none)
       expect bursts.map(it => it.has_stopped) == [is_mended]
 
-      // Its first and last steps may be missed, and it may take a guest's shower. A drip that's too
-      // slow for a trickle may pass for its edge, for up to an hour.
-      edge = if 0 < 60 * slow < max(1000, dial_tick) { 60 } else { 10 }
+      // Its first and last steps may be missed, and it may take a guest's shower in the next. For
+      // up to an hour, a coarse dial's tick or a drip that's no trickle may pass for its edge.
+      edge = if dial_tick > 100 or 0 < 60 * slow < 1000 { 60 } else { 10 }
       (burst, minutes) = (bursts[0], min(ends, last) - begins)
-      expect (minutes_to_end(burst) - min(ends, last)).abs() <= apart + edge
+      expect (minutes_to_end(burst) - min(ends, last)).abs() <= 2 * apart + edge
       expect (burst.volume - minutes * rate).abs() <= (apart + 10) * rate + 130_000
     }
   }
+}
+
+test "a burst keeps all of its water in a stay, though its first half hour sets a trickle's rate" {
+  volumes = minutes_with(3720, [drip, flow(0, 3720, 50), flow(2250, 3720, 2150)])
+  found = leaks_in(roughened(meter_moving(volumes), 60, 100), empty_tuesday)
+  expect found.map(it => it.volume) == [111_100, 3_235_500]
 }
 
 test "a burst that has slowed, or a gap or a watering in the stay, doesn't make it stop" {

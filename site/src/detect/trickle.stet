@@ -10,6 +10,9 @@ const slowest_rate = rate_of(1000, hour)
 const fewest_hours = 6
 const fewest_telling_hours = 4
 
+// A steady flow may run this much faster in one step than in another.
+const unevenness = 1.15
+
 // An hour's steps, and the rate in its quiet ones. Busy guests can keep a coarse meter turning, so
 // an hour only `is_telling` if they're away or asleep, or if the water is seen never to stop.
 data Hour {
@@ -195,7 +198,7 @@ fn is_beside_use(ledger: Ledger, step: Int, rate: F64) -> Bool {
 fn is_only_trickle(ledger: Ledger, step: Int, rate: F64) -> Bool {
   meter = ledger.meter
   ledger.entries[step].is_gap
-    or meter.volume(step) <= volume_at(rate * 1.15, meter.seconds(step)) + meter.tick
+    or meter.volume(step) <= volume_at(rate * unevenness, meter.seconds(step)) + meter.tick
 }
 
 // A trickle's ends are found by following it outward from its inner hours.
@@ -266,16 +269,16 @@ pub fn assign_runaways(edit ledger: Ledger) {
 // A burst doesn't stop because guests come. It may run there too briefly to be a trickle, or pass
 // for a peak on top of a slower one.
 fn follow_into_stay(edit ledger: Ledger, runaway: Runaway) {
-  (pace, latest) = (onward_pace(ledger, runaway), latest_pace(ledger, runaway))
-  steps = steps_showing(ledger, runaway.steps.to, pace)
+  steps = steps_showing(ledger, runaway.steps.to, onward_pace(ledger, runaway))
   if steps.is_empty() { return }
 
   // What the guests use on top is theirs, so the burst is taken to run no faster than it did.
+  latest = latest_pace(ledger, runaway)
   usual = flow.median(steps.map(step => rate_over(ledger.meter, [step])))
   rate = min(usual, rate_of(latest.volume, latest.seconds))
   for step in steps {
-    (had, seconds) = (ledger.entries[step].share(:trickle), ledger.meter.seconds(step))
-    if 2 * had <= pace.volume_in(seconds) { assign_step(edit ledger, step, rate) }
+    found = rate_of(ledger.entries[step].share(:trickle), ledger.meter.seconds(step))
+    if found * unevenness < rate { assign_step(edit ledger, step, rate) }
   }
 }
 

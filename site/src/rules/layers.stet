@@ -15,7 +15,7 @@ pub fn runaway_pace(ledger: Ledger, parts: [Steps]) -> Pace {
   for part in parts {
     for step in part.from..part.to {
       if not ledger.entries[step].is_runaway { continue }
-      pace.volume += ledger.entries[step].share(:trickle)
+      pace.volume += ledger.entries[step].volume - ledger.entries[step].share(:refill)
       pace.seconds += ledger.meter.seconds(step)
     }
   }
