@@ -13,6 +13,9 @@ const fewest_telling_hours = 4
 // A steady flow may run this much faster in one step than in another.
 const unevenness = 1.15
 
+// A wait of this long may hide the quiet part of a night.
+const long_gap = 3 * hour
+
 // An hour's steps, and the rate in its quiet ones. Busy guests can keep a coarse meter turning, so
 // an hour only `is_telling` if they're away or asleep, or if the water is seen never to stop.
 data Hour {
@@ -24,6 +27,8 @@ data Hour {
   has_moved: Bool,
   is_telling: Bool,
 }
+
+fn Hour.last_step(self) -> Int { @steps[@steps.size - 1] }
 
 // A trickle's hours, from `from` up to `to`. It begins and ends partway through an hour, so it has
 // `rates` for just the inner ones.
@@ -39,7 +44,7 @@ pub fn assign_trickles(edit ledger: Ledger) {
   var parts = flow.runs_where(ledger.meter.all_steps(), step => not ledger.meter.is_blackout(step))
   while parts.pop() is some(part) {
     hours = hours_of(ledger, part)
-    runs = runs_in(hours, ledger.meter.tick)
+    runs = runs_in(ledger.meter, part, hours)
     stops = Set.of(runs.flat_map(run => dry_gaps(ledger.meter, hours, run)))
     if stops.is_empty() {
       for run in runs { assign_run(edit ledger, hours, run) }
@@ -49,18 +54,18 @@ pub fn assign_trickles(edit ledger: Ledger) {
   }
 }
 
-fn runs_in(hours: [Hour], tick: Int) -> List<Run> {
+fn runs_in(meter: Meter, part: Steps, hours: [Hour]) -> List<Run> {
   var runs = List<Run>()
   for possible in flow.runs_where(
     Steps { from: 0, to: hours.size },
-    i => may_flow(hours, i, tick),
+    i => may_flow(hours, i, meter.tick),
   ) {
-    var run = run_in(hours, possible) else continue
+    var run = run_in(meter, part, hours, possible) else continue
 
     // Across a change of pace, a side that's a trickle by itself is no slower for the other.
     var from = possible.from
     for side in hours[possible.from..possible.to].chunks_by(it => it.spacing) {
-      if run_in(hours, Steps { from, to: from + side.size }) is some(own) {
+      if run_in(meter, part, hours, Steps { from, to: from + side.size }) is some(own) {
         for i in max(own.from, run.from + 1)..min(own.to, run.to - 1) {
           run.rates[i - run.from - 1] = max(run.rate_in(i), own.rate_in(i))
         }
@@ -75,9 +80,12 @@ fn runs_in(hours: [Hour], tick: Int) -> List<Run> {
   runs
 }
 
-fn run_in(hours: [Hour], possible: Steps) -> Run? {
+fn run_in(meter: Meter, part: Steps, hours: [Hour], possible: Steps) -> Run? {
   seen = flow.runs_where(possible, i => hours[i].is_seen)
-  if not make_a_trickle(hours, seen) { return none }
+  if not make_a_trickle(hours, seen) and not seen.any(it => fill_two_days(meter, part, hours, it)) {
+    return none
+  }
+
   (from, to) = (seen[0].from, seen[seen.size - 1].to)
   inner = hours[from + 1..to - 1]
   window = if inner.all(it => hour.ceil_div(it.spacing) >= 12) { 4 } else { min(24, inner.size) }
@@ -89,6 +97,31 @@ fn run_in(hours: [Hour], possible: Steps) -> Run? {
 fn make_a_trickle(hours: [Hour], seen: [Steps]) -> Bool {
   seen.any(it => it.count() >= fewest_hours and count_telling(hours, it) >= fewest_telling_hours)
     or seen.sum(it => count_telling(hours, it)) >= 2 * fewest_telling_hours
+}
+
+// Watering may cover the nights, and leave no hour that's telling. So it's also a trickle if it's
+// seen right around the clock, and makes up two days with the watering in and beside those hours.
+fn fill_two_days(meter: Meter, part: Steps, hours: [Hour], seen: Steps) -> Bool {
+  inner = Steps { from: hours[seen.from].steps[0], to: hours[seen.to - 1].last_step() + 1 }
+  if seen.count() < fewest_hours or meter.span_of(inner).seconds() <= day { return false }
+
+  // It may have run in all but one step of the next hour out, or through a few minutes left over.
+  (before, after) = (hours.get(seen.from - 1), hours.get(seen.to))
+  outer = Steps {
+    from: if before is some(it) and not it.is_brief { it.steps[0] + 1 } else { part.from },
+    to: if after is some(it) and not it.is_brief { it.last_step() } else { part.to },
+  }
+  flow.runs_where(outer, step => meter.seconds(step) < long_gap)
+    .any(steps => seconds_read(meter, steps) >= 2 * day)
+}
+
+fn seconds_read(meter: Meter, steps: Steps) -> Int {
+  var seconds = 0
+  for step in steps.from..steps.to {
+    if not meter.is_gap(step) { seconds += meter.seconds(step) }
+  }
+
+  seconds
 }
 
 fn count_telling(hours: [Hour], some_hours: Steps) -> Int {
