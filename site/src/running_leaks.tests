@@ -99,3 +99,32 @@ test "guests who use water in every waking hour are no trickle, though the night
   expect cards(tab) == []
   expect liters(tab) == ["Garden watering | 3,360.1", "Unexplained | 7,560.0", "Total | 10,920.1 L"]
 }
+
+// Three days of minutes. At each of the `late` ones, the line repeats the total before it.
+fn open_with_late_lines(use: Use, late: [Int], vacant: Str = "") -> BrowserTab {
+  var shown = totals([use], 3 * one_day)
+  for at in late { shown[at] = shown[at - 1] }
+  open_read_each(1, shown, vacant: vacant)
+}
+
+test "a trickle is listed and running, though a line now and then repeats the last total" {
+  late = each(List.filled_by(24, i => 31 + 180 * i), [62 * 60 + 31, 67 * 60 + 31])
+  expect cards(open_with_late_lines(flow(0, 3 * one_day, 500), late)) == [
+    "A steady trickle",
+    "2,160 L · $14.04",
+    "Began Mon Jun 1, 00:00 or earlier. At last look it lost 720 L a day. At that rate, 30 more days cost $140.40.",
+  ]
+}
+
+test "so is a burst with such a line each hour, though it isn't seen to run nonstop" {
+  tab = open_with_late_lines(
+    flow(one_day, 3 * one_day, 8000),
+    List.filled_by(72, i => 31 + 60 * i),
+    vacant: "2026-06-02 to 2026-06-03",
+  )
+  expect cards(tab) == [
+    "A steady trickle",
+    "23,040 L · $149.76",
+    "Began Tue Jun 2, 00:00. At last look it lost 11,520 L a day. At that rate, 30 more days cost $2,246.40.",
+  ]
+}
