@@ -156,3 +156,45 @@ test "nor are busy days, if the logger is down each night or the garden is water
   long_watering = House { waterings: [watering("-TW----", 10, 1440)] }
   expect leaks_in(roughened(meter_moving(evening), 60, 100), long_watering) == []
 }
+
+// The same meter, if every so many of its lines repeated the total before.
+fn with_late_lines(meter: Meter, first: Int, apart: Int) -> Meter {
+  var readings = copy meter.readings
+  for i in first..readings.size - 1 by apart { readings[i].total = readings[i - 1].total }
+  Meter.of(readings) else panic("they're still in order")
+}
+
+test "on readings five minutes apart or closer, late lines change neither a leak's loss nor its end" (
+  speed: Percent,
+  is_burst: Bool,
+  first: Percent,
+  often: Percent,
+  is_mended: Bool,
+) {
+  set_time_limit(120s)
+  rate = if is_burst { 1000 + 150 * speed } else { 30 + 9 * speed }
+  ends = if is_mended { 3 * one_day } else { 4 * one_day }
+  volumes = minutes_with(4 * one_day, [drip, flow(600, ends, rate)] + guests_on(2))
+  for apart in [1, 2, 5] {
+    meter = roughened(meter_moving(volumes), apart, 100)
+    late = with_late_lines(meter, 600 / apart + 3 + first, 2 + often * often / 25)
+    found = leaks_in(late, empty_tuesday)
+    expect found.map(it => it.has_stopped) == [is_mended]
+    expect (found[0].volume - (ends - 600) * rate).abs() * 50 <= (ends - 600) * rate
+  }
+}
+
+test "a late line doesn't end a burst that has gone on into a stay" {
+  volumes = minutes_with(3 * one_day, [drip, flow(guests_come - 150, guests_come + 150, 8000)])
+  apart = each(1, 5)
+  meter = roughened(meter_moving(volumes), apart, 100)
+  late = with_late_lines(meter, (guests_come + 20) / apart, 40 / apart)
+  expect leaks_in(late, empty_tuesday).map(it => (it.volume, minutes_to_end(it)))
+    == [(2_400_000, guests_come + 150)]
+}
+
+test "dry steps that the next doesn't make up still break a flow, and so do two in a row" {
+  turn: List<Int> = each(List.filled(59, 500) + [0], List.filled(57, 500) + [0, 0, 1500])
+  volumes = minutes_with(3 * one_day, [drip, (120, turn.repeat(60))])
+  expect leaks_in(meter_moving(volumes), House {}) == []
+}
