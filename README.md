@@ -74,6 +74,7 @@ The proofs begin once the pasted text has been read, and end before anything is 
 - That the page takes it that nobody comes just while the box is ticked, and that older notes open with it unticked. That the other leaks' cards then stay as they were, and that the note on water with no known reason leaves out the empty house's.
 - That the browser keeps what it's given. It may have no room.
 - That a form leaves another tab's price, currency, zone and box alone, and keeps the lines that it has added.
+- Telling a late line from a pause.
 - How a trickle carries on across unmeasured time, and that such time counts toward no leak's rate or its having stopped.
 - That a runaway does carry on across a measured gap, or while a coarse dial waits, and that a pause too brief to put it a step behind still ends a fast one.
 - Which leak has which water where a runaway meets a trickle, the runaway's average, how far it goes on into a stay, and whether it's still running.
@@ -116,6 +117,7 @@ On a dial of liters or gallons, read every 1, 15 or 60 minutes, none of the 40 h
 - **Added readings** may come before, after or among the saved ones, and give the same answers as one paste of them all. Adding is refused, and changes nothing, if a line contradicts a saved one, makes the meter run backward or brings the whole to over three years, or if the amounts aren't of the saved kind. Readings that were saved before there were kinds are running totals. **Where two pieces meet inside a repeated hour, adding may be refused,** since a line there can't always be told from one in the hour's other run. An export that runs right through that hour can be added instead, though readings that an older page saved, and that begin or end inside it, may have to be replaced.
 - **The dial's step** isn't asked for. It's taken to be the least by which any two steps' water differs, or differs from none, leaving out 10 mL or less. Readings with very few uses can make it seem larger than it is. If it's over 2 L, a note beside the headline gives it, and says that a trickle of under twelve steps a day may not be listed.
 - **A trickle** is at least a liter an hour, for about six hours or more. On readings over five minutes apart, or a coarse dial, four of those hours have to be at night or on vacant dates, since busy guests can look the same. **Steady water that shows in every hour outside the watering, for two days or more, is a trickle wherever the watering falls.** The watering counts toward the two days, and gaps don't. A gap of three hours or more starts them again. A trickle that's too slow to move a coarse dial every hour has to be seen in eight hours, at night or on vacant dates. On hourly readings, or a dial that counts whole gallons, a leaking toilet shows as one or more trickles.
+- **A late line** repeats the last total, and the next line catches up. On readings five minutes apart or closer, one dry step whose water the next makes up doesn't break a trickle, or a burst that has gone on into a stay. **On slower readings it may.** So may two late lines in a row, every other line from the trickle's start, or frequent ones where it's too slow to move the dial in every step. A late line is still a pause to a runaway, so a burst with such lines may be listed as a steady trickle.
 - **A trickle carries on across a gap** only if the meter moved in it by at least half of what the trickle would have lost, allowing one step of the dial. If its rate differs on the two sides, the slower one counts. Any other gap shows that it wasn't running, so each side has to qualify by itself. A trickle is listed as stopped, and what follows as another, after six hours without it, and such gaps count toward those.
 - **A runaway** is water that runs on vacant dates without a pause, at a liter a minute or more, for two hours or more. It needs no label, and shares the trickles' row in the table. Gaps and scheduled watering keep their water, and don't count toward the two hours. It carries on across a watering if the water doesn't pause, and across a gap as a trickle does, going by its average rate so far. A pause has to be one that the readings can show, so a coarse dial's wait for its next step isn't one, and on hourly readings two hours of 60 liters each are enough. Refills on top of it are told apart only once it has lasted long enough to be a trickle anyway. If its rate swings by a fifth from minute to minute, the peaks then pass for refills.
 - **A runaway is a leak of its own,** apart from any trickle that runs at half its average rate or less. While it runs it has the trickle's water too, and that time counts neither in the trickle's daily loss nor toward its having stopped. A faster trickle joins it, and so does a faster stretch of a slow one, as when a burst begins before the vacancy does. So does water that's never more than an hour from it, which is taken for its edge. Runaways under six hours apart are one leak, unless one runs at half the other's rate or less.

@@ -177,10 +177,19 @@ test "on readings five minutes apart or closer, late lines change neither a leak
   volumes = minutes_with(4 * one_day, [drip, flow(600, ends, rate)] + guests_on(2))
   for apart in [1, 2, 5] {
     meter = roughened(meter_moving(volumes), apart, 100)
-    late = with_late_lines(meter, 600 / apart + 3 + first, 2 + often * often / 25)
+
+    // Late lines can turn a flow into just what separate fills would show. That's so if it leaves
+    // the dial still anyway and they're frequent, or if every other one is late from its start.
+    lines_apart = (if rate * apart < 100 { 60 } else { 2 }) + often * often / 25
+    lead = if lines_apart == 2 { 30 } else { 1 }
+    late = with_late_lines(meter, 600 / apart + lead + first, lines_apart)
     found = leaks_in(late, empty_tuesday)
     expect found.map(it => it.has_stopped) == [is_mended]
-    expect (found[0].volume - (ends - 600) * rate).abs() * 50 <= (ends - 600) * rate
+
+    // Where dry steps are usual, the two ticks after a late line pass for a use.
+    poured = (ends - 600) * rate
+    untold = if rate * apart < 100 { 200 * (ends - 600) / apart / lines_apart } else { 0 }
+    expect (found[0].volume - poured).abs() <= poured / 50 + untold
   }
 }
 
@@ -197,4 +206,10 @@ test "dry steps that the next doesn't make up still break a flow, and so do two 
   turn: List<Int> = each(List.filled(59, 500) + [0], List.filled(57, 500) + [0, 0, 1500])
   volumes = minutes_with(3 * one_day, [drip, (120, turn.repeat(60))])
   expect leaks_in(meter_moving(volumes), House {}) == []
+}
+
+test "a late line between two uses doesn't break a trickle" {
+  uses = [flow(0, one_day, 500), flow(590, 600, 8000), flow(610, 615, 4000)]
+  meter = roughened(meter_moving(minutes_with(one_day, uses + [drip])), 5, 100)
+  expect leaks_in(with_late_lines(meter, 121, 1000), House {}).map(it => it.volume) == [720_100]
 }

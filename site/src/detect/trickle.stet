@@ -111,7 +111,9 @@ fn fill_two_days(meter: Meter, part: Steps, hours: [Hour], seen: Steps) -> Bool 
     from: if before is some(it) and not it.is_brief { it.steps[0] + 1 } else { part.from },
     to: if after is some(it) and not it.is_brief { it.last_step() } else { part.to },
   }
-  flow.runs_where(outer, step => meter.seconds(step) < long_gap)
+
+  flow
+    .runs_where(outer, step => meter.seconds(step) < long_gap)
     .any(steps => seconds_read(meter, steps) >= 2 * day)
 }
 
@@ -195,7 +197,7 @@ fn steps_to_search(ledger: Ledger, among: Steps) -> List<Int> {
 
 fn measure(ledger: Ledger, steps: [Int]) -> Hour {
   meter = ledger.meter
-  lowest = steps.map(step => flow.rate_left(ledger, step)).min() else 0.0
+  lowest = steps.map(step => rate_over(meter, [step])).min() else 0.0
   quiet = steps.filter(step => is_only_trickle(ledger, step, lowest))
   rate = rate_over(meter, quiet)
 
@@ -218,7 +220,7 @@ fn measure(ledger: Ledger, steps: [Int]) -> Hour {
 }
 
 fn rate_over(meter: Meter, steps: [Int]) -> F64 {
-  rate_of(steps.sum(step => meter.volume(step)), steps.sum(step => meter.seconds(step)))
+  rate_of(steps.sum(step => meter.evened_volume(step)), steps.sum(step => meter.seconds(step)))
 }
 
 fn is_beside_use(ledger: Ledger, step: Int, rate: F64) -> Bool {
@@ -231,7 +233,7 @@ fn is_beside_use(ledger: Ledger, step: Int, rate: F64) -> Bool {
 fn is_only_trickle(ledger: Ledger, step: Int, rate: F64) -> Bool {
   meter = ledger.meter
   ledger.entries[step].is_gap
-    or meter.volume(step) <= volume_at(rate * unevenness, meter.seconds(step)) + meter.tick
+    or meter.evened_volume(step) <= volume_at(rate * unevenness, meter.seconds(step)) + meter.tick
 }
 
 // A trickle's ends are found by following it outward from its inner hours.
@@ -262,7 +264,7 @@ fn follow(edit ledger: Ledger, steps: [Int], rate: F64) {
   var still_seconds = 0
   for step in steps {
     if ledger.entries[step].share(:trickle) > 0 { return }
-    still_seconds = if ledger.meter.volume(step) > 0 {
+    still_seconds = if ledger.meter.evened_volume(step) > 0 {
       0
     } else {
       still_seconds + ledger.meter.seconds(step)
@@ -324,7 +326,7 @@ fn steps_showing(ledger: Ledger, from: Int, pace: Pace) -> List<Int> {
     if ledger.entries[step].is_runaway { break }
     if ledger.entries[step].is_gap {
       if not meter.may_flow_through(step, pace) { break }
-    } else if 2 * meter.volume(step) > pace.volume_in(meter.seconds(step)) {
+    } else if 2 * meter.evened_volume(step) > pace.volume_in(meter.seconds(step)) {
       steps.push(step)
       waited = 0
     } else {

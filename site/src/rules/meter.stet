@@ -49,6 +49,8 @@ pub type Meter {
   pub readonly stretches: List<Stretch>,
   // The smallest amount that the dial is seen to count.
   pub readonly tick: Int,
+  // Each step's water, with any that a late line held back shared between its step and the next.
+  evened: List<Int>,
   // The last decimal place that the totals need, as liters: 100, 10 or 1 milliliters.
   grain: Int,
 }
@@ -122,7 +124,8 @@ pub fn Meter.of(take readings: List<Reading>) -> Meter? {
   (usual, stretches) = (usual_by_step(readings, by_wait), stretches_of(readings, waits, by_wait))
   (spacing, tick) = (median(waits), least_difference(moves))
   grain = [100, 10].first_where(size => readings.all(it => it.total % size == 0)) else 1
-  Meter { readings, spacing, usual, stretches, tick, grain }
+  evened = without_late_lines(readings, stretches, tick)
+  Meter { readings, spacing, usual, stretches, tick, evened, grain }
 }
 
 fn measured_waits(readings: [Reading]) -> List<Int> {
@@ -168,6 +171,46 @@ fn stretches_of(readings: [Reading], waits: [Int], usual: [Int]) -> List<Stretch
   })
 }
 
+// A logger may repeat its last total, and catch up in the next line. On slower readings, that's too
+// much like two uses.
+fn without_late_lines(readings: [Reading], stretches: [Stretch], tick: Int) -> List<Int> {
+  var volumes =
+    List.filled_by(readings.size - 1, step => readings[step + 1].total - readings[step].total)
+  for stretch in stretches.filter(it => it.spacing <= longest_fine_wait) {
+    for step in stretch.steps.from..min(stretch.steps.to, volumes.size - 1) {
+      if volumes[step] > 0 or volumes[step + 1] <= tick { continue }
+      (start, late) = (readings[step].at, readings[step + 1])
+      if late.wait == :unmeasured or 2 * (late.at - start) > 3 * stretch.spacing { continue }
+
+      // One side will do, since the flow may begin or end on the other, or be under a long use.
+      sides = [
+        Steps { from: max(0, step - 20), to: step + 1 },
+        Steps { from: step, to: min(volumes.size - 1, step + 21) },
+      ]
+      if sides.any(side => is_only_late(readings, volumes, side, tick)) {
+        volumes[step] = volumes[step + 1] * (late.at - start) / (readings[step + 2].at - start)
+        volumes[step + 1] -= volumes[step]
+      }
+    }
+  }
+
+  volumes
+}
+
+// Whether most of these steps are wet, and each dry one is made up by the next. That takes one and a
+// half times the usual step's water, so a row of equal fills doesn't pass, and nor does a coarse dial.
+fn is_only_late(readings: [Reading], volumes: [Int], steps: Steps, tick: Int) -> Bool {
+  if 2 * volumes[steps.from..steps.to].count(it => it > 0) <= steps.count() { return false }
+  usual = median(volumes[steps.from..steps.to])
+  for step in steps.from..steps.to {
+    if volumes[step] > 0 or readings[step + 1].wait == :unmeasured { continue }
+    next = volumes[step + 1]
+    if next <= usual or 2 * (next + tick) < 3 * usual { return false }
+  }
+
+  true
+}
+
 // A leaking house's dial never stands still, so this goes by how little its moves ever differ.
 fn least_difference(moves: [Int]) -> Int {
   claim is_least_difference(result, moves)
@@ -200,6 +243,9 @@ pub fn Meter.all_steps(self) -> Steps { Steps { from: 0, to: @step_count() } }
 pub fn Meter.has(self, steps: Steps) -> Bool { 0 <= steps.from <= steps.to <= @step_count() }
 
 pub fn Meter.volume(self, step: Int) -> Int { @readings[step + 1].total - @readings[step].total }
+
+// What flowed in a step, allowing for a late line. It's for judging a flow, and never for totals.
+pub fn Meter.evened_volume(self, step: Int) -> Int { @evened[step] }
 
 pub fn Meter.seconds(self, step: Int) -> Int { @readings[step + 1].at - @readings[step].at }
 
