@@ -128,3 +128,56 @@ test "so is a burst with such a line each hour, though it isn't seen to run nons
     "Began Tue Jun 2, 00:00. At last look it lost 11,520 L a day. At that rate, 30 more days cost $2,246.40.",
   ]
 }
+
+// Fills of one minute, so many minutes apart.
+fn fills(from: Int, to: Int, apart: Int, volume: Int) -> Use {
+  (from, List.filled_by(to - from, i => if i % apart == 0 { volume } else { 0 }))
+}
+
+// A flush at 07:00 on June 1 is labeled, and the house is empty from the next day on.
+fn open_with_fills(apart: Int, days: Size, uses: [Use]) -> BrowserTab {
+  shown = totals(uses + [flow(420, 421, 6000)], days * one_day)
+  tab = open_read_each(apart, shown, vacant: "2026-06-02 to 2026-06-0{days}")
+  tab.click("Find a flush")
+  tab.click("Yes, label it")
+  tab.click("Whole season")
+  tab
+}
+
+const refilling = "A toilet refilling in the empty house"
+const slow_fills = fills(one_day, 3 * one_day, 120, 6000)
+
+test "a toilet that begins to refill in one quarter hour after another hasn't stopped" {
+  tab = open_with_fills(15, 6, [slow_fills, fills(3 * one_day, 6 * one_day, 20, 6000)])
+  expect cards(tab) == [
+    refilling,
+    "1,440 L · $9.36",
+    "Began Tue Jun 2, 00:00 or earlier. 240 refills, about 30 minutes apart. At that rate, 30 more days cost $56.04.",
+  ]
+  expect liters(tab)
+    == ["Toilet refilling | 1,440.0", "Toilet | 6.0", "Unexplained | 0.1", "Total | 1,446.1 L"]
+}
+
+test "a toilet that no longer refills has stopped" {
+  expect cards(open_with_fills(15, 6, [slow_fills])) == [
+    refilling,
+    "144 L · $0.94",
+    "Began Tue Jun 2, 00:00 or earlier. 24 refills, about 2 hours apart. It stopped after Wed Jun 3, 22:15.",
+  ]
+}
+
+test "a toilet that refills in most steps from the start is listed" {
+  (read_each, apart, volume, count, lost) = each(
+    (15, 20, 6000, 144, "864.0"),
+    (15, 20, 2000, 144, "288.0"),
+    (5, 6, 6000, 480, "2,880.0"),
+    (60, 75, 6000, 39, "234.0"),
+  )
+  tab = open_with_fills(read_each, 3, [fills(one_day, 3 * one_day, apart, volume)])
+  expect tab.count(css(".suspect")) == 1
+  [title, _, story] = cards(tab) else panic("there should be one card")
+  expect title == refilling
+    and story.contains(". {count} refills,")
+    and not story.contains("stopped")
+  expect liters(tab)[..2] == ["Toilet refilling | {lost}", "Toilet | 6.0"]
+}
