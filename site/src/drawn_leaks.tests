@@ -1,13 +1,14 @@
 // Leaks of many sizes, read at many paces. Each is listed with the water that was poured, and has
 // stopped just if it was mended.
 import ./detect/analysis
+import ./detect/examples { learn }
 import ./helpers {
   at, flush, meter_moving, meter_read_at, minutes_with, roughened, shower, vacancy, watering,
 }
 import ./rules/clock { minute }
 import ./rules/house { House }
 import ./rules/leaks { Leak, find_leaks }
-import ./rules/meter { Meter }
+import ./rules/meter { Meter, Steps }
 
 const one_day = 1440
 
@@ -212,4 +213,63 @@ test "a late line between two uses doesn't break a trickle" {
   uses = [flow(0, one_day, 500), flow(590, 600, 8000), flow(610, 615, 4000)]
   meter = roughened(meter_moving(minutes_with(one_day, uses + [drip])), 5, 100)
   expect leaks_in(with_late_lines(meter, 121, 1000), House {}).map(it => it.volume) == [720_100]
+}
+
+const long_vacancy = House { vacancies: [vacancy("06-02", "06-30")] }
+
+// The same fill over and over, so many minutes apart.
+fn fills(from: Int, to: Int, apart: Int, fill: List<Int>) -> List<Use> {
+  List.filled_by((to - fill.size - from) / apart + 1, i => (from + i * apart, fill))
+}
+
+// A flush at 07:00 on June 1 is labeled, and then the house is empty.
+fn leaks_with_toilet(uses: [Use], tank: List<Int>, days: Size, apart: Int) -> List<Leak> {
+  volumes = minutes_with(days * one_day, uses + [drip, (420, tank)])
+  base = analysis.baseline(roughened(meter_moving(volumes), apart, 100), long_vacancy)
+  toilet = learn(base, :toilet, Steps { from: 420 / apart, to: 480 / apart })
+  find_leaks(analysis.explain(base, [toilet]))
+}
+
+test "on slow readings, each fill in the empty house is a refill, though the next step has one too" (
+  size: Percent,
+  part: Percent,
+  is_top_up: Bool,
+  slack: Percent,
+  delay: Percent,
+) {
+  set_time_limit(120s)
+  tank = 4000 + 100 * size
+  fill = if is_top_up { (500 + (tank - 500) * part / 100) / 100 * 100 } else { tank }
+
+  // At these waits, a dry step comes too often for the fills to pass for a trickle.
+  for (apart, least_wait) in [(5, 6), (15, 19), (60, 75)] {
+    uses = fills(one_day + delay, 4 * one_day, least_wait + apart * slack / 50, [fill])
+    found = leaks_with_toilet(uses, [tank], 4, apart)
+    expect found.map(it => (it.kind, it.volume, it.bursts, it.has_stopped))
+      == [(:refill, uses.size * fill, uses.size, false)]
+  }
+}
+
+test "a fill that a reading cuts in two is still one refill" {
+  fill: List<Int> = each([4000, 2000], [3000, 3000], [1000, 1000], [2800, 200])
+  (apart, wait) = each((5, 120), (15, 120), (15, 121), (60, 240))
+  uses = fills(one_day + 59, 3 * one_day, wait, fill)
+  expect leaks_with_toilet(uses, [4000, 2000], 3, apart).map(it => (it.volume, it.bursts))
+    == [(uses.size * fill.sum(), uses.size)]
+}
+
+test "quick refills on top of a trickle are found too" {
+  uses = fills(one_day, 3 * one_day, 20, [each(2000, 6000)])
+  found = leaks_with_toilet(uses + [flow(0, 3 * one_day, 100)], [6000], 3, 15)
+  expect found.map(it => (it.kind, it.volume, it.has_stopped))
+    == [(:trickle, 432_100, false), (:refill, uses.sum(it => it.1[0]), false)]
+}
+
+test "steady water stays a trickle, though each step's is like a fill" {
+  uses: List<Use> = each(
+    [flow(one_day, 3 * one_day, 400)],
+    [flow(one_day, 3 * one_day, 100), flow(2 * one_day + 600, 3 * one_day, 200)],
+    [flow(one_day, 3 * one_day, 1000), flow(2 * one_day, 2 * one_day + 120, 400)],
+  )
+  expect leaks_with_toilet(uses, [6000], 3, 15).map(it => it.kind) == [:trickle]
 }
