@@ -124,6 +124,7 @@ On a dial of liters or gallons, read every 1, 15 or 60 minutes, none of the 40 h
 - **"Water running nonstop"** is the title of every leak that holds a runaway, and it gives the average over all that it holds. A burst on top of a flow that's a runaway already is part of that runaway, and only raises its average. It's "still running at the last reading" if the runaway is, even across a last gap or watering. A flow that has gone on into a stay is no longer a runaway, so its card doesn't say that.
 - **A burst goes on into a stay for as long as every step still shows its rate.** That takes over half of its average, or of its last hours' rate if it had slowed. It crosses gaps, watering and a coarse dial's waits as a runaway does. It's given no more than about its last rate, so what guests use on top is still theirs.
 - **A refill** is a toilet's fill on a vacant date, or a smaller top-up that keeps recurring then. It takes a labeled toilet, and at least half a liter whatever the tank's size, since less might be an ice maker. While guests are in, top-ups count as the toilet's, so that leak's total is an underestimate. A labeled machine may run two loads in the empty house within a day or so. Fills that keep coming beyond that are left for the toilet. If a dial of liters is read every few seconds, a fill falls into pieces and may not be found.
+- **On readings five minutes apart or slower, a vacant step that holds just a labeled flush or a recurring top-up is a refill, even if the steps beside it hold one too.** Fills that leave no step dry for about six hours are still a trickle. On top of a trickle, such steps are refills only if it has at most three quarters as much water in them, and they last under six hours. Two steps that could be one fill, cut by a reading, count as one refill unless fills of their sizes are seen elsewhere.
 - **"Nobody comes while it's empty"** starts unticked, and is remembered like the price. While it's ticked, all water in vacant steps is a leak, however little, and whatever is labeled. Trickles, refills and runaways keep their water, and the rest goes to the row "Empty house" in place of its fixture or Unexplained. **Gaps and scheduled watering keep their water too,** since neither is ever a leak. A step that's only partly on vacant dates isn't vacant. An ice maker or a softener counts, and so does a garden timer that isn't on the schedule. So do a toilet's refills until a flush is labeled, and whatever a trickle's estimate leaves over.
 - **"Water used in the empty house"** is that row's one leak, however many vacancies it's in. It has no rate or forecast, and under 0.05 L is written exactly, so that it never reads as none. It begins with the first step that holds any of it, and says "or earlier" just if the step before wasn't vacant, or there's none. The note on water that flowed for no known reason leaves it out.
 - **Vacant dates** come one date or one stretch to a line. Two dates with only a comma or a semicolon between them could be either, so they're refused.

@@ -243,10 +243,15 @@ test "on slow readings, each fill in the empty house is a refill, though the nex
 
   // At these waits, a dry step comes too often for the fills to pass for a trickle.
   for (apart, least_wait) in [(5, 6), (15, 19), (60, 75)] {
-    uses = fills(one_day + delay, 4 * one_day, least_wait + apart * slack / 50, [fill])
+    wait = least_wait + apart * slack / 50
+    uses = fills(one_day + delay, 4 * one_day, wait, [fill])
     found = leaks_with_toilet(uses, [tank], 4, apart)
-    expect found.map(it => (it.kind, it.volume, it.bursts, it.has_stopped))
-      == [(:refill, uses.size * fill, uses.size, false)]
+    expect found.map(it => (it.kind, it.volume, it.has_stopped))
+      == [(:refill, uses.size * fill, false)]
+
+    // Top-ups that only ever come in pairs of steps read just as one fill that's cut in two.
+    may_be_halves = is_top_up and apart == 60 and wait is 89..=91
+    expect found[0].bursts == uses.size or (may_be_halves and 2 * found[0].bursts == uses.size)
   }
 }
 
@@ -268,6 +273,7 @@ test "quick refills on top of a trickle are found too" {
 test "steady water stays a trickle, though each step's is like a fill" {
   uses: List<Use> = each(
     [flow(one_day, 3 * one_day, 400)],
+    fills(one_day, 3 * one_day, 8, [6000]),
     [flow(one_day, 3 * one_day, 100), flow(2 * one_day + 600, 3 * one_day, 200)],
     [flow(one_day, 3 * one_day, 1000), flow(2 * one_day, 2 * one_day + 120, 400)],
   )

@@ -38,10 +38,11 @@ pub fn explain(take ledger: Ledger, examples: [Example]) -> Ledger {
     for shower in shower_heads { showers.assign_showers(edit ledger, shower) }
   }
 
+  found = toilets.assign_close_refills(edit ledger, tanks)
   for tank in tanks { toilets.assign_flushes(edit ledger, tank) }
   for tank in tanks {
     toilets.assign_hidden_flushes(edit ledger, tank)
-    toilets.assign_top_ups(edit ledger, tank)
+    toilets.assign_top_ups(edit ledger, tank, found)
   }
 
   trickle.assign_rest(edit ledger)

@@ -412,8 +412,9 @@ fn count_bursts(ledger: Ledger, account: Account, steps: Steps) -> Int {
   var count = 0, was_flowing = false
   for step in steps.from..steps.to {
     is_flowing = ledger.entries[step].share(account) > 0
-    if is_flowing and not was_flowing { count += 1 }
-    was_flowing = is_flowing
+    is_whole = is_flowing and ledger.whole_refills.has(step)
+    if is_whole or (is_flowing and not was_flowing) { count += 1 }
+    was_flowing = is_flowing and not is_whole
   }
 
   count

@@ -83,6 +83,8 @@ pub type Ledger {
   pub readonly house: House,
   pub readonly entries: List<Entry>,
   pub readonly runaways: List<Runaway>,
+  // The steps that each hold a refill from start to finish, whatever is in those beside them.
+  pub readonly whole_refills: Set<Int> = Set(),
   pub readonly nobody_comes: Bool = false,
 }
   claim @entries.size == @meter.step_count()
@@ -170,6 +172,10 @@ pub fn Ledger.assign(edit self, step: Int, account: Account, wanted: Int) -> ign
   claim if old @has_settled_runaways() { @has_settled_runaways() }
 
   @entries[step].assign(account, wanted)
+}
+
+pub fn Ledger.assign_whole_refill(edit self, step: Int) {
+  if @assign(step, :refill, @unexplained(step)) > 0 { @whole_refills.add(step) }
 }
 
 // If nobody comes, no fixture is used in the empty house, and so all of its water is a leak. This
