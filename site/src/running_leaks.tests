@@ -1,7 +1,7 @@
 // A leak that's still running is listed, and its card doesn't say that it has stopped.
 import test_tabs { BrowserTab, css, open_tab }
 import ./helpers { minutes_with }
-import ./page_helpers { liters, minute_lines, paste }
+import ./page_helpers { liters, minute_lines, paste, paste_usage }
 
 with test_tabs
 
@@ -180,4 +180,43 @@ test "a toilet that refills in most steps from the start is listed" {
     and story.contains(". {count} refills,")
     and not story.contains("stopped")
   expect liters(tab)[..2] == ["Toilet refilling | {lost}", "Toilet | 6.0"]
+}
+
+// Three days of hourly usage, which lack these hours of June 3. From 14:00 that day, each line
+// holds `later` liters.
+fn open_lacking(hours: [Int], later: Int) -> BrowserTab {
+  lines = List
+    .filled_by(72, i => i)
+    .filter(it => not hours.has(it - 48))
+    .map(i => minute_lines(60 * i, 60 * i + 1, _ => if i == 1 {
+      "30.1"
+    } else {
+      "{if i < 62 { 30 } else { later }}"
+    }))
+
+  tab = open_tab("/")
+  paste_usage(tab, lines.join(""))
+  tab
+}
+
+const until_the_missing_line =
+  "Began Mon Jun 1, 00:00 or earlier. At last look it lost 720 L a day."
+
+test "a missing usage line doesn't make a trickle stop" {
+  (hours, total): (List<Int>, Str) = each(([13], "2,130.1"), ([13, 18], "2,100.1"))
+  tab = open_lacking(hours, 30)
+  expect cards(tab) == [
+    "A steady trickle",
+    "1,830 L · $11.90",
+    "{until_the_missing_line} At that rate, 30 more days cost $140.40.",
+  ]
+  expect liters(tab).last() == "Total | {total} L"
+}
+
+test "it has stopped if the lines after that are dry" {
+  expect cards(open_lacking([13], 0)) == [
+    "A steady trickle",
+    "1,830 L · $11.90",
+    "{until_the_missing_line} It stopped after Wed Jun 3, 13:00.",
+  ]
 }
