@@ -8,7 +8,7 @@ import ./helpers {
 import ./rules/clock { minute }
 import ./rules/house { House }
 import ./rules/leaks { Leak, find_leaks }
-import ./rules/meter { Meter, Steps }
+import ./rules/meter { Meter, Reading, Steps }
 
 const one_day = 1440
 
@@ -278,4 +278,83 @@ test "steady water stays a trickle, though each step's is like a fill" {
     [flow(one_day, 3 * one_day, 1000), flow(2 * one_day, 2 * one_day + 120, 400)],
   )
   expect leaks_with_toilet(uses, [6000], 3, 15).map(it => it.kind) == [:trickle]
+}
+
+// The same water as usage, without the lines that pass the test.
+fn as_usage(meter: Meter, is_missing: fn(Int) -> Bool) -> Meter {
+  var readings: List<Reading> = [meter.readings[0]]
+  for step in 0..meter.step_count() {
+    (last, end) = (readings[readings.size - 1], meter.span(step).end)
+    if not is_missing((end - at("06-01 00:00")) / minute - 1) {
+      readings.push(Reading { at: end, total: last.total + meter.volume(step), wait: :covered })
+    } else if last.wait == :unmeasured {
+      readings[readings.size - 1].at = end
+    } else {
+      readings.push(Reading { ..last, at: end, wait: :unmeasured })
+    }
+  }
+
+  Meter.of(readings) else panic("they're still in order")
+}
+
+test "however many lines are missing, a flow has stopped just if it was mended" (
+  speed: Percent,
+  is_burst: Bool,
+  delay: Percent,
+  side: Percent,
+  is_mended: Bool,
+) {
+  set_time_limit(120s)
+  rate = if is_burst { 2000 + 150 * speed } else { 150 + 8 * speed }
+
+  // From some hour of the vacancy's last half day on, an hour goes missing after every few.
+  (first_missing, turn) = (guests_come - 60 * (delay % 12), 60 * (2 + side % 8))
+  ends = if is_mended { first_missing } else { 5 * one_day }
+  uses = [drip, flow(600, ends, rate)] + guests_on(2) + guests_on(3)
+  for dial_tick in [100, 3785] {
+    for apart in [1, 15, 60] {
+      meter = roughened(meter_moving(minutes_with(5 * one_day, uses)), apart, dial_tick)
+      usage = as_usage(meter, it => it >= first_missing and (it - first_missing) % turn < 60)
+      expect leaks_in(usage, empty_tuesday).map(it => it.has_stopped) == [is_mended]
+    }
+  }
+}
+
+test "hours that show a trickle's rate don't count toward its six, and those with a mere use do" {
+  (dry_hours, has_stopped) = each((5, false), (6, true))
+  volumes = minutes_with(one_day + 60 * (4 + dry_hours), [
+    drip,
+    flow(0, one_day + 4 * 60, 500),
+    (one_day + 6 * 60, flush),
+  ])
+  meter = roughened(meter_moving(volumes), each(1, 15, 60), 100)
+  usage = as_usage(meter, it => one_day <= it < one_day + 60)
+  expect leaks_in(usage, House {}).map(it => it.has_stopped) == [has_stopped]
+}
+
+test "however fast a toilet comes to leak, it has stopped just if it was mended" (
+  is_top_up: Bool,
+  quickness: Percent,
+  has_trickle: Bool,
+  is_mended: Bool,
+) {
+  set_time_limit(120s)
+  fill: List<Int> = [if is_top_up { 2000 } else { 6000 }]
+  later = if is_mended { [] } else { fills(3 * one_day, 9 * one_day, 3 + quickness, fill) }
+  beneath = flow(0, 9 * one_day, if has_trickle { 150 } else { 0 })
+  for apart in [1, 5, 15, 60] {
+    uses = fills(one_day, 3 * one_day, 180, fill) + later + [beneath]
+    found = leaks_with_toilet(uses, [6000], 9, apart).filter(it => it.kind == :refill)
+    expect found.map(it => it.has_stopped) == [is_mended]
+  }
+}
+
+test "a mended toilet has stopped, though a trickle then begins or a cleaner comes" {
+  later: List<Use> = each(
+    [flow(3 * one_day, 6 * one_day, 100)],
+    [(4 * one_day + 600, shower), (5 * one_day + 600, shower)],
+  )
+  uses = fills(one_day, 3 * one_day, 120, [6000]) + later
+  found = leaks_with_toilet(uses, [6000], 6, each(1, 15)).filter(it => it.kind == :refill)
+  expect found.map(it => it.has_stopped) == [true]
 }
