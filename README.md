@@ -113,12 +113,13 @@ On a dial of liters or gallons, read every 1, 15 or 60 minutes, none of the 40 h
 - **A line whose amount has no digit is skipped,** and the preview counts it. A bad time, a bad number, or an amount that a stray comma has split is refused. So is a bad time on a line that would be skipped, unless it's just words. An amount is taken to be split if its line has too many cells and a figure follows it. With no heading to tell them apart, so are two columns that read as one number on every line, such as 77 and 100.
 - **A usage line** covers the wait until the next line, or since the one before. If that wait is over 1½ times its usual one, it covers one usual wait. So does a first or last line with no wait on its side, by the usual wait at that end. **Where usage at two paces overlaps, it may be refused, or counted twice.** Usage is added up from zero, before any rounding. In an hour that the clocks repeat, every line's water goes to that hour's gap. Elsewhere a line given twice counts once, and two amounts for one time are refused. So is usage of over a million cubic meters in all, which no dial holds.
 - **Usage in a repeated hour** goes by the house's zone alone. A clock shows a time only twice, so copies of a line beyond that are left out, and so is a copy whose zone shows it to be the same moment. If one of the hour's two runs has no lines, that isn't noticed as unmeasured.
-- **Unmeasured time** is what no usage line covers. However short, it's drawn as a gap, and holds no water. A note beside the headline gives its length in all, and points to the longest stretch. A trickle or a runaway carries on across ten unmeasured minutes or less. Across more, each side has to qualify by itself. It never counts toward a leak's hours, its rate, or its having stopped, so two sides that both qualify are listed as one leak, however long it is.
+- **Unmeasured time** is what no usage line covers. However short, it's drawn as a gap, and holds no water. A note beside the headline gives its length in all, and points to the longest stretch. A trickle or a runaway carries on across ten unmeasured minutes or less. Across more, each side has to qualify by itself, and one that's too short doesn't get the leak's water. It never counts toward a leak's hours, its rate, or its having stopped, so two sides that both qualify are listed as one leak, however long it is. A burst's later side may have its own card, if six hours that didn't qualify come between.
 - **Added readings** may come before, after or among the saved ones, and give the same answers as one paste of them all. Adding is refused, and changes nothing, if a line contradicts a saved one, makes the meter run backward or brings the whole to over three years, or if the amounts aren't of the saved kind. Readings that were saved before there were kinds are running totals. **Where two pieces meet inside a repeated hour, adding may be refused,** since a line there can't always be told from one in the hour's other run. An export that runs right through that hour can be added instead, though readings that an older page saved, and that begin or end inside it, may have to be replaced.
 - **The dial's step** isn't asked for. It's taken to be the least by which any two steps' water differs, or differs from none, leaving out 10 mL or less. Readings with very few uses can make it seem larger than it is. If it's over 2 L, a note beside the headline gives it, and says that a trickle of under twelve steps a day may not be listed.
 - **A trickle** is at least a liter an hour, for about six hours or more. On readings over five minutes apart, or a coarse dial, four of those hours have to be at night or on vacant dates, since busy guests can look the same. **Steady water that shows in every hour outside the watering, for two days or more, is a trickle wherever the watering falls.** The watering counts toward the two days, and gaps don't. A gap of three hours or more starts them again. A trickle that's too slow to move a coarse dial every hour has to be seen in eight hours, at night or on vacant dates. On hourly readings, or a dial that counts whole gallons, a leaking toilet shows as one or more trickles.
 - **A late line** repeats the last total, and the next line catches up. On readings five minutes apart or closer, one dry step whose water the next makes up doesn't break a trickle, or a burst that has gone on into a stay. **On slower readings it may.** So may two late lines in a row, every other line from the trickle's start, or frequent ones where it's too slow to move the dial in every step. A late line is still a pause to a runaway, so a burst with such lines may be listed as a steady trickle.
-- **A trickle carries on across a gap** only if the meter moved in it by at least half of what the trickle would have lost, allowing one step of the dial. If its rate differs on the two sides, the slower one counts. Any other gap shows that it wasn't running, so each side has to qualify by itself. A trickle is listed as stopped, and what follows as another, after six hours without it, and such gaps count toward those.
+- **A trickle carries on across a gap** only if the meter moved in it by at least half of what the trickle would have lost, allowing one step of the dial. If its rate differs on the two sides, the slower one counts. Any other gap shows that it wasn't running, so each side has to qualify by itself.
+- **A leak has stopped** once it's been watched for and not seen for six hours, or two vacant days for refills, and what follows is another leak. A gap that shows a trickle wasn't running counts toward that. **Hours that still show its rate never do,** even if they're too few to be given its water. That takes about an hour or more with half of its last six hours' rate, beyond any trickle that it came on top of. For refills it takes three quarters of a fill at least every 90 minutes, so a toilet that comes to show as a trickle hasn't stopped. Busy guests can look the same on slow readings or a coarse dial, so a repair may take a quiet night or two to show.
 - **A runaway** is water that runs on vacant dates without a pause, at a liter a minute or more, for two hours or more. It needs no label, and shares the trickles' row in the table. Gaps and scheduled watering keep their water, and don't count toward the two hours. It carries on across a watering if the water doesn't pause, and across a gap as a trickle does, going by its average rate so far. A pause has to be one that the readings can show, so a coarse dial's wait for its next step isn't one, and on hourly readings two hours of 60 liters each are enough. Refills on top of it are told apart only once it has lasted long enough to be a trickle anyway. If its rate swings by a fifth from minute to minute, the peaks then pass for refills.
 - **A runaway is a leak of its own,** apart from any trickle that runs at half its average rate or less. While it runs it has the trickle's water too, and that time counts neither in the trickle's daily loss nor toward its having stopped. A faster trickle joins it, and so does a faster stretch of a slow one, as when a burst begins before the vacancy does. So does water that's never more than an hour from it, which is taken for its edge. Runaways under six hours apart are one leak, unless one runs at half the other's rate or less.
 - **"Water running nonstop"** is the title of every leak that holds a runaway, and it gives the average over all that it holds. A burst on top of a flow that's a runaway already is part of that runaway, and only raises its average. It's "still running at the last reading" if the runaway is, even across a last gap or watering. A flow that has gone on into a stay is no longer a runaway, so its card doesn't say that.

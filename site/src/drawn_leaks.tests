@@ -315,7 +315,13 @@ test "however many lines are missing, a flow has stopped just if it was mended" 
     for apart in [1, 15, 60] {
       meter = roughened(meter_moving(minutes_with(5 * one_day, uses)), apart, dial_tick)
       usage = as_usage(meter, it => it >= first_missing and (it - first_missing) % turn < 60)
-      expect leaks_in(usage, empty_tuesday).map(it => it.has_stopped) == [is_mended]
+      found = leaks_in(usage, empty_tuesday)
+      expect not found.is_empty() and found.all(it => it.has_stopped == is_mended)
+
+      // A burst's later sides may have a card of their own, if an unlisted one comes between.
+      expect found.count(it => it.nonstop is none) <= 1
+        and found.count(it => it.nonstop is not none) <= 1
+      expect found.size == 1 or not is_mended
     }
   }
 }

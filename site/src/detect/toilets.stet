@@ -115,7 +115,9 @@ pub fn assign_hidden_flushes(edit ledger: Ledger, tank: Fill) {
 // on when guests come back, but then it's counted as the toilet's, since it could be a short flush.
 // The refills that were `found` already show what recurs too.
 pub fn assign_top_ups(edit ledger: Ledger, tank: Fill, found: [Burst]) {
-  small = (flow.all_bursts(ledger) + found).filter(it => is_top_up_size(it, tank)).sorted_by(it => it.start)
+  small = (flow.all_bursts(ledger) + found)
+    .filter(it => is_top_up_size(it, tank))
+    .sorted_by(it => it.start)
   unattended = small.filter(it => account_for(ledger, it) == :refill)
 
   var latest: Fill? = none

@@ -7,6 +7,7 @@ import ./meter { Pace, Steps }
 import ./runaway_limits {
   counted_seconds, counts, facts_of, is_plain_runaway, is_running, must_be_runaway,
 }
+import ./silence { Silence }
 
 // A leak has stopped once it's been watched for and not seen for `silence`. Its start is known if
 // it was watched for in nearly all of the `lead` before it, which allows for a watering. The
@@ -283,19 +284,19 @@ fn gather(ledger: Ledger, kind: Kind, layers: [Int], parts: [Steps]) -> List<Lis
 }
 
 fn carries_on(ledger: Ledger, watch: Watch, last: Steps, step: Int) -> Bool {
-  watch.layers[step] == watch.layer
-    and not stops_in(ledger, watch, Steps { from: last.to, to: step })
+  watch.layers[step] == watch.layer and not stops_in(ledger, watch, last, step)
 }
 
-// Whether a leak has stopped, given the steps after it in which it wasn't seen. A gap counts as
-// watched if the meter moved too little in it for the trickle on either side. Unmeasured time never
-// does.
-fn stops_in(ledger: Ledger, watch: Watch, unseen: Steps) -> Bool {
-  (meter, kind) = (ledger.meter, watch.kind)
+// Whether a leak has stopped, given its last part and that it wasn't listed again before step `to`.
+// A gap counts as watched if the meter moved too little in it for the trickle on either side.
+// Unmeasured time never does, and nor do hours in which the readings still show its water.
+fn stops_in(ledger: Ledger, watch: Watch, last: Steps, to: Int) -> Bool {
+  (meter, kind, unseen) = (ledger.meter, watch.kind, Steps { from: last.to, to })
   if meter.span_of(unseen).seconds() < kind.silence { return false }
   paces = paces_beside(ledger, watch, unseen)
-  var silence = 0
+  var silence = silence_after(ledger, watch, last)
   for step in unseen.from..unseen.to {
+    if meter.is_unmeasured(step) { silence.pass_unmeasured() }
     if watch.is_hidden(step) or meter.is_unmeasured(step) { continue }
     is_watched = if kind == :trickle and meter.is_gap(step) {
       not paces.any(pace => meter.keeps_up(Steps.one(step), pace))
@@ -303,11 +304,23 @@ fn stops_in(ledger: Ledger, watch: Watch, unseen: Steps) -> Bool {
       ledger.entries[step].permits(kind.account)
     }
 
-    if is_watched { silence += meter.seconds(step) }
-    if silence >= kind.silence { return true }
+    if is_watched { silence.watch(ledger, step) }
+    if silence.certain >= kind.silence { return true }
   }
 
-  false
+  silence.seconds() >= kind.silence
+}
+
+// A leak goes by its last six measured hours, since the very last may hold only its edge.
+fn silence_after(ledger: Ledger, watch: Watch, part: Steps) -> Silence {
+  (before, first) = ledger.meter.hours_beside(Steps { from: part.from, to: part.from })
+  lately = last_of(ledger, watch, part, 6 * hour)
+  if watch.kind == :trickle {
+    return Silence(:steady(pace_in(ledger, watch, lately)), ledger, before)
+  }
+
+  fill = ledger.entries[lately.from..lately.to].map(it => it.share(:refill)).max()
+  Silence(:fills(fill else panic("a part ends with a refill")), ledger, first)
 }
 
 // The leak's pace in the hour's worth of readings before these steps, and in that after.
@@ -342,7 +355,6 @@ fn describe(ledger: Ledger, watch: Watch, parts: [Steps]) -> Leak {
   beat = if kind == :refill { watched / bursts } else { seconds_per_tick(ledger, watch, span) }
   lead = max(kind.lead, 2 * beat)
   before = meter.steps_in(Span { start: span.start - lead, end: span.start })
-  after = Steps { from: steps.to, to: meter.step_count() }
   volume = parts.sum(part => ledger.totals(part)[Int(kind.account)])
 
   // The time from the first refill to the last is the time that it took to lose all but one.
@@ -363,7 +375,7 @@ fn describe(ledger: Ledger, watch: Watch, parts: [Steps]) -> Leak {
     watched,
     is_start_known: watched_seconds(ledger, watch, before) >= lead * 5 / 6
       and not runs_on_from_a_stay(ledger, kind, steps.from),
-    has_stopped: stops_in(ledger, watch, after),
+    has_stopped: stops_in(ledger, watch, parts[parts.size - 1], meter.step_count()),
   }
 }
 
@@ -440,15 +452,21 @@ pub fn seen_in(leaks: [Leak], ledger: Ledger, steps: Steps) -> List<Leak> {
 // A crack may widen, so a trickle is judged by the last two measured days in which no runaway hid
 // it.
 fn daily_trickle(ledger: Ledger, watch: Watch, steps: Steps) -> Int? {
+  Pace { volume, seconds } = pace_in(ledger, watch, last_of(ledger, watch, steps, 2 * day))
+  per_day(volume, seconds)
+}
+
+// The last of these steps, as far back as it takes to make up so many seconds that were measured
+// and not hidden.
+fn last_of(ledger: Ledger, watch: Watch, steps: Steps, seconds: Int) -> Steps {
   var from = steps.to, lately = 0
-  while from > steps.from and lately < 2 * day {
+  while from > steps.from and lately < seconds {
     from -= 1
     if watch.is_hidden(from) or ledger.meter.is_unmeasured(from) { continue }
     lately += ledger.meter.seconds(from)
   }
 
-  Pace { volume, seconds } = pace_in(ledger, watch, Steps { from, to: steps.to })
-  per_day(volume, seconds)
+  Steps { from, to: steps.to }
 }
 
 fn per_day(volume: Int, seconds: Int) -> Int? {

@@ -197,8 +197,9 @@ fn without_late_lines(readings: [Reading], stretches: [Stretch], tick: Int) -> L
   volumes
 }
 
-// Whether most of these steps are wet, and each dry one is made up by the next. That takes one and a
-// half times the usual step's water, so a row of equal fills doesn't pass, and nor does a coarse dial.
+// Whether most of these steps are wet, and each dry one is made up by the next. That takes one and
+// a half times the usual step's water, so a row of equal fills doesn't pass, and nor does a coarse
+// dial.
 fn is_only_late(readings: [Reading], volumes: [Int], steps: Steps, tick: Int) -> Bool {
   if 2 * volumes[steps.from..steps.to].count(it => it > 0) <= steps.count() { return false }
   usual = median(volumes[steps.from..steps.to])
