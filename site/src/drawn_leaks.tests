@@ -1,12 +1,14 @@
 // Leaks of many sizes, read at many paces. Each is listed with the water that was poured, and has
 // stopped just if it was mended.
+import time { Date }
 import ./detect/analysis
 import ./detect/examples { learn }
 import ./helpers {
-  at, flush, meter_moving, meter_read_at, minutes_with, roughened, shower, vacancy, watering,
+  at, flush, meter_moving, meter_read_at, meter_with, minutes_with, roughened, shower, vacancy,
+  watering,
 }
 import ./rules/clock { minute }
-import ./rules/house { House }
+import ./rules/house { House, Vacancy }
 import ./rules/leaks { Leak, find_leaks }
 import ./rules/meter { Meter, Reading, Steps }
 
@@ -363,4 +365,17 @@ test "a mended toilet has stopped, though a trickle then begins or a cleaner com
   uses = fills(one_day, 3 * one_day, 120, [6000]) + later
   found = leaks_with_toilet(uses, [6000], 6, each(1, 15)).filter(it => it.kind == :refill)
   expect found.map(it => it.has_stopped) == [true]
+}
+
+test "the largest amounts over the longest times don't overflow" {
+  (huge, hours) = (400_000_000_000, 2 * 365 * 24)
+  last = Date.parse("2028-05-30") else panic("that's a date")
+  empty = House { vacancies: [Vacancy { ..vacancy("06-01", "06-01"), last }] }
+  two_moves = minutes_with(hours + 48, [(0, [huge]), (hours - 24, [huge])])
+  expect leaks_in(meter_moving(two_moves, minutes_apart: 60), empty).map(it => it.volume)
+    == [huge, huge]
+
+  before_a_gap = List.filled_by(481, i => (i, i * 2_000_000_000))
+  long_gap = meter_with(before_a_gap + [(60 * hours, before_a_gap[480].1)])
+  expect leaks_in(long_gap, empty).map(it => it.has_stopped) == [true]
 }

@@ -106,12 +106,9 @@ fn fill_two_days(meter: Meter, part: Steps, hours: [Hour], seen: Steps) -> Bool 
   if seen.count() < fewest_hours or meter.span_of(inner).seconds() <= day { return false }
 
   // It may have run in all but one step of the next hour out, or through a few minutes left over.
-  (before, after) = (hours.get(seen.from - 1), hours.get(seen.to))
-  outer = Steps {
-    from: if before is some(it) and not it.is_brief { it.steps[0] + 1 } else { part.from },
-    to: if after is some(it) and not it.is_brief { it.last_step() } else { part.to },
-  }
-
+  var outer = part
+  if hours.get(seen.from - 1) is some(it) and not it.is_brief { outer.from = it.steps[0] + 1 }
+  if hours.get(seen.to) is some(it) and not it.is_brief { outer.to = it.last_step() }
   flow
     .runs_where(outer, step => meter.seconds(step) < long_gap)
     .any(steps => seconds_read(meter, steps) >= 2 * day)

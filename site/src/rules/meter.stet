@@ -444,7 +444,9 @@ pub fn Meter.may_flow_through(self, gap: Int, pace: Pace) -> Bool {
 }
 
 // A coarse dial stands still between its ticks. This is the longest that a flow lets it.
-pub fn Meter.longest_wait(self, pace: Pace) -> Int { 2 * @tick * pace.seconds / pace.volume }
+pub fn Meter.longest_wait(self, pace: Pace) -> Int {
+  Int(2 * i128(@tick) * pace.seconds / pace.volume)
+}
 
 // The steps that overlap a span, which may be none.
 pub fn Meter.steps_in(self, span: Span) -> Steps {

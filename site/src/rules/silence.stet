@@ -42,9 +42,10 @@ pub fn Silence.seconds(self) -> Int {
   @certain + @waited + if @flowing < shortest_sign { @flowing } else { 0 }
 }
 
+// A gap is watched only if it shows that the leak wasn't running.
 pub fn Silence.watch(edit self, ledger: Ledger, step: Int) {
   @waited += ledger.meter.seconds(step)
-  if @shows_in(ledger, step) {
+  if not ledger.entries[step].is_gap and @shows_in(ledger, step) {
     (@flowing, @waited, @may_have_missed_a_tick) = (@flowing + @waited, 0, false)
   } else if @flowing == 0 or @waited > @longest_wait(ledger.meter) {
     (@certain, @flowing, @waited) = (@seconds(), 0, 0)
