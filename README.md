@@ -6,10 +6,6 @@ A web page that takes a rental home's meter readings apart into showers, flushes
     stet test           # the page tests need Node 22.15 and Chromium
     stet prove
 
-## An open question
-
-**When nobody comes, should a gap's water in the empty house be a leak too?** The box makes a leak of all water on vacant dates, but the older rule is that a gap's water goes to no fixture and no leak. The page keeps that rule. So water that ran only while the logger was down still gets "No leak found so far", with the note on gaps beside it. That matters most on a logger that writes only when the dial moves, where a slow drip may fall wholly in gaps.
-
 ## Using it
 
 1. **Try a sample season**, or **Paste readings**: the meter's export as it comes, the house's time zone, and the dates when the house was empty. Say whether the amounts are running totals or usage, and which column is which if it asks. A reading a minute works best, and the pace may change along the way.
@@ -79,11 +75,12 @@ The proofs begin once the pasted text has been read, and end before anything is 
 - That a runaway does carry on across a measured gap, or while a coarse dial waits, and that a pause too brief to put it a step behind still ends a fast one.
 - Which leak has which water where a runaway meets a trickle, the runaway's average, how far it goes on into a stay, and whether it's still running.
 - What a card says of a trickle, a runaway or refills: that its start is the earliest of its water, its "or earlier", its rate and forecast, and whether it has stopped.
+- That hours which still show a leak's water don't count toward its having stopped.
 - Recognizing fixtures, refills and every trickle but a runaway. The proofs would hold for a page that found none of them.
 
-That a selection lies within the readings is also checked on every call. REVIEWS.md lists bugs that have been found in the tested parts.
+That a selection lies within the readings is also checked on every call. The bugs that reviews have found in the tested parts, and that still stand, are under Known faults.
 
-Recognition is tested on small cases that were worked out by hand, on generated cases around the limits for gaps, refills and runaways, and on two simulations. One is the sample's, which it was tuned on. The other was written afterward, and gives each of 40 homes its own fixtures, bookings, timer and dial, read every 30 or 60 seconds. **It hasn't been tried on a real meter's data.**
+Recognition is tested on small cases that were worked out by hand, on generated cases around the limits for gaps, refills and runaways, on generated leaks that run on or are mended, under late lines, missing lines and watering, and on two simulations. One is the sample's, which it was tuned on. The other was written afterward, and gives each of 40 homes its own fixtures, bookings, timer and dial, read every 30 or 60 seconds. **It hasn't been tried on a real meter's data.**
 
 With the box unticked, none of the 40 is said to leak while it's sound. Given a crack, a leaking toilet or a burst, each lists one leak of the right kind, apart from a burst that fell mostly in a gap. The leak's start is within half an hour, or says "or earlier" if it began in a gap. Its loss is within 5% of what could be seen, which leaves out gaps, and refills while guests are in. **The fixtures' totals are much rougher than the sample suggests:**
 
@@ -99,7 +96,7 @@ With the box unticked, none of the 40 is said to leak while it's sound. Given a 
 
 One run by hand on 500 such homes found rarer mistakes, all on dials that count half liters. The tests keep an example of each. Five sound homes had an ice maker listed as refills, one had half of a leaking toilet's water listed as trickles, and two had a crack dated early by over half an hour, and up to 50 minutes.
 
-On a dial of liters or gallons, read every 1, 15 or 60 minutes, none of the 40 has a false trickle either. By hand, on dials of a gallon or ten liters, false ones were rare, and no crack of 0.6 steps an hour or more was missed. But such a dial can't tell a tap from a trickle's step. Read each minute, it makes a trickle of two steps an hour 35 to 45% too large, and one of 0.6 more than double. Read hourly, one that slow is listed in pieces, and may be said to have stopped. On finer dials, so is one of little more than a liter an hour, or up to three on a liter dial that's read each quarter hour.
+On a dial of liters or gallons, read every 1, 15 or 60 minutes, none of the 40 has a false trickle either. By hand, on dials of a gallon or ten liters, false ones were rare, and no crack of 0.6 steps an hour or more was missed. But such a dial can't tell a tap from a trickle's step. Read each minute, it makes a trickle of two steps an hour 35 to 45% too large, and one of 0.6 more than double. Read hourly, one that slow may be listed in pieces, and said to have stopped. On finer dials, so may one of little more than a liter an hour, or up to three on a liter dial that's read each quarter hour.
 
 ## Limits, and choices that the brief left open
 
@@ -108,6 +105,7 @@ On a dial of liters or gallons, read every 1, 15 or 60 minutes, none of the 40 h
 - **A stretch** is over 20 waits at one pace, with any odd ones that follow. Paces within a quarter of each other are one. Waits that are mostly off their usual length are a pace of their own only if that's over four times quicker or slower. Each stretch is searched for leaks and fixtures as it would be by itself, though the dial's step goes by them all. A leak that runs across a change of pace is one leak, and may make up its hours from both sides. But a leaking toilet that shows as a trickle on hourly readings and as refills on minutes is listed as both. **Find one** offers uses from the quickest readings first. One that was labeled on slow readings may not be found on quick ones, so label it again there.
 - **A note says that the readings are far apart** if their median wait is over five minutes. If the pace changes, and the usual wait is over five minutes for a day or more in all, it says "Some of the readings", and gives the usual wait that covers most of that time.
 - **A gap** is a wait between running totals of over 1½ times its usual one. Up to 90 seconds never is, and over 90 minutes always is. In usage, the gaps are unmeasured time, a repeated hour, and a line that covers over 90 minutes. So a logger that writes only when the dial moves has many gaps. No leak can be seen in one, so a note beside the headline gives their water, and points to the wettest gap in the empty house, or else the wettest of all.
+- **A gap's water stays in its own row, with its note, even when nobody comes.** So water that ran only while the logger was down gets "No leak found so far", as may a slow drip on a logger that writes only when the dial moves.
 - **Columns** are asked for when lines hold more than a time and an amount. The time starts as the first column that holds one, which may be a date with its time in the next. The amount starts as the only other column of numbers, and has to be chosen if there are several. Blank cells keep their places, and 24:00 is the day's end. The form remembers the unit, date order, number style and kind of amount, and the columns while the headings are the same. It keeps one set of headings, and asks each time if there are none.
 - **Headings** are the lines above the first reading, and any repeat of them. An export with other columns has to keep to one separator, with no line break in a cell. Amounts that aren't under one another are still read as one column if they make one running total.
 - **A line whose amount has no digit is skipped,** and the preview counts it. A bad time, a bad number, or an amount that a stray comma has split is refused. So is a bad time on a line that would be skipped, unless it's just words. An amount is taken to be split if its line has too many cells and a figure follows it. With no heading to tell them apart, so are two columns that read as one number on every line, such as 77 and 100.
@@ -116,7 +114,7 @@ On a dial of liters or gallons, read every 1, 15 or 60 minutes, none of the 40 h
 - **Unmeasured time** is what no usage line covers. However short, it's drawn as a gap, and holds no water. A note beside the headline gives its length in all, and points to the longest stretch. A trickle or a runaway carries on across ten unmeasured minutes or less. Across more, each side has to qualify by itself, and one that's too short doesn't get the leak's water. It never counts toward a leak's hours, its rate, or its having stopped, so two sides that both qualify are listed as one leak, however long it is. A burst's later side may have its own card, if six hours that didn't qualify come between.
 - **Added readings** may come before, after or among the saved ones, and give the same answers as one paste of them all. Adding is refused, and changes nothing, if a line contradicts a saved one, makes the meter run backward or brings the whole to over three years, or if the amounts aren't of the saved kind. Readings that were saved before there were kinds are running totals. **Where two pieces meet inside a repeated hour, adding may be refused,** since a line there can't always be told from one in the hour's other run. An export that runs right through that hour can be added instead, though readings that an older page saved, and that begin or end inside it, may have to be replaced.
 - **The dial's step** isn't asked for. It's taken to be the least by which any two steps' water differs, or differs from none, leaving out 10 mL or less. Readings with very few uses can make it seem larger than it is. If it's over 2 L, a note beside the headline gives it, and says that a trickle of under twelve steps a day may not be listed.
-- **A trickle** is at least a liter an hour, for about six hours or more. On readings over five minutes apart, or a coarse dial, four of those hours have to be at night or on vacant dates, since busy guests can look the same. **Steady water that shows in every hour outside the watering, for two days or more, is a trickle wherever the watering falls.** The watering counts toward the two days, and gaps don't. A gap of three hours or more starts them again. A trickle that's too slow to move a coarse dial every hour has to be seen in eight hours, at night or on vacant dates. On hourly readings, or a dial that counts whole gallons, a leaking toilet shows as one or more trickles.
+- **A trickle** is at least a liter an hour, for about six hours or more. On readings over five minutes apart, or a coarse dial, four of those hours have to be at night or on vacant dates, since busy guests can look the same. **Steady water that shows in every hour outside the watering, for two days or more, is a trickle wherever the watering falls.** The watering counts toward the two days, and gaps don't. A gap of three hours or more starts them again. A trickle that's too slow to move a coarse dial every hour has to be seen in eight hours, at night or on vacant dates. On hourly readings, or a dial that counts whole gallons, a leaking toilet may show as one or more trickles.
 - **A late line** repeats the last total, and the next line catches up. On readings five minutes apart or closer, one dry step whose water the next makes up doesn't break a trickle, or a burst that has gone on into a stay. **On slower readings it may.** So may two late lines in a row, every other line from the trickle's start, or frequent ones where it's too slow to move the dial in every step. A late line is still a pause to a runaway, so a burst with such lines may be listed as a steady trickle.
 - **A trickle carries on across a gap** only if the meter moved in it by at least half of what the trickle would have lost, allowing one step of the dial. If its rate differs on the two sides, the slower one counts. Any other gap shows that it wasn't running, so each side has to qualify by itself.
 - **A leak has stopped** once it's been watched for and not seen for six hours, or two vacant days for refills, and what follows is another leak. A gap that shows a trickle wasn't running counts toward that. **Hours that still show its rate never do,** even if they're too few to be given its water. That takes about an hour or more with half of its last six hours' rate, beyond any trickle that it came on top of. For refills it takes three quarters of a fill at least every 90 minutes, so a toilet that comes to show as a trickle hasn't stopped. Busy guests can look the same on slow readings or a coarse dial, so a repair may take a quiet night or two to show.
@@ -140,15 +138,40 @@ On a dial of liters or gallons, read every 1, 15 or 60 minutes, none of the 40 h
 - **An hour that the clocks skip** looks like a gap with hardly any water, so a runaway needs its two hours on one side of it. In usage it's unmeasured time. A watering that runs across it ends an hour later than its schedule says.
 - **Amounts** are read to the milliliter, or to 10 for gallons and cubic feet. Usage is read to 15 decimals, and it's the running sum that's rounded. There's one flat price, which starts at $6.50 for 1,000 liters. A leak's card rounds its own cost, so it may be a cent away from the table.
 
+## Known faults
+
+REVIEWS.md has an input for each of these.
+
+**Leaks that may be missed or misjudged**
+- A burst that begins during a stay, on readings over five minutes apart, isn't listed until it has run through a night.
+- A flood in a step with a scheduled watering is all the garden's, with no note, even with the box ticked.
+- "At last look" is two days' average, so it understates a trickle that has just become a burst with guests in.
+- A labeled low-flow shower may take a slow toilet's flushes and refills, and so erase that leak.
+- A drip that's too slow for a trickle can hide a toilet's top-ups on quick readings, and every fixture from **Find one**.
+- A coarse dial's trickle may vanish, with no note, if its figures are rounded to another unit, or one reading is finer than the rest.
+- An hourly logger that's a second fast has its hours counted in pairs, and may miss a trickle of ten hours.
+- **Find one** for a machine may freeze the page for two minutes, on a season with a leaking toilet.
+
+**Input that may be misread**
+- "0,005" is read as 5 in the number style 1,234.5, and so is "0.005" in the other.
+- Of two files that are dropped together, only the last is read, and a large paste discards what was in the field.
+- Adding an hour of minute usage to a day of hourly usage can leave the rest of that day unmeasured, until the readings are replaced.
+- A second export in one paste is read by the first one's columns, even if its headings are in another order.
+- Two meters in one export aren't noticed where their lines agree, and count once.
+- A range of times, such as 00:00-01:00, is taken for a time and its zone.
+- An unfinished stretch of vacant dates, such as "2026-06-02 to", is that one day.
+- A CSV in Windows' encoding is refused if it has a sign such as "m³".
+
 ## The code
 
 | In site/src | |
 |-|-|
-| rules/ | The saved lines and adding to them, the meter that totals or usage make, its usual waits and stretches, the house, runaways and their layers, the ledger, the bill and the list of leaks |
+| rules/ | The saved lines and adding to them, the meter that totals or usage make, its usual waits and stretches, the house, runaways and their layers, the ledger, the bill, the list of leaks and whether each has stopped |
 | detect/ | Learning from an example, and peeling uses apart. Start at analysis.stet |
 | text/, chart/ | Reading and writing text, and the charts' shapes |
 | state/, views/ | The page |
 | sample.stet | The simulated season |
+| running_leaks.tests, drawn_leaks.tests | That a leak is listed while it runs, and has stopped just if it was mended |
 | home_simulation.tests, other_homes.tests | The second simulation, and how recognition does on it |
 
 It uses Stet's look, data table, dialogs, toasts, tabs, tooltips, combobox, uploads, icons and gestures. It shows an export's columns in the lists that choose them, and not in a data table, which would push the form's buttons further down. It leaves out extra/zoomable, which enlarges a picture both ways, where this chart redraws along time alone; the range slider, which can't pick minutes out of a season; shortcuts, since the only keys belong to the chart; and panes and menus, since the page scrolls as one and has few commands.

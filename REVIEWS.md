@@ -1,5 +1,7 @@
 # Reviews
 
+Since fixed: the first review's bugs 1 and 2, and the second's 1, 2 and 3. README.md gives the other findings as limits.
+
 ## 2027-01-08, at e4ad19e
 
 I drove the page in test tabs, some simulated and some in Chromium. I tried odd times, numbers and columns, missing and late readings, both changes of the clocks, the box against gaps, watering and coarse dials, labels in turn, adding twice, replacing and reloading, full storage, and 400 random steps. Five days of seconds and a year of minutes, each with labels, took 16 and 22 s. Three years of minutes in two halves took 40 s. I saw no panic, no total that didn't add up, and no proved rule broken.
