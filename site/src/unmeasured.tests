@@ -84,7 +84,7 @@ test "a runaway carries on across ten unmeasured minutes, which aren't part of i
   expect found.map(it => it.volume) == [8000 * minutes].filter(it => it > 0)
   for leak in found {
     nonstop = leak.nonstop else panic("it's a runaway")
-    expect nonstop.pace.seconds == minutes * minute and not leak.has_stopped
+    expect nonstop.rate.seconds == minutes * minute and not leak.has_stopped
     expect nonstop.is_still_running == (is_one_flow or after == 120)
   }
 }

@@ -122,8 +122,8 @@ test "a cleaner's two loads on a vacant date are still the dishwasher's" {
 type Minutes = Int where 1 <= it <= 130
 
 // The milliliters in one minute after another, over and over.
-type Rate = Int where 1000 <= it <= 16_000
-type Pattern = List<Rate> where 1 <= it.size <= 12
+type PerMinute = Int where 1000 <= it <= 16_000
+type Pattern = List<PerMinute> where 1 <= it.size <= 12
 
 // What comes between two parts of a flow.
 table Interruption | volumes: List<Int>               | is_gap: Bool | is_watering: Bool | is_pause: Bool {
@@ -162,7 +162,7 @@ test "two hours of flow in the empty house are all leak, whatever its shape and 
 }
 
 test "whatever is drawn on top of such a flow, and however long it lasts, no fixture gets any" (
-  rate: Rate,
+  rate: PerMinute,
   extra: Minutes,
   on_top: List<(Minutes, u8)>,
 ) {

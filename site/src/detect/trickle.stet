@@ -1,8 +1,8 @@
 // Finds steady trickles: water that goes on flowing, hour after hour, underneath everything else.
 import ../rules/clock { day, hour, since_midnight }
-import ../rules/layers { latest_pace, onward_pace }
+import ../rules/layers { latest_rate, onward_rate }
 import ../rules/ledger { Ledger }
-import ../rules/meter { Meter, Pace, Steps }
+import ../rules/meter { Meter, Rate, Steps }
 import ../rules/runaways { Runaway, is_fast_enough }
 import ./flow { rate_of, volume_at }
 
@@ -135,8 +135,8 @@ fn dry_gaps(meter: Meter, hours: [Hour], run: Run) -> List<Int> {
     rate = run.rate_in(i)
     for step in hours[i].steps {
       for skipped in last_step + 1..step {
-        pace = Pace { volume: volume_at(min(last_rate, rate), day), seconds: day }
-        if meter.is_gap(skipped) and not meter.may_flow_through(skipped, pace) {
+        slower = Rate { volume: volume_at(min(last_rate, rate), day), seconds: day }
+        if meter.is_gap(skipped) and not meter.may_flow_through(skipped, slower) {
           gaps.push(skipped)
         }
       }
@@ -301,11 +301,11 @@ pub fn assign_runaways(edit ledger: Ledger) {
 // A burst doesn't stop because guests come. It may run there too briefly to be a trickle, or pass
 // for a peak on top of a slower one.
 fn follow_into_stay(edit ledger: Ledger, runaway: Runaway) {
-  steps = steps_showing(ledger, runaway.steps.to, onward_pace(ledger, runaway))
+  steps = steps_showing(ledger, runaway.steps.to, onward_rate(ledger, runaway))
   if steps.is_empty() { return }
 
   // What the guests use on top is theirs, so the burst is taken to run no faster than it did.
-  latest = latest_pace(ledger, runaway)
+  latest = latest_rate(ledger, runaway)
   usual = flow.median(steps.map(step => rate_over(ledger.meter, [step])))
   rate = min(usual, rate_of(latest.volume, latest.seconds))
   for step in steps {
@@ -316,19 +316,19 @@ fn follow_into_stay(edit ledger: Ledger, runaway: Runaway) {
 
 // The steps from here on that hold over half of a flow's water, until it pauses or is a runaway
 // again.
-fn steps_showing(ledger: Ledger, from: Int, pace: Pace) -> List<Int> {
+fn steps_showing(ledger: Ledger, from: Int, rate: Rate) -> List<Int> {
   meter = ledger.meter
   var steps = List<Int>(), waited = 0
   for step in from..ledger.entries.size {
     if ledger.entries[step].is_runaway { break }
     if ledger.entries[step].is_gap {
-      if not meter.may_flow_through(step, pace) { break }
-    } else if 2 * meter.evened_volume(step) > pace.volume_in(meter.seconds(step)) {
+      if not meter.may_flow_through(step, rate) { break }
+    } else if 2 * meter.evened_volume(step) > rate.volume_in(meter.seconds(step)) {
       steps.push(step)
       waited = 0
     } else {
       waited += meter.seconds(step)
-      if waited > meter.longest_wait(pace) { break }
+      if waited > meter.longest_wait(rate) { break }
     }
   }
 

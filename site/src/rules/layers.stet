@@ -3,50 +3,50 @@
 // is in layer 0. A runaway is above whatever runs at half its rate or less, and hides it.
 import ./clock { hour }
 import ./ledger { Ledger }
-import ./meter { Meter, Pace, Steps }
+import ./meter { Meter, Rate, Steps }
 import ./runaways { Runaway }
 
 // A flow that isn't seen for this long has stopped.
 pub const longest_pause = 6 * hour
 
 // How fast the runaways in these steps lost water, on average.
-pub fn runaway_pace(ledger: Ledger, parts: [Steps]) -> Pace {
-  var pace = Pace { volume: 0, seconds: 0 }
+pub fn runaway_rate(ledger: Ledger, parts: [Steps]) -> Rate {
+  var rate = Rate { volume: 0, seconds: 0 }
   for part in parts {
     for step in part.from..part.to {
       if not ledger.entries[step].is_runaway { continue }
-      pace.volume += ledger.entries[step].volume - ledger.entries[step].share(:refill)
-      pace.seconds += ledger.meter.seconds(step)
+      rate.volume += ledger.entries[step].volume - ledger.entries[step].share(:refill)
+      rate.seconds += ledger.meter.seconds(step)
     }
   }
 
-  pace
+  rate
 }
 
 // Its last hour may hold only its edge, so this is the faster of its last two.
-pub fn latest_pace(ledger: Ledger, runaway: Runaway) -> Pace {
+pub fn latest_rate(ledger: Ledger, runaway: Runaway) -> Rate {
   (last, _) = ledger.meter.hours_beside(Steps { from: runaway.steps.to, to: runaway.steps.to })
   (earlier, _) = ledger.meter.hours_beside(last)
   [last, earlier]
-      .map(it => runaway_pace(ledger, [it]))
+      .map(it => runaway_rate(ledger, [it]))
       .filter(it => it.seconds > 0)
       .max_by(it => it.volume_in(hour))
     else panic("a runaway ends with a step of its own")
 }
 
-// The pace that the water after a runaway is compared with. It's the average, unless the runaway
+// The rate that the water after a runaway is compared with. It's the average, unless the runaway
 // had slowed by the time that guests came.
-pub fn onward_pace(ledger: Ledger, runaway: Runaway) -> Pace {
-  (average, latest) = (runaway_pace(ledger, [runaway.steps]), latest_pace(ledger, runaway))
+pub fn onward_rate(ledger: Ledger, runaway: Runaway) -> Rate {
+  (average, latest) = (runaway_rate(ledger, [runaway.steps]), latest_rate(ledger, runaway))
   has_slowed = latest.volume_in(hour) < average.volume_in(hour)
   if runaway.ending == :guests and has_slowed { latest } else { average }
 }
 
-data Flow { steps: Steps, pace: Pace, onward: Pace }
+data Flow { steps: Steps, rate: Rate, onward: Rate }
 
 // This is positive just if the water ran at over half of the flow's rate, and adds up over steps.
 fn Flow.lead_of(self, volume: Int, seconds: Int) -> i128 {
-  2 * i128(volume) * @pace.seconds - i128(@pace.volume) * seconds
+  2 * i128(volume) * @rate.seconds - i128(@rate.volume) * seconds
 }
 
 pub fn layers_of(ledger: Ledger) -> List<Int> {
@@ -57,16 +57,16 @@ pub fn layers_of(ledger: Ledger) -> List<Int> {
   flows = ledger.runaways
     .map(it => Flow {
       steps: it.steps,
-      pace: runaway_pace(ledger, [it.steps]),
-      onward: onward_pace(ledger, it),
+      rate: runaway_rate(ledger, [it.steps]),
+      onward: onward_rate(ledger, it),
     })
-    .sorted_by(it => it.pace.volume * hour / it.pace.seconds)
+    .sorted_by(it => it.rate.volume * hour / it.rate.seconds)
 
   for i, flow in reverse flows {
     if layers[flow.steps.from] > 0 { continue }
     layers[flow.steps.from..flow.steps.to].fill(i + 1)
     spread(ledger, edit layers, flows, flow, -1)
-    spread(ledger, edit layers, flows, Flow { ..flow, pace: flow.onward }, 1)
+    spread(ledger, edit layers, flows, Flow { ..flow, rate: flow.onward }, 1)
   }
 
   for steps in trickles_left(ledger, layers) { join_if_edges(ledger, edit layers, steps) }
@@ -83,7 +83,7 @@ fn spread(ledger: Ledger, edit layers: List<Int>, flows: [Flow], flow: Flow, dir
     (entry, seconds) = (ledger.entries[step], meter.seconds(step))
     if entry.is_runaway {
       other = flows.first_where(it => it.steps.has(step)) else panic("each runaway is a flow")
-      if flow.lead_of(other.pace.volume, other.pace.seconds) <= 0 { return }
+      if flow.lead_of(other.rate.volume, other.rate.seconds) <= 0 { return }
       layers[other.steps.from..other.steps.to].fill(layer)
       (passed, waited, dry_seconds, lead) = ([], 0, 0, 0)
     } else if entry.permits(:trickle) {
@@ -101,7 +101,7 @@ fn spread(ledger: Ledger, edit layers: List<Int>, flows: [Flow], flow: Flow, dir
         for fast in passed { layers[fast] = layer }
         (passed, waited, lead) = ([], 0, 0)
       }
-    } else if entry.is_gap and not meter.keeps_up(Steps.one(step), flow.pace) {
+    } else if entry.is_gap and not meter.keeps_up(Steps.one(step), flow.rate) {
       waited += seconds
     }
   }

@@ -26,7 +26,7 @@ fn outline(found: [Leak]) -> List<(Int, Int, Int, Int)> {
       (it.span.start - start) / hour,
       (it.span.end - start) / hour,
       it.volume / 1000,
-      it.nonstop.map(nonstop => 60 * nonstop.pace.volume / nonstop.pace.seconds) else 0,
+      it.nonstop.map(nonstop => 60 * nonstop.rate.volume / nonstop.rate.seconds) else 0,
     )
   )
 }

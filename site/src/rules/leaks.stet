@@ -1,9 +1,9 @@
 // Gathers the water that the ledger has put down to leaks into the leaks that the page reports.
 import ./accounts { Account }
 import ./clock { Span, day, hour, minute }
-import ./layers { layers_of, longest_pause, runaway_pace }
+import ./layers { layers_of, longest_pause, runaway_rate }
 import ./ledger { Entry, Ledger }
-import ./meter { Pace, Steps }
+import ./meter { Rate, Steps }
 import ./runaway_limits {
   counted_seconds, counts, facts_of, is_plain_runaway, is_running, must_be_runaway,
 }
@@ -19,7 +19,7 @@ pub table Kind | account: Account | silence: Int  | lead: Int {
 }
 
 // What's known of the runaways that a leak holds.
-pub data Nonstop { pace: Pace, is_still_running: Bool }
+pub data Nonstop { rate: Rate, is_still_running: Bool }
 
 // It has all of its kind's water in its `parts`, and another leak may have the water between them.
 // `watched` counts the seconds of its span in which it could have been seen. The empty house's leak
@@ -293,13 +293,13 @@ fn carries_on(ledger: Ledger, watch: Watch, last: Steps, step: Int) -> Bool {
 fn stops_in(ledger: Ledger, watch: Watch, last: Steps, to: Int) -> Bool {
   (meter, kind, unseen) = (ledger.meter, watch.kind, Steps { from: last.to, to })
   if meter.span_of(unseen).seconds() < kind.silence { return false }
-  paces = paces_beside(ledger, watch, unseen)
+  rates = rates_beside(ledger, watch, unseen)
   var silence = silence_after(ledger, watch, last)
   for step in unseen.from..unseen.to {
     if meter.is_unmeasured(step) { silence.pass_unmeasured() }
     if watch.is_hidden(step) or meter.is_unmeasured(step) { continue }
     is_watched = if kind == :trickle and meter.is_gap(step) {
-      not paces.any(pace => meter.keeps_up(Steps.one(step), pace))
+      not rates.any(rate => meter.keeps_up(Steps.one(step), rate))
     } else {
       ledger.entries[step].permits(kind.account)
     }
@@ -316,20 +316,20 @@ fn silence_after(ledger: Ledger, watch: Watch, part: Steps) -> Silence {
   (before, first) = ledger.meter.hours_beside(Steps { from: part.from, to: part.from })
   lately = last_of(ledger, watch, part, 6 * hour)
   if watch.kind == :trickle {
-    return Silence(:steady(pace_in(ledger, watch, lately)), ledger, before)
+    return Silence(:steady(rate_in(ledger, watch, lately)), ledger, before)
   }
 
   fill = ledger.entries[lately.from..lately.to].map(it => it.share(:refill)).max()
   Silence(:fills(fill else panic("a part ends with a refill")), ledger, first)
 }
 
-// The leak's pace in the hour's worth of readings before these steps, and in that after.
-fn paces_beside(ledger: Ledger, watch: Watch, steps: Steps) -> List<Pace> {
+// The leak's rate in the hour's worth of readings before these steps, and in that after.
+fn rates_beside(ledger: Ledger, watch: Watch, steps: Steps) -> List<Rate> {
   (before, after) = ledger.meter.hours_beside(steps)
-  [before, after].map(side => pace_in(ledger, watch, side)).filter(it => it.volume > 0)
+  [before, after].map(side => rate_in(ledger, watch, side)).filter(it => it.volume > 0)
 }
 
-fn pace_in(ledger: Ledger, watch: Watch, steps: Steps) -> Pace {
+fn rate_in(ledger: Ledger, watch: Watch, steps: Steps) -> Rate {
   var volume = 0
   for step in steps.from..steps.to {
     if watch.layers[step] == watch.layer {
@@ -337,7 +337,7 @@ fn pace_in(ledger: Ledger, watch: Watch, steps: Steps) -> Pace {
     }
   }
 
-  Pace { volume, seconds: watched_seconds(ledger, watch, steps) }
+  Rate { volume, seconds: watched_seconds(ledger, watch, steps) }
 }
 
 fn describe(ledger: Ledger, watch: Watch, parts: [Steps]) -> Leak {
@@ -385,7 +385,7 @@ fn nonstop_in(ledger: Ledger, parts: [Steps]) -> Nonstop? {
   }
 
   Nonstop {
-    pace: runaway_pace(ledger, parts),
+    rate: runaway_rate(ledger, parts),
     is_still_running: ledger.runaways.last() is some(last)
       and last.ending == :last_reading
       and parts.any(part => part.has(last.steps.to - 1)),
@@ -395,7 +395,7 @@ fn nonstop_in(ledger: Ledger, parts: [Steps]) -> Nonstop? {
 // How long a trickle took to move the dial, on its first day.
 fn seconds_per_tick(ledger: Ledger, watch: Watch, span: Span) -> Int {
   at_first = ledger.meter.steps_in(Span { start: span.start, end: min(span.end, span.start + day) })
-  Pace { volume, seconds } = pace_in(ledger, watch, at_first)
+  Rate { volume, seconds } = rate_in(ledger, watch, at_first)
   ledger.meter.tick * seconds / volume
 }
 
@@ -452,7 +452,7 @@ pub fn seen_in(leaks: [Leak], ledger: Ledger, steps: Steps) -> List<Leak> {
 // A crack may widen, so a trickle is judged by the last two measured days in which no runaway hid
 // it.
 fn daily_trickle(ledger: Ledger, watch: Watch, steps: Steps) -> Int? {
-  Pace { volume, seconds } = pace_in(ledger, watch, last_of(ledger, watch, steps, 2 * day))
+  Rate { volume, seconds } = rate_in(ledger, watch, last_of(ledger, watch, steps, 2 * day))
   per_day(volume, seconds)
 }
 

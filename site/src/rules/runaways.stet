@@ -2,13 +2,13 @@
 // two hours or more. It's a leak whatever it looks like.
 import ./clock { hour, minute }
 import ./ledger { Entry }
-import ./meter { Meter, Pace, Steps }
+import ./meter { Meter, Rate, Steps }
 import ./runaway_limits {
   Facts, counted_seconds, counted_volume, counts, facts_of, is_plain_runaway, is_possible_runaway,
   is_running, may_be_runaway, may_run_through, must_be_runaway, shortfall,
 }
 
-const slowest = Pace { volume: 1000, seconds: minute }
+const slowest = Rate { volume: 1000, seconds: minute }
 const shortest = 2 * hour
 
 pub fn is_fast_enough(volume: Int, seconds: Int) -> Bool { volume >= due_in(seconds) }
@@ -144,12 +144,12 @@ fn end_of_flow(meter: Meter, entries: [Entry], from: Int) -> (Int, Ending) {
   var slow_from = from
   var last_gap = from
   var behind = 0
-  var pace = Pace { volume: 0, seconds: 0 }
+  var rate = Rate { volume: 0, seconds: 0 }
   for step in from..entries.size {
     invariant from <= to <= step and (step == from or to > from) and behind >= 0
     invariant behind < max(meter.tick, 1)
-    invariant pace.seconds == counted_seconds(season[from..step])
-    invariant pace.volume == counted_volume(season[from..step])
+    invariant rate.seconds == counted_seconds(season[from..step])
+    invariant rate.volume == counted_volume(season[from..step])
     invariant every earlier in to..step {
       not (counts(season[earlier]) and is_running(season[earlier]))
     }
@@ -165,7 +165,7 @@ fn end_of_flow(meter: Meter, entries: [Entry], from: Int) -> (Int, Ending) {
     proof if not is_running(season[step]) { a_flow_may_end(season, to, step) }
     if not entry.is_vacant { return (to, :guests) }
     if entry.is_gap {
-      if not meter.may_flow_through(step, pace) { return (to, :pause) }
+      if not meter.may_flow_through(step, rate) { return (to, :pause) }
 
       // A tick may have come unmeasured. That can't excuse a dial that stays still time after time.
       if not meter.is_unmeasured(step) or to > last_gap { behind = 0 }
@@ -174,7 +174,7 @@ fn end_of_flow(meter: Meter, entries: [Entry], from: Int) -> (Int, Ending) {
     }
 
     if not entry.is_watering {
-      pace = Pace { volume: pace.volume + entry.volume, seconds: pace.seconds + seconds }
+      rate = Rate { volume: rate.volume + entry.volume, seconds: rate.seconds + seconds }
     }
 
     behind = max(0, behind + due_in(seconds) - entry.volume)
@@ -183,7 +183,7 @@ fn end_of_flow(meter: Meter, entries: [Entry], from: Int) -> (Int, Ending) {
       if not entry.is_watering { to = step + 1 }
     } else {
       slow_steps = Steps { from: slow_from, to: step + 1 }
-      least = Pace { ..pace, volume: pace.volume - meter.tick }
+      least = Rate { ..rate, volume: rate.volume - meter.tick }
       if behind >= meter.tick or not meter.keeps_up(slow_steps, least) { return (to, :pause) }
     }
   }

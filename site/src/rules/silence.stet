@@ -3,7 +3,7 @@
 // for a trickle.
 import ./clock { minute }
 import ./ledger { Ledger }
-import ./meter { Meter, Pace, Steps }
+import ./meter { Meter, Rate, Steps }
 
 // Water that flows for less than this is somebody's use, and no sign of the leak.
 const shortest_sign = 50 * minute
@@ -12,12 +12,12 @@ const shortest_sign = 50 * minute
 const longest_between_fills = 90 * minute
 
 // How a leak's water shows on the meter.
-pub type Shape = steady(Pace) | fills(volume: Int)
+pub type Shape = steady(Rate) | fills(volume: Int)
 
 pub type Silence {
   shape: Shape,
   // The trickle that the leak came on top of, whose water is no sign of it.
-  beneath: Pace,
+  beneath: Rate,
   // The seconds that count, whatever comes next.
   pub readonly certain: Int = 0,
   // After those, it has shown for this many seconds, and has then `waited` to show again.
@@ -27,7 +27,7 @@ pub type Silence {
 }
 
 pub fn Silence.new(shape: Shape, ledger: Ledger, at_its_start: Steps) -> Silence {
-  var beneath = Pace { volume: 0, seconds: 0 }
+  var beneath = Rate { volume: 0, seconds: 0 }
   for step in at_its_start.from..at_its_start.to {
     if not ledger.entries[step].permits(:trickle) { continue }
     beneath.volume += ledger.entries[step].share(:trickle)
@@ -60,14 +60,14 @@ fn Silence.shows_in(self, ledger: Ledger, step: Int) -> Bool {
   most_beneath = if @beneath.volume > 0 { @beneath.volume_in(seconds) + meter.tick } else { 0 }
   spare = meter.evened_volume(step) - min(ledger.entries[step].share(:trickle), most_beneath)
   match @shape {
-    :steady(pace) => spare > 0 and 2 * (spare + meter.tick) >= pace.volume_in(seconds)
+    :steady(rate) => spare > 0 and 2 * (spare + meter.tick) >= rate.volume_in(seconds)
     :fills(volume) => 4 * spare >= 3 * volume
   }
 }
 
 fn Silence.longest_wait(self, meter: Meter) -> Int {
   match @shape {
-    :steady(pace) => meter.longest_wait(pace) * if @may_have_missed_a_tick { 2 } else { 1 }
+    :steady(rate) => meter.longest_wait(rate) * if @may_have_missed_a_tick { 2 } else { 1 }
     :fills(_) => longest_between_fills
   }
 }

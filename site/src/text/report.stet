@@ -47,8 +47,8 @@ fn pattern(leak: Leak, price: Price, currency: Currency) -> Text {
 }
 
 fn average(leak: Leak) -> Text {
-  pace = leak.nonstop?.pace else return ""
-  "It averaged {liters(pace.volume * minute / pace.seconds)} a minute. "
+  rate = leak.nonstop?.rate else return ""
+  "It averaged {liters(rate.volume * minute / rate.seconds)} a minute. "
 }
 
 fn rhythm(leak: Leak) -> Text {
