@@ -2,7 +2,8 @@
 import ../rules/clock { day, hour, since_midnight }
 import ../rules/layers { latest_rate, onward_rate }
 import ../rules/ledger { Ledger }
-import ../rules/meter { Meter, Rate, Steps }
+import ../rules/meter { Meter, Steps }
+import ../rules/rates { Rate }
 import ../rules/runaways { Runaway, is_fast_enough }
 import ./flow { rate_of, volume_at }
 
@@ -136,9 +137,7 @@ fn dry_gaps(meter: Meter, hours: [Hour], run: Run) -> List<Int> {
     for step in hours[i].steps {
       for skipped in last_step + 1..step {
         slower = Rate { volume: volume_at(min(last_rate, rate), day), seconds: day }
-        if meter.is_gap(skipped) and not meter.may_flow_through(skipped, slower) {
-          gaps.push(skipped)
-        }
+        if meter.is_gap(skipped) and not slower.may_cross(meter, skipped) { gaps.push(skipped) }
       }
 
       (last_step, last_rate) = (step, rate)
@@ -322,13 +321,13 @@ fn steps_showing(ledger: Ledger, from: Int, rate: Rate) -> List<Int> {
   for step in from..ledger.entries.size {
     if ledger.entries[step].is_runaway { break }
     if ledger.entries[step].is_gap {
-      if not meter.may_flow_through(step, rate) { break }
-    } else if 2 * meter.evened_volume(step) > rate.volume_in(meter.seconds(step)) {
+      if not rate.may_cross(meter, step) { break }
+    } else if rate.plainly_runs_in(meter, step) {
       steps.push(step)
       waited = 0
     } else {
       waited += meter.seconds(step)
-      if waited > meter.longest_wait(rate) { break }
+      if waited > rate.longest_standstill(meter) { break }
     }
   }
 

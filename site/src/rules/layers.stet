@@ -3,7 +3,8 @@
 // is in layer 0. A runaway is above whatever runs at half its rate or less, and hides it.
 import ./clock { hour }
 import ./ledger { Ledger }
-import ./meter { Meter, Rate, Steps }
+import ./meter { Meter, Steps }
+import ./rates { Rate }
 import ./runaways { Runaway }
 
 // A flow that isn't seen for this long has stopped.
@@ -11,16 +12,10 @@ pub const longest_pause = 6 * hour
 
 // How fast the runaways in these steps lost water, on average.
 pub fn runaway_rate(ledger: Ledger, parts: [Steps]) -> Rate {
-  var rate = Rate { volume: 0, seconds: 0 }
-  for part in parts {
-    for step in part.from..part.to {
-      if not ledger.entries[step].is_runaway { continue }
-      rate.volume += ledger.entries[step].volume - ledger.entries[step].share(:refill)
-      rate.seconds += ledger.meter.seconds(step)
-    }
-  }
-
-  rate
+  Rate.over(ledger.meter, parts, step => {
+    entry = ledger.entries[step]
+    if entry.is_runaway { entry.volume - entry.share(:refill) } else { none }
+  })
 }
 
 // Its last hour may hold only its edge, so this is the faster of its last two.
@@ -43,11 +38,6 @@ pub fn onward_rate(ledger: Ledger, runaway: Runaway) -> Rate {
 }
 
 data Flow { steps: Steps, rate: Rate, onward: Rate }
-
-// This is positive just if the water ran at over half of the flow's rate, and adds up over steps.
-fn Flow.lead_of(self, volume: Int, seconds: Int) -> i128 {
-  2 * i128(volume) * @rate.seconds - i128(@rate.volume) * seconds
-}
 
 pub fn layers_of(ledger: Ledger) -> List<Int> {
   claim result.size == ledger.entries.size
@@ -83,15 +73,15 @@ fn spread(ledger: Ledger, edit layers: List<Int>, flows: [Flow], flow: Flow, dir
     (entry, seconds) = (ledger.entries[step], meter.seconds(step))
     if entry.is_runaway {
       other = flows.first_where(it => it.steps.has(step)) else panic("each runaway is a flow")
-      if flow.lead_of(other.rate.volume, other.rate.seconds) <= 0 { return }
+      if flow.rate.lead_over_half(other.rate.volume, other.rate.seconds) <= 0 { return }
       layers[other.steps.from..other.steps.to].fill(layer)
       (passed, waited, dry_seconds, lead) = ([], 0, 0, 0)
     } else if entry.permits(:trickle) {
       // A dial that waits for a tick or two may be counting a slow flow. Any longer is a pause,
       // which says nothing about the rate.
       volume = entry.share(:trickle)
-      if volume > 0 or flow.lead_of(2 * meter.tick, dry_seconds) > 0 {
-        lead += flow.lead_of(volume, seconds)
+      if volume > 0 or flow.rate.lead_over_half(2 * meter.tick, dry_seconds) > 0 {
+        lead += flow.rate.lead_over_half(volume, seconds)
       }
 
       dry_seconds = if volume > 0 { 0 } else { dry_seconds + seconds }
@@ -101,7 +91,7 @@ fn spread(ledger: Ledger, edit layers: List<Int>, flows: [Flow], flow: Flow, dir
         for fast in passed { layers[fast] = layer }
         (passed, waited, lead) = ([], 0, 0)
       }
-    } else if entry.is_gap and not meter.keeps_up(Steps.one(step), flow.rate) {
+    } else if entry.is_gap and not flow.rate.may_cross(meter, step) {
       waited += seconds
     }
   }

@@ -3,7 +3,8 @@ import ./accounts { Account }
 import ./clock { Span, day, hour, minute }
 import ./layers { layers_of, longest_pause, runaway_rate }
 import ./ledger { Entry, Ledger }
-import ./meter { Rate, Steps }
+import ./meter { Steps }
+import ./rates { Rate }
 import ./runaway_limits {
   counted_seconds, counts, facts_of, is_plain_runaway, is_running, must_be_runaway,
 }
@@ -299,7 +300,7 @@ fn stops_in(ledger: Ledger, watch: Watch, last: Steps, to: Int) -> Bool {
     if meter.is_unmeasured(step) { silence.pass_unmeasured() }
     if watch.is_hidden(step) or meter.is_unmeasured(step) { continue }
     is_watched = if kind == :trickle and meter.is_gap(step) {
-      not rates.any(rate => meter.keeps_up(Steps.one(step), rate))
+      not rates.any(rate => rate.may_cross(meter, step))
     } else {
       ledger.entries[step].permits(kind.account)
     }
@@ -330,14 +331,11 @@ fn rates_beside(ledger: Ledger, watch: Watch, steps: Steps) -> List<Rate> {
 }
 
 fn rate_in(ledger: Ledger, watch: Watch, steps: Steps) -> Rate {
-  var volume = 0
-  for step in steps.from..steps.to {
-    if watch.layers[step] == watch.layer {
-      volume += ledger.entries[step].share(watch.kind.account)
-    }
-  }
-
-  Rate { volume, seconds: watched_seconds(ledger, watch, steps) }
+  Rate.over(ledger.meter, [steps], step => {
+    entry = ledger.entries[step]
+    if not entry.permits(watch.kind.account) or watch.is_hidden(step) { return none }
+    if watch.layers[step] == watch.layer { entry.share(watch.kind.account) } else { 0 }
+  })
 }
 
 fn describe(ledger: Ledger, watch: Watch, parts: [Steps]) -> Leak {
@@ -410,14 +408,7 @@ fn runs_on_from_a_stay(ledger: Ledger, kind: Kind, step: Int) -> Bool {
 }
 
 fn watched_seconds(ledger: Ledger, watch: Watch, steps: Steps) -> Int {
-  var seconds = 0
-  for step in steps.from..steps.to {
-    if ledger.entries[step].permits(watch.kind.account) and not watch.is_hidden(step) {
-      seconds += ledger.meter.seconds(step)
-    }
-  }
-
-  seconds
+  rate_in(ledger, watch, steps).seconds
 }
 
 fn count_bursts(ledger: Ledger, account: Account, steps: Steps) -> Int {

@@ -31,11 +31,6 @@ pub fn Steps.count(self) -> Int { @to - @from }
 
 pub fn Steps.has(self, step: Int) -> Bool { @from <= step < @to }
 
-// A flow of this many milliliters in this many seconds.
-pub data Rate { volume: Int, seconds: Int }
-
-pub fn Rate.volume_in(self, seconds: Int) -> Int { @volume * seconds / @seconds }
-
 // Steps that are read at one pace, and the median of their waits.
 pub data Stretch { steps: Steps, spacing: Int }
 
@@ -429,23 +424,6 @@ proof fn measured_waits_stay_together(readings: [Reading], first: Int, step: Int
 
   if first < step { measured_waits_stay_together(readings, first, step - 1) }
   range_list_join(0, step + 1, readings.size - 1)
-}
-
-// Whether a flow may have gone on through these steps. The meter has to have moved by half of what
-// it would have lost, allowing for one tick.
-pub fn Meter.keeps_up(self, steps: Steps, rate: Rate) -> Bool {
-  moved = @readings[steps.to].total - @readings[steps.from].total
-  2 * i128(moved + @tick) * rate.seconds >= i128(rate.volume) * @span_of(steps).seconds()
-}
-
-// The same for a gap. If it's unmeasured, the meter has nothing to say.
-pub fn Meter.may_flow_through(self, gap: Int, rate: Rate) -> Bool {
-  if @is_unmeasured(gap) { not @is_blackout(gap) } else { @keeps_up(Steps.one(gap), rate) }
-}
-
-// A coarse dial stands still between its ticks. This is the longest that a flow lets it.
-pub fn Meter.longest_wait(self, rate: Rate) -> Int {
-  Int(2 * i128(@tick) * rate.seconds / rate.volume)
 }
 
 // The steps that overlap a span, which may be none.

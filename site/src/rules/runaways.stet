@@ -2,7 +2,8 @@
 // two hours or more. It's a leak whatever it looks like.
 import ./clock { hour, minute }
 import ./ledger { Entry }
-import ./meter { Meter, Rate, Steps }
+import ./meter { Meter, Steps }
+import ./rates { Rate }
 import ./runaway_limits {
   Facts, counted_seconds, counted_volume, counts, facts_of, is_plain_runaway, is_possible_runaway,
   is_running, may_be_runaway, may_run_through, must_be_runaway, shortfall,
@@ -165,7 +166,7 @@ fn end_of_flow(meter: Meter, entries: [Entry], from: Int) -> (Int, Ending) {
     proof if not is_running(season[step]) { a_flow_may_end(season, to, step) }
     if not entry.is_vacant { return (to, :guests) }
     if entry.is_gap {
-      if not meter.may_flow_through(step, rate) { return (to, :pause) }
+      if not rate.may_cross(meter, step) { return (to, :pause) }
 
       // A tick may have come unmeasured. That can't excuse a dial that stays still time after time.
       if not meter.is_unmeasured(step) or to > last_gap { behind = 0 }
@@ -184,7 +185,9 @@ fn end_of_flow(meter: Meter, entries: [Entry], from: Int) -> (Int, Ending) {
     } else {
       slow_steps = Steps { from: slow_from, to: step + 1 }
       least = Rate { ..rate, volume: rate.volume - meter.tick }
-      if behind >= meter.tick or not meter.keeps_up(slow_steps, least) { return (to, :pause) }
+      if behind >= meter.tick or not least.may_last_through(meter, slow_steps) {
+        return (to, :pause)
+      }
     }
   }
 

@@ -3,7 +3,8 @@
 // for a trickle.
 import ./clock { minute }
 import ./ledger { Ledger }
-import ./meter { Meter, Rate, Steps }
+import ./meter { Meter, Steps }
+import ./rates { Rate }
 
 // Water that flows for less than this is somebody's use, and no sign of the leak.
 const shortest_sign = 50 * minute
@@ -27,12 +28,10 @@ pub type Silence {
 }
 
 pub fn Silence.new(shape: Shape, ledger: Ledger, at_its_start: Steps) -> Silence {
-  var beneath = Rate { volume: 0, seconds: 0 }
-  for step in at_its_start.from..at_its_start.to {
-    if not ledger.entries[step].permits(:trickle) { continue }
-    beneath.volume += ledger.entries[step].share(:trickle)
-    beneath.seconds += ledger.meter.seconds(step)
-  }
+  beneath = Rate.over(ledger.meter, [at_its_start], step => {
+    entry = ledger.entries[step]
+    if entry.permits(:trickle) { entry.share(:trickle) } else { none }
+  })
 
   Silence { shape, beneath }
 }
@@ -54,20 +53,20 @@ pub fn Silence.watch(edit self, ledger: Ledger, step: Int) {
 
 pub fn Silence.pass_unmeasured(edit self) { @may_have_missed_a_tick = true }
 
-// It takes half of a flow's rate, allowing for one tick, or three quarters of a fill.
+// A toilet shows in a step that has three quarters of its fill.
 fn Silence.shows_in(self, ledger: Ledger, step: Int) -> Bool {
   (meter, seconds) = (ledger.meter, ledger.meter.seconds(step))
   most_beneath = if @beneath.volume > 0 { @beneath.volume_in(seconds) + meter.tick } else { 0 }
-  spare = meter.evened_volume(step) - min(ledger.entries[step].share(:trickle), most_beneath)
+  beneath = min(ledger.entries[step].share(:trickle), most_beneath)
   match @shape {
-    :steady(rate) => spare > 0 and 2 * (spare + meter.tick) >= rate.volume_in(seconds)
-    :fills(volume) => 4 * spare >= 3 * volume
+    :steady(rate) => rate.may_show_in(meter, step, beneath)
+    :fills(volume) => 4 * (meter.evened_volume(step) - beneath) >= 3 * volume
   }
 }
 
 fn Silence.longest_wait(self, meter: Meter) -> Int {
   match @shape {
-    :steady(rate) => meter.longest_wait(rate) * if @may_have_missed_a_tick { 2 } else { 1 }
+    :steady(rate) => rate.longest_standstill(meter) * if @may_have_missed_a_tick { 2 } else { 1 }
     :fills(_) => longest_between_fills
   }
 }
