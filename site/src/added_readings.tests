@@ -1,5 +1,6 @@
 // Readings that are added to those that are saved.
 import test_tabs { BrowserTab, css, open_tab }
+import ./helpers { one_day }
 import ./page_helpers {
   add, breakdown, liters, minute_lines, offer, open_two_days, paste, preview, sensor_export,
 }
@@ -9,14 +10,14 @@ with test_tabs
 // The meter gains 0.2 L a minute, until a repair at 09:00 on June 3.
 fn totals(from: Int, to: Int) -> Text {
   minute_lines(from, to + 1, i => {
-    tenths = 10_000 + 2 * min(i, 2 * 1440 + 540)
+    tenths = 10_000 + 2 * min(i, 2 * one_day + 540)
     "{tenths / 10}.{tenths % 10}"
   })
 }
 
-fn first_piece() -> Text { totals(0, 2 * 1440) }
+fn first_piece() -> Text { totals(0, 2 * one_day) }
 
-fn second_piece() -> Text { totals(1440 + 720, 4 * 1440) }
+fn second_piece() -> Text { totals(one_day + 720, 4 * one_day) }
 
 fn expect_repaired(tab: BrowserTab) {
   expect tab.texts(css(".suspect :is(h2, strong, p)")) == [

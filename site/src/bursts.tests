@@ -1,18 +1,18 @@
 // A burst, and any trickle that it comes on top of.
 import test_tabs { BrowserTab, css, open_tab }
-import ./detect/analysis
-import ./helpers { at, meter_moving, minutes_with, roughened, vacancy }
+import ./helpers {
+  Use, at, drip, leaks_in, meter_moving, minutes_with, one_day, roughened, vacancy,
+}
 import ./page_helpers { liters, logged, paste }
 import ./rules/clock { minute }
 import ./rules/house { House }
-import ./rules/leaks { find_leaks }
 import ./rules/meter { Meter }
 import ./text/report { Finding }
 import ./text/wording
 
-const four_days = 4 * 1440
+const four_days = 4 * one_day
 
-fn open_four_days(uses: [(Int, List<Int>)]) -> BrowserTab {
+fn open_four_days(uses: [Use]) -> BrowserTab {
   tab = open_tab("/")
   paste(tab, logged(minutes_with(four_days, uses), _ => true), vacant: "2026-06-03 to 2026-06-04")
   tab
@@ -20,7 +20,7 @@ fn open_four_days(uses: [(Int, List<Int>)]) -> BrowserTab {
 
 fn cards(tab: BrowserTab) -> List<Text> { tab.texts(css(".suspect :is(h2, strong, p)")) }
 
-const old_trickle: (Int, List<Int>) = (0, List.filled(four_days, 100))
+const old_trickle: Use = (0, List.filled(four_days, 100))
 const its_outlook = "Began Mon Jun 1, 00:00 or earlier. At last look it lost 144 L a day. At that rate, 30 more days cost $28.08."
 
 test "a burst on top of a trickle has its own card, which says that it's still running"
@@ -43,7 +43,7 @@ test "a burst on top of a trickle has its own card, which says that it's still r
 }
 
 test "a burst that's over says so, and the trickle goes on" with test_tabs {
-  tab = open_four_days([old_trickle, (2 * 1440 + 600, List.filled(600, 20_000))])
+  tab = open_four_days([old_trickle, (2 * one_day + 600, List.filled(600, 20_000))])
   expect cards(tab) == [
     "A steady trickle",
     "516 L · $3.35",
@@ -56,7 +56,7 @@ test "a burst that's over says so, and the trickle goes on" with test_tabs {
 }
 
 test "a flow that began while guests were in is one leak with its runaway" with test_tabs {
-  tab = open_four_days([(60, [100]), (1440, List.filled(3 * 1440, 6000))])
+  tab = open_four_days([drip, (one_day, List.filled(3 * one_day, 6000))])
   expect cards(tab) == [
     "Water running nonstop",
     "25,920 L · $168.48",
@@ -70,8 +70,7 @@ const nonstop = "Water running nonstop"
 const still_running = "It was still running at the last reading."
 
 fn findings(meter: Meter, house: House = two_days_empty) -> List<Finding> {
-  ledger = analysis.explain(analysis.baseline(meter, house), [])
-  find_leaks(ledger).map(leak => Finding(leak, 6.50, :dollar))
+  leaks_in(meter, house).map(leak => Finding(leak, 6.50, :dollar))
 }
 
 fn after(minutes: Int) -> Text { wording.moment(at("06-01 00:00") + minutes * minute) }
@@ -94,7 +93,7 @@ test "a runaway is apart from a trickle of half its rate or less, and one leak w
   is_over: Bool,
 ) {
   set_time_limit(120s)
-  (slow, start) = (100 * tenths, 2 * 1440 + delay)
+  (slow, start) = (100 * tenths, 2 * one_day + delay)
   minutes = if is_over { 120 + length } else { four_days - start }
   for fast in [2 * slow - 100, 2 * slow, 1000 + 100 * drawn].filter(it => it >= 1000) {
     found = findings(meter_moving(minutes_with(four_days, [
@@ -108,7 +107,7 @@ test "a runaway is apart from a trickle of half its rate or less, and one leak w
       expect found.size == 2
       expect says(found[0], trickling, 600, trickled) and says(found[1], nonstop, start, poured)
       expect found[0].pattern.starts_with(
-        "At last look it lost {wording.liters(1440 * slow)} a day. At that"
+        "At last look it lost {wording.liters(one_day * slow)} a day. At that"
       )
       expect found[1].pattern.contains("It stopped after {after(start + minutes)}.") == is_over
     } else {
@@ -129,7 +128,7 @@ test "on any dial, however often it's read, a burst is one card that says if it'
   is_over: Bool,
 ) {
   set_time_limit(120s)
-  (fast, start) = (2000 + 100 * drawn, 2 * 1440 + delay)
+  (fast, start) = (2000 + 100 * drawn, 2 * one_day + delay)
   minutes = if is_over { 240 + length / 2 } else { four_days - start }
 
   // It begins and ends partway through a minute. A first small use shows the dial's step.

@@ -2,7 +2,9 @@
 import ./detect/analysis
 import ./detect/examples { Example, Fixture, learn }
 import ./detect/suggestions { suggest }
-import ./helpers { at, flush, meter_read_at, minutes_with, quiet_start, shares_of, shower, vacancy }
+import ./helpers {
+  Percent, at, flush, meter_read_at, minutes_with, one_day, quiet_start, shares_of, shower, vacancy,
+}
 import ./home_simulation { Fault, Home, simulate_home }
 import ./rules/adding
 import ./rules/clock { Span, day, hour, minute }
@@ -116,8 +118,6 @@ test "a trickle that runs through every change of pace is one leak, with all of 
   expect find_leaks(baseline_of(volumes, times, House {})).map(it => it.volume) == [volumes.sum()]
 }
 
-type Percent = Int where 0 <= it <= 100
-
 test "an hour and a half of flow in the empty house is no leak, whatever the paces" (
   first: Spell,
   more: List<Spell>,
@@ -189,8 +189,9 @@ test "the uses that are offered, and what's learned from them, come from the qui
 
 test "a use in the first minutes isn't mixed up with the last hour's water" {
   (fixture, use) = each((Fixture.toilet, flush), (Fixture.shower, shower[1..]))
-  volumes = minutes_with(2880, [(0, quiet_start), (1400, [30_000]), (1440, use), (2000, use)])
-  base = analysis.baseline(meter_read_at(volumes, it => it % 60 == 0 or it > 1440), House {})
+  volumes =
+    minutes_with(2 * one_day, [(0, quiet_start), (1400, [30_000]), (one_day, use), (2000, use)])
+  base = analysis.baseline(meter_read_at(volumes, it => it % 60 == 0 or it > one_day), House {})
   label = learn(base, fixture, Steps { from: 570, to: 600 })
   expect shares_of(analysis.explain(base, [label]), fixture.account).sum() == 2 * use.sum()
 }

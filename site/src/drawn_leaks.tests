@@ -4,25 +4,13 @@ import time { Date }
 import ./detect/analysis
 import ./detect/examples { learn }
 import ./helpers {
-  at, flush, meter_moving, meter_read_at, meter_with, minutes_with, roughened, shower, vacancy,
-  watering,
+  Percent, Use, at, drip, empty_tuesday, fills, flow, flush, leaks_in, meter_moving, meter_read_at,
+  meter_with, minutes_with, one_day, roughened, shower, vacancy, watering,
 }
 import ./rules/clock { minute }
 import ./rules/house { House, Vacancy }
 import ./rules/leaks { Leak, find_leaks }
 import ./rules/meter { Meter, Reading, Steps }
-
-const one_day = 1440
-
-// Milliliters a minute, from so many minutes after the start of June.
-type Use = (Int, List<Int>)
-
-type Percent = Int where 0 <= it <= 100
-
-fn flow(from: Int, to: Int, rate: Int) -> Use { (from, List.filled(to - from, rate)) }
-
-// One drip shows that the dial counts in tenths of a liter.
-const drip: Use = (60, [100])
 
 // A few showers and flushes, from seven in the morning on.
 fn guests_on(date: Int) -> List<Use> {
@@ -31,14 +19,9 @@ fn guests_on(date: Int) -> List<Use> {
   )
 }
 
-fn leaks_in(meter: Meter, house: House) -> List<Leak> {
-  find_leaks(analysis.explain(analysis.baseline(meter, house), []))
-}
-
 fn minutes_to_end(leak: Leak) -> Int { (leak.span.end - at("06-01 00:00")) / minute }
 
 const guests_come = 2 * one_day
-const empty_tuesday = House { vacancies: [vacancy("06-02", "06-02")] }
 
 test "a burst that runs into a stay keeps its water until it's mended, and only then has stopped" (
   speed: Percent,
@@ -218,11 +201,6 @@ test "a late line between two uses doesn't break a trickle" {
 }
 
 const long_vacancy = House { vacancies: [vacancy("06-02", "06-30")] }
-
-// The same fill over and over, so many minutes apart.
-fn fills(from: Int, to: Int, apart: Int, fill: List<Int>) -> List<Use> {
-  List.filled_by((to - fill.size - from) / apart + 1, i => (from + i * apart, fill))
-}
 
 // A flush at 07:00 on June 1 is labeled, and then the house is empty.
 fn leaks_with_toilet(uses: [Use], tank: List<Int>, days: Size, apart: Int) -> List<Leak> {

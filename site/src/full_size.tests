@@ -1,12 +1,12 @@
 import test_tabs { css, open_tab }
-import ./helpers { at }
+import ./helpers { at, one_day }
 import ./page_helpers { add, breakdown }
 
 test "a year of readings, a minute apart, is read and kept" with test_tabs {
   set_time_limit(180s)
   start = at("01-01 00:00")
   var text = ""
-  for minutes in 0..=365 * 1440 {
+  for minutes in 0..=365 * one_day {
     text.add("{Moment.from_ms((start + minutes * 60) * 1000)},{minutes / 10}.{minutes % 10}\n")
   }
 
@@ -23,7 +23,7 @@ test "a year of usage in gallons, with other columns, is kept and added to" with
   set_time_limit(300s)
   start = at("01-01 00:00")
   var text = "id,used,at\n"
-  for minutes in 0..365 * 1440 {
+  for minutes in 0..365 * one_day {
     used = if minutes % 100 == 50 { "unavailable" } else { "0.0{2 + minutes % 2}" }
     text.add("a,{used},{Moment.from_seconds(start + minutes * 60)}\n")
   }

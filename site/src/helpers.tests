@@ -1,11 +1,20 @@
+// Made-up water, meters and houses, for any test. page_helpers.tests has the helpers that need a
+// page.
 import time
 import tzdata
 import zone { Zone }
+import ./detect/analysis
 import ./rules/accounts { Account }
-import ./rules/ledger { Ledger }
 import ./rules/clock { minute }
-import ./rules/house { MinuteOfDay, RunMinutes, Vacancy, Watering }
+import ./rules/house { House, MinuteOfDay, RunMinutes, Vacancy, Watering }
+import ./rules/leaks { Leak, find_leaks }
+import ./rules/ledger { Ledger }
 import ./rules/meter { Meter, Reading }
+
+// Tests count time in minutes after the start of June.
+pub const one_day = 1440
+
+pub type Percent = Int where 0 <= it <= 100
 
 // Reads a time such as "06-01 05:30", in 2026. The first of June was a Monday.
 pub fn at(text: Str) -> Int {
@@ -59,6 +68,8 @@ fn date(text: Str) -> time.Date {
   time.Date.parse("2026-{text}") else panic("that isn't a date")
 }
 
+pub const empty_tuesday = House { vacancies: [vacancy("06-02", "06-02")] }
+
 // Takes weekdays such as "M-W-F--".
 pub fn watering(days: Str, start: MinuteOfDay, minutes: RunMinutes) -> Watering {
   var weekdays = [false; 7]
@@ -71,8 +82,24 @@ pub fn shares_of(ledger: Ledger, account: Account) -> List<Int> {
   ledger.entries.map(it => it.share(account))
 }
 
+// The leaks that are listed with nothing labeled.
+pub fn leaks_in(meter: Meter, house: House) -> List<Leak> {
+  find_leaks(analysis.explain(analysis.baseline(meter, house), []))
+}
+
+// The minute at which some water begins, and its milliliters in one minute after another.
+pub type Use = (Int, List<Int>)
+
+// So many milliliters in each minute between two others.
+pub fn flow(from: Int, to: Int, rate: Int) -> Use { (from, List.filled(to - from, rate)) }
+
+// The same fill over and over, so many minutes apart.
+pub fn fills(from: Int, to: Int, apart: Int, fill: List<Int>) -> List<Use> {
+  List.filled_by((to - fill.size - from) / apart + 1, i => (from + i * apart, fill))
+}
+
 // Minute-by-minute volumes, in which each use is added from its own first minute on.
-pub fn minutes_with(size: Size, uses: [(Int, List<Int>)]) -> List<Int> {
+pub fn minutes_with(size: Size, uses: [Use]) -> List<Int> {
   var volumes = List.filled(size, 0)
   for (start, use) in uses {
     for i, volume in use { volumes[start + i] += volume }
@@ -86,5 +113,8 @@ pub const rinse: List<Int> = [700, 600]
 pub const shower: List<Int> = [3000, 8000, 8000, 8000, 8000, 8000, 8000, 5000]
 pub const dishes = minutes_with(52, [(0, [2500, 1500]), (20, [2500, 500]), (50, [2500, 1500])])
 
-// Two quiet hours, with one drip to show that the dial counts in tenths of a liter.
+// One drip at 01:00 shows that the dial counts in tenths of a liter.
+pub const drip: Use = (60, [100])
+
+// Two quiet hours, which begin with such a drip.
 pub const quiet_start = minutes_with(120, [(0, [100])])

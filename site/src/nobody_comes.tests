@@ -1,24 +1,20 @@
 // While "Nobody comes while it's empty" is ticked, any water in the empty house is a leak.
 import test_tabs { BrowserTab, css, open_tab }
-import ./helpers { at, flush, minutes_with }
+import ./helpers { Use, at, drip, flush, minutes_with, one_day }
 import ./page_helpers { breakdown, drag_across, headline, liters, paste }
 
 with test_tabs
 
 const box = "Nobody comes while it's empty"
 const title = "Water used in the empty house"
-const june_2 = 1440
 
-// Milliliters a minute, from so many minutes after the start of June.
-type Use = (Int, List<Int>)
-
-const ninety_minutes: Use = (june_2 + 600, List.filled(90, 8000))
+const ninety_minutes: Use = (one_day + 600, List.filled(90, 8000))
 const morning_shower: Use = (420, List.filled(7, 8000))
 
 // Running totals at the minutes that pass the test. A tenth of a liter flows at 01:00 on June 1.
 fn readings(uses: [Use], days: Int, has_line: fn(Int) -> Bool) -> Text {
   var text = "", total = 0
-  for minutes, volume in [0] + minutes_with(days * 1440, uses + [(60, [100])]) {
+  for minutes, volume in [0] + minutes_with(days * one_day, uses + [drip]) {
     total += volume
     if not has_line(minutes) { continue }
     when = Moment.from_seconds(at("06-01 00:00") + 60 * minutes)
@@ -76,13 +72,13 @@ test "it's a leak though it's like the labeled shower" {
 }
 
 test "a drip that's too slow for a trickle is a leak while the house is empty" {
-  tab = open_with([(0, List.filled(3 * 1440, 10))])
+  tab = open_with([(0, List.filled(3 * one_day, 10))])
   expect cards(tab) == ["{title} | 14.4 L · $0.09 | Began Tue Jun 2, 00:00 or earlier."]
   expect liters(tab) == ["Empty house | 14.4", "Unexplained | 28.9", "Total | 43.3 L"]
 }
 
 test "a trickle underneath keeps its water and its card" {
-  tab = open_with([ninety_minutes, (0, List.filled(3 * 1440, 200))])
+  tab = open_with([ninety_minutes, (0, List.filled(3 * one_day, 200))])
   expect headline(tab) == "2 suspected leaks"
   expect liters(tab)
     == ["Steady trickle | 864.1", "Empty house | 720.0", "Unexplained | 0.0", "Total | 1,584.1 L"]
@@ -92,7 +88,7 @@ test "a trickle underneath keeps its water and its card" {
 }
 
 test "water running nonstop keeps its card, and a selection names just the leak that's in it" {
-  tab = open_with([(june_2 + 600, List.filled(180, 8000)), (june_2 + 1200, [5000])])
+  tab = open_with([(one_day + 600, List.filled(180, 8000)), (one_day + 1200, [5000])])
   ticked = cards(tab)
   expect ticked[0].starts_with("Water running nonstop | 1,440 L")
 
@@ -105,14 +101,14 @@ test "water running nonstop keeps its card, and a selection names just the leak 
 }
 
 test "two vacancies have one leak, which leaves out what flowed before midnight" {
-  uses: List<Use> = [(june_2 - 10, List.filled(20, 8000)), (3 * 1440 + 540, [3000])]
+  uses: List<Use> = [(one_day - 10, List.filled(20, 8000)), (3 * one_day + 540, [3000])]
   tab = open_ticked(readings(uses, 5, _ => true), vacant: "2026-06-02\n2026-06-04")
   expect cards(tab) == ["{title} | 83.0 L · $0.54 | Began Tue Jun 2, 00:00 or earlier."]
   expect liters(tab) == ["Empty house | 83.0", "Unexplained | 80.1", "Total | 163.1 L"]
 }
 
 test "a wait that's only partly on a vacant date has no leak" {
-  tab = open_ticked(readings([(june_2 + 5, List.filled(10, 8000))], 3, it => it % 60 == 30))
+  tab = open_ticked(readings([(one_day + 5, List.filled(10, 8000))], 3, it => it % 60 == 30))
   expect headline(tab) == "No leak found so far"
   expect liters(tab) == ["Unexplained | 80.1", "Total | 80.1 L"]
 }
@@ -125,7 +121,7 @@ test "with no vacant date there's no leak" {
 
 test "a few drops are a leak, and aren't written as none" {
   (volume, written) = each((1, "0.001"), (40, "0.04"), (50, "0.1"))
-  expect cards(open_with([(june_2 + 600, [volume])]))
+  expect cards(open_with([(one_day + 600, [volume])]))
     == ["{title} | {written} L · $0.00 | Began Tue Jun 2, 10:00."]
 }
 
@@ -147,7 +143,7 @@ test "its flag fits a phone, on either side of where flags turn around" {
 }
 
 test "the garden's timer is a leak only until it's on the schedule" {
-  tab = open_with([(june_2 + 300, List.filled(10, 20_000)), (june_2 + 320, [2000])])
+  tab = open_with([(one_day + 300, List.filled(10, 20_000)), (one_day + 320, [2000])])
   expect cards(tab) == ["{title} | 202 L · $1.31 | Began Tue Jun 2, 05:00."]
   tab.click("House and price")
   tab.click("Add a watering time")
@@ -160,7 +156,7 @@ test "the garden's timer is a leak only until it's on the schedule" {
 }
 
 test "a gap keeps its water and its note, and is a vacant wait like any other" {
-  tab = open_ticked(readings([ninety_minutes], 3, it => not (590 < it - june_2 < 660)))
+  tab = open_ticked(readings([ninety_minutes], 3, it => not (590 < it - one_day < 660)))
   expect cards(tab) == ["{title} | 240 L · $1.56 | Began Tue Jun 2, 11:00."]
   expect liters(tab)
     == ["Empty house | 240.0", "Unexplained | 0.1", "Gap in readings | 480.0", "Total | 720.1 L"]
@@ -168,7 +164,7 @@ test "a gap keeps its water and its note, and is a vacant wait like any other" {
 }
 
 test "refills leave the empty house's leak once a flush is labeled" {
-  tab = open_with([(420, flush), (june_2 + 180, flush), (june_2 + 900, flush)])
+  tab = open_with([(420, flush), (one_day + 180, flush), (one_day + 900, flush)])
   expect cards(tab) == ["{title} | 12.0 L · $0.08 | Began Tue Jun 2, 03:00."]
   tab.click("Find a flush")
   tab.click("Yes, label it")
@@ -179,7 +175,7 @@ test "refills leave the empty house's leak once a flush is labeled" {
 }
 
 test "the guests keep their minute of a shower that runs past midnight" {
-  tab = open_with([morning_shower, (june_2 - 1, morning_shower.1)])
+  tab = open_with([morning_shower, (one_day - 1, morning_shower.1)])
   tab.click("Find one shower")
   tab.click("Yes, label it")
   tab.click("Whole season")

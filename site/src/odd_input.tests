@@ -19,15 +19,15 @@ import ./text/report { Finding }
 type Choice = Int where 0 <= it < 6
 
 // Some steps that are all alike.
-data Stretch { seconds: Choice, volume: Choice, count: Choice }
+data Spell { seconds: Choice, volume: Choice, count: Choice }
 
-fn meter_of(stretches: [Stretch]) -> Meter? {
+fn meter_of(spells: [Spell]) -> Meter? {
   var last = Reading { at: at("06-01 20:00"), total: 0 }
   var readings: List<Reading> = [last]
-  for stretch in stretches[..min(stretches.size, 20)] {
-    for _ in 0..[1, 1, 2, 5, 30, 400][stretch.count] {
-      last.at += [60, 60, 60, 1, 900, 3600][stretch.seconds]
-      last.total += [0, 0, 1, 300, 6000, 100_000_000][stretch.volume]
+  for spell in spells[..min(spells.size, 20)] {
+    for _ in 0..[1, 1, 2, 5, 30, 400][spell.count] {
+      last.at += [60, 60, 60, 1, 900, 3600][spell.seconds]
+      last.total += [0, 0, 1, 300, 6000, 100_000_000][spell.volume]
       readings.push(last)
     }
   }
@@ -52,14 +52,14 @@ fn logbook_of(dial: Meter, amounts: Amounts) -> Logbook {
 }
 
 test "any readings can be labeled and drawn, and the leaks listed hold all the leak water" (
-  stretches: List<Stretch>,
+  spells: List<Spell>,
   labels: List<(Fixture, u8, u8)>,
   timer: Watering?,
   price: Price,
   nobody_comes: Bool,
 ) {
   set_time_limit(120s)
-  dial = meter_of(stretches) else return
+  dial = meter_of(spells) else return
   amounts = each(Amounts.totals, :usage_from)
   book = logbook_of(dial, amounts)
   readings = saved.meter_of(saved.pack(book).unpack()) else panic("nothing is damaged")

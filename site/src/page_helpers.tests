@@ -1,13 +1,13 @@
 // Two days that are small enough to work out by hand, and ways to read the page back.
 import test_tabs { BrowserTab, css, open_tab }
-import ./helpers { at, flush, minutes_with, rinse, shower }
+import ./helpers { at, flush, minutes_with, one_day, rinse, shower }
 
 // Monday has guests: a 6 L flush at 07:00, a 56 L shower at 07:30, the two together at 09:00, and a
 // 1.3 L rinse at 10:00. There are no readings from 14:00 to 15:00, when a third shower is taken.
 // On Tuesday the house is empty. The toilet refills at 03:00 and at 15:00, the garden gets 200 L at
 // 05:00, and a trickle of 0.5 L a minute begins at noon.
 pub fn two_days() -> Text {
-  volumes = minutes_with(2880, [
+  volumes = minutes_with(2 * one_day, [
     (420, flush), (450, shower), (540, shower), (543, flush), (600, rinse), (860, shower),
     (1620, flush), (1740, List.filled(10, 20_000)), (2160, List.filled(720, 500)), (2340, flush),
   ])
@@ -20,7 +20,7 @@ pub fn logged(volumes: [Int], has_line: fn(Int) -> Bool) -> Text {
   var text = "time,liters\n2026-06-01 00:00,1000\n", total = 1_000_000
   for i, volume in volumes {
     total += volume
-    (days, minutes) = ((i + 1) / 1440, (i + 1) % 1440)
+    (days, minutes) = ((i + 1) / one_day, (i + 1) % one_day)
     if not has_line(i + 1) { continue }
     text.add("2026-06-0{days + 1} {minutes / 60}:{(minutes % 60).zero_pad(2)},")
     text.add("{total / 1000}.{total % 1000 / 100}\n")

@@ -1,21 +1,14 @@
 // A leak that's still running is listed, and its card doesn't say that it has stopped.
 import test_tabs { BrowserTab, css, open_tab }
-import ./helpers { minutes_with }
+import ./helpers { Use, drip, fills, flow, minutes_with, one_day }
 import ./page_helpers { liters, minute_lines, paste, paste_usage }
 
 with test_tabs
 
-const one_day = 1440
-
-// Milliliters a minute, from so many minutes after the start of June.
-type Use = (Int, List<Int>)
-
-fn flow(from: Int, to: Int, rate: Int) -> Use { (from, List.filled(to - from, rate)) }
-
 // The running total at each minute. A tenth of a liter flows just after 01:00 on June 1.
 fn totals(uses: [Use], minutes: Size) -> List<Int> {
   var so_far: List<Int> = [0]
-  for i, volume in minutes_with(minutes, uses + [(60, [100])]) { so_far.push(so_far[i] + volume) }
+  for i, volume in minutes_with(minutes, uses + [drip]) { so_far.push(so_far[i] + volume) }
   so_far
 }
 
@@ -129,11 +122,6 @@ test "so is a burst with such a line each hour, though it isn't seen to run nons
   ]
 }
 
-// Fills of one minute, so many minutes apart.
-fn fills(from: Int, to: Int, apart: Int, volume: Int) -> Use {
-  (from, List.filled_by(to - from, i => if i % apart == 0 { volume } else { 0 }))
-}
-
 // A flush at 07:00 on June 1 is labeled, and the house is empty from the next day on.
 fn open_with_fills(apart: Int, days: Size, uses: [Use]) -> BrowserTab {
   shown = totals(uses + [flow(420, 421, 6000)], days * one_day)
@@ -145,10 +133,10 @@ fn open_with_fills(apart: Int, days: Size, uses: [Use]) -> BrowserTab {
 }
 
 const refilling = "A toilet refilling in the empty house"
-const slow_fills = fills(one_day, 3 * one_day, 120, 6000)
+const slow_fills = fills(one_day, 3 * one_day, 120, [6000])
 
 test "a toilet that begins to refill in one quarter hour after another hasn't stopped" {
-  tab = open_with_fills(15, 6, [slow_fills, fills(3 * one_day, 6 * one_day, 20, 6000)])
+  tab = open_with_fills(15, 6, slow_fills + fills(3 * one_day, 6 * one_day, 20, [6000]))
   expect cards(tab) == [
     refilling,
     "1,440 L · $9.36",
@@ -159,7 +147,7 @@ test "a toilet that begins to refill in one quarter hour after another hasn't st
 }
 
 test "a toilet that no longer refills has stopped" {
-  expect cards(open_with_fills(15, 6, [slow_fills])) == [
+  expect cards(open_with_fills(15, 6, slow_fills)) == [
     refilling,
     "144 L · $0.94",
     "Began Tue Jun 2, 00:00 or earlier. 24 refills, about 2 hours apart. It stopped after Wed Jun 3, 22:15.",
@@ -173,7 +161,7 @@ test "a toilet that refills in most steps from the start is listed" {
     (5, 6, 6000, 480, "2,880.0"),
     (60, 75, 6000, 39, "234.0"),
   )
-  tab = open_with_fills(read_each, 3, [fills(one_day, 3 * one_day, apart, volume)])
+  tab = open_with_fills(read_each, 3, fills(one_day, 3 * one_day, apart, [volume]))
   expect tab.count(css(".suspect")) == 1
   [title, _, story] = cards(tab) else panic("there should be one card")
   expect title == refilling

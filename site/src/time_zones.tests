@@ -1,6 +1,6 @@
 // Readings whose times give a zone, and the hour that the house's clocks repeat.
 import test_tabs { BrowserTab, css, open_blank_tab, role }
-import ./helpers { at, minutes_with }
+import ./helpers { at, minutes_with, one_day }
 import ./page_helpers { breakdown, headline, liters, logged_in_utc, paste, shown }
 import ./rules/clock { day, hour, minute }
 
@@ -24,7 +24,7 @@ fn water_on_tuesdays(tab: BrowserTab, start: Str) {
 
 // Two days in Los Angeles, with a drip on Monday, and 1,200 L from 05:00 on Tuesday.
 fn two_days_in_utc() -> Text {
-  volumes = minutes_with(2880, [(9 * 60, [100]), (29 * 60, List.filled(150, 8000))])
+  volumes = minutes_with(2 * one_day, [(9 * 60, [100]), (29 * 60, List.filled(150, 8000))])
   logged_in_utc("06-01 07:00", volumes)
 }
 

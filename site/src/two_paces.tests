@@ -1,16 +1,12 @@
 // What the page shows for readings that change their pace.
 import test_tabs { BrowserTab, css, open_tab }
-import ./helpers { at, minutes_with }
+import ./helpers { at, drip, minutes_with, one_day }
 import ./page_helpers { add, liters, offer, shown }
 import ./rules/logbook { Amounts }
 
 with test_tabs
 
-const one_day = 1440
 const one_week = 7 * one_day
-
-// One drip shows that the dial counts in tenths of a liter.
-const drip: (Int, List<Int>) = (60, [100])
 
 // The minutes after the start of June at which the meter is read, with both ends.
 fn read_each(apart: Int, from: Int, to: Int) -> List<Int> {
@@ -60,7 +56,8 @@ test "a trickle in an hourly week is the same once minutes are added, as totals 
   set_time_limit(120s)
   amounts = each(Amounts.totals, :usage_from, :usage_until)
   written = lines(three_wet_days(), two_paces(), amounts: amounts)
-  (hourly, by_the_minute) = (written[..written.size - 2880], written[written.size - 2880..])
+  (hourly, by_the_minute) =
+    (written[..written.size - 2 * one_day], written[written.size - 2 * one_day..])
   trickle: List<Text> = [
     "A steady trickle",
     "864 L · $5.62",

@@ -1,19 +1,18 @@
 // Leaks, where no usage line covers some of the time.
-import ./detect/analysis
-import ./helpers { at, vacancy }
+import ./helpers { at, flow, leaks_in, one_day, vacancy }
 import ./rules/clock { hour, minute }
 import ./rules/house { House }
-import ./rules/leaks { Leak, find_leaks }
+import ./rules/leaks { Leak }
 import ./rules/meter { Meter, Reading }
 
 // So many minutes of so many milliliters each, or so many that nobody measured.
-type Stretch = flow(minutes: Int, volume: Int) | unmeasured(minutes: Int)
+type Spell = flow(minutes: Int, volume: Int) | unmeasured(minutes: Int)
 
-fn meter_of(stretches: [Stretch]) -> Meter {
+fn meter_of(spells: [Spell]) -> Meter {
   var last = Reading { at: at("06-01 00:00"), total: 0 }
   var readings: List<Reading> = [last]
-  for stretch in stretches {
-    match stretch {
+  for spell in spells {
+    match spell {
       :flow(minutes, volume) => for _ in 0..minutes {
         last = Reading { at: last.at + minute, total: last.total + volume }
         readings.push(last)
@@ -29,10 +28,10 @@ fn meter_of(stretches: [Stretch]) -> Meter {
 }
 
 // The house is empty throughout, and a first drip shows the dial's step.
-fn leaks_in(stretches: List<Stretch>, tick: Int = 100) -> List<Leak> {
-  quiet: List<Stretch> = [:flow(1, tick), :flow(119, 0)]
+fn leaks_from(spells: List<Spell>, tick: Int = 100) -> List<Leak> {
+  quiet: List<Spell> = [:flow(1, tick), :flow(119, 0)]
   house = House { vacancies: [vacancy("06-01", "06-30")] }
-  find_leaks(analysis.explain(analysis.baseline(meter_of(quiet + stretches), house), []))
+  leaks_in(meter_of(quiet + spells), house)
 }
 
 test "unmeasured time is a gap however short, holds no water, and isn't the usual wait" {
@@ -56,7 +55,7 @@ test "a trickle carries on across ten unmeasured minutes, and beyond that each s
   delay: Delay,
 ) {
   (before, after, missed) = (each(20, 215, 430), each(20, 215, 430), each(1, 10, 11, 600))
-  found = leaks_in([
+  found = leaks_from([
     :flow(delay, 0),
     :flow(before, 400),
     :unmeasured(missed),
@@ -70,15 +69,15 @@ test "a trickle carries on across ten unmeasured minutes, and beyond that each s
 }
 
 test "unmeasured minutes make up no part of a trickle's six hours" {
-  turn: List<Stretch> = [:flow(10, 400), :unmeasured(10)]
-  expect leaks_in(turn.repeat(27) + [:flow(120, 0)]) == []
-  expect leaks_in(turn.repeat(42) + [:flow(120, 0)]).map(it => (it.volume, it.daily_volume))
+  turn: List<Spell> = [:flow(10, 400), :unmeasured(10)]
+  expect leaks_from(turn.repeat(27) + [:flow(120, 0)]) == []
+  expect leaks_from(turn.repeat(42) + [:flow(120, 0)]).map(it => (it.volume, it.daily_volume))
     == [(168_000, some(576_000))]
 }
 
 test "a runaway carries on across ten unmeasured minutes, which aren't part of its two hours" {
   (before, after, missed) = (each(1, 60, 120), each(59, 60, 120), each(1, 10, 11, 600))
-  found = leaks_in([:flow(before, 8000), :unmeasured(missed), :flow(after, 8000)])
+  found = leaks_from([:flow(before, 8000), :unmeasured(missed), :flow(after, 8000)])
   is_one_flow = missed <= 10 and before + after >= 120
   minutes = [before, after].sum(it => if is_one_flow or it == 120 { it } else { 0 })
   expect found.map(it => it.volume) == [8000 * minutes].filter(it => it > 0)
@@ -90,24 +89,25 @@ test "a runaway carries on across ten unmeasured minutes, which aren't part of i
 }
 
 test "a slow runaway on a coarse dial carries on, though a tick went unmeasured" {
-  ticks: List<Stretch> = [:flow(1, 4000), :flow(3, 0)]
-  found = leaks_in(ticks.repeat(20) + [:unmeasured(1), :flow(3, 0)] + ticks.repeat(20), tick: 4000)
+  ticks: List<Spell> = [:flow(1, 4000), :flow(3, 0)]
+  found =
+    leaks_from(ticks.repeat(20) + [:unmeasured(1), :flow(3, 0)] + ticks.repeat(20), tick: 4000)
   expect found.map(it => it.nonstop is not none) == [true]
 }
 
 test "two flushes with still water between them are no runaway, however often a line is missing" {
-  still: List<Stretch> = [:flow(2, 0), :unmeasured(1)]
-  flush: List<Stretch> = [:flow(1, 4000)]
-  expect leaks_in(flush + still.repeat(90) + flush, tick: 4000) == []
+  still: List<Spell> = [:flow(2, 0), :unmeasured(1)]
+  flush: List<Spell> = [:flow(1, 4000)]
+  expect leaks_from(flush + still.repeat(90) + flush, tick: 4000) == []
 }
 
 test "only measured hours show that a leak has stopped" {
   (volume, dry) = (each(400, 8000), each(359, 360))
-  found = leaks_in([:flow(480, volume), :flow(100, 0), :unmeasured(3000), :flow(dry - 100, 0)])
+  found = leaks_from([:flow(480, volume), :flow(100, 0), :unmeasured(3000), :flow(dry - 100, 0)])
   expect found.map(it => it.has_stopped) == [dry * minute >= 6 * hour]
 }
 
 test "a trickle's daily loss goes by its last two measured days" {
-  found = leaks_in([:flow(1440, 200), :unmeasured(5 * 1440), :flow(1440, 400)])
+  found = leaks_from([:flow(one_day, 200), :unmeasured(5 * one_day), :flow(one_day, 400)])
   expect found.map(it => it.daily_volume) == [some(432_000)]
 }

@@ -1,5 +1,6 @@
 // What the host is told, from an export that gives usage.
 import test_tabs { BrowserTab, css, open_blank_tab, open_tab }
+import ./helpers { one_day }
 import ./page_helpers {
   add, headline, liters, minute_lines, offer, paste_usage, preview, shown, utility_export,
 }
@@ -26,7 +27,7 @@ test "usage covers the time before or after each line, and the choices are remem
 
 test "a day of hundredths of a gallon is 54.51 liters, in one piece or two" {
   (tab, first) = (open_tab("/"), each(0, 720))
-  offer(tab, minute_lines(first, 1440, _ => "0.01"))
+  offer(tab, minute_lines(first, one_day, _ => "0.01"))
   tab.type("The meter counts", "US gallons")
   tab.type("The amounts are", "Usage from each time")
   tab.click("Look for leaks")
@@ -37,7 +38,10 @@ test "a day of hundredths of a gallon is 54.51 liters, in one piece or two" {
 
 test "a day with no lines is pointed out as unmeasured, and the trickle isn't said to have stopped" {
   tab = open_tab("/")
-  paste_usage(tab, minute_lines(0, 1440, _ => "0.2") + minute_lines(2880, 4320, _ => "0.2"))
+  paste_usage(
+    tab,
+    minute_lines(0, one_day, _ => "0.2") + minute_lines(2 * one_day, 3 * one_day, _ => "0.2"),
+  )
   expect tab.texts(css(".suspect :is(h2, strong, p)")) == [
     "A steady trickle",
     "576 L · $3.74",
@@ -51,7 +55,7 @@ test "a day with no lines is pointed out as unmeasured, and the trickle isn't sa
   tab.click("Tue Jun 2, 00:00")
   expect tab.texts(css(".selected")) == ["0.0 L in 24 hours"]
 
-  add(tab, minute_lines(1440, 2880, _ => "0.2"))
+  add(tab, minute_lines(one_day, 2 * one_day, _ => "0.2"))
   tab.reload()
   expect tab.texts(css(".suspect strong")) == ["864 L · $5.62"]
     and tab.count(css(".unmeasured")) == 0
@@ -60,7 +64,7 @@ test "a day with no lines is pointed out as unmeasured, and the trickle isn't sa
 
 test "each unmeasured stretch is drawn however short, and the note adds them up" {
   tab = open_tab("/")
-  paste_usage(tab, minute_lines(0, 4320, i => if i is 100 | 102 | 2000..=2002 | 4000 {
+  paste_usage(tab, minute_lines(0, 3 * one_day, i => if i is 100 | 102 | 2000..=2002 | 4000 {
     "-"
   } else {
     "0"
@@ -76,8 +80,8 @@ test "each unmeasured stretch is drawn however short, and the note adds them up"
 
 fn open_with_burst(unavailable_minutes: Int) -> BrowserTab {
   tab = open_tab("/")
-  lines = minute_lines(0, 2880, i => {
-    if 0 <= i - (1440 + 11 * 60 + 25) < unavailable_minutes { return "unavailable" }
+  lines = minute_lines(0, 2 * one_day, i => {
+    if 0 <= i - (one_day + 11 * 60 + 25) < unavailable_minutes { return "unavailable" }
     if i == 60 { "0.1" } else if i / 60 - 24 is 10..=12 { "8" } else { "0" }
   })
 

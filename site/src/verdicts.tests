@@ -1,6 +1,6 @@
 // What the host is told, from the readings that she pastes to the headline and the table.
 import test_tabs { BrowserTab, css, open_tab }
-import ./helpers { flush, minutes_with }
+import ./helpers { Use, fills, flush, minutes_with, one_day }
 import ./page_helpers { headline, label_hour, liters, logged, paste }
 
 with test_tabs
@@ -16,7 +16,7 @@ fn without_an_afternoon(volumes: [Int]) -> Text {
 }
 
 test "a sound house has no leak, though its logger writes only when the dial moves" {
-  week = List.filled_by(7 * 1440, i => {
+  week = List.filled_by(7 * one_day, i => {
     if i / 60 % 24 is 7 | 9 | 12 | 15 | 18 | 21 and i % 60 < 10 { 8000 } else { 0 }
   })
 
@@ -26,7 +26,7 @@ test "a sound house has no leak, though its logger writes only when the dial mov
 }
 
 test "a trickle carries on across a gap in which the meter kept moving" {
-  tab = open_with_guests(without_an_afternoon(List.filled(2880, 200)))
+  tab = open_with_guests(without_an_afternoon(List.filled(2 * one_day, 200)))
   expect headline(tab) == "1 suspected leak"
   expect liters(tab)
     == ["Steady trickle | 504.0", "Unexplained | 0.0", "Gap in readings | 72.0", "Total | 576.0 L"]
@@ -34,7 +34,7 @@ test "a trickle carries on across a gap in which the meter kept moving" {
 
 test "two short flows with a dry gap between them are no trickle" {
   four_hours = List.filled(240, 200)
-  volumes = minutes_with(2880, [(8 * 60, four_hours), (18 * 60, four_hours)])
+  volumes = minutes_with(2 * one_day, [(8 * 60, four_hours), (18 * 60, four_hours)])
   tab = open_with_guests(without_an_afternoon(volumes))
   expect headline(tab) == "No leak found so far"
   expect liters(tab) == ["Unexplained | 96.0", "Total | 96.0 L"]
@@ -45,13 +45,11 @@ test "a trickle is said to have stopped, if the meter then stood still through a
   expect tab.has_text(css(".suspect"), "It stopped after Mon Jun 1, 12:00.")
 }
 
-const second_day = 1440
-
 // Monday has a flush and a shower, which are labeled, and a drip. On Tuesday the house is empty.
-fn open_labeled(uses: [(Int, List<Int>)]) -> BrowserTab {
-  monday: List<(Int, List<Int>)> = [(420, flush), (450, List.filled(7, 8000)), (540, [100])]
+fn open_labeled(uses: [Use]) -> BrowserTab {
+  monday: List<Use> = [(420, flush), (450, List.filled(7, 8000)), (540, [100])]
   tab = open_tab("/")
-  paste(tab, logged(minutes_with(2 * second_day, monday + uses), _ => true))
+  paste(tab, logged(minutes_with(2 * one_day, monday + uses), _ => true))
   for offer in ["Find a flush", "Find one shower"] {
     tab.click(offer)
     tab.click("Yes, label it")
@@ -62,7 +60,7 @@ fn open_labeled(uses: [(Int, List<Int>)]) -> BrowserTab {
 }
 
 fn open_with_top_ups(volume: Int) -> BrowserTab {
-  open_labeled([(second_day, List.filled_by(1440, i => if i % 10 == 5 { volume } else { 0 }))])
+  open_labeled(fills(one_day + 5, 2 * one_day, 10, [volume]))
 }
 
 test "a tank that keeps topping itself up by 0.8 liters is a leak" {
@@ -89,8 +87,8 @@ test "anything less may be an ice maker" {
 }
 
 test "top-ups are still a leak once a dishwasher's fill of their size is labeled" {
-  top_ups = List.filled_by(1440, i => if i % 30 == 5 { 3800 } else { 0 })
-  tab = open_labeled([(1200, [2500, 1500]), (second_day, top_ups)])
+  top_ups = fills(one_day + 5, 2 * one_day, 30, [3800])
+  tab = open_labeled(top_ups + [(1200, [2500, 1500])])
   label_hour(tab, 20.0, "Dishwasher")
   tab.click("Whole season")
   expect headline(tab) == "1 suspected leak"
@@ -102,7 +100,7 @@ fn open_with_burst(start: Int, minutes: Size) -> BrowserTab {
 }
 
 test "a burst in the empty house is a leak, though it flows like the shower" {
-  tab = open_with_burst(second_day + 20 * 60, 240)
+  tab = open_with_burst(one_day + 20 * 60, 240)
   expect headline(tab) == "1 suspected leak"
   expect tab.texts(css(".suspect p")) == [
     "Began Tue Jun 2, 20:00. It averaged 8.0 L a minute. It was still running at the last reading.",
@@ -117,25 +115,25 @@ test "a burst in the empty house is a leak, though it flows like the shower" {
 }
 
 test "two hours of it are enough" {
-  tab = open_with_burst(second_day + 600, 120)
+  tab = open_with_burst(one_day + 600, 120)
   expect headline(tab) == "1 suspected leak" and liters(tab)[0] == "Steady trickle | 960.0"
 }
 
 test "a burst that was running as the guests left counts from midnight, and may have begun earlier" {
   (early, began) = each((0, "Began Tue Jun 2, 00:00"), (60, "Began Tue Jun 2, 00:00 or earlier"))
-  tab = open_with_burst(second_day - early, early + 120)
+  tab = open_with_burst(one_day - early, early + 120)
   expect tab.texts(css(".suspect button")) == [began] and liters(tab)[0] == "Steady trickle | 960.0"
 }
 
 test "a shorter flow is still a shower, and so is a long one while guests are in" {
   (start, minutes, row) =
-    each((second_day + 600, 119, "Shower | 1,008.0"), (600, 240, "Shower | 1,976.0"))
+    each((one_day + 600, 119, "Shower | 1,008.0"), (600, 240, "Shower | 1,976.0"))
   tab = open_with_burst(start, minutes)
   expect headline(tab) == "No leak found so far" and liters(tab)[0] == row
 }
 
 test "four hours of scheduled watering are no burst" {
-  tab = open_with_burst(second_day + 20 * 60, 240)
+  tab = open_with_burst(one_day + 20 * 60, 240)
   tab.click("House and price")
   tab.click("Add a watering time")
   tab.type("Starts at", "20:00")
@@ -146,9 +144,9 @@ test "four hours of scheduled watering are no burst" {
 }
 
 test "a flood in the empty house is pointed out, though the logger was down" {
-  volumes = minutes_with(2880, [(0, [100]), (second_day + 720, List.filled(360, 20_000))])
+  volumes = minutes_with(2 * one_day, [(0, [100]), (one_day + 720, List.filled(360, 20_000))])
   tab = open_tab("/")
-  paste(tab, logged(volumes, minutes => not (720 < minutes - second_day < 1080)))
+  paste(tab, logged(volumes, minutes => not (720 < minutes - one_day < 1080)))
   expect tab.has_text(css(".caveats"), "7,200 L flowed during gaps in the readings")
   expect tab.has_text(css(".caveats"), "7,200 L in the empty house, after Tue Jun 2, 12:00.")
 }
@@ -163,8 +161,8 @@ fn liters_pointed_out(tab: BrowserTab) -> Int {
 }
 
 test "whenever the logger is down, all of a flood in the empty house is pointed out" {
-  volumes = minutes_with(2880, [(second_day + 720, List.filled(360, 20_000))])
-  (stops, resumes) = (second_day + each(-60, 700, 730, 900), second_day + each(960, 1070, 1200))
+  volumes = minutes_with(2 * one_day, [(one_day + 720, List.filled(360, 20_000))])
+  (stops, resumes) = (one_day + each(-60, 700, 730, 900), one_day + each(960, 1070, 1200))
   tab = open_tab("/")
   paste(tab, logged(volumes, minutes => not (stops < minutes < resumes)))
   expect liters_pointed_out(tab) == 7200

@@ -1,4 +1,4 @@
-import ../helpers { at, meter_moving, meter_read_at }
+import ../helpers { at, meter_moving, meter_read_at, one_day }
 import ../rules/house { House }
 
 fn whole(ledger: Ledger) -> Plot { Plot(ledger, ledger.meter.span_of(ledger.meter.all_steps())) }
@@ -26,7 +26,10 @@ test "a month is drawn in liters a day" {
 }
 
 test "close up, the scale suits the pace that's in view" {
-  ledger = Ledger(meter_read_at(List.filled(2880, 200), it => it % 60 == 0 or it > 1440), House {})
+  ledger = Ledger(
+    meter_read_at(List.filled(2 * one_day, 200), it => it % 60 == 0 or it > one_day),
+    House {},
+  )
   (date, scale) = each(("06-01", Scale.per_hour), ("06-02", Scale.per_minute))
   expect Plot(ledger, Span { start: at("{date} 06:00"), end: at("{date} 09:00") }).scale == scale
 }

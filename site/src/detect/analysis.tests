@@ -1,32 +1,29 @@
 import ../helpers {
-  dishes, flush, meter_moving, meter_read_at, minutes_with, quiet_start, rinse, shower, vacancy,
-  watering,
+  Use, dishes, empty_tuesday, flush, meter_moving, meter_read_at, minutes_with, one_day,
+  quiet_start, rinse, shower, watering,
 }
 import ../rules/accounts { Account }
 import ../rules/meter { Steps }
 import ./examples { learn }
 
-const second_day = 1440
-const empty_house = House { vacancies: [vacancy("06-02", "06-02")] }
-
 // Labels one of each fixture on the first day, and returns what's made of the second day's uses.
 // There are no readings between the two minutes of that day in `gap`.
 fn explained(
-  uses: [(Int, List<Int>)],
+  uses: [Use],
   house: House = House {},
   gap: (Int, Int) = (0, 0),
 ) -> List<(Account, Int)> {
-  labeled: List<(Int, List<Int>)> = [(0, flush), (10, shower), (30, rinse), (100, dishes)]
-  later = uses.map(((start, use)) => (second_day + start, use))
-  volumes = minutes_with(2 * second_day, labeled + later)
-  base = baseline(meter_read_at(volumes, it => not (gap.0 < it - second_day < gap.1)), house)
+  labeled: List<Use> = [(0, flush), (10, shower), (30, rinse), (100, dishes)]
+  later = uses.map(((start, use)) => (one_day + start, use))
+  volumes = minutes_with(2 * one_day, labeled + later)
+  base = baseline(meter_read_at(volumes, it => not (gap.0 < it - one_day < gap.1)), house)
   examples = [
     learn(base, :toilet, Steps { from: 0, to: 5 }),
     learn(base, :shower, Steps { from: 5, to: 25 }),
     learn(base, :tap, Steps { from: 25, to: 35 }),
     learn(base, :dishwasher, Steps { from: 90, to: 160 }),
   ]
-  totals = explain(base, examples).totals(Steps { from: second_day, to: base.entries.size })
+  totals = explain(base, examples).totals(Steps { from: one_day, to: base.entries.size })
   Account.all.map(it => (it, totals[Int(it)])).filter(it => it.1 > 0)
 }
 
@@ -52,18 +49,18 @@ test "a hose stays unexplained, apart from the flush on top" {
 }
 
 test "a flush in an empty house is a refill" {
-  expect explained([(10, flush)], house: empty_house) == [(:refill, 6000)]
-  expect explained([(10, flush), (12, flush)], house: empty_house) == [(:refill, 12_000)]
+  expect explained([(10, flush)], house: empty_tuesday) == [(:refill, 6000)]
+  expect explained([(10, flush), (12, flush)], house: empty_tuesday) == [(:refill, 12_000)]
 }
 
 test "small top-ups in an empty house count once there are three" {
-  expect explained([(10, [2000]), (90, [2000])], house: empty_house) == [(:unexplained, 4000)]
-  expect explained([(10, [2000]), (90, [2000]), (170, [2100])], house: empty_house)
+  expect explained([(10, [2000]), (90, [2000])], house: empty_tuesday) == [(:unexplained, 4000)]
+  expect explained([(10, [2000]), (90, [2000]), (170, [2100])], house: empty_tuesday)
     == [(:refill, 6100)]
 }
 
 test "a timer that waters the pots with one tankful isn't a toilet refilling" {
-  house = House { ..empty_house, waterings: [watering("-T-----", 300, 2)] }
+  house = House { ..empty_tuesday, waterings: [watering("-T-----", 300, 2)] }
   expect explained([(each(293, 300, 308), flush)], house: house) == [(:garden, 6000)]
 }
 
@@ -81,10 +78,10 @@ test "whatever the tank, top-ups that recur in the empty house are refills from 
   apart: MinutesApart,
 ) {
   for tenths in [4, 5, drawn] {
-    (top_up, count) = (100 * min(tenths, tank), second_day / apart)
-    var uses: List<(Int, List<Int>)> = [(0, quiet_start), (420, filling(100 * tank))]
-    for i in 0..count { uses.push((second_day + i * apart, filling(top_up))) }
-    base = baseline(meter_moving(minutes_with(2 * second_day, uses)), empty_house)
+    (top_up, count) = (100 * min(tenths, tank), one_day / apart)
+    var uses: List<Use> = [(0, quiet_start), (420, filling(100 * tank))]
+    for i in 0..count { uses.push((one_day + i * apart, filling(top_up))) }
+    base = baseline(meter_moving(minutes_with(2 * one_day, uses)), empty_tuesday)
     ledger = explain(base, [learn(base, :toilet, Steps { from: 420, to: 430 })])
     refills = ledger.totals(ledger.meter.all_steps())[Int(Account.refill)]
     expect refills == if top_up >= 500 { count * top_up } else { 0 }
@@ -100,14 +97,14 @@ test "a day of top-ups in the empty house are all refills, whatever machine they
   is_washer: Bool,
 ) {
   top_up = 100 * max(5, drawn)
-  times = List.filled_by((second_day - 5).ceil_div(apart), i => i * apart)
+  times = List.filled_by((one_day - 5).ceil_div(apart), i => i * apart)
   cycle = times[..fills].filter(it => it < 230)
 
   // The machine's fills have just the size and the timing of the top-ups.
-  var uses: List<(Int, List<Int>)> = [(0, quiet_start), (420, filling(20_000))]
+  var uses: List<Use> = [(0, quiet_start), (420, filling(20_000))]
   for time in cycle { uses.push((600 + time, filling(top_up))) }
-  for time in times { uses.push((second_day + time, filling(top_up))) }
-  base = baseline(meter_moving(minutes_with(2 * second_day, uses)), empty_house)
+  for time in times { uses.push((one_day + time, filling(top_up))) }
+  base = baseline(meter_moving(minutes_with(2 * one_day, uses)), empty_tuesday)
   ledger = explain(base, [
     learn(base, :toilet, Steps { from: 420, to: 430 }),
     learn(base, if is_washer { :washer } else { :dishwasher }, Steps { from: 600, to: 840 }),
@@ -116,7 +113,7 @@ test "a day of top-ups in the empty house are all refills, whatever machine they
 }
 
 test "a cleaner's two loads on a vacant date are still the dishwasher's" {
-  expect explained([(540, dishes), (900, dishes)], house: empty_house) == [(:dishwasher, 22_000)]
+  expect explained([(540, dishes), (900, dishes)], house: empty_tuesday) == [(:dishwasher, 22_000)]
 }
 
 type Minutes = Int where 1 <= it <= 130
@@ -149,7 +146,7 @@ test "two hours of flow in the empty house are all leak, whatever its shape and 
     (first, second) = (volumes[..before], volumes[before..])
     found = explained(
       [(600, first + between.volumes + second)],
-      house: House { ..empty_house, waterings: timers },
+      house: House { ..empty_tuesday, waterings: timers },
       gap: if between.is_gap { (stops, resumes) } else { (0, 0) },
     )
 
@@ -166,20 +163,15 @@ test "whatever is drawn on top of such a flow, and however long it lasts, no fix
   extra: Minutes,
   on_top: List<(Minutes, u8)>,
 ) {
-  var uses: List<(Int, List<Int>)> = [(0, List.filled(180 + 9 * extra, Int(rate)))]
+  var uses: List<Use> = [(0, List.filled(180 + 9 * extra, Int(rate)))]
   for (start, choice) in on_top {
     uses.push((start, [flush, shower, rinse, dishes][choice % 4]))
   }
 
-  expect explained(uses, house: empty_house).filter(it => it.0.group != :leak) == []
+  expect explained(uses, house: empty_tuesday).filter(it => it.0.group != :leak) == []
 }
 
 test "a fast trickle doesn't hide a toilet that's leaking too" {
-  uses: List<(Int, List<Int>)> = [
-    (0, List.filled(1440, 1500)),
-    (100, [2000]),
-    (200, [2000]),
-    (300, [2000]),
-  ]
-  expect explained(uses, house: empty_house) == [(:trickle, 2_160_000), (:refill, 6000)]
+  uses: List<Use> = [(0, List.filled(one_day, 1500)), (100, [2000]), (200, [2000]), (300, [2000])]
+  expect explained(uses, house: empty_tuesday) == [(:trickle, 2_160_000), (:refill, 6000)]
 }

@@ -1,5 +1,6 @@
 import ../helpers {
-  meter_moving, meter_read_at, minutes_with, quiet_start, roughened, shares_of, vacancy, watering,
+  Percent, meter_moving, meter_read_at, minutes_with, one_day, quiet_start, roughened, shares_of,
+  vacancy, watering,
 }
 import ../rules/house { House }
 import ../rules/leaks { find_leaks }
@@ -18,7 +19,7 @@ test "a trickle is found to the minute, and goes on under a shower" {
 }
 
 test "a trickle is found on a meter that only counts whole liters" {
-  leak = List.filled_by(1440, i => if i % 7 == 0 { 1000 } else { 0 })
+  leak = List.filled_by(one_day, i => if i % 7 == 0 { 1000 } else { 0 })
   expect trickle_in(leak) == leak
 }
 
@@ -31,9 +32,10 @@ test "three hours of filling a hot tub is no trickle" {
 }
 
 test "a night of drip irrigation is no trickle once it's scheduled" {
-  drip = List.filled(480, 500) + List.filled(600, 0)
-  expect trickle_in(drip) == drip
-  expect trickle_in(drip, house: House { waterings: [watering("M------", 0, 480)] }).sum() == 0
+  irrigation = List.filled(480, 500) + List.filled(600, 0)
+  expect trickle_in(irrigation) == irrigation
+  expect trickle_in(irrigation, house: House { waterings: [watering("M------", 0, 480)] }).sum()
+    == 0
 }
 
 test "on hourly readings, a busy day is a trickle only if the night is wet too" {
@@ -44,21 +46,19 @@ test "on hourly readings, a busy day is a trickle only if the night is wet too" 
 
 test "on a gallon dial, three flushes in the night and a morning's uses are no trickle" {
   uses = [70, 190, 310, 370, 430, 490].map(start => (start, List.filled(2, 3785)))
-  expect trickle_in(minutes_with(1440, uses)).sum() == 0
+  expect trickle_in(minutes_with(one_day, uses)).sum() == 0
 }
 
 test "a trickle that was there from the first reading may have begun earlier, on a 10 L dial too" {
-  var ledger = Ledger(roughened(meter_moving(List.filled(2880, 200)), 1, 10_000), House {})
+  var ledger = Ledger(roughened(meter_moving(List.filled(2 * one_day, 200)), 1, 10_000), House {})
   assign_trickles(edit ledger)
   expect find_leaks(ledger).map(it => it.is_start_known) == [false]
 }
 
 test "fills that each end with one step of the dial are no trickle" {
   fill = List.filled(4, 4000) + [100]
-  expect trickle_in(minutes_with(1440, List.filled_by(144, i => (10 * i, fill)))).sum() == 0
+  expect trickle_in(minutes_with(one_day, List.filled_by(144, i => (10 * i, fill)))).sum() == 0
 }
-
-type Percent = Int where 0 <= it <= 100
 
 test "whatever the dial, a trickle's start is known just if it came well after the watch began" (
   speed: Percent,
@@ -67,7 +67,7 @@ test "whatever the dial, a trickle's start is known just if it came well after t
   (dial_tick, quiet_hours) = (each(1000, 3785, 10_000, 28_317), each(0, 12))
   rate = dial_tick * (70 + 3 * speed) / 100 / 60 + 6
   unseen = if was_in_gap { 600 } else { 0 }
-  volumes = List.filled(unseen / 2 + 60 * quiet_hours, 0) + List.filled(3 * 1440, rate)
+  volumes = List.filled(unseen / 2 + 60 * quiet_hours, 0) + List.filled(3 * one_day, rate)
   meter = meter_read_at(volumes, minutes => minutes >= unseen)
   var ledger = Ledger(roughened(meter, 1, dial_tick), House {})
   assign_trickles(edit ledger)
@@ -81,20 +81,20 @@ test "uses with still water between them are no trickle, however gently they beg
   dial_tick = each(100, 500, 1000)
   (first, last) = each((0, dial_tick), (dial_tick, 0), (dial_tick, dial_tick))
   use = [first] + List.filled(1 + size / 25, 4000) + [last] + List.filled(5 + rest / 3, 0)
-  expect trickle_in(List.filled_by(1440, i => use[i % use.size])).sum() == 0
+  expect trickle_in(List.filled_by(one_day, i => use[i % use.size])).sum() == 0
 }
 
-data Use { start: Percent, minutes: Percent, rate: Percent }
+data DrawnUse { start: Percent, minutes: Percent, rate: Percent }
 
 test "uses that stop overnight are no trickle, if the logger writes only when the dial moves" (
-  first: Use,
-  others: List<Use>,
+  first: DrawnUse,
+  others: List<DrawnUse>,
 ) {
   uses = ([first] + others[..min(others.size, 7)]).map(
     it => (6 * 60 + 9 * it.start, List.filled(5 + it.minutes / 5, 1000 + 100 * it.rate))
   )
-  one_day = minutes_with(1440, uses)
-  month = List.filled_by(30 * 1440, i => one_day[i % 1440])
+  each_day = minutes_with(one_day, uses)
+  month = List.filled_by(30 * one_day, i => each_day[i % one_day])
   var ledger = Ledger(meter_read_at(month, minutes => month[minutes - 1] > 0), House {})
   assign_trickles(edit ledger)
   expect shares_of(ledger, :trickle).sum() == 0
@@ -150,27 +150,29 @@ fn trickle_with_minutes(volumes: [Int], from: Int, to: Int, dial_tick: Int = 100
 }
 
 test "a trickle makes up its hours from both sides of a change of pace" {
-  volumes = minutes_with(4320, [(0, quiet_start), (1440 - 240, List.filled(480, 200))])
-  (from, to) = each((0, 1440), (1440, 4320))
+  volumes = minutes_with(3 * one_day, [(0, quiet_start), (one_day - 240, List.filled(480, 200))])
+  (from, to) = each((0, one_day), (one_day, 3 * one_day))
   expect trickle_with_minutes(volumes, from, to) == 96_000
 }
 
 test "the minutes that are left over at a change of pace don't break a trickle on a liter dial" {
-  volumes = minutes_with(4320, [(0, [1000]), (1440 - 240, List.filled(480, 200))])
+  volumes = minutes_with(3 * one_day, [(0, [1000]), (one_day - 240, List.filled(480, 200))])
   left_over = each(0..60)
 
   // A wait for the next hour that's at neither pace is a gap.
   in_gap = if 5 < left_over < 59 { 12_000 - left_over / 5 * 1000 } else { 0 }
-  expect trickle_with_minutes(volumes, 0, 1440 + left_over, dial_tick: 1000) == 96_000 - in_gap
+  expect trickle_with_minutes(volumes, 0, one_day + left_over, dial_tick: 1000) == 96_000 - in_gap
 }
 
 test "a trickle that slows at a change of pace keeps the rate that it had before" {
-  volumes =
-    minutes_with(4320, [(1440 - 480, List.filled(480, 500)), (1440, List.filled(2880, 100))])
-  expect trickle_with_minutes(volumes, 1440, 4320) == volumes.sum()
+  volumes = minutes_with(3 * one_day, [
+    (one_day - 480, List.filled(480, 500)),
+    (one_day, List.filled(2 * one_day, 100)),
+  ])
+  expect trickle_with_minutes(volumes, one_day, 3 * one_day) == volumes.sum()
 }
 
 test "a quarter hour of minutes among hourly readings doesn't make a trickle of a shower" {
-  volumes = minutes_with(4320, [(0, quiet_start), (1440, List.filled(15, 8000))])
-  expect trickle_with_minutes(volumes, 1440, 1455) == 0
+  volumes = minutes_with(3 * one_day, [(0, quiet_start), (one_day, List.filled(15, 8000))])
+  expect trickle_with_minutes(volumes, one_day, 1455) == 0
 }

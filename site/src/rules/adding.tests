@@ -103,13 +103,14 @@ test "a repeated hour hides no total that's at odds with the saved ones" {
 
 type Position = Int where 0 <= it < 40
 type Tenths = Int where 0 <= it <= 2
-data Use { tenths: Tenths, is_missing_too: (Bool, Bool) }
+data DrawnLine { tenths: Tenths, is_missing_too: (Bool, Bool) }
 
 // Ten hours from 21:00 in Los Angeles, with a line each quarter of an hour unless it's missing.
-fn night(date: Str, uses: [Use], amounts: Amounts, is_in_utc: Bool) -> List<(Int, Text)> {
+fn night(date: Str, uses: [DrawnLine], amounts: Amounts, is_in_utc: Bool) -> List<(Int, Text)> {
   var lines = List<(Int, Text)>(), dial = 0
   for i in 0..40 {
-    use = uses.get(i % max(1, uses.size)) else Use { tenths: 1, is_missing_too: (false, false) }
+    use = uses.get(i % max(1, uses.size))
+      else DrawnLine { tenths: 1, is_missing_too: (false, false) }
     dial += use.tenths
     if i > 1 and use.is_missing_too == (true, true) { continue }
     moment = at("{date} 04:00") + 900 * i
@@ -125,7 +126,7 @@ fn night(date: Str, uses: [Use], amounts: Amounts, is_in_utc: Bool) -> List<(Int
 }
 
 test "pieces in any order, with any overlap, make the meter that one paste does" (
-  uses: List<Use>,
+  uses: List<DrawnLine>,
   cuts: List<(Position, Position)>,
   amounts: Amounts,
   is_in_utc: Bool,

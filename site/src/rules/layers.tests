@@ -1,7 +1,6 @@
-import ../detect/analysis
-import ../helpers { at, meter_read_at, minutes_with, vacancy, watering }
+import ../helpers { at, flow, leaks_in, meter_read_at, minutes_with, vacancy, watering }
 import ./house { House, Watering }
-import ./leaks { Leak, find_leaks }
+import ./leaks { Leak }
 
 // Six days, of which the middle four are vacant, from hour 24 to hour 120. Each flow has the hours
 // that it runs between, and its milliliters a minute. There are no readings between those of `gap`.
@@ -11,11 +10,11 @@ fn leaks_from(
   timers: [Watering] = [],
   hours: Size = 144,
 ) -> List<Leak> {
-  uses = flows.map(((from, to, rate)) => (60 * from, List.filled(60 * (to - from), rate)))
+  uses = flows.map(((from, to, rate)) => flow(60 * from, 60 * to, rate))
   volumes = minutes_with(60 * hours, [(0, List.filled(1, 100))] + uses)
   logged = meter_read_at(volumes, it => not (60 * gap.0 < it < 60 * gap.1))
   house = House { vacancies: [vacancy("06-02", "06-05")], waterings: timers }
-  find_leaks(analysis.explain(analysis.baseline(logged, house), []))
+  leaks_in(logged, house)
 }
 
 // Each leak's first and last hour, its liters, and its runaways' milliliters a minute.

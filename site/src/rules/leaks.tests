@@ -1,4 +1,4 @@
-import ../helpers { at, meter_moving, meter_with, vacancy }
+import ../helpers { at, meter_moving, meter_with, one_day, vacancy }
 import ./house { House }
 
 // Ten days of hourly readings, with guests from the third to the sixth.
@@ -59,7 +59,8 @@ test "the empty house has no leak of its own if guests or other leaks have all t
 }
 
 test "the gap most worth a look is the wettest in the empty house, or else the wettest of all" {
-  logged = meter_with([(0, 0), (600, 9000), (1440, 10_000), (2000, 12_000), (2880, 15_000)])
+  logged =
+    meter_with([(0, 0), (600, 9000), (one_day, 10_000), (2000, 12_000), (2 * one_day, 15_000)])
   (date, start, volume) = each(("06-02", "06-02 09:20", 3000), ("06-09", "06-01 00:00", 9000))
   unread = find_unread(Ledger(logged, House { vacancies: [vacancy(date, date)] }))
     else panic("there should be some")

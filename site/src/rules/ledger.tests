@@ -1,4 +1,4 @@
-import ../helpers { meter_moving, meter_read_at, meter_with, shares_of, vacancy, watering }
+import ../helpers { meter_moving, meter_read_at, meter_with, one_day, shares_of, vacancy, watering }
 
 test "no more water is assigned than the meter measured" {
   var ledger = Ledger(meter_moving([9000, 500]), House {})
@@ -39,7 +39,7 @@ test "the garden gets water only on its schedule, and for ten minutes on either 
 
 test "a step is vacant only if all of it is, though that may take two vacancies" {
   // It's read at noon each day. A vacancy that ends before it begins has no dates.
-  meter = meter_with(List.filled_by(7, i => (720 + 1440 * i, 0)))
+  meter = meter_with(List.filled_by(7, i => (720 + one_day * i, 0)))
   house = House {
     vacancies: [vacancy("06-03", "06-04"), vacancy("06-07", "06-05"), vacancy("06-02", "06-02")],
   }

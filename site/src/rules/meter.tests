@@ -1,4 +1,4 @@
-import ../helpers { at, meter_moving, meter_read_at, meter_with }
+import ../helpers { at, meter_moving, meter_read_at, meter_with, one_day }
 
 fn gaps(meter: Meter) -> List<Bool> { List.filled_by(meter.step_count(), i => meter.is_gap(i)) }
 
@@ -18,7 +18,7 @@ test "one missing reading makes a gap" {
 
 test "hourly readings have no gaps, and daily ones are all gaps" {
   expect gaps(meter_moving([1, 2], minutes_apart: 60)) == [false, false]
-  expect gaps(meter_moving([1, 2], minutes_apart: 1440)) == [true, true]
+  expect gaps(meter_moving([1, 2], minutes_apart: one_day)) == [true, true]
 }
 
 // Whether a wait is a gap, after three of the usual length.

@@ -1,4 +1,4 @@
-import ../helpers { at, zone_named }
+import ../helpers { at, one_day, zone_named }
 import ../text/notation { Notation, Unit }
 import ../text/pasted { Problem, read_meter }
 import ../text/sheet { Sheet }
@@ -65,7 +65,8 @@ test "usage is added up before it's rounded" {
     (:gallons, "0.001", 16_350),
     (:cubic_meters, "0.000333333333333", 1_440_000),
   )
-  lines = List.filled_by(4320, i => "{Moment.from_seconds(at("06-01 00:00") + 60 * i)},{amount}")
+  lines =
+    List.filled_by(3 * one_day, i => "{Moment.from_seconds(at("06-01 00:00") + 60 * i)},{amount}")
   expect read(lines, :usage_from, unit: unit).readings.last()?.total == total
 }
 

@@ -1,5 +1,5 @@
 import test_tabs { css, open_tab }
-import ../helpers { flush, minutes_with }
+import ../helpers { flush, minutes_with, one_day }
 import ../page_helpers {
   breakdown, click_hour, drag_across, label_hour, logged, open_two_days, paste, shown, two_days,
 }
@@ -80,7 +80,8 @@ test "an offer doesn't come back once shorter readings have been pasted" {
 
 test "an offer stands just as long as its readings, in whichever tab they're replaced" {
   set_time_limit(120s)
-  (minutes, lines_apart, is_same) = each((2880, 1, true), (600, 1, false), (2880, 10, false))
+  (minutes, lines_apart, is_same) =
+    each((2 * one_day, 1, true), (600, 1, false), (2 * one_day, 10, false))
   text = logged(minutes_with(minutes, [(420, flush)]), it => it < 600 or it % lines_apart == 0)
   tabs = [open_two_days(), open_tab("/")]
   tabs[0].click("Find one toilet")

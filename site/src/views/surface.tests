@@ -1,5 +1,5 @@
 import test_tabs { css, open_blank_tab, open_tab }
-import ../helpers { minutes_with, shower }
+import ../helpers { minutes_with, one_day, shower }
 import ../page_helpers {
   breakdown, click_hour, drag_across, logged, open_two_days, paste, point_across, shown, two_days,
 }
@@ -38,7 +38,7 @@ test "a use can be labeled by the keys alone, however often the meter is read" {
   set_time_limit(120s)
   minutes_apart = each(5, 20, 30, 60)
   tab = open_tab("/")
-  paste(tab, logged(minutes_with(2880, [(1430, shower)]), it => it % minutes_apart == 0))
+  paste(tab, logged(minutes_with(2 * one_day, [(1430, shower)]), it => it % minutes_apart == 0))
   for _ in 0..25 { tab.press_in(css(".plot"), "+") }
   tab.press("enter")
   tab.press_in(css(".bar button", text: "Shower"), "enter")
