@@ -1,8 +1,6 @@
 // A burst, and any trickle that it comes on top of.
 import test_tabs { BrowserTab, css, open_tab }
-import ./helpers {
-  Use, at, drip, leaks_in, meter_moving, minutes_with, one_day, roughened, vacancy,
-}
+import ./helpers { Use, drip, june, leaks_in, meter_moving, minutes_with, one_day, roughened, vacancy }
 import ./page_helpers { liters, logged, paste }
 import ./rules/clock { minute }
 import ./rules/house { House }
@@ -73,7 +71,7 @@ fn findings(meter: Meter, house: House = two_days_empty) -> List<Finding> {
   leaks_in(meter, house).map(leak => Finding(leak, 6.50, :dollar))
 }
 
-fn after(minutes: Int) -> Text { wording.moment(at("06-01 00:00") + minutes * minute) }
+fn after(minutes: Int) -> Text { wording.moment(june + minutes * minute) }
 
 fn says(finding: Finding, title: Str, start: Int, volume: Int) -> Bool {
   finding.title == title

@@ -1,20 +1,17 @@
 // A slow trickle may not move a coarse dial often enough to be found.
 import test_tabs { BrowserTab, css, open_tab }
-import ./helpers { at }
-import ./page_helpers { headline, liters }
+import ./helpers { june }
+import ./page_helpers { headline, line_at, liters }
 import ./text/wording
 
 with test_tabs
 
 // Four vacant days of hourly readings.
 fn open_hourly(unit: Str, total_at: fn(Int) -> Text) -> BrowserTab {
-  lines = List.filled_by(
-    97,
-    i => "{Moment.from_seconds(at("06-01 00:00") + 3600 * i)},{total_at(i)}".replace("Z", ""),
-  )
+  lines = List.filled_by(97, i => line_at(june + 3600 * i, total_at(i)))
   tab = open_tab("/")
   tab.click("Paste readings")
-  tab.paste("Meter readings", lines.join("\n"))
+  tab.paste("Meter readings", lines.join(""))
   tab.type("The meter counts", unit)
   tab.type("Vacant dates", "2026-06-01 to 2026-06-04")
   tab.click("Look for leaks")

@@ -3,10 +3,7 @@
 import time { Date }
 import ./detect/analysis
 import ./detect/examples { learn }
-import ./helpers {
-  Percent, Use, at, drip, empty_tuesday, fills, flow, flush, leaks_in, meter_moving, meter_read_at,
-  meter_with, minutes_with, one_day, roughened, shower, vacancy, watering,
-}
+import ./helpers { Percent, Use, drip, empty_tuesday, fills, flow, flush, june, leaks_in, meter_moving, meter_read_at, meter_with, minutes_with, one_day, roughened, shower, vacancy, watering }
 import ./rules/clock { minute }
 import ./rules/house { House, Vacancy }
 import ./rules/leaks { Leak, find_leaks }
@@ -19,7 +16,7 @@ fn guests_on(date: Int) -> List<Use> {
   )
 }
 
-fn minutes_to_end(leak: Leak) -> Int { (leak.span.end - at("06-01 00:00")) / minute }
+fn minutes_to_end(leak: Leak) -> Int { (leak.span.end - june) / minute }
 
 const guests_come = 2 * one_day
 
@@ -83,7 +80,7 @@ fn minutes_unwatered(meter: Meter, house: House, from: Int, to: Int) -> Int {
     .filter(span => not house.is_watering(span))
     .sum(span => {
       (start, end) =
-        ((span.start - at("06-01 00:00")) / minute, (span.end - at("06-01 00:00")) / minute)
+        ((span.start - june) / minute, (span.end - june) / minute)
       max(0, min(end, to) - max(start, from))
     })
 }
@@ -265,7 +262,7 @@ fn as_usage(meter: Meter, is_missing: fn(Int) -> Bool) -> Meter {
   var readings: List<Reading> = [meter.readings[0]]
   for step in 0..meter.step_count() {
     (last, end) = (readings[readings.size - 1], meter.span(step).end)
-    if not is_missing((end - at("06-01 00:00")) / minute - 1) {
+    if not is_missing((end - june) / minute - 1) {
       readings.push(Reading { at: end, total: last.total + meter.volume(step), wait: :covered })
     } else if last.wait == :unmeasured {
       readings[readings.size - 1].at = end

@@ -12,6 +12,7 @@ import ./rules/ledger { Ledger }
 import ./rules/meter { Meter, Reading }
 
 // Tests count time in minutes after the start of June.
+pub const june = at("06-01 00:00")
 pub const one_day = 1440
 
 pub type Percent = Int where 0 <= it <= 100
@@ -25,8 +26,7 @@ pub fn zone_named(name: Str) -> Zone { tzdata.load(name) else panic("that isn't 
 
 // A meter that's read at these minutes after the start of June, with these totals in milliliters.
 pub fn meter_with(readings: [(Int, Int)]) -> Meter {
-  start = at("06-01 00:00")
-  Meter.of(readings.map(((minutes, total)) => Reading { at: start + minutes * minute, total }))
+  Meter.of(readings.map(((minutes, total)) => Reading { at: june + minutes * minute, total }))
     else panic("those readings are out of order")
 }
 

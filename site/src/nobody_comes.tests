@@ -1,7 +1,7 @@
 // While "Nobody comes while it's empty" is ticked, any water in the empty house is a leak.
 import test_tabs { BrowserTab, css, open_tab }
-import ./helpers { Use, at, drip, flush, minutes_with, one_day }
-import ./page_helpers { breakdown, drag_across, headline, liters, paste }
+import ./helpers { Use, drip, flush, minutes_with, one_day }
+import ./page_helpers { breakdown, drag_across, headline, liters, logged, paste }
 
 with test_tabs
 
@@ -10,19 +10,6 @@ const title = "Water used in the empty house"
 
 const ninety_minutes: Use = (one_day + 600, List.filled(90, 8000))
 const morning_shower: Use = (420, List.filled(7, 8000))
-
-// Running totals at the minutes that pass the test. A tenth of a liter flows at 01:00 on June 1.
-fn readings(uses: [Use], days: Int, has_line: fn(Int) -> Bool) -> Text {
-  var text = "", total = 0
-  for minutes, volume in [0] + minutes_with(days * one_day, uses + [drip]) {
-    total += volume
-    if not has_line(minutes) { continue }
-    when = Moment.from_seconds(at("06-01 00:00") + 60 * minutes)
-    text.add("{when},{total / 1000}.{(total % 1000).zero_pad(3)}\n")
-  }
-
-  text
-}
 
 fn toggle(tab: BrowserTab) {
   tab.click("House and price")
@@ -37,7 +24,11 @@ fn open_ticked(text: Str, vacant: Str = "2026-06-02") -> BrowserTab {
   tab
 }
 
-fn open_with(uses: [Use]) -> BrowserTab { open_ticked(readings(uses, 3, _ => true)) }
+fn three_days_with(uses: [Use]) -> List<Int> { minutes_with(3 * one_day, uses + [drip]) }
+
+fn open_with(uses: [Use], vacant: Str = "2026-06-02") -> BrowserTab {
+  open_ticked(logged(three_days_with(uses), _ => true), vacant: vacant)
+}
 
 // Each card's title, loss and story.
 fn cards(tab: BrowserTab) -> List<Text> {
@@ -102,19 +93,19 @@ test "water running nonstop keeps its card, and a selection names just the leak 
 
 test "two vacancies have one leak, which leaves out what flowed before midnight" {
   uses: List<Use> = [(one_day - 10, List.filled(20, 8000)), (3 * one_day + 540, [3000])]
-  tab = open_ticked(readings(uses, 5, _ => true), vacant: "2026-06-02\n2026-06-04")
+  tab = open_ticked(logged(minutes_with(5 * one_day, uses + [drip]), _ => true), vacant: "2026-06-02\n2026-06-04")
   expect cards(tab) == ["{title} | 83.0 L · $0.54 | Began Tue Jun 2, 00:00 or earlier."]
   expect liters(tab) == ["Empty house | 83.0", "Unexplained | 80.1", "Total | 163.1 L"]
 }
 
 test "a wait that's only partly on a vacant date has no leak" {
-  tab = open_ticked(readings([(one_day + 5, List.filled(10, 8000))], 3, it => it % 60 == 30))
+  tab = open_ticked(logged(three_days_with([(one_day + 5, List.filled(10, 8000))]), it => it % 60 == 30))
   expect headline(tab) == "No leak found so far"
   expect liters(tab) == ["Unexplained | 80.1", "Total | 80.1 L"]
 }
 
 test "with no vacant date there's no leak" {
-  tab = open_ticked(readings([ninety_minutes], 3, _ => true), vacant: "")
+  tab = open_with([ninety_minutes], vacant: "")
   expect headline(tab) == "No leak found so far"
   expect liters(tab) == ["Unexplained | 720.1", "Total | 720.1 L"]
 }
@@ -136,7 +127,7 @@ test "the leak is in both charts and the plumber's note" {
 }
 
 test "its flag fits a phone, on either side of where flags turn around" {
-  tab = open_ticked(readings([(each(3020, 3030), [5000])], 3, _ => true), vacant: "2026-06-03")
+  tab = open_with([(each(3020, 3030), [5000])], vacant: "2026-06-03")
   tab.resize(360, 740)
   expect tab.is_visible(css(".flag span")) and not tab.overflows_horizontally(css("html"))
   expect tab.bounding_box(css(".flag span")).x >= 0.0
@@ -156,7 +147,7 @@ test "the garden's timer is a leak only until it's on the schedule" {
 }
 
 test "a gap keeps its water and its note, and is a vacant wait like any other" {
-  tab = open_ticked(readings([ninety_minutes], 3, it => not (590 < it - one_day < 660)))
+  tab = open_ticked(logged(three_days_with([ninety_minutes]), it => not (590 < it - one_day < 660)))
   expect cards(tab) == ["{title} | 240 L · $1.56 | Began Tue Jun 2, 11:00."]
   expect liters(tab)
     == ["Empty house | 240.0", "Unexplained | 0.1", "Gap in readings | 480.0", "Total | 720.1 L"]
@@ -192,13 +183,13 @@ fn is_ticked(tab: BrowserTab) -> Bool {
 
 test "the box starts unticked, changes only by Save, outlasts new readings, and isn't the sample's" {
   tab = open_tab("/")
-  paste(tab, readings([], 3, it => it % 60 == 0))
+  paste(tab, logged(three_days_with([]), it => it % 60 == 0))
   tab.click("House and price")
   tab.click(box)
   tab.click("Cancel")
   expect not is_ticked(tab)
   toggle(tab)
-  paste(tab, readings([], 2, it => it % 60 == 0))
+  paste(tab, logged(minutes_with(2 * one_day, [drip]), it => it % 60 == 0))
   expect is_ticked(tab)
   tab.click("Sample")
   expect not is_ticked(tab)
@@ -206,7 +197,7 @@ test "the box starts unticked, changes only by Save, outlasts new readings, and 
 
 test "notes that were saved before there was a box open with it unticked" {
   tab = open_tab("/")
-  paste(tab, readings([ninety_minutes], 3, _ => true))
+  paste(tab, logged(three_days_with([ninety_minutes]), _ => true))
   saved = tab.stored(:local, "notes") else panic("the dates were saved")
   older = saved.replace(`,"nobody_comes":false`, "")
   expect not older.contains("nobody_comes")

@@ -1,6 +1,7 @@
 // Two days that are small enough to work out by hand, and ways to read the page back.
 import test_tabs { BrowserTab, css, open_tab }
-import ./helpers { at, flush, minutes_with, one_day, rinse, shower }
+import ./helpers { flush, june, minutes_with, one_day, rinse, shower }
+import ./rules/logbook { Amounts }
 
 // Monday has guests: a 6 L flush at 07:00, a 56 L shower at 07:30, the two together at 09:00, and a
 // 1.3 L rinse at 10:00. There are no readings from 14:00 to 15:00, when a third shower is taken.
@@ -14,31 +15,46 @@ pub fn two_days() -> Text {
   logged(volumes, minutes => not (840 < minutes < 900))
 }
 
-// The text for minute-by-minute volumes from the start of June. After its first line, it has one at
-// just those minutes that pass the test.
-pub fn logged(volumes: [Int], has_line: fn(Int) -> Bool) -> Text {
-  var text = "time,liters\n2026-06-01 00:00,1000\n", total = 1_000_000
-  for i, volume in volumes {
-    total += volume
-    (days, minutes) = ((i + 1) / one_day, (i + 1) % one_day)
-    if not has_line(i + 1) { continue }
-    text.add("2026-06-0{days + 1} {minutes / 60}:{(minutes % 60).zero_pad(2)},")
-    text.add("{total / 1000}.{total % 1000 / 100}\n")
+// One line of an export. `zone` is written after the time, as "Z" is.
+pub fn line_at(seconds: Int, amount: Str, zone: Str = "") -> Text {
+  "{"{Moment.from_seconds(seconds)}".first_bytes(19)}{zone},{amount}\n"
+}
+
+// The export of a meter that starts at 1,000 L, and moves by these milliliters each minute. It's
+// read at just those minutes after `start` that pass the test.
+pub fn logged(
+  volumes: [Int],
+  is_read: fn(Int) -> Bool,
+  amounts: Amounts = :totals,
+  start: Int = june,
+  zone: Str = "",
+) -> Text {
+  var readings = List<(Int, Int)>(), dial = 1_000_000
+  for minutes, volume in [0] + volumes {
+    dial += volume
+    if is_read(minutes) { readings.push((start + 60 * minutes, dial)) }
+  }
+
+  var text = "time,liters\n"
+  for i, (seconds, total) in readings {
+    amount = match amounts {
+      :totals => total
+      :usage_from => (readings.get(i + 1) else continue).1 - total
+      :usage_until => total - (readings.get(i - 1) else continue).1
+    }
+
+    text.add(line_at(seconds, "{amount / 1000}.{(amount % 1000).zero_pad(3)}", zone: zone))
   }
 
   text
 }
 
-// The same from a logger that writes UTC, and begins at a time such as "06-01 07:00".
-pub fn logged_in_utc(start: Str, volumes: [Int]) -> Text {
-  var text = "", total = 1_000_000
-  for i, volume in [0] + volumes {
-    total += volume
-    text.add("{Moment.from_seconds(at(start) + 60 * i)},{total / 1000}.{total % 1000 / 100}\n")
-  }
-
-  text
+// A line for each of these minutes, for a test that has to spell out the amounts.
+pub fn minute_lines(from: Int, to: Int, amount_at: fn(Int) -> Text) -> Text {
+  List.filled_by(to - from, i => line_at(june + 60 * (from + i), amount_at(from + i))).join("")
 }
+
+pub const two_readings = "2026-06-01 00:00,1\n2026-06-01 00:01,2"
 
 // These take the place of any that are saved.
 pub fn paste(tab: BrowserTab, readings: Str, vacant: Str = "2026-06-02") {
@@ -58,16 +74,6 @@ pub fn add(tab: BrowserTab, readings: Str) {
 pub fn offer(tab: BrowserTab, readings: Str) {
   tab.click("Paste readings")
   tab.paste("Meter readings", readings)
-}
-
-// A line for each of these minutes after the start of June.
-pub fn minute_lines(from: Int, to: Int, amount_at: fn(Int) -> Text) -> Text {
-  List
-    .filled_by(to - from, i => {
-      when = "{Moment.from_seconds(at("06-01 00:00") + 60 * (from + i))}"
-      "{when.first_bytes(16).replace("T", " ")},{amount_at(from + i)}\n"
-    })
-    .join("")
 }
 
 pub fn paste_usage(tab: BrowserTab, lines: Str, vacant: Str = "") {

@@ -1,24 +1,13 @@
 // A leak that's still running is listed, and its card doesn't say that it has stopped.
 import test_tabs { BrowserTab, css, open_tab }
-import ./helpers { Use, drip, fills, flow, minutes_with, one_day }
-import ./page_helpers { liters, minute_lines, paste, paste_usage }
+import ./helpers { Use, drip, fills, flow, june, minutes_with, one_day }
+import ./page_helpers { line_at, liters, logged, paste, paste_usage }
 
 with test_tabs
 
-// The running total at each minute. A tenth of a liter flows just after 01:00 on June 1.
-fn totals(uses: [Use], minutes: Size) -> List<Int> {
-  var so_far: List<Int> = [0]
-  for i, volume in minutes_with(minutes, uses + [drip]) { so_far.push(so_far[i] + volume) }
-  so_far
-}
-
-fn open_read_each(apart: Int, shown: [Int], vacant: Str = "") -> BrowserTab {
-  lines = List
-    .filled_by(shown.size, i => i)
-    .filter(it => it % apart == 0)
-    .map(at => minute_lines(at, at + 1, _ => "{shown[at] / 1000}.{(shown[at] % 1000).zero_pad(3)}"))
+fn open_logged(readings: Str, vacant: Str = "") -> BrowserTab {
   tab = open_tab("/")
-  paste(tab, lines.join(""), vacant: vacant)
+  paste(tab, readings, vacant: vacant)
   tab
 }
 
@@ -26,8 +15,8 @@ fn cards(tab: BrowserTab) -> List<Text> { tab.texts(css(".suspect :is(h2, strong
 
 // The readings end at 18:00 on June 3, and the burst begins at 20:00 on June 2, which is vacant.
 fn open_with_burst(apart: Int, ends: Int) -> BrowserTab {
-  uses = [flow(0, 66 * 60, 50), flow(44 * 60, ends, 8000)]
-  open_read_each(apart, totals(uses, 66 * 60), vacant: "2026-06-02")
+  volumes = minutes_with(66 * 60, [drip, flow(0, 66 * 60, 50), flow(44 * 60, ends, 8000)])
+  open_logged(logged(volumes, it => it % apart == 0), vacant: "2026-06-02")
 }
 
 test "a burst on a small trickle goes on when the guests arrive" {
@@ -62,7 +51,7 @@ const two_weeks = 14 * one_day
 // Two weeks of hourly readings, in which the garden is watered from 02:00 to 04:00 each day.
 fn open_with_night_watering(uses: [Use]) -> BrowserTab {
   watered = List.filled_by(14, date => flow(date * one_day + 120, date * one_day + 240, 2000))
-  tab = open_read_each(60, totals(watered + uses, two_weeks))
+  tab = open_logged(logged(minutes_with(two_weeks, watered + uses + [drip]), it => it % 60 == 0))
   tab.click("House and price")
   tab.click("Add a watering time")
   tab.type("Starts at", "02:00")
@@ -95,9 +84,9 @@ test "guests who use water in every waking hour are no trickle, though the night
 
 // Three days of minutes. At each of the `late` ones, the line repeats the total before it.
 fn open_with_late_lines(use: Use, late: [Int], vacant: Str = "") -> BrowserTab {
-  var shown = totals([use], 3 * one_day)
-  for at in late { shown[at] = shown[at - 1] }
-  open_read_each(1, shown, vacant: vacant)
+  var volumes = minutes_with(3 * one_day, [drip, use])
+  for at in late { (volumes[at - 1], volumes[at]) = (0, volumes[at - 1] + volumes[at]) }
+  open_logged(logged(volumes, _ => true), vacant: vacant)
 }
 
 test "a trickle is listed and running, though a line now and then repeats the last total" {
@@ -124,8 +113,8 @@ test "so is a burst with such a line each hour, though it isn't seen to run nons
 
 // A flush at 07:00 on June 1 is labeled, and the house is empty from the next day on.
 fn open_with_fills(apart: Int, days: Size, uses: [Use]) -> BrowserTab {
-  shown = totals(uses + [flow(420, 421, 6000)], days * one_day)
-  tab = open_read_each(apart, shown, vacant: "2026-06-02 to 2026-06-0{days}")
+  volumes = minutes_with(days * one_day, uses + [drip, flow(420, 421, 6000)])
+  tab = open_logged(logged(volumes, it => it % apart == 0), vacant: "2026-06-02 to 2026-06-0{days}")
   tab.click("Find a flush")
   tab.click("Yes, label it")
   tab.click("Whole season")
@@ -172,15 +161,11 @@ test "a toilet that refills in most steps from the start is listed" {
 
 // Three days of hourly usage, which lack these hours of June 3. From 14:00 that day, each line
 // holds `later` liters.
-fn open_lacking(hours: [Int], later: Int) -> BrowserTab {
+fn open_lacking(hours: [Int], later: Str) -> BrowserTab {
   lines = List
     .filled_by(72, i => i)
     .filter(it => not hours.has(it - 48))
-    .map(i => minute_lines(60 * i, 60 * i + 1, _ => if i == 1 {
-      "30.1"
-    } else {
-      "{if i < 62 { 30 } else { later }}"
-    }))
+    .map(i => line_at(june + 3600 * i, if i == 1 { "30.1" } else if i < 62 { "30" } else { later }))
 
   tab = open_tab("/")
   paste_usage(tab, lines.join(""))
@@ -192,7 +177,7 @@ const until_the_missing_line =
 
 test "a missing usage line doesn't make a trickle stop" {
   (hours, total): (List<Int>, Str) = each(([13], "2,130.1"), ([13, 18], "2,100.1"))
-  tab = open_lacking(hours, 30)
+  tab = open_lacking(hours, "30")
   expect cards(tab) == [
     "A steady trickle",
     "1,830 L · $11.90",
@@ -202,7 +187,7 @@ test "a missing usage line doesn't make a trickle stop" {
 }
 
 test "it has stopped if the lines after that are dry" {
-  expect cards(open_lacking([13], 0)) == [
+  expect cards(open_lacking([13], "0")) == [
     "A steady trickle",
     "1,830 L · $11.90",
     "{until_the_missing_line} It stopped after Wed Jun 3, 13:00.",

@@ -1,7 +1,7 @@
 // Readings whose times give a zone, and the hour that the house's clocks repeat.
 import test_tabs { BrowserTab, css, open_blank_tab, role }
 import ./helpers { at, minutes_with, one_day }
-import ./page_helpers { breakdown, headline, liters, logged_in_utc, paste, shown }
+import ./page_helpers { breakdown, headline, line_at, liters, logged, paste, shown }
 import ./rules/clock { day, hour, minute }
 
 with test_tabs
@@ -25,7 +25,7 @@ fn water_on_tuesdays(tab: BrowserTab, start: Str) {
 // Two days in Los Angeles, with a drip on Monday, and 1,200 L from 05:00 on Tuesday.
 fn two_days_in_utc() -> Text {
   volumes = minutes_with(2 * one_day, [(9 * 60, [100]), (29 * 60, List.filled(150, 8000))])
-  logged_in_utc("06-01 07:00", volumes)
+  logged(volumes, _ => true, start: at("06-01 07:00"), zone: "Z")
 }
 
 test "watering by the house's clock is no leak, though the logger writes UTC" {
@@ -109,7 +109,7 @@ test "the hour that the house's clocks repeat is a gap, even on a Saturday night
     ),
   )
   tab = open_in(zone)
-  paste(tab, logged_in_utc(start, List.filled(240, 100)))
+  paste(tab, logged(List.filled(240, 100), _ => true, start: at(start), zone: "Z"))
   expect shown(tab) == period
   expect liters(tab) == ["Unexplained | 11.9", "Gap in readings | 12.1", "Total | 24.0 L"]
   tab.click(css(".caveats button"))
@@ -133,19 +133,15 @@ table Mark | written: Str | ahead: Int {
   west     | " -0800 PST" | -480
 }
 
-fn line(seconds: Int, mark: Str, total: Int) -> Text {
-  "{"{Moment.from_seconds(seconds)}".first_bytes(19)}{mark},{total}"
-}
-
 test "wherever the house is, and whatever zone its logger names, watering is the garden's" {
   (place, mark) = (Place.all[each(0..Place.all.size)], Mark.all[each(0..Mark.all.size)])
   lines = List.filled_by(day / hour * 6 + 1, i => {
     in_utc = at("06-02 00:00") + (10 * i - place.in_june) * minute
-    line(in_utc + mark.ahead * minute, mark.written, 8 * (10 * i - 300).clamp(0, 150))
+    line_at(in_utc + mark.ahead * minute, "{8 * (10 * i - 300).clamp(0, 150)}", zone: mark.written)
   })
 
   tab = open_in(place.zone)
-  paste(tab, lines.join("\n"))
+  paste(tab, lines.join(""))
   water_on_tuesdays(tab, "05:00")
   expect headline(tab) == "No leak found so far" and shown(tab) == "Tue Jun 2"
   expect liters(tab) == ["Garden watering | 1,200.0", "Unexplained | 0.0", "Total | 1,200.0 L"]
@@ -171,16 +167,16 @@ test "wherever the clocks go back, the time that repeats is a gap, and no water 
       place.ahead - place.back_by
     }
 
-    line(
+    line_at(
       at(place.goes_back) + (minutes + ahead) * minute,
-      if is_in_utc { "Z" } else { "" },
-      i * apart,
+      "{i * apart}",
+      zone: if is_in_utc { "Z" } else { "" },
     )
   })
 
   tab = open_in(place.zone)
   tab.click("Paste readings")
-  tab.paste("Meter readings", lines.join("\n"))
+  tab.paste("Meter readings", lines.join(""))
   expect tab.is_enabled("Look for leaks")
   tab.click("Look for leaks")
   repeated = min(last, place.back_by) - max(first, -place.back_by)

@@ -1,10 +1,8 @@
 // One tab's form stays open while the other tab changes something.
 import test_tabs { BrowserTab, css, open_tab }
-import ./page_helpers { paste }
+import ./page_helpers { paste, two_readings }
 
 with test_tabs
-
-const two_readings = "2026-06-01 00:00,1\n2026-06-01 00:01,2"
 
 fn open_tabs() -> (BrowserTab, BrowserTab) {
   first = open_tab("/")

@@ -20,7 +20,7 @@ test "a sound house has no leak, though its logger writes only when the dial mov
     if i / 60 % 24 is 7 | 9 | 12 | 15 | 18 | 21 and i % 60 < 10 { 8000 } else { 0 }
   })
 
-  tab = open_with_guests(logged(week, minutes => week[minutes - 1] > 0))
+  tab = open_with_guests(logged(week, minutes => minutes == 0 or week[minutes - 1] > 0))
   expect headline(tab) == "No leak found so far"
   expect liters(tab) == ["Unexplained | 3,024.0", "Gap in readings | 336.0", "Total | 3,360.0 L"]
 }

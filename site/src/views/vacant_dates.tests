@@ -1,9 +1,7 @@
 import test_tabs { css, open_tab }
-import ../page_helpers { paste }
+import ../page_helpers { paste, two_readings }
 
 with test_tabs
-
-const two_readings = "2026-06-01 00:00,1\n2026-06-01 00:01,2"
 
 test "both forms refuse two dates with only a comma or a semicolon between them" {
   (form, button) = each(("Paste readings", "Look for leaks"), ("House and price", "Save"))
