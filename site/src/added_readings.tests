@@ -1,8 +1,9 @@
 // Readings that are added to those that are saved.
-import test_tabs { BrowserTab, css, open_tab }
+import test_tabs { BrowserTab, open_tab }
 import ./helpers { one_day }
 import ./page_helpers {
-  add, breakdown, liters, minute_lines, offer, open_two_days, paste, preview, sensor_export,
+  add, breakdown, cards, fill_in_watering, label_flush, liters, minute_lines, offer, open_two_days,
+  paste, preview, sensor_export,
 }
 
 with test_tabs
@@ -20,7 +21,7 @@ fn first_piece() -> Text { totals(0, 2 * one_day) }
 fn second_piece() -> Text { totals(one_day + 720, 4 * one_day) }
 
 fn expect_repaired(tab: BrowserTab) {
-  expect tab.texts(css(".suspect :is(h2, strong, p)")) == [
+  expect cards(tab) == [
     "A steady trickle",
     "684 L · $4.45",
     "Began Mon Jun 1, 00:00 or earlier. At last look it lost 288 L a day. It stopped after Wed Jun 3, 09:00.",
@@ -89,19 +90,11 @@ test "readings that were saved before there were kinds are running totals" {
 
 test "labels, dates, the schedule and the price are kept, and the sample is never touched" {
   tab = open_two_days()
-  for step in ["Find a flush", "Yes, label it", "House and price", "Add a watering time"] {
-    tab.click(step)
-  }
-
-  for (field, text) in [
-    ("Starts at", "05:00"),
-    ("Minutes", "10"),
-    ("Price of 1,000 liters", "10"),
-  ] {
-    tab.type(field, text)
-  }
-
-  for step in ["Save", "Whole season"] { tab.click(step) }
+  label_flush(tab)
+  tab.click("House and price")
+  fill_in_watering(tab, "05:00", 10)
+  tab.type("Price of 1,000 liters", "10")
+  tab.click("Save")
   own = breakdown(tab)
   tab.click("Sample")
   sample = breakdown(tab)

@@ -1,5 +1,5 @@
 import test_tabs { css, open_tab }
-import ./page_helpers { is_in_view, offer, utility_export, open_two_days, shown }
+import ./page_helpers { is_in_view, offer, open_two_days, shown, utility_export }
 
 with test_tabs
 

@@ -1,7 +1,9 @@
 // A burst, and any trickle that it comes on top of.
-import test_tabs { BrowserTab, css, open_tab }
-import ./helpers { Use, drip, june, leaks_in, meter_moving, minutes_with, one_day, roughened, vacancy }
-import ./page_helpers { liters, logged, paste }
+import test_tabs { BrowserTab, css }
+import ./helpers {
+  Use, drip, june, leaks_in, meter_moving, minutes_with, one_day, roughened, vacancy,
+}
+import ./page_helpers { cards, liters, logged, open_pasted }
 import ./rules/clock { minute }
 import ./rules/house { House }
 import ./rules/meter { Meter }
@@ -11,12 +13,8 @@ import ./text/wording
 const four_days = 4 * one_day
 
 fn open_four_days(uses: [Use]) -> BrowserTab {
-  tab = open_tab("/")
-  paste(tab, logged(minutes_with(four_days, uses), _ => true), vacant: "2026-06-03 to 2026-06-04")
-  tab
+  open_pasted(logged(minutes_with(four_days, uses), _ => true), vacant: "2026-06-03 to 2026-06-04")
 }
-
-fn cards(tab: BrowserTab) -> List<Text> { tab.texts(css(".suspect :is(h2, strong, p)")) }
 
 const old_trickle: Use = (0, List.filled(four_days, 100))
 const its_outlook = "Began Mon Jun 1, 00:00 or earlier. At last look it lost 144 L a day. At that rate, 30 more days cost $28.08."

@@ -3,7 +3,10 @@
 import time { Date }
 import ./detect/analysis
 import ./detect/examples { learn }
-import ./helpers { Percent, Use, drip, empty_tuesday, fills, flow, flush, june, leaks_in, meter_moving, meter_read_at, meter_with, minutes_with, one_day, roughened, shower, vacancy, watering }
+import ./helpers {
+  Percent, Use, drip, empty_tuesday, fills, flow, flush, june, leaks_in, meter_moving,
+  meter_read_at, meter_with, minutes_with, one_day, roughened, shower, vacancy, watering,
+}
 import ./rules/clock { minute }
 import ./rules/house { House, Vacancy }
 import ./rules/leaks { Leak, find_leaks }
@@ -79,8 +82,7 @@ fn minutes_unwatered(meter: Meter, house: House, from: Int, to: Int) -> Int {
     .filled_by(meter.step_count(), step => meter.span(step))
     .filter(span => not house.is_watering(span))
     .sum(span => {
-      (start, end) =
-        ((span.start - june) / minute, (span.end - june) / minute)
+      (start, end) = ((span.start - june) / minute, (span.end - june) / minute)
       max(0, min(end, to) - max(start, from))
     })
 }

@@ -1,5 +1,5 @@
-// Two days that are small enough to work out by hand, and ways to read the page back.
-import test_tabs { BrowserTab, css, open_tab }
+// For page tests: readings as text, the steps that a host takes, and ways to read the page back.
+import test_tabs { BrowserTab, css, open_blank_tab, open_tab }
 import ./helpers { flush, june, minutes_with, one_day, rinse, shower }
 import ./rules/logbook { Amounts }
 
@@ -57,9 +57,9 @@ pub fn minute_lines(from: Int, to: Int, amount_at: fn(Int) -> Text) -> Text {
 pub const two_readings = "2026-06-01 00:00,1\n2026-06-01 00:01,2"
 
 // These take the place of any that are saved.
-pub fn paste(tab: BrowserTab, readings: Str, vacant: Str = "2026-06-02") {
-  tab.click("Paste readings")
-  tab.paste("Meter readings", readings)
+pub fn paste(tab: BrowserTab, readings: Str, vacant: Str = "2026-06-02", amounts: Amounts? = none) {
+  offer(tab, readings)
+  if amounts is some(kind) { tab.type("The amounts are", kind.label) }
   if tab.is_visible("Replace them") { tab.click("Replace them") }
   tab.type("Vacant dates", vacant)
   tab.click("Look for leaks")
@@ -74,13 +74,6 @@ pub fn add(tab: BrowserTab, readings: Str) {
 pub fn offer(tab: BrowserTab, readings: Str) {
   tab.click("Paste readings")
   tab.paste("Meter readings", readings)
-}
-
-pub fn paste_usage(tab: BrowserTab, lines: Str, vacant: Str = "") {
-  offer(tab, lines)
-  tab.type("The amounts are", "Usage from each time")
-  tab.type("Vacant dates", vacant)
-  tab.click("Look for leaks")
 }
 
 // What the form says of the readings that are in it.
@@ -102,10 +95,49 @@ pub const utility_export = """
   77,6/1/2026,24:00,,1005,3
   """
 
-pub fn open_two_days() -> BrowserTab {
+pub fn open_pasted(
+  readings: Str,
+  vacant: Str = "2026-06-02",
+  amounts: Amounts? = none,
+) -> BrowserTab {
   tab = open_tab("/")
-  paste(tab, two_days())
+  paste(tab, readings, vacant: vacant, amounts: amounts)
   tab
+}
+
+pub fn open_two_days() -> BrowserTab { open_pasted(two_days()) }
+
+pub fn open_in(browser_zone: Str) -> BrowserTab {
+  tab = open_blank_tab()
+  tab.set_time_zone(browser_zone)
+  tab.visit("/")
+  tab
+}
+
+// Takes a start such as "05:00", and weekdays such as "M-W-F--".
+pub fn add_watering(tab: BrowserTab, start: Str, minutes: Int, days: Str = "MTWTFSS") {
+  tab.click("House and price")
+  fill_in_watering(tab, start, minutes)
+  for i, name in ["Mon", "Tue", "Wed", "Thu", "Fri", "Sat", "Sun"] {
+    if days[i] == '-' { tab.click(name) }
+  }
+
+  tab.click("Save")
+}
+
+// Adds a daily watering to the form that's open, and doesn't save it.
+pub fn fill_in_watering(tab: BrowserTab, start: Str, minutes: Int) {
+  tab.click("Add a watering time")
+  tab.type("Starts at", start)
+  tab.type("Minutes", "{minutes}")
+}
+
+pub fn label_flush(tab: BrowserTab) { label_first_offered(tab, "Find a flush") }
+
+pub fn label_shower(tab: BrowserTab) { label_first_offered(tab, "Find one shower") }
+
+fn label_first_offered(tab: BrowserTab, button: Str) {
+  for it in [button, "Yes, label it", "Whole season"] { tab.click(it) }
 }
 
 // The breakdown's rows, and then its total.
@@ -119,6 +151,9 @@ pub fn breakdown(tab: BrowserTab) -> List<Text> {
 }
 
 pub fn headline(tab: BrowserTab) -> Text { tab.texts(css(".findings h1")).join("") }
+
+// Each leak's title, loss and story, one after another.
+pub fn cards(tab: BrowserTab) -> List<Text> { tab.texts(css(".suspect :is(h2, strong, p)")) }
 
 // The breakdown without its costs.
 pub fn liters(tab: BrowserTab) -> List<Text> {

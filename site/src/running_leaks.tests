@@ -1,22 +1,14 @@
 // A leak that's still running is listed, and its card doesn't say that it has stopped.
-import test_tabs { BrowserTab, css, open_tab }
+import test_tabs { BrowserTab, css }
 import ./helpers { Use, drip, fills, flow, june, minutes_with, one_day }
-import ./page_helpers { line_at, liters, logged, paste, paste_usage }
+import ./page_helpers { add_watering, cards, label_flush, line_at, liters, logged, open_pasted }
 
 with test_tabs
-
-fn open_logged(readings: Str, vacant: Str = "") -> BrowserTab {
-  tab = open_tab("/")
-  paste(tab, readings, vacant: vacant)
-  tab
-}
-
-fn cards(tab: BrowserTab) -> List<Text> { tab.texts(css(".suspect :is(h2, strong, p)")) }
 
 // The readings end at 18:00 on June 3, and the burst begins at 20:00 on June 2, which is vacant.
 fn open_with_burst(apart: Int, ends: Int) -> BrowserTab {
   volumes = minutes_with(66 * 60, [drip, flow(0, 66 * 60, 50), flow(44 * 60, ends, 8000)])
-  open_logged(logged(volumes, it => it % apart == 0), vacant: "2026-06-02")
+  open_pasted(logged(volumes, it => it % apart == 0), vacant: "2026-06-02")
 }
 
 test "a burst on a small trickle goes on when the guests arrive" {
@@ -51,12 +43,11 @@ const two_weeks = 14 * one_day
 // Two weeks of hourly readings, in which the garden is watered from 02:00 to 04:00 each day.
 fn open_with_night_watering(uses: [Use]) -> BrowserTab {
   watered = List.filled_by(14, date => flow(date * one_day + 120, date * one_day + 240, 2000))
-  tab = open_logged(logged(minutes_with(two_weeks, watered + uses + [drip]), it => it % 60 == 0))
-  tab.click("House and price")
-  tab.click("Add a watering time")
-  tab.type("Starts at", "02:00")
-  tab.type("Minutes", "120")
-  tab.click("Save")
+  tab = open_pasted(
+    logged(minutes_with(two_weeks, watered + uses + [drip]), it => it % 60 == 0),
+    vacant: "",
+  )
+  add_watering(tab, "02:00", 120)
   tab
 }
 
@@ -85,8 +76,11 @@ test "guests who use water in every waking hour are no trickle, though the night
 // Three days of minutes. At each of the `late` ones, the line repeats the total before it.
 fn open_with_late_lines(use: Use, late: [Int], vacant: Str = "") -> BrowserTab {
   var volumes = minutes_with(3 * one_day, [drip, use])
-  for at in late { (volumes[at - 1], volumes[at]) = (0, volumes[at - 1] + volumes[at]) }
-  open_logged(logged(volumes, _ => true), vacant: vacant)
+  for at in late {
+    (volumes[at - 1], volumes[at]) = (0, volumes[at - 1] + volumes[at])
+  }
+
+  open_pasted(logged(volumes, _ => true), vacant: vacant)
 }
 
 test "a trickle is listed and running, though a line now and then repeats the last total" {
@@ -114,10 +108,8 @@ test "so is a burst with such a line each hour, though it isn't seen to run nons
 // A flush at 07:00 on June 1 is labeled, and the house is empty from the next day on.
 fn open_with_fills(apart: Int, days: Size, uses: [Use]) -> BrowserTab {
   volumes = minutes_with(days * one_day, uses + [drip, flow(420, 421, 6000)])
-  tab = open_logged(logged(volumes, it => it % apart == 0), vacant: "2026-06-02 to 2026-06-0{days}")
-  tab.click("Find a flush")
-  tab.click("Yes, label it")
-  tab.click("Whole season")
+  tab = open_pasted(logged(volumes, it => it % apart == 0), vacant: "2026-06-02 to 2026-06-0{days}")
+  label_flush(tab)
   tab
 }
 
@@ -167,9 +159,7 @@ fn open_lacking(hours: [Int], later: Str) -> BrowserTab {
     .filter(it => not hours.has(it - 48))
     .map(i => line_at(june + 3600 * i, if i == 1 { "30.1" } else if i < 62 { "30" } else { later }))
 
-  tab = open_tab("/")
-  paste_usage(tab, lines.join(""))
-  tab
+  open_pasted(lines.join(""), vacant: "", amounts: :usage_from)
 }
 
 const until_the_missing_line =

@@ -1,26 +1,12 @@
 // Readings whose times give a zone, and the hour that the house's clocks repeat.
-import test_tabs { BrowserTab, css, open_blank_tab, role }
+import test_tabs { BrowserTab, css, role }
 import ./helpers { at, minutes_with, one_day }
-import ./page_helpers { breakdown, headline, line_at, liters, logged, paste, shown }
+import ./page_helpers {
+  add_watering, breakdown, headline, line_at, liters, logged, open_in, paste, shown,
+}
 import ./rules/clock { day, hour, minute }
 
 with test_tabs
-
-fn open_in(browser_zone: Str) -> BrowserTab {
-  tab = open_blank_tab()
-  tab.set_time_zone(browser_zone)
-  tab.visit("/")
-  tab
-}
-
-fn water_on_tuesdays(tab: BrowserTab, start: Str) {
-  tab.click("House and price")
-  tab.click("Add a watering time")
-  tab.type("Starts at", start)
-  tab.type("Minutes", "150")
-  for other in ["Mon", "Wed", "Thu", "Fri", "Sat", "Sun"] { tab.click(other) }
-  tab.click("Save")
-}
 
 // Two days in Los Angeles, with a drip on Monday, and 1,200 L from 05:00 on Tuesday.
 fn two_days_in_utc() -> Text {
@@ -31,7 +17,7 @@ fn two_days_in_utc() -> Text {
 test "watering by the house's clock is no leak, though the logger writes UTC" {
   tab = open_in("America/Los_Angeles")
   paste(tab, two_days_in_utc())
-  water_on_tuesdays(tab, "05:00")
+  add_watering(tab, "05:00", 150, days: "-T-----")
   for _ in 0..2 {
     expect headline(tab) == "No leak found so far" and shown(tab) == "Jun 1 – Jun 2, 2026"
     expect liters(tab) == ["Garden watering | 1,200.0", "Unexplained | 0.1", "Total | 1,200.1 L"]
@@ -45,7 +31,7 @@ test "the same hours are a leak if they're taken for the house's own" {
   (zone, mark) = each(("UTC", "Z"), ("America/Los_Angeles", ""))
   tab = open_in(zone)
   paste(tab, two_days_in_utc().replace("Z", mark))
-  water_on_tuesdays(tab, "05:00")
+  add_watering(tab, "05:00", 150, days: "-T-----")
   expect tab.texts(css(".suspect strong")) == ["1,200 L · $7.80"]
   expect tab.texts(css(".suspect button")) == ["Began Tue Jun 2, 12:00"]
 }
@@ -142,7 +128,7 @@ test "wherever the house is, and whatever zone its logger names, watering is the
 
   tab = open_in(place.zone)
   paste(tab, lines.join(""))
-  water_on_tuesdays(tab, "05:00")
+  add_watering(tab, "05:00", 150, days: "-T-----")
   expect headline(tab) == "No leak found so far" and shown(tab) == "Tue Jun 2"
   expect liters(tab) == ["Garden watering | 1,200.0", "Unexplained | 0.0", "Total | 1,200.0 L"]
 }

@@ -1,12 +1,11 @@
 // One tab's form stays open while the other tab changes something.
 import test_tabs { BrowserTab, css, open_tab }
-import ./page_helpers { paste, two_readings }
+import ./page_helpers { fill_in_watering, open_pasted, two_readings }
 
 with test_tabs
 
 fn open_tabs() -> (BrowserTab, BrowserTab) {
-  first = open_tab("/")
-  paste(first, two_readings)
+  first = open_pasted(two_readings)
   (first, open_tab("/"))
 }
 
@@ -20,11 +19,7 @@ fn begin(tab: BrowserTab, change: Change, number: Int) -> Text {
     :currency => tab.type("Currency", "€")
     :add_dates => tab.type("Vacant dates", "2026-06-02\n2026-07-0{number}")
     :drop_dates => tab.type("Vacant dates", "")
-    :watering => {
-      tab.click("Add a watering time")
-      tab.type("Starts at", "0{number}:00")
-      tab.type("Minutes", "10")
-    }
+    :watering => fill_in_watering(tab, "0{number}:00", 10)
     :box => tab.click("Nobody comes while it's empty")
     :readings => {
       tab.paste("Meter readings", two_readings)

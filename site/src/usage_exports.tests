@@ -1,8 +1,9 @@
 // What the host is told, from an export that gives usage.
-import test_tabs { BrowserTab, css, open_blank_tab, open_tab }
+import test_tabs { BrowserTab, css, open_tab }
 import ./helpers { one_day }
 import ./page_helpers {
-  add, headline, liters, minute_lines, offer, paste_usage, preview, shown, utility_export,
+  add, cards, headline, liters, minute_lines, offer, open_in, open_pasted, paste, preview, shown,
+  utility_export,
 }
 
 with test_tabs
@@ -37,12 +38,12 @@ test "a day of hundredths of a gallon is 54.51 liters, in one piece or two" {
 }
 
 test "a day with no lines is pointed out as unmeasured, and the trickle isn't said to have stopped" {
-  tab = open_tab("/")
-  paste_usage(
-    tab,
+  tab = open_pasted(
     minute_lines(0, one_day, _ => "0.2") + minute_lines(2 * one_day, 3 * one_day, _ => "0.2"),
+    vacant: "",
+    amounts: :usage_from,
   )
-  expect tab.texts(css(".suspect :is(h2, strong, p)")) == [
+  expect cards(tab) == [
     "A steady trickle",
     "576 L · $3.74",
     "Began Mon Jun 1, 00:00 or earlier. At last look it lost 288 L a day. At that rate, 30 more days cost $56.16.",
@@ -63,12 +64,11 @@ test "a day with no lines is pointed out as unmeasured, and the trickle isn't sa
 }
 
 test "each unmeasured stretch is drawn however short, and the note adds them up" {
-  tab = open_tab("/")
-  paste_usage(tab, minute_lines(0, 3 * one_day, i => if i is 100 | 102 | 2000..=2002 | 4000 {
-    "-"
-  } else {
-    "0"
-  }))
+  tab = open_pasted(
+    minute_lines(0, 3 * one_day, i => if i is 100 | 102 | 2000..=2002 | 4000 { "-" } else { "0" }),
+    vacant: "",
+    amounts: :usage_from,
+  )
 
   expect tab.texts(css(".unmeasured")) == [
     "6 minutes in all went unmeasured, and that time's water is missing from the totals. The longest stretch is 3 minutes, from Tue Jun 2, 09:20.",
@@ -79,18 +79,16 @@ test "each unmeasured stretch is drawn however short, and the note adds them up"
 }
 
 fn open_with_burst(unavailable_minutes: Int) -> BrowserTab {
-  tab = open_tab("/")
   lines = minute_lines(0, 2 * one_day, i => {
     if 0 <= i - (one_day + 11 * 60 + 25) < unavailable_minutes { return "unavailable" }
     if i == 60 { "0.1" } else if i / 60 - 24 is 10..=12 { "8" } else { "0" }
   })
 
-  paste_usage(tab, lines, vacant: "2026-06-02")
-  tab
+  open_pasted(lines, vacant: "2026-06-02", amounts: :usage_from)
 }
 
 test "a burst carries on across ten lines that are unavailable" {
-  expect open_with_burst(10).texts(css(".suspect :is(h2, strong, p)")) == [
+  expect cards(open_with_burst(10)) == [
     "Water running nonstop",
     "1,360 L · $8.84",
     "Began Tue Jun 2, 10:00. It averaged 8.0 L a minute. It stopped after Tue Jun 2, 13:00.",
@@ -109,10 +107,8 @@ test "a line given twice counts twice only in an hour that the clocks repeat" {
     ("06-01", "Unexplained | 15.0; Total | 15.0 L"),
   )
   lines = ["00:00,1", "01:00,5", "01:00,5", "02:00,2", "03:00,3", "04:00,4"]
-  tab = open_blank_tab()
-  tab.set_time_zone("America/Los_Angeles")
-  tab.visit("/")
-  paste_usage(tab, lines.map(it => "2026-{date} {it}").join("\n"))
+  tab = open_in("America/Los_Angeles")
+  paste(tab, lines.map(it => "2026-{date} {it}").join("\n"), vacant: "", amounts: :usage_from)
   tab.reload()
   expect liters(tab).join("; ") == rows
 }

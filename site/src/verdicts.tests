@@ -1,15 +1,11 @@
 // What the host is told, from the readings that she pastes to the headline and the table.
-import test_tabs { BrowserTab, css, open_tab }
+import test_tabs { BrowserTab, css }
 import ./helpers { Use, fills, flush, minutes_with, one_day }
-import ./page_helpers { headline, label_hour, liters, logged, paste }
+import ./page_helpers {
+  add_watering, headline, label_flush, label_hour, label_shower, liters, logged, open_pasted,
+}
 
 with test_tabs
-
-fn open_with_guests(readings: Str) -> BrowserTab {
-  tab = open_tab("/")
-  paste(tab, readings, vacant: "")
-  tab
-}
 
 fn without_an_afternoon(volumes: [Int]) -> Text {
   logged(volumes, minutes => not (12 * 60 < minutes < 18 * 60))
@@ -20,13 +16,13 @@ test "a sound house has no leak, though its logger writes only when the dial mov
     if i / 60 % 24 is 7 | 9 | 12 | 15 | 18 | 21 and i % 60 < 10 { 8000 } else { 0 }
   })
 
-  tab = open_with_guests(logged(week, minutes => minutes == 0 or week[minutes - 1] > 0))
+  tab = open_pasted(logged(week, minutes => minutes == 0 or week[minutes - 1] > 0), vacant: "")
   expect headline(tab) == "No leak found so far"
   expect liters(tab) == ["Unexplained | 3,024.0", "Gap in readings | 336.0", "Total | 3,360.0 L"]
 }
 
 test "a trickle carries on across a gap in which the meter kept moving" {
-  tab = open_with_guests(without_an_afternoon(List.filled(2 * one_day, 200)))
+  tab = open_pasted(without_an_afternoon(List.filled(2 * one_day, 200)), vacant: "")
   expect headline(tab) == "1 suspected leak"
   expect liters(tab)
     == ["Steady trickle | 504.0", "Unexplained | 0.0", "Gap in readings | 72.0", "Total | 576.0 L"]
@@ -35,27 +31,25 @@ test "a trickle carries on across a gap in which the meter kept moving" {
 test "two short flows with a dry gap between them are no trickle" {
   four_hours = List.filled(240, 200)
   volumes = minutes_with(2 * one_day, [(8 * 60, four_hours), (18 * 60, four_hours)])
-  tab = open_with_guests(without_an_afternoon(volumes))
+  tab = open_pasted(without_an_afternoon(volumes), vacant: "")
   expect headline(tab) == "No leak found so far"
   expect liters(tab) == ["Unexplained | 96.0", "Total | 96.0 L"]
 }
 
 test "a trickle is said to have stopped, if the meter then stood still through a long gap" {
-  tab = open_with_guests(without_an_afternoon(minutes_with(19 * 60, [(0, List.filled(720, 200))])))
+  tab = open_pasted(
+    without_an_afternoon(minutes_with(19 * 60, [(0, List.filled(720, 200))])),
+    vacant: "",
+  )
   expect tab.has_text(css(".suspect"), "It stopped after Mon Jun 1, 12:00.")
 }
 
 // Monday has a flush and a shower, which are labeled, and a drip. On Tuesday the house is empty.
 fn open_labeled(uses: [Use]) -> BrowserTab {
   monday: List<Use> = [(420, flush), (450, List.filled(7, 8000)), (540, [100])]
-  tab = open_tab("/")
-  paste(tab, logged(minutes_with(2 * one_day, monday + uses), _ => true))
-  for offer in ["Find a flush", "Find one shower"] {
-    tab.click(offer)
-    tab.click("Yes, label it")
-  }
-
-  tab.click("Whole season")
+  tab = open_pasted(logged(minutes_with(2 * one_day, monday + uses), _ => true))
+  label_flush(tab)
+  label_shower(tab)
   tab
 }
 
@@ -134,19 +128,13 @@ test "a shorter flow is still a shower, and so is a long one while guests are in
 
 test "four hours of scheduled watering are no burst" {
   tab = open_with_burst(one_day + 20 * 60, 240)
-  tab.click("House and price")
-  tab.click("Add a watering time")
-  tab.type("Starts at", "20:00")
-  tab.type("Minutes", "240")
-  for other in ["Mon", "Wed", "Thu", "Fri", "Sat", "Sun"] { tab.click(other) }
-  tab.click("Save")
+  add_watering(tab, "20:00", 240, days: "-T-----")
   expect headline(tab) == "No leak found so far" and liters(tab)[0] == "Garden watering | 1,920.0"
 }
 
 test "a flood in the empty house is pointed out, though the logger was down" {
   volumes = minutes_with(2 * one_day, [(0, [100]), (one_day + 720, List.filled(360, 20_000))])
-  tab = open_tab("/")
-  paste(tab, logged(volumes, minutes => not (720 < minutes - one_day < 1080)))
+  tab = open_pasted(logged(volumes, minutes => not (720 < minutes - one_day < 1080)))
   expect tab.has_text(css(".caveats"), "7,200 L flowed during gaps in the readings")
   expect tab.has_text(css(".caveats"), "7,200 L in the empty house, after Tue Jun 2, 12:00.")
 }
@@ -163,7 +151,6 @@ fn liters_pointed_out(tab: BrowserTab) -> Int {
 test "whenever the logger is down, all of a flood in the empty house is pointed out" {
   volumes = minutes_with(2 * one_day, [(one_day + 720, List.filled(360, 20_000))])
   (stops, resumes) = (one_day + each(-60, 700, 730, 900), one_day + each(960, 1070, 1200))
-  tab = open_tab("/")
-  paste(tab, logged(volumes, minutes => not (stops < minutes < resumes)))
+  tab = open_pasted(logged(volumes, minutes => not (stops < minutes < resumes)))
   expect liters_pointed_out(tab) == 7200
 }

@@ -1,17 +1,12 @@
-import test_tabs { BrowserTab, css, open_tab }
-import ../page_helpers { open_two_days, paste, shown }
+import test_tabs { css, open_tab }
+import ../page_helpers { label_flush, open_pasted, open_two_days, paste, shown }
 
 with test_tabs
-
-fn label_toilet(tab: BrowserTab) {
-  tab.click("Find a flush")
-  tab.click("Yes, label it")
-}
 
 test "each leak has its start, its loss and its outlook" {
   tab = open_two_days()
   expect tab.is_visible("1 suspected leak") and tab.has_text(css(".caveats"), "212 L flowed")
-  label_toilet(tab)
+  label_flush(tab)
   expect tab.texts(css(".suspect strong")) == ["12.0 L · $0.08", "360 L · $2.34"]
   expect tab.texts(css(".suspect p")) == [
     "Began Tue Jun 2, 03:00 or earlier. 2 refills, about 12 hours apart. At that rate, 30 more days cost $2.33.",
@@ -29,8 +24,7 @@ test "each leak has its start, its loss and its outlook" {
 
 test "a selection says when the leaks in it began, and leaves the others out" {
   tab = open_two_days()
-  label_toilet(tab)
-  tab.click("Whole season")
+  label_flush(tab)
   expect tab.count(css(".onset")) == 2
   tab.click("Began Tue Jun 2, 12:00")
   expect shown(tab) == "Tue Jun 2, 09:00 – 15:00"
@@ -40,7 +34,7 @@ test "a selection says when the leaks in it began, and leaves the others out" {
 test "the sample's two leaks are dated to the minute that they were made to begin" {
   tab = open_tab("/")
   tab.click("Try a sample season")
-  label_toilet(tab)
+  label_flush(tab)
   expect tab.texts(css(".suspect button")) == ["Began Wed Jun 24, 11:05", "Began Tue Jul 14, 15:40"]
 
   // The crack ends up losing 0.62 liters a minute.
@@ -48,8 +42,7 @@ test "the sample's two leaks are dated to the minute that they were made to begi
 }
 
 test "finding nothing comes with what couldn't be looked for" {
-  tab = open_tab("/")
-  paste(tab, "2026-06-01 00:00,1\n2026-06-01 01:00,2", vacant: "")
+  tab = open_pasted("2026-06-01 00:00,1\n2026-06-01 01:00,2", vacant: "")
   expect tab.is_visible("No leak found so far") and tab.has_text(css(".caveats"), "less than a day")
   expect tab.has_text(css(".caveats"), "60 minutes apart")
     and tab.has_text(css(".caveats"), "No vacant date")
@@ -58,8 +51,7 @@ test "finding nothing comes with what couldn't be looked for" {
 }
 
 test "a trickle that has stopped says when, and has no forecast" {
-  tab = open_tab("/")
-  paste(tab, List.filled_by(24, i => "2026-06-02 {i}:00,{20 * i.clamp(2, 10)}").join("\n"))
+  tab = open_pasted(List.filled_by(24, i => "2026-06-02 {i}:00,{20 * i.clamp(2, 10)}").join("\n"))
   expect tab.texts(css(".suspect p")) == [
     "Began Tue Jun 2, 02:00. At last look it lost 480 L a day. It stopped after Tue Jun 2, 10:00.",
   ]

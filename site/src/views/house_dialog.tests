@@ -1,13 +1,11 @@
 import test_tabs { css, open_tab }
-import ../page_helpers { breakdown, open_two_days }
+import ../page_helpers { breakdown, fill_in_watering, label_flush, open_two_days }
 
 with test_tabs
 
 test "a refill stops being a leak once it's known to be the garden's timer, until that's removed" {
   tab = open_two_days()
-  tab.click("Find a flush")
-  tab.click("Yes, label it")
-  tab.click("Whole season")
+  label_flush(tab)
   tab.click("House and price")
   tab.click("Add a watering time")
   tab.type("Starts at", "03:05")
@@ -53,9 +51,7 @@ test "saving a new price keeps the watering that another tab added meanwhile" {
   first = open_two_days()
   second = open_tab("/")
   for tab in [first, second] { tab.click("House and price") }
-  second.click("Add a watering time")
-  second.type("Starts at", "05:00")
-  second.type("Minutes", "10")
+  fill_in_watering(second, "05:00", 10)
   second.click("Save")
   first.type("Price of 1,000 liters", "7")
   first.click("Save")

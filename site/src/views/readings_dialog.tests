@@ -1,4 +1,4 @@
-import test_tabs { css, open_tab, role }
+import test_tabs { css, open_tab }
 import ../page_helpers { breakdown, open_two_days, paste, two_days }
 
 with test_tabs

@@ -1,7 +1,8 @@
 import test_tabs { css, open_blank_tab, open_tab }
 import ../helpers { minutes_with, one_day, shower }
 import ../page_helpers {
-  breakdown, click_hour, drag_across, logged, open_two_days, paste, point_across, shown, two_days,
+  breakdown, click_hour, drag_across, logged, open_pasted, open_two_days, paste, point_across,
+  shown, two_days,
 }
 
 with test_tabs
@@ -37,8 +38,9 @@ test "the buttons and the keys move the chart, and the breakdown follows" {
 test "a use can be labeled by the keys alone, however often the meter is read" {
   set_time_limit(120s)
   minutes_apart = each(5, 20, 30, 60)
-  tab = open_tab("/")
-  paste(tab, logged(minutes_with(2 * one_day, [(1430, shower)]), it => it % minutes_apart == 0))
+  tab = open_pasted(
+    logged(minutes_with(2 * one_day, [(1430, shower)]), it => it % minutes_apart == 0)
+  )
   for _ in 0..25 { tab.press_in(css(".plot"), "+") }
   tab.press("enter")
   tab.press_in(css(".bar button", text: "Shower"), "enter")

@@ -1,12 +1,11 @@
-import test_tabs { css, open_tab }
-import ../page_helpers { paste, two_readings }
+import test_tabs { css }
+import ../page_helpers { open_pasted, two_readings }
 
 with test_tabs
 
 test "both forms refuse two dates with only a comma or a semicolon between them" {
   (form, button) = each(("Paste readings", "Look for leaks"), ("House and price", "Save"))
-  tab = open_tab("/")
-  paste(tab, two_readings)
+  tab = open_pasted(two_readings)
   tab.click(form)
   if form == "Paste readings" { tab.paste("Meter readings", two_readings) }
   for joiner in [", ", ";"] {
