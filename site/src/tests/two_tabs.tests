@@ -1,6 +1,6 @@
 // One tab's form stays open while the other tab changes something.
 import test_tabs { BrowserTab, css, open_tab }
-import ./page_helpers { fill_in_watering, open_pasted, two_readings }
+import ../page_helpers { fill_in_watering, open_pasted, two_readings }
 
 with test_tabs
 

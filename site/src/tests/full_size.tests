@@ -1,6 +1,7 @@
+// A whole year of minutes, through the page and its storage.
 import test_tabs { css, open_tab }
-import ./helpers { at, one_day }
-import ./page_helpers { add, breakdown }
+import ../helpers { at, one_day }
+import ../page_helpers { add, breakdown }
 
 test "a year of readings, a minute apart, is read and kept" with test_tabs {
   set_time_limit(180s)

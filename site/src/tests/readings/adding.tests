@@ -1,7 +1,7 @@
 // Readings that are added to those that are saved.
 import test_tabs { BrowserTab, open_tab }
-import ./helpers { one_day }
-import ./page_helpers {
+import ../../helpers { one_day }
+import ../../page_helpers {
   add, breakdown, cards, fill_in_watering, label_flush, liters, minute_lines, offer, open_two_days,
   paste, preview, sensor_export,
 }

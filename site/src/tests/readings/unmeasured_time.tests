@@ -1,9 +1,11 @@
 // Leaks, where no usage line covers some of the time.
-import ./helpers { at, flow, leaks_in, one_day, vacancy }
-import ./rules/clock { hour, minute }
-import ./rules/house { House }
-import ./rules/leaks { Leak }
-import ./rules/meter { Meter, Reading }
+import test_tabs { BrowserTab, css }
+import ../../helpers { at, flow, leaks_in, one_day, vacancy }
+import ../../page_helpers { add, cards, headline, liters, minute_lines, open_pasted }
+import ../../rules/clock { hour, minute }
+import ../../rules/house { House }
+import ../../rules/leaks { Leak }
+import ../../rules/meter { Meter, Reading }
 
 // So many minutes of so many milliliters each, or so many that nobody measured.
 type Spell = flow(minutes: Int, volume: Int) | unmeasured(minutes: Int)
@@ -110,4 +112,69 @@ test "only measured hours show that a leak has stopped" {
 test "a trickle's daily loss goes by its last two measured days" {
   found = leaks_from([:flow(one_day, 200), :unmeasured(5 * one_day), :flow(one_day, 400)])
   expect found.map(it => it.daily_volume) == [some(432_000)]
+}
+
+test "a day with no lines is pointed out as unmeasured, and the trickle isn't said to have stopped"
+    with test_tabs {
+  tab = open_pasted(
+    minute_lines(0, one_day, _ => "0.2") + minute_lines(2 * one_day, 3 * one_day, _ => "0.2"),
+    vacant: "",
+    amounts: :usage_from,
+  )
+  expect cards(tab) == [
+    "A steady trickle",
+    "576 L · $3.74",
+    "Began Mon Jun 1, 00:00 or earlier. At last look it lost 288 L a day. At that rate, 30 more days cost $56.16.",
+  ]
+  expect tab.texts(css(".unmeasured")) == [
+    "24 hours in all went unmeasured, and that time's water is missing from the totals. The longest stretch is 24 hours, from Tue Jun 2, 00:00.",
+  ]
+  expect liters(tab) == ["Steady trickle | 576.0", "Unexplained | 0.0", "Total | 576.0 L"]
+  expect tab.attribute(css(".map .gap"), "d") == "M333.3 0H666.7V1000H333.3Z"
+  tab.click("Tue Jun 2, 00:00")
+  expect tab.texts(css(".selected")) == ["0.0 L in 24 hours"]
+
+  add(tab, minute_lines(one_day, 2 * one_day, _ => "0.2"))
+  tab.reload()
+  expect tab.texts(css(".suspect strong")) == ["864 L · $5.62"]
+    and tab.count(css(".unmeasured")) == 0
+  expect liters(tab).last() == "Total | 864.0 L"
+}
+
+test "each unmeasured stretch is drawn however short, and the note adds them up" with test_tabs {
+  tab = open_pasted(
+    minute_lines(0, 3 * one_day, i => if i is 100 | 102 | 2000..=2002 | 4000 { "-" } else { "0" }),
+    vacant: "",
+    amounts: :usage_from,
+  )
+
+  expect tab.texts(css(".unmeasured")) == [
+    "6 minutes in all went unmeasured, and that time's water is missing from the totals. The longest stretch is 3 minutes, from Tue Jun 2, 09:20.",
+  ]
+
+  // From this far out, the first two touch.
+  expect tab.count(css(".plot .unread")) == 3
+}
+
+fn open_with_burst(unavailable_minutes: Int) -> BrowserTab {
+  lines = minute_lines(0, 2 * one_day, i => {
+    if 0 <= i - (one_day + 11 * 60 + 25) < unavailable_minutes { return "unavailable" }
+    if i == 60 { "0.1" } else if i / 60 - 24 is 10..=12 { "8" } else { "0" }
+  })
+
+  open_pasted(lines, vacant: "2026-06-02", amounts: :usage_from)
+}
+
+test "a burst carries on across ten lines that are unavailable" with test_tabs {
+  expect cards(open_with_burst(10)) == [
+    "Water running nonstop",
+    "1,360 L · $8.84",
+    "Began Tue Jun 2, 10:00. It averaged 8.0 L a minute. It stopped after Tue Jun 2, 13:00.",
+  ]
+}
+
+test "eleven leave it too short on either side" with test_tabs {
+  tab = open_with_burst(11)
+  expect headline(tab) == "No leak found so far"
+  expect liters(tab) == ["Unexplained | 1,352.1", "Total | 1,352.1 L"]
 }

@@ -1,7 +1,7 @@
 // While "Nobody comes while it's empty" is ticked, any water in the empty house is a leak.
 import test_tabs { BrowserTab, css }
-import ./helpers { Use, drip, flush, minutes_with, one_day }
-import ./page_helpers {
+import ../../helpers { Use, drip, flush, minutes_with, one_day }
+import ../../page_helpers {
   add_watering, breakdown, cards, drag_across, headline, label_flush, label_shower, liters, logged,
   open_pasted, paste,
 }

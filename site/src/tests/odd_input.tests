@@ -1,20 +1,20 @@
 // The proofs say nothing about a call that panics, so these tests look for one.
 import test_tabs
-import ./chart/calendar
-import ./chart/plot { Plot }
-import ./detect/analysis
-import ./detect/examples { Example, Fixture, learn }
-import ./detect/garden
-import ./detect/suggestions { suggest }
-import ./helpers { at, vacancy }
-import ./page_helpers { open_two_days }
-import ./rules/bill { Bill, Price }
-import ./rules/house { House, Watering }
-import ./rules/leaks { Kind, find_leaks }
-import ./rules/logbook { Amounts, Line, Logbook, parts_in_a_milliliter }
-import ./rules/meter { Meter, Reading, Steps }
-import ./state/saved
-import ./text/report { Finding }
+import ../chart/calendar
+import ../chart/plot { Plot }
+import ../detect/analysis
+import ../detect/examples { Example, Fixture, learn }
+import ../detect/garden
+import ../detect/suggestions { suggest }
+import ../helpers { at, vacancy }
+import ../page_helpers { open_two_days }
+import ../rules/bill { Bill, Price }
+import ../rules/house { House, Watering }
+import ../rules/leaks { Kind, find_leaks }
+import ../rules/logbook { Amounts, Line, Logbook, parts_in_a_milliliter }
+import ../rules/meter { Meter, Reading, Steps }
+import ../state/saved
+import ../text/report { Finding }
 
 type Choice = Int where 0 <= it < 6
 

@@ -1,14 +1,14 @@
 // A burst, and any trickle that it comes on top of.
 import test_tabs { BrowserTab, css }
-import ./helpers {
+import ../../helpers {
   Use, drip, june, leaks_in, meter_moving, minutes_with, one_day, roughened, vacancy,
 }
-import ./page_helpers { cards, liters, logged, open_pasted }
-import ./rules/clock { minute }
-import ./rules/house { House }
-import ./rules/meter { Meter }
-import ./text/report { Finding }
-import ./text/wording
+import ../../page_helpers { cards, liters, logged, open_pasted }
+import ../../rules/clock { minute }
+import ../../rules/house { House }
+import ../../rules/meter { Meter }
+import ../../text/report { Finding }
+import ../../text/wording
 
 const four_days = 4 * one_day
 

@@ -1,8 +1,8 @@
 // A slow trickle may not move a coarse dial often enough to be found.
 import test_tabs { BrowserTab, css, open_tab }
-import ./helpers { june }
-import ./page_helpers { headline, line_at, liters }
-import ./text/wording
+import ../../helpers { june }
+import ../../page_helpers { headline, line_at, liters }
+import ../../text/wording
 
 with test_tabs
 

@@ -1,10 +1,10 @@
 // Readings whose times give a zone, and the hour that the house's clocks repeat.
 import test_tabs { BrowserTab, css, role }
-import ./helpers { at, minutes_with, one_day }
-import ./page_helpers {
+import ../../helpers { at, minutes_with, one_day }
+import ../../page_helpers {
   add_watering, breakdown, headline, line_at, liters, logged, open_in, paste, shown,
 }
-import ./rules/clock { day, hour, minute }
+import ../../rules/clock { day, hour, minute }
 
 with test_tabs
 

@@ -1,13 +1,13 @@
 // Recognition on homes that it wasn't tuned on. If you tune it on these, judge it on other seeds.
-import ./detect/analysis
-import ./detect/examples { learn }
-import ./helpers { roughened }
-import ./home_simulation { Fault, Home, simulate_home }
-import ./rules/accounts { Account }
-import ./rules/clock { Span, hour, minute }
-import ./rules/leaks { Kind, find_leaks, find_stray }
-import ./rules/ledger { Ledger }
-import ./rules/meter { Meter, Reading }
+import ../detect/analysis
+import ../detect/examples { learn }
+import ../helpers { roughened }
+import ../home_simulation { Fault, Home, simulate_home }
+import ../rules/accounts { Account }
+import ../rules/clock { Span, hour, minute }
+import ../rules/leaks { Kind, find_leaks, find_stray }
+import ../rules/ledger { Ledger }
+import ../rules/meter { Meter, Reading }
 
 fn explained(home: Home) -> Ledger {
   base = analysis.baseline(home.meter, home.house)
