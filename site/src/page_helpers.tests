@@ -1,6 +1,6 @@
 // For page tests: readings as text, the steps that a host takes, and ways to read the page back.
 import test_tabs { BrowserTab, css, open_blank_tab, open_tab }
-import ./helpers { flush, june, minutes_with, one_day, rinse, shower }
+import ./helpers { Use, flush, june, minutes_with, one_day, rinse, shower }
 import ./rules/logbook { Amounts }
 
 // Monday has guests: a 6 L flush at 07:00, a 56 L shower at 07:30, the two together at 09:00, and a
@@ -106,6 +106,15 @@ pub fn open_pasted(
 }
 
 pub fn open_two_days() -> BrowserTab { open_pasted(two_days()) }
+
+// Monday has a flush and a shower, which are labeled, and a drip. On Tuesday the house is empty.
+pub fn open_labeled(uses: [Use]) -> BrowserTab {
+  monday: List<Use> = [(420, flush), (450, List.filled(7, 8000)), (540, [100])]
+  tab = open_pasted(logged(minutes_with(2 * one_day, monday + uses), _ => true))
+  label_flush(tab)
+  label_shower(tab)
+  tab
+}
 
 pub fn open_in(browser_zone: Str) -> BrowserTab {
   tab = open_blank_tab()

@@ -1,9 +1,11 @@
-// A burst, and any trickle that it comes on top of.
+// A burst pipe in the empty house, and any trickle that it comes on top of.
 import test_tabs { BrowserTab, css }
 import ../../helpers {
   Use, drip, june, leaks_in, meter_moving, minutes_with, one_day, roughened, vacancy,
 }
-import ../../page_helpers { cards, liters, logged, open_pasted }
+import ../../page_helpers {
+  add_watering, cards, headline, liters, logged, open_labeled, open_pasted,
+}
 import ../../rules/clock { minute }
 import ../../rules/house { House }
 import ../../rules/meter { Meter }
@@ -143,4 +145,48 @@ test "on any dial, however often it's read, a burst is one card that says if it'
       if has_trickle { expect not found[0].pattern.contains("stopped") }
     }
   }
+}
+
+fn open_with_burst(start: Int, minutes: Size) -> BrowserTab {
+  open_labeled([(start, List.filled(minutes, 8000))])
+}
+
+test "a burst in the empty house is a leak, though it flows like the shower" with test_tabs {
+  tab = open_with_burst(one_day + 20 * 60, 240)
+  expect headline(tab) == "1 suspected leak"
+  expect tab.texts(css(".suspect p")) == [
+    "Began Tue Jun 2, 20:00. It averaged 8.0 L a minute. It was still running at the last reading.",
+  ]
+  expect liters(tab) == [
+    "Steady trickle | 1,920.0",
+    "Shower | 56.0",
+    "Toilet | 6.0",
+    "Unexplained | 0.1",
+    "Total | 1,982.1 L",
+  ]
+}
+
+test "two hours of it are enough" with test_tabs {
+  tab = open_with_burst(one_day + 600, 120)
+  expect headline(tab) == "1 suspected leak" and liters(tab)[0] == "Steady trickle | 960.0"
+}
+
+test "a burst that was running as the guests left counts from midnight, and may have begun earlier"
+    with test_tabs {
+  (early, began) = each((0, "Began Tue Jun 2, 00:00"), (60, "Began Tue Jun 2, 00:00 or earlier"))
+  tab = open_with_burst(one_day - early, early + 120)
+  expect tab.texts(css(".suspect button")) == [began] and liters(tab)[0] == "Steady trickle | 960.0"
+}
+
+test "a shorter flow is still a shower, and so is a long one while guests are in" with test_tabs {
+  (start, minutes, row) =
+    each((one_day + 600, 119, "Shower | 1,008.0"), (600, 240, "Shower | 1,976.0"))
+  tab = open_with_burst(start, minutes)
+  expect headline(tab) == "No leak found so far" and liters(tab)[0] == row
+}
+
+test "four hours of scheduled watering are no burst" with test_tabs {
+  tab = open_with_burst(one_day + 20 * 60, 240)
+  add_watering(tab, "20:00", 240, days: "-T-----")
+  expect headline(tab) == "No leak found so far" and liters(tab)[0] == "Garden watering | 1,920.0"
 }
