@@ -68,7 +68,9 @@ fn date(text: Str) -> time.Date {
   time.Date.parse("2026-{text}") else panic("that isn't a date")
 }
 
+// The house is empty on June 2, and guests come at the end of it.
 pub const empty_tuesday = House { vacancies: [vacancy("06-02", "06-02")] }
+pub const guests_come = 2 * one_day
 
 // Takes weekdays such as "M-W-F--".
 pub fn watering(days: Str, start: MinuteOfDay, minutes: RunMinutes) -> Watering {
@@ -86,6 +88,8 @@ pub fn shares_of(ledger: Ledger, account: Account) -> List<Int> {
 pub fn leaks_in(meter: Meter, house: House) -> List<Leak> {
   find_leaks(analysis.explain(analysis.baseline(meter, house), []))
 }
+
+pub fn minutes_to_end(leak: Leak) -> Int { (leak.span.end - june) / minute }
 
 // The minute at which some water begins, and its milliliters in one minute after another.
 pub type Use = (Int, List<Int>)
@@ -118,3 +122,10 @@ pub const drip: Use = (60, [100])
 
 // Two quiet hours, which begin with such a drip.
 pub const quiet_start = minutes_with(120, [(0, [100])])
+
+// A few showers and flushes, from seven in the morning on.
+pub fn guests_on(date: Int) -> List<Use> {
+  [(430, flush), (455, shower), (700, flush), (1085, shower), (1300, flush)].map(
+    ((start, use)) => (date * one_day + start, use)
+  )
+}

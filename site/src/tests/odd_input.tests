@@ -1,15 +1,16 @@
 // The proofs say nothing about a call that panics, so these tests look for one.
 import test_tabs
+import time { Date }
 import ../chart/calendar
 import ../chart/plot { Plot }
 import ../detect/analysis
 import ../detect/examples { Example, Fixture, learn }
 import ../detect/garden
 import ../detect/suggestions { suggest }
-import ../helpers { at, vacancy }
+import ../helpers { at, leaks_in, meter_moving, meter_with, minutes_with, vacancy }
 import ../page_helpers { open_two_days }
 import ../rules/bill { Bill, Price }
-import ../rules/house { House, Watering }
+import ../rules/house { House, Vacancy, Watering }
 import ../rules/leaks { Kind, find_leaks }
 import ../rules/logbook { Amounts, Line, Logbook, parts_in_a_milliliter }
 import ../rules/meter { Meter, Reading, Steps }
@@ -99,4 +100,17 @@ test "no run of clicks and keys breaks the page" with test_tabs {
   tab = open_two_days()
   tab.run_random_steps(120)
   expect tab.is_visible("Water Meter Leak Finder")
+}
+
+test "the largest amounts over the longest times don't overflow" {
+  (huge, hours) = (400_000_000_000, 2 * 365 * 24)
+  last = Date.parse("2028-05-30") else panic("that's a date")
+  empty = House { vacancies: [Vacancy { ..vacancy("06-01", "06-01"), last }] }
+  two_moves = minutes_with(hours + 48, [(0, [huge]), (hours - 24, [huge])])
+  expect leaks_in(meter_moving(two_moves, minutes_apart: 60), empty).map(it => it.volume)
+    == [huge, huge]
+
+  before_a_gap = List.filled_by(481, i => (i, i * 2_000_000_000))
+  long_gap = meter_with(before_a_gap + [(60 * hours, before_a_gap[480].1)])
+  expect leaks_in(long_gap, empty).map(it => it.has_stopped) == [true]
 }

@@ -1,7 +1,10 @@
 // Leaks, where no usage line covers some of the time.
 import test_tabs { BrowserTab, css }
-import ../../helpers { at, flow, leaks_in, one_day, vacancy }
-import ../../page_helpers { add, cards, headline, liters, minute_lines, open_pasted }
+import ../../helpers {
+  Percent, at, drip, empty_tuesday, flow, flush, guests_come, guests_on, june, leaks_in,
+  meter_moving, minutes_with, one_day, roughened, vacancy,
+}
+import ../../page_helpers { add, cards, headline, line_at, liters, minute_lines, open_pasted }
 import ../../rules/clock { hour, minute }
 import ../../rules/house { House }
 import ../../rules/leaks { Leak }
@@ -99,8 +102,8 @@ test "a slow runaway on a coarse dial carries on, though a tick went unmeasured"
 
 test "two flushes with still water between them are no runaway, however often a line is missing" {
   still: List<Spell> = [:flow(2, 0), :unmeasured(1)]
-  flush: List<Spell> = [:flow(1, 4000)]
-  expect leaks_from(flush + still.repeat(90) + flush, tick: 4000) == []
+  one_tick: List<Spell> = [:flow(1, 4000)]
+  expect leaks_from(one_tick + still.repeat(90) + one_tick, tick: 4000) == []
 }
 
 test "only measured hours show that a leak has stopped" {
@@ -177,4 +180,95 @@ test "eleven leave it too short on either side" with test_tabs {
   tab = open_with_burst(11)
   expect headline(tab) == "No leak found so far"
   expect liters(tab) == ["Unexplained | 1,352.1", "Total | 1,352.1 L"]
+}
+
+// Three days of hourly usage, which lack these hours of June 3. From 14:00 that day, each line
+// holds `later` liters.
+fn open_lacking(hours: [Int], later: Str) -> BrowserTab {
+  lines = List
+    .filled_by(72, i => i)
+    .filter(it => not hours.has(it - 48))
+    .map(i => line_at(june + 3600 * i, if i == 1 { "30.1" } else if i < 62 { "30" } else { later }))
+
+  open_pasted(lines.join(""), vacant: "", amounts: :usage_from)
+}
+
+const until_the_missing_line =
+  "Began Mon Jun 1, 00:00 or earlier. At last look it lost 720 L a day."
+
+test "a missing usage line doesn't make a trickle stop" with test_tabs {
+  (hours, total): (List<Int>, Str) = each(([13], "2,130.1"), ([13, 18], "2,100.1"))
+  tab = open_lacking(hours, "30")
+  expect cards(tab) == [
+    "A steady trickle",
+    "1,830 L · $11.90",
+    "{until_the_missing_line} At that rate, 30 more days cost $140.40.",
+  ]
+  expect liters(tab).last() == "Total | {total} L"
+}
+
+test "it has stopped if the lines after that are dry" with test_tabs {
+  expect cards(open_lacking([13], "0")) == [
+    "A steady trickle",
+    "1,830 L · $11.90",
+    "{until_the_missing_line} It stopped after Wed Jun 3, 13:00.",
+  ]
+}
+
+// The same water as usage, without the lines that pass the test.
+fn as_usage(meter: Meter, is_missing: fn(Int) -> Bool) -> Meter {
+  var readings: List<Reading> = [meter.readings[0]]
+  for step in 0..meter.step_count() {
+    (last, end) = (readings[readings.size - 1], meter.span(step).end)
+    if not is_missing((end - june) / minute - 1) {
+      readings.push(Reading { at: end, total: last.total + meter.volume(step), wait: :covered })
+    } else if last.wait == :unmeasured {
+      readings[readings.size - 1].at = end
+    } else {
+      readings.push(Reading { ..last, at: end, wait: :unmeasured })
+    }
+  }
+
+  Meter.of(readings) else panic("they're still in order")
+}
+
+test "however many lines are missing, a flow has stopped just if it was mended" (
+  speed: Percent,
+  is_burst: Bool,
+  delay: Percent,
+  side: Percent,
+  is_mended: Bool,
+) {
+  set_time_limit(120s)
+  rate = if is_burst { 2000 + 150 * speed } else { 150 + 8 * speed }
+
+  // From some hour of the vacancy's last half day on, an hour goes missing after every few.
+  (first_missing, turn) = (guests_come - 60 * (delay % 12), 60 * (2 + side % 8))
+  ends = if is_mended { first_missing } else { 5 * one_day }
+  uses = [drip, flow(600, ends, rate)] + guests_on(2) + guests_on(3)
+  for dial_tick in [100, 3785] {
+    for apart in [1, 15, 60] {
+      meter = roughened(meter_moving(minutes_with(5 * one_day, uses)), apart, dial_tick)
+      usage = as_usage(meter, it => it >= first_missing and (it - first_missing) % turn < 60)
+      found = leaks_in(usage, empty_tuesday)
+      expect not found.is_empty() and found.all(it => it.has_stopped == is_mended)
+
+      // A burst's later sides may have a card of their own, if an unlisted one comes between.
+      expect found.count(it => it.nonstop is none) <= 1
+        and found.count(it => it.nonstop is not none) <= 1
+      expect found.size == 1 or not is_mended
+    }
+  }
+}
+
+test "hours that show a trickle's rate don't count toward its six, and those with a mere use do" {
+  (dry_hours, has_stopped) = each((5, false), (6, true))
+  volumes = minutes_with(one_day + 60 * (4 + dry_hours), [
+    drip,
+    flow(0, one_day + 4 * 60, 500),
+    (one_day + 6 * 60, flush),
+  ])
+  meter = roughened(meter_moving(volumes), each(1, 15, 60), 100)
+  usage = as_usage(meter, it => one_day <= it < one_day + 60)
+  expect leaks_in(usage, House {}).map(it => it.has_stopped) == [has_stopped]
 }
