@@ -1,6 +1,6 @@
 // For page tests: readings as text, the steps that a host takes, and ways to read the page back.
 import test_tabs { BrowserTab, css, open_blank_tab, open_tab }
-import ./helpers { Use, flush, june, minutes_with, one_day, rinse, shower }
+import ./helpers { Use, drip, flush, june, minutes_with, one_day, rinse, shower }
 import ./rules/logbook { Amounts }
 
 // Monday has guests: a 6 L flush at 07:00, a 56 L shower at 07:30, the two together at 09:00, and a
@@ -13,6 +13,11 @@ pub fn two_days() -> Text {
     (1620, flush), (1740, List.filled(10, 20_000)), (2160, List.filled(720, 500)), (2340, flush),
   ])
   logged(volumes, minutes => not (840 < minutes < 900))
+}
+
+// Three days with a drip, and 6 L in one minute at 07:00 on Monday and at 10:00 on Tuesday.
+pub fn two_flushes() -> Text {
+  logged(minutes_with(3 * one_day, [drip, (420, [6000]), (one_day + 600, [6000])]), _ => true)
 }
 
 // One line of an export. `zone` is written after the time, as "Z" is.

@@ -1,5 +1,7 @@
 import test_tabs { css, open_tab }
-import ../page_helpers { label_flush, open_pasted, open_two_days, paste, shown }
+import ../page_helpers {
+  add_watering, headline, label_flush, open_pasted, open_two_days, paste, shown, two_flushes,
+}
 
 with test_tabs
 
@@ -55,4 +57,13 @@ test "a trickle that has stopped says when, and has no forecast" {
   expect tab.texts(css(".suspect p")) == [
     "Began Tue Jun 2, 02:00. At last look it lost 480 L a day. It stopped after Tue Jun 2, 10:00.",
   ]
+}
+
+test "the note on water with no known reason suggests a garden timer only until there's one" {
+  tab = open_pasted(two_flushes())
+  note = "6.0 L flowed in the empty house for no known reason, starting Tue Jun 2, 10:00."
+  expect headline(tab) == "No leak found so far"
+  expect tab.texts(css(".caveats p"))[0] == "{note} If the garden has a timer, set its times."
+  add_watering(tab, "05:00", 10)
+  expect tab.texts(css(".caveats p"))[0] == note
 }

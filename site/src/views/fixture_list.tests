@@ -1,7 +1,8 @@
 import test_tabs { css, open_tab }
 import ../helpers { flush, minutes_with, one_day }
 import ../page_helpers {
-  breakdown, click_hour, drag_across, label_hour, logged, open_two_days, paste, shown, two_days,
+  breakdown, click_hour, drag_across, label_hour, logged, open_pasted, open_two_days, paste, shown,
+  two_days, two_flushes,
 }
 
 with test_tabs
@@ -54,6 +55,19 @@ test "a gap can't be labeled" {
   drag_across(tab, 13.0 / 48.0, 16.0 / 48.0)
   tab.click(css(".bar button", text: "Shower"))
   expect tab.has_text(css(".toast"), "There are no readings there") and tab.is_visible("0 of 5")
+}
+
+test "three whole days can't be labeled, and stay selected" {
+  (button, refusal) = each(
+    ("Toilet", "An example should be one use. Select less than four hours."),
+    ("Garden timer", "Select just one run of the garden's timer."),
+  )
+  tab = open_pasted(two_flushes())
+  tab.press_in(css(".plot"), "enter")
+  tab.click(css(".bar button", text: button))
+  expect tab.has_text(css(".toast"), refusal)
+  expect tab.is_visible("0 of 5") and tab.count(css(".program")) == 0
+  expect tab.texts(css(".selected")) == ["12.1 L in 3 days"]
 }
 
 test "the page offers examples, and labels none until it's told to" {

@@ -1,5 +1,8 @@
 import test_tabs { css, open_tab }
-import ../page_helpers { breakdown, fill_in_watering, label_flush, open_two_days }
+import ../helpers { drip, flow, minutes_with, one_day }
+import ../page_helpers {
+  breakdown, cards, fill_in_watering, label_flush, logged, open_pasted, open_two_days, two_flushes,
+}
 
 with test_tabs
 
@@ -56,4 +59,34 @@ test "saving a new price keeps the watering that another tab added meanwhile" {
   first.type("Price of 1,000 liters", "7")
   first.click("Save")
   expect first.texts(css(".program")) == ["every day at 05:00, for 10 minutes"]
+}
+
+test "a watering time can't be saved without a length and a day" {
+  tab = open_pasted(two_flushes())
+  hint = "Each needs a start, a length and a day."
+  tab.click("House and price")
+  tab.click("Add a watering time")
+  tab.type("Starts at", "05:00")
+  expect tab.is_visible(hint) and tab.is_disabled("Save")
+  tab.type("Minutes", "10")
+  expect not tab.is_visible(hint) and tab.is_enabled("Save")
+  for day in ["Mon", "Tue", "Wed", "Thu", "Fri", "Sat", "Sun"] { tab.click(day) }
+  expect tab.is_visible(hint) and tab.is_disabled("Save")
+}
+
+test "the price and the currency reach a leak's card and its forecast" {
+  tab = open_pasted(
+    logged(minutes_with(3 * one_day, [drip, flow(0, 3 * one_day, 500)]), _ => true),
+    vacant: "",
+  )
+  tab.click("House and price")
+  tab.type("Price of 1,000 liters", "10")
+  tab.type("Currency", "£")
+  tab.click("Save")
+  expect cards(tab) == [
+    "A steady trickle",
+    "2,160 L · £21.60",
+    "Began Mon Jun 1, 00:00 or earlier. At last look it lost 720 L a day. At that rate, 30 more days cost £216.00.",
+  ]
+  expect breakdown(tab).last() == "Total | 2,160.1 L | £21.60"
 }

@@ -1,5 +1,5 @@
 import test_tabs { css, open_tab }
-import ../page_helpers { breakdown, open_two_days, paste, two_days }
+import ../page_helpers { breakdown, offer, open_two_days, paste, preview, two_days, two_flushes }
 
 with test_tabs
 
@@ -73,4 +73,13 @@ test "the preview counts the headings and the skipped lines" {
   expect tab.is_visible(
     "2 readings, 2 minutes apart. 1.0 L in all, over Mon Jun 1, 00:00 – 00:02. That leaves out 2 headings and 1 skipped line."
   )
+}
+
+test "Clear empties the form, which asks for readings again" {
+  tab = open_tab("/")
+  offer(tab, two_flushes())
+  expect tab.is_enabled("Look for leaks")
+  tab.click("Clear")
+  expect preview(tab).starts_with("Give a time and an amount on each line")
+  expect tab.is_disabled("Look for leaks")
 }

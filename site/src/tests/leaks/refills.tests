@@ -6,11 +6,23 @@ import ../../helpers {
   Percent, Use, drip, fills, flow, meter_moving, minutes_with, one_day, roughened, shower, vacancy,
 }
 import ../../page_helpers {
-  cards, headline, label_flush, label_hour, liters, logged, open_labeled, open_pasted,
+  cards, headline, label_flush, label_hour, liters, logged, open_labeled, open_pasted, two_flushes,
 }
 import ../../rules/house { House }
 import ../../rules/leaks { Leak, find_leaks }
 import ../../rules/meter { Steps }
+
+test "a single refill is a leak, though it may have been a visitor" with test_tabs {
+  tab = open_pasted(two_flushes())
+  label_flush(tab)
+  expect cards(tab) == [
+    "A toilet refilling in the empty house",
+    "6.0 L · $0.04",
+    "Began Tue Jun 2, 10:00. Just one refill, which may have been a visitor. It's too soon to tell if it has stopped.",
+  ]
+  expect liters(tab)
+    == ["Toilet refilling | 6.0", "Toilet | 6.0", "Unexplained | 0.1", "Total | 12.1 L"]
+}
 
 fn open_with_top_ups(volume: Int) -> BrowserTab {
   open_labeled(fills(one_day + 5, 2 * one_day, 10, [volume]))
