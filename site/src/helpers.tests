@@ -84,6 +84,16 @@ pub fn shares_of(ledger: Ledger, account: Account) -> List<Int> {
   ledger.entries.map(it => it.share(account))
 }
 
+// Ten days of hourly readings, with guests from the third to the sixth. In each of these hours, 6 L
+// is put down to the account.
+pub fn leaking(account: Account, hours: [Int]) -> Ledger {
+  house = House { vacancies: [vacancy("06-01", "06-02"), vacancy("06-07", "06-10")] }
+  volumes = List.filled_by(240, i => if hours.has(i) { 6000 } else { 0 })
+  var ledger = Ledger(meter_moving(volumes, minutes_apart: 60), house)
+  for step in hours { ledger.assign(step, account, 6000) }
+  ledger
+}
+
 // The leaks that are listed with nothing labeled.
 pub fn leaks_in(meter: Meter, house: House) -> List<Leak> {
   find_leaks(analysis.explain(analysis.baseline(meter, house), []))

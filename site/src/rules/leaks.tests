@@ -1,14 +1,5 @@
-import ../helpers { at, meter_moving, meter_with, one_day, vacancy }
-import ./house { House }
-
-// Ten days of hourly readings, with guests from the third to the sixth.
-fn leaking(account: Account, hours: [Int]) -> Ledger {
-  house = House { vacancies: [vacancy("06-01", "06-02"), vacancy("06-07", "06-10")] }
-  volumes = List.filled_by(240, i => if hours.has(i) { 6000 } else { 0 })
-  var ledger = Ledger(meter_moving(volumes, minutes_apart: 60), house)
-  for step in hours { ledger.assign(step, account, 6000) }
-  ledger
-}
+import ../helpers { at, leaking }
+import ./odd_water { find_stray }
 
 test "refills on both sides of a stay are one leak" {
   [leak] = find_leaks(leaking(:refill, [24, 36, 144, 155])) else panic("there should be one")
@@ -26,12 +17,6 @@ test "a leak that's there as the guests leave may have begun earlier" {
 test "a trickle that stops for six hours is two leaks" {
   expect find_leaks(leaking(:trickle, [1, 2, 8, 9])).size == 1
   expect find_leaks(leaking(:trickle, [1, 2, 9, 10])).map(it => it.parts[0].from) == [1, 9]
-}
-
-test "other water is stray only while the house is empty" {
-  stray = find_stray(leaking(:shower, [30, 60, 200])) else panic("there should be some")
-  expect (stray.volume, stray.first.start) == (12_000, at("06-02 06:00"))
-  expect find_stray(leaking(:trickle, [30, 60])) is none
 }
 
 fn with_nobody(take ledger: Ledger) -> Ledger {
@@ -56,14 +41,4 @@ test "the empty house's leak may have begun earlier just if no vacant wait comes
 test "the empty house has no leak of its own if guests or other leaks have all the water" {
   ledger = each(leaking(:shower, [48, 143]), leaking(:trickle, [30]), leaking(:refill, [30]))
   expect find_leaks(with_nobody(ledger)) == find_leaks(ledger)
-}
-
-test "the gap most worth a look is the wettest in the empty house, or else the wettest of all" {
-  logged =
-    meter_with([(0, 0), (600, 9000), (one_day, 10_000), (2000, 12_000), (2 * one_day, 15_000)])
-  (date, start, volume) = each(("06-02", "06-02 09:20", 3000), ("06-09", "06-01 00:00", 9000))
-  unread = find_unread(Ledger(logged, House { vacancies: [vacancy(date, date)] }))
-    else panic("there should be some")
-  expect (unread.volume, unread.worst.span.start, unread.worst.volume)
-    == (15_000, at(start), volume)
 }

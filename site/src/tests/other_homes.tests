@@ -5,9 +5,10 @@ import ../helpers { roughened }
 import ../home_simulation { Fault, Home, simulate_home }
 import ../rules/accounts { Account }
 import ../rules/clock { Span, hour, minute }
-import ../rules/leaks { Kind, find_leaks, find_stray }
+import ../rules/leaks { Kind, find_leaks }
 import ../rules/ledger { Ledger }
 import ../rules/meter { Meter, Reading }
+import ../rules/odd_water { find_stray }
 
 fn explained(home: Home) -> Ledger {
   base = analysis.baseline(home.meter, home.house)

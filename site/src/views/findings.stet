@@ -2,7 +2,8 @@
 import icons { Icon }
 import widgets/toasts
 import ../rules/clock { day }
-import ../rules/leaks { Leak, find_stray, find_unread }
+import ../rules/leaks { Leak }
+import ../rules/odd_water { find_stray, find_unread }
 import ../state/focus
 import ../state/labeling
 import ../state/project
