@@ -1,22 +1,20 @@
 // Gathers the water that the ledger has put down to leaks into the leaks that the page reports.
 import ./accounts { Account }
 import ./clock { Span, day, hour, minute }
-import ./layers { layers_of, longest_pause, runaway_rate }
+import ./layers { layers_of, runaway_rate }
 import ./leak_claims {
   begins_at_first_use, begins_with_leak, is_in_ledger, lists_all, lost, lost_in, times_held,
 }
 import ./ledger { Ledger }
 import ./meter { Steps }
 import ./rates { Rate }
-import ./silence { Silence }
+import ./stopping { stops_in }
+import ./watch { Symptom, Watch }
 
-// A leak has stopped once it's been watched for and not seen for `silence`. Its start is known if
-// it was watched for in nearly all of the `lead` before it, which allows for a watering. The
-// empty house's water is one leak whenever it flows, and goes by neither.
-pub table Kind | account: Account | silence: Int  | lead: Int {
-  trickle      | :trickle         | longest_pause | 30 * minute
-  refill       | :refill          | 2 * day       | 6 * hour
-  empty_house  | :empty_house     | 0             | 0
+pub table Kind | account: Account {
+  trickle      | :trickle
+  refill       | :refill
+  empty_house  | :empty_house
 }
 
 // What's known of the runaways that a leak holds.
@@ -37,15 +35,6 @@ pub data Leak {
   is_start_known: Bool,
   has_stopped: Bool = false,
 }
-
-// What a leak in one layer has of the ledger's water, and when it could be seen.
-data Watch { kind: Kind, layers: [Int], layer: Int }
-
-fn Watch.new(kind: Kind, layers: [Int], steps: Steps) -> Watch {
-  Watch { kind, layers, layer: layers[steps.from] }
-}
-
-fn Watch.is_hidden(self, step: Int) -> Bool { @layers[step] > @layer }
 
 // The leaks, in the order that they began.
 pub fn find_leaks(ledger: Ledger) -> List<Leak> {
@@ -68,9 +57,11 @@ pub fn find_leaks(ledger: Ledger) -> List<Leak> {
     invariant every leak in leaks { Int(leak.kind) < done }
     invariant every earlier: Kind { Int(earlier) >= done or lists_all(leaks, ledger, earlier) }
 
-    leaks.append(
-      if kind == :empty_house { empty_house_leaks(ledger) } else { leaks_of(ledger, kind) }
-    )
+    leaks.append(match kind {
+      :trickle => leaks_of(ledger, :steady_flow, layers_of(ledger))
+      :refill => leaks_of(ledger, :fills, List.filled(ledger.entries.size, 0))
+      :empty_house => empty_house_leaks(ledger)
+    })
   }
 
   prove if leaks.first() is some(leak) {
@@ -81,12 +72,12 @@ pub fn find_leaks(ledger: Ledger) -> List<Leak> {
   leaks.sorted_by(it => it.span.start)
 }
 
-fn leaks_of(ledger: Ledger, kind: Kind) -> List<Leak> {
+fn leaks_of(ledger: Ledger, symptom: Symptom, layers: [Int]) -> List<Leak> {
+  spec kind = symptom.kind
   claim every leak in result { leak.kind == kind and is_in_ledger(leak, ledger) }
   claim lists_all(result, ledger, kind)
 
-  layers = if kind == :trickle { layers_of(ledger) } else { List.filled(ledger.entries.size, 0) }
-  gathered = gather(ledger, kind, layers, parts_of(ledger, kind, layers))
+  gathered = gather(ledger, symptom, layers, parts_of(ledger, symptom, layers))
   var leaks = List<Leak>()
   for done, parts in gathered {
     invariant leaks.sum(it => if it.kind == kind { it.volume } else { 0 })
@@ -96,7 +87,7 @@ fn leaks_of(ledger: Ledger, kind: Kind) -> List<Leak> {
         == gathered[..done].sum(leak => times_held(leak, step))
     }
 
-    leaks.push(describe(ledger, Watch(kind, layers, parts[0]), parts))
+    leaks.push(describe(ledger, Watch(symptom, layers, parts[0]), parts))
   }
 
   leaks
@@ -131,7 +122,8 @@ fn empty_house_leaks(ledger: Ledger) -> List<Leak> {
 }
 
 // Cuts up a kind's water wherever it stops, or passes from one layer to another.
-fn parts_of(ledger: Ledger, kind: Kind, layers: [Int]) -> List<Steps> {
+fn parts_of(ledger: Ledger, symptom: Symptom, layers: [Int]) -> List<Steps> {
+  spec kind = symptom.kind
   claim every part in result { begins_with_leak(ledger, kind, part) }
   claim result.sum(part => lost_in(ledger, kind, part)) == lost(ledger.entries, kind)
   claim every step, entry in ledger.entries {
@@ -144,8 +136,8 @@ fn parts_of(ledger: Ledger, kind: Kind, layers: [Int]) -> List<Steps> {
     invariant parts.sum(part => lost_in(ledger, kind, part)) == lost(ledger.entries[..step], kind)
     invariant if parts.last() is some(last) { lost(ledger.entries[last.to..step], kind) == 0 }
 
-    if entry.share(kind.account) == 0 { continue }
-    if parts.last() is some(last) and carries_on(ledger, Watch(kind, layers, last), last, step) {
+    if entry.share(symptom.kind.account) == 0 { continue }
+    if parts.last() is some(last) and carries_on(ledger, Watch(symptom, layers, last), last, step) {
       parts[parts.size - 1].to = step + 1
     } else {
       parts.push(Steps.one(step))
@@ -156,7 +148,8 @@ fn parts_of(ledger: Ledger, kind: Kind, layers: [Int]) -> List<Steps> {
 }
 
 // Puts together the parts of each leak.
-fn gather(ledger: Ledger, kind: Kind, layers: [Int], parts: [Steps]) -> List<List<Steps>> {
+fn gather(ledger: Ledger, symptom: Symptom, layers: [Int], parts: [Steps]) -> List<List<Steps>> {
+  spec kind = symptom.kind
   claim every leak in result {
     leak.size > 0 and every part in leak { parts.has(part) }
   }
@@ -175,7 +168,7 @@ fn gather(ledger: Ledger, kind: Kind, layers: [Int], parts: [Steps]) -> List<Lis
       leaks.sum(leak => times_held(leak, step)) == times_held(parts[..done], step)
     }
 
-    watch = Watch(kind, layers, part)
+    watch = Watch(symptom, layers, part)
     if leaks.find_last_where(it => layers[it[0].from] == watch.layer) is some(i)
         and carries_on(ledger, watch, leaks[i][leaks[i].size - 1], part.from) {
       leaks[i].push(part)
@@ -191,70 +184,19 @@ fn carries_on(ledger: Ledger, watch: Watch, last: Steps, step: Int) -> Bool {
   watch.layers[step] == watch.layer and not stops_in(ledger, watch, last, step)
 }
 
-// Whether a leak has stopped, given its last part and that it wasn't listed again before step `to`.
-// A gap counts as watched if the meter moved too little in it for the trickle on either side.
-// Unmeasured time never does, and nor do hours in which the readings still show its water.
-fn stops_in(ledger: Ledger, watch: Watch, last: Steps, to: Int) -> Bool {
-  (meter, kind, unseen) = (ledger.meter, watch.kind, Steps { from: last.to, to })
-  if meter.span_of(unseen).seconds() < kind.silence { return false }
-  rates = rates_beside(ledger, watch, unseen)
-  var silence = silence_after(ledger, watch, last)
-  for step in unseen.from..unseen.to {
-    if meter.is_unmeasured(step) { silence.pass_unmeasured() }
-    if watch.is_hidden(step) or meter.is_unmeasured(step) { continue }
-    is_watched = if kind == :trickle and meter.is_gap(step) {
-      not rates.any(rate => rate.may_cross(meter, step))
-    } else {
-      ledger.entries[step].permits(kind.account)
-    }
-
-    if is_watched { silence.watch(ledger, step) }
-    if silence.certain >= kind.silence { return true }
-  }
-
-  silence.seconds() >= kind.silence
-}
-
-// A leak goes by its last six measured hours, since the very last may hold only its edge.
-fn silence_after(ledger: Ledger, watch: Watch, part: Steps) -> Silence {
-  (before, first) = ledger.meter.hours_beside(Steps { from: part.from, to: part.from })
-  lately = last_of(ledger, watch, part, 6 * hour)
-  if watch.kind == :trickle {
-    return Silence(:steady(rate_in(ledger, watch, lately)), ledger, before)
-  }
-
-  fill = ledger.entries[lately.from..lately.to].map(it => it.share(:refill)).max()
-  Silence(:fills(fill else panic("a part ends with a refill")), ledger, first)
-}
-
-// The leak's rate in the hour's worth of readings before these steps, and in that after.
-fn rates_beside(ledger: Ledger, watch: Watch, steps: Steps) -> List<Rate> {
-  (before, after) = ledger.meter.hours_beside(steps)
-  [before, after].map(side => rate_in(ledger, watch, side)).filter(it => it.volume > 0)
-}
-
-fn rate_in(ledger: Ledger, watch: Watch, steps: Steps) -> Rate {
-  Rate.over(ledger.meter, [steps], step => {
-    entry = ledger.entries[step]
-    if not entry.permits(watch.kind.account) or watch.is_hidden(step) { return none }
-    if watch.layers[step] == watch.layer { entry.share(watch.kind.account) } else { 0 }
-  })
-}
-
 fn describe(ledger: Ledger, watch: Watch, parts: [Steps]) -> Leak {
   proved require parts.size > 0
-    and every part in parts { begins_with_leak(ledger, watch.kind, part) }
-  claim result.kind == watch.kind and result.parts == parts and is_in_ledger(result, ledger)
+    and every part in parts { begins_with_leak(ledger, watch.symptom.kind, part) }
+  claim result.kind == watch.symptom.kind and result.parts == parts and is_in_ledger(result, ledger)
 
-  (meter, kind) = (ledger.meter, watch.kind)
+  (meter, kind) = (ledger.meter, watch.symptom.kind)
   steps = Steps { from: parts[0].from, to: parts[parts.size - 1].to }
   span = meter.span_of(steps)
-  (bursts, watched) =
-    (count_bursts(ledger, kind.account, steps), watched_seconds(ledger, watch, steps))
+  (bursts, watched) = (count_bursts(ledger, kind.account, steps), watch.seconds_in(ledger, steps))
 
   // Rare refills, or rare ticks of the dial, need a longer watch to show that none was missed.
   beat = if kind == :refill { watched / bursts } else { seconds_per_tick(ledger, watch, span) }
-  lead = max(kind.lead, 2 * beat)
+  lead = max(if kind == :refill { 6 * hour } else { 30 * minute }, 2 * beat)
   before = meter.steps_in(Span { start: span.start - lead, end: span.start })
   volume = parts.sum(part => ledger.totals(part)[Int(kind.account)])
 
@@ -274,7 +216,7 @@ fn describe(ledger: Ledger, watch: Watch, parts: [Steps]) -> Leak {
     daily_volume,
     bursts,
     watched,
-    is_start_known: watched_seconds(ledger, watch, before) >= lead * 5 / 6
+    is_start_known: watch.seconds_in(ledger, before) >= lead * 5 / 6
       and not runs_on_from_a_stay(ledger, kind, steps.from),
     has_stopped: stops_in(ledger, watch, parts[parts.size - 1], meter.step_count()),
   }
@@ -296,7 +238,7 @@ fn nonstop_in(ledger: Ledger, parts: [Steps]) -> Nonstop? {
 // How long a trickle took to move the dial, on its first day.
 fn seconds_per_tick(ledger: Ledger, watch: Watch, span: Span) -> Int {
   at_first = ledger.meter.steps_in(Span { start: span.start, end: min(span.end, span.start + day) })
-  Rate { volume, seconds } = rate_in(ledger, watch, at_first)
+  Rate { volume, seconds } = watch.rate_in(ledger, at_first)
   ledger.meter.tick * seconds / volume
 }
 
@@ -308,10 +250,6 @@ fn runs_on_from_a_stay(ledger: Ledger, kind: Kind, step: Int) -> Bool {
   (ledger.entries[step].is_runaway or beneath > 0)
     and not before.is_vacant
     and before.volume > beneath
-}
-
-fn watched_seconds(ledger: Ledger, watch: Watch, steps: Steps) -> Int {
-  rate_in(ledger, watch, steps).seconds
 }
 
 fn count_bursts(ledger: Ledger, account: Account, steps: Steps) -> Int {
@@ -346,21 +284,8 @@ pub fn seen_in(leaks: [Leak], ledger: Ledger, steps: Steps) -> List<Leak> {
 // A crack may widen, so a trickle is judged by the last two measured days in which no runaway hid
 // it.
 fn daily_trickle(ledger: Ledger, watch: Watch, steps: Steps) -> Int? {
-  Rate { volume, seconds } = rate_in(ledger, watch, last_of(ledger, watch, steps, 2 * day))
+  Rate { volume, seconds } = watch.rate_in(ledger, watch.last_of(ledger, steps, 2 * day))
   per_day(volume, seconds)
-}
-
-// The last of these steps, as far back as it takes to make up so many seconds that were measured
-// and not hidden.
-fn last_of(ledger: Ledger, watch: Watch, steps: Steps, seconds: Int) -> Steps {
-  var from = steps.to, lately = 0
-  while from > steps.from and lately < seconds {
-    from -= 1
-    if watch.is_hidden(from) or ledger.meter.is_unmeasured(from) { continue }
-    lately += ledger.meter.seconds(from)
-  }
-
-  Steps { from, to: steps.to }
 }
 
 fn per_day(volume: Int, seconds: Int) -> Int? {
