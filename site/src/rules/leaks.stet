@@ -1,10 +1,11 @@
 // Gathers the water that the ledger has put down to leaks into the leaks that the page reports.
 import ./accounts { Account }
-import ./clock { Span, day, hour, minute }
-import ./layers { layers_of, runaway_rate }
+import ./clock { Span }
+import ./layers { layers_of }
 import ./leak_claims {
   begins_at_first_use, begins_with_leak, is_in_ledger, lists_all, lost, lost_in, times_held,
 }
+import ./leak_figures { describe, describe_empty_house }
 import ./ledger { Ledger }
 import ./meter { Steps }
 import ./rates { Rate }
@@ -21,8 +22,8 @@ pub table Kind | account: Account {
 pub data Nonstop { rate: Rate, is_still_running: Bool }
 
 // It has all of its kind's water in its `parts`, and another leak may have the water between them.
-// `watched` counts the seconds of its span in which it could have been seen. The empty house's leak
-// has no rate or outlook, so it keeps the defaults.
+// `watched` counts the seconds of its span in which it could have been seen. A figure that its
+// kind doesn't have keeps its default.
 pub data Leak {
   kind: Kind,
   parts: List<Steps>,
@@ -30,9 +31,9 @@ pub data Leak {
   span: Span,
   volume: Int,
   daily_volume: Int? = none,  // This is none if the leak was too brief to tell.
-  bursts: Int = 0,
+  refill_count: Int = 0,
   watched: Int = 0,
-  is_start_known: Bool,
+  is_start_known: Bool = false,
   has_stopped: Bool = false,
 }
 
@@ -110,15 +111,7 @@ fn empty_house_leaks(ledger: Ledger) -> List<Leak> {
   prove every entry in ledger.entries[last + 1..] { entry.share(:empty_house) == 0 }
   prove lost(ledger.entries[..from], :empty_house) == 0
   prove lost(ledger.entries[last + 1..], :empty_house) == 0
-  [
-    Leak {
-      kind: :empty_house,
-      parts: [steps],
-      span: ledger.meter.span_of(steps),
-      volume: ledger.totals(steps)[Int(Account.empty_house)],
-      is_start_known: from > 0 and ledger.entries[from - 1].is_vacant,
-    },
-  ]
+  [describe_empty_house(ledger, steps)]
 }
 
 // Cuts up a kind's water wherever it stops, or passes from one layer to another.
@@ -184,86 +177,6 @@ fn carries_on(ledger: Ledger, watch: Watch, last: Steps, step: Int) -> Bool {
   watch.layers[step] == watch.layer and not stops_in(ledger, watch, last, step)
 }
 
-fn describe(ledger: Ledger, watch: Watch, parts: [Steps]) -> Leak {
-  proved require parts.size > 0
-    and every part in parts { begins_with_leak(ledger, watch.symptom.kind, part) }
-  claim result.kind == watch.symptom.kind and result.parts == parts and is_in_ledger(result, ledger)
-
-  (meter, kind) = (ledger.meter, watch.symptom.kind)
-  steps = Steps { from: parts[0].from, to: parts[parts.size - 1].to }
-  span = meter.span_of(steps)
-  (bursts, watched) = (count_bursts(ledger, kind.account, steps), watch.seconds_in(ledger, steps))
-
-  // Rare refills, or rare ticks of the dial, need a longer watch to show that none was missed.
-  beat = if kind == :refill { watched / bursts } else { seconds_per_tick(ledger, watch, span) }
-  lead = max(if kind == :refill { 6 * hour } else { 30 * minute }, 2 * beat)
-  before = meter.steps_in(Span { start: span.start - lead, end: span.start })
-  volume = parts.sum(part => ledger.totals(part)[Int(kind.account)])
-
-  // The time from the first refill to the last is the time that it took to lose all but one.
-  daily_volume = if kind == :refill {
-    per_day(volume - volume / bursts, watched)
-  } else {
-    daily_trickle(ledger, watch, steps)
-  }
-
-  Leak {
-    kind,
-    parts,
-    nonstop: if kind == :trickle { nonstop_in(ledger, parts) } else { none },
-    span,
-    volume,
-    daily_volume,
-    bursts,
-    watched,
-    is_start_known: watch.seconds_in(ledger, before) >= lead * 5 / 6
-      and not runs_on_from_a_stay(ledger, kind, steps.from),
-    has_stopped: stops_in(ledger, watch, parts[parts.size - 1], meter.step_count()),
-  }
-}
-
-fn nonstop_in(ledger: Ledger, parts: [Steps]) -> Nonstop? {
-  if not parts.any(part => ledger.entries[part.from..part.to].any(it => it.is_runaway)) {
-    return none
-  }
-
-  Nonstop {
-    rate: runaway_rate(ledger, parts),
-    is_still_running: ledger.runaways.last() is some(last)
-      and last.ending == :last_reading
-      and parts.any(part => part.has(last.steps.to - 1)),
-  }
-}
-
-// How long a trickle took to move the dial, on its first day.
-fn seconds_per_tick(ledger: Ledger, watch: Watch, span: Span) -> Int {
-  at_first = ledger.meter.steps_in(Span { start: span.start, end: min(span.end, span.start + day) })
-  Rate { volume, seconds } = watch.rate_in(ledger, at_first)
-  ledger.meter.tick * seconds / volume
-}
-
-// A runaway isn't looked for while guests are in, and on top of a trickle it passes for one of
-// their uses at first. So its water may have been running already.
-fn runs_on_from_a_stay(ledger: Ledger, kind: Kind, step: Int) -> Bool {
-  before = ledger.entries.get(step - 1) else return false
-  beneath = before.share(kind.account)
-  (ledger.entries[step].is_runaway or beneath > 0)
-    and not before.is_vacant
-    and before.volume > beneath
-}
-
-fn count_bursts(ledger: Ledger, account: Account, steps: Steps) -> Int {
-  var count = 0, was_flowing = false
-  for step in steps.from..steps.to {
-    is_flowing = ledger.entries[step].share(account) > 0
-    is_whole = is_flowing and ledger.whole_refills.has(step)
-    if is_whole or (is_flowing and not was_flowing) { count += 1 }
-    was_flowing = is_flowing and not is_whole
-  }
-
-  count
-}
-
 // The leaks that lost any water in these steps.
 pub fn seen_in(leaks: [Leak], ledger: Ledger, steps: Steps) -> List<Leak> {
   claim every leak: Leak {
@@ -279,15 +192,4 @@ pub fn seen_in(leaks: [Leak], ledger: Ledger, steps: Steps) -> List<Leak> {
     (from, to) = (max(steps.from, part.from), min(steps.to, part.to))
     from < to and ledger.entries[from..to].any(it => it.share(leak.kind.account) > 0)
   }))
-}
-
-// A crack may widen, so a trickle is judged by the last two measured days in which no runaway hid
-// it.
-fn daily_trickle(ledger: Ledger, watch: Watch, steps: Steps) -> Int? {
-  Rate { volume, seconds } = watch.rate_in(ledger, watch.last_of(ledger, steps, 2 * day))
-  per_day(volume, seconds)
-}
-
-fn per_day(volume: Int, seconds: Int) -> Int? {
-  if seconds < 6 * hour { none } else { volume * day / seconds }
 }

@@ -1,10 +1,11 @@
 import ../helpers { at, leaking }
+import ./clock { hour }
 import ./odd_water { find_stray }
 
 test "refills on both sides of a stay are one leak" {
   [leak] = find_leaks(leaking(:refill, [24, 36, 144, 155])) else panic("there should be one")
   expect leak.span == Span { start: at("06-02 00:00"), end: at("06-07 12:00") }
-  expect (leak.volume, leak.bursts, leak.watched) == (24_000, 4, 36 * hour)
+  expect (leak.volume, leak.refill_count, leak.watched) == (24_000, 4, 36 * hour)
   expect leak.daily_volume == 12_000 and leak.is_start_known and leak.has_stopped
 }
 

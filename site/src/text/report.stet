@@ -56,8 +56,8 @@ fn rhythm(leak: Leak) -> Text {
     return leak.daily_volume.map(it => "At last look it lost {liters(it)} a day. ") else ""
   }
 
-  if leak.bursts == 1 { return "Just one refill, which may have been a visitor. " }
-  "{leak.bursts.with_commas()} refills, about {length(leak.watched / (leak.bursts - 1))} apart. "
+  if leak.refill_count == 1 { return "Just one refill, which may have been a visitor. " }
+  "{leak.refill_count.with_commas()} refills, about {length(leak.watched / (leak.refill_count - 1))} apart. "
 }
 
 fn outlook(leak: Leak, price: Price, currency: Currency) -> Text {

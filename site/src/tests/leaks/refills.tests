@@ -138,7 +138,8 @@ test "on slow readings, each fill in the empty house is a refill, though the nex
 
     // Top-ups that only ever come in pairs of steps read just as one fill that's cut in two.
     may_be_halves = is_top_up and apart == 60 and wait is 89..=91
-    expect found[0].bursts == uses.size or (may_be_halves and 2 * found[0].bursts == uses.size)
+    expect found[0].refill_count == uses.size
+      or (may_be_halves and 2 * found[0].refill_count == uses.size)
   }
 }
 
@@ -146,7 +147,7 @@ test "a fill that a reading cuts in two is still one refill" {
   fill: List<Int> = each([4000, 2000], [3000, 3000], [1000, 1000], [2800, 200])
   (apart, wait) = each((5, 120), (15, 120), (15, 121), (60, 240))
   uses = fills(one_day + 59, 3 * one_day, wait, fill)
-  expect leaks_with_toilet(uses, [4000, 2000], 3, apart).map(it => (it.volume, it.bursts))
+  expect leaks_with_toilet(uses, [4000, 2000], 3, apart).map(it => (it.volume, it.refill_count))
     == [(uses.size * fill.sum(), uses.size)]
 }
 
