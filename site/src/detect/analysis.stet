@@ -53,10 +53,10 @@ pub fn explain(take ledger: Ledger, examples: [Example]) -> Ledger {
 
 // A tap has no shape of its own, so it takes the small uses that are left while someone is home.
 fn assign_taps(edit ledger: Ledger, example: Fill) {
-  for burst in flow.all_bursts(ledger) {
-    is_small = burst.volume <= 5 * example.volume and burst.seconds <= 4 * example.seconds
-    if is_small and not ledger.entries[burst.steps.from].is_vacant {
-      flow.assign_all(edit ledger, burst.steps, :tap)
+  for spike in flow.all_spikes(ledger) {
+    is_small = spike.volume <= 5 * example.volume and spike.seconds <= 4 * example.seconds
+    if is_small and not ledger.entries[spike.steps.from].is_vacant {
+      flow.assign_all(edit ledger, spike.steps, :tap)
     }
   }
 }

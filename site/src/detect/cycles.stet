@@ -5,20 +5,20 @@ import ../rules/ledger { Ledger }
 import ../rules/meter { Steps }
 import ./examples { Example, longest_use }
 import ./fills { Fill }
-import ./flow { Burst }
+import ./flow { Spike }
 
-// A fill either shows as a burst of its own, or is hidden in other water.
+// A fill either shows as a spike of its own, or is hidden in other water.
 type Sighting = alone(Steps) | hidden(steps: Steps, volume: Int)
 
 // `may_overlap` also takes a cycle that has up to two fifths of its fills hidden.
 pub fn assign_cycles(edit ledger: Ledger, example: Example, may_overlap: Bool) {
-  bursts = possible_fills(ledger, example)
+  spikes = possible_fills(ledger, example)
   most_hidden = if may_overlap { example.fills.size * 2 / 5 } else { 0 }
-  for burst in bursts {
+  for spike in spikes {
     for fill in example.fills[..most_hidden + 1] {
-      if not fill.is_like(burst, ledger.meter) { continue }
+      if not fill.is_like(spike, ledger.meter) { continue }
       cycle =
-        find_cycle(ledger, bursts, example, burst.start - fill.offset, burst.spacing) else continue
+        find_cycle(ledger, spikes, example, spike.start - fill.offset, spike.spacing) else continue
       if cycle.count(it => it is :hidden(_, _)) <= most_hidden {
         assign_cycle(edit ledger, cycle, example.fixture.account)
       }
@@ -28,19 +28,19 @@ pub fn assign_cycles(edit ledger: Ledger, example: Example, may_overlap: Bool) {
 
 // A cleaner may run a load or two in the empty house. What keeps coming back there is left alone,
 // since a leaking toilet's top-ups can have a machine's size and timing.
-fn possible_fills(ledger: Ledger, example: Example) -> List<Burst> {
+fn possible_fills(ledger: Ledger, example: Example) -> List<Spike> {
   alike =
-    flow.all_bursts(ledger).filter(it => example.fills.any(fill => fill.is_like(it, ledger.meter)))
+    flow.all_spikes(ledger).filter(it => example.fills.any(fill => fill.is_like(it, ledger.meter)))
   unattended = alike.filter(it => ledger.entries[it.steps.from].is_vacant)
   alike.filter(
     it => not ledger.entries[it.steps.from].is_vacant or loads_near(it.start, unattended) <= 2
   )
 }
 
-// How many loads it would take to make the bursts that are within a day of this time.
-fn loads_near(at: Int, bursts: [Burst]) -> Int {
+// How many loads it would take to make the spikes that are within a day of this time.
+fn loads_near(at: Int, spikes: [Spike]) -> Int {
   var loads = 0, from = at - day
-  while bursts.get(bursts.partition_point(it => it.start < from)) is some(next)
+  while spikes.get(spikes.partition_point(it => it.start < from)) is some(next)
       and next.start <= at + day {
     loads += 1
     from = next.start + longest_use
@@ -51,24 +51,24 @@ fn loads_near(at: Int, bursts: [Burst]) -> Int {
 
 fn find_cycle(
   ledger: Ledger,
-  bursts: [Burst],
+  spikes: [Spike],
   example: Example,
   start: Int,
   spacing: Int,
 ) -> List<Sighting>? {
   var cycle = List<Sighting>()
   for fill in example.fills {
-    cycle.push(try find_fill(ledger, bursts, fill, start, spacing))
+    cycle.push(try find_fill(ledger, spikes, fill, start, spacing))
   }
 
   cycle
 }
 
-fn find_fill(ledger: Ledger, bursts: [Burst], fill: Fill, start: Int, spacing: Int) -> Sighting? {
+fn find_fill(ledger: Ledger, spikes: [Spike], fill: Fill, start: Int, spacing: Int) -> Sighting? {
   meter = ledger.meter
-  if fill.find_in(bursts, start, spacing, meter) is some(i) {
-    is_taken = ledger.unexplained(bursts[i].steps.from) == 0
-    return if is_taken { none } else { :alone(bursts[i].steps) }
+  if fill.find_in(spikes, start, spacing, meter) is some(i) {
+    is_taken = ledger.unexplained(spikes[i].steps.from) == 0
+    return if is_taken { none } else { :alone(spikes[i].steps) }
   }
 
   (due, leeway) = (start + fill.offset, fill.leeway(spacing))

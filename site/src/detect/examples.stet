@@ -5,7 +5,7 @@ import ../rules/clock { Span, hour }
 import ../rules/ledger { Ledger }
 import ../rules/meter { Steps }
 import ./fills { Fill, rhythm_from, strongest }
-import ./flow { Burst }
+import ./flow { Spike }
 
 pub table Fixture | account: Account | has_cycle: Bool {
   toilet          | :toilet          | false
@@ -34,7 +34,7 @@ pub const longest_use = 4 * hour
 
 // `baseline` has only the trickles and the sprinklers taken out.
 pub fn learn(baseline: Ledger, fixture: Fixture, steps: Steps) -> Example fails Refusal {
-  var selected = flow.bursts_in(baseline, steps)
+  var selected = flow.spikes_in(baseline, steps)
   if selected.is_empty() {
     fail if baseline.totals(steps)[Int(Account.gap)] > 0 {
       Refusal.in_gap
@@ -48,23 +48,23 @@ pub fn learn(baseline: Ledger, fixture: Fixture, steps: Steps) -> Example fails 
   selected.truncate(if fixture.has_cycle { most_fills } else { 1 })
   selected.sort_by(it => it.start)
 
-  bursts = without_strays(selected, baseline)
-  (first, last) = (bursts[0], bursts[bursts.size - 1])
+  spikes = without_strays(selected, baseline)
+  (first, last) = (spikes[0], spikes[spikes.size - 1])
   Example {
     fixture,
     span: Span { start: first.start, end: last.start + last.seconds },
     rate: flow.median(flow.rates_left(baseline, first.steps)),
-    fills: bursts.map(burst => Fill(burst, first.start)),
+    fills: spikes.map(spike => Fill(spike, first.start)),
   }
 }
 
-// People flush and wash while a machine runs, so this keeps just the bursts that recur together.
-fn without_strays(selected: [Burst], baseline: Ledger) -> List<Burst> {
+// People flush and wash while a machine runs, so this keeps just the spikes that recur together.
+fn without_strays(selected: [Spike], baseline: Ledger) -> List<Spike> {
   if selected.size == 1 { return selected }
   spacing = selected[0].spacing
-  season = flow.bursts_read_at(baseline, spacing)
+  season = flow.spikes_read_at(baseline, spacing)
   likely = fills.without_unattended(selected, baseline, spacing)
   rhythms = List.filled_by(likely.size, i => rhythm_from(likely[i..], season, baseline.meter))
   rhythm = strongest(rhythms.filter_map(it => it)) else return selected
-  rhythm.bursts
+  rhythm.spikes
 }

@@ -41,13 +41,13 @@ pub fn runs_where(steps: Steps, passes: fn(Int) -> Bool) -> List<Steps> {
   runs
 }
 
-// Water that flows without a pause. It may be one use, or several that overlap. `spacing` is that
-// of the stretch that it's in.
-pub data Burst { steps: Steps, start: Int, seconds: Int, volume: Int, spacing: Int }
+// Water that flows without a pause, and so shows as one spike on the chart. It may be one use, or
+// several that overlap. `spacing` is that of the stretch that it's in.
+pub data Spike { steps: Steps, start: Int, seconds: Int, volume: Int, spacing: Int }
 
-pub fn Burst.new(ledger: Ledger, steps: Steps) -> Burst {
+pub fn Spike.new(ledger: Ledger, steps: Steps) -> Spike {
   span = ledger.meter.span_of(steps)
-  Burst {
+  Spike {
     steps,
     start: span.start,
     seconds: span.seconds(),
@@ -56,18 +56,18 @@ pub fn Burst.new(ledger: Ledger, steps: Steps) -> Burst {
   }
 }
 
-// A burst ends at a change of pace, or an hour's uses would swallow the flush that came next.
-pub fn bursts_in(ledger: Ledger, steps: Steps) -> List<Burst> {
+// A spike ends at a change of pace, or an hour's uses would swallow the flush that came next.
+pub fn spikes_in(ledger: Ledger, steps: Steps) -> List<Spike> {
   ledger.meter.stretches_in(steps)
     .flat_map(stretch => runs_where(stretch.steps, step => ledger.unexplained(step) > 0))
-    .map(run => Burst(ledger, run))
+    .map(run => Spike(ledger, run))
 }
 
-pub fn all_bursts(ledger: Ledger) -> List<Burst> { bursts_in(ledger, ledger.meter.all_steps()) }
+pub fn all_spikes(ledger: Ledger) -> List<Spike> { spikes_in(ledger, ledger.meter.all_steps()) }
 
-// The bursts that are read at about this spacing, since only those can be compared.
-pub fn bursts_read_at(ledger: Ledger, spacing: Int) -> List<Burst> {
-  ledger.meter.stretches_like(spacing).flat_map(stretch => bursts_in(ledger, stretch.steps))
+// The spikes that are read at about this spacing, since only those can be compared.
+pub fn spikes_read_at(ledger: Ledger, spacing: Int) -> List<Spike> {
+  ledger.meter.stretches_like(spacing).flat_map(stretch => spikes_in(ledger, stretch.steps))
 }
 
 // Peels a level use from underneath whatever overlaps it. The steps on either side are where it

@@ -4,9 +4,9 @@ import ../rules/house { House }
 // A shower of 8 liters a minute, with a 6 liter flush in the middle.
 const overlap = [0, 3000, 8000, 12_000, 10_000, 8100, 5000, 0, 700]
 
-test "bursts end where the water stops" {
-  bursts = all_bursts(Ledger(meter_moving(overlap), House {}))
-  expect bursts.map(it => (it.steps.from, it.seconds, it.volume))
+test "spikes end where the water stops" {
+  spikes = all_spikes(Ledger(meter_moving(overlap), House {}))
+  expect spikes.map(it => (it.steps.from, it.seconds, it.volume))
     == [(1, 360, 46_100), (8, 60, 700)]
 }
 

@@ -5,7 +5,7 @@ import ../rules/meter { Meter, Steps }
 import ../rules/waits { are_alike }
 import ./examples { Fixture }
 import ./fills { Rhythm, rhythm_from, without_unattended }
-import ./flow { Burst }
+import ./flow { Spike }
 
 const most_offered = 8
 const most_cycles_tried = 150
@@ -33,7 +33,7 @@ pub fn suggest(baseline: Ledger, fixture: Fixture) -> List<Steps> {
 }
 
 fn suggest_at(baseline: Ledger, fixture: Fixture, spacing: Int) -> List<Steps> {
-  season = flow.bursts_read_at(baseline, spacing)
+  season = flow.spikes_read_at(baseline, spacing)
   typical =
     season.filter(it => is_typical(fixture, it.volume / 1000, (it.seconds - it.spacing) / minute))
   if not fixture.has_cycle { return most_ordinary(typical) }
@@ -44,18 +44,18 @@ fn suggest_at(baseline: Ledger, fixture: Fixture, spacing: Int) -> List<Steps> {
   )
 }
 
-fn most_ordinary(bursts: [Burst]) -> List<Steps> {
-  if bursts.is_empty() { return [] }
-  volume = flow.median(bursts.map(it => F64(it.volume)))
-  rate = flow.median(bursts.map(it => flow.rate_of(it.volume, it.seconds)))
-  ranked = bursts.sorted_by(
+fn most_ordinary(spikes: [Spike]) -> List<Steps> {
+  if spikes.is_empty() { return [] }
+  volume = flow.median(spikes.map(it => F64(it.volume)))
+  rate = flow.median(spikes.map(it => flow.rate_of(it.volume, it.seconds)))
+  ranked = spikes.sorted_by(
     it => (F64(it.volume) / volume - 1.0).abs()
       + (flow.rate_of(it.volume, it.seconds) / rate - 1.0).abs()
   )
   ranked.map(it => it.steps)
 }
 
-fn cycles_from(openings: [Burst], season: [Burst], meter: Meter) -> List<Steps> {
+fn cycles_from(openings: [Spike], season: [Spike], meter: Meter) -> List<Steps> {
   var rhythms = List<Rhythm>()
   for opening in openings[..min(openings.size, most_cycles_tried)] {
     from = season.partition_point(it => it.start < opening.start)
@@ -66,7 +66,7 @@ fn cycles_from(openings: [Burst], season: [Burst], meter: Meter) -> List<Steps> 
 
   rhythms.sort_by(it => -it.score)
   rhythms.map(it => Steps {
-    from: it.bursts[0].steps.from,
-    to: it.bursts[it.bursts.size - 1].steps.to,
+    from: it.spikes[0].steps.from,
+    to: it.spikes[it.spikes.size - 1].steps.to,
   })
 }

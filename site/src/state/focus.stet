@@ -68,7 +68,7 @@ pub fn click(at: Int) {
 
 fn use_near(at: Int) -> Span? {
   reach = viewport.around(at, @window.seconds() / 30)
-  bursts = flow.bursts_in(project.baseline, project.readings.steps_in(viewport.around(at, day)))
-  spans = bursts.map(it => project.readings.span_of(it.steps)).filter(it => it.overlaps(reach))
+  spikes = flow.spikes_in(project.baseline, project.readings.steps_in(viewport.around(at, day)))
+  spans = spikes.map(it => project.readings.span_of(it.steps)).filter(it => it.overlaps(reach))
   spans.min_by(it => max(it.start - at, at - it.end))
 }
