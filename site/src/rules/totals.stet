@@ -5,20 +5,21 @@ import ./house { weekday_of }
 import ./logbook { Flaw, Line, Logbook }
 import ./meter { Meter, Reading, follows }
 
-data Row { line: Line, reading: Reading }
+// A reading, and the line that it came from, which is the one to name if it has a flaw.
+data Logged { line: Line, reading: Reading }
 
 pub fn meter_of(book: Logbook) -> Meter fails Flaw {
   if book.lines.size < 2 { fail Flaw.too_few }
-  var rows = rows_of(book)
-  doubled = doubled_in(rows)
+  var logged = logged_in(book)
+  doubled = doubled_in(logged)
   if not doubled.is_empty() {
-    rows.retain(row => not doubled.has(hour_around(row.reading.at)))
+    logged.retain(it => not doubled.has(hour_around(it.reading.at)))
   }
 
   var readings = List<Reading>()
-  for i, row in rows {
-    if i > 0 and flaw_in(rows[i - 1], row) is some(flaw) { fail flaw }
-    if readings.last() != row.reading { readings.push(row.reading) }
+  for i, it in logged {
+    if i > 0 and flaw_in(logged[i - 1], it) is some(flaw) { fail flaw }
+    if readings.last() != it.reading { readings.push(it.reading) }
   }
 
   var meter = Meter.of(readings) else fail Flaw.too_few
@@ -26,17 +27,17 @@ pub fn meter_of(book: Logbook) -> Meter fails Flaw {
   meter
 }
 
-fn rows_of(book: Logbook) -> List<Row> fails Flaw {
-  var rows = book.lines.map(line => {
+fn logged_in(book: Logbook) -> List<Logged> fails Flaw {
+  var logged = book.lines.map(line => {
     total = Int.of(line.amount) else fail Flaw.too_much(line)
-    Row { line, reading: Reading { at: line.at, total } }
+    Logged { line, reading: Reading { at: line.at, total } }
   })
 
-  for repeat in book.repeats { leave_out(edit rows, repeat) }
-  rows
+  for repeat in book.repeats { leave_out(edit logged, repeat) }
+  logged
 }
 
-fn flaw_in(earlier: Row, later: Row) -> Flaw? {
+fn flaw_in(earlier: Logged, later: Logged) -> Flaw? {
   if earlier.reading == later.reading or follows(earlier.reading, later.reading) { return none }
   if earlier.reading.at == later.reading.at { return Flaw.same_time(earlier.line, later.line) }
   Flaw.runs_backward(earlier.line, later.line)
@@ -44,18 +45,20 @@ fn flaw_in(earlier: Row, later: Row) -> Flaw? {
 
 // Drops the readings in a time that the house's clocks repeat. If the first or the last of all is
 // among them, it goes to that time's edge, so that no water is lost.
-fn leave_out(edit rows: List<Row>, repeat: Span) {
-  from = rows.partition_point(row => row.reading.at < repeat.start)
-  to = rows.partition_point(row => row.reading.at < repeat.end)
-  first = rows[from..to].min_by(row => row.reading.total) else return
-  last = rows[from..to].max_by(row => row.reading.total) else return
+fn leave_out(edit logged: List<Logged>, repeat: Span) {
+  from = logged.partition_point(it => it.reading.at < repeat.start)
+  to = logged.partition_point(it => it.reading.at < repeat.end)
+  first = logged[from..to].min_by(it => it.reading.total) else return
+  last = logged[from..to].max_by(it => it.reading.total) else return
   (opening, closing) = (first.placed_at(repeat.start), last.placed_at(repeat.end))
-  if to == rows.size { rows.push(closing) }
-  rows.remove_range(from, to)
-  if from == 0 { rows.insert(0, opening) }
+  if to == logged.size { logged.push(closing) }
+  logged.remove_range(from, to)
+  if from == 0 { logged.insert(0, opening) }
 }
 
-fn Row.placed_at(self, at: Int) -> Row { Row { ..self, reading: Reading { ..@reading, at } } }
+fn Logged.placed_at(self, at: Int) -> Logged {
+  Logged { ..self, reading: Reading { ..@reading, at } }
+}
 
 // On sparse readings, the wait across a repeated time may be too short for a gap. Then it takes in
 // the wait beside it.
@@ -72,13 +75,13 @@ fn widen_to_a_gap(edit meter: Meter, repeat: Span) {
 // A logger may keep another clock than the zone that the host gave. If it logs an hour twice early
 // on a Sunday, when most clocks go back, that hour becomes a gap too. Each comes with the flaw that
 // gave it away.
-pub fn doubled_hours(book: Logbook) -> Map<Span, Flaw> fails Flaw { doubled_in(rows_of(book)) }
+pub fn doubled_hours(book: Logbook) -> Map<Span, Flaw> fails Flaw { doubled_in(logged_in(book)) }
 
-fn doubled_in(rows: [Row]) -> Map<Span, Flaw> {
+fn doubled_in(logged: [Logged]) -> Map<Span, Flaw> {
   var doubled = Map<Span, Flaw>()
-  for i in 1..rows.size {
-    at = rows[i].reading.at
-    if flaw_in(rows[i - 1], rows[i]) is some(flaw) and may_repeat(at) {
+  for i in 1..logged.size {
+    at = logged[i].reading.at
+    if flaw_in(logged[i - 1], logged[i]) is some(flaw) and may_repeat(at) {
       _ = doubled.get_or_insert(hour_around(at), flaw)
     }
   }

@@ -55,8 +55,9 @@ pub fn Problem.message(self) -> Text {
   }
 }
 
-// If its time gives a zone, `in_utc` is when that was, and `value` has it on the house's clock.
-data Row { line: Int, value: Line, in_utc: Int? }
+// A line that has been read, and its `number` in the paste. If its time gives a zone, `in_utc` is
+// when that was, and `line` has it on the house's clock.
+data PastedLine { number: Int, line: Line, in_utc: Int? }
 
 // `book` has just the pasted lines, and `meter` has any saved ones too. `new_count` is how many
 // lines it adds to those.
@@ -76,61 +77,61 @@ pub fn read_meter(
   added_to: Logbook? = none,
 ) -> Pasted fails Problem {
   amount = layout.amount else fail Problem.no_amount_chosen
-  var rows = export.rows.filter_map(row => {
+  var pasted = export.rows.filter_map(row => {
     if export.has_split_amount(row, amount) { fail Problem.extra_column(row.line) }
     read_row(row.line, row.time_in(layout.time), row.cell(amount), notation, house)
   })
 
-  if rows.is_empty() {
+  if pasted.is_empty() {
     fail if added_to is none { Problem.too_few } else { Problem.nothing_to_add }
   }
 
-  rows.sort_by(row => row.value)
-  book = logbook_of(rows, notation, house)
+  pasted.sort_by(it => it.line)
+  book = logbook_of(pasted, notation, house)
   (meter, new_count): (Meter, Int?) = if added_to is some(saved) {
-    whole = add(saved, book, rows)
+    whole = add(saved, book, pasted)
     (whole.meter, some(whole.book.lines.size - saved.lines.size))
   } else {
-    (book.meter() catch flaw { fail problem_of(flaw, rows) }, none)
+    (book.meter() catch flaw { fail problem_of(flaw, pasted) }, none)
   }
 
-  has_moved_times = rows.any(row => row.in_utc is not none)
-  Pasted { book, meter, new_count, has_moved_times, skipped_count: export.rows.size - rows.size }
+  has_moved_times = pasted.any(it => it.in_utc is not none)
+  Pasted { book, meter, new_count, has_moved_times, skipped_count: export.rows.size - pasted.size }
 }
 
-fn add(saved: Logbook, piece: Logbook, rows: [Row]) -> Whole fails Problem {
+fn add(saved: Logbook, piece: Logbook, pasted: [PastedLine]) -> Whole fails Problem {
   adding.add(saved, piece) catch refusal {
     fail match refusal {
       Clash(:other_kind) => Problem.other_kind(saved.amounts)
-      Clash(:too_long(line)) => Problem.too_long(number_of([line], rows))
-      Clash(:contradicts(line)) => Problem.contradicts(number_of([line], rows))
-      Clash(:unclear_run(line)) => Problem.unclear_run(number_of([line], rows))
-      Flaw(flaw) => problem_with_saved(flaw, rows, saved)
+      Clash(:too_long(line)) => Problem.too_long(number_of([line], pasted))
+      Clash(:contradicts(line)) => Problem.contradicts(number_of([line], pasted))
+      Clash(:unclear_run(line)) => Problem.unclear_run(number_of([line], pasted))
+      Flaw(flaw) => problem_with_saved(flaw, pasted, saved)
     }
   }
 }
 
 // Of two lines at odds, the one to name is the one that isn't saved yet.
-fn problem_with_saved(flaw: Flaw, rows: [Row], saved: Logbook) -> Problem {
+fn problem_with_saved(flaw: Flaw, pasted: [PastedLine], saved: Logbook) -> Problem {
   match flaw {
-    :same_time(had, given) if saved.has(had) => :contradicts(number_of([given, had], rows))
-    :same_time(given, had) if saved.has(had) => :contradicts(number_of([given, had], rows))
-    :runs_backward(given, had) if saved.has(had) => :runs_backward(number_of([given, had], rows))
-    else => problem_of(flaw, rows)
+    :same_time(had, given) if saved.has(had) => :contradicts(number_of([given, had], pasted))
+    :same_time(given, had) if saved.has(had) => :contradicts(number_of([given, had], pasted))
+    :runs_backward(given, had) if saved.has(had) => :runs_backward(number_of([given, had], pasted))
+    else => problem_of(flaw, pasted)
   }
 }
 
 // A line that's given twice counts once, unless it's the usage in both runs of a repeated hour.
-fn logbook_of(rows: [Row], notation: Notation, house: Zone) -> Logbook {
-  season = Span { start: rows[0].value.at, end: rows[rows.size - 1].value.at }
+fn logbook_of(pasted: [PastedLine], notation: Notation, house: Zone) -> Logbook {
+  season = Span { start: pasted[0].line.at, end: pasted[pasted.size - 1].line.at }
   repeats = zones.repeats_near(house, season)
   var lines = List<Line>()
-  for same_time in rows.chunks_by(it => it.value.at) {
-    for row in same_time {
-      if lines.last() != row.value { lines.push(row.value) }
+  for same_time in pasted.chunks_by(it => it.line.at) {
+    for given in same_time {
+      if lines.last() != given.line { lines.push(given.line) }
     }
 
-    line = same_time[0].value
+    line = same_time[0].line
     if notation.amounts != :totals and repeats.any(it => it.has(line.at)) and are_twins(same_time) {
       lines.push(line)
     }
@@ -138,52 +139,52 @@ fn logbook_of(rows: [Row], notation: Notation, house: Zone) -> Logbook {
 
   rounded_to = if notation.amounts == :totals { 1 } else { notation.unit.rounded_to }
   Logbook.of(notation.amounts, lines, repeats, rounded_to: rounded_to)
-    else panic("the rows are sorted")
+    else panic("the lines are sorted")
 }
 
 // Whether these give one amount for both runs. A clock shows no time more than twice, and times
 // that give their zone say which run they're in.
-fn are_twins(rows: [Row]) -> Bool {
-  rows.all(it => it.value == rows[0].value)
-    and rows[1..].any(it => it.in_utc is none or it.in_utc != rows[0].in_utc)
+fn are_twins(pasted: [PastedLine]) -> Bool {
+  pasted.all(it => it.line == pasted[0].line)
+    and pasted[1..].any(it => it.in_utc is none or it.in_utc != pasted[0].in_utc)
 }
 
-fn problem_of(flaw: Flaw, rows: [Row]) -> Problem {
+fn problem_of(flaw: Flaw, pasted: [PastedLine]) -> Problem {
   match flaw {
     :too_few => :too_few
-    :same_time(one, other) => :same_time(max(number_of([one], rows), number_of([other], rows)))
-    :runs_backward(_, later) => :runs_backward(number_of([later], rows))
-    :too_far(late) => :too_far(number_of([late], rows))
-    :too_much(line) => :too_much(number_of([line], rows))
+    :same_time(one, other) => :same_time(max(number_of([one], pasted), number_of([other], pasted)))
+    :runs_backward(_, later) => :runs_backward(number_of([later], pasted))
+    :too_far(late) => :too_far(number_of([late], pasted))
+    :too_much(line) => :too_much(number_of([line], pasted))
   }
 }
 
 // The number of a pasted line that's one of these. If they're saved lines, what was added ahead of
 // them has brought on their flaw, as when it takes the sum of the usage too high.
-fn number_of(suspects: [Line], rows: [Row]) -> Int {
+fn number_of(suspects: [Line], pasted: [PastedLine]) -> Int {
   for suspect in suspects {
-    if rows.first_where(it => it.value == suspect) is some(row) { return row.line }
+    if pasted.first_where(it => it.line == suspect) is some(found) { return found.number }
   }
 
-  rows[0].line
+  pasted[0].number
 }
 
 // This is none for a line that's skipped, because its amount has no digit.
-fn read_row(line: Int, when: Str, amount: Str, notation: Notation, house: Zone) -> Row?
+fn read_row(number: Int, when: Str, amount: Str, notation: Notation, house: Zone) -> PastedLine?
     fails Problem {
   stamp = notation.read_moment(when) else {
     // A line of words, such as a footer, makes no attempt at a time.
     if not has_digit(amount) and not begins_with_digit(when) { return none }
-    fail Problem.bad_time(line)
+    fail Problem.bad_time(number)
   }
 
   if not has_digit(amount) { return none }
-  value = Line {
+  line = Line {
     at: stamp.on_clock_of(house),
-    amount: notation.read_amount(amount) else fail Problem.bad_amount(line),
+    amount: notation.read_amount(amount) else fail Problem.bad_amount(number),
   }
 
-  Row { line, value, in_utc: stamp.offset.map(it => stamp.at - it) }
+  PastedLine { number, line, in_utc: stamp.offset.map(it => stamp.at - it) }
 }
 
 pub fn read_vacancies(text: Str, order: DateOrder?) -> List<Vacancy> fails Problem {

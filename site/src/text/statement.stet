@@ -6,12 +6,12 @@ import ../rules/ledger { Ledger }
 import ../rules/meter { Steps }
 import ./wording { decimals_for, exact_liters, thousandths_in }
 
-// The table shows `liters`, and sorts by `volume`.
-pub data Row { account: Account, volume: Int, liters: Text, cents: Int }
-pub Row is fields.Fields
+// One account's water and its cost. The table shows `liters`, and sorts by `volume`.
+pub data Charge { account: Account, volume: Int, liters: Text, cents: Int }
+pub Charge is fields.Fields
 
 // `total`, `opening` and `closing` are in liters.
-pub data Statement { rows: List<Row>, total: Text, opening: Text, closing: Text, cents: Int }
+pub data Statement { rows: List<Charge>, total: Text, opening: Text, closing: Text, cents: Int }
 
 pub fn Statement.new(ledger: Ledger, steps: Steps, price: Price) -> Statement {
   require ledger.meter.has(steps)
@@ -37,7 +37,7 @@ pub fn Statement.new(ledger: Ledger, steps: Steps, price: Price) -> Statement {
   decimals =
     decimals_for(lines.map(it => it.volume) + [charged.volume(), charged.opening, charged.closing])
   Statement {
-    rows: lines.map(it => Row {
+    rows: lines.map(it => Charge {
       account: it.account,
       volume: it.volume,
       liters: exact_liters(it.volume, decimals),
