@@ -31,9 +31,9 @@ pub fn assign_cycles(edit ledger: Ledger, example: Example, may_overlap: Bool) {
 fn possible_fills(ledger: Ledger, example: Example) -> List<Spike> {
   alike =
     flow.all_spikes(ledger).filter(it => example.fills.any(fill => fill.is_like(it, ledger.meter)))
-  unattended = alike.filter(it => ledger.entries[it.steps.from].is_vacant)
+  while_vacant = alike.filter(it => ledger.entries[it.steps.from].is_vacant)
   alike.filter(
-    it => not ledger.entries[it.steps.from].is_vacant or loads_near(it.start, unattended) <= 2
+    it => not ledger.entries[it.steps.from].is_vacant or loads_near(it.start, while_vacant) <= 2
   )
 }
 

@@ -63,7 +63,7 @@ fn without_strays(selected: [Spike], baseline: Ledger) -> List<Spike> {
   if selected.size == 1 { return selected }
   spacing = selected[0].spacing
   season = flow.spikes_read_at(baseline, spacing)
-  likely = fills.without_unattended(selected, baseline, spacing)
+  likely = fills.without_likely_refills(selected, baseline, spacing)
   rhythms = List.filled_by(likely.size, i => rhythm_from(likely[i..], season, baseline.meter))
   rhythm = strongest(rhythms.filter_map(it => it)) else return selected
   rhythm.spikes

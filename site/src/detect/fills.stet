@@ -94,15 +94,15 @@ pub fn strongest(rhythms: [Rhythm]) -> Rhythm? { rhythms.max_by(it => it.score) 
 
 // Leaves out the spikes of a size that keeps coming while the house is empty. A leaking toilet has
 // a rhythm too, and learning that as a machine's would hide the leak.
-pub fn without_unattended(spikes: [Spike], ledger: Ledger, spacing: Int) -> List<Spike> {
+pub fn without_likely_refills(spikes: [Spike], ledger: Ledger, spacing: Int) -> List<Spike> {
   vacant_seconds = ledger.meter.stretches_like(spacing).sum(
     stretch => ledger.entries[stretch.steps.from..stretch.steps.to].count(it => it.is_vacant)
       * stretch.spacing
   )
   vacant_days = vacant_seconds / day
-  unattended =
+  while_vacant =
     flow.spikes_read_at(ledger, spacing).filter(it => ledger.entries[it.steps.from].is_vacant)
-  volumes = unattended.map(it => it.volume).sorted()
+  volumes = while_vacant.map(it => it.volume).sorted()
   spikes.filter(spike => {
     from = volumes.partition_point(it => it < spike.volume - spike.volume / 10)
     to = volumes.partition_point(it => it <= spike.volume + spike.volume / 10)

@@ -4,7 +4,7 @@ import ../rules/ledger { Ledger }
 import ../rules/meter { Meter, Steps }
 import ../rules/waits { are_alike }
 import ./examples { Fixture }
-import ./fills { Rhythm, rhythm_from, without_unattended }
+import ./fills { Rhythm, rhythm_from, without_likely_refills }
 import ./flow { Spike }
 
 const most_offered = 8
@@ -38,8 +38,8 @@ fn suggest_at(baseline: Ledger, fixture: Fixture, spacing: Int) -> List<Steps> {
     season.filter(it => is_typical(fixture, it.volume / 1000, (it.seconds - it.spacing) / minute))
   if not fixture.has_cycle { return most_ordinary(typical) }
   cycles_from(
-    without_unattended(typical, baseline, spacing),
-    without_unattended(season, baseline, spacing),
+    without_likely_refills(typical, baseline, spacing),
+    without_likely_refills(season, baseline, spacing),
     baseline.meter,
   )
 }

@@ -48,7 +48,7 @@ pub fn Entry.permits(self, account: Account) -> Bool {
   match account {
     :empty_house | :unexplained | :gap => false
     :trickle => not @is_gap and not @is_watering
-    :refill => not @is_gap and not @is_watering and @is_vacant
+    :refill => @is_unattended()
     :garden => not @is_gap and not @is_runaway and @is_watering
     else => not @is_gap and not @is_runaway
   }
@@ -62,8 +62,9 @@ fn Entry.assign(edit self, account: Account, wanted: Int) -> Int {
   granted
 }
 
-// Whether the house is empty, and its water is neither a gap's nor the garden timer's.
-fn Entry.is_unattended(self) -> Bool { @is_vacant and not @is_gap and not @is_watering }
+// Whether the house is empty, and its water is neither a gap's nor the garden timer's. Only
+// such a step can hold a refill, a runaway or the empty house's water.
+pub fn Entry.is_unattended(self) -> Bool { @is_vacant and not @is_gap and not @is_watering }
 
 // The water that's in no trickle, runaway or refill.
 fn Entry.rest(self) -> Int { @volume - @share(:trickle) - @share(:refill) }

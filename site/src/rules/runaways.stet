@@ -26,7 +26,7 @@ pub data Runaway { steps: Steps, ending: Ending }
 pub fn find_runaways(meter: Meter, entries: [Entry]) -> (List<Int>, List<Runaway>) {
   proved require are_read_from(meter, entries)
   spec season = facts_of(meter, entries)
-  claim every step in result.0 { 0 <= step < entries.size and may_count(entries[step]) }
+  claim every step in result.0 { 0 <= step < entries.size and entries[step].is_unattended() }
   claim every step in result.0 { may_be_runaway(season, meter.tick, step) }
   claim every step in 0..entries.size {
     if must_be_runaway(season, step) { result.0.has(step) }
@@ -40,7 +40,8 @@ pub fn find_runaways(meter: Meter, entries: [Entry]) -> (List<Int>, List<Runaway
       if must_be_runaway(season, step) { steps.has(step) }
     }
 
-    if not may_count(entries[from]) or not is_fast_enough(meter.volume(from), meter.seconds(from)) {
+    if not entries[from].is_unattended()
+        or not is_fast_enough(meter.volume(from), meter.seconds(from)) {
       from += 1
       continue
     }
@@ -119,15 +120,13 @@ fn counted_in(meter: Meter, entries: [Entry], flow: Steps) -> (List<Int>, Int) {
 
   var steps = List<Int>(), seconds = 0
   for step in flow.from..flow.to {
-    if not may_count(entries[step]) { continue }
+    if not entries[step].is_unattended() { continue }
     steps.push(step)
     seconds += meter.seconds(step)
   }
 
   (steps, seconds)
 }
-
-fn may_count(entry: Entry) -> Bool { entry.is_vacant and entry.permits(:trickle) }
 
 // Follows a flow until it pauses or guests come. It ends with the last fast step that counts.
 //
