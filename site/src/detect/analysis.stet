@@ -3,6 +3,7 @@
 import ../rules/house { House }
 import ../rules/ledger { Ledger }
 import ../rules/meter { Meter }
+import ./bursts
 import ./cycles
 import ./examples { Example }
 import ./fills { Fill }
@@ -18,7 +19,7 @@ pub fn baseline(meter: Meter, house: House) -> Ledger {
 
   var ledger = Ledger(meter, house)
   trickle.assign_trickles(edit ledger)
-  trickle.assign_runaways(edit ledger)
+  bursts.assign_runaways(edit ledger)
   garden.assign_sprinklers(edit ledger)
   ledger
 }
@@ -45,7 +46,7 @@ pub fn explain(take ledger: Ledger, examples: [Example]) -> Ledger {
     toilets.assign_top_ups(edit ledger, tank, found)
   }
 
-  trickle.assign_rest(edit ledger)
+  bursts.assign_rest(edit ledger)
   garden.assign_rest(edit ledger)
   for tap in taps { assign_taps(edit ledger, tap) }
   ledger

@@ -1,13 +1,18 @@
 // Ways to look at the water that the ledger has yet to explain. A rate is in liters a minute.
 import ../rules/accounts { Account }
 import ../rules/ledger { Ledger }
-import ../rules/meter { Steps }
+import ../rules/meter { Meter, Steps }
 
 pub fn rate_of(volume: Int, seconds: Int) -> F64 { F64(volume) * 0.06 / F64(seconds) }
 
 // The milliliters that pass at this rate.
 pub fn volume_at(rate: F64, seconds: Int) -> Int {
   (rate * F64(seconds) / 0.06).round().to_int_clamped(0, 1 << 50)
+}
+
+// The rate of all the water in these steps, whether it's explained or not.
+pub fn rate_over(meter: Meter, steps: [Int]) -> F64 {
+  rate_of(steps.sum(step => meter.evened_volume(step)), steps.sum(step => meter.seconds(step)))
 }
 
 pub fn rate_left(ledger: Ledger, step: Int) -> F64 {
