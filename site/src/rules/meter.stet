@@ -1,6 +1,7 @@
 // The meter's readings. Water is counted in whole milliliters, so that sums are exact.
 // A "step" is the time between one reading and the next, and has the number of the earlier one.
 import ./clock { Span, day, hour, minute }
+import ./late_lines { without_late_lines }
 import ./waits {
   a_majority_is_usual, are_alike, are_even_around, edges_of_paces, even_waits_are_usual, is_median,
   is_usual, median, nearby, usual_waits,
@@ -12,7 +13,10 @@ const rounding_error = 10
 // A trickle or a runaway carries on across this much unmeasured time.
 const longest_blink = 10 * minute
 
-// On readings that are further apart than this, one fixture may be taken for another.
+// Beyond this wait, one step may hold several uses. That decides three things:
+// - Over it, a note says that one fixture may be taken for another (text/report.stet).
+// - At it or under, a late line's water is evened out (late_lines.stet).
+// - At it or over, refills are also looked for a step at a time (detect/toilets.stet).
 pub const longest_fine_wait = 5 * minute
 
 // A wait is `measured` between two running totals, or `covered` by a usage line. Usage may also
@@ -44,7 +48,7 @@ pub type Meter {
   pub readonly stretches: List<Stretch>,
   // The smallest amount that the dial is seen to count.
   pub readonly tick: Int,
-  // Each step's water, with any that a late line held back shared between its step and the next.
+  // Each step's water, as late_lines.stet evens it out.
   evened: List<Int>,
   // The last decimal place that the totals need, as liters: 100, 10 or 1 milliliters.
   grain: Int,
@@ -164,47 +168,6 @@ fn stretches_of(readings: [Reading], waits: [Int], usual: [Int]) -> List<Stretch
     steps: Steps { from: starts[edges[i]], to: starts[edges[i + 1]] },
     spacing: median(waits[edges[i]..edges[i + 1]]),
   })
-}
-
-// A logger may repeat its last total, and catch up in the next line. On slower readings, that's too
-// much like two uses.
-fn without_late_lines(readings: [Reading], stretches: [Stretch], tick: Int) -> List<Int> {
-  var volumes =
-    List.filled_by(readings.size - 1, step => readings[step + 1].total - readings[step].total)
-  for stretch in stretches.filter(it => it.spacing <= longest_fine_wait) {
-    for step in stretch.steps.from..min(stretch.steps.to, volumes.size - 1) {
-      if volumes[step] > 0 or volumes[step + 1] <= tick { continue }
-      (start, late) = (readings[step].at, readings[step + 1])
-      if late.wait == :unmeasured or 2 * (late.at - start) > 3 * stretch.spacing { continue }
-
-      // One side will do, since the flow may begin or end on the other, or be under a long use.
-      sides = [
-        Steps { from: max(0, step - 20), to: step + 1 },
-        Steps { from: step, to: min(volumes.size - 1, step + 21) },
-      ]
-      if sides.any(side => is_only_late(readings, volumes, side, tick)) {
-        volumes[step] = volumes[step + 1] * (late.at - start) / (readings[step + 2].at - start)
-        volumes[step + 1] -= volumes[step]
-      }
-    }
-  }
-
-  volumes
-}
-
-// Whether most of these steps are wet, and each dry one is made up by the next. That takes one and
-// a half times the usual step's water, so a row of equal fills doesn't pass, and nor does a coarse
-// dial.
-fn is_only_late(readings: [Reading], volumes: [Int], steps: Steps, tick: Int) -> Bool {
-  if 2 * volumes[steps.from..steps.to].count(it => it > 0) <= steps.count() { return false }
-  usual = median(volumes[steps.from..steps.to])
-  for step in steps.from..steps.to {
-    if volumes[step] > 0 or readings[step + 1].wait == :unmeasured { continue }
-    next = volumes[step + 1]
-    if next <= usual or 2 * (next + tick) < 3 * usual { return false }
-  }
-
-  true
 }
 
 // A leaking house's dial never stands still, so this goes by how little its moves ever differ.
