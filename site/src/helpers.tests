@@ -91,6 +91,7 @@ pub fn leaking(account: Account, hours: [Int]) -> Ledger {
   volumes = List.filled_by(240, i => if hours.has(i) { 6000 } else { 0 })
   var ledger = Ledger(meter_moving(volumes, minutes_apart: 60), house)
   for step in hours { ledger.assign(step, account, 6000) }
+  if account == :refill { ledger.set_refill_starts(hours) }
   ledger
 }
 

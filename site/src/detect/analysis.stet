@@ -39,13 +39,7 @@ pub fn explain(take ledger: Ledger, examples: [Example]) -> Ledger {
     for shower in shower_heads { showers.assign_showers(edit ledger, shower) }
   }
 
-  found = toilets.assign_close_refills(edit ledger, tanks)
-  for tank in tanks { toilets.assign_flushes(edit ledger, tank) }
-  for tank in tanks {
-    toilets.assign_hidden_flushes(edit ledger, tank)
-    toilets.assign_top_ups(edit ledger, tank, found)
-  }
-
+  toilets.assign_fills(edit ledger, tanks)
   bursts.assign_rest(edit ledger)
   garden.assign_rest(edit ledger)
   for tap in taps { assign_taps(edit ledger, tap) }

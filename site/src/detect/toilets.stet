@@ -1,4 +1,8 @@
 // Finds a toilet's fills. With nobody there to flush it, a fill is a refill: a suspected leak.
+//
+// Most fills are found a spike at a time, as flushes, hidden flushes or top-ups. But on slow
+// readings, refills in one step after another run together as one spike. Those are "close" refills,
+// and they're found a step at a time.
 import ../rules/accounts { Account }
 import ../rules/clock { day, hour }
 import ../rules/ledger { Ledger }
@@ -8,6 +12,37 @@ import ./flow { Spike }
 
 // Anything less might be an ice maker.
 const least_refill = 500
+
+pub fn assign_fills(edit ledger: Ledger, tanks: [Fill]) {
+  if tanks.is_empty() { return }
+
+  // These go first, or their spike might pass for one flush, or for a long use.
+  close = find_close_refills(ledger, tanks)
+  for refill in close { flow.assign_all(edit ledger, refill.steps, :refill) }
+
+  for tank in tanks { assign_flushes(edit ledger, tank) }
+  for tank in tanks {
+    assign_hidden_flushes(edit ledger, tank)
+
+    // The close refills are no longer spikes in the ledger, but they still show what recurs.
+    assign_top_ups(edit ledger, tank, flow.all_spikes(ledger) + close)
+  }
+
+  ledger.set_refill_starts(refill_starts(ledger, close))
+}
+
+// What counts as one refill: a close refill's one step, or any other unbroken run of refill water.
+fn refill_starts(ledger: Ledger, close: [Spike]) -> List<Int> {
+  edges = Set.of(close.map(it => it.steps.from) + close.map(it => it.steps.to))
+  var starts = List<Int>(), was_filling = false
+  for step, entry in ledger.entries {
+    is_filling = entry.share(:refill) > 0
+    if is_filling and (not was_filling or edges.has(step)) { starts.push(step) }
+    was_filling = is_filling
+  }
+
+  starts
+}
 
 fn account_for(ledger: Ledger, fill: Spike) -> Account {
   if fill.volume >= least_refill and ledger.entries[fill.steps.from].permits(:refill) {
@@ -21,39 +56,50 @@ fn is_top_up_size(spike: Spike, tank: Fill) -> Bool {
   least_refill <= spike.volume < tank.volume and spike.seconds <= tank.seconds + spike.spacing
 }
 
-// On slow readings, fills in one step after another run together as one spike. This takes them a
-// step at a time, and returns those that it took.
-pub fn assign_close_refills(edit ledger: Ledger, tanks: [Fill]) -> List<Spike> {
-  if tanks.is_empty() { return [] }
+fn find_close_refills(ledger: Ledger, tanks: [Fill]) -> List<Spike> {
   spikes = ledger.meter.stretches
     .filter(it => it.spacing >= longest_fine_wait)
     .flat_map(it => flow.spikes_in(ledger, it.steps))
     .filter(it => not is_rise_in_trickle(ledger, it))
+  seen = Precedents(ledger, spikes, tanks)
+  spikes
+    .filter(it => it.steps.count() > 1)
+    .flat_map(it => close_refills_in(ledger, it, tanks, seen))
+}
 
-  top_ups = spikes
-    .flat_map(it => possible_refills(ledger, it))
-    .filter(it => tanks.any(tank => is_top_up_size(it, tank)))
-  uncut = spikes.filter(it => not may_be_cut_fill(ledger, it, tanks))
-  sizes = Set.of(uncut.flat_map(it => possible_refills(ledger, it)).map(it => it.volume))
+// The steps of a spike that each hold a flush, or a top-up that recurs.
+fn close_refills_in(ledger: Ledger, spike: Spike, tanks: [Fill], seen: Precedents) -> List<Spike> {
+  refills = possible_refills(ledger, spike).filter(it => tanks.any(tank => {
+    tank.is_like(it, ledger.meter)
+      or (is_top_up_size(it, tank) and recurs(it, seen.top_ups, ledger))
+  }))
 
-  var found = List<Spike>()
-  for spike in spikes.filter(it => it.steps.count() > 1) {
-    refills = possible_refills(ledger, spike).filter(it => tanks.any(tank => {
-      tank.is_like(it, ledger.meter) or (is_top_up_size(it, tank) and recurs(it, top_ups, ledger))
-    }))
+  // Two steps may instead be one fill that a reading cut in two. They're parted only if fills of
+  // their sizes are seen elsewhere, where that can't be so.
+  is_one_fill = may_be_cut_fill(ledger, spike, tanks)
+    and refills.count(it => seen.has_size(it.volume)) < spike.steps.count()
+  if is_one_fill { [] } else { refills }
+}
 
-    // Two steps may instead be one fill that a reading cut in two. They're parted only if fills of
-    // their sizes are seen elsewhere, where that can't be so.
-    if may_be_cut_fill(ledger, spike, tanks) {
-      familiar = refills.count(it => sizes.any(size => 10 * (size - it.volume).abs() <= size))
-      if familiar < spike.steps.count() { continue }
+// What single steps hold throughout the slow readings: the `top_ups` that they could be, and the
+// `sizes` of those that can't be part of a cut fill.
+data Precedents { top_ups: List<Spike>, sizes: Set<Int> }
+
+fn Precedents.new(ledger: Ledger, spikes: [Spike], tanks: [Fill]) -> Precedents {
+  var top_ups = List<Spike>(), sizes = Set<Int>()
+  for spike in spikes {
+    may_be_cut = may_be_cut_fill(ledger, spike, tanks)
+    for step in possible_refills(ledger, spike) {
+      if tanks.any(tank => is_top_up_size(step, tank)) { top_ups.push(step) }
+      if not may_be_cut { sizes.add(step.volume) }
     }
-
-    found.append(refills)
   }
 
-  for refill in found { ledger.assign_whole_refill(refill.steps.from) }
-  found
+  Precedents { top_ups, sizes }
+}
+
+fn Precedents.has_size(self, volume: Int) -> Bool {
+  @sizes.any(size => 10 * (size - volume).abs() <= size)
 }
 
 // A trickle that speeds up leaves the same amount over in each step, as top-ups would.
@@ -79,7 +125,7 @@ fn possible_refills(ledger: Ledger, spike: Spike) -> List<Spike> {
   steps
 }
 
-pub fn assign_flushes(edit ledger: Ledger, tank: Fill) {
+fn assign_flushes(edit ledger: Ledger, tank: Fill) {
   for spike in flow.all_spikes(ledger) {
     if tank.is_like(spike, ledger.meter) {
       flow.assign_all(edit ledger, spike.steps, account_for(ledger, spike))
@@ -88,7 +134,7 @@ pub fn assign_flushes(edit ledger: Ledger, tank: Fill) {
 }
 
 // Finds the flushes that run into a hand wash or another flush, or sit on top of a long use.
-pub fn assign_hidden_flushes(edit ledger: Ledger, tank: Fill) {
+fn assign_hidden_flushes(edit ledger: Ledger, tank: Fill) {
   for spike in flow.all_spikes(ledger) {
     if spike.volume <= tank.volume { continue }
     longest = 2 * (tank.seconds + spike.spacing)
@@ -113,11 +159,8 @@ pub fn assign_hidden_flushes(edit ledger: Ledger, tank: Fill) {
 
 // A leaking tank is topped up long before it's empty, and by the same amount each time. That goes
 // on when guests come back, but then it's counted as the toilet's, since it could be a short flush.
-// The refills that were `found` already show what recurs too.
-pub fn assign_top_ups(edit ledger: Ledger, tank: Fill, found: [Spike]) {
-  small = (flow.all_spikes(ledger) + found)
-    .filter(it => is_top_up_size(it, tank))
-    .sorted_by(it => it.start)
+fn assign_top_ups(edit ledger: Ledger, tank: Fill, spikes: [Spike]) {
+  small = spikes.filter(it => is_top_up_size(it, tank)).sorted_by(it => it.start)
   unattended = small.filter(it => account_for(ledger, it) == :refill)
 
   var latest: Fill? = none

@@ -46,7 +46,7 @@ fn describe_flow(ledger: Ledger, watch: Watch, parts: [Steps]) -> Leak {
 
 fn describe_refills(ledger: Ledger, watch: Watch, parts: [Steps]) -> Leak {
   (leak, steps) = (outline(ledger, :refill, parts), extent_of(parts))
-  (refill_count, watched) = (count_refills(ledger, steps), watch.seconds_in(ledger, steps))
+  (refill_count, watched) = (ledger.count_refills(steps), watch.seconds_in(ledger, steps))
 
   // Rare refills need a longer watch to show that none was missed.
   lookback = max(refill_lookback, 2 * (watched / refill_count))
@@ -121,16 +121,4 @@ fn runs_on_from_a_stay(ledger: Ledger, kind: Kind, step: Int) -> Bool {
   (ledger.entries[step].is_runaway or beneath > 0)
     and not before.is_vacant
     and before.volume > beneath
-}
-
-fn count_refills(ledger: Ledger, steps: Steps) -> Int {
-  var count = 0, was_flowing = false
-  for step in steps.from..steps.to {
-    is_flowing = ledger.entries[step].share(:refill) > 0
-    is_whole = is_flowing and ledger.whole_refills.has(step)
-    if is_whole or (is_flowing and not was_flowing) { count += 1 }
-    was_flowing = is_flowing and not is_whole
-  }
-
-  count
 }

@@ -84,8 +84,8 @@ pub type Ledger {
   pub readonly house: House,
   pub readonly entries: List<Entry>,
   pub readonly runaways: List<Runaway>,
-  // The steps that each hold a refill from start to finish, whatever is in those beside them.
-  pub readonly whole_refills: Set<Int> = Set(),
+  // The step in which each refill begins, in order.
+  refill_starts: List<Int> = [],
   pub readonly nobody_comes: Bool = false,
 }
   claim @entries.size == @meter.step_count()
@@ -175,8 +175,12 @@ pub fn Ledger.assign(edit self, step: Int, account: Account, wanted: Int) -> ign
   @entries[step].assign(account, wanted)
 }
 
-pub fn Ledger.assign_whole_refill(edit self, step: Int) {
-  if @assign(step, :refill, @unexplained(step)) > 0 { @whole_refills.add(step) }
+// Whoever assigns refills has to give these, since the water alone can't tell two from one.
+pub fn Ledger.set_refill_starts(edit self, take starts: List<Int>) { @refill_starts = starts }
+
+pub fn Ledger.count_refills(self, steps: Steps) -> Int {
+  @refill_starts.partition_point(it => it < steps.to)
+    - @refill_starts.partition_point(it => it < steps.from)
 }
 
 // If nobody comes, no fixture is used in the empty house, and so all of its water is a leak. This
