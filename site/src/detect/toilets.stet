@@ -23,9 +23,7 @@ pub fn assign_fills(edit ledger: Ledger, tanks: [Fill]) {
   for tank in tanks { assign_flushes(edit ledger, tank) }
   for tank in tanks {
     assign_hidden_flushes(edit ledger, tank)
-
-    // The close refills are no longer spikes in the ledger, but they still show what recurs.
-    assign_top_ups(edit ledger, tank, flow.all_spikes(ledger) + close)
+    assign_top_ups(edit ledger, tank, close)
   }
 
   ledger.set_refill_starts(refill_starts(ledger, close))
@@ -159,8 +157,11 @@ fn assign_hidden_flushes(edit ledger: Ledger, tank: Fill) {
 
 // A leaking tank is topped up long before it's empty, and by the same amount each time. That goes
 // on when guests come back, but then it's counted as the toilet's, since it could be a short flush.
-fn assign_top_ups(edit ledger: Ledger, tank: Fill, spikes: [Spike]) {
-  small = spikes.filter(it => is_top_up_size(it, tank)).sorted_by(it => it.start)
+// The `close` refills have been taken already, but they still show what recurs.
+fn assign_top_ups(edit ledger: Ledger, tank: Fill, close: [Spike]) {
+  small = (flow.all_spikes(ledger) + close)
+    .filter(it => is_top_up_size(it, tank))
+    .sorted_by(it => it.start)
   unattended = small.filter(it => account_for(ledger, it) == :refill)
 
   var latest: Fill? = none

@@ -1,7 +1,7 @@
 // Works out the figures on each leak's card.
 import ./clock { Span, day, hour, minute }
 import ./layers { runaway_rate }
-import ./leak_claims { begins_with_leak, is_in_ledger }
+import ./leak_claims { begins_with_leak, is_in_ledger, lost_in }
 import ./leaks { Kind, Leak, Nonstop }
 import ./ledger { Ledger }
 import ./meter { Steps }
@@ -72,6 +72,10 @@ pub fn describe_empty_house(ledger: Ledger, steps: Steps) -> Leak {
 
 // The figures that every kind of leak has.
 fn outline(ledger: Ledger, kind: Kind, parts: [Steps]) -> Leak {
+  claim result.kind == kind and result.parts == parts and result.nonstop is none
+  claim result.span.start == ledger.meter.readings[parts[0].from].at
+  claim result.volume == parts.sum(part => lost_in(ledger, kind, part))
+
   volume = parts.sum(part => ledger.totals(part)[Int(kind.account)])
   Leak { kind, parts, span: ledger.meter.span_of(extent_of(parts)), volume }
 }
