@@ -1,86 +1,129 @@
 # Water Meter Leak Finder
 
-A web page that takes a rental home's meter readings apart into showers, flushes and appliance cycles, and shows the trickles and refills that are left. It has no server, and the readings stay in the browser. It's written in Stet, whose pages are experimental, and it has been tried only in Chromium.
+This web page is for the host of a rental home who has a startling water bill, and lives too far away to go and look. You paste the water meter's readings and the dates when the house was empty. The page takes the water apart into showers, flushes and appliance cycles, and lists what looks like a leak, with when it began and what it costs.
 
-    stet run --watch    # serves it on port 8080
-    stet test           # the page tests need Node 22.15 and Chromium
-    stet prove
+It has no server, so your readings stay in your browser. It has been tried only in Chromium, and **it hasn't been tried on a real meter's data.**
 
-## Using it
+## Run it
 
-1. **Try a sample season**, or **Paste readings**: the meter's export as it comes, the house's time zone, and the dates when the house was empty. Say whether the amounts are running totals or usage, and which column is which if it asks. A reading a minute works best, and the pace may change along the way.
+The page is written in Stet, whose support for pages is experimental. You need `stet` and Node 22.15 or later, and the tests also need Chromium.
+
+    stet run --watch    # serves the page on port 8080
+    stet test           # runs the tests
+    stet prove          # proves the rules under "What's proved"
+
+## Find a leak
+
+Press **Paste readings**, and put these lines in **Meter readings**. Each gives a time, and the liters that the meter showed then.
+
+```
+time,liters
+2026-06-01 21:00,1000.0
+2026-06-01 22:00,1062.5
+2026-06-01 23:00,1063.0
+2026-06-02 00:00,1063.0
+2026-06-02 01:00,1063.0
+2026-06-02 02:00,1093.0
+2026-06-02 03:00,1123.0
+2026-06-02 04:00,1153.0
+2026-06-02 05:00,1183.0
+2026-06-02 06:00,1213.0
+2026-06-02 07:00,1243.0
+2026-06-02 08:00,1273.0
+2026-06-02 09:00,1303.0
+```
+
+Type `2026-06-02` in **Vacant dates**, and press **Look for leaks**. The headline says "1 suspected leak", and the leak has a card below it:
+
+> **A steady trickle** 240 L · $1.56
+>
+> Began Tue Jun 2, 01:00. At last look it lost 720 L a day. At that rate, 30 more days cost $140.40.
+
+Notes beside the card warn that the readings are an hour apart, that they cover less than a day, and that no flush is labeled yet. A table says where all of the water went:
+
+| Use | Liters | Cost |
+|-|-:|-:|
+| Steady trickle | 240.0 | $1.56 |
+| Unexplained | 63.0 | $0.41 |
+| Total | 303.0 L | $1.97 |
+
+**Try a sample season**, on the first screen, gives you a whole summer to explore. For your own house, take these steps.
+
+1. Paste the meter's export as it comes, with the house's time zone and its vacant dates. Say what the amounts are, and which column is which if the form asks. A reading a minute works best. If you tried the example, choose **Replace them**.
 2. Under **House and price**, give the garden timer's schedule and the price of water. If no one has a key, tick **Nobody comes while it's empty**.
-3. Label one use of each fixture. Click a day and then a spike, or drag across a machine's whole cycle, or press **Find one** to be offered a likely example. A second toilet or shower can have a label of its own.
-4. Suspected leaks are at the top, with when they began. Select any stretch for its liters and cost by fixture. **Taken apart** gives each fixture its own lane.
-5. To see whether a repair held, paste the next export and leave **Add to my readings** chosen.
+3. Label one use of each *fixture*: the toilet, shower, washing machine, dishwasher and tap. Click a day on the chart and then a spike, or drag across a machine's whole cycle, or press **Find one** to be offered a likely example.
+4. Read the suspected leaks at the top. Select any part of the chart for its liters and cost by fixture, or press **Taken apart** to give each fixture its own lane.
+5. To see whether a repair held, paste the next export, and leave **Add to my readings** chosen.
 
 On the chart, pinch or scroll with Ctrl to zoom. The arrows, `+`, `-` and `0` move it too, and Enter selects what's in view.
 
-## Its rules, and what's proved
+## The words used here
 
-Recognizing fixtures and leaks is guesswork. The rules below are proved to hold whatever the page guesses. They start from the readings as the page has read them, and from the dates and the schedule that the host gave. **They don't show that every leak is found, or that one has really stopped.**
+These words describe the readings.
 
-A *step* is the time from one reading to the next. It's *vacant* if all of it is on the host's vacant dates, and *unmeasured* if no usage line covers it. A *runaway* is what the page calls "Water running nonstop".
+- A *logger* is the device that reads the meter. Its lines give either *running totals*, as in the example, or *usage*, which is the water used from one time to the next.
+- A *step* runs from one reading to the next, and its length is a *wait*. The *pace* is how often the meter is read, and it may change along the way. A *rate* is how fast water flows.
+- A *tick* is the smallest amount that the meter's dial counts. A *coarse* dial has a large one, such as a gallon.
+- A *gap* is a step in which readings are missing. *Unmeasured* time is a gap that no usage line covers, so even its water is unknown.
+- A *late line* repeats the last total, and the next line catches up.
+- A *repeated hour* is the one that comes twice when the clocks go back.
+- A step is *vacant* if all of it is on your vacant dates. Any other time is a *stay*, when guests may be in.
+- A *watering* is a run of the garden's timer that's on your schedule, with ten minutes on either side. It takes in every step that it overlaps.
 
-### Totals
+The page lists four kinds of leak.
+
+- A *trickle* is water that flows hour after hour, underneath everything else. Its card says "A steady trickle".
+- A *runaway* is water that runs in the empty house without a pause, at a liter a minute or more, for two hours or more. That's how a *burst*, or broken pipe, shows. Its card says "Water running nonstop".
+- A *refill* is a toilet's tank filling with nobody there to flush it. A *top-up* is a fill of less than a tankful. The card says "A toilet refilling in the empty house".
+- *The box* is **Nobody comes while it's empty**. While it's ticked, any other water in the empty house is a leak too. Its card says "Water used in the empty house".
+
+## What's proved
+
+Recognizing fixtures and leaks is guesswork, but Stet proves that these rules hold whatever the page guesses. They start from the readings as the page has read them, and from your dates and schedule. **They don't show that every leak is found, or that one has really stopped.** Nor do they say anything about a call that *panics*, which is how Stet stops at a bug.
+
+### The totals add up
 
 - **Fixture totals plus the remainder equal the meter's difference exactly.** Between any two readings, the fixtures, leaks, gaps and unexplained water add up to that difference, to the milliliter, and none is negative. The table's liters add up as they're written. The costs add up to the whole cost, and each is within a cent.
 - **Usage adds up exactly.** Its total is the sum of all of its lines, rounded just once.
-- **Adding loses no line, and doubles none.** A line that's both saved and added is kept once, so exports make the same lines in any order. Running totals and usage are never mixed. This is about lines: where usage at two paces overlaps, the same water may still be counted twice.
 
-### Watering and gaps
+### Watering and gaps keep their water
 
-- **Scheduled garden watering is never called a leak.** No water goes to a leak in a step that overlaps a scheduled watering, or the ten minutes on either side. That goes for a real leak's water too.
-- **The garden gets water only in those steps.** On hourly readings, that can be the whole hour's.
-- **Water used in a gap is kept in the total and assigned to no fixture,** or to any leak. A wait is a gap just when the limits below say so, and the note on gaps counts all of their water.
-- **A steady pace makes no gap, whatever pace comes before or after it.** That's proved of over 20 equal waits in a row between running totals, of 90 minutes or less. Usage has no unmeasured time if it's all in runs of over 20 equal waits. A shorter run, or the odd wait between two paces, may still be a gap.
-- **An unmeasured step is a gap, and holds no water.** The note on them counts all of their time, and points to the longest.
+- **Scheduled garden watering is never called a leak.** No water in a watering goes to a leak, even a real leak's water. The garden gets water at no other time.
+- **Water used in a gap is kept in the total and assigned to no fixture,** or to any leak. A step is a gap just when the limits under "When readings are missing" say so, and the note on gaps counts all of their water.
+- **A steady pace makes no gap, whatever pace comes before or after it.** That's proved of over 20 equal waits in a row between running totals, of 90 minutes or less. Usage has no unmeasured time if it's all in runs of over 20 equal waits.
+- **An unmeasured step is a gap, and holds no water.** The note on such steps counts all of their time, and points to the longest.
 
-### Leaks
+### The list of leaks is whole
 
+- **The listed leaks hold all of the water that was put down to leaks, and no liter is in two of them.** So the list is empty just if there's no such water. Each leak begins at some of its own water, and is marked as nonstop just if it's in the trickles' row of the table and holds a runaway.
 - **A guest's flush is never called a refill.** Refills and runaways are only in vacant steps.
-- **The listed leaks hold all of the water that was put down to leaks, and no liter is in two of them.** So no leak is listed just if there's no such water. Each begins at some of its own water, and is marked as nonstop just if it's in the trickles' row and holds a runaway.
-- **A selection takes in just the steps that it overlaps,** and names just the leaks that lost water in them.
-- **Two hours at a liter a minute in the empty house are a runaway, if every step shows that rate and none is a gap.** The flow may also run through a watering, or through ten unmeasured minutes at a time, but neither counts toward its two hours.
-- **Nothing is a runaway that the readings rule out.** It has its two vacant hours, and between gaps it never falls behind a liter a minute by the smallest amount that the dial counts. It crosses a gap only if that's ten unmeasured minutes or less, or if the meter moved by half of the runaway's average, allowing for that same amount.
-- **All of a runaway's water ends up as a leak,** whatever is labeled.
+- **Two hours at a liter a minute in the empty house are a runaway, if every step shows that rate and none is a gap.** The flow may also run through a watering, or through ten unmeasured minutes at a time, but neither counts toward its two hours. All of a runaway's water ends up as a leak, whatever is labeled.
+- **Nothing is a runaway that the readings rule out.** It has its two vacant hours, and between gaps it never falls a tick behind a liter a minute. It crosses a gap only if that's ten unmeasured minutes or less, or if the meter moved by half of the runaway's average, allowing for one tick.
+- **With the box ticked, all water in a vacant step is a leak, unless the step is a gap or a watering.** Trickles, runaways and refills keep their water, and the row "Empty house" gets the rest. The box changes no other step, and that row gets nothing while it's unticked.
+- **The empty house's water is at most one leak,** which begins with the first step that holds any. Its start says "or earlier" just if no vacant step comes right before that.
+- **A selection takes in just the steps that it overlaps,** and names just the leaks that lost water in them. That it lies within the readings is checked on every call.
 
-### With "Nobody comes while it's empty" ticked
+### What you save is kept
 
-- **All water in a vacant step is a leak, unless the step is a gap or a watering is due.** Trickles, runaways and refills keep their water, and "Empty house" gets the rest. It gets none in any other step, and none with the box unticked.
-- **The box changes nothing in a step that guests have any part of,** nor in a gap or a watering.
-- **The empty house's water is at most one leak,** which begins with the first step that holds any. It says "or earlier" just if no vacant step comes right before that. So it doesn't say so after a vacant gap or watering, though the water may have begun there.
-
-### Saving
-
-- **What's saved comes back the same:** the lines, with their kind and their repeated hours, and the dates, schedule, labels, price, box, zone and the form's choices.
+- **What's saved comes back the same.** That covers the lines, with their kind and their repeated hours, and the dates, schedule, labels, price, box, zone and the form's choices.
+- **Adding loses no line, and doubles none.** A line that's both saved and added is kept once, so exports make the same lines in any order. Running totals and usage are never mixed. This is about lines, so where usage at two paces overlaps, the same water may still be counted twice.
 - **A form adds and removes only the dates and waterings that were changed in it,** so another tab's are kept.
-
-The claims are in site/src/rules, detect/analysis.stet, text/statement.stet and state/saved.stet. They say nothing about a call that panics.
 
 ## What's only tested
 
-The proofs begin once the pasted text has been read, and end before anything is drawn. So these are only tested:
+The proofs begin once the pasted text has been read, and end before anything is drawn. Everything in this list is only tested.
 
-- Reading the pasted readings and dates, which includes finding the columns, skipping lines, counting a line once, moving times to the house's clock and making a gap of a repeated hour.
-- Making a meter of running totals, and which time each usage line covers, which is what keeps it from being a gap.
-- Where one stretch ends and the next begins, that each is searched as it would be by itself, that a leak across them is one leak, and the note on readings that are far apart.
-- Which pieces are refused, and that accepted ones make the same meter as one paste. The proofs would hold for a page that refused them all.
-- That the page hands the rules the right values and shows their answers, as in the headline and the table. The charts and the rounded amounts in sentences are only tested too.
-- That the page takes it that nobody comes just while the box is ticked, and that older notes open with it unticked. That the other leaks' cards then stay as they were, and that the note on water with no known reason leaves out the empty house's.
-- That the browser keeps what it's given. It may have no room.
-- That a form leaves another tab's price, currency, zone and box alone, and keeps the lines that it has added.
-- Telling a late line from a pause.
-- How a trickle carries on across unmeasured time, and that such time counts toward no leak's rate or its having stopped.
-- That a runaway does carry on across a measured gap, or while a coarse dial waits, and that a pause too brief to put it a step behind still ends a fast one.
-- Which leak has which water where a runaway meets a trickle, the runaway's average, how far it goes on into a stay, and whether it's still running.
-- What a card says of a trickle, a runaway or refills: that its start is the earliest of its water, its "or earlier", its rate and forecast, and whether it has stopped.
-- That hours which still show a leak's water don't count toward its having stopped.
-- Recognizing fixtures, refills and every trickle but a runaway. The proofs would hold for a page that found none of them.
+- **Reading what you paste.** The tests cover finding the columns, reading dates, skipping lines, counting a line once, moving times to the house's clock and making a gap of a repeated hour. They also cover making steps of running totals, and which time each usage line covers.
+- **Adding and saving.** The proofs would hold for a page that refused every added export. Tests check which are refused, that the rest give the same steps as one paste, and that the browser keeps what it's given. They also check that a form leaves another tab's price, currency, zone, box and added lines alone.
+- **Uneven readings.** The tests cover where the pace changes, that each pace is searched as it would be by itself, that a leak across a change is one leak, and telling a late line from a pause.
+- **Recognizing fixtures, refills and trickles.** The proofs would hold for a page that found none of them.
+- **Following a leak.** Tests check that a trickle carries on across unmeasured time, and a runaway across a measured gap or a coarse dial's wait. They check that a pause too brief to put it a tick behind still ends a fast runaway, how far one goes on into a stay, and which leak has which water where it meets a trickle.
+- **What a card says of a trickle, a runaway or refills.** That means its start being the earliest of its water, its "or earlier", its rate and forecast, and whether it's still running or has stopped. It includes leaving out unmeasured time, and not counting hours that still show a leak toward its having stopped.
+- **What the page shows.** Tests check that it hands the rules the right values, including the box, which older saved data opens with unticked. They check the headline, the table, the charts, the notes and the rounded amounts in sentences, and that ticking the box leaves the other leaks' cards alone.
 
-That a selection lies within the readings is also checked on every call. The bugs that reviews have found in the tested parts, and that still stand, are under Known faults.
+### How well it recognizes things
 
-Recognition is tested on small cases that were worked out by hand, on generated cases around the limits for gaps, refills and runaways, on generated leaks that run on or are mended, under late lines, missing lines and watering, and on two simulations. One is the sample's, which it was tuned on. The other was written afterward, and gives each of 40 homes its own fixtures, bookings, timer and dial, read every 30 or 60 seconds. **It hasn't been tried on a real meter's data.**
+Recognition is tested on small cases that were worked out by hand, on generated cases, and on two simulations. One is the sample's, which it was tuned on. The other was written afterward, and gives each of 40 homes its own fixtures, bookings, timer and dial, read every 30 or 60 seconds.
 
 With the box unticked, none of the 40 is said to leak while it's sound. Given a crack, a leaking toilet or a burst, each lists one leak of the right kind, apart from a burst that fell mostly in a gap. The leak's start is within half an hour, or says "or earlier" if it began in a gap. Its loss is within 5% of what could be seen, which leaves out gaps, and refills while guests are in. **The fixtures' totals are much rougher than the sample suggests:**
 
@@ -96,7 +139,7 @@ With the box unticked, none of the 40 is said to leak while it's sound. Given a 
 
 One run by hand on 500 such homes found rarer mistakes, all on dials that count half liters. The tests keep an example of each. Five sound homes had an ice maker listed as refills, one had half of a leaking toilet's water listed as trickles, and two had a crack dated early by over half an hour, and up to 50 minutes.
 
-On a dial of liters or gallons, read every 1, 15 or 60 minutes, none of the 40 has a false trickle either. By hand, on dials of a gallon or ten liters, false ones were rare, and no crack of 0.6 steps an hour or more was missed. But such a dial can't tell a tap from a trickle's step. Read each minute, it makes a trickle of two steps an hour 35 to 45% too large, and one of 0.6 more than double. Read hourly, one that slow may be listed in pieces, and said to have stopped. On finer dials, so may one of little more than a liter an hour, or up to three on a liter dial that's read each quarter hour.
+On a dial of liters or gallons, read every 1, 15 or 60 minutes, none of the 40 has a false trickle either. By hand, on dials of a gallon or ten liters, false ones were rare, and no crack of 0.6 ticks an hour or more was missed. But such a dial can't tell a tap from a trickle's tick. Read each minute, it makes a trickle of two ticks an hour 35 to 45% too large, and one of 0.6 more than double. Read hourly, one that slow may be listed in pieces, and said to have stopped. On finer dials, so may one of little more than a liter an hour, or up to three on a liter dial that's read each quarter hour.
 
 ## Limits, and choices that the brief left open
 
