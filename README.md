@@ -141,51 +141,101 @@ One run by hand on 500 such homes found rarer mistakes, all on dials that count 
 
 On a dial of liters or gallons, read every 1, 15 or 60 minutes, none of the 40 has a false trickle either. By hand, on dials of a gallon or ten liters, false ones were rare, and no crack of 0.6 ticks an hour or more was missed. But such a dial can't tell a tap from a trickle's tick. Read each minute, it makes a trickle of two ticks an hour 35 to 45% too large, and one of 0.6 more than double. Read hourly, one that slow may be listed in pieces, and said to have stopped. On finer dials, so may one of little more than a liter an hour, or up to three on a liter dial that's read each quarter hour.
 
-## Limits, and choices that the brief left open
+## Rules and limits
 
-- **The usual wait** goes by the readings nearby. For any wait, take it and the 20 on each side. Near an end, take the first or last 41, or all if there are fewer. If at least a third of those are within a tenth of their median, that's its usual wait. Otherwise it's the median of all the waits. So **a slower stretch of 20 waits or fewer is still read at the pace around it.**
-- **The one wait between two paces may be a gap.** Say that hourly readings end at 14:00, and the minutes begin at 14:37. That wait is at neither pace, so its usual wait is the median of all. If most readings are minutes, it's a gap, and in usage 36 minutes are unmeasured.
-- **A stretch** is over 20 waits at one pace, with any odd ones that follow. Paces within a quarter of each other are one. Waits that are mostly off their usual length are a pace of their own only if that's over four times quicker or slower. Each stretch is searched for leaks and fixtures as it would be by itself, though the dial's step goes by them all. A leak that runs across a change of pace is one leak, and may make up its hours from both sides. But a leaking toilet that shows as a trickle on hourly readings and as refills on minutes is listed as both. **Find one** offers uses from the quickest readings first. One that was labeled on slow readings may not be found on quick ones, so label it again there.
+### When you paste readings
+
+- **The form asks for columns** when lines hold more than a time and an amount. The time starts as the first column that holds one, which may be a date with its time in the next. The amount starts as the only other column of numbers, and you have to choose if there are several. Blank cells keep their places.
+- **Headings are the lines above the first reading,** and any repeat of them. An export with other columns has to keep to one separator, with no line break in a cell. Amounts that aren't under one another are still read as one column if they make one running total.
+- **The form remembers** the unit, date order, number style and kind of amount, and the columns while the headings are the same. It keeps one set of headings, and asks each time if there are none.
+- **A line whose amount has no digit is skipped,** and the form's preview counts it. A line that's given twice counts once.
+- **The form refuses** a bad time, a bad number, or an amount that a stray comma has split. It refuses a bad time even on a line that would be skipped, unless that's just words. An amount is taken to be split if its line has too many cells and a figure follows it. With no heading to tell them apart, so are two columns that read as one number on every line, such as 77 and 100.
+- **It also refuses** two amounts for one time, a meter that runs backward, over three years of readings, and usage of over a million cubic meters in all.
+- **Amounts are read to the milliliter,** or to 10 mL for gallons and cubic feet. Usage is read to 15 decimals and added up from zero, and it's the running sum that's rounded.
+- **The tick is guessed.** It's the least by which any two steps' water differs, or differs from none, leaving out 10 mL or less. Readings with very few uses can make it seem larger than it is. If it's over 2 L, a note gives it, and says that a trickle of under twelve ticks a day may not be listed.
+- **A reload shows the old readings if the new ones didn't fit** in the browser's storage, as two years of minutes don't. You're told so when you paste them, and your new vacant dates are kept.
+
+### When you give the time zone
+
+- **The house's zone starts as the browser's,** and is remembered. It applies as readings are pasted, so saved ones don't move. The zones' rules are built into the page, which has to be rebuilt with a newer Stet when a country changes them.
+- **A time is moved to the house's clock** if it's marked Z, UTC or GMT, or has a numeric offset, and the form then names the zone. Any other is taken as written, even "12:00 PDT". Only AM or PM and a zone may follow a time. A no-break space is read as a space, and 24:00 is the day's end.
+- **A repeated hour becomes a gap.** If the first or last reading is in it, that's shown at the hour's edge, so its water is kept. On sparse readings the gap may take in one more wait, and readings that leave just two have no gap. In running totals, an hour that's logged twice early on a Sunday in March, April, October or November is a gap whatever the zone.
+- **Usage in a repeated hour goes by the house's zone alone,** and every line's water goes to that hour's gap. A clock shows a time only twice, so copies of a line beyond that are left out, and so is a copy whose zone shows it to be the same moment. If one of the hour's two runs has no lines, that isn't noticed as unmeasured.
+- **An hour that the clocks skip looks like a gap** with hardly any water, so a runaway needs its two hours on one side of it. In usage it's unmeasured time. A watering that runs across it ends an hour later than its schedule says.
+
+### When your logger changes its pace
+
+- **Each wait has a *usual wait*,** which goes by the readings nearby. Take the wait and the 20 on each side. Near an end, take the first or last 41, or all if there are fewer. If at least a third of those are within a tenth of their median, that's its usual wait. Otherwise it's the median of all the waits. So 20 slower waits or fewer are still read at the pace around them.
+- **A *stretch* is over 20 waits at one pace,** with any odd ones that follow. Paces within a quarter of each other are one. Waits that are mostly off their usual length are a pace of their own only if that's over four times quicker or slower.
+- **Each stretch is searched as it would be by itself,** though the tick goes by them all. A leak that runs across a change of pace is one leak, and may make up its hours from both sides. But a leaking toilet that shows as a trickle on hourly readings and as refills on minutes is listed as both.
 - **A note says that the readings are far apart** if their median wait is over five minutes. If the pace changes, and the usual wait is over five minutes for a day or more in all, it says "Some of the readings", and gives the usual wait that covers most of that time.
-- **A gap** is a wait between running totals of over 1½ times its usual one. Up to 90 seconds never is, and over 90 minutes always is. In usage, the gaps are unmeasured time, a repeated hour, and a line that covers over 90 minutes. So a logger that writes only when the dial moves has many gaps. No leak can be seen in one, so a note beside the headline gives their water, and points to the wettest gap in the empty house, or else the wettest of all.
-- **A gap's water stays in its own row, with its note, even when nobody comes.** So water that ran only while the logger was down gets "No leak found so far", as may a slow drip on a logger that writes only when the dial moves.
-- **Columns** are asked for when lines hold more than a time and an amount. The time starts as the first column that holds one, which may be a date with its time in the next. The amount starts as the only other column of numbers, and has to be chosen if there are several. Blank cells keep their places, and 24:00 is the day's end. The form remembers the unit, date order, number style and kind of amount, and the columns while the headings are the same. It keeps one set of headings, and asks each time if there are none.
-- **Headings** are the lines above the first reading, and any repeat of them. An export with other columns has to keep to one separator, with no line break in a cell. Amounts that aren't under one another are still read as one column if they make one running total.
-- **A line whose amount has no digit is skipped,** and the preview counts it. A bad time, a bad number, or an amount that a stray comma has split is refused. So is a bad time on a line that would be skipped, unless it's just words. An amount is taken to be split if its line has too many cells and a figure follows it. With no heading to tell them apart, so are two columns that read as one number on every line, such as 77 and 100.
-- **A usage line** covers the wait until the next line, or since the one before. If that wait is over 1½ times its usual one, it covers one usual wait. So does a first or last line with no wait on its side, by the usual wait at that end. **Where usage at two paces overlaps, it may be refused, or counted twice.** Usage is added up from zero, before any rounding. In an hour that the clocks repeat, every line's water goes to that hour's gap. Elsewhere a line given twice counts once, and two amounts for one time are refused. So is usage of over a million cubic meters in all, which no dial holds.
-- **Usage in a repeated hour** goes by the house's zone alone. A clock shows a time only twice, so copies of a line beyond that are left out, and so is a copy whose zone shows it to be the same moment. If one of the hour's two runs has no lines, that isn't noticed as unmeasured.
-- **Unmeasured time** is what no usage line covers. However short, it's drawn as a gap, and holds no water. A note beside the headline gives its length in all, and points to the longest stretch. A trickle or a runaway carries on across ten unmeasured minutes or less. Across more, each side has to qualify by itself, and one that's too short doesn't get the leak's water. It never counts toward a leak's hours, its rate, or its having stopped, so two sides that both qualify are listed as one leak, however long it is. A burst's later side may have its own card, if six hours that didn't qualify come between.
-- **Added readings** may come before, after or among the saved ones, and give the same answers as one paste of them all. Adding is refused, and changes nothing, if a line contradicts a saved one, makes the meter run backward or brings the whole to over three years, or if the amounts aren't of the saved kind. Readings that were saved before there were kinds are running totals. **Where two pieces meet inside a repeated hour, adding may be refused,** since a line there can't always be told from one in the hour's other run. An export that runs right through that hour can be added instead, though readings that an older page saved, and that begin or end inside it, may have to be replaced.
-- **The dial's step** isn't asked for. It's taken to be the least by which any two steps' water differs, or differs from none, leaving out 10 mL or less. Readings with very few uses can make it seem larger than it is. If it's over 2 L, a note beside the headline gives it, and says that a trickle of under twelve steps a day may not be listed.
-- **A trickle** is at least a liter an hour, for about six hours or more. On readings over five minutes apart, or a coarse dial, four of those hours have to be at night or on vacant dates, since busy guests can look the same. **Steady water that shows in every hour outside the watering, for two days or more, is a trickle wherever the watering falls.** The watering counts toward the two days, and gaps don't. A gap of three hours or more starts them again. A trickle that's too slow to move a coarse dial every hour has to be seen in eight hours, at night or on vacant dates. On hourly readings, or a dial that counts whole gallons, a leaking toilet may show as one or more trickles.
-- **A late line** repeats the last total, and the next line catches up. On readings five minutes apart or closer, one dry step whose water the next makes up doesn't break a trickle, or a burst that has gone on into a stay. **On slower readings it may.** So may two late lines in a row, every other line from the trickle's start, or frequent ones where it's too slow to move the dial in every step. A late line is still a pause to a runaway, so a burst with such lines may be listed as a steady trickle.
-- **A trickle carries on across a gap** only if the meter moved in it by at least half of what the trickle would have lost, allowing one step of the dial. If its rate differs on the two sides, the slower one counts. Any other gap shows that it wasn't running, so each side has to qualify by itself.
-- **A leak has stopped** once it's been watched for and not seen for six hours, or two vacant days for refills, and what follows is another leak. A gap that shows a trickle wasn't running counts toward that. **Hours that still show its rate never do,** even if they're too few to be given its water. That takes about an hour or more with half of its last six hours' rate, beyond any trickle that it came on top of. For refills it takes three quarters of a fill at least every 90 minutes, so a toilet that comes to show as a trickle hasn't stopped. Busy guests can look the same on slow readings or a coarse dial, so a repair may take a quiet night or two to show.
-- **A runaway** is water that runs on vacant dates without a pause, at a liter a minute or more, for two hours or more. It needs no label, and shares the trickles' row in the table. Gaps and scheduled watering keep their water, and don't count toward the two hours. It carries on across a watering if the water doesn't pause, and across a gap as a trickle does, going by its average rate so far. A pause has to be one that the readings can show, so a coarse dial's wait for its next step isn't one, and on hourly readings two hours of 60 liters each are enough. Refills on top of it are told apart only once it has lasted long enough to be a trickle anyway. If its rate swings by a fifth from minute to minute, the peaks then pass for refills.
-- **A runaway is a leak of its own,** apart from any trickle that runs at half its average rate or less. While it runs it has the trickle's water too, and that time counts neither in the trickle's daily loss nor toward its having stopped. A faster trickle joins it, and so does a faster stretch of a slow one, as when a burst begins before the vacancy does. So does water that's never more than an hour from it, which is taken for its edge. Runaways under six hours apart are one leak, unless one runs at half the other's rate or less.
-- **"Water running nonstop"** is the title of every leak that holds a runaway, and it gives the average over all that it holds. A burst on top of a flow that's a runaway already is part of that runaway, and only raises its average. It's "still running at the last reading" if the runaway is, even across a last gap or watering. A flow that has gone on into a stay is no longer a runaway, so its card doesn't say that.
-- **A burst goes on into a stay for as long as every step still shows its rate.** That takes over half of its average, or of its last hours' rate if it had slowed. It crosses gaps, watering and a coarse dial's waits as a runaway does. It's given no more than about its last rate, so what guests use on top is still theirs.
-- **A refill** is a toilet's fill on a vacant date, or a smaller top-up that keeps recurring then. It takes a labeled toilet, and at least half a liter whatever the tank's size, since less might be an ice maker. While guests are in, top-ups count as the toilet's, so that leak's total is an underestimate. A labeled machine may run two loads in the empty house within a day or so. Fills that keep coming beyond that are left for the toilet. If a dial of liters is read every few seconds, a fill falls into pieces and may not be found.
-- **On readings five minutes apart or slower, a vacant step that holds just a labeled flush or a recurring top-up is a refill, even if the steps beside it hold one too.** Fills that leave no step dry for about six hours are still a trickle. On top of a trickle, such steps are refills only if it has at most three quarters as much water in them, and they last under six hours. Two steps that could be one fill, cut by a reading, count as one refill unless fills of their sizes are seen elsewhere.
-- **"Nobody comes while it's empty"** starts unticked, and is remembered like the price. While it's ticked, all water in vacant steps is a leak, however little, and whatever is labeled. Trickles, refills and runaways keep their water, and the rest goes to the row "Empty house" in place of its fixture or Unexplained. **Gaps and scheduled watering keep their water too,** since neither is ever a leak. A step that's only partly on vacant dates isn't vacant. An ice maker or a softener counts, and so does a garden timer that isn't on the schedule. So do a toilet's refills until a flush is labeled, and whatever a trickle's estimate leaves over.
-- **"Water used in the empty house"** is that row's one leak, however many vacancies it's in. It has no rate or forecast, and under 0.05 L is written exactly, so that it never reads as none. It begins with the first step that holds any of it, and says "or earlier" just if the step before wasn't vacant, or there's none. The note on water that flowed for no known reason leaves it out.
-- **Vacant dates** come one date or one stretch to a line. Two dates with only a comma or a semicolon between them could be either, so they're refused.
-- **One step of a coarse dial can count as a refill.** If the dial counts half liters or more, an ice maker that tips it three times in two days reads just as three top-ups do. That's listed as a leak of a few liters, since a miss would be worse.
-- **On a logger that writes only on change, hours of frequent uses may show as a trickle,** since no reading shows the still water between them.
-- **A reload shows the old readings if new ones didn't fit** in the browser's storage, as two years of minutes don't. The host is told so when she pastes them, and her new vacant dates are kept.
-- **The schedule** is the one that the host gives, by the form or by labeling one run. A trickle's water counts as the garden's during it. A timer that's more than ten minutes out has the rest of its water treated like any other.
-- **"Or earlier"** follows the start of a trickle, a runaway or refills if it couldn't have been seen just before then, or for as long as a trickle takes to move the dial twice. The start has no year, so it can be unclear in over a year of readings.
-- **Times** that are marked Z, UTC or GMT, or have a numeric offset, are moved to the house's clock, and the form then names its zone. Any other is taken as written, even "12:00 PDT". Only AM or PM and a zone may follow a time, and a no-break space is read as a space. A meter that runs backward is refused, and so are more than three years of readings.
-- **The house's zone** starts as the browser's, and is remembered. It applies as readings are pasted, so saved ones don't move. The zones' rules are built into the page, which has to be rebuilt with a newer Stet when a country changes them.
-- **An hour that the house's clocks repeat** becomes a gap. If the first or last reading is in it, that's shown at the hour's edge, so its water is kept. On sparse readings the gap may take in one more wait, and readings that leave just two have no gap. In running totals, an hour that's logged twice early on a Sunday in March, April, October or November is a gap whatever the zone.
-- **An hour that the clocks skip** looks like a gap with hardly any water, so a runaway needs its two hours on one side of it. In usage it's unmeasured time. A watering that runs across it ends an hour later than its schedule says.
-- **Amounts** are read to the milliliter, or to 10 for gallons and cubic feet. Usage is read to 15 decimals, and it's the running sum that's rounded. There's one flat price, which starts at $6.50 for 1,000 liters. A leak's card rounds its own cost, so it may be a cent away from the table.
+
+### When readings are missing
+
+- **Between running totals, a gap is a wait of over 1½ times its usual one.** Up to 90 seconds never is, and over 90 minutes always is. In usage, the gaps are unmeasured time, a repeated hour, and a line that covers over 90 minutes.
+- **A usage line covers the wait until the next line, or since the one before.** If that wait is over 1½ times its usual one, the line covers one usual wait, and the rest is unmeasured. A first or last line with no wait on its side covers the usual wait at that end.
+- **The one wait between two paces may be a gap.** Say that hourly readings end at 14:00, and the minutes begin at 14:37. That wait is at neither pace, so its usual wait is the median of all. If most readings are minutes, it's a gap, and in usage 36 minutes are unmeasured.
+- **A gap's water stays in its own row of the table, even with the box ticked.** So water that ran only while the logger was down gets "No leak found so far". A note gives the gaps' water, and points to the wettest gap in the empty house, or else the wettest of all.
+- **Unmeasured time is drawn as a gap, however short.** A note gives its length in all, and points to the longest. It never counts toward a leak's hours, its rate or its having stopped.
+- **A trickle or a runaway carries on across a gap** if the meter moved by at least half of what the leak would have lost, allowing for one tick. A trickle goes by the slower of its rates on the two sides, and a runaway by its average so far. Either carries on across ten unmeasured minutes or less.
+- **At any other gap, each side has to qualify by itself,** and one that's too short doesn't get the leak's water. Two sides of unmeasured time that both qualify are listed as one leak, however long that time is. A burst's later side may have its own card, if six hours that didn't qualify come between.
+- **A late line doesn't break a trickle on readings five minutes apart or closer,** or a burst that has gone on into a stay. On slower readings it may. So may two late lines in a row, every other line from the trickle's start, or frequent ones where it's too slow to move the dial in every step. A late line is still a pause to a runaway, so a burst with such lines may be listed as a steady trickle.
+- **A logger that writes only when the dial moves has many gaps,** which may hide a slow drip. Its hours of frequent uses may also show as a trickle, since no reading shows the still water between them.
+
+### When you describe the house
+
+- **Vacant dates come one date or one range to a line,** such as `2026-06-08 to 2026-06-12`. Two dates with only a comma or a semicolon between them could be either, so they're refused.
+- **The garden's schedule is the one that you give,** by the form or by labeling one run. A trickle's water counts as the garden's during a watering, which on hourly readings can be the whole hour's. A timer that's more than ten minutes out has the rest of its water treated like any other.
+- **There's one flat price,** which starts at $6.50 for 1,000 liters. A leak's card rounds its own cost, so it may be a cent away from the table.
+- **The box starts unticked, and is remembered.** While it's ticked, the row "Empty house" gets all vacant water that isn't in another leak, a gap or a watering, however little, and whatever is labeled. An ice maker or a softener counts, and so does a garden timer that isn't on the schedule. So do a toilet's refills until a flush is labeled, and whatever a trickle's estimate leaves over. The note on water that flowed in the empty house for no known reason leaves all of that out.
+- **That row is one leak, however many vacancies it's in.** It has no rate or forecast, and under 0.05 L is written exactly, so that it never reads as none. Its start doesn't say "or earlier" after a vacant gap or watering, though the water may have begun there.
+
+### When you label fixtures
+
+- **A second toilet or shower can have a label of its own.**
+- **Find one offers uses from the quickest readings first.** A use that was labeled on slow readings may not be found on quick ones, so label it again there.
+- **A labeled machine may run two loads in the empty house** within a day or so. Fills that keep coming beyond that are left for the toilet.
+
+### When you read the list of leaks
+
+**"Or earlier" follows the start** of a trickle, a runaway or refills if the leak couldn't have been seen just before then, or for as long as a trickle takes to move the dial twice. The start has no year, so it can be unclear in over a year of readings.
+
+#### Trickles
+
+- **A trickle is at least a liter an hour, for about six hours or more.** On readings over five minutes apart, or a coarse dial, four of those hours have to be at night or on vacant dates, since busy guests can look the same. One that's too slow to move a coarse dial every hour has to be seen in eight such hours.
+- **Steady water for two days or more is a trickle wherever the watering falls,** if it shows in every hour outside the watering. The watering counts toward the two days, and gaps don't. A gap of three hours or more starts them again.
+
+#### Runaways
+
+- **A runaway needs no label,** and shares the trickles' row in the table. It carries on across a watering if the water doesn't pause, but no watering or gap counts toward its two hours.
+- **A pause has to be one that the readings can show.** So a coarse dial's wait for its next tick isn't one, and on hourly readings two hours of 60 liters each are enough.
+- **A runaway is a leak of its own,** apart from any trickle that runs at half its average rate or less. While it runs it has the trickle's water too, and that time counts neither in the trickle's daily loss nor toward its having stopped.
+- **A faster trickle joins it,** and so does a faster part of a slow one, as when a burst begins before the vacancy does. So does water that's never more than an hour from it, which is taken for its edge. Runaways under six hours apart are one leak, unless one runs at half the other's rate or less.
+- **Its card gives the average over all of the leak's runaways.** A burst on top of a flow that's a runaway already only raises that average. The card says "still running at the last reading" if the runaway is, even across a last gap or watering.
+- **A burst goes on into a stay for as long as every step still shows its rate.** That takes over half of its average, or of its last hours' rate if it had slowed. It crosses gaps, watering and a coarse dial's waits as a runaway does. It's given no more than about its last rate, so what guests use on top is still theirs. It's no longer a runaway there, so its card doesn't say "still running".
+- **Refills on top of a runaway are told apart** only once it has lasted long enough to be a trickle anyway. If its rate swings by a fifth from minute to minute, the peaks then pass for refills.
+
+#### Refills
+
+- **A refill is a toilet's fill on a vacant date, or a top-up that keeps recurring then.** It takes a labeled toilet, and at least half a liter whatever the tank's size, since less might be an ice maker. While guests are in, top-ups count as the toilet's, so the leak's total is an underestimate.
+- **On readings five minutes apart or slower, each vacant step that holds just such a fill is a refill,** even if the steps beside it hold one too. On top of a trickle, such steps are refills only if it has at most three quarters as much water in them, and they last under six hours. Two steps that could be one fill, cut by a reading, count as one refill unless fills of their sizes are seen elsewhere.
+- **Fills that leave no step dry for about six hours are a trickle.** So on hourly readings, or a dial that counts whole gallons, a leaking toilet may show as one or more trickles.
+- **One tick of a coarse dial can count as a refill.** If the dial counts half liters or more, an ice maker that tips it three times in two days reads just as three top-ups do. That's listed as a leak of a few liters, since a miss would be worse.
+- **A fill may not be found if a dial of liters is read every few seconds,** since it falls into pieces.
+
+### When you check a repair
+
+- **Added readings may come before, after or among the saved ones,** and give the same answers as one paste of them all. But where usage at two paces overlaps, it may be refused, or counted twice.
+- **Adding is refused, and changes nothing,** if a line contradicts a saved one, makes the meter run backward or brings the whole to over three years, or if the amounts aren't of the saved kind. Readings that were saved before the page took usage are running totals.
+- **Adding may be refused where two exports meet inside a repeated hour,** since a line there can't always be told from one in the hour's other run. Add an export that runs right through that hour instead. Readings that an older page saved, and that begin or end inside it, may have to be replaced.
+- **A leak has stopped once it's been watched for and not seen for six hours,** or two vacant days for refills, and what follows is another leak. A gap that shows a trickle wasn't running counts toward that.
+- **Hours that still show its rate never count,** even if they're too few to be given its water. That takes about an hour or more with half of its last six hours' rate, beyond any trickle that it came on top of. For refills it takes three quarters of a fill at least every 90 minutes, so a toilet that comes to show as a trickle hasn't stopped.
+- **A repair may take a quiet night or two to show, and longer on a gallon dial,** since busy guests can look like the leak on slow readings or a coarse dial. On a gallon dial, two of the 40 simulated homes still didn't say that the leak had stopped two days after its repair.
 
 ## Known faults
 
-REVIEWS.md has an input for each of these.
+These faults can make the page miss or misjudge a leak.
 
-**Leaks that may be missed or misjudged**
 - A burst that begins during a stay, on readings over five minutes apart, isn't listed until it has run through a night.
 - A flood in a step with a scheduled watering is all the garden's, with no note, even with the box ticked.
 - "At last look" is two days' average, so it understates a trickle that has just become a burst with guests in.
@@ -195,7 +245,8 @@ REVIEWS.md has an input for each of these.
 - An hourly logger that's a second fast has its hours counted in pairs, and may miss a trickle of ten hours.
 - **Find one** for a machine may freeze the page for two minutes, on a season with a leaking toilet.
 
-**Input that may be misread**
+These can make it misread what you give it.
+
 - "0,005" is read as 5 in the number style 1,234.5, and so is "0.005" in the other.
 - Of two files that are dropped together, only the last is read, and a large paste discards what was in the field.
 - Adding an hour of minute usage to a day of hourly usage can leave the rest of that day unmeasured, until the readings are replaced.
@@ -207,14 +258,27 @@ REVIEWS.md has an input for each of these.
 
 ## The code
 
-| In site/src | |
+It's all in site/src. Pasted text becomes saved lines, those become a meter's steps, and a *ledger* records where each step's water went. The search can only ask the ledger to assign water, which is why no guess can break a proved rule.
+
+| Where | What's there |
 |-|-|
-| rules/ | The saved lines and adding to them, the meter that totals or usage make, its usual waits and stretches, the house, runaways and their layers, the ledger, the bill, the list of leaks and whether each has stopped |
-| detect/ | Learning from an example, and peeling uses apart. Start at analysis.stet |
+| rules/ | The saved lines, the meter, the house, the ledger, the bill and the list of leaks |
+| rules/rates.stet | Whether a flow is still running |
+| rules/leaks.stet | Gathering the leaks. leak_figures.stet works out their cards, and stopping.stet decides what has stopped |
+| detect/ | The search for trickles, bursts, refills and fixtures. Start at analysis.stet |
 | text/, chart/ | Reading and writing text, and the charts' shapes |
 | state/, views/ | The page |
 | sample.stet | The simulated season |
-| running_leaks.tests, drawn_leaks.tests | That a leak is listed while it runs, and has stopped just if it was mended |
-| home_simulation.tests, other_homes.tests | The second simulation, and how recognition does on it |
 
-It uses Stet's look, data table, dialogs, toasts, tabs, tooltips, combobox, uploads, icons and gestures. It shows an export's columns in the lists that choose them, and not in a data table, which would push the form's buttons further down. It leaves out extra/zoomable, which enlarges a picture both ways, where this chart redraws along time alone; the range slider, which can't pick minutes out of a season; shortcuts, since the only keys belong to the chart; and panes and menus, since the page scrolls as one and has few commands.
+The claims that Stet proves are in rules/, detect/analysis.stet, detect/bursts.stet, text/statement.stet, text/wording.stet and state/saved.stet. The definitions that they use, such as those in rules/runaway_limits.stet and rules/leak_claims.stet, repeat the code on purpose, and so do the tests' models. Keep them apart from it.
+
+A test of one module or view goes beside it, in the .tests file of the same name. Any other goes by its subject, whether it opens the page or generates its cases.
+
+| Where | What's there |
+|-|-|
+| tests/leaks/ | A file for each kind of leak |
+| tests/readings/ | A file for each thing that readings can do, such as gaps or late lines, and what that does to a leak |
+| tests/ | The page as a whole: odd input, a full year, two tabs, the example above, and the 40 homes of home_simulation.tests |
+| helpers.tests, page_helpers.tests | Made-up water and meters, and the clicks that tests share |
+
+The page uses Stet's look, data table, dialogs, toasts, tabs, tooltips, combobox, uploads, icons and gestures. It shows an export's columns in the lists that choose them, since a data table would push the form's buttons further down. It leaves out extra/zoomable, which enlarges a picture both ways, where this chart redraws along time alone. It also leaves out the range slider, which can't pick minutes out of a season. It needs no shortcuts, since the only keys belong to the chart, and no panes or menus, since it scrolls as one and has few commands.
