@@ -48,6 +48,8 @@ pub fn explain(take ledger: Ledger, examples: [Example]) -> Ledger {
 
 // A tap has no shape of its own, so it takes the small uses that are left while someone is home.
 fn assign_taps(edit ledger: Ledger, example: Fill) {
+  claim if old ledger.has_settled_runaways() { ledger.has_settled_runaways() }
+
   for spike in flow.all_spikes(ledger) {
     is_small = spike.volume <= 5 * example.volume and spike.seconds <= 4 * example.seconds
     if is_small and not ledger.entries[spike.steps.from].is_vacant {

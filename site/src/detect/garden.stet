@@ -32,6 +32,8 @@ pub fn assign_sprinklers(edit ledger: Ledger) {
 
 // Zones differ in their flow, so whatever no fixture has taken at these times is the garden's too.
 pub fn assign_rest(edit ledger: Ledger) {
+  claim if old ledger.has_settled_runaways() { ledger.has_settled_runaways() }
+
   for steps in watering_times(ledger) { flow.assign_all(edit ledger, steps, :garden) }
 }
 

@@ -14,6 +14,9 @@ import ./flow { Spike }
 const least_refill = 500
 
 pub fn assign_fills(edit ledger: Ledger, tanks: [Fill]) {
+  claim ledger.meter == old ledger.meter and ledger.house == old ledger.house
+  claim ledger.nobody_comes == old ledger.nobody_comes
+
   if tanks.is_empty() { return }
 
   // These go first, or their spike might pass for one flush, or for a long use.
