@@ -51,7 +51,7 @@ Notes beside the card warn that the readings are an hour apart, that they cover 
 
 1. Paste the meter's export as it comes, with the house's time zone and its vacant dates. Say what the amounts are, and which column is which if the form asks. A reading a minute works best. If you tried the example, choose **Replace them**.
 2. Under **House and price**, give the garden timer's schedule and the price of water. If no one has a key, tick **Nobody comes while it's empty**.
-3. Label one use of each *fixture*: the toilet, shower, washing machine, dishwasher and tap. Click a day on the chart and then a spike, or drag across a machine's whole cycle, or press **Find one** to be offered a likely example.
+3. Label one use of each *fixture*: the toilet, shower, washing machine, dishwasher and tap. Click a day on the chart and then a spike, or drag across a machine's whole cycle, or press **Find one** to be offered a likely example. A second toilet or shower can have a label of its own.
 4. Read the suspected leaks at the top. Select any part of the chart for its liters and cost by fixture, or press **Taken apart** to give each fixture its own lane.
 5. To see whether a repair held, paste the next export, and leave **Add to my readings** chosen.
 
@@ -95,12 +95,12 @@ Recognizing fixtures and leaks is guesswork, but Stet proves that these rules ho
 
 ### The list of leaks is whole
 
-- **The listed leaks hold all of the water that was put down to leaks, and no liter is in two of them.** So the list is empty just if there's no such water. Each leak begins at some of its own water, and is marked as nonstop just if it's in the trickles' row of the table and holds a runaway.
+- **The listed leaks hold all of the water that was put down to leaks, and no liter is in two of them.** So the list is empty just if there's no such water. Each leak begins at some of its own water, and is marked as nonstop just if it holds a runaway and its water is in the table's row "Steady trickle".
 - **A guest's flush is never called a refill.** Refills and runaways are only in vacant steps.
 - **Two hours at a liter a minute in the empty house are a runaway, if every step shows that rate and none is a gap.** The flow may also run through a watering, or through ten unmeasured minutes at a time, but neither counts toward its two hours. All of a runaway's water ends up as a leak, whatever is labeled.
 - **Nothing is a runaway that the readings rule out.** It has its two vacant hours, and between gaps it never falls a tick behind a liter a minute. It crosses a gap only if that's ten unmeasured minutes or less, or if the meter moved by half of the runaway's average, allowing for one tick.
 - **With the box ticked, all water in a vacant step is a leak, unless the step is a gap or a watering.** Trickles, runaways and refills keep their water, and the row "Empty house" gets the rest. The box changes no other step, and that row gets nothing while it's unticked.
-- **The empty house's water is at most one leak,** which begins with the first step that holds any. Its start says "or earlier" just if no vacant step comes right before that.
+- **The empty house's water is at most one leak,** however many vacancies it's in. It begins with the first step that holds any, and says "or earlier" just if no vacant step comes right before that. So it doesn't say so after a vacant gap or watering, though the water may have begun there.
 - **A selection takes in just the steps that it overlaps,** and names just the leaks that lost water in them. That it lies within the readings is checked on every call.
 
 ### What you save is kept
@@ -125,7 +125,7 @@ The proofs begin once the pasted text has been read, and end before anything is 
 
 Recognition is tested on small cases that were worked out by hand, on generated cases, and on two simulations. One is the sample's, which it was tuned on. The other was written afterward, and gives each of 40 homes its own fixtures, bookings, timer and dial, read every 30 or 60 seconds.
 
-With the box unticked, none of the 40 is said to leak while it's sound. Given a crack, a leaking toilet or a burst, each lists one leak of the right kind, apart from a burst that fell mostly in a gap. The leak's start is within half an hour, or says "or earlier" if it began in a gap. Its loss is within 5% of what could be seen, which leaves out gaps, and refills while guests are in. **The fixtures' totals are much rougher than the sample suggests:**
+With the box unticked, none of the 40 is said to leak while it's sound. Given a trickle from a cracked pipe, a leaking toilet or a burst, each lists one leak of the right kind, apart from a burst that fell mostly in a gap. The leak's start is within half an hour, or says "or earlier" if it began in a gap. Its loss is within 5% of what could be seen, which leaves out gaps, and refills while guests are in. **The fixtures' totals are much rougher than the sample suggests:**
 
 | Error in the total | Four sample seasons, at worst | 40 sound homes, on average | At worst |
 |-|-:|-:|-:|
@@ -187,12 +187,11 @@ On a dial of liters or gallons, read every 1, 15 or 60 minutes, none of the 40 h
 - **Vacant dates come one date or one range to a line,** such as `2026-06-08 to 2026-06-12`. Two dates with only a comma or a semicolon between them could be either, so they're refused.
 - **The garden's schedule is the one that you give,** by the form or by labeling one run. A trickle's water counts as the garden's during a watering, which on hourly readings can be the whole hour's. A timer that's more than ten minutes out has the rest of its water treated like any other.
 - **There's one flat price,** which starts at $6.50 for 1,000 liters. A leak's card rounds its own cost, so it may be a cent away from the table.
-- **The box starts unticked, and is remembered.** While it's ticked, the row "Empty house" gets all vacant water that isn't in another leak, a gap or a watering, however little, and whatever is labeled. An ice maker or a softener counts, and so does a garden timer that isn't on the schedule. So do a toilet's refills until a flush is labeled, and whatever a trickle's estimate leaves over. The note on water that flowed in the empty house for no known reason leaves all of that out.
-- **That row is one leak, however many vacancies it's in.** It has no rate or forecast, and under 0.05 L is written exactly, so that it never reads as none. Its start doesn't say "or earlier" after a vacant gap or watering, though the water may have begun there.
+- **The box starts unticked, and is remembered.** While it's ticked, "Empty house" gets its water however little that is, and whatever is labeled. An ice maker or a softener counts, and so does a garden timer that isn't on the schedule. So do a toilet's refills until a flush is labeled, and whatever a trickle's estimate leaves over. The note on water that flowed in the empty house for no known reason leaves all of that out.
+- **The empty house's card has no rate or forecast.** It writes under 0.05 L exactly, so that it never reads as none.
 
 ### When you label fixtures
 
-- **A second toilet or shower can have a label of its own.**
 - **Find one offers uses from the quickest readings first.** A use that was labeled on slow readings may not be found on quick ones, so label it again there.
 - **A labeled machine may run two loads in the empty house** within a day or so. Fills that keep coming beyond that are left for the toilet.
 
@@ -207,7 +206,7 @@ On a dial of liters or gallons, read every 1, 15 or 60 minutes, none of the 40 h
 
 #### Runaways
 
-- **A runaway needs no label,** and shares the trickles' row in the table. It carries on across a watering if the water doesn't pause, but no watering or gap counts toward its two hours.
+- **A runaway needs no label,** and shares the trickles' row in the table. It carries on across a watering if the water doesn't pause.
 - **A pause has to be one that the readings can show.** So a coarse dial's wait for its next tick isn't one, and on hourly readings two hours of 60 liters each are enough.
 - **A runaway is a leak of its own,** apart from any trickle that runs at half its average rate or less. While it runs it has the trickle's water too, and that time counts neither in the trickle's daily loss nor toward its having stopped.
 - **A faster trickle joins it,** and so does a faster part of a slow one, as when a burst begins before the vacancy does. So does water that's never more than an hour from it, which is taken for its edge. Runaways under six hours apart are one leak, unless one runs at half the other's rate or less.
@@ -270,7 +269,7 @@ It's all in site/src. Pasted text becomes saved lines, those become a meter's st
 | state/, views/ | The page |
 | sample.stet | The simulated season |
 
-The claims that Stet proves are in rules/, detect/analysis.stet, detect/bursts.stet, text/statement.stet, text/wording.stet and state/saved.stet. The definitions that they use, such as those in rules/runaway_limits.stet and rules/leak_claims.stet, repeat the code on purpose, and so do the tests' models. Keep them apart from it.
+The claims behind "What's proved" are in rules/, detect/, text/statement.stet and state/saved.stet. The definitions that they use, such as those in rules/runaway_limits.stet and rules/leak_claims.stet, repeat the code on purpose, and so do the tests' models. Keep them apart from it.
 
 A test of one module or view goes beside it, in the .tests file of the same name. Any other goes by its subject, whether it opens the page or generates its cases.
 
